@@ -1,0 +1,167 @@
+// The stick that the geese carry, and the moves that they can make with it.
+
+pub const map_size = 10
+
+pub type Coordinate = Int where 0 <= it < map_size
+
+// A square of the map. x grows to the east, and y grows to the south.
+pub data Square { x: Coordinate, y: Coordinate }
+
+fn square_at(x: Int, y: Int) -> Square? {
+  Square { x: try Coordinate.of(x), y: try Coordinate.of(y) }
+}
+
+// A square's name is its column's letter and its row's number, as in "C7".
+pub fn Square.name(self) -> Text { "{column_name(@x)}{@y + 1}" }
+
+pub fn column_name(x: Coordinate) -> Text { "ABCDEFGHIJ"[x..x + 1] }
+
+pub table Goose | title: Str {
+  saffron       | "Saffron"
+  indigo        | "Indigo"
+}
+
+pub fn Goose.partner(self) -> Goose {
+  if self == :saffron { :indigo } else { :saffron }
+}
+
+pub table Direction | dx: Int | dy: Int {
+  north             | 0       | -1
+  east              | 1       | 0
+  south             | 0       | 1
+  west              | -1      | 0
+}
+
+// The way that the stick turns, as it's seen on the map.
+pub type Spin = clockwise | anticlockwise
+
+// On a glide both geese fly one square. On a swing the goose that's named goes round her partner.
+pub type Move = glide(Direction) | swing(Goose, Spin)
+
+pub const all_moves: [Move; 8] = [
+  :glide(:north),
+  :glide(:east),
+  :glide(:south),
+  :glide(:west),
+  :swing(:saffron, :clockwise),
+  :swing(:saffron, :anticlockwise),
+  :swing(:indigo, :clockwise),
+  :swing(:indigo, :anticlockwise),
+]
+
+claim every move: Move { all_moves.has(move) }
+
+// Whether two squares are two apart one way and four the other.
+fn fit_stick(a: Square, b: Square) -> Bool {
+  (across, down) = ((a.x - b.x).abs(), (a.y - b.y).abs())
+  (across == 2 and down == 4) or (across == 4 and down == 2)
+}
+
+// Where the two geese are. No code can make a Stick of any other length.
+pub type Stick { pub readonly saffron: Square, pub readonly indigo: Square }
+  claim fit_stick(@saffron, @indigo)
+
+// Returns none unless the stick reaches exactly from one square to the other.
+pub fn between(saffron: Square, indigo: Square) -> Stick? {
+  if fit_stick(saffron, indigo) { Stick { saffron, indigo } } else { none }
+}
+
+pub fn Stick.goose(self, goose: Goose) -> Square {
+  if goose == :saffron { @saffron } else { @indigo }
+}
+
+pub fn Stick.turtle(self) -> Square {
+  // He's exactly halfway, so the division loses nothing.
+  claim 2 * result.x == @saffron.x + @indigo.x and 2 * result.y == @saffron.y + @indigo.y
+
+  Square { x: (@saffron.x + @indigo.x) / 2, y: (@saffron.y + @indigo.y) / 2 }
+}
+
+// Returns none if the move would take a goose off the map.
+pub fn Stick.after(self, move: Move) -> Stick? {
+  match move {
+    :glide(direction) => @glided(direction)
+    :swing(goose, spin) => @swung(goose, spin)
+  }
+}
+
+fn Stick.glided(self, direction: Direction) -> Stick? {
+  Stick {
+    saffron: try square_at(@saffron.x + direction.dx, @saffron.y + direction.dy),
+    indigo: try square_at(@indigo.x + direction.dx, @indigo.y + direction.dy),
+  }
+}
+
+fn Stick.swung(self, goose: Goose, spin: Spin) -> Stick? {
+  (from, pivot) = (@goose(goose), @goose(goose.partner()))
+  (dx, dy) = next_round(from.x - pivot.x, from.y - pivot.y, spin)
+  to = try square_at(pivot.x + dx, pivot.y + dy)
+  match goose {
+    :saffron => Stick { saffron: to, indigo: pivot }
+    :indigo => Stick { saffron: pivot, indigo: to }
+  }
+}
+
+// Eight squares fit round a goose. Given one of them, measured from her, this returns the next.
+fn next_round(dx: Int, dy: Int, spin: Spin) -> (Int, Int) {
+  if spin == :clockwise { return next_clockwise(dx, dy) }
+
+  // In a mirror, anticlockwise is clockwise.
+  (mirrored_dx, next_dy) = next_clockwise(-dx, dy)
+  (-mirrored_dx, next_dy)
+}
+
+table next_clockwise(dx: Int, dy: Int) -> (Int, Int) {
+  2  | -4 => (4, -2)
+  4  | -2 => (4, 2)
+  4  | 2  => (2, 4)
+  2  | 4  => (-2, 4)
+  -2 | 4  => (-4, 2)
+  -4 | 2  => (-4, -2)
+  -4 | -2 => (-2, -4)
+  _  | _  => (2, -4)
+}
+
+pub proof fn a_glide_takes_both_geese_one_square_the_same_way(from: Stick, direction: Direction) {
+  claim direction.dx.abs() + direction.dy.abs() == 1
+  claim every to: Stick {
+    (from.after(:glide(direction)) == to) == every goose: Goose {
+      to.goose(goose).x == from.goose(goose).x + direction.dx
+        and to.goose(goose).y == from.goose(goose).y + direction.dy
+    }
+  }
+}
+
+// Whether `to` is less than half a turn from `from`, going this way round the pivot.
+spec fn lies_ahead(pivot: Square, from: Square, to: Square, spin: Spin) -> Bool {
+  cross = (from.x - pivot.x) * (to.y - pivot.y) - (from.y - pivot.y) * (to.x - pivot.x)
+  if spin == :clockwise { cross > 0 } else { cross < 0 }
+}
+
+spec fn distance_squared(a: Square, b: Square) -> Int {
+  (a.x - b.x) * (a.x - b.x) + (a.y - b.y) * (a.y - b.y)
+}
+
+pub proof fn a_swing_stops_at_the_nearest_fitting_square(
+  from: Stick,
+  to: Stick,
+  goose: Goose,
+  spin: Spin,
+  other: Square,
+) {
+  require from.after(:swing(goose, spin)) == to
+
+  spec pivot = from.goose(goose.partner())
+  spec start = from.goose(goose)
+  spec end = to.goose(goose)
+  claim to.goose(goose.partner()) == pivot
+  claim lies_ahead(pivot, start, end, spin)
+  claim if other != end and fit_stick(pivot, other) and lies_ahead(pivot, start, other, spin) {
+    distance_squared(start, end) < distance_squared(start, other)
+  } by {
+    cases start.x - pivot.x
+    cases start.y - pivot.y
+    cases other.x - pivot.x
+    cases other.y - pivot.y
+  }
+}
