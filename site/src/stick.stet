@@ -14,6 +14,15 @@ fn square_at(x: Int, y: Int) -> Square? {
 // A square's name is its column's letter and its row's number, as in "C7".
 pub fn Square.name(self) -> Text { "{column_name(@x)}{@y + 1}" }
 
+pub fn all_squares() -> List<Square> {
+  List.filled_by(map_size * map_size, i => Square { x: i % map_size, y: i / map_size })
+}
+
+// Returns none at the edge of the map.
+pub fn Square.next(self, direction: Direction) -> Square? {
+  square_at(@x + direction.dx, @y + direction.dy)
+}
+
 pub fn column_name(x: Coordinate) -> Text { "ABCDEFGHIJ"[x..x + 1] }
 
 pub table Goose | title: Str {
@@ -86,10 +95,7 @@ pub fn Stick.after(self, move: Move) -> Stick? {
 }
 
 fn Stick.glided(self, direction: Direction) -> Stick? {
-  Stick {
-    saffron: try square_at(@saffron.x + direction.dx, @saffron.y + direction.dy),
-    indigo: try square_at(@indigo.x + direction.dx, @indigo.y + direction.dy),
-  }
+  Stick { saffron: try @saffron.next(direction), indigo: try @indigo.next(direction) }
 }
 
 fn Stick.swung(self, goose: Goose, spin: Spin) -> Stick? {

@@ -1,11 +1,7 @@
-// Reads a name such as "C7".
-fn square(name: Str) -> Square {
-  Square { x: Int(name[0] - 'A'), y: (name[1..].to_int() else panic("no row")) - 1 }
-}
+import ./helpers { square, stick_at }
 
 fn after(saffron: Str, indigo: Str, move: Move) -> Text {
-  from = Stick { saffron: square(saffron), indigo: square(indigo) }
-  to = from.after(move) else return "off the map"
+  to = stick_at(saffron, indigo).after(move) else return "off the map"
   "{to.saffron.name()} {to.turtle().name()} {to.indigo.name()}"
 }
 

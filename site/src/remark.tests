@@ -1,0 +1,36 @@
+import ./helpers { land_with, stick_at }
+
+// Saffron is over a pond, the turtle over a roof and Indigo over trees.
+fn village() -> Land { land_with([("C3", :pond), ("E4", :roof), ("G5", :trees)]) }
+
+fn is_true(remark: Remark, move: Move) -> Bool {
+  remark.is_true_of(Beat { move, stick: stick_at("C3", "G5") }, village())
+}
+
+test "a remark about the ground looks under whoever it names" (move: Move, ground: Ground) {
+  expect is_true(:turtle_over(ground), move) == (ground == :roof)
+  expect is_true(:goose_over(:saffron, ground), move) == (ground == :pond)
+  expect is_true(:goose_over(:indigo, ground), move) == (ground == :trees)
+  expect is_true(:either_over(ground), move) == (ground == :pond or ground == :trees)
+}
+
+fn moves_that_fit(remark: Remark) -> List<Move> {
+  stick.all_moves.filter(move => is_true(remark, move))
+}
+
+test "a remark about turning fits just the moves that it describes" {
+  expect moves_that_fit(:no_turn) == stick.all_moves[..4]
+  expect moves_that_fit(:some_turn) == stick.all_moves[4..]
+  expect moves_that_fit(:flew(:west)) == [:glide(:west)]
+  expect moves_that_fit(:turned(:clockwise))
+    == [:swing(:saffron, :clockwise), :swing(:indigo, :clockwise)]
+  expect moves_that_fit(:swung(:indigo))
+    == [:swing(:indigo, :clockwise), :swing(:indigo, :anticlockwise)]
+}
+
+test "he doesn't say that one goose is over a pond when both are" {
+  ponds = land_with([("C3", :pond), ("G5", :pond)])
+  beat = Beat { move: :glide(:east), stick: stick_at("C3", "G5") }
+  expect not all_about(beat, ponds).has(:either_over(:pond))
+  expect all_about(beat, village()).has(:either_over(:pond))
+}
