@@ -1,0 +1,41 @@
+// All that the player is given, and what it takes for a flight to agree with it.
+import ./land { Land }
+import ./remark { Beat, Remark }
+import ./stick { Move, Stick }
+
+// The commentary has a list of remarks for each beat, which is empty if the turtle said nothing.
+// Beats are indexed from 0 in the code, and numbered from 1 on the page.
+pub data Clues { land: Land, take_off: Stick, commentary: List<List<Remark>> }
+
+pub fn Clues.length(self) -> Size { @commentary.size }
+
+// Where the stick is when the beat at `index` begins.
+pub fn stick_before(take_off: Stick, beats: [Beat], index: Size) -> Stick {
+  if index == 0 { take_off } else { beats[index - 1].stick }
+}
+
+// Returns none if the move leaves the map, or goes against a remark about this beat.
+pub fn Clues.try_move(self, index: Size, from: Stick, move: Move) -> Beat? {
+  beat = Beat { move, stick: try from.after(move) }
+  if remark.all_true_of(@commentary[index], beat, @land) { beat } else { none }
+}
+
+// Each beat is one legal move from the beat before.
+pub spec fn is_flight(take_off: Stick, beats: [Beat]) -> Bool {
+  every i in 0..beats.size {
+    stick_before(take_off, beats, i).after(beats[i].move) == beats[i].stick
+  }
+}
+
+// The beats are a flight, or the start of one, and each remark is true of the beat that it names.
+pub spec fn Clues.allow(self, beats: [Beat]) -> Bool {
+  beats.size <= @commentary.size
+    and is_flight(@take_off, beats)
+    and every i in 0..beats.size {
+      every said in @commentary[i] { said.is_true_of(beats[i], @land) }
+    }
+}
+
+pub spec fn Clues.are_solved_by(self, beats: [Beat]) -> Bool {
+  @allow(beats) and beats.size == @commentary.size
+}

@@ -1,0 +1,37 @@
+import ./helpers { land_with, stick_at }
+import ./remark { Remark }
+
+// The turtle takes off from E4. The only pond is two squares east of him.
+fn clues_with(commentary: List<List<Remark>>) -> Clues {
+  Clues { land: land_with([("G4", :pond)]), take_off: stick_at("C3", "G5"), commentary }
+}
+
+fn first_moves(clues: Clues, lookahead: Size) -> List<Move> {
+  all_moves.filter(move => survives(clues, 0, clues.take_off, move, lookahead))
+}
+
+fn twice_east() -> List<Beat> {
+  [
+    Beat { move: :glide(:east), stick: stick_at("D3", "H5") },
+    Beat { move: :glide(:east), stick: stick_at("E3", "I5") },
+  ]
+}
+
+test "a later remark can settle a beat about which he said nothing" {
+  clues = clues_with([[], [:no_turn, :turtle_over(:pond)]])
+  expect first_moves(clues, 0) == all_moves[..]
+  expect first_moves(clues, 1) == [:glide(:east)]
+  expect not is_deducible(clues, twice_east(), 0)
+  expect is_deducible(clues, twice_east(), 1)
+}
+
+test "no amount of looking ahead settles a beat that two flights share" {
+  clues = clues_with([[:no_turn], [:no_turn]])
+  expect first_moves(clues, 5) == all_moves[..4]
+  expect not is_deducible(clues, twice_east(), 5)
+}
+
+test "the edge of the map rules moves out too" {
+  clues = Clues { ..clues_with([[:no_turn]]), take_off: stick_at("A1", "E3") }
+  expect first_moves(clues, 0) == [:glide(:east), :glide(:south)]
+}
