@@ -29,11 +29,9 @@ pub spec fn is_flight(take_off: Stick, beats: [Beat]) -> Bool {
 
 // The beats are a flight, or the start of one, and each remark is true of the beat that it names.
 pub spec fn Clues.allow(self, beats: [Beat]) -> Bool {
-  beats.size <= @commentary.size
-    and is_flight(@take_off, beats)
-    and every i in 0..beats.size {
-      every said in @commentary[i] { said.is_true_of(beats[i], @land) }
-    }
+  beats.size <= @commentary.size and is_flight(@take_off, beats) and every i in 0..beats.size {
+    every said in @commentary[i] { said.is_true_of(beats[i], @land) }
+  }
 }
 
 pub spec fn Clues.are_solved_by(self, beats: [Beat]) -> Bool {

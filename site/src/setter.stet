@@ -1,0 +1,94 @@
+// Sets a puzzle. The turtle starts by saying everything, and his remarks are taken away one by one.
+import random { Rng }
+import ./clues { Clues }
+import ./deduction { is_deducible }
+import ./land { Land }
+import ./remark { Beat, Remark }
+import ./route
+import ./stick { Stick }
+
+// The lookahead is how many beats further on a wrong move may first show itself.
+pub table Level | title: Str  | beats: Size | lookahead: Size {
+  hop           | "Hop"       | 6           | 0
+  errand        | "Errand"    | 9           | 1
+  crossing      | "Crossing"  | 12          | 2
+  migration     | "Migration" | 16          | 3
+}
+
+pub type Puzzle {
+  pub readonly clues: Clues,
+  pub readonly flight: List<Beat>,
+  pub readonly lookahead: Size,
+}
+  // The flight is legal, and every remark is true of the beat that it names.
+  claim @clues.are_solved_by(@flight)
+  claim is_deducible(@clues, @flight, @lookahead)
+
+pub proof fn a_puzzle_has_just_one_solution(puzzle: Puzzle, other: List<Beat>) {
+  require puzzle.clues.are_solved_by(other)
+  claim other == puzzle.flight
+
+  deduction.what_is_deducible_is_the_only_solution(
+    puzzle.clues, puzzle.flight, other, puzzle.lookahead,
+  )
+}
+
+pub fn set(level: Level, seed: Int) -> Puzzle {
+  claim result.flight.size == level.beats and result.lookahead == level.lookahead
+
+  var rng = random.stream(seed, Int(level))
+  countryside = land.draw(edit rng)
+  take_off = route.pick_take_off(edit rng)
+  flight = route.wander(take_off, level.beats, edit rng)
+  var puzzle = told_in_full(countryside, take_off, flight, level.lookahead)
+  for (index, said) in removal_order(puzzle.clues, edit rng) {
+    invariant puzzle.flight.size == level.beats and puzzle.lookahead == level.lookahead
+
+    puzzle.remove_if_spare(index, said)
+  }
+
+  puzzle
+}
+
+pub fn told_in_full(
+  countryside: Land,
+  take_off: Stick,
+  flight: List<Beat>,
+  lookahead: Size,
+) -> Puzzle {
+  proved require clues.is_flight(take_off, flight)
+
+  commentary = flight.map(beat => remark.all_about(beat, countryside))
+  Puzzle { clues: Clues { land: countryside, take_off, commentary }, flight, lookahead }
+}
+
+pub fn Puzzle.remove_if_spare(edit self, index: Size, said: Remark) {
+  claim @flight == old @flight and @lookahead == old @lookahead
+
+  var fewer = @clues
+  fewer.commentary[index].retain(other => other != said)
+  if is_deducible(fewer, @flight, @lookahead) { @clues = fewer }
+}
+
+// Each remark with the index of its beat. The dull ones tend to come first, and so are likeliest to
+// go.
+fn removal_order(given: Clues, edit rng: Rng) -> List<(Size, Remark)> {
+  var drawn = List<(Int, Size, Remark)>()
+  for index, remarks in given.commentary {
+    for said in remarks { drawn.push((interest(said) + rng.below(100), index, said)) }
+  }
+
+  drawn.sorted_by(it => it.0).map(it => (it.1, it.2))
+}
+
+table interest(said: Remark) -> Int {
+  :flew(_)                             => 0
+  :either_over(:grass)                 => 0
+  :goose_over(_, :grass)               => 20
+  :swung(_)                            => 40
+  :turtle_over(:grass)                 => 50
+  :either_over(_)                      => 60
+  :goose_over(_, _)                    => 70
+  :no_turn or :some_turn or :turned(_) => 80
+  :turtle_over(_)                      => 110
+}

@@ -1,0 +1,30 @@
+import ./model
+
+test "a search of every flight finds the setter's, and no other" (level: Level, seed: u32) {
+  puzzle = set(level, seed)
+  expect puzzle.flight.size == level.beats
+  expect model.solutions(puzzle.clues) == [puzzle.flight.map(beat => beat.stick)]
+}
+
+test "no remark that's left could be spared" (level: Level, seed: u32) {
+  puzzle = set(level, seed)
+  for index, remarks in puzzle.clues.commentary {
+    for position in 0..remarks.size {
+      var fewer = copy puzzle.clues
+      _ = fewer.commentary[index].remove(position)
+      expect not is_deducible(fewer, puzzle.flight, level.lookahead)
+    }
+  }
+}
+
+test "nearly every puzzle needs all of its level's lookahead" {
+  for level in Level.all.filter(it => it.lookahead > 0) {
+    puzzles = List.filled_by(50, seed => set(level, seed))
+    expect puzzles.count(it => is_deducible(it.clues, it.flight, level.lookahead - 1)) <= 5
+  }
+}
+
+test "a seed always sets the same puzzle, and another seed sets another" {
+  expect set(:errand, 7) == set(:errand, 7)
+  expect set(:errand, 7) != set(:errand, 8)
+}
