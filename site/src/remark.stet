@@ -5,6 +5,11 @@ import ./stick { Direction, Goose, Move, Spin, Stick }
 // A move, and where it leaves the stick.
 pub data Beat { move: Move, stick: Stick }
 
+// Every move from here that keeps both geese on the map.
+pub fn beats_from(from: Stick) -> List<Beat> {
+  stick.all_moves.filter_map(move => Beat { move, stick: try from.after(move) })
+}
+
 // A remark about the ground is about where they are once the beat's move is over.
 pub type Remark =
   | turtle_over(Ground)

@@ -29,7 +29,7 @@ pub fn wander(take_off: Stick, length: Size, edit rng: Rng) -> List<Beat> {
 fn pick_beat(from: Stick, visited: [Stick], edit rng: Rng) -> Beat {
   claim from.after(result.move) == result.stick
 
-  var beats = stick.all_moves.filter_map(move => Beat { move, stick: try from.after(move) })
+  var beats = remark.beats_from(from)
   rng.shuffle(edit beats)
   beats.min_by(beat => crowding(from, beat.stick, visited))
     else panic("there's always room to glide")

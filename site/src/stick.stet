@@ -1,4 +1,5 @@
 // The stick that the geese carry, and the moves that they can make with it.
+import json { Json }
 
 pub const map_size = 10
 
@@ -46,6 +47,12 @@ pub type Spin = clockwise | anticlockwise
 
 // On a glide both geese fly one square. On a swing the goose that's named goes round her partner.
 pub type Move = glide(Direction) | swing(Goose, Spin)
+
+pub Square is Json
+pub Goose is Json
+pub Direction is Json
+pub Spin is Json
+pub Move is Json
 
 pub const all_moves: [Move; 8] = [
   :glide(:north),

@@ -1,0 +1,115 @@
+// A player's work on one puzzle.
+import json { Json }
+import ./remark { Beat, Remark }
+import ./setter { Puzzle }
+import ./stick { Move, Square, Stick }
+import ./clues
+
+// A move that has been crossed out. It stays so whenever that beat starts from the same squares.
+pub data Cross { index: Int, saffron: Square, indigo: Square, move: Move }
+
+// What's saved of an attempt.
+pub data Notes {
+  moves: List<Move> = [],
+  crosses: List<Cross> = [],
+  grumbles: Int = 0,
+  hints: Int = 0,
+}
+
+Cross is Json
+pub Notes is Json
+
+pub type Attempt {
+  pub readonly puzzle: Puzzle,
+  pub readonly pinned: List<Beat> = [],
+  pub crosses: List<Cross> = [],
+  pub grumbles: Int = 0,
+  pub hints: Int = 0,
+}
+  // What's pinned may be a dead end, but it's legal, and it agrees with the turtle so far.
+  claim @puzzle.clues.allow(@pinned)
+
+// Saved moves may have been tampered with, so they're kept only as far as they fit.
+pub fn resume(puzzle: Puzzle, notes: Notes) -> Attempt {
+  var attempt = Attempt {
+    puzzle,
+    crosses: notes.crosses,
+    grumbles: notes.grumbles,
+    hints: notes.hints,
+  }
+
+  for move in notes.moves {
+    if not attempt.pin(attempt.pinned.size, move) { break }
+  }
+
+  attempt
+}
+
+pub fn Attempt.notes(self) -> Notes {
+  Notes {
+    moves: @pinned.map(beat => beat.move),
+    crosses: @crosses,
+    grumbles: @grumbles,
+    hints: @hints,
+  }
+}
+
+pub fn Attempt.is_solved(self) -> Bool {
+  claim result == (@pinned == @puzzle.flight)
+
+  proof if @pinned.size == @puzzle.flight.size {
+    setter.a_puzzle_has_just_one_solution(@puzzle, @pinned)
+  }
+
+  @pinned.size == @puzzle.flight.size
+}
+
+// Where the stick is once this many of the pinned beats have been flown.
+pub fn Attempt.stick_at(self, count: Size) -> Stick {
+  clues.stick_before(@puzzle.clues.take_off, @pinned, count)
+}
+
+// Returns false, and changes nothing, if the move doesn't fit. Pinning a beat anew lets go of the
+// beats after it, unless the move is the one that was there.
+pub fn Attempt.pin(edit self, index: Size, move: Move) -> Bool {
+  require index <= @pinned.size
+  claim result
+    == (index < @puzzle.clues.length()
+      and @puzzle.clues.try_move(index, old @stick_at(index), move) is not none)
+  claim if result {
+    @pinned[index].move == move and @pinned[..index] == (old @pinned)[..index]
+  }
+
+  claim if not result { identical(self, old self) }
+  claim @puzzle == old @puzzle
+
+  if index == @puzzle.clues.length() { return false }
+  beat = @puzzle.clues.try_move(index, @stick_at(index), move) else return false
+  if @pinned.get(index) != beat { @pinned = @pinned[..index] + [beat] }
+  true
+}
+
+pub fn Attempt.unpin_from(edit self, index: Size) { @pinned.truncate(index) }
+
+// The first of the turtle's remarks that this move would make false.
+pub fn Attempt.objection(self, index: Size, beat: Beat) -> Remark? {
+  @puzzle.clues.commentary[index].first_where(said => not said.is_true_of(beat, @puzzle.clues.land))
+}
+
+// The moves that keep both geese on the map, whether or not they fit the remarks.
+pub fn Attempt.options(self, index: Size) -> List<Beat> { remark.beats_from(@stick_at(index)) }
+
+pub fn Attempt.is_crossed(self, index: Size, move: Move) -> Bool {
+  @crosses.has(@cross(index, move))
+}
+
+pub fn Attempt.set_crossed(edit self, index: Size, move: Move, is_crossed: Bool) {
+  cross = @cross(index, move)
+  @crosses.retain(other => other != cross)
+  if is_crossed { @crosses.push(cross) }
+}
+
+fn Attempt.cross(self, index: Size, move: Move) -> Cross {
+  from = @stick_at(index)
+  Cross { index, saffron: from.saffron, indigo: from.indigo, move }
+}
