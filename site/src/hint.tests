@@ -1,0 +1,60 @@
+import ./attempt { Notes }
+import ./clues { Clues }
+import ./model
+import ./setter { Level }
+import ./stick { Move }
+
+// Each step pins a move if it's true, and crosses it out if it's false.
+fn muddled(level: Level, seed: Int, steps: [(Move, Bool)]) -> Attempt {
+  var work = attempt.resume(setter.set(level, seed), Notes {})
+  for (move, is_pinned) in steps {
+    index = work.pinned.size
+    if is_pinned { _ = work.pin(index, move) } else { work.set_crossed(index, move, true) }
+  }
+
+  work
+}
+
+test "hints alone finish a puzzle from any muddle" (
+  level: Level,
+  seed: u16,
+  steps: List<(Move, Bool)>,
+) {
+  var work = muddled(level, seed, steps)
+  while next_for(work) is some(hint) {
+    hint.apply(edit work)
+    expect work.hints <= 9 * level.beats
+  }
+
+  expect work.is_solved()
+}
+
+// Whether some flight goes through this beat and fits every remark up to the beat at `last`.
+fn reaches(work: Attempt, index: Int, beat: Beat, last: Int) -> Bool {
+  given = work.puzzle.clues
+  rest = Clues { ..given, take_off: beat.stick, commentary: given.commentary[index + 1..last + 1] }
+  not model.solutions(rest).is_empty()
+}
+
+test "each hint's reason is true" (level: Level, seed: u16) {
+  var work = muddled(level, seed, [])
+  while next_for(work) is some(hint) {
+    index = hint.index
+    match hint.advice {
+      :against(said, beats) => {
+        expect work.puzzle.clues.commentary[index].has(said)
+        expect not beats.any(beat => said.is_true_of(beat, work.puzzle.clues.land))
+      }
+      :dead_end(beat, last) => {
+        expect index < last <= index + level.lookahead
+        expect reaches(work, index, beat, last - 1) and not reaches(work, index, beat, last)
+      }
+      :only_move(beat) => {
+        expect work.options(index).filter(it => not work.is_crossed(index, it.move)) == [beat]
+      }
+      :wrong_turn(_) | :too_hasty(_) => panic("hints alone make no mistakes")
+    }
+
+    hint.apply(edit work)
+  }
+}
