@@ -1,0 +1,50 @@
+.beats { margin: 0; padding: 0; list-style: none }
+
+.beat {
+  display: flex;
+  align-items: center;
+  gap: 0.65rem;
+  margin: 0;
+  padding: 0.4rem 0.7rem;
+  border-bottom: 1px solid var(--rule);
+}
+
+.count {
+  display: grid;
+  place-items: center;
+  flex: none;
+  width: 1.7rem;
+  height: 1.7rem;
+  border: 1.5px solid var(--rule);
+  border-radius: 50%;
+  font-size: 0.8rem;
+  font-weight: 700;
+}
+
+.said { display: flex; flex: 1; flex-wrap: wrap; align-items: center; gap: 0.15rem 0.75rem }
+.remark { display: inline-flex; align-items: center; gap: 0.35rem; font-weight: 550 }
+.aside { color: var(--muted-foreground); font: italic 0.95em var(--font-heading) }
+
+.sign {
+  display: grid;
+  place-items: center;
+  flex: none;
+  width: 1.6em;
+  height: 1.6em;
+  border-radius: 20%;
+  background: var(--rule);
+}
+
+.sign.east { rotate: 90deg }
+.sign.south { rotate: 180deg }
+.sign.west { rotate: 270deg }
+
+.pins { display: flex; gap: 0.2rem; font-size: 0.78rem; font-weight: 700; text-align: center }
+
+.pins span {
+  width: 2.2rem;
+  padding: 0.1rem 0;
+  border-radius: 1rem;
+  background: var(--goose);
+  color: var(--on-goose);
+}

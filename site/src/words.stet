@@ -1,0 +1,52 @@
+// The turtle's remarks, in his own words.
+import ./land { Ground }
+import ./remark { Remark }
+
+pub table ground_name(ground: Ground) -> Str {
+  :grass => "grass"
+  :pond  => "a pond"
+  :roof  => "a roof"
+  :trees => "trees"
+}
+
+// The part of a remark that the player can rely on.
+pub fn fact(said: Remark) -> Text {
+  match said {
+    :turtle_over(ground) => "I’m over {ground_name(ground)}."
+    :goose_over(goose, ground) => "{goose.title} is over {ground_name(ground)}."
+    :either_over(ground) => "A goose is over {ground_name(ground)}."
+    :no_turn => "We didn’t turn."
+    :flew(direction) => "We flew {direction.name}."
+    :some_turn => "We turned."
+    :turned(spin) => "We turned {spin.name}."
+    :swung(goose) => "{goose.title} swung round {goose.partner().title}."
+  }
+}
+
+// What he adds after a beat's remarks, which is never a clue. It varies with the beat's index.
+pub fn aside(remarks: [Remark], index: Size) -> Text {
+  last = remarks.last() else return silences[index % silences.size]
+  asides(last)[index % 3]
+}
+
+const silences: [Str; 4] = [
+  "Not a word. He swallowed a fly.",
+  "He has his eyes shut.",
+  "He’s getting his breath back.",
+  "Whatever he said, the wind took it.",
+]
+
+table asides(said: Remark) -> [Str; 3] {
+  :turtle_over(:pond)     => ["Who’s that handsome fellow?", "I could drop in.", "Mine was nicer."]
+  :turtle_over(:roof)     => ["They can’t even carry it about.", "Good morning, chimney!", "Someone’s baking."]
+  :turtle_over(:trees)    => ["That tickles.", "So that’s what the tops are like.", "Big broccoli."]
+  :turtle_over(:grass)    => ["Lunch, and I can’t reach it.", "That’s a week’s walk.", "It looks soft, at least."]
+  :goose_over(_, :pond)   => ["No stopping for a swim!", "Admiring herself.", "Show-off."]
+  :goose_over(_, :roof)   => ["Mind the washing!", "Do wave to the cat.", "I hope she behaves."]
+  :goose_over(_, :trees)  => ["The crows are staring.", "We have a stick already.", "Feet up, dear."]
+  :goose_over(_, :grass)  => ["No grazing!", "Eyes front, please.", "I’ve seen greener."]
+  :either_over(_)         => ["Don’t ask me which.", "They look alike from below.", "I forget who."]
+  :no_turn or :flew(_)    => ["Very dignified.", "I was born for this.", "More of that, please."]
+  :some_turn              => ["Don’t ask me which way.", "My stomach didn’t.", "Nobody warned me."]
+  :turned(_) or :swung(_) => ["Wheee!", "I feel a little green.", "Is that allowed?"]
+}
