@@ -20,7 +20,7 @@
 .saffron { --goose: #f7a416; --goose-dark: #9a5a00; --on-goose: #3d2500 }
 .indigo { --goose: #5145cd; --goose-dark: #2d2585; --on-goose: #fff }
 
-body { background: var(--paper) }
+html, body { background: var(--paper) }
 
 .page {
   --board: min(100dvh - 6rem, 58vw, 54rem);

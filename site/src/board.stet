@@ -1,5 +1,7 @@
 // The map, with everything that's drawn on it.
+import ./fliers { Fliers }
 import ./game
+import ./motion
 import ./scenery { Scenery, side }
 import ./stick { map_size }
 
@@ -14,6 +16,7 @@ pub view Board() {
     <div class="map">
       <svg viewBox="0 0 {side} {side}" role="img" aria-label="The map">
         <Scenery land={game.puzzle.clues.land}/>
+        <Fliers pose={motion.pose_at(game.puzzle.clues.take_off, [], 0.0)}/>
       </svg>
     </div>
   </div>

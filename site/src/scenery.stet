@@ -22,7 +22,7 @@ pub view Scenery(land: Land) {
       <g data-square={square.name()} transform="translate({middle(square.x)} {middle(square.y)})">
         <Feature
           ground={land.at(square)}
-          variety={(square.x * 7 + square.y * square.y * 5 + square.x * square.y) % 3}
+          variety={(square.x * square.x * 5 + square.y * 13 + square.x * square.y) % 11 % 3}
         />
       </g>
     }
