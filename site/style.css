@@ -48,3 +48,12 @@ main { display: grid; grid-template: var(--board) / var(--board) minmax(0, 1fr);
   background: var(--sheet);
   font-size: 0.92rem;
 }
+
+/* These turn an arrow that points north. */
+.east { rotate: 90deg }
+.south { rotate: 180deg }
+.west { rotate: 270deg }
+
+@keyframes appear {
+  from { opacity: 0 }
+}

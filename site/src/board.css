@@ -23,3 +23,7 @@
 }
 
 .map > svg { display: block; width: 100%; height: auto; overflow: visible }
+
+/* While a move is previewed, the ground shows through the fliers. */
+.aloft { transition: opacity 0.2s }
+.aloft.faded { opacity: 0.5 }

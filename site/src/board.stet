@@ -1,9 +1,12 @@
 // The map, with everything that's drawn on it.
+import ./animation
 import ./fliers { Fliers }
 import ./game
 import ./motion
+import ./paths { Arcs, Ghost, Trail }
 import ./scenery { Scenery, side }
-import ./stick { map_size }
+import ./stick { Goose, map_size }
+import ./targets { Targets }
 
 pub view Board() {
   <div class="board">
@@ -14,10 +17,34 @@ pub view Board() {
       for y in 0..map_size { <span>{y + 1}</span> }
     </div>
     <div class="map">
-      <svg viewBox="0 0 {side} {side}" role="img" aria-label="The map">
-        <Scenery land={game.puzzle.clues.land}/>
-        <Fliers pose={motion.pose_at(game.puzzle.clues.take_off, [], 0.0)}/>
-      </svg>
+      <Picture/>
+      <Targets/>
     </div>
   </div>
+}
+
+view Picture() {
+  live clues = game.puzzle.clues
+  live flown = animation.time.floor().to_int_clamped(0, game.at)
+
+  <svg viewBox="0 0 {side} {side}" role="img" aria-label="The map">
+    <Scenery land={@clues.land}/>
+    for goose in Goose.all {
+      <Trail goose={goose} take_off={@clues.take_off} beats={game.work.pinned} flown={@flown}/>
+    }
+    <Arcs key={game.at} from={game.work.stick_at(game.at)} options={game.options}/>
+    <g class="aloft" class.faded={game.aimed is not none}>
+      <Fliers pose={motion.pose_at(@clues.take_off, game.work.pinned, animation.time)}/>
+    </g>
+    <Preview/>
+  </svg>
+}
+
+// A move that the turtle has objected to stays in view until the player aims at another.
+view Preview() {
+  if game.news is some(:objection(refused, _)) and (game.aimed else refused) == refused {
+    <Ghost stick={refused.stick} is_refused={true}/>
+  } else if game.aimed is some(beat) {
+    <Ghost stick={beat.stick} is_refused={false}/>
+  }
 }

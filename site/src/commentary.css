@@ -1,6 +1,7 @@
 .beats { margin: 0; padding: 0; list-style: none }
 
 .beat {
+  position: relative;
   display: flex;
   align-items: center;
   gap: 0.65rem;
@@ -35,11 +36,15 @@
   background: var(--rule);
 }
 
-.sign.east { rotate: 90deg }
-.sign.south { rotate: 180deg }
-.sign.west { rotate: 270deg }
+.flown .count { border-color: var(--turtle); background: var(--turtle); color: #fff }
+.beat[aria-current] { background: light-dark(#fdf0c4, #45432a) }
+.beat[aria-current]:not(.flown) .count { border-color: var(--foreground) }
+.broken { color: light-dark(var(--wrong), #ff9d9d); text-decoration: underline wavy; text-underline-offset: 0.25em }
 
-.pins { display: flex; gap: 0.2rem; font-size: 0.78rem; font-weight: 700; text-align: center }
+/* The button's reach is stretched over its whole row. */
+.pins::after { content: ""; position: absolute; inset: 0 }
+.pins.later { opacity: 0.5 }
+.pins { display: flex; flex: none; gap: 0.2rem; width: auto; padding: 0; cursor: pointer; font-size: 0.78rem; font-weight: 700; text-align: center }
 
 .pins span {
   width: 2.2rem;

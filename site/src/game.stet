@@ -1,4 +1,58 @@
-// The state of the game.
+// The state of the game, and everything that the player can do to it.
+import ./attempt { Notes }
+import ./remark { Beat, Remark }
 import ./setter
+import ./stick { Move }
+
+// What the turtle has to say about the last thing that the player did.
+pub type News = objection(Beat, Remark)
 
 pub live puzzle = setter.set(:errand, 1)
+pub var work = attempt.resume(setter.set(:errand, 1), Notes {})
+pub var news: News? = none
+
+// This is none while the geese are at the last beat that's pinned.
+var rewound_to: Size? = none
+
+// How many beats the geese have flown, which is also the index of the beat that's to be pinned
+// next.
+pub live at: Size = min(@rewound_to else @work.pinned.size, @work.pinned.size)
+pub live is_solved = @work.is_solved()
+pub live options = if @is_solved { List<Beat>() } else { @work.options(@at) }
+
+// The move that's under the pointer or has the focus.
+var hovered: Move? = none
+
+// The move that's previewed on the map.
+pub live aimed = @options.first_where(beat => beat.move == @hovered)
+
+pub fn hover(move: Move?) { @hovered = move }
+
+pub fn go_to(count: Int) {
+  if not 0 <= count <= @work.pinned.size { return }
+  @rewound_to = if count < @work.pinned.size { count } else { none }
+  @news = none
+  @hovered = none
+}
+
+// A move that goes against a remark earns a grumble, and is crossed out so that it can't earn two.
+pub fn pin(move: Move) {
+  index = @at
+  beat = @options.first_where(option => option.move == move) else return
+  if @work.is_crossed(index, move) { return }
+
+  if @work.objection(index, beat) is some(said) {
+    @work.grumbles += 1
+    @work.set_crossed(index, move, true)
+    @news = :objection(beat, said)
+  } else {
+    _ = @work.pin(index, move)
+    go_to(index + 1)
+  }
+}
+
+pub fn toggle_cross(move: Move) {
+  if not @options.any(option => option.move == move) { return }
+  @work.set_crossed(@at, move, not @work.is_crossed(@at, move))
+  @news = none
+}

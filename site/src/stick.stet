@@ -48,6 +48,14 @@ pub type Spin = clockwise | anticlockwise
 // On a glide both geese fly one square. On a swing the goose that's named goes round her partner.
 pub type Move = glide(Direction) | swing(Goose, Spin)
 
+// Whether this goose leaves her square.
+pub fn Move.takes(self, goose: Goose) -> Bool {
+  match self {
+    :glide(_) => true
+    :swing(swinger, _) => swinger == goose
+  }
+}
+
 pub Square is Json
 pub Goose is Json
 pub Direction is Json

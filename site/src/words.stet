@@ -1,6 +1,6 @@
 // The turtle's remarks, in his own words.
 import ./land { Ground }
-import ./remark { Remark }
+import ./remark { Beat, Remark }
 
 pub table ground_name(ground: Ground) -> Str {
   :grass => "grass"
@@ -20,6 +20,14 @@ pub fn fact(said: Remark) -> Text {
     :some_turn => "We turned."
     :turned(spin) => "We turned {spin.name}."
     :swung(goose) => "{goose.title} swung round {goose.partner().title}."
+  }
+}
+
+// A move, in words that can begin a sentence.
+pub fn deed(beat: Beat) -> Text {
+  match beat.move {
+    :glide(direction) => "Both geese fly {direction.name}"
+    :swing(goose, spin) => "{goose.title} swings {spin.name} to {beat.stick.goose(goose).name()}"
   }
 }
 

@@ -1,0 +1,24 @@
+// Flies the geese to the beat that the game is at, forward or backward.
+import ./game
+
+const seconds_a_beat = 0.5
+
+// How far along the pinned beats the geese are drawn.
+pub var time = F64(game.at)
+
+task catch_up {
+  restart on game.at
+
+  goal = F64(game.at)
+  if Window.matches_media("(prefers-reduced-motion: reduce)") { @time = goal }
+
+  // A jump of many beats takes no longer than two.
+  beats_a_second = max(1.0, (goal - @time).abs() / 2.0) / seconds_a_beat
+  var last_frame = await Window.next_frame()
+  while @time != goal {
+    now = await Window.next_frame()
+    step = beats_a_second * (now - last_frame) / 1000.0
+    last_frame = now
+    @time = if @time < goal { min(@time + step, goal) } else { max(@time - step, goal) }
+  }
+}

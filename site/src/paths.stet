@@ -1,0 +1,62 @@
+// The lines on the map: the two flight paths so far, and the preview of a move.
+import ./clues { stick_before }
+import ./remark { Beat }
+import ./scenery { middle, unit }
+import ./stick { Goose, Square, Stick }
+
+// Beats that are pinned but not yet flown are drawn faintly.
+pub view Trail(goose: Goose, take_off: Stick, beats: List<Beat>, flown: Int) {
+  <g class="trail {goose.name}">
+    for index, beat in beats if beat.move.takes(goose) key index {
+      line = leg(goose, stick_before(take_off, beats, index), beat)
+      <g class.later={index >= flown}>
+        <path class="casing" d={line}/><path class="leg" d={line}/>
+      </g>
+    }
+    <circle class="start" r="6" transform={over(take_off.goose(goose))}/>
+    for index, beat in beats if beat.move.takes(goose) key index {
+      <g class="pin" class.later={index >= flown} transform={over(beat.stick.goose(goose))}>
+        <circle r="10.5"/>
+        <text dy="0.36em">{index + 1}</text>
+      </g>
+    }
+  </g>
+}
+
+// The arcs that lead to the squares that a goose could swing to.
+pub view Arcs(from: Stick, options: List<Beat>) {
+  for beat in options key beat.move {
+    if beat.move is :swing(goose, _) {
+      <path class="arc {goose.name}" d={leg(goose, from, beat)}/>
+    }
+  }
+}
+
+// Where a move would leave all three. It's made of rings, so that the ground shows through.
+pub view Ghost(stick: Stick, is_refused: Bool) {
+  <g class="ghost" class.refused={is_refused}>
+    <path class="casing" d="M{place(stick.saffron)}L{place(stick.indigo)}"/>
+    <path class="pole" d="M{place(stick.saffron)}L{place(stick.indigo)}"/>
+    <g class="middle" transform={over(stick.turtle())}><Ring/></g>
+    for goose in Goose.all {
+      <g class={goose.name} transform={over(stick.goose(goose))}><Ring/></g>
+    }
+  </g>
+}
+
+view Ring() {
+  <rect class="casing" x="-26" y="-26" width="52" height="52" rx="14"/>
+  <rect class="ring" x="-26" y="-26" width="52" height="52" rx="14"/>
+}
+
+// One goose's part in one beat, as an SVG path.
+fn leg(goose: Goose, from: Stick, beat: Beat) -> Text {
+  (start, end) = (place(from.goose(goose)), place(beat.stick.goose(goose)))
+  :swing(_, spin) = beat.move else return "M{start}L{end}"
+  radius = (F64(unit) * F64(2 * 2 + 4 * 4).sqrt()).to_fixed(1)
+  "M{start}A{radius} {radius} 0 0 {if spin == :clockwise { 1 } else { 0 }} {end}"
+}
+
+fn place(square: Square) -> Text { "{middle(square.x)} {middle(square.y)}" }
+
+fn over(square: Square) -> Text { "translate({place(square)})" }

@@ -1,0 +1,50 @@
+// The buttons on the map. There's one on each square that a goose could fly to next.
+import icons { Icon }
+import ./game
+import ./remark { Beat }
+import ./stick { Goose, Move }
+import ./words
+
+pub view Targets() {
+  <div class="targets" role="group" aria-label="Moves" tabindex="-1">
+    for beat in game.options key (game.at, beat.move) {
+      for goose in Goose.all if beat.move.takes(goose) { <Target beat={beat} goose={goose}/> }
+    }
+  </div>
+}
+
+view Target(beat: Beat, goose: Goose) {
+  live square = beat.stick.goose(goose)
+  live is_crossed = game.work.is_crossed(game.at, beat.move)
+  live ground = words.ground_name(game.puzzle.clues.land.at(@square))
+
+  <button
+    class="plain target {goose.name}"
+    class.crossed={@is_crossed}
+    class.aimed={game.aimed == beat}
+    style.grid-column="{@square.x + 1}"
+    style.grid-row="{@square.y + 1}"
+    aria-label="{goose.title} to {@square.name()}"
+    aria-description="Over {@ground}. {words.deed(beat)}.{if @is_crossed { " Crossed out." } else { "" }}"
+    on.pointerenter={game.hover(beat.move)}
+    on.pointerleave={game.hover(none)}
+    on.focus={game.hover(beat.move)}
+    on.blur={game.hover(none)}
+    on.click={game.pin(beat.move)}
+    on.contextmenu.prevent={game.toggle_cross(beat.move)}
+  >
+    if @is_crossed {
+      <span class="mark cross"><Icon name={icons.x}/></span>
+    } else {
+      <Arrow move={beat.move}/>
+    }
+  </button>
+}
+
+view Arrow(move: Move) {
+  match move {
+    :glide(direction) => <span class="mark {direction.name}"><Icon name={icons.arrow_up}/></span>
+    :swing(_, :clockwise) => <span class="mark"><Icon name={icons.rotate_cw}/></span>
+    :swing(_, :anticlockwise) => <span class="mark"><Icon name={icons.rotate_ccw}/></span>
+  }
+}
