@@ -1,6 +1,8 @@
 // Two Geese and a Stick. This file lays out the page.
 import ./board { Board }
 import ./commentary { Commentary }
+import ./controls { Controls }
+import ./narrator { Narrator }
 
 view Page() {
   <div class="page">
@@ -10,7 +12,9 @@ view Page() {
     <main>
       <Board/>
       <div class="panel">
+        <Narrator/>
         <div class="log"><Commentary/></div>
+        <Controls/>
       </div>
     </main>
   </div>

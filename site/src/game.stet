@@ -1,11 +1,12 @@
 // The state of the game, and everything that the player can do to it.
 import ./attempt { Notes }
+import ./hint { Hint }
 import ./remark { Beat, Remark }
 import ./setter
 import ./stick { Move }
 
 // What the turtle has to say about the last thing that the player did.
-pub type News = objection(Beat, Remark)
+pub type News = objection(Beat, Remark) | hinted(Hint)
 
 pub live puzzle = setter.set(:errand, 1)
 pub var work = attempt.resume(setter.set(:errand, 1), Notes {})
@@ -55,4 +56,11 @@ pub fn toggle_cross(move: Move) {
   if not @options.any(option => option.move == move) { return }
   @work.set_crossed(@at, move, not @work.is_crossed(@at, move))
   @news = none
+}
+
+pub fn take_hint() {
+  given = hint.next_for(@work) else return
+  given.apply(edit @work)
+  go_to(@work.pinned.size)
+  @news = :hinted(given)
 }

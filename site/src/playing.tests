@@ -34,3 +34,7 @@ pub fn position(tab: BrowserTab, selector: Str) -> Text {
   transform = tab.attribute(css(selector), "transform") else panic("it has no transform")
   transform.cut(')').0.replace("translate(", "")
 }
+
+pub fn speech(tab: BrowserTab) -> Text { tab.texts(css(".narrator p")).join("") }
+
+pub fn tally(tab: BrowserTab) -> Text { tab.texts(css(".tally")).join("") }

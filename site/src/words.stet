@@ -58,3 +58,7 @@ table asides(said: Remark) -> [Str; 3] {
   :some_turn              => ["Don’t ask me which way.", "My stomach didn’t.", "Nobody warned me."]
   :turned(_) or :swung(_) => ["Wheee!", "I feel a little green.", "Is that allowed?"]
 }
+
+pub fn tally(grumbles: Int, hints: Int) -> Text {
+  "{grumbles.with_noun("grumble", "grumbles")}, {hints.with_noun("hint", "hints")}"
+}

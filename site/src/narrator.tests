@@ -1,0 +1,75 @@
+import test_tabs { css }
+import ./playing { current_beat, errand_after, pins, tally }
+
+with test_tabs
+
+test "the turtle says why he objects to a move" {
+  tab = errand_after(0)
+  tab.click("Saffron to D5")
+  expect playing.speech(tab)
+    == "No, no! I said “Indigo is over trees.” That would have her over a roof at F1."
+  tab.click("Saffron to E6")
+  expect playing.speech(tab)
+    .ends_with("“A goose is over a pond.” They’d be over grass at E6 and trees at G2.")
+  tab.click("Saffron to D7")
+  expect playing.speech(tab) == "That fits what I’ve said so far. Where did we go on beat 2?"
+  tab.click("Indigo to H5")
+  expect playing.speech(tab).ends_with("“I’m over a roof.” That would put me over grass at F6.")
+  tab.click("Saffron to H7")
+  tab.click("Saffron to G7")
+  expect playing.speech(tab).ends_with("“We turned.” You have us flying straight west.")
+  expect tally(tab) == "4 grumbles, 0 hints"
+}
+
+test "the same mistake made twice earns one grumble" {
+  tab = errand_after(0)
+  tab.double_click("Saffron to D5")
+  tab.click("Indigo to F1")
+  expect tally(tab) == "1 grumble, 0 hints"
+}
+
+test "a dead end costs nothing, and Back and Forward step along the pins" {
+  tab = errand_after(3)
+  tab.click("Saffron to H3")
+  expect tab.is_disabled("Forward")
+  for _ in 0..4 { tab.click("Back") }
+  expect tab.is_disabled("Back") and current_beat(tab) == "1"
+  for _ in 0..3 { tab.click("Forward") }
+  tab.click("Indigo to D9")
+  expect pins(tab).ends_with("H7-D5 H7-D9") and tally(tab) == "0 grumbles, 0 hints"
+}
+
+test "the turtle notices when every move is crossed out" {
+  tab = errand_after(8)
+  for name in ["H4", "H6", "G5", "F7"] { tab.right_click("Saffron to {name}") }
+  expect playing.speech(tab).starts_with("That fits")
+  tab.right_click("Indigo to F9")
+  expect playing.speech(tab).starts_with("You’ve crossed out every move from here.")
+}
+
+test "hints reason their way through a beat" {
+  tab = errand_after(3)
+  tab.click("Hint")
+  expect playing.speech(tab)
+    == "On beat 4 I said “We turned anticlockwise.” That rules out 6 moves."
+  expect tab.count(css(".target:not(.crossed)")) == 2
+  tab.click("Hint")
+  expect playing.speech(tab)
+    == "“Saffron swings anticlockwise to H3” fits beat 4, but it leaves no way to fit beat 5."
+  tab.click("Hint")
+  expect playing.speech(tab)
+    .starts_with("“Indigo swings anticlockwise to D9” was the only move left for beat 4")
+  expect current_beat(tab) == "5" and tally(tab) == "0 grumbles, 3 hints"
+}
+
+test "a hint takes back a wrong turn, and puts back a right move that was crossed out" {
+  tab = errand_after(3)
+  tab.right_click("Indigo to D9")
+  tab.click("Saffron to H3")
+  tab.click("Hint")
+  expect playing.speech(tab).starts_with("Beat 4 is where you went astray")
+  expect pins(tab) == "D6-F2 D7-F3 H7-F3 H7-D5" and tab.count(css(".crossed")) == 2
+  tab.click("Hint")
+  expect playing.speech(tab).starts_with("You were too quick to cross out “Indigo swings")
+  expect tab.name_of(css(".crossed")) == "Saffron to H3"
+}

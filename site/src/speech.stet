@@ -1,0 +1,72 @@
+// What the turtle says to the player, as opposed to what he said in the air.
+import ./attempt { Attempt }
+import ./hint { Hint }
+import ./land { Land }
+import ./remark { Beat, Remark }
+import ./stick { Square }
+import ./words { deed, fact, ground_name }
+
+pub type Mood = chatty | cross | pleased
+
+pub data Speech { mood: Mood = :chatty, text: Text }
+
+// What he says when there's no news, with the geese at this beat.
+pub fn prompt(work: Attempt, at: Size) -> Speech {
+  if work.is_solved() {
+    return Speech {
+      mood: :pleased,
+      text: "That’s just how it went! And they said that I’d never keep my grip.",
+    }
+  }
+
+  is_stuck = work.options(at).all(beat => work.is_crossed(at, beat.move))
+  text = if is_stuck and at == 0 {
+    "You’ve crossed out every move, and we certainly went somewhere. Rub one out."
+  } else if is_stuck {
+    "You’ve crossed out every move from here. Perhaps you should go back a beat."
+  } else if at == 0 {
+    "I talked the whole way, and every word was true. Read what I said on beat 1, and pick the ring that fits."
+  } else if work.puzzle.lookahead == 0 {
+    "Yes, I remember that. Now, where did we go on beat {at + 1}?"
+  } else {
+    "That fits what I’ve said so far. Where did we go on beat {at + 1}?"
+  }
+
+  Speech { text }
+}
+
+pub fn objection(beat: Beat, said: Remark, land: Land) -> Speech {
+  Speech { mood: :cross, text: "No, no! I said “{fact(said)}” {contradiction(beat, said, land)}." }
+}
+
+// How this beat differs from what he said.
+fn contradiction(beat: Beat, said: Remark, land: Land) -> Text {
+  stick = beat.stick
+  match said {
+    :turtle_over(_) => "That would put me over {spot(stick.turtle(), land)}"
+    :goose_over(goose, _) => "That would have her over {spot(stick.goose(goose), land)}"
+    :either_over(_) => "They’d be over {spot(stick.saffron, land)} and {spot(stick.indigo, land)}"
+    else => match beat.move {
+      :glide(direction) => "You have us flying straight {direction.name}"
+      :swing(goose, spin) => "You have {goose.title} swinging {spin.name}"
+    }
+  }
+}
+
+fn spot(square: Square, land: Land) -> Text { "{ground_name(land.at(square))} at {square.name()}" }
+
+pub fn advice(given: Hint) -> Speech {
+  number = given.index + 1
+  text = match given.advice {
+    :wrong_turn(beat) =>
+      "Beat {number} is where you went astray, so I’ve crossed out “{deed(beat)}”."
+    :too_hasty(beat) => "You were too quick to cross out “{deed(beat)}”, so I’ve put it back."
+    :against(said, beats) => "On beat {number} I said “{fact(said)}” That rules out {beats.size.with_noun("move", "moves")}."
+    :dead_end(beat, stuck_at) =>
+      "“{deed(beat)}” fits beat {number}, but it leaves no way to fit beat {stuck_at + 1}."
+    :only_move(beat) =>
+      "“{deed(beat)}” was the only move left for beat {number}, so I’ve pinned it."
+  }
+
+  Speech { text }
+}
