@@ -2,10 +2,12 @@
 import ./board { Board }
 import ./commentary { Commentary }
 import ./controls { Controls }
+import ./keys
 import ./narrator { Narrator }
+import ./readout { Readout }
 
 view Page() {
-  <div class="page">
+  <div class="page" on.keydown={keys.press(event)}>
     <header>
       <h1>"Two Geese " <em>"and a"</em> " Stick"</h1>
     </header>
@@ -14,6 +16,7 @@ view Page() {
       <div class="panel">
         <Narrator/>
         <div class="log"><Commentary/></div>
+        <Readout/>
         <Controls/>
       </div>
     </main>

@@ -24,16 +24,31 @@ pub live options = if @is_solved { List<Beat>() } else { @work.options(@at) }
 // The move that's under the pointer or has the focus.
 var hovered: Move? = none
 
+// The move that a finger has tapped once. A second tap pins it.
+pub var tapped: Move? = none
+
 // The move that's previewed on the map.
-pub live aimed = @options.first_where(beat => beat.move == @hovered)
+pub live aimed =
+  @options.first_where(beat => beat.move == (if @tapped is none { @hovered } else { @tapped }))
 
 pub fn hover(move: Move?) { @hovered = move }
+
+// A mouse or a key takes over from a finger.
+pub fn point_at(move: Move) {
+  @hovered = move
+  @tapped = none
+}
+
+pub fn tap(move: Move) {
+  if @tapped == move { pin(move) } else { @tapped = move }
+}
 
 pub fn go_to(count: Int) {
   if not 0 <= count <= @work.pinned.size { return }
   @rewound_to = if count < @work.pinned.size { count } else { none }
   @news = none
   @hovered = none
+  @tapped = none
 }
 
 // A move that goes against a remark earns a grumble, and is crossed out so that it can't earn two.

@@ -13,12 +13,31 @@ pub view Targets() {
   </div>
 }
 
+// A move that would leave the map has no ring, and then this does nothing.
+pub fn focus(move: Move) {
+  if not game.options.any(beat => beat.move == move) { return }
+  goose = if move.takes(:saffron) { Goose.saffron } else { Goose.indigo }
+  Window.focus("ring-{goose.name}-{number_of(move)}")
+  game.point_at(move)
+}
+
+fn number_of(move: Move) -> Int {
+  stick.all_moves.find(move) else panic("every move is listed")
+}
+
 view Target(beat: Beat, goose: Goose) {
+  var is_touched = false
   live square = beat.stick.goose(goose)
   live is_crossed = game.work.is_crossed(game.at, beat.move)
   live ground = words.ground_name(game.puzzle.clues.land.at(@square))
 
+  fn activate() {
+    if @is_touched { game.tap(beat.move) } else { game.pin(beat.move) }
+    @is_touched = false
+  }
+
   <button
+    id="ring-{goose.name}-{number_of(beat.move)}"
     class="plain target {goose.name}"
     class.crossed={@is_crossed}
     class.aimed={game.aimed == beat}
@@ -26,11 +45,12 @@ view Target(beat: Beat, goose: Goose) {
     style.grid-row="{@square.y + 1}"
     aria-label="{goose.title} to {@square.name()}"
     aria-description="Over {@ground}. {words.deed(beat)}.{if @is_crossed { " Crossed out." } else { "" }}"
-    on.pointerenter={game.hover(beat.move)}
+    on.pointerdown={@is_touched = event.touch}
+    on.pointerenter={if not event.touch { game.point_at(beat.move) }}
     on.pointerleave={game.hover(none)}
     on.focus={game.hover(beat.move)}
     on.blur={game.hover(none)}
-    on.click={game.pin(beat.move)}
+    on.click={activate()}
     on.contextmenu.prevent={game.toggle_cross(beat.move)}
   >
     if @is_crossed {

@@ -1,0 +1,46 @@
+// The keyboard. A key for a move puts the focus on its ring, where Enter then pins it.
+import widgets/shortcuts { Command }
+import ./game
+import ./stick { Move }
+import ./targets
+
+pub type Order = aim(Move) | cross_out | back | forward | hint
+
+pub const commands: List<Command<Order>> = [
+  Command { id: :aim(:glide(:north)), label: "Try flying north", keys: "up" },
+  Command { id: :aim(:glide(:east)), label: "Try flying east", keys: "right" },
+  Command { id: :aim(:glide(:south)), label: "Try flying south", keys: "down" },
+  Command { id: :aim(:glide(:west)), label: "Try flying west", keys: "left" },
+  Command {
+    id: :aim(:swing(:saffron, :anticlockwise)),
+    label: "Try Saffron anticlockwise",
+    keys: "q",
+  },
+  Command { id: :aim(:swing(:saffron, :clockwise)), label: "Try Saffron clockwise", keys: "w" },
+  Command {
+    id: :aim(:swing(:indigo, :anticlockwise)),
+    label: "Try Indigo anticlockwise",
+    keys: "a",
+  },
+  Command { id: :aim(:swing(:indigo, :clockwise)), label: "Try Indigo clockwise", keys: "s" },
+  Command { id: :cross_out, label: "Cross out, or rub out a cross", keys: "x" },
+  Command { id: :back, label: "Back a beat", keys: "b" },
+  Command { id: :forward, label: "Forward a beat", keys: "f" },
+  Command { id: :hint, label: "Hint", keys: "h" },
+]
+
+var listener = shortcuts.Listener()
+
+pub fn press(event: KeyEvent) {
+  order = @listener.press(event, commands) else return
+
+  // A key that's held down mustn't run through the hints.
+  if event.repeat and order is :hint | :cross_out { return }
+  match order {
+    :aim(move) => targets.focus(move)
+    :cross_out => if game.aimed is some(beat) { game.toggle_cross(beat.move) }
+    :back => game.go_to(game.at - 1)
+    :forward => game.go_to(game.at + 1)
+    :hint => game.take_hint()
+  }
+}

@@ -1,0 +1,40 @@
+import test_tabs { css }
+import ./playing { current_beat, errand_after, pins, tally }
+
+with test_tabs
+
+test "a flight can be pinned by the keyboard alone" {
+  tab = errand_after(0)
+  for key in ["down", "q", "a", "a", "q", "a", "right", "right", "up"] {
+    tab.press(key)
+    tab.press("enter")
+  }
+
+  expect pins(tab).ends_with("H5-J9 H4-J8") and tally(tab) == "0 grumbles, 0 hints"
+}
+
+test "keys cross out a move, go back and forward, and ask for a hint" {
+  tab = errand_after(1)
+  tab.press("s")
+  expect tab.is_focused("Indigo to H5")
+  tab.press("w")
+  tab.press("x")
+  expect tab.name_of(css(".crossed")) == "Saffron to B5"
+  tab.press("b")
+  tab.press("b")
+  expect current_beat(tab) == "1"
+  tab.press("f")
+  tab.press("f")
+  expect current_beat(tab) == "2"
+  tab.key_down("h")
+  tab.key_repeat("h")
+  expect tally(tab) == "0 grumbles, 1 hint"
+}
+
+test "a key for a move that would leave the map does nothing" {
+  tab = errand_after(8)
+  tab.press("right")
+  tab.press("x")
+  tab.press("enter")
+  expect current_beat(tab) == "9" and tab.count(css(".ghost, .crossed")) == 0
+}

@@ -1,0 +1,45 @@
+// Says what's under each flier, since they hide it on the map. It follows the move that's
+// previewed.
+import ./game
+import ./scenery { Tile }
+import ./stick { Move, Square }
+import ./words
+
+pub view Readout() {
+  live stick = game.aimed?.stick else game.work.stick_at(game.at)
+
+  <div class="readout">
+    <Below name="Saffron" square={@stick.saffron} class="saffron"/>
+    <Below name="Turtle" square={@stick.turtle()} class="turtle"/>
+    <Below name="Indigo" square={@stick.indigo} class="indigo"/>
+    if game.tapped is some(move) {
+      <Choices move={move}/>
+    } else if game.aimed is some(beat) {
+      <p>"{words.deed(beat)}."</p>
+    } else if not game.is_solved {
+      <p class="for-mouse">"Click a ring to pin it. Right-click to cross it out."</p>
+      <p class="for-touch">"Tap a ring to try it."</p>
+    }
+  </div>
+}
+
+view Below(name: Str, square: Square, ...div) {
+  live ground = game.puzzle.clues.land.at(square)
+
+  <div role="img" aria-label="{name} over {words.ground_name(@ground)} at {square.name()}" ...>
+    <Tile ground={@ground}/>
+    <span><small>{name}</small>{square.name()}</span>
+  </div>
+}
+
+// A finger can't hover or right-click, so it gets buttons.
+view Choices(move: Move) {
+  live is_crossed = game.work.is_crossed(game.at, move)
+
+  <span class="choices">
+    <button on.click={game.toggle_cross(move)}>
+      if @is_crossed { "Rub out" } else { "Cross out" }
+    </button>
+    <button class="primary" disabled={@is_crossed} on.click={game.pin(move)}>"Pin"</button>
+  </span>
+}

@@ -1,0 +1,44 @@
+import test_tabs { BrowserTab, css, open_blank_tab }
+import ./playing { errand_after, pins, tally }
+
+with test_tabs
+
+fn below(tab: BrowserTab) -> Text {
+  ["saffron", "turtle", "indigo"].map(who => tab.name_of(css(".readout .{who}"))).join(", ")
+}
+
+fn phone() -> BrowserTab {
+  tab = open_blank_tab()
+  tab.add_touch_screen()
+  tab.visit("/?level=errand&map=1")
+  tab
+}
+
+test "the readout says what's under the fliers, or would be after a move" {
+  tab = errand_after(0)
+  expect below(tab) == "Saffron over a roof at D6, Turtle over grass at E4, Indigo over grass at F2"
+  tab.hover("Saffron to D5")
+  expect below(tab)
+    == "Saffron over grass at D5, Turtle over a pond at E3, Indigo over a roof at F1"
+  expect tab.is_visible("Both geese fly north.")
+}
+
+test "one tap tries a move, and a second pins it" {
+  tab = phone()
+  tab.tap("Saffron to D5")
+  tab.tap("Saffron to D7")
+  expect pins(tab) == "D6-F2" and below(tab).starts_with("Saffron over a pond at D7")
+  tab.tap("Saffron to D7")
+  expect pins(tab) == "D6-F2 D7-F3" and tally(tab) == "0 grumbles, 0 hints"
+  expect tab.count(css(".ghost")) == 0
+}
+
+test "a finger has buttons to cross out, rub out and pin" {
+  tab = phone()
+  tab.tap("Indigo to F3")
+  tab.tap("Cross out")
+  expect tab.count(css(".crossed")) == 2 and tab.is_disabled("Pin")
+  tab.tap("Rub out")
+  tab.tap("Pin")
+  expect pins(tab) == "D6-F2 D7-F3" and not tab.is_visible("Pin")
+}
