@@ -30,11 +30,6 @@ html, body { background: var(--paper) }
   padding: 0 1.25rem 1rem;
 }
 
-.page > header { display: flex; align-items: center; gap: 0.5rem 1.25rem; min-height: 4.25rem }
-
-h1 { margin: 0 auto 0 var(--margin); font-size: 1.7rem; white-space: nowrap }
-h1 em { color: var(--primary-text); font-weight: 400 }
-
 main { display: grid; grid-template: var(--board) / var(--board) minmax(0, 1fr); gap: 1.5rem }
 
 .panel { display: flex; flex-direction: column; gap: 0.7rem; padding-top: var(--margin) }

@@ -1,10 +1,18 @@
 // Flies the geese to the beat that the game is at, forward or backward.
+import ./address
 import ./game
 
 const seconds_a_beat = 0.5
 
 // How far along the pinned beats the geese are drawn.
 pub var time = F64(game.at)
+
+// In a puzzle that has just been opened, they're already where the player left them.
+task arrive {
+  restart on address.edition
+
+  @time = F64(game.work.pinned.size)
+}
 
 task catch_up {
   restart on game.at

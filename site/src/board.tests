@@ -30,11 +30,11 @@ test "a move isn't offered if either goose would leave the map" {
 test "pointing at a move shows where all three would be" {
   tab = errand_after(0)
   tab.hover("Indigo to H4")
-  expect position(tab, ".ghost .saffron") == "210 330"
-  expect position(tab, ".ghost .middle") == "330 270"
-  expect position(tab, ".ghost .indigo") == "450 210"
+  expect position(tab, ".preview .saffron") == "210 330"
+  expect position(tab, ".preview .middle") == "330 270"
+  expect position(tab, ".preview .indigo") == "450 210"
   tab.hover(css("h1"))
-  expect tab.count(css(".ghost")) == 0
+  expect tab.count(css(".preview")) == 0
 }
 
 test "the geese fly to each beat that's pinned, and leave their paths behind" {
@@ -56,7 +56,7 @@ test "a move that goes against a remark is refused and crossed out" {
   tab.click("Indigo to G2")
   expect pins(tab) == "D6-F2"
   expect tab.texts(css(".broken")) == ["A goose is over a pond."]
-  expect tab.count(css(".crossed")) == 2 and tab.count(css(".ghost.refused")) == 1
+  expect tab.count(css(".crossed")) == 2 and tab.count(css(".preview.refused")) == 1
 }
 
 test "a move that's crossed out can't be pinned until the cross is rubbed out" {

@@ -1,6 +1,9 @@
 // The state of the game, and everything that the player can do to it.
-import ./attempt { Notes }
+import storage
+import ./address
+import ./attempt { Attempt }
 import ./hint { Hint }
+import ./logbook { Logbook }
 import ./remark { Beat, Remark }
 import ./setter
 import ./stick { Move }
@@ -8,8 +11,14 @@ import ./stick { Move }
 // What the turtle has to say about the last thing that the player did.
 pub type News = objection(Beat, Remark) | hinted(Hint)
 
-pub live puzzle = setter.set(:errand, 1)
-pub var work = attempt.resume(setter.set(:errand, 1), Notes {})
+live saved = storage.slot("two-geese", Logbook(), on.outside_change: go_to_end())
+
+pub live book = @saved.value
+pub live puzzle = setter.set(address.edition.level, address.edition.seed)
+
+// The attempt is worked out from what's saved, so a reload or a second tab always agrees with it.
+pub live work = attempt.resume(@puzzle, @book.notes_on(address.edition))
+
 pub var news: News? = none
 
 // This is none while the geese are at the last beat that's pinned.
@@ -43,6 +52,17 @@ pub fn tap(move: Move) {
   if @tapped == move { pin(move) } else { @tapped = move }
 }
 
+task open_puzzle {
+  restart on address.edition
+
+  go_to_end()
+}
+
+fn save(changed: Attempt) {
+  (edition, notes) = (address.edition, changed.notes())
+  @saved.change(it => it.write(edition, notes))
+}
+
 pub fn go_to(count: Int) {
   if not 0 <= count <= @work.pinned.size { return }
   @rewound_to = if count < @work.pinned.size { count } else { none }
@@ -51,31 +71,38 @@ pub fn go_to(count: Int) {
   @tapped = none
 }
 
+fn go_to_end() { go_to(@work.pinned.size) }
+
 // A move that goes against a remark earns a grumble, and is crossed out so that it can't earn two.
 pub fn pin(move: Move) {
   index = @at
   beat = @options.first_where(option => option.move == move) else return
   if @work.is_crossed(index, move) { return }
 
-  if @work.objection(index, beat) is some(said) {
-    @work.grumbles += 1
-    @work.set_crossed(index, move, true)
+  var changed = copy @work
+  if changed.objection(index, beat) is some(said) {
+    changed.grumbles += 1
+    changed.set_crossed(index, move, true)
+    save(changed)
     @news = :objection(beat, said)
-  } else {
-    _ = @work.pin(index, move)
+  } else if changed.pin(index, move) {
+    save(changed)
     go_to(index + 1)
   }
 }
 
 pub fn toggle_cross(move: Move) {
-  if not @options.any(option => option.move == move) { return }
-  @work.set_crossed(@at, move, not @work.is_crossed(@at, move))
+  var changed = copy @work
+  changed.set_crossed(@at, move, not changed.is_crossed(@at, move))
+  save(changed)
   @news = none
 }
 
 pub fn take_hint() {
   given = hint.next_for(@work) else return
-  given.apply(edit @work)
-  go_to(@work.pinned.size)
+  var changed = copy @work
+  given.apply(edit changed)
+  save(changed)
+  go_to_end()
   @news = :hinted(given)
 }

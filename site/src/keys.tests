@@ -36,5 +36,5 @@ test "a key for a move that would leave the map does nothing" {
   tab.press("right")
   tab.press("x")
   tab.press("enter")
-  expect current_beat(tab) == "9" and tab.count(css(".ghost, .crossed")) == 0
+  expect current_beat(tab) == "9" and tab.count(css(".preview, .crossed")) == 0
 }

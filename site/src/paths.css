@@ -12,7 +12,7 @@ path { fill: none; stroke-linecap: round }
 .middle { --goose: var(--turtle) }
 .ring { fill: none; stroke: var(--goose); stroke-width: 4.5 }
 .pole { stroke: var(--ink); stroke-width: 2; stroke-dasharray: 5 6 }
-.ghost path.casing { stroke-width: 5; opacity: 0.7 }
+.preview path.casing { stroke-width: 5; opacity: 0.7 }
 .refused .ring, .refused .pole { stroke: var(--wrong) }
 
 @media (prefers-reduced-motion: no-preference) {

@@ -34,7 +34,7 @@ pub view Arcs(from: Stick, options: List<Beat>) {
 
 // Where a move would leave all three. It's made of rings, so that the ground shows through.
 pub view Ghost(stick: Stick, is_refused: Bool) {
-  <g class="ghost" class.refused={is_refused}>
+  <g class="preview" class.refused={is_refused}>
     <path class="casing" d="M{place(stick.saffron)}L{place(stick.indigo)}"/>
     <path class="pole" d="M{place(stick.saffron)}L{place(stick.indigo)}"/>
     <g class="middle" transform={over(stick.turtle())}><Ring/></g>

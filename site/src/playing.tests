@@ -1,4 +1,4 @@
-// Helpers for page tests. Most of those play the Errand on map 1, which was solved by hand.
+// Helpers for page tests. Most of those play the Errand with seed 1, which was solved by hand.
 import test_tabs { BrowserTab, css, open_tab }
 
 pub const errand: [Str; 9] = [
@@ -15,7 +15,7 @@ pub const errand: [Str; 9] = [
 
 // Opens the Errand, and pins this many of its beats.
 pub fn errand_after(count: Size) -> BrowserTab {
-  tab = open_tab("/?level=errand&map=1")
+  tab = open_tab("/?level=errand&seed=1")
   for target in errand[..count] { tab.click(target) }
   tab
 }

@@ -10,7 +10,7 @@ fn below(tab: BrowserTab) -> Text {
 fn phone() -> BrowserTab {
   tab = open_blank_tab()
   tab.add_touch_screen()
-  tab.visit("/?level=errand&map=1")
+  tab.visit("/?level=errand&seed=1")
   tab
 }
 
@@ -30,7 +30,7 @@ test "one tap tries a move, and a second pins it" {
   expect pins(tab) == "D6-F2" and below(tab).starts_with("Saffron over a pond at D7")
   tab.tap("Saffron to D7")
   expect pins(tab) == "D6-F2 D7-F3" and tally(tab) == "0 grumbles, 0 hints"
-  expect tab.count(css(".ghost")) == 0
+  expect tab.count(css(".preview")) == 0
 }
 
 test "a finger has buttons to cross out, rub out and pin" {

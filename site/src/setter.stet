@@ -1,4 +1,5 @@
 // Sets a puzzle. The turtle starts by saying everything, and his remarks are taken away one by one.
+import json { Json }
 import random { Rng }
 import ./clues { Clues }
 import ./deduction { is_deducible }
@@ -14,6 +15,8 @@ pub table Level | title: Str  | beats: Size | lookahead: Size {
   crossing      | "Crossing"  | 12          | 2
   migration     | "Migration" | 16          | 3
 }
+
+pub Level is Json
 
 pub type Puzzle {
   pub readonly clues: Clues,

@@ -1,0 +1,42 @@
+// Which puzzle is open. The address says, as in "?level=errand&seed=7", and with no seed it's
+// today's.
+import router
+import time
+import ./logbook { Edition }
+import ./setter { Level }
+
+// A date's seed has eight digits, so one that's drawn from below this is never a day's.
+const random_seeds = 1_000_000
+
+var today = todays_seed()
+
+live given_seed = router.query("seed")?.to_int()
+
+pub live edition = Edition {
+  level: Level.from_name(router.query("level") else "") else :hop,
+  seed: @given_seed else @today,
+}
+
+pub live is_today = @edition.seed == @today
+
+// The player's own date, as in 20270108.
+fn todays_seed() -> Int {
+  date = time.date(Clock.now() + 1m * Window.utc_offset_minutes())
+  date.year * 10_000 + date.month * 100 + date.day
+}
+
+// The address of this seed's puzzle at another level.
+pub fn of_level(level: Level) -> Href {
+  seed = @given_seed else return "?level={level.name}"
+  "?level={level.name}&seed={seed}"
+}
+
+pub fn open_random() {
+  router.push("?level={@edition.level.name}&seed={Random.below(random_seeds)}")
+}
+
+// The page may have been open since yesterday.
+pub fn open_today() {
+  @today = todays_seed()
+  if @given_seed is not none { router.push("?level={@edition.level.name}") }
+}

@@ -1,0 +1,92 @@
+import test_tabs { BrowserTab, css, open_blank_tab, open_tab, wait }
+import ./playing { current_beat, errand_after, pins, position, tally }
+
+with test_tabs
+
+fn remarks(tab: BrowserTab) -> List<Text> { tab.texts(css(".remark")) }
+
+fn remarks_on(date: time.Date) -> List<Text> {
+  remarks(open_tab("/?level=hop&seed={"{date}".replace("-", "")}", browser: "other"))
+}
+
+test "the page opens on today's Hop, and Today moves on with the date" {
+  tab = open_tab("/")
+  first = remarks(tab)
+  expect first == remarks_on(time.date(Clock.now()))
+  wait(24h)
+  tab.click("Today")
+  expect remarks(tab) != first and remarks(tab) == remarks_on(time.date(Clock.now()))
+}
+
+test "today is the player's own date" {
+  for (zone, offset) in [("Pacific/Kiritimati", 14h), ("Pacific/Pago_Pago", -11h)] {
+    tab = open_blank_tab()
+    tab.set_time_zone(zone)
+    tab.visit("/")
+    expect remarks(tab) == remarks_on(time.date(Clock.now() + offset))
+  }
+}
+
+test "an address that makes no sense opens today's Hop, and any whole number is a seed" {
+  expect remarks(open_tab("/?level=moon&seed=cheese")) == remarks(open_tab("/"))
+  expect open_tab("/?seed=-9223372036854775808").count(css(".beat")) == 7
+}
+
+test "each level has the beats that it says, and keeps its own pins" {
+  tab = errand_after(2)
+  expect tab.texts(css("nav small")) == ["6 beats", "9 beats", "12 beats", "16 beats"]
+  tab.click("Back")
+  for (title, beats) in [("Hop", 6), ("Crossing", 12), ("Migration", 16)] {
+    tab.click(title)
+    expect tab.count(css(".beat")) == beats + 1 and current_beat(tab) == "1"
+  }
+
+  tab.click("Errand")
+  expect pins(tab) == "D6-F2 D7-F3 H7-F3" and current_beat(tab) == "3"
+  expect position(tab, ".goose.saffron") == "450.0 390.0"
+}
+
+test "a new map leaves the old one behind, and the browser's Back returns to it" {
+  tab = errand_after(1)
+  first = remarks(tab)
+  tab.click("Saffron to C7")
+  tab.click("New map")
+  expect tab.address().contains("level=errand") and remarks(tab) != first
+  expect tally(tab) == "0 grumbles, 0 hints" and tab.count(css(".preview, .crossed")) == 0
+  tab.back()
+  expect remarks(tab) == first and pins(tab) == "D6-F2 D7-F3"
+}
+
+test "a reload keeps the pins, the crosses and the tally" {
+  tab = errand_after(1)
+  tab.click("Saffron to B5")
+  tab.reload()
+  expect pins(tab) == "D6-F2 D7-F3" and tally(tab) == "1 grumble, 0 hints"
+  expect tab.name_of(css(".crossed")) == "Saffron to B5"
+}
+
+test "a level is marked once it's solved" {
+  tab = errand_after(8)
+  expect not tab.is_visible("Errand, solved")
+  tab.click("Indigo to J8")
+  expect tab.is_visible("Errand, solved") and tab.is_visible("Hop")
+}
+
+test "tabs that play at the same time lose none of each other's work" {
+  (first, second) = (errand_after(1), errand_after(0))
+  third = open_tab("/?level=hop&seed=1")
+  second.click("Saffron to H7")
+  third.click("Hint")
+  first.click("Indigo to D5")
+  third.reload()
+  expect pins(second) == "D6-F2 D7-F3 H7-F3 H7-D5" and tally(third) == "0 grumbles, 1 hint"
+}
+
+test "the game goes on when what's saved is damaged, or nothing can be saved" {
+  tab = errand_after(1)
+  tab.store(:local, "two-geese", "\{ not json")
+  tab.reload()
+  tab.set_storage_full(true)
+  for target in playing.errand[..2] { tab.click(target) }
+  expect pins(tab) == "D6-F2 D7-F3 H7-F3"
+}

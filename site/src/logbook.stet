@@ -1,0 +1,46 @@
+// What's kept in the browser: the player's notes on the puzzles that they've worked on lately.
+import json { Json }
+import ./attempt { Notes }
+import ./setter { Level }
+
+// A level and a seed are all that it takes to set a puzzle again.
+pub data Edition { level: Level, seed: Int }
+
+data Entry { edition: Edition, notes: Notes }
+
+// The entry that was written last comes first.
+pub type Logbook { entries: List<Entry> = [] }
+
+pub Edition is Json
+Entry is Json
+pub Logbook is Json
+
+// A browser's storage is small, and this is some months of daily play.
+const most_entries = 400
+
+pub fn Logbook.new() -> Logbook { Logbook {} }
+
+pub fn Logbook.notes_on(self, edition: Edition) -> Notes {
+  @entries.first_where(entry => entry.edition == edition)?.notes else Notes {}
+}
+
+pub fn Logbook.is_solved(self, edition: Edition) -> Bool {
+  @notes_on(edition).moves.size == edition.level.beats
+}
+
+pub fn Logbook.write(edit self, edition: Edition, notes: Notes) {
+  @entries.retain(entry => entry.edition != edition)
+  @entries.insert(0, Entry { edition, notes })
+  @entries.truncate(most_entries)
+}
+
+test "the logbook forgets the puzzle that has been left alone longest" {
+  var book = Logbook()
+  for seed in 0..most_entries {
+    book.write(Edition { level: :hop, seed }, Notes { hints: 1 })
+  }
+
+  book.write(Edition { level: :hop, seed: 0 }, Notes { hints: 2 })
+  book.write(Edition { level: :errand, seed: 0 }, Notes { hints: 3 })
+  expect [0, 1, 2].map(seed => book.notes_on(Edition { level: :hop, seed }).hints) == [2, 0, 1]
+}

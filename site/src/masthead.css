@@ -1,0 +1,25 @@
+header { display: flex; align-items: center; gap: 0.3rem 1.5rem; min-height: 4.25rem; padding-top: 0.4rem }
+
+h1 { margin: 0 0 0 var(--margin); font-size: 1.7rem; white-space: nowrap }
+h1 em { color: var(--primary-text); font-weight: 400 }
+
+nav { display: flex; gap: 2px; padding: 3px; border-radius: 0.8rem; background: var(--rule) }
+
+a {
+  flex: 1;
+  padding: 0.25rem 0.85rem;
+  border-radius: 0.65rem;
+  color: inherit;
+  font-size: 0.9rem;
+  font-weight: 600;
+  line-height: 1.2;
+  text-align: center;
+  text-decoration: none;
+  white-space: nowrap;
+}
+
+a:hover { background: color-mix(in srgb, var(--sheet) 50%, transparent) }
+a[aria-current] { background: var(--sheet); box-shadow: 0 1px 3px rgb(0 0 0 / 0.18) }
+small { display: block; font-size: 0.7rem; font-weight: 400; line-height: 1.2 }
+
+.tools { display: flex; gap: 0.15rem; margin-left: auto }

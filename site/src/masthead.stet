@@ -1,0 +1,38 @@
+// The top of the page, where a puzzle is chosen.
+import icons { Icon }
+import ./address
+import ./game
+import ./logbook { Edition }
+import ./setter { Level }
+
+pub view Masthead() {
+  <header>
+    <h1>"Two Geese " <em>"and a"</em> " Stick"</h1>
+    <nav aria-label="Levels">
+      for level in Level.all { <LevelLink level={level}/> }
+    </nav>
+    <div class="tools">
+      <button class="ghost" aria-pressed={address.is_today} on.click={address.open_today()}>
+        <Icon name={icons.sun}/><span>"Today"</span>
+      </button>
+      <button class="ghost" on.click={address.open_random()}>
+        <Icon name={icons.dices}/><span>"New map"</span>
+      </button>
+    </div>
+  </header>
+}
+
+view LevelLink(level: Level) {
+  live is_solved = game.book.is_solved(Edition { ..address.edition, level })
+
+  <a
+    href={address.of_level(level)}
+    aria-label="{level.title}{if @is_solved { ", solved" } else { "" }}"
+    aria-current={if level == address.edition.level { "page" }}
+  >
+    {level.title}
+    <small>
+      if @is_solved { "✓ solved" } else { "{level.beats} beats" }
+    </small>
+  </a>
+}
