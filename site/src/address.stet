@@ -1,5 +1,6 @@
 // Which puzzle is open. The address says, as in "?level=errand&seed=7", and with no seed it's
 // today's.
+import browser
 import router
 import time
 import ./logbook { Edition }
@@ -39,4 +40,10 @@ pub fn open_random() {
 pub fn open_today() {
   @today = todays_seed()
   if @given_seed is not none { router.push("?level={@edition.level.name}") }
+}
+
+// A whole address that opens this puzzle on any day.
+pub fn link() -> Text {
+  page = "{window.location.origin}{window.location.pathname}"
+  "{page}?level={@edition.level.name}&seed={@edition.seed}"
 }

@@ -1,8 +1,12 @@
 // Two Geese and a Stick. This file lays out the page.
 import site
+import widgets/dialog
+import widgets/toasts
 import ./board { Board }
 import ./commentary { Commentary }
 import ./controls { Controls }
+import ./finale { Finale }
+import ./game
 import ./keys
 import ./masthead { Masthead }
 import ./narrator { Narrator }
@@ -19,9 +23,11 @@ view Page() {
       <div class="panel">
         <Narrator/>
         <div class="log"><Commentary/></div>
-        <Readout/>
+        if game.is_solved { <Finale/> } else { <Readout/> }
         <Controls/>
       </div>
     </main>
+    <dialog.ConfirmDialog/>
+    <toasts.ToastList/>
   </div>
 }

@@ -1,5 +1,6 @@
 // The map, with everything that's drawn on it.
 import ./animation
+import ./finale { Bubble, Feathers }
 import ./fliers { Fliers }
 import ./game
 import ./motion
@@ -7,6 +8,9 @@ import ./paths { Arcs, Ghost, Trail }
 import ./scenery { Scenery, side }
 import ./stick { Goose, map_size }
 import ./targets { Targets }
+import ./words
+
+live pose = motion.pose_at(game.puzzle.clues.take_off, game.work.pinned, animation.time)
 
 pub view Board() {
   <div class="board">
@@ -19,6 +23,11 @@ pub view Board() {
     <div class="map">
       <Picture/>
       <Targets/>
+      if game.news == :landed { <Feathers/> }
+      if game.replay.running and game.at > 0 {
+        remarks = game.puzzle.clues.commentary[game.at - 1]
+        <Bubble key={game.at} text={words.chatter(remarks, game.at - 1)} at={@pose.turtle().at}/>
+      }
     </div>
   </div>
 }
@@ -34,7 +43,7 @@ view Picture() {
     }
     <Arcs key={game.at} from={game.work.stick_at(game.at)} options={game.options}/>
     <g class="aloft" class.faded={game.aimed is not none}>
-      <Fliers pose={motion.pose_at(@clues.take_off, game.work.pinned, animation.time)}/>
+      <Fliers pose={@pose}/>
     </g>
     <Preview/>
   </svg>

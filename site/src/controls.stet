@@ -1,5 +1,8 @@
 // The buttons under the commentary.
 import icons { Icon }
+import widgets/dialog
+import ./address
+import ./attempt { Notes }
 import ./game
 import ./words
 
@@ -15,5 +18,27 @@ pub view Controls() {
       <Icon name={icons.lightbulb}/>"Hint"
     </button>
     <p class="tally">{words.tally(game.work.grumbles, game.work.hints)}</p>
+    <button
+      class="ghost icon"
+      aria-label="Start over"
+      title="Start over"
+      disabled={game.work.notes() == Notes {}}
+      on.click={await ask_to_start_over()}
+    >
+      <Icon name={icons.eraser}/>
+    </button>
   </div>
+}
+
+fn ask_to_start_over() {
+  edition = address.edition
+  is_sure = await dialog.confirm(
+    "Start this puzzle over?",
+    detail: "Its pins, crosses, grumbles and hints will all be cleared.",
+    accept: "Clear it",
+    is_destructive: true,
+  )
+
+  // The browser's Back button can open another puzzle while the question waits.
+  if is_sure and address.edition == edition { game.start_over() }
 }

@@ -1,7 +1,7 @@
 // The state of the game, and everything that the player can do to it.
 import storage
 import ./address
-import ./attempt { Attempt }
+import ./attempt { Attempt, Notes }
 import ./hint { Hint }
 import ./logbook { Logbook }
 import ./remark { Beat, Remark }
@@ -9,7 +9,7 @@ import ./setter
 import ./stick { Move }
 
 // What the turtle has to say about the last thing that the player did.
-pub type News = objection(Beat, Remark) | hinted(Hint)
+pub type News = objection(Beat, Remark) | hinted(Hint) | landed
 
 live saved = storage.slot("two-geese", Logbook(), on.outside_change: go_to_end())
 
@@ -65,13 +65,14 @@ fn save(changed: Attempt) {
 
 pub fn go_to(count: Int) {
   if not 0 <= count <= @work.pinned.size { return }
+  replay.stop()
   @rewound_to = if count < @work.pinned.size { count } else { none }
   @news = none
   @hovered = none
   @tapped = none
 }
 
-fn go_to_end() { go_to(@work.pinned.size) }
+pub fn go_to_end() { go_to(@work.pinned.size) }
 
 // A move that goes against a remark earns a grumble, and is crossed out so that it can't earn two.
 pub fn pin(move: Move) {
@@ -88,6 +89,7 @@ pub fn pin(move: Move) {
   } else if changed.pin(index, move) {
     save(changed)
     go_to(index + 1)
+    if @is_solved { @news = :landed }
   }
 }
 
@@ -104,5 +106,23 @@ pub fn take_hint() {
   given.apply(edit changed)
   save(changed)
   go_to_end()
-  @news = :hinted(given)
+  @news = if @is_solved { :landed } else { :hinted(given) }
+}
+
+pub fn start_over() {
+  save(attempt.resume(@puzzle, Notes {}))
+  go_to(0)
+}
+
+// Flies the whole flight again, slowly enough to read what the turtle says.
+pub action replay() {
+  restart if running
+
+  @news = none
+  for count in 0..=@work.pinned.size {
+    @rewound_to = count
+    await sleep(2s)
+  }
+
+  @rewound_to = none
 }

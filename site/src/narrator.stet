@@ -4,7 +4,7 @@ import ./speech { Mood }
 
 live saying = match game.news {
   some(:objection(beat, said)) => speech.objection(beat, said, game.puzzle.clues.land)
-  some(:hinted(given)) if not game.is_solved => speech.advice(given)
+  some(:hinted(given)) => speech.advice(given)
   else => speech.prompt(game.work, game.at)
 }
 

@@ -16,7 +16,7 @@ pub view Readout() {
       <Choices move={move}/>
     } else if game.aimed is some(beat) {
       <p>"{words.deed(beat)}."</p>
-    } else if not game.is_solved {
+    } else {
       <p class="for-mouse">"Click a ring to pin it. Right-click to cross it out."</p>
       <p class="for-touch">"Tap a ring to try it."</p>
     }

@@ -13,10 +13,7 @@ pub data Speech { mood: Mood = :chatty, text: Text }
 // What he says when there's no news, with the geese at this beat.
 pub fn prompt(work: Attempt, at: Size) -> Speech {
   if work.is_solved() {
-    return Speech {
-      mood: :pleased,
-      text: "That’s just how it went! And they said that I’d never keep my grip.",
-    }
+    return Speech { mood: :pleased, text: verdict(work.grumbles, work.hints) }
   }
 
   is_stuck = work.options(at).all(beat => work.is_crossed(at, beat.move))
@@ -33,6 +30,12 @@ pub fn prompt(work: Attempt, at: Size) -> Speech {
   }
 
   Speech { text }
+}
+
+table verdict(grumbles: Int, hints: Int) -> Text {
+  0 | 0 => "That’s just how it went, and I never had to correct you. At last, somebody who listens!"
+  _ | 0 => "That’s just how it went, and with no hints. I’ll forget the grumbling if you will."
+  _ | _ => "That’s just how it went! We make a fine team. I do the talking."
 }
 
 pub fn objection(beat: Beat, said: Remark, land: Land) -> Speech {

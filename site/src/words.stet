@@ -37,6 +37,12 @@ pub fn aside(remarks: [Remark], index: Size) -> Text {
   asides(last)[index % 3]
 }
 
+// All that he said about a beat, as one speech.
+pub fn chatter(remarks: [Remark], index: Size) -> Text {
+  if remarks.is_empty() { return "…" }
+  "{remarks.map(fact).join(" ")} {aside(remarks, index)}"
+}
+
 const silences: [Str; 4] = [
   "Not a word. He swallowed a fly.",
   "He has his eyes shut.",

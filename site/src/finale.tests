@@ -1,0 +1,81 @@
+import test_tabs { css, open_tab, wait }
+import ./playing { current_beat, errand_after, pins, position, speech, tally }
+
+with test_tabs
+
+test "the last pin is cheered, and the next level is offered" {
+  tab = errand_after(8)
+  expect tab.count(css(".feathers")) == 0 and not tab.is_visible("Watch")
+  tab.click("Indigo to J8")
+  expect tab.count(css(".feathers")) == 1 and tab.is_disabled("Hint")
+  expect speech(tab).contains("I never had to correct you")
+  tab.click("Try the Crossing")
+  expect tab.address().ends_with("?level=crossing&seed=1") and tab.count(css(".feathers")) == 0
+}
+
+test "the turtle's verdict remembers a grumble" {
+  tab = errand_after(8)
+  tab.click("Saffron to G5")
+  tab.click("Indigo to J8")
+  expect speech(tab).contains("with no hints. I’ll forget the grumbling")
+}
+
+test "hints alone finish the hardest level, which leads to another map" {
+  set_time_limit(120s)
+  tab = open_tab("/?level=migration&seed=1")
+  while tab.is_enabled("Hint") { tab.click("Hint") }
+  expect speech(tab).contains("We make a fine team")
+  tab.click("Fly another")
+  expect current_beat(tab) == "1" and tab.address().contains("level=migration")
+}
+
+test "watching flies each beat in turn, with its remarks" {
+  tab = errand_after(9)
+  tab.set_frame_rate(10)
+  tab.click("Watch")
+  wait(5s)
+  expect tab.texts(css(".bubble")) == ["I’m over a roof. Good morning, chimney!"]
+  expect current_beat(tab) == "2" and position(tab, ".fliers .turtle") == "390.0 270.0"
+  wait(16s)
+  expect current_beat(tab) == "9" and tab.is_visible("Watch") and tab.count(css(".bubble")) == 0
+}
+
+test "watching ends as soon as the player does anything else" {
+  tab = errand_after(9)
+  tab.set_frame_rate(10)
+  for (target, beat) in [("Stop", "9"), ("Forward", "2"), ("Hop", "1")] {
+    tab.click("Watch")
+    wait(3s)
+    tab.click(target)
+    expect tab.count(css(".bubble")) == 0
+    wait(3s)
+    expect current_beat(tab) == beat
+  }
+}
+
+test "what's shared has the score, and a link that opens the same puzzle on another day" {
+  tab = open_tab("/")
+  while tab.is_enabled("Hint") { tab.click("Hint") }
+  tab.click("Share")
+  [score, link] = (tab.copied() else "").lines() else panic("two lines are copied")
+  expect score == "Two Geese and a Stick 🐢 Hop: {tally(tab)}" and link.starts_with("http")
+
+  remarks = tab.texts(css(".remark"))
+  tab.close()
+  wait(48h)
+  friend = open_tab("/?{link.cut('?').1 else ""}", browser: "friend")
+  expect friend.texts(css(".remark")) == remarks
+}
+
+test "starting over asks first, and then clears everything" {
+  tab = errand_after(2)
+  tab.click("Hint")
+  tab.click("Start over")
+  tab.press("escape")
+  expect pins(tab) == "D6-F2 D7-F3 H7-F3"
+  tab.click("Start over")
+  tab.click("Clear it")
+  expect pins(tab) == "D6-F2"
+    and tally(tab) == "0 grumbles, 0 hints"
+    and tab.is_disabled("Start over")
+}
