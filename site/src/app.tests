@@ -24,3 +24,12 @@ test "a whole flight can be pinned, and then there are no more moves" {
   expect pins(tab) == "D6-F2 D7-F3 H7-F3 H7-D5 H7-D9 F5-D9 F5-H9 G5-I9 H5-J9 H4-J8"
   expect tab.count(css(".target")) == 0
 }
+
+test "the game takes no keys while the help is open" {
+  tab = errand_after(1)
+  tab.click("How to play")
+  expect tab.count(css(".help figure")) == 2
+  tab.press("h")
+  tab.click("Let’s fly")
+  expect tab.count(css(".help")) == 0 and playing.tally(tab) == "0 grumbles, 0 hints"
+}

@@ -2,10 +2,13 @@
 import icons { Icon }
 import ./address
 import ./game
+import ./help { Help }
 import ./logbook { Edition }
 import ./setter { Level }
 
 pub view Masthead() {
+  var shows_help = false
+
   <header>
     <h1>"Two Geese " <em>"and a"</em> " Stick"</h1>
     <nav aria-label="Levels">
@@ -18,8 +21,12 @@ pub view Masthead() {
       <button class="ghost" on.click={address.open_random()}>
         <Icon name={icons.dices}/><span>"New map"</span>
       </button>
+      <button class="ghost" on.click={@shows_help = true}>
+        <Icon name={icons.circle_question_mark}/><span>"How to play"</span>
+      </button>
     </div>
   </header>
+  if @shows_help { <Help on.close={@shows_help = false}/> }
 }
 
 view LevelLink(level: Level) {

@@ -1,0 +1,13 @@
+.help { width: min(40rem, 100vw - 1.5rem); max-width: none; background: var(--sheet) }
+
+h2 { font: 700 1.6rem var(--font-heading); outline: none }
+p, li, figcaption { color: var(--foreground); font-size: 0.93rem; line-height: 1.4 }
+ul { display: grid; gap: 0.3rem; margin: 0; padding-left: 1.1rem }
+
+.examples { display: grid; grid-template-columns: 1fr 1fr; gap: 1rem }
+
+figure { margin: 0 }
+figcaption { margin-top: 0.4rem }
+svg { display: block; width: 100%; height: auto; overflow: visible }
+rect { fill: #e2ebbb }
+rect.mown { fill: #d3e0a3 }
