@@ -8,6 +8,8 @@
   --paper: light-dark(#f8f3e4, #1b211d);
   --sheet: light-dark(#fffdf6, #252d27);
   --rule: light-dark(#ebe3cc, #39443b);
+  --secondary: var(--rule);
+  --accent: var(--rule);
   --ink: #33302a;
   --turtle: #2c7a4b;
   --wrong: #c62f3b;
@@ -23,25 +25,35 @@
 html, body { background: var(--paper) }
 
 .page {
-  --board: min(100dvh - 6rem, 58vw, 54rem);
+  --board: min(max(100dvh - 6rem, 20rem), 54vw, 54rem);
 
   max-width: calc(var(--board) + 36rem);
   margin: 0 auto;
   padding: 0 1.25rem 1rem;
 }
 
-main { display: grid; grid-template: var(--board) / var(--board) minmax(0, 1fr); gap: 1.5rem }
+main { display: grid; grid-template: minmax(var(--board), auto) / var(--board) minmax(0, 1fr); gap: 1.5rem }
 
 .panel { display: flex; flex-direction: column; gap: 0.7rem; padding-top: var(--margin) }
 
-.log {
-  flex: 1;
-  min-height: 0;
-  overflow-y: auto;
-  border: 1px solid var(--rule);
-  border-radius: var(--radius);
-  background: var(--sheet);
-  font-size: 0.92rem;
+/* On a narrow screen the map goes on top, and the commentary gets whatever height is left. */
+@media (orientation: portrait) and (width < 64rem), (width < 42rem) {
+  :root { --margin: 1rem }
+
+  .page {
+    --board: min(100%, max(58dvh, 24rem));
+
+    display: flex;
+    flex-direction: column;
+    max-width: 44rem;
+    min-height: 100dvh;
+    padding: 0 0.5rem 0.5rem;
+  }
+
+  main { flex: 1; grid-template: auto 1fr / minmax(0, 1fr); gap: 0.5rem }
+  .board { justify-self: center; width: var(--board); padding-right: 0.25rem }
+  .panel { gap: 0.4rem; padding-top: 0 }
+  .readout, .finale { order: -1 }
 }
 
 /* These turn an arrow that points north. */

@@ -22,7 +22,7 @@ view Page() {
       <Board/>
       <div class="panel">
         <Narrator/>
-        <div class="log"><Commentary/></div>
+        <Commentary/>
         if game.is_solved { <Finale/> } else { <Readout/> }
         <Controls/>
       </div>

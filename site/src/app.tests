@@ -1,4 +1,4 @@
-import test_tabs { css }
+import test_tabs { css, open_blank_tab, open_tab, wait }
 import ./playing { errand_after, pins }
 
 with test_tabs
@@ -32,4 +32,30 @@ test "the game takes no keys while the help is open" {
   tab.press("h")
   tab.click("Let’s fly")
   expect tab.count(css(".help")) == 0 and playing.tally(tab) == "0 grumbles, 0 hints"
+}
+
+test "the page fits a phone, a tablet and a laptop" {
+  tab = open_blank_tab()
+  tab.add_touch_screen()
+  tab.visit("/?level=errand&seed=1")
+  tab.tap("Saffron to D7")
+  for (width, height) in [
+    (360, 740), (390, 844), (844, 390), (820, 1180), (1024, 768), (1440, 900),
+  ] {
+    tab.resize(width, height)
+    expect not tab.overflows_horizontally(css("html"))
+    (map, ring) = (tab.bounding_box(css(".map")), tab.bounding_box("Saffron to D7"))
+    expect (ring.x - map.x - 0.3 * map.width).abs() < 1.0
+    expect (ring.y - map.y - 0.6 * map.width).abs() < 1.0
+  }
+}
+
+test "the commentary scrolls to keep the current beat in view" {
+  tab = open_tab("/?level=migration&seed=1")
+  tab.resize(390, 844)
+  tab.set_reduced_motion(true)
+  while playing.current_beat(tab) != "9" { tab.press("h") }
+  wait(1s)
+  (box, row) = (tab.bounding_box(css("#commentary")), tab.bounding_box(css("[aria-current=step]")))
+  expect box.y <= row.y and row.y + row.height <= box.y + box.height
 }

@@ -1,5 +1,6 @@
 .board {
   display: grid;
+  align-self: start;
   grid-template: ". letters" var(--margin) "digits map" auto / var(--margin) 1fr;
 }
 

@@ -1,3 +1,13 @@
+section {
+  flex: 1 1 0;
+  min-height: 7.5rem;
+  overflow-y: auto;
+  border: 1px solid var(--rule);
+  border-radius: var(--radius);
+  background: var(--sheet);
+  font-size: 0.92rem;
+}
+
 .beats { margin: 0; padding: 0; list-style: none }
 
 .beat {
@@ -52,4 +62,14 @@
   border-radius: 1rem;
   background: var(--goose);
   color: var(--on-goose);
+}
+
+@media (prefers-reduced-motion: no-preference) {
+  section { scroll-behavior: smooth }
+}
+
+@media (width < 34rem) {
+  section { font-size: 0.85rem }
+  .beat { gap: 0.5rem; padding: 0.3rem 0.5rem }
+  .remark + .aside { display: none }
 }

@@ -1,26 +1,46 @@
 // The list of beats, with what the turtle said about each.
 import icons { Icon }
+import page
+import ./address
 import ./game
 import ./remark { Remark }
 import ./scenery { Tile }
 import ./words
 
+// The beat that stands out is the one to be pinned, or the one on show once there are none left.
+live current = if game.is_solved { game.at - 1 } else { game.at }
+
+// The list scrolls, and the page doesn't, so that the map stays where it is.
+task follow_current {
+  restart on @current, address.edition
+
+  await next_draw()
+  list = page.rect(".beats") else return
+  box = page.rect("#commentary") else return
+  row = page.rect(".beat[aria-current]") else list
+
+  // Most of the room goes to the beats ahead, since those are the clues.
+  top = row.y - list.y - max(box.height - 150.0, 0.0) / 4.0
+  Window.scroll("commentary", 0, top.to_int_clamped(0, 100_000))
+}
+
 pub view Commentary() {
-  <ol class="beats" aria-label="The turtle’s commentary">
-    <li class="beat">
-      <span class="count"><Icon name={icons.flag}/></span>
-      <span class="said"><span class="aside">"Take-off. He promises to keep quiet."</span></span>
-      <Pins count={0} title="Take-off"/>
-    </li>
-    for index, remarks in game.puzzle.clues.commentary key index {
-      <Row index={index} remarks={remarks}/>
-    }
-  </ol>
+  <section id="commentary" aria-label="The turtle’s commentary">
+    <ol class="beats">
+      <li class="beat">
+        <span class="count"><Icon name={icons.flag}/></span>
+        <span class="said"><span class="aside">"Take-off. He promises to keep quiet."</span></span>
+        <Pins count={0} title="Take-off"/>
+      </li>
+      for index, remarks in game.puzzle.clues.commentary key index {
+        <Row index={index} remarks={remarks}/>
+      }
+    </ol>
+  </section>
 }
 
 view Row(index: Size, remarks: List<Remark>) {
-  // The beat that stands out is the one to be pinned, or the one on show once there are none left.
-  live is_current = index == if game.is_solved { game.at - 1 } else { game.at }
+  live is_current = index == @current
 
   <li class="beat" class.flown={index < game.at} aria-current={if @is_current { "step" }}>
     <span class="count">{index + 1}</span>

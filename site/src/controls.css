@@ -1,2 +1,8 @@
-.controls { display: flex; align-items: center; gap: 0.4rem }
-.tally { margin: 0 0 0 auto; color: var(--muted-foreground); font-size: 0.85rem; text-align: right }
+.controls { display: flex; flex-wrap: wrap; align-items: center; gap: 0.4rem }
+.tally { flex: 1; margin: 0; color: var(--muted-foreground); font-size: 0.85rem; text-align: right }
+
+@media (width < 56rem) {
+  .controls { gap: 0.25rem }
+  button { padding-inline: 0.55rem; font-size: 0.85rem }
+  .tally { font-size: 0.72rem; line-height: 1.15 }
+}

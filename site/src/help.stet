@@ -22,7 +22,9 @@ pub view Help(on.close) {
         "On each beat, either " <b>"both geese fly one square"</b> " north, east, south or west…"
       </Example>
       <Example move={:swing(:indigo, :clockwise)}>
-        "…or " <b>"one swings round the other"</b> ", either way, to the nearest square that fits. That’s a turn."
+        "…or "
+        <b>"one swings round the other"</b>
+        ", either way, to the nearest square that fits. That’s a turn."
       </Example>
     </div>
     <Advice/>
@@ -37,15 +39,25 @@ pub view Help(on.close) {
 
 view Advice() {
   <ul>
-    <li><b>"Every remark is true"</b> " of its own beat, and the ground that he names is where that beat ends. What’s in italics is only chatter, and silence tells you nothing."</li>
-    <li><b>"Pick a ring"</b> " to pin a move. If it goes against a remark, he grumbles. Try to finish without that."</li>
-    <li><b>"Read ahead."</b> " After the Hop, several moves may fit a beat, and the wrong ones run out within one beat on an Errand, two on a Crossing and three on a Migration. Going back is free."</li>
+    <li>
+      <b>"Every remark is true"</b>
+      " of its own beat, and the ground that he names is where that beat ends. What’s in italics is only chatter, and silence tells you nothing."
+    </li>
+    <li>
+      <b>"Pick a ring"</b>
+      " to pin a move. If it goes against a remark, he grumbles. Try to finish without that."
+    </li>
+    <li>
+      <b>"Read ahead."</b>
+      " After the Hop, several moves may fit a beat, and the wrong ones run out within one beat on an Errand, two on a Crossing and three on a Migration. Going back is free."
+    </li>
     <li><b>"Just one flight fits,"</b> " so you never have to guess."</li>
   </ul>
 }
 
 view Example(move: Move, children: view()) {
-  live from = stick.between(Square { x: 1, y: 2 }, Square { x: 5, y: 0 }) else panic("the example fits")
+  live from =
+    stick.between(Square { x: 1, y: 2 }, Square { x: 5, y: 0 }) else panic("the example fits")
   live beat = Beat { move, stick: @from.after(move) else panic("the example stays on the map") }
 
   <figure>

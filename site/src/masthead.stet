@@ -16,7 +16,7 @@ pub view Masthead() {
     </nav>
     <div class="tools">
       <button class="ghost" aria-pressed={address.is_today} on.click={address.open_today()}>
-        <Icon name={icons.sun}/><span>"Today"</span>
+        <Icon name={icons.calendar_days}/><span>"Today"</span>
       </button>
       <button class="ghost" on.click={address.open_random()}>
         <Icon name={icons.dices}/><span>"New map"</span>

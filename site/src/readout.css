@@ -1,4 +1,4 @@
-.readout { display: flex; align-items: center; gap: 0.3rem; height: 2.75rem }
+.readout { display: flex; align-items: center; gap: 0.25rem; height: 2.75rem; container-type: inline-size }
 
 [role="img"] {
   display: flex;
@@ -24,4 +24,14 @@ p { margin: 0 0 0 0.4rem; color: var(--muted-foreground); font-size: 0.82rem; li
 @media (hover: none) {
   .for-mouse { display: none }
   .for-touch { display: block }
+}
+
+@container (width < 26rem) {
+  [role="img"] { gap: 0.2rem; padding: 0.25rem 0.25rem 0.25rem 0.2rem; font-size: 0.85rem }
+  small { font-size: 0.6rem }
+  button { padding-inline: 0.55rem; font-size: 0.85rem }
+}
+
+@container (width < 21rem) {
+  small { display: none }
 }

@@ -21,7 +21,7 @@
   content: "";
   position: absolute;
   inset: 5%;
-  border: 0.45cqw solid var(--goose);
+  border: max(0.45cqw, 2px) solid var(--goose);
   border-radius: 28%;
   box-shadow: 0 0 0 0.25cqw #fff, inset 0 0 0 0.25cqw #fff;
 }
