@@ -18,9 +18,10 @@
   --margin: 1.3rem;
 }
 
-/* Whatever belongs to a goose takes its colors from these. */
-.saffron { --goose: #f7a416; --goose-dark: #9a5a00; --on-goose: #3d2500 }
-.indigo { --goose: #5145cd; --goose-dark: #2d2585; --on-goose: #fff }
+/* Whatever belongs to a flier takes its colors from these. */
+.saffron { --flier: #f7a416; --flier-dark: #9a5a00; --on-flier: #3d2500 }
+.indigo { --flier: #5145cd; --flier-dark: #2d2585; --on-flier: #fff }
+.turtle { --flier: var(--turtle); --on-flier: #fff }
 
 html, body { background: var(--paper) }
 

@@ -3,6 +3,7 @@ import ./playing { errand_after, pins }
 
 with test_tabs
 
+// Shared links and saved games rely on a seed always setting the same puzzle, which this pins down.
 test "the commentary gives each beat's remarks" {
   tab = errand_after(0)
   facts = List.filled_by(9, i => tab.texts(css(".beat:nth-child({i + 2}) .remark")).join(" "))
@@ -58,4 +59,14 @@ test "the commentary scrolls to keep the current beat in view" {
   wait(1s)
   (box, row) = (tab.bounding_box(css("#commentary")), tab.bounding_box(css("[aria-current=step]")))
   expect box.y <= row.y and row.y + row.height <= box.y + box.height
+}
+
+test "clicking about at random breaks nothing" {
+  set_time_limit(120s)
+  for pinned in [0, 8] {
+    tab = errand_after(pinned)
+    tab.run_random_steps(60)
+    expect tab.count(css(".fliers .goose")) == 2
+    tab.close()
+  }
 }

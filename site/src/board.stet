@@ -5,6 +5,7 @@ import ./fliers { Fliers }
 import ./game
 import ./motion
 import ./paths { Arcs, Ghost, Trail }
+import ./remark { Beat }
 import ./scenery { Scenery, side }
 import ./stick { Goose, map_size }
 import ./targets { Targets }
@@ -49,11 +50,15 @@ view Picture() {
   </svg>
 }
 
-// A move that the turtle has objected to stays in view until the player aims at another.
+// A move that the turtle has just spoken against stays in view until the player aims at another.
 view Preview() {
-  if game.news is some(:objection(refused, _)) and (game.aimed else refused) == refused {
-    <Ghost stick={refused.stick} is_refused={true}/>
-  } else if game.aimed is some(beat) {
-    <Ghost stick={beat.stick} is_refused={false}/>
+  live refused: Beat? = match game.news {
+    some(:objection(beat, _)) => beat
+    some(:hinted(given)) => given.warns_against()
+    else => none
+  }
+
+  if (if game.aimed is none { @refused } else { game.aimed }) is some(beat) {
+    <Ghost stick={beat.stick} is_refused={@refused == beat}/>
   }
 }

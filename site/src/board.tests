@@ -31,7 +31,7 @@ test "pointing at a move shows where all three would be" {
   tab = errand_after(0)
   tab.hover("Indigo to H4")
   expect position(tab, ".preview .saffron") == "210 330"
-  expect position(tab, ".preview .middle") == "330 270"
+  expect position(tab, ".preview .turtle") == "330 270"
   expect position(tab, ".preview .indigo") == "450 210"
   tab.hover(css("h1"))
   expect tab.count(css(".preview")) == 0

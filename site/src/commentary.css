@@ -32,7 +32,7 @@ section {
   font-weight: 700;
 }
 
-.said { display: flex; flex: 1; flex-wrap: wrap; align-items: center; gap: 0.15rem 0.75rem }
+.said { display: flex; flex: 1; flex-wrap: wrap; align-items: center; gap: 0.3rem 0.75rem }
 .remark { display: inline-flex; align-items: center; gap: 0.35rem; font-weight: 550 }
 .aside { color: var(--muted-foreground); font: italic 0.95em var(--font-heading) }
 
@@ -45,6 +45,9 @@ section {
   border-radius: 20%;
   background: var(--rule);
 }
+
+/* A sign that's about one flier has the ring that the map gives them. */
+.whose { margin-inline: 2px; border-radius: 24%; box-shadow: 0 0 0 2px var(--flier) }
 
 .flown .count { border-color: var(--turtle); background: var(--turtle); color: #fff }
 .beat[aria-current] { background: light-dark(#fdf0c4, #45432a) }
@@ -60,8 +63,8 @@ section {
   width: 2.2rem;
   padding: 0.1rem 0;
   border-radius: 1rem;
-  background: var(--goose);
-  color: var(--on-goose);
+  background: var(--flier);
+  color: var(--on-flier);
 }
 
 @media (prefers-reduced-motion: no-preference) {

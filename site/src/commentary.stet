@@ -78,11 +78,18 @@ view Pins(count: Size, title: Str) {
 // A small picture of a remark, so that a list of them can be read at a glance.
 view Sign(said: Remark) {
   match said {
-    :turtle_over(ground) | :goose_over(_, ground) | :either_over(ground) => <Tile ground={ground}/>
+    :turtle_over(ground) => <span class="sign whose turtle"><Tile ground={ground}/></span>
+    :goose_over(goose, ground) => <span class="sign whose {goose.name}">
+      <Tile ground={ground}/>
+    </span>
+    :either_over(ground) => <Tile ground={ground}/>
     :no_turn => <span class="sign"><Icon name={icons.move}/></span>
     :flew(direction) => <span class="sign {direction.name}"><Icon name={icons.arrow_up}/></span>
     :turned(:clockwise) => <span class="sign"><Icon name={icons.rotate_cw}/></span>
     :turned(:anticlockwise) => <span class="sign"><Icon name={icons.rotate_ccw}/></span>
-    :some_turn | :swung(_) => <span class="sign"><Icon name={icons.drafting_compass}/></span>
+    :swung(goose) => <span class="sign whose {goose.name}">
+      <Icon name={icons.drafting_compass}/>
+    </span>
+    :some_turn => <span class="sign"><Icon name={icons.drafting_compass}/></span>
   }
 }

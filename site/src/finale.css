@@ -18,7 +18,7 @@
   height: 6cqw;
   border: 1px solid rgb(0 0 0 / 0.3);
   border-radius: 100% 0 80% 20%;
-  background: var(--goose, #fff);
+  background: var(--flier, #fff);
 }
 
 strong {
@@ -43,6 +43,20 @@ strong {
   background: #fffdf6;
   color: var(--ink);
   font: 1rem / 1.2 var(--font-heading);
+}
+
+.bubble::after {
+  content: "";
+  position: absolute;
+  top: 100%;
+  left: var(--tail);
+  width: 0.7rem;
+  height: 0.7rem;
+  border: inherit;
+  border-top: none;
+  border-left: none;
+  background: inherit;
+  transform: translate(-50%, -42%) rotate(45deg);
 }
 
 @media (prefers-reduced-motion: no-preference) {

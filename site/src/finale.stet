@@ -65,6 +65,7 @@ pub view Bubble(text: Str, at: Point) {
     class="bubble"
     style.left="{@across}%"
     style.top="{@down}%"
+    style.--tail="{@across}%"
     style.translate="{-@across}% -100%"
   >
     {text}

@@ -13,8 +13,8 @@ path, ellipse { stroke: var(--ink); stroke-width: 1.3; stroke-linecap: round; st
 
 .down { fill: #fff }
 .beak { fill: #f2762e }
-.collar { stroke: var(--goose); stroke-width: 3.5; stroke-linecap: butt }
-.wings { fill: var(--goose) }
+.collar { stroke: var(--flier); stroke-width: 3.5; stroke-linecap: butt }
+.wings { fill: var(--flier) }
 
 @media (prefers-reduced-motion: no-preference) {
   .wings { animation: flap 0.9s ease-in-out infinite alternate }

@@ -71,6 +71,11 @@ fn stuck_at(work: Attempt, index: Size, wrong: Beat) -> Int {
   panic("every wrong move can be ruled out within the puzzle's lookahead")
 }
 
+// The one move that the hint singles out as wrong, if it does.
+pub fn Hint.warns_against(self) -> Beat? {
+  if @advice is :wrong_turn(beat) | :dead_end(beat, _) { beat } else { none }
+}
+
 // Does what the hint says.
 pub fn Hint.apply(self, edit work: Attempt) {
   work.hints += 1

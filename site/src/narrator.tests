@@ -51,11 +51,12 @@ test "hints reason their way through a beat" {
   tab = errand_after(3)
   tab.click("Hint")
   expect playing.speech(tab)
-    == "On beat 4 I said “We turned anticlockwise.” That rules out 6 moves."
+    == "On beat 4 I said “We turned anticlockwise.” So I’ve crossed out 6 moves."
   expect tab.count(css(".target:not(.crossed)")) == 2
   tab.click("Hint")
   expect playing.speech(tab)
     == "“Saffron swings anticlockwise to H3” fits beat 4, but it leaves no way to fit beat 5."
+  expect playing.position(tab, ".preview.refused .saffron") == "450 150"
   tab.click("Hint")
   expect playing.speech(tab)
     .starts_with("“Indigo swings anticlockwise to D9” was the only move left for beat 4")

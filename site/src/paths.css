@@ -1,16 +1,15 @@
 path { fill: none; stroke-linecap: round }
 
 .casing { fill: none; stroke: #fff; stroke-width: 8 }
-.leg { stroke: var(--goose); stroke-width: 4.5 }
-.start { fill: #fff; stroke: var(--goose); stroke-width: 4 }
-.pin circle { fill: var(--goose); stroke: #fff; stroke-width: 2 }
-.pin text { fill: var(--on-goose); font-size: 12px; font-weight: 700; text-anchor: middle }
+.leg { stroke: var(--flier); stroke-width: 4.5 }
+.start { fill: #fff; stroke: var(--flier); stroke-width: 4 }
+.pin circle { fill: var(--flier); stroke: #fff; stroke-width: 2 }
+.pin text { fill: var(--on-flier); font-size: 12px; font-weight: 700; text-anchor: middle }
 .later { opacity: 0.35 }
 
-.arc { stroke: var(--goose-dark); stroke-width: 2.6; stroke-dasharray: 0 7; opacity: 0.75 }
+.arc { stroke: var(--flier-dark); stroke-width: 2.6; stroke-dasharray: 0 7; opacity: 0.75 }
 
-.middle { --goose: var(--turtle) }
-.ring { fill: none; stroke: var(--goose); stroke-width: 4.5 }
+.ring { fill: none; stroke: var(--flier); stroke-width: 4.5 }
 .pole { stroke: var(--ink); stroke-width: 2; stroke-dasharray: 5 6 }
 .preview path.casing { stroke-width: 5; opacity: 0.7 }
 .refused .ring, .refused .pole { stroke: var(--wrong) }

@@ -37,7 +37,7 @@ pub view Ghost(stick: Stick, is_refused: Bool) {
   <g class="preview" class.refused={is_refused}>
     <path class="casing" d="M{place(stick.saffron)}L{place(stick.indigo)}"/>
     <path class="pole" d="M{place(stick.saffron)}L{place(stick.indigo)}"/>
-    <g class="middle" transform={over(stick.turtle())}><Ring/></g>
+    <g class="turtle" transform={over(stick.turtle())}><Ring/></g>
     for goose in Goose.all {
       <g class={goose.name} transform={over(stick.goose(goose))}><Ring/></g>
     }

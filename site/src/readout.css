@@ -7,14 +7,13 @@
   gap: 0.3rem;
   padding: 0.2rem 0.4rem 0.2rem 0.25rem;
   border-radius: 0.55rem;
-  background: var(--goose);
-  color: var(--on-goose);
+  background: var(--flier);
+  color: var(--on-flier);
   font-size: 1.05rem;
 }
 
 [role="img"] span { font-size: 0.85rem; font-weight: 700; line-height: 1.1 }
 small { display: block; color: inherit; font-size: 0.66rem; font-weight: 500; line-height: 1.1 }
-.turtle { --goose: var(--turtle); --on-goose: #fff }
 
 p { margin: 0 0 0 0.4rem; color: var(--muted-foreground); font-size: 0.82rem; line-height: 1.2 }
 .choices { display: flex; gap: 0.3rem; margin-left: auto }

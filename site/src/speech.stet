@@ -22,7 +22,7 @@ pub fn prompt(work: Attempt, at: Size) -> Speech {
   } else if is_stuck {
     "You’ve crossed out every move from here. Perhaps you should go back a beat."
   } else if at == 0 {
-    "I talked the whole way, and every word was true. Read what I said on beat 1, and pick the ring that fits."
+    opening(work.puzzle.lookahead)
   } else if work.puzzle.lookahead == 0 {
     "Yes, I remember that. Now, where did we go on beat {at + 1}?"
   } else {
@@ -30,6 +30,14 @@ pub fn prompt(work: Attempt, at: Size) -> Speech {
   }
 
   Speech { text }
+}
+
+fn opening(lookahead: Size) -> Text {
+  if lookahead == 0 {
+    return "Where did my geese take me? Every word that I said was true, so pick the ring that fits beat 1."
+  }
+
+  "More than one ring may fit a beat on this flight. You’ll have to read up to {lookahead.with_noun("beat", "beats")} ahead."
 }
 
 table verdict(grumbles: Int, hints: Int) -> Text {
@@ -64,7 +72,7 @@ pub fn advice(given: Hint) -> Speech {
     :wrong_turn(beat) =>
       "Beat {number} is where you went astray, so I’ve crossed out “{deed(beat)}”."
     :too_hasty(beat) => "You were too quick to cross out “{deed(beat)}”, so I’ve put it back."
-    :against(said, beats) => "On beat {number} I said “{fact(said)}” That rules out {beats.size.with_noun("move", "moves")}."
+    :against(said, beats) => "On beat {number} I said “{fact(said)}” So I’ve crossed out {beats.size.with_noun("move", "moves")}."
     :dead_end(beat, stuck_at) =>
       "“{deed(beat)}” fits beat {number}, but it leaves no way to fit beat {stuck_at + 1}."
     :only_move(beat) =>

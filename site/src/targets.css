@@ -21,13 +21,14 @@
   content: "";
   position: absolute;
   inset: 5%;
-  border: max(0.45cqw, 2px) solid var(--goose);
+  border: max(0.45cqw, 2px) solid var(--flier);
   border-radius: 28%;
   box-shadow: 0 0 0 0.25cqw #fff, inset 0 0 0 0.25cqw #fff;
 }
 
 /* The preview draws its own rings. */
 .target.aimed:not(.crossed)::before { visibility: hidden }
+.trying .target:not(.aimed) { opacity: 0.45 }
 .target.crossed { cursor: default }
 .target.crossed::before { border: 0.3cqw dashed #77725f; background: rgb(250 248 235 / 0.3); box-shadow: none }
 
@@ -41,9 +42,9 @@
   width: max(3.3cqw, 14px);
   height: max(3.3cqw, 14px);
   border-radius: 50%;
-  background: var(--goose);
+  background: var(--flier);
   box-shadow: 0 0 0 0.25cqw #fff;
-  color: var(--on-goose);
+  color: var(--on-flier);
 }
 
 /* A glide's arrow is on the side that's furthest from the goose. */

@@ -6,7 +6,13 @@ import ./stick { Goose, Move }
 import ./words
 
 pub view Targets() {
-  <div class="targets" role="group" aria-label="Moves" tabindex="-1">
+  <div
+    class="targets"
+    class.trying={game.tapped is not none}
+    role="group"
+    aria-label="Moves"
+    tabindex="-1"
+  >
     for beat in game.options key (game.at, beat.move) {
       for goose in Goose.all if beat.move.takes(goose) { <Target beat={beat} goose={goose}/> }
     }
