@@ -49,6 +49,25 @@ pub fn is_deducible(clues: Clues, flight: [Beat], lookahead: Size) -> Bool {
   true
 }
 
+// The most work that any one beat asks for. It's the number of wrong moves that seem to fit, at
+// that beat or on the way on from it, since a person has to follow each of them to rule it out.
+pub fn most_false_leads(clues: Clues, flight: [Beat], lookahead: Size) -> Int {
+  var most = 0
+  for i, beat in flight {
+    from = stick_before(clues.take_off, flight, i)
+    wrong = all_moves.filter(move => move != beat.move)
+    most = max(most, wrong.sum(move => count_leads(clues, i, from, move, lookahead)))
+  }
+
+  most
+}
+
+fn count_leads(clues: Clues, index: Size, from: Stick, move: Move, lookahead: Size) -> Int {
+  beat = clues.try_move(index, from, move) else return 0
+  if lookahead == 0 or index + 1 == clues.length() { return 1 }
+  1 + all_moves.sum(next => count_leads(clues, index + 1, beat.stick, next, lookahead - 1))
+}
+
 pub proof fn what_is_deducible_is_the_only_solution(
   clues: Clues,
   flight: List<Beat>,

@@ -31,6 +31,13 @@ test "no amount of looking ahead settles a beat that two flights share" {
   expect not is_deducible(clues, twice_east(), 5)
 }
 
+test "false leads are the wrong moves that fit, and the ways on from them that fit too" {
+  // Three wrong glides fit the first beat, and each leads to four more.
+  clues = clues_with([[:no_turn], [:no_turn]])
+  expect most_false_leads(clues, twice_east(), 0) == 3
+  expect most_false_leads(clues, twice_east(), 1) == 15
+}
+
 test "the edge of the map rules moves out too" {
   clues = Clues { ..clues_with([[:no_turn]]), take_off: stick_at("A1", "E3") }
   expect first_moves(clues, 0) == [:glide(:east), :glide(:south)]

@@ -2,18 +2,19 @@
 import json { Json }
 import random { Rng }
 import ./clues { Clues }
-import ./deduction { is_deducible }
+import ./deduction { is_deducible, most_false_leads }
 import ./land { Land }
 import ./remark { Beat, Remark }
 import ./route
 import ./stick { Stick }
 
-// The lookahead is how many beats further on a wrong move may first show itself.
-pub table Level | title: Str  | beats: Size | lookahead: Size {
-  hop           | "Hop"       | 6           | 0
-  errand        | "Errand"    | 9           | 1
-  crossing      | "Crossing"  | 12          | 2
-  migration     | "Migration" | 16          | 3
+// The lookahead is how many beats further on a wrong move may first show itself. The limit on false
+// leads keeps a beat from turning into a long search.
+pub table Level | title: Str  | beats: Size | lookahead: Size | false_leads: Int {
+  hop           | "Hop"       | 6           | 0               | 0
+  errand        | "Errand"    | 9           | 1               | 7
+  crossing      | "Crossing"  | 12          | 2               | 8
+  migration     | "Migration" | 16          | 3               | 14
 }
 
 pub Level is Json
@@ -47,30 +48,26 @@ pub fn set(level: Level, seed: Int) -> Puzzle {
   for (index, said) in removal_order(puzzle.clues, edit rng) {
     invariant puzzle.flight.size == level.beats and puzzle.lookahead == level.lookahead
 
-    puzzle.remove_if_spare(index, said)
+    puzzle.remove_if_spare(index, said, level.false_leads)
   }
 
   puzzle
 }
 
-pub fn told_in_full(
-  countryside: Land,
-  take_off: Stick,
-  flight: List<Beat>,
-  lookahead: Size,
-) -> Puzzle {
+fn told_in_full(countryside: Land, take_off: Stick, flight: List<Beat>, lookahead: Size) -> Puzzle {
   proved require clues.is_flight(take_off, flight)
 
   commentary = flight.map(beat => remark.all_about(beat, countryside))
   Puzzle { clues: Clues { land: countryside, take_off, commentary }, flight, lookahead }
 }
 
-pub fn Puzzle.remove_if_spare(edit self, index: Size, said: Remark) {
+fn Puzzle.remove_if_spare(edit self, index: Size, said: Remark, false_leads: Int) {
   claim @flight == old @flight and @lookahead == old @lookahead
 
   var fewer = @clues
   fewer.commentary[index].retain(other => other != said)
-  if is_deducible(fewer, @flight, @lookahead) { @clues = fewer }
+  if not is_deducible(fewer, @flight, @lookahead) { return }
+  if most_false_leads(fewer, @flight, @lookahead) <= false_leads { @clues = fewer }
 }
 
 // Each remark with the index of its beat. The dull ones tend to come first, and so are likeliest to

@@ -13,8 +13,14 @@ test "no remark that's left could be spared" (level: Level, seed: u32) {
       var fewer = copy puzzle.clues
       _ = fewer.commentary[index].remove(position)
       expect not is_deducible(fewer, puzzle.flight, level.lookahead)
+        or most_false_leads(fewer, puzzle.flight, level.lookahead) > level.false_leads
     }
   }
+}
+
+test "no beat has more false leads than its level allows" (level: Level, seed: u32) {
+  puzzle = set(level, seed)
+  expect most_false_leads(puzzle.clues, puzzle.flight, level.lookahead) <= level.false_leads
 }
 
 test "nearly every puzzle needs all of its level's lookahead" {
