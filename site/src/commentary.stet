@@ -12,7 +12,7 @@ live current = if game.is_solved { game.at - 1 } else { game.at }
 
 // The list scrolls, and the page doesn't, so that the map stays where it is.
 task follow_current {
-  restart on @current, address.edition
+  restart on game.at, game.is_solved, address.edition
 
   await next_draw()
   list = page.rect(".beats") else return
