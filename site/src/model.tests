@@ -23,7 +23,7 @@ pub fn solutions(clues: Clues) -> List<List<Stick>> {
   flights
 }
 
-fn next_sticks(from: Stick) -> List<Stick> {
+pub fn next_sticks(from: Stick) -> List<Stick> {
   var found = List<Stick?>()
   for square in stick.all_squares().filter(it => distance(it, from.saffron) == 1) {
     x = stick.Coordinate.of(from.indigo.x + square.x - from.saffron.x) else continue

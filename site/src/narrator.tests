@@ -1,7 +1,16 @@
-import test_tabs { css }
+import test_tabs { css, open_tab }
 import ./playing { current_beat, errand_after, pins, tally }
 
 with test_tabs
+
+test "the turtle begins by saying how far ahead the player must read" {
+  tab = open_tab("/")
+  expect playing.speech(tab).ends_with("pick the ring that fits beat 1.")
+  for (level, beats) in [("Errand", "1 beat"), ("Crossing", "2 beats"), ("Migration", "3 beats")] {
+    tab.click(level)
+    expect playing.speech(tab).ends_with("read up to {beats} ahead.")
+  }
+}
 
 test "the turtle says why he objects to a move" {
   tab = errand_after(0)

@@ -1,4 +1,5 @@
 import ./helpers { land_with, stick_at }
+import ./model
 
 // Saffron is over a pond, the turtle over a roof and Indigo over trees.
 fn village() -> Land { land_with([("C3", :pond), ("E4", :roof), ("G5", :trees)]) }
@@ -33,4 +34,13 @@ test "he doesn't say that one goose is over a pond when both are" {
   beat = Beat { move: :glide(:east), stick: stick_at("C3", "G5") }
   expect not all_about(beat, ponds).has(:either_over(:pond))
   expect all_about(beat, village()).has(:either_over(:pond))
+}
+
+test "from every place on the map, the moves are just those that the brief allows" {
+  for saffron in stick.all_squares() {
+    for from in stick.all_squares().filter_map(indigo => stick.between(saffron, indigo)) {
+      (offered, allowed) = (beats_from(from).map(beat => beat.stick), model.next_sticks(from))
+      expect offered.size == allowed.size and allowed.all(to => offered.has(to))
+    }
+  }
 }
