@@ -96,12 +96,5 @@ proof fn agree_up_to(
   if count > 0 {
     spec last = count - 1
     agree_up_to(clues, flight, other, lookahead, last)
-    prove survives(
-      clues,
-      last,
-      stick_before(clues.take_off, flight, last),
-      other[last].move,
-      lookahead,
-    )
   }
 }

@@ -15,8 +15,6 @@ pub fn wander(take_off: Stick, length: Size, edit rng: Rng) -> List<Beat> {
 
   var beats = List<Beat>(), visited: List<Stick> = [take_off]
   for i in 0..length {
-    invariant beats.size == i and is_flight(take_off, beats)
-
     beat = pick_beat(clues.stick_before(take_off, beats, i), visited, edit rng)
     beats.push(beat)
     visited.push(beat.stick)

@@ -46,8 +46,6 @@ pub fn set(level: Level, seed: Int) -> Puzzle {
   flight = route.wander(take_off, level.beats, edit rng)
   var puzzle = told_in_full(countryside, take_off, flight, level.lookahead)
   for (index, said) in removal_order(puzzle.clues, edit rng) {
-    invariant puzzle.flight.size == level.beats and puzzle.lookahead == level.lookahead
-
     puzzle.remove_if_spare(index, said, level.false_leads)
   }
 

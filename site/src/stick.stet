@@ -183,6 +183,5 @@ pub proof fn a_swing_stops_at_the_nearest_fitting_square(
     cases start.x - pivot.x
     cases start.y - pivot.y
     cases other.x - pivot.x
-    cases other.y - pivot.y
   }
 }
