@@ -3,7 +3,6 @@ import ./playing { errand_after, pins }
 
 with test_tabs
 
-// Shared links and saved games rely on a seed always setting the same puzzle, which this pins down.
 test "the commentary gives each beat's remarks" {
   tab = errand_after(0)
   facts = List.filled_by(9, i => tab.texts(css(".beat:nth-child({i + 2}) .remark")).join(" "))
