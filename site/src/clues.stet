@@ -34,6 +34,16 @@ pub spec fn Clues.allow(self, beats: [Beat]) -> Bool {
   }
 }
 
+// The same for a stretch of beats that begins with the one at `index`, with the stick at `from`.
+pub spec fn Clues.allow_from(self, index: Int, from: Stick, way: [Beat]) -> Bool {
+  0 <= index
+    and index + way.size <= @commentary.size
+    and is_flight(from, way)
+    and every i in 0..way.size {
+      every said in @commentary[index + i] { said.is_true_of(way[i], @land) }
+    }
+}
+
 pub spec fn Clues.are_solved_by(self, beats: [Beat]) -> Bool {
   @allow(beats) and beats.size == @commentary.size
 }

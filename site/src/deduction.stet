@@ -11,22 +11,50 @@ pub fn survives(clues: Clues, index: Size, from: Stick, move: Move, lookahead: S
   decreases lookahead
   claim if result { clues.try_move(index, from, move) is not none }
 
-  // This reasoning never rules out a move that's part of a solution.
-  claim every solution: List<Beat> {
-    if clues.are_solved_by(solution)
-        and stick_before(clues.take_off, solution, index) == from
-        and solution[index].move == move {
-      result
+  // It looks just as far as it's told to, and misses no way on.
+  claim result == any way: List<Beat> { leads_on(clues, index, from, move, lookahead, way) }
+
+  beat = clues.try_move(index, from, move) else return false
+  if lookahead == 0 or index + 1 == clues.length() {
+    prove leads_on(clues, index, from, move, lookahead, [beat])
+    return true
+  }
+
+  for next in all_moves {
+    if survives(clues, index + 1, beat.stick, next, lookahead - 1) {
+      prove every rest: List<Beat> {
+        if leads_on(clues, index + 1, beat.stick, next, lookahead - 1, rest) {
+          leads_on(clues, index, from, move, lookahead, [beat] + rest)
+        }
+      }
+
+      return true
     }
   }
 
-  beat = clues.try_move(index, from, move) else return false
-  if lookahead == 0 or index + 1 == clues.length() { return true }
-  for next in all_moves {
-    if survives(clues, index + 1, beat.stick, next, lookahead - 1) { return true }
+  prove every way: List<Beat> {
+    if leads_on(clues, index, from, move, lookahead, way) {
+      leads_on(clues, index + 1, beat.stick, way[1].move, lookahead - 1, way[1..])
+    }
   }
 
   false
+}
+
+// The way begins with this move, and fits the remarks for `lookahead` beats more, or to the last
+// beat if that comes sooner.
+pub spec fn leads_on(
+  clues: Clues,
+  index: Int,
+  from: Stick,
+  move: Move,
+  lookahead: Int,
+  way: [Beat],
+) -> Bool {
+  way.size == min(lookahead + 1, clues.length() - index)
+    and way.size > 0
+    and way[0].move == move
+    and clues.allow_from(index, from, way)
 }
 
 // Whether, at each beat of this flight, every other move can be ruled out.
@@ -68,6 +96,31 @@ fn count_leads(clues: Clues, index: Size, from: Stick, move: Move, lookahead: Si
   1 + all_moves.sum(next => count_leads(clues, index + 1, beat.stick, next, lookahead - 1))
 }
 
+// Beats that leave a deducible flight stop fitting within the lookahead, and before the last beat.
+pub proof fn a_wrong_move_runs_out(
+  clues: Clues,
+  flight: List<Beat>,
+  lookahead: Size,
+  beats: List<Beat>,
+  wrong: Size,
+) {
+  require clues.are_solved_by(flight) and is_deducible(clues, flight, lookahead)
+  require clues.allow(beats) and wrong < beats.size and beats[wrong] != flight[wrong]
+  decreases wrong
+  claim beats.size - wrong <= lookahead and beats.size < flight.size
+
+  if wrong > 0 and beats[wrong - 1] != flight[wrong - 1] {
+    a_wrong_move_runs_out(clues, flight, lookahead, beats, wrong - 1)
+  } else {
+    spec from = stick_before(clues.take_off, flight, wrong)
+    spec end = min(wrong + lookahead + 1, flight.size)
+    prove not survives(clues, wrong, from, beats[wrong].move, lookahead)
+    if end <= beats.size {
+      prove leads_on(clues, wrong, from, beats[wrong].move, lookahead, beats[wrong..end])
+    }
+  }
+}
+
 pub proof fn what_is_deducible_is_the_only_solution(
   clues: Clues,
   flight: List<Beat>,
@@ -78,23 +131,7 @@ pub proof fn what_is_deducible_is_the_only_solution(
   require is_deducible(clues, flight, lookahead)
   claim other == flight
 
-  agree_up_to(clues, flight, other, lookahead, flight.size)
-}
-
-// Two solutions that agree so far start the next beat from one place, where just one move survives.
-proof fn agree_up_to(
-  clues: Clues,
-  flight: List<Beat>,
-  other: List<Beat>,
-  lookahead: Size,
-  count: Size,
-) {
-  require clues.are_solved_by(flight) and clues.are_solved_by(other)
-  require is_deducible(clues, flight, lookahead) and count <= flight.size
-  claim every i in 0..count { other[i] == flight[i] }
-
-  if count > 0 {
-    spec last = count - 1
-    agree_up_to(clues, flight, other, lookahead, last)
+  prove every i in 0..flight.size { other[i] == flight[i] } by {
+    if other[i] != flight[i] { a_wrong_move_runs_out(clues, flight, lookahead, other, i) }
   }
 }

@@ -25,6 +25,12 @@ test "a later remark can settle a beat about which he said nothing" {
   expect is_deducible(clues, twice_east(), 1)
 }
 
+test "a remark beyond the lookahead settles nothing" {
+  clues = clues_with([[], [:flew(:south)], [:flew(:north)], [:flew(:east), :turtle_over(:pond)]])
+  expect first_moves(clues, 2).has(:glide(:west))
+  expect first_moves(clues, 3) == [:glide(:east)]
+}
+
 test "no amount of looking ahead settles a beat that two flights share" {
   clues = clues_with([[:no_turn], [:no_turn]])
   expect first_moves(clues, 5) == all_moves[..4]

@@ -37,6 +37,19 @@ pub proof fn a_puzzle_has_just_one_solution(puzzle: Puzzle, other: List<Beat>) {
   )
 }
 
+// Whoever takes a wrong move can fit no more than the lookahead's worth of beats from there on.
+pub proof fn a_wrong_move_runs_out_within_the_lookahead(
+  puzzle: Puzzle,
+  beats: List<Beat>,
+  wrong: Size,
+) {
+  require puzzle.clues.allow(beats)
+  require wrong < beats.size and beats[wrong] != puzzle.flight[wrong]
+  claim beats.size - wrong <= puzzle.lookahead
+
+  deduction.a_wrong_move_runs_out(puzzle.clues, puzzle.flight, puzzle.lookahead, beats, wrong)
+}
+
 pub fn set(level: Level, seed: Int) -> Puzzle {
   claim result.flight.size == level.beats and result.lookahead == level.lookahead
 

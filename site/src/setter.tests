@@ -23,6 +23,35 @@ test "no beat has more false leads than its level allows" (level: Level, seed: u
   expect most_false_leads(puzzle.clues, puzzle.flight, level.lookahead) <= level.false_leads
 }
 
+// The slow solver's count of the wrong ways from the beat at `index` that fit for just `size`
+// beats.
+fn wrong_ways(puzzle: Puzzle, index: Size, size: Size) -> Int {
+  given = puzzle.clues
+  if index + size > given.length() { return 0 }
+  stretch = Clues {
+    land: given.land,
+    take_off: clues.stick_before(given.take_off, puzzle.flight, index),
+    commentary: given.commentary[index..index + size],
+  }
+
+  model.solutions(stretch).count(way => way[0] != puzzle.flight[index].stick)
+}
+
+test "the slow solver finds the same false leads, and none beyond the lookahead" (
+  level: Level,
+  seed: u32,
+) {
+  puzzle = set(level, seed)
+  var most = 0
+  for index in 0..level.beats {
+    expect wrong_ways(puzzle, index, level.lookahead + 1) == 0
+    leads = List.filled_by(level.lookahead, ahead => wrong_ways(puzzle, index, ahead + 1))
+    most = max(most, leads.sum())
+  }
+
+  expect most == most_false_leads(puzzle.clues, puzzle.flight, level.lookahead)
+}
+
 test "nearly every puzzle needs all of its level's lookahead" {
   for level in Level.all.filter(it => it.lookahead > 0) {
     puzzles = List.filled_by(50, seed => set(level, seed))
