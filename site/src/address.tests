@@ -72,6 +72,33 @@ test "a level is marked once it's solved" {
   expect tab.is_visible("Errand, solved") and tab.is_visible("Hop")
 }
 
+fn saved_hop(moves: [Str]) -> Text {
+  `{"entries":[{"edition":{"level":"hop","seed":1},"notes":{"moves":[` + moves.join(",") + "]}}]}"
+}
+
+test "a level is marked just when its saved moves solve it, whichever level is open" {
+  north = `{"glide":"north"}`
+  (indigo, saffron) = (`{"swing":["indigo","clockwise"]}`, `{"swing":["saffron","anticlockwise"]}`)
+  right: List<Str> = [indigo, north, north, indigo, saffron, north]
+  tab = open_tab("/?level=hop&seed=1")
+  for (moves, pinned) in [
+    (List.filled(6, north), 0),
+    (right[..5] + [indigo], 5),
+    (right, 6),
+    (right + [north], 6),
+  ] {
+    tab.store(:local, "two-geese", saved_hop(moves))
+    tab.visit("/?level=hop&seed=1")
+    expect tab.count(css(".pins")) == 1 + pinned
+    expect tab.is_visible("Hop, solved") == (pinned == 6)
+    tab.click("Errand")
+    expect tab.texts(css("nav small"))
+      == [if pinned == 6 { "✓ solved" } else { "6 beats" }, "9 beats", "12 beats", "16 beats"]
+    tab.visit("/?level=hop&seed=2")
+    expect not tab.is_visible("Hop, solved")
+  }
+}
+
 test "tabs that play at the same time lose none of each other's work" {
   (first, second) = (errand_after(1), errand_after(0))
   third = open_tab("/?level=hop&seed=1")

@@ -31,6 +31,14 @@ pub type Attempt {
 
 // Saved moves may have been tampered with, so they're kept only as far as they fit.
 pub fn resume(puzzle: Puzzle, notes: Notes) -> Attempt {
+  claim result.puzzle == puzzle and result.crosses == notes.crosses
+  claim result.grumbles == notes.grumbles and result.hints == notes.hints
+  spec kept = result.pinned.size
+  claim kept <= notes.moves.size and every i in 0..kept { result.pinned[i].move == notes.moves[i] }
+  claim if kept < min(notes.moves.size, puzzle.clues.length()) {
+    puzzle.clues.try_move(kept, result.stick_at(kept), notes.moves[kept]) is none
+  }
+
   var attempt = Attempt {
     puzzle,
     crosses: notes.crosses,
@@ -38,8 +46,8 @@ pub fn resume(puzzle: Puzzle, notes: Notes) -> Attempt {
     hints: notes.hints,
   }
 
-  for move in notes.moves {
-    if not attempt.pin(attempt.pinned.size, move) { break }
+  for index, move in notes.moves {
+    if not attempt.pin(index, move) { break }
   }
 
   attempt
@@ -52,6 +60,15 @@ pub fn Attempt.notes(self) -> Notes {
     grumbles: @grumbles,
     hints: @hints,
   }
+}
+
+// The page keeps only the notes, so whatever they lost would be lost at once.
+pub proof fn notes_lose_nothing(work: Attempt) {
+  claim resume(work.puzzle, work.notes()) == work
+
+  spec again = resume(work.puzzle, work.notes()).pinned
+  clues.the_moves_settle_a_flight(work.puzzle.clues.take_off, again, work.pinned, again.size)
+  prove again.size == work.pinned.size
 }
 
 pub fn Attempt.is_solved(self) -> Bool {
@@ -81,7 +98,14 @@ pub fn Attempt.pin(edit self, index: Size, move: Move) -> Bool {
   }
 
   claim if not result { identical(self, old self) }
-  claim @puzzle == old @puzzle
+  claim identical(self, Attempt { ..old self, pinned: @pinned })
+  claim if result {
+    if (old @pinned).get(index)?.move == move {
+      @pinned == old @pinned
+    } else {
+      @pinned.size == index + 1
+    }
+  }
 
   if index == @puzzle.clues.length() { return false }
   beat = @puzzle.clues.try_move(index, @stick_at(index), move) else return false

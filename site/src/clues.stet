@@ -47,3 +47,11 @@ pub spec fn Clues.allow_from(self, index: Int, from: Stick, way: [Beat]) -> Bool
 pub spec fn Clues.are_solved_by(self, beats: [Beat]) -> Bool {
   @allow(beats) and beats.size == @commentary.size
 }
+
+pub proof fn the_moves_settle_a_flight(take_off: Stick, a: [Beat], b: [Beat], count: Size) {
+  require is_flight(take_off, a) and is_flight(take_off, b) and count <= min(a.size, b.size)
+  require every i in 0..count { a[i].move == b[i].move }
+  claim every i in 0..count { a[i] == b[i] }
+
+  if count > 0 { the_moves_settle_a_flight(take_off, a, b, count - 1) }
+}

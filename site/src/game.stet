@@ -5,7 +5,6 @@ import ./attempt { Attempt, Notes }
 import ./hint { Hint }
 import ./logbook { Logbook }
 import ./remark { Beat, Remark }
-import ./setter
 import ./stick { Move }
 
 // What the turtle has to say about the last thing that the player did.
@@ -14,7 +13,7 @@ pub type News = objection(Beat, Remark) | hinted(Hint) | landed
 live saved = storage.slot("two-geese", Logbook(), on.outside_change: go_to_end())
 
 pub live book = @saved.value
-pub live puzzle = setter.set(address.edition.level, address.edition.seed)
+pub live puzzle = address.edition.puzzle()
 
 // The attempt is worked out from what's saved, so a reload or a second tab always agrees with it.
 pub live work = attempt.resume(@puzzle, @book.notes_on(address.edition))

@@ -1,10 +1,22 @@
 // What's kept in the browser: the player's notes on the puzzles that they've worked on lately.
 import json { Json }
 import ./attempt { Notes }
-import ./setter { Level }
+import ./setter { Level, Puzzle }
 
 // A level and a seed are all that it takes to set a puzzle again.
 pub data Edition { level: Level, seed: Int }
+
+pub fn Edition.puzzle(self) -> Puzzle { setter.set(@level, @seed) }
+
+// Saved moves may be anything, so they count only if they pin the whole flight.
+pub fn Edition.is_solved_by(self, notes: Notes) -> Bool {
+  claim if @puzzle() returns puzzle {
+    result == (attempt.resume(puzzle, notes).pinned == puzzle.flight)
+  }
+
+  // Setting a puzzle takes a moment, which too few moves aren't worth.
+  notes.moves.size >= @level.beats and attempt.resume(@puzzle(), notes).is_solved()
+}
 
 data Entry { edition: Edition, notes: Notes }
 
@@ -22,10 +34,6 @@ pub fn Logbook.new() -> Logbook { Logbook {} }
 
 pub fn Logbook.notes_on(self, edition: Edition) -> Notes {
   @entries.first_where(entry => entry.edition == edition)?.notes else Notes {}
-}
-
-pub fn Logbook.is_solved(self, edition: Edition) -> Bool {
-  @notes_on(edition).moves.size == edition.level.beats
 }
 
 pub fn Logbook.write(edit self, edition: Edition, notes: Notes) {

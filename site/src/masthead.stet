@@ -30,7 +30,10 @@ pub view Masthead() {
 }
 
 view LevelLink(level: Level) {
-  live is_solved = game.book.is_solved(Edition { ..address.edition, level })
+  // These are kept apart, so that a move at one level doesn't set the others' puzzles again.
+  live edition = Edition { ..address.edition, level }
+  live notes = game.book.notes_on(@edition)
+  live is_solved = @edition.is_solved_by(@notes)
 
   <a
     href={address.of_level(level)}
