@@ -7,6 +7,8 @@ pub data Beat { move: Move, stick: Stick }
 
 // Every move from here that keeps both geese on the map.
 pub fn beats_from(from: Stick) -> List<Beat> {
+  claim every beat: Beat { result.has(beat) == (from.after(beat.move) == beat.stick) }
+
   stick.all_moves.filter_map(move => Beat { move, stick: try from.after(move) })
 }
 
@@ -65,4 +67,61 @@ pub fn all_about(beat: Beat, land: Land) -> List<Remark> {
   }
 
   remarks
+}
+
+// This is above 0 if the stick turned clockwise, below 0 if anticlockwise, and 0 if it didn't turn.
+spec fn turn(from: Stick, to: Stick) -> Int {
+  (from.indigo.x - from.saffron.x) * (to.indigo.y - to.saffron.y)
+    - (from.indigo.y - from.saffron.y) * (to.indigo.x - to.saffron.x)
+}
+
+// Both geese went this far east and south.
+spec fn both_went(from: Stick, to: Stick, east: Int, south: Int) -> Bool {
+  (to.saffron.x - from.saffron.x, to.saffron.y - from.saffron.y) == (east, south)
+    and (to.indigo.x - from.indigo.x, to.indigo.y - from.indigo.y) == (east, south)
+}
+
+// What someone who watched the stick go from one place to the other would say. They aren't told the
+// move, and use none of the code that the turtle does.
+pub spec fn is_seen(said: Remark, from: Stick, to: Stick, land: Land) -> Bool {
+  (a, b) = (to.saffron, to.indigo)
+  match said {
+    :turtle_over(ground) => land.rows[(a.y + b.y) / 2][(a.x + b.x) / 2] == ground
+    :goose_over(:saffron, ground) => land.rows[a.y][a.x] == ground
+    :goose_over(:indigo, ground) => land.rows[b.y][b.x] == ground
+    :either_over(ground) => land.rows[a.y][a.x] == ground or land.rows[b.y][b.x] == ground
+    :flew(:north) => both_went(from, to, 0, -1)
+    :flew(:east) => both_went(from, to, 1, 0)
+    :flew(:south) => both_went(from, to, 0, 1)
+    :flew(:west) => both_went(from, to, -1, 0)
+    :no_turn => turn(from, to) == 0
+    :some_turn => turn(from, to) != 0
+    :turned(:clockwise) => turn(from, to) > 0
+    :turned(:anticlockwise) => turn(from, to) < 0
+    :swung(:saffron) => a != from.saffron and b == from.indigo
+    :swung(:indigo) => a == from.saffron and b != from.indigo
+  }
+}
+
+pub proof fn a_remark_is_true_just_when_an_onlooker_would_agree(
+  said: Remark,
+  from: Stick,
+  beat: Beat,
+  land: Land,
+) {
+  require from.after(beat.move) == beat.stick
+  claim said.is_true_of(beat, land) == is_seen(said, from, beat.stick, land)
+}
+
+// Each goose that moves gets a ring on the map, and no ring may hide another.
+pub proof fn no_two_rings_share_a_square(
+  from: Stick,
+  a: Beat,
+  b: Beat,
+  first: Goose,
+  second: Goose,
+) {
+  require from.after(a.move) == a.stick and from.after(b.move) == b.stick
+  require a.move.takes(first) and b.move.takes(second)
+  claim if a.stick.goose(first) == b.stick.goose(second) { a == b and first == second }
 }

@@ -37,6 +37,21 @@ pub proof fn a_puzzle_has_just_one_solution(puzzle: Puzzle, other: List<Beat>) {
   )
 }
 
+pub proof fn an_onlooker_would_agree_with_every_remark(puzzle: Puzzle, index: Size, said: Remark) {
+  require index < puzzle.flight.size and puzzle.clues.commentary[index].has(said)
+
+  spec from = if index == 0 { puzzle.clues.take_off } else { puzzle.flight[index - 1].stick }
+  claim from.after(puzzle.flight[index].move) == puzzle.flight[index].stick
+  claim remark.is_seen(said, from, puzzle.flight[index].stick, puzzle.clues.land)
+
+  remark.a_remark_is_true_just_when_an_onlooker_would_agree(
+    said,
+    from,
+    puzzle.flight[index],
+    puzzle.clues.land,
+  )
+}
+
 // Whoever takes a wrong move can fit no more than the lookahead's worth of beats from there on.
 pub proof fn a_wrong_move_runs_out_within_the_lookahead(
   puzzle: Puzzle,

@@ -87,6 +87,13 @@ pub type Stick { pub readonly saffron: Square, pub readonly indigo: Square }
 
 // Returns none unless the stick reaches exactly from one square to the other.
 pub fn between(saffron: Square, indigo: Square) -> Stick? {
+  claim (result is none) == (distance_squared(saffron, indigo) != 2 * 2 + 4 * 4) by {
+    cases saffron.x - indigo.x
+    cases saffron.y - indigo.y
+  }
+
+  claim if result is some(stick) { stick.saffron == saffron and stick.indigo == indigo }
+
   if fit_stick(saffron, indigo) { Stick { saffron, indigo } } else { none }
 }
 
@@ -143,6 +150,12 @@ table next_clockwise(dx: Int, dy: Int) -> (Int, Int) {
   _  | _  => (2, -4)
 }
 
+// This is in the brief's words, and doesn't lean on `fit_stick`.
+pub proof fn the_ends_are_two_apart_one_way_and_four_the_other(stick: Stick) {
+  spec apart = ((stick.saffron.x - stick.indigo.x).abs(), (stick.saffron.y - stick.indigo.y).abs())
+  claim apart == (2, 4) or apart == (4, 2)
+}
+
 pub proof fn a_glide_takes_both_geese_one_square_the_same_way(from: Stick, direction: Direction) {
   claim direction.dx.abs() + direction.dy.abs() == 1
   claim every to: Stick {
@@ -183,5 +196,26 @@ pub proof fn a_swing_stops_at_the_nearest_fitting_square(
     cases start.x - pivot.x
     cases start.y - pivot.y
     cases other.x - pivot.x
+  }
+}
+
+// The nearest squares that fit, on either side of a goose, are at most four away, and the rest are
+// further. So a swing is refused just when its square is off the map, and never skips to another.
+pub proof fn a_swing_is_allowed_just_when_it_has_room(
+  from: Stick,
+  to: Stick,
+  goose: Goose,
+  spin: Spin,
+) {
+  spec pivot = from.goose(goose.partner())
+  spec start = from.goose(goose)
+  spec end = to.goose(goose)
+  claim (from.after(:swing(goose, spin)) == to)
+      == (to.goose(goose.partner()) == pivot
+        and lies_ahead(pivot, start, end, spin)
+        and distance_squared(start, end) <= 4 * 4) by {
+    cases start.x - pivot.x
+    cases start.y - pivot.y
+    cases end.x - pivot.x
   }
 }
