@@ -117,6 +117,12 @@ pub fn Attempt.unpin_from(edit self, index: Size) { @pinned.truncate(index) }
 
 // The first of the turtle's remarks that this move would make false.
 pub fn Attempt.objection(self, index: Size, beat: Beat) -> Remark? {
+  spec remarks = @puzzle.clues.commentary[index]
+  claim (result is none) == every said in remarks { said.is_true_of(beat, @puzzle.clues.land) }
+  claim if result is some(said) {
+    remarks.has(said) and not said.is_true_of(beat, @puzzle.clues.land)
+  }
+
   @puzzle.clues.commentary[index].first_where(said => not said.is_true_of(beat, @puzzle.clues.land))
 }
 
@@ -128,6 +134,12 @@ pub fn Attempt.is_crossed(self, index: Size, move: Move) -> Bool {
 }
 
 pub fn Attempt.set_crossed(edit self, index: Size, move: Move, is_crossed: Bool) {
+  claim identical(self, Attempt { ..old self, crosses: @crosses })
+  claim every other: Cross {
+    @crosses.has(other)
+      == if other == @cross(index, move) { is_crossed } else { (old @crosses).has(other) }
+  }
+
   cross = @cross(index, move)
   @crosses.retain(other => other != cross)
   if is_crossed { @crosses.push(cross) }

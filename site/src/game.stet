@@ -100,8 +100,8 @@ pub fn toggle_cross(move: Move) {
 }
 
 pub fn take_hint() {
-  given = hint.next_for(@work) else return
   var changed = copy @work
+  given = hint.next_for(changed) else return
   given.apply(edit changed)
   save(changed)
   go_to_end()

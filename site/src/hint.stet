@@ -1,7 +1,8 @@
 // Hints, which take the player through the setter's own reasoning one step at a time.
 import ./attempt { Attempt }
-import ./deduction
+import ./deduction { leads_on }
 import ./remark { Beat, Remark }
+import ./stick { Move }
 
 // A hint is about the first beat that isn't yet pinned rightly.
 pub data Hint { index: Size, advice: Advice }
@@ -21,6 +22,7 @@ pub type Advice =
 pub fn next_for(work: Attempt) -> Hint? {
   claim (result is none) == (work.pinned == work.puzzle.flight)
   claim if result is some(hint) { is_sound(hint, work) }
+  claim if result is some(hint) { gives_a_true_reason(hint, work) }
 
   index = count_right(work)
   right = try work.puzzle.flight.get(index)
@@ -43,12 +45,44 @@ spec fn is_sound(hint: Hint, work: Attempt) -> Bool {
   right = work.puzzle.flight.get(hint.index) else return false
   hint.index <= work.pinned.size
     and (every i in 0..hint.index { work.pinned[i] == work.puzzle.flight[i] })
+    and (hint.advice is :wrong_turn(_) or hint.index == work.pinned.size)
     and match hint.advice {
-      :wrong_turn(beat) => work.pinned.get(hint.index) == beat and beat != right
+      :wrong_turn(beat) => work.pinned.get(hint.index) == beat and beat.move != right.move
       :too_hasty(beat) | :only_move(beat) => beat == right
-      :against(_, beats) => not beats.has(right)
-      :dead_end(beat, _) => beat != right
+      :against(_, beats) => every beat in beats { beat.move != right.move }
+      :dead_end(beat, _) => beat.move != right.move
     }
+}
+
+// What the turtle says as he gives a hint is so.
+spec fn gives_a_true_reason(hint: Hint, work: Attempt) -> Bool {
+  (clues, index) = (work.puzzle.clues, hint.index)
+  from = work.stick_at(index)
+  match hint.advice {
+    :wrong_turn(_) => true
+    :too_hasty(beat) => work.is_crossed(index, beat.move)
+    :against(said, beats) => clues.commentary[index].has(said)
+      and not beats.is_empty()
+      and every beat in beats {
+        from.after(beat.move) == beat.stick and not said.is_true_of(beat, clues.land)
+      }
+    :dead_end(beat, stuck_at) => clues.try_move(index, from, beat.move) == beat
+      and runs_out_at(work, index, beat.move, stuck_at)
+    :only_move(beat) => every other: Beat {
+      if from.after(other.move) == other.stick {
+        work.is_crossed(index, other.move) == (other != beat)
+      }
+    }
+  }
+}
+
+// Some way on from this move fits every beat before the one at `last`, and none fits that too.
+spec fn runs_out_at(work: Attempt, index: Size, move: Move, last: Int) -> Bool {
+  (clues, from) = (work.puzzle.clues, work.stick_at(index))
+  index < last <= index + work.puzzle.lookahead
+    and last < clues.length()
+    and (any way: List<Beat> { leads_on(clues, index, from, move, last - index - 1, way) })
+    and not any way: List<Beat> { leads_on(clues, index, from, move, last - index, way) }
 }
 
 // How many beats are pinned rightly, counting from the take-off.
@@ -62,7 +96,15 @@ fn count_right(work: Attempt) -> Size {
 
 // The index of the first beat that no flight through this wrong move can fit.
 fn stuck_at(work: Attempt, index: Size, wrong: Beat) -> Int {
+  proved require index <= work.pinned.size and index < work.puzzle.clues.length()
+  proved require work.puzzle.clues.try_move(index, work.stick_at(index), wrong.move) == wrong
+  claim runs_out_at(work, index, wrong.move, result)
+
+  prove leads_on(work.puzzle.clues, index, work.stick_at(index), wrong.move, 0, [wrong])
   for ahead in 0..=work.puzzle.lookahead {
+    invariant ahead == 0
+      or deduction.survives(work.puzzle.clues, index, work.stick_at(index), wrong.move, ahead - 1)
+
     if not deduction.survives(work.puzzle.clues, index, work.stick_at(index), wrong.move, ahead) {
       return index + ahead
     }
@@ -78,6 +120,18 @@ pub fn Hint.warns_against(self) -> Beat? {
 
 // Does what the hint says.
 pub fn Hint.apply(self, edit work: Attempt) {
+  proved require is_sound(self, work)
+
+  // It never takes back a pin that was right, and whatever it pins is right.
+  claim work.puzzle == old work.puzzle and work.grumbles == old work.grumbles
+  claim every i in 0..work.pinned.size { work.pinned[i] == work.puzzle.flight[i] }
+  claim work.pinned.size == @index + if @advice is :only_move(_) { 1 } else { 0 }
+
+  // It never crosses out the right move.
+  claim if work.is_crossed(@index, work.puzzle.flight[@index].move) {
+    @advice is not :too_hasty(_) and old work.is_crossed(@index, work.puzzle.flight[@index].move)
+  }
+
   work.hints += 1
   match @advice {
     :wrong_turn(beat) | :dead_end(beat, _) => {
