@@ -31,6 +31,7 @@ pub type Attempt {
 
 // Saved moves may have been tampered with, so they're kept only as far as they fit.
 pub fn resume(puzzle: Puzzle, notes: Notes) -> Attempt {
+  claim never panics
   claim result.puzzle == puzzle and result.crosses == notes.crosses
   claim result.grumbles == notes.grumbles and result.hints == notes.hints
   spec kept = result.pinned.size

@@ -77,9 +77,15 @@ pub fn is_deducible(clues: Clues, flight: [Beat], lookahead: Size) -> Bool {
   true
 }
 
+// The leads multiply with each beat of lookahead, and up to this many their count can't overflow.
+pub const longest_lookahead = 8
+
 // The most work that any one beat asks for. It's the number of wrong moves that seem to fit, at
 // that beat or on the way on from it, since a person has to follow each of them to rule it out.
 pub fn most_false_leads(clues: Clues, flight: [Beat], lookahead: Size) -> Int {
+  require flight.size == clues.length() and lookahead <= longest_lookahead
+  claim never panics except ["deep recursion"]
+
   var most = 0
   for i, beat in flight {
     from = stick_before(clues.take_off, flight, i)
@@ -91,6 +97,11 @@ pub fn most_false_leads(clues: Clues, flight: [Beat], lookahead: Size) -> Int {
 }
 
 fn count_leads(clues: Clues, index: Size, from: Stick, move: Move, lookahead: Size) -> Int {
+  require index < clues.length() and lookahead <= longest_lookahead
+  decreases lookahead
+  claim 0 <= result <= 9.pow(lookahead)
+  claim never panics except ["deep recursion"]
+
   beat = clues.try_move(index, from, move) else return 0
   if lookahead == 0 or index + 1 == clues.length() { return 1 }
   1 + all_moves.sum(next => count_leads(clues, index + 1, beat.stick, next, lookahead - 1))

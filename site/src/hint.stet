@@ -20,6 +20,7 @@ pub type Advice =
 
 // Returns none once the puzzle is solved.
 pub fn next_for(work: Attempt) -> Hint? {
+  claim never panics except ["deep recursion"]
   claim (result is none) == (work.pinned == work.puzzle.flight)
   claim if result is some(hint) { is_sound(hint, work) }
   claim if result is some(hint) { gives_a_true_reason(hint, work) }
@@ -87,6 +88,10 @@ spec fn runs_out_at(work: Attempt, index: Size, move: Move, last: Int) -> Bool {
 
 // How many beats are pinned rightly, counting from the take-off.
 fn count_right(work: Attempt) -> Size {
+  claim result <= work.pinned.size
+    and every i in 0..result { work.pinned[i] == work.puzzle.flight[i] }
+  claim if result < work.pinned.size { work.pinned[result] != work.puzzle.flight[result] }
+
   for index, beat in work.pinned {
     if beat != work.puzzle.flight[index] { return index }
   }
@@ -98,6 +103,13 @@ fn count_right(work: Attempt) -> Size {
 fn stuck_at(work: Attempt, index: Size, wrong: Beat) -> Int {
   proved require index <= work.pinned.size and index < work.puzzle.clues.length()
   proved require work.puzzle.clues.try_move(index, work.stick_at(index), wrong.move) == wrong
+  proved require not deduction.survives(
+    work.puzzle.clues,
+    index,
+    work.stick_at(index),
+    wrong.move,
+    work.puzzle.lookahead,
+  )
   claim runs_out_at(work, index, wrong.move, result)
 
   prove leads_on(work.puzzle.clues, index, work.stick_at(index), wrong.move, 0, [wrong])

@@ -5,7 +5,10 @@ import ./remark { Beat }
 import ./stick { Stick }
 
 pub fn pick_take_off(edit rng: Rng) -> Stick {
+  claim never panics
+
   squares = stick.all_squares()
+  prove stick.between(squares[0], squares[24]) is not none
   sticks = squares.flat_map(saffron => squares.filter_map(indigo => stick.between(saffron, indigo)))
   rng.choice(sticks) else panic("the stick fits on the map")
 }
@@ -25,6 +28,7 @@ pub fn wander(take_off: Stick, length: Size, edit rng: Rng) -> List<Beat> {
 
 // Picks at random among the moves that cross old ground least, which keeps the paths easy to read.
 fn pick_beat(from: Stick, visited: [Stick], edit rng: Rng) -> Beat {
+  claim never panics
   claim from.after(result.move) == result.stick
 
   var beats = remark.beats_from(from)

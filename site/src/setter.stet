@@ -67,6 +67,8 @@ pub proof fn a_wrong_move_runs_out_within_the_lookahead(
 
 pub fn set(level: Level, seed: Int) -> Puzzle {
   claim result.flight.size == level.beats and result.lookahead == level.lookahead
+  claim terminates
+  claim never panics except ["deep recursion"]
 
   var rng = random.stream(seed, Int(level))
   countryside = land.draw(edit rng)
@@ -88,6 +90,7 @@ fn told_in_full(countryside: Land, take_off: Stick, flight: List<Beat>, lookahea
 }
 
 fn Puzzle.remove_if_spare(edit self, index: Size, said: Remark, false_leads: Int) {
+  proved require index < @flight.size and @lookahead <= deduction.longest_lookahead
   claim @flight == old @flight and @lookahead == old @lookahead
 
   var fewer = @clues
@@ -99,9 +102,17 @@ fn Puzzle.remove_if_spare(edit self, index: Size, said: Remark, false_leads: Int
 // Each remark with the index of its beat. The dull ones tend to come first, and so are likeliest to
 // go.
 fn removal_order(given: Clues, edit rng: Rng) -> List<(Size, Remark)> {
+  claim every pair in result { pair.0 < given.length() }
+
   var drawn = List<(Int, Size, Remark)>()
   for index, remarks in given.commentary {
-    for said in remarks { drawn.push((interest(said) + rng.below(100), index, said)) }
+    invariant every it in drawn { it.1 < given.length() }
+
+    for said in remarks {
+      invariant every it in drawn { it.1 < given.length() }
+
+      drawn.push((interest(said) + rng.below(100), index, said))
+    }
   }
 
   drawn.sorted_by(it => it.0).map(it => (it.1, it.2))
