@@ -109,6 +109,21 @@ test "tabs that play at the same time lose none of each other's work" {
   expect pins(second) == "D6-F2 D7-F3 H7-F3 H7-D5" and tally(third) == "0 grumbles, 1 hint"
 }
 
+test "the game goes on from a saved tally that's impossible" {
+  tab = errand_after(0)
+  (entry, most) = (`{"entries":[{"edition":{"level":"errand","seed":1},"notes":`, Int.max_value())
+  for (saved, shown) in [
+    (-3, "1 grumble, 1 hint"),
+    (most, "{most.with_commas()} grumbles, {most.with_commas()} hints"),
+  ] {
+    tab.store(:local, "two-geese", entry + "\{\"grumbles\":{saved},\"hints\":{saved}\}\}]\}")
+    tab.reload()
+    tab.click("Saffron to D5")
+    tab.click("Hint")
+    expect tally(tab) == shown
+  }
+}
+
 test "the game goes on when what's saved is damaged, or nothing can be saved" {
   tab = errand_after(1)
   tab.store(:local, "two-geese", "\{ not json")

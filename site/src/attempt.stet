@@ -23,17 +23,18 @@ pub type Attempt {
   pub readonly puzzle: Puzzle,
   pub readonly pinned: List<Beat> = [],
   pub crosses: List<Cross> = [],
-  pub grumbles: Int = 0,
-  pub hints: Int = 0,
+  pub readonly grumbles: Int = 0,
+  pub readonly hints: Int = 0,
 }
   // What's pinned may be a dead end, but it's legal, and it agrees with the turtle so far.
   claim @puzzle.clues.allow(@pinned)
+  claim @grumbles >= 0 and @hints >= 0
 
-// Saved moves may have been tampered with, so they're kept only as far as they fit.
+// Notes may have been tampered with, so their moves are kept only as far as they fit.
 pub fn resume(puzzle: Puzzle, notes: Notes) -> Attempt {
   claim never panics
   claim result.puzzle == puzzle and result.crosses == notes.crosses
-  claim result.grumbles == notes.grumbles and result.hints == notes.hints
+  claim result.grumbles == max(notes.grumbles, 0) and result.hints == max(notes.hints, 0)
   spec kept = result.pinned.size
   claim kept <= notes.moves.size and every i in 0..kept { result.pinned[i].move == notes.moves[i] }
   claim if kept < min(notes.moves.size, puzzle.clues.length()) {
@@ -43,8 +44,8 @@ pub fn resume(puzzle: Puzzle, notes: Notes) -> Attempt {
   var attempt = Attempt {
     puzzle,
     crosses: notes.crosses,
-    grumbles: notes.grumbles,
-    hints: notes.hints,
+    grumbles: max(notes.grumbles, 0),
+    hints: max(notes.hints, 0),
   }
 
   for index, move in notes.moves {
@@ -113,6 +114,10 @@ pub fn Attempt.pin(edit self, index: Size, move: Move) -> Bool {
   if @pinned.get(index) != beat { @pinned = @pinned[..index] + [beat] }
   true
 }
+
+// A saved tally may be any number, so one that can go no higher stays as it is.
+pub fn Attempt.count_grumble(edit self) { @grumbles = @grumbles.checked_add(1) else @grumbles }
+pub fn Attempt.count_hint(edit self) { @hints = @hints.checked_add(1) else @hints }
 
 pub fn Attempt.unpin_from(edit self, index: Size) { @pinned.truncate(index) }
 

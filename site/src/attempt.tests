@@ -1,3 +1,5 @@
+import ./hint
+
 fn fresh() -> Attempt { resume(setter.set(:crossing, 1), Notes {}) }
 
 fn right_moves(attempt: Attempt) -> List<Move> { attempt.puzzle.flight.map(beat => beat.move) }
@@ -59,6 +61,16 @@ test "an attempt resumes from its notes" (moves: List<Move>) {
   attempt.hints = 3
   saved = json.decode<Notes>(json.encode(attempt.notes()))
   expect resume(attempt.puzzle, saved) == attempt
+}
+
+test "any notes at all can be resumed, and hinted to the end" (notes: Notes) {
+  var attempt = resume(fresh().puzzle, notes)
+  attempt.count_grumble()
+  for _ in 0..9 * 12 {
+    if hint.next_for(attempt) is some(given) { given.apply(edit attempt) }
+  }
+
+  expect attempt.is_solved() and attempt.grumbles > 0
 }
 
 test "saved moves are kept only as far as they fit" {

@@ -81,7 +81,7 @@ pub fn pin(move: Move) {
 
   var changed = copy @work
   if changed.objection(index, beat) is some(said) {
-    changed.grumbles += 1
+    changed.count_grumble()
     changed.set_crossed(index, move, true)
     save(changed)
     @news = :objection(beat, said)

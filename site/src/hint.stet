@@ -144,7 +144,7 @@ pub fn Hint.apply(self, edit work: Attempt) {
     @advice is not :too_hasty(_) and old work.is_crossed(@index, work.puzzle.flight[@index].move)
   }
 
-  work.hints += 1
+  work.count_hint()
   match @advice {
     :wrong_turn(beat) | :dead_end(beat, _) => {
       work.unpin_from(@index)

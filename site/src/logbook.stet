@@ -37,6 +37,13 @@ pub fn Logbook.notes_on(self, edition: Edition) -> Notes {
 }
 
 pub fn Logbook.write(edit self, edition: Edition, notes: Notes) {
+  claim @notes_on(edition) == notes
+
+  // Until the book is full, writing about one puzzle loses nothing about another.
+  claim every other: Edition {
+    if other != edition and old @entries.size < most_entries { @notes_on(other) == old @notes_on(other) }
+  }
+
   @entries.retain(entry => entry.edition != edition)
   @entries.insert(0, Entry { edition, notes })
   @entries.truncate(most_entries)
@@ -44,7 +51,7 @@ pub fn Logbook.write(edit self, edition: Edition, notes: Notes) {
 
 test "the logbook forgets the puzzle that has been left alone longest" {
   var book = Logbook()
-  for seed in 0..most_entries {
+  for seed in 0..400 {
     book.write(Edition { level: :hop, seed }, Notes { hints: 1 })
   }
 
