@@ -57,11 +57,6 @@ main { display: grid; grid-template: minmax(var(--board), auto) / var(--board) m
   .readout, .finale { order: -1 }
 }
 
-/* These turn an arrow that points north. */
-.east { rotate: 90deg }
-.south { rotate: 180deg }
-.west { rotate: 270deg }
-
 @keyframes appear {
   from { opacity: 0 }
 }

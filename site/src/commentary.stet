@@ -2,6 +2,7 @@
 import icons { Icon }
 import page
 import ./address
+import ./arrows { GlideArrow, SwingArrow }
 import ./game
 import ./remark { Remark }
 import ./scenery { Tile }
@@ -84,9 +85,8 @@ view Sign(said: Remark) {
     </span>
     :either_over(ground) => <Tile ground={ground}/>
     :no_turn => <span class="sign"><Icon name={icons.move}/></span>
-    :flew(direction) => <span class="sign {direction.name}"><Icon name={icons.arrow_up}/></span>
-    :turned(:clockwise) => <span class="sign"><Icon name={icons.rotate_cw}/></span>
-    :turned(:anticlockwise) => <span class="sign"><Icon name={icons.rotate_ccw}/></span>
+    :flew(direction) => <span class="sign"><GlideArrow direction={direction}/></span>
+    :turned(spin) => <span class="sign"><SwingArrow spin={spin}/></span>
     :swung(goose) => <span class="sign whose {goose.name}">
       <Icon name={icons.drafting_compass}/>
     </span>

@@ -41,7 +41,9 @@ pub fn Logbook.write(edit self, edition: Edition, notes: Notes) {
 
   // Until the book is full, writing about one puzzle loses nothing about another.
   claim every other: Edition {
-    if other != edition and old @entries.size < most_entries { @notes_on(other) == old @notes_on(other) }
+    if other != edition and old @entries.size < most_entries {
+      @notes_on(other) == old @notes_on(other)
+    }
   }
 
   @entries.retain(entry => entry.edition != edition)

@@ -1,4 +1,5 @@
 import test_tabs { BrowserTab, css, open_blank_tab }
+import ./looking { picture }
 import ./playing { errand_after, pins, tally }
 
 with test_tabs
@@ -21,6 +22,15 @@ test "the readout says what's under the fliers, or would be after a move" {
   expect below(tab)
     == "Saffron over grass at D5, Turtle over a pond at E3, Indigo over a roof at F1"
   expect tab.is_visible("Both geese fly north.")
+}
+
+test "the readout's pictures and squares agree with what it says" {
+  tab = errand_after(0)
+  tab.hover("Indigo to F3")
+  expect below(tab) == "Saffron over a pond at D7, Turtle over grass at E5, Indigo over trees at F3"
+  expect [1, 2, 3].map(n => picture(tab, ".readout > :nth-child({n})"))
+    == ["saffron water ripple", "turtle tuft", "indigo leaves"]
+  expect tab.texts(css(".readout [role=img]")) == ["Saffron D7", "Turtle E5", "Indigo F3"]
 }
 
 test "one tap tries a move, and a second pins it" {

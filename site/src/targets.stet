@@ -1,5 +1,6 @@
 // The buttons on the map. There's one on each square that a goose could fly to next.
 import icons { Icon }
+import ./arrows { GlideArrow, SwingArrow }
 import ./game
 import ./remark { Beat }
 import ./stick { Goose, Move }
@@ -69,8 +70,9 @@ view Target(beat: Beat, goose: Goose) {
 
 view Arrow(move: Move) {
   match move {
-    :glide(direction) => <span class="mark {direction.name}"><Icon name={icons.arrow_up}/></span>
-    :swing(_, :clockwise) => <span class="mark"><Icon name={icons.rotate_cw}/></span>
-    :swing(_, :anticlockwise) => <span class="mark"><Icon name={icons.rotate_ccw}/></span>
+    :glide(direction) => <span class="mark {direction.name}">
+      <GlideArrow direction={direction}/>
+    </span>
+    :swing(_, spin) => <span class="mark"><SwingArrow spin={spin}/></span>
   }
 }
