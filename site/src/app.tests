@@ -1,5 +1,5 @@
 import test_tabs { css, open_blank_tab, open_tab, wait }
-import ./playing { errand_after, pins }
+import ./playing { errand_after, pins, position }
 
 with test_tabs
 
@@ -32,6 +32,20 @@ test "the game takes no keys while the help is open" {
   tab.press("h")
   tab.click("Let’s fly")
   expect tab.count(css(".help")) == 0 and playing.tally(tab) == "0 grumbles, 0 hints"
+}
+
+test "the help's pictures show the moves that their captions describe" {
+  tab = errand_after(0)
+  tab.click("How to play")
+  (glide, swing) = (".help figure:first-child", ".help figure:last-child")
+  expect tab.has_text(css(glide), "both geese fly one square")
+  expect tab.has_text(css(swing), "one swings round the other")
+  for (figure, saffron, indigo) in [(glide, "90 210", "330 90"), (swing, "90 150", "330 270")] {
+    expect position(tab, "{figure} .goose.saffron") == "90.0 150.0"
+    expect position(tab, "{figure} .goose.indigo") == "330.0 30.0"
+    expect position(tab, "{figure} .preview .saffron") == saffron
+    expect position(tab, "{figure} .preview .indigo") == indigo
+  }
 }
 
 test "the page fits a phone, a tablet and a laptop" {

@@ -1,4 +1,7 @@
-import test_tabs { css, wait }
+import math
+import test_tabs { BrowserTab, css, wait }
+import ./looking { on_map }
+import ./motion { Point }
 import ./playing { current_beat, errand_after, pins, position }
 import ./setter
 
@@ -13,6 +16,61 @@ test "every square is drawn in its place, with its own ground" {
   }
 
   expect position(tab, "[data-square=C7]") == "150 390"
+}
+
+test "the letters and numbers stand beside their own columns and rows" {
+  tab = errand_after(0)
+  expect tab.texts(css(".letters span")).join(" ") == "A B C D E F G H I J"
+  expect tab.texts(css(".digits span")).join(" ") == "1 2 3 4 5 6 7 8 9 10"
+  for x, box in tab.bounding_boxes(css(".letters span")) {
+    expect (on_map(tab, box).x - F64(x)).abs() < 0.05
+  }
+
+  for y, box in tab.bounding_boxes(css(".digits span")) {
+    expect (on_map(tab, box).y - F64(y)).abs() < 0.05
+  }
+}
+
+// An arc's last flag is 1 if it goes clockwise.
+test "each swing's arc goes round the other goose, in the color of the one who swings" {
+  tab = errand_after(0)
+  for (goose, line) in [
+    ("saffron", "M210 330A268.3 268.3 0 0 1 90 210"),
+    ("saffron", "M210 330A268.3 268.3 0 0 0 450 330"),
+    ("indigo", "M330 90A268.3 268.3 0 0 1 450 210"),
+    ("indigo", "M330 90A268.3 268.3 0 0 0 90 90"),
+  ] {
+    expect tab.count(css(".arc.{goose}[d=\"{line}\"]")) == 1
+  }
+}
+
+fn numbers(tab: BrowserTab, selector: Str, attribute: Str) -> List<F64> {
+  var text = tab.attribute(css(selector), attribute) else panic("it has no {attribute}")
+  for sign in ["(", ")", "M", "V"] { text = text.replace(sign, " ") }
+  text.words().list().filter_map(word => word.to_float())
+}
+
+test "the stick that's drawn reaches from goose to goose, in the middle of a beat too" {
+  tab = errand_after(1)
+  tab.click("Saffron to H7")
+  var places = List<Text>()
+  for _ in 0..8 {
+    [x, y, degrees] =
+      numbers(tab, ".fliers .turtle", "transform") else panic("he's placed and turned")
+    [_, top, bottom, ..] = numbers(tab, ".fliers .wood", "d") else panic("the stick is a line")
+    angle = degrees * math.pi / 180.0
+    for (goose, reach) in [("saffron", top), ("indigo", bottom)] {
+      [goose_x, goose_y, _] = numbers(tab, ".goose.{goose}", "transform") else panic("she's placed")
+      end = Point { x: x - reach * angle.sin(), y: y + reach * angle.cos() }
+      expect (end - Point { x: goose_x, y: goose_y }).length() < 0.5
+    }
+
+    expect (bottom - top - 60.0 * F64(20).sqrt()).abs() < 0.01
+    places.push(position(tab, ".goose.saffron"))
+    wait(200ms)
+  }
+
+  expect Set.of(places).size >= 4 and places.last() == "450.0 390.0"
 }
 
 test "each goose is offered her four neighbors and her two swings" {
