@@ -57,6 +57,18 @@ test "a new map leaves the old one behind, and the browser's Back returns to it"
   expect remarks(tab) == first and pins(tab) == "D6-F2 D7-F3"
 }
 
+test "each new map is another, and none is a day's" {
+  tab = errand_after(0)
+  var seeds = Set<Int>()
+  for _ in 0..5 {
+    tab.click("New map")
+    seeds.add(tab.address().cut_text("seed=").1?.to_int() else panic("the address has the seed"))
+  }
+
+  expect seeds.size == 5
+  for seed in seeds { expect 0 <= seed < 10_000_000 }
+}
+
 test "a reload keeps the pins, the crosses and the tally" {
   tab = errand_after(1)
   tab.click("Saffron to B5")

@@ -136,6 +136,12 @@ pub fn Attempt.objection(self, index: Size, beat: Beat) -> Remark? {
 pub fn Attempt.options(self, index: Size) -> List<Beat> { remark.beats_from(@stick_at(index)) }
 
 pub fn Attempt.is_crossed(self, index: Size, move: Move) -> Bool {
+  // A cross that was made on another way to this beat doesn't block the move.
+  spec from = @stick_at(index)
+  claim result == any cross in @crosses {
+    cross.index == index and cross.move == move and cross.saffron == from.saffron and cross.indigo == from.indigo
+  }
+
   @crosses.has(@cross(index, move))
 }
 

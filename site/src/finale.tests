@@ -79,3 +79,15 @@ test "starting over asks first, and then clears everything" {
     and tally(tab) == "0 grumbles, 0 hints"
     and tab.is_disabled("Start over")
 }
+
+test "leaving a puzzle while it asks about starting over clears neither it nor the next" {
+  tab = errand_after(2)
+  tab.click("Hop")
+  tab.click("Hint")
+  tab.click("Start over")
+  expect tab.is_visible("Clear it")
+  tab.back()
+  expect not tab.is_visible("Clear it") and pins(tab) == "D6-F2 D7-F3 H7-F3"
+  tab.click("Hop")
+  expect tally(tab) == "0 grumbles, 1 hint"
+}

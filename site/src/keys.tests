@@ -13,6 +13,24 @@ test "a flight can be pinned by the keyboard alone" {
   expect pins(tab).ends_with("H5-J9 H4-J8") and tally(tab) == "0 grumbles, 0 hints"
 }
 
+test "each key for a move tries the one that the help says" {
+  tab = errand_after(0)
+  for (key, label, ring) in [
+    ("up", "Try flying north", "Saffron to D5"),
+    ("right", "Try flying east", "Saffron to E6"),
+    ("down", "Try flying south", "Saffron to D7"),
+    ("left", "Try flying west", "Saffron to C6"),
+    ("q", "Try Saffron anticlockwise", "Saffron to H6"),
+    ("w", "Try Saffron clockwise", "Saffron to B4"),
+    ("a", "Try Indigo anticlockwise", "Indigo to B2"),
+    ("s", "Try Indigo clockwise", "Indigo to H4"),
+  ] {
+    tab.press(key)
+    expect tab.is_focused(ring)
+    expect commands.any(command => command.keys == key and command.label == label)
+  }
+}
+
 test "keys cross out a move, go back and forward, and ask for a hint" {
   tab = errand_after(1)
   tab.press("s")

@@ -56,6 +56,13 @@ test "the turtle notices when every move is crossed out" {
   expect playing.speech(tab).starts_with("You’ve crossed out every move from here.")
 }
 
+test "at the take-off, the turtle doesn't suggest going back" {
+  tab = errand_after(0)
+  for name in ["D5", "E6", "D7", "C6", "B4", "H6"] { tab.right_click("Saffron to {name}") }
+  for name in ["H4", "B2"] { tab.right_click("Indigo to {name}") }
+  expect playing.speech(tab).ends_with("we certainly went somewhere. Rub one out.")
+}
+
 test "hints reason their way through a beat" {
   tab = errand_after(3)
   tab.click("Hint")
