@@ -70,7 +70,6 @@ pub proof fn notes_lose_nothing(work: Attempt) {
 
   spec again = resume(work.puzzle, work.notes()).pinned
   clues.the_moves_settle_a_flight(work.puzzle.clues.take_off, again, work.pinned, again.size)
-  prove again.size == work.pinned.size
 }
 
 pub fn Attempt.is_solved(self) -> Bool {
@@ -139,7 +138,10 @@ pub fn Attempt.is_crossed(self, index: Size, move: Move) -> Bool {
   // A cross that was made on another way to this beat doesn't block the move.
   spec from = @stick_at(index)
   claim result == any cross in @crosses {
-    cross.index == index and cross.move == move and cross.saffron == from.saffron and cross.indigo == from.indigo
+    cross.index == index
+      and cross.move == move
+      and cross.saffron == from.saffron
+      and cross.indigo == from.indigo
   }
 
   @crosses.has(@cross(index, move))

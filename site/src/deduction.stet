@@ -125,6 +125,8 @@ pub proof fn a_wrong_move_runs_out(
   } else {
     spec from = stick_before(clues.take_off, flight, wrong)
     spec end = min(wrong + lookahead + 1, flight.size)
+
+    // The move was ruled out, and beats that went on to `end` would be a way on from it.
     prove not survives(clues, wrong, from, beats[wrong].move, lookahead)
     if end <= beats.size {
       prove leads_on(clues, wrong, from, beats[wrong].move, lookahead, beats[wrong..end])

@@ -51,7 +51,6 @@ fn Land.add_patch(edit self, ground: Ground, size: Int, edit rng: Rng) -> Int {
   prove any square in choices { @at(square) == :grass }
   for covered in 0..size {
     invariant @grass_left() == old @grass_left() - covered
-    invariant covered > 0 or any square in choices { @at(square) == :grass }
 
     square = rng.choice(choices.filter(it => @at(it) == :grass)) else return covered
     @rows[square.y][square.x] = ground

@@ -4,15 +4,15 @@ import ./motion { Point }
 
 // Each icon's strokes, which were matched to these names by eye.
 table icon_name(strokes: Str) -> Str {
-  "M5 12l7-7 7 7M12 19V5" => "up"
-  "M5 12h14M12 5l7 7-7 7" => "right"
+  "M5 12l7-7 7 7M12 19V5"   => "up"
+  "M5 12h14M12 5l7 7-7 7"   => "right"
   "M12 5v14M19 12l-7 7-7-7" => "down"
   "M12 19l-7-7 7-7M19 12H5" => "left"
   "M21 12a9 9 0 1 1-9-9c2.52 0 4.93 1 6.74 2.74L21 8M21 3v5h-5" => "clockwise"
   "M3 12a9 9 0 1 0 9-9 9.75 9.75 0 0 0-6.74 2.74L3 8M3 3v5h5" => "anticlockwise"
   "M12 2v20M15 19l-3 3-3-3M19 9l3 3-3 3M2 12h20M5 9l-3 3 3 3M9 5l3-3 3 3" => "four ways"
   "M12.99 6.74l1.93 3.44M19.136 12a10 10 0 0 1-14.271 0M21 21l-2.16-3.84M3 21l8.02-14.26M10 5a2 2 0 1 0 4 0a2 2 0 1 0 -4 0z" => "compasses"
-  else => "some other icon"
+  else                      => "some other icon"
 }
 
 const fliers: [Str; 3] = ["saffron", "turtle", "indigo"]

@@ -108,11 +108,7 @@ fn removal_order(given: Clues, edit rng: Rng) -> List<(Size, Remark)> {
   for index, remarks in given.commentary {
     invariant every it in drawn { it.1 < given.length() }
 
-    for said in remarks {
-      invariant every it in drawn { it.1 < given.length() }
-
-      drawn.push((interest(said) + rng.below(100), index, said))
-    }
+    for said in remarks { drawn.push((interest(said) + rng.below(100), index, said)) }
   }
 
   drawn.sorted_by(it => it.0).map(it => (it.1, it.2))
