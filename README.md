@@ -36,20 +36,25 @@ Each day has a puzzle at each level, and "New map" draws another seed. An addres
 These are proved for every seed and every move.
 
 - **The stick keeps its length.** Its ends are two squares apart one way and four the other, and the turtle is exactly halfway, over a whole square.
-- **The moves are the brief's.** A glide takes both geese one square the same way. A swing leaves one goose still, and no fitting square on that side is as near as the one where the other stops. That every swing with room for it is offered is only tested, from every place on the map.
-- **Every remark is true of the beat that it names,** in a flight whose every beat is one legal move. What each kind of remark means, and its wording, are only tested.
-- **The setter removes a remark only while the flight can still be deduced.** At each beat, every other move goes against a remark or runs out within the level's lookahead. It follows that no other flight fits, and that's proved too.
-- **What's pinned always agrees with the remarks so far,** and a puzzle counts as solved just when the pins are the setter's flight.
-- **A hint never recommends a wrong move or warns against the right one.** Its stated reason, and what it then does to the pins and crosses, are only tested.
+- **The moves are the brief's.** A glide takes both geese one square the same way. A swing leaves one goose still, and no fitting square on that side is as near as the one where the other stops. Every move that stays on the map is offered, and no two rings fall on one square.
+- **Every remark is true of the beat that it names,** in a flight whose every beat is one legal move. True means that someone who saw just the map, and the geese before and after the beat, would agree.
+- **The setter removes a remark only while the flight can still be deduced.** At each beat, every other move goes against a remark or runs out within the level's lookahead, which is in the table above. It follows that no other flight fits, and that's proved too.
+- **The setter always finishes,** and doesn't panic. Nor does resuming a saved game or choosing a hint. That leaves out running out of memory or stack, and the search is at most four calls deep.
+- **What's pinned always agrees with the remarks so far.** A move is refused just when it leaves the map or goes against a remark, and the remark that the turtle objects with is one that it makes false.
+- **A puzzle counts as solved just when the pins are the setter's flight.** A level is marked solved just when its saved moves pin that flight, whatever has been saved.
+- **Saving loses nothing.** An attempt's notes give back the same pins, crosses and tally, and until the browser holds 400 puzzles, saving one leaves the others as they were. Writing them as JSON, the browser's storage and which puzzle is forgotten first are only tested.
+- **A hint never recommends a wrong move or warns against the right one,** and its reason is true, down to the beat at which a dead end runs out. Taking it keeps the pins as far as they're right, pins nothing wrong, and never crosses out the right move. That it crosses out the moves that it names, and that hints alone finish a puzzle, are only tested.
 
-The proofs are about calls that return. That the setter always finishes is only tested, as is the rest:
+The proofs stop at these rules' answers, and otherwise say nothing of a call that doesn't return. That the page asks the right rule, and all that it then says and draws, are only tested, as is the rest:
 
-- A slow solver, which shares no code for moves or remarks, finds the setter's flight and no other.
+- A slow solver, which shares no code for moves or remarks, finds the setter's flight and no other, and counts the same false leads.
 - No beat has more false leads than its level allows, and no remark that's left could go without breaking that or the deduction.
-- The stick keeps its length between beats too, while it's animated.
-- Page tests play by mouse, keyboard and touch, and read back the map, the paths, the commentary, the turtle's speeches and the tally. They also cover reloads, several tabs, damaged or full storage, shared links and six sizes of screen.
+- A seed keeps its puzzle. Saved games and shared links hold only a seed, so seeds.tests pins down 156 puzzles at each level, and opens six of each in the browser. A change that fails there would break people's links and games.
+- The pictures agree with the words. Tests read back all 26 remarks with their pictures, each ring with its arrow, the arcs, the readout, the help's pictures, and the scenery and water on every square.
+- The stick keeps its length between beats too, and is drawn from goose to goose.
+- Page tests play by mouse, keyboard and touch, and read back the paths, the turtle's speeches and the tally. They also cover reloads, several tabs, damaged or full storage, shared links and six sizes of screen.
 
-Saved games and shared links hold a seed and not a puzzle, so a change to how puzzles are set changes what they open.
+Nothing checks the colors in the style sheets, or the turtle's face. The tests see whose color a thing is given and which shapes are drawn, and not the pixels.
 
 ## The code
 
@@ -62,7 +67,7 @@ It's all in site/src, with each file's tests and styles beside it.
 | Playing one | attempt, hint, logbook |
 | Words and geometry | words, speech, motion |
 | State | address, game, animation, keys |
-| Views | app, masthead, board, scenery, paths, fliers, targets, commentary, narrator, readout, controls, finale, help |
+| Views | app, masthead, board, scenery, paths, fliers, targets, arrows, commentary, narrator, readout, controls, finale, help |
 
 The page uses Stet's look, icons, dialog, toasts and shortcuts. It leaves out these parts:
 
