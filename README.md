@@ -40,10 +40,10 @@ These are proved for every seed and every move.
 - **Every remark is true of the beat that it names,** in a flight whose every beat is one legal move. True means that someone who saw just the map, and the geese before and after the beat, would agree.
 - **The setter removes a remark only while the flight can still be deduced.** At each beat, every other move goes against a remark or runs out within the level's lookahead, which is in the table above. It follows that no other flight fits, and that's proved too.
 - **The setter always finishes,** and doesn't panic. Nor does resuming a saved game or choosing a hint. That leaves out running out of memory or stack, and the search is at most four calls deep.
-- **What's pinned always agrees with the remarks so far.** A move is refused just when it leaves the map or goes against a remark, and the remark that the turtle objects with is one that it makes false.
+- **What's pinned always agrees with the remarks so far.** Unless it's crossed out, a move is refused just when it leaves the map or goes against a remark, and the remark that the turtle objects with is one that it makes false.
 - **A puzzle counts as solved just when the pins are the setter's flight.** A level is marked solved just when its saved moves pin that flight, whatever has been saved.
 - **Saving loses nothing.** An attempt's notes give back the same pins, crosses and tally, and until the browser holds 400 puzzles, saving one leaves the others as they were. Writing them as JSON, the browser's storage and which puzzle is forgotten first are only tested.
-- **A hint never recommends a wrong move or warns against the right one,** and its reason is true, down to the beat at which a dead end runs out. Taking it keeps the pins as far as they're right, pins nothing wrong, and never crosses out the right move. That it crosses out the moves that it names, and that hints alone finish a puzzle, are only tested.
+- **A hint never recommends a wrong move or warns against the right one,** and its reason is true, down to the beat at which a dead end runs out. Taking it keeps the pins as far as they're right, pins nothing wrong, and never crosses out its beat's right move. That it crosses out the moves that it names, and that hints alone finish a puzzle, are only tested.
 
 The proofs stop at these rules' answers, and otherwise say nothing of a call that doesn't return. That the page asks the right rule, and all that it then says and draws, are only tested, as is the rest:
 
