@@ -56,3 +56,36 @@ test "a key for a move that would leave the map does nothing" {
   tab.press("enter")
   expect current_beat(tab) == "9" and tab.count(css(".preview, .crossed")) == 0
 }
+
+test "Enter pins the move that the mouse is trying, and not one that a key tried before" {
+  tab = errand_after(0)
+  tab.press("up")
+  tab.hover("Saffron to D7")
+  expect tab.is_visible("Both geese fly south.")
+  tab.press("enter")
+  expect pins(tab) == "D6-F2 D7-F3" and tally(tab) == "0 grumbles, 0 hints"
+}
+
+test "after a hint, X still crosses out the ring that has the focus" {
+  tab = errand_after(0)
+  tab.press("down")
+  tab.press("h")
+  tab.press("x")
+  expect tab.is_focused("Saffron to D7") and tab.count(css(".crossed:focus")) == 1
+}
+
+test "Tab takes over from a finger" {
+  tab = errand_after(0)
+  tab.tap("Saffron to D7")
+  tab.press("shift+tab")
+  expect tab.is_focused("Indigo to G2") and tab.is_visible("Both geese fly east.")
+}
+
+test "Enter pins a ring at once, even after a touch on it that came to nothing" {
+  tab = errand_after(0)
+  tab.finger_down("Saffron to D7", 20.0, 20.0)
+  tab.cancel_touch()
+  tab.press("down")
+  tab.press("enter")
+  expect pins(tab) == "D6-F2 D7-F3"
+}
