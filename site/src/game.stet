@@ -39,7 +39,7 @@ pub var tapped: Move? = none
 pub live aimed =
   @options.first_where(beat => beat.move == (if @tapped is none { @hovered } else { @tapped }))
 
-pub fn hover(move: Move?) { @hovered = move }
+pub fn look_away() { @hovered = none }
 
 // A mouse or a key takes over from a finger.
 pub fn point_at(move: Move) {

@@ -32,15 +32,30 @@ fn number_of(move: Move) -> Int {
   stick.all_moves.find(move) else panic("every move is listed")
 }
 
+type Press = mouse | finger | key
+
 view Target(beat: Beat, goose: Goose) {
-  var is_touched = false
+  var press = Press.mouse
   live square = beat.stick.goose(goose)
   live is_crossed = game.work.is_crossed(game.at, beat.move)
   live ground = words.ground_name(game.puzzle.clues.land.at(@square))
 
   fn activate() {
-    if @is_touched { game.tap(beat.move) } else { game.pin(beat.move) }
-    @is_touched = false
+    match @press {
+      :mouse => game.pin(beat.move)
+      :finger => game.tap(beat.move)
+
+      // The mouse may have gone on to try another ring, and left the focus here.
+      :key => game.pin(game.aimed?.move else beat.move)
+    }
+
+    @press = :mouse
+  }
+
+  // The keys act on the move that's previewed, and on this one if none is.
+  fn hear_key() {
+    @press = :key
+    if game.aimed is none { game.point_at(beat.move) }
   }
 
   <button
@@ -52,11 +67,12 @@ view Target(beat: Beat, goose: Goose) {
     style.grid-row="{@square.y + 1}"
     aria-label="{goose.title} to {@square.name()}"
     aria-description="Over {@ground}. {words.deed(beat)}.{if @is_crossed { " Crossed out." } else { "" }}"
-    on.pointerdown={@is_touched = event.touch}
+    on.keydown={hear_key()}
+    on.pointerdown={@press = if event.touch { :finger } else { :mouse }}
     on.pointerenter={if not event.touch { game.point_at(beat.move) }}
-    on.pointerleave={game.hover(none)}
-    on.focus={game.hover(beat.move)}
-    on.blur={game.hover(none)}
+    on.pointerleave={game.look_away()}
+    on.focus={if game.tapped != beat.move { game.point_at(beat.move) }}
+    on.blur={game.look_away()}
     on.click={activate()}
     on.contextmenu.prevent={game.toggle_cross(beat.move)}
   >
