@@ -144,3 +144,24 @@ test "the game goes on when what's saved is damaged, or nothing can be saved" {
   for target in playing.errand[..2] { tab.click(target) }
   expect pins(tab) == "D6-F2 D7-F3 H7-F3"
 }
+
+test "a reload after midnight keeps the day's puzzle that was being worked on" {
+  tab = open_tab("/")
+  first = remarks(tab)
+  tab.click("Hint")
+  wait(24h)
+  tab.reload()
+  expect tally(tab) == "0 grumbles, 1 hint" and remarks(tab) == first
+}
+
+test "after midnight, Today isn't shown as open, and Back from it returns to yesterday's work" {
+  tab = open_tab("/")
+  tab.click("Hint")
+  expect tab.attribute("Today", "aria-pressed") == "true"
+  wait(24h)
+  expect tab.attribute("Today", "aria-pressed") == "false"
+  tab.click("Today")
+  expect tab.attribute("Today", "aria-pressed") == "true" and tally(tab) == "0 grumbles, 0 hints"
+  tab.back()
+  expect tally(tab) == "0 grumbles, 1 hint"
+}
