@@ -165,3 +165,38 @@ test "after midnight, Today isn't shown as open, and Back from it returns to yes
   tab.back()
   expect tally(tab) == "0 grumbles, 1 hint"
 }
+
+type Step = hint | other_level | new_map | today | browser_back | reload | next_day | other_tab
+
+// Work that has been on the screen can be found again by the address that it had.
+test "whatever came before, work on the screen is there after a reload on any day" (
+  steps: List<Step>,
+) {
+  tab = open_tab("/")
+  var has_history = false
+  for step in steps {
+    before = tab.address()
+    match step {
+      :hint => tab.press("h")
+      :other_level => tab.click(css("nav a:nth-child(-n+2):not([aria-current])"))
+      :new_map => tab.click("New map")
+      :today => tab.click("Today")
+      :browser_back => if has_history { tab.back() }
+      :reload => tab.reload()
+      :next_day => wait(24h)
+      :other_tab => {
+        other = open_tab(before)
+        other.press("h")
+        other.close()
+      }
+    }
+
+    has_history = step is :other_level | :new_map
+  }
+
+  if tab.is_disabled("Start over") { return }
+  work = (remarks(tab), pins(tab), tally(tab))
+  wait(24h)
+  tab.reload()
+  expect (remarks(tab), pins(tab), tally(tab)) == work
+}
