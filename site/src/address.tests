@@ -1,3 +1,4 @@
+import random
 import test_tabs { BrowserTab, css, open_blank_tab, open_tab, wait }
 import ./playing { current_beat, errand_after, pins, position, tally }
 
@@ -166,16 +167,24 @@ test "after midnight, Today isn't shown as open, and Back from it returns to yes
   expect tally(tab) == "0 grumbles, 1 hint"
 }
 
+test "a day's puzzle that another tab worked on is kept after midnight too" {
+  tab = open_tab("/")
+  open_tab("/").click("Hint")
+  wait(24h)
+  tab.reload()
+  expect tally(tab) == "0 grumbles, 1 hint"
+}
+
 type Step = hint | other_level | new_map | today | browser_back | reload | next_day | other_tab
 
-// Work that has been on the screen can be found again by the address that it had.
-test "whatever came before, work on the screen is there after a reload on any day" (
-  steps: List<Step>,
-) {
+// A session takes some seconds, so there are only a few.
+test "whatever came before, work on the screen has an address that opens it on any day" {
+  set_time_limit(120s)
   tab = open_tab("/")
-  var has_history = false
-  for step in steps {
-    before = tab.address()
+  var rng = random.new(each(0..4)), has_history = false
+  var worked_on = Set<(Text, List<Text>)>()
+  for _ in 0..40 {
+    step = Step.all[rng.below(Step.all.size)]
     match step {
       :hint => tab.press("h")
       :other_level => tab.click(css("nav a:nth-child(-n+2):not([aria-current])"))
@@ -185,18 +194,19 @@ test "whatever came before, work on the screen is there after a reload on any da
       :reload => tab.reload()
       :next_day => wait(24h)
       :other_tab => {
-        other = open_tab(before)
+        other = open_tab(tab.address())
         other.press("h")
         other.close()
       }
     }
 
     has_history = step is :other_level | :new_map
+    if tab.is_enabled("Start over") { worked_on.add((tab.address(), remarks(tab))) }
   }
 
-  if tab.is_disabled("Start over") { return }
-  work = (remarks(tab), pins(tab), tally(tab))
   wait(24h)
-  tab.reload()
-  expect (remarks(tab), pins(tab), tally(tab)) == work
+  for (address, puzzle) in worked_on {
+    tab.visit(address)
+    expect remarks(tab) == puzzle and tab.is_enabled("Start over")
+  }
 }
