@@ -57,6 +57,13 @@ task open_puzzle {
   go_to_end()
 }
 
+// Once a day's puzzle has work on it, a reload or Back has to find it tomorrow too.
+task keep_address {
+  run while not address.has_seed and @work.notes() != Notes {}
+
+  address.add_seed()
+}
+
 fn save(changed: Attempt) {
   (edition, notes) = (address.edition, changed.notes())
   @saved.change(it => it.write(edition, notes))
