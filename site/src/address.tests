@@ -210,3 +210,14 @@ test "whatever came before, work on the screen has an address that opens it on a
     expect remarks(tab) == puzzle and tab.is_enabled("Start over")
   }
 }
+
+test "a tab that missed another's save doesn't write over it" {
+  tab = errand_after(5)
+  saved = tab.stored(:local, "two-geese")
+  tab.store(:local, "two-geese", none)
+  tab.store(:local, "two-geese", saved, is_heard: false)
+  tab.right_click("Saffron to D5")
+  expect current_beat(tab) == "6"
+  tab.reload()
+  expect current_beat(tab) == "6"
+}
