@@ -15,8 +15,10 @@ live saved = storage.slot("two-geese", Logbook(), on.outside_change: go_to_end()
 pub live book = @saved.value
 pub live puzzle = address.edition.puzzle()
 
+live notes = @book.notes_on(address.edition)
+
 // The attempt is worked out from what's saved, so a reload or a second tab always agrees with it.
-pub live work = attempt.resume(@puzzle, @book.notes_on(address.edition))
+pub live work = attempt.resume(@puzzle, @notes)
 
 pub var news: News? = none
 
@@ -65,8 +67,8 @@ task keep_address {
 }
 
 fn save(changed: Attempt) {
-  (edition, notes) = (address.edition, changed.notes())
-  @saved.change(it => it.write(edition, notes))
+  (edition, seen) = (address.edition, copy @notes)
+  _ = @saved.change(it => it.write(edition, changed.notes(), seen))
 }
 
 pub fn go_to(count: Int) {

@@ -36,8 +36,12 @@ pub fn Logbook.notes_on(self, edition: Edition) -> Notes {
   @entries.first_where(entry => entry.edition == edition)?.notes else Notes {}
 }
 
-pub fn Logbook.write(edit self, edition: Edition, notes: Notes) {
-  claim @notes_on(edition) == notes
+// `seen` is the notes that the new ones were worked out from. Returns false if another tab has
+// changed those since.
+pub fn Logbook.write(edit self, edition: Edition, notes: Notes, seen: Notes) -> Bool {
+  // Nobody writes over work that they haven't seen.
+  claim result == (old @notes_on(edition) == seen)
+  claim if result { @notes_on(edition) == notes } else { identical(self, old self) }
 
   // Until the book is full, writing about one puzzle loses nothing about another.
   claim every other: Edition {
@@ -49,15 +53,16 @@ pub fn Logbook.write(edit self, edition: Edition, notes: Notes) {
   @entries.retain(entry => entry.edition != edition)
   @entries.insert(0, Entry { edition, notes })
   @entries.truncate(most_entries)
+  true
 }
 
 test "the logbook forgets the puzzle that has been left alone longest" {
   var book = Logbook()
   for seed in 0..400 {
-    book.write(Edition { level: :hop, seed }, Notes { hints: 1 })
+    expect book.write(Edition { level: :hop, seed }, Notes { hints: 1 }, Notes {})
   }
 
-  book.write(Edition { level: :hop, seed: 0 }, Notes { hints: 2 })
-  book.write(Edition { level: :errand, seed: 0 }, Notes { hints: 3 })
+  expect book.write(Edition { level: :hop, seed: 0 }, Notes { hints: 2 }, Notes { hints: 1 })
+  expect book.write(Edition { level: :errand, seed: 0 }, Notes { hints: 3 }, Notes {})
   expect [0, 1, 2].map(seed => book.notes_on(Edition { level: :hop, seed }).hints) == [2, 0, 1]
 }
