@@ -216,8 +216,15 @@ test "a tab that missed another's save doesn't write over it" {
   saved = tab.stored(:local, "two-geese")
   tab.store(:local, "two-geese", none)
   tab.store(:local, "two-geese", saved, is_heard: false)
-  tab.right_click("Saffron to D5")
-  expect current_beat(tab) == "6"
+  match each("cross", "grumble", "pin", "hint") {
+    "cross" => tab.right_click("Saffron to D5")
+    "grumble" => tab.click("Saffron to D5")
+    "pin" => tab.click("Saffron to D7")
+    else => tab.click("Hint")
+  }
+
+  expect current_beat(tab) == "6" and tally(tab) == "0 grumbles, 0 hints"
+  expect playing.speech(tab).ends_with("Where did we go on beat 6?")
   tab.reload()
   expect current_beat(tab) == "6"
 }

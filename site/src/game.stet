@@ -61,14 +61,15 @@ task open_puzzle {
 
 // Once a day's puzzle has work on it, a reload or Back has to find it tomorrow too.
 task keep_address {
-  run while not address.has_seed and @work.notes() != Notes {}
+  run while not address.has_seed and @notes != Notes {}
 
   address.add_seed()
 }
 
-fn save(changed: Attempt) {
+// Returns false if this tab was behind another. It then shows that tab's work, and saves nothing.
+fn save(changed: Attempt) -> Bool {
   (edition, seen) = (address.edition, copy @notes)
-  _ = @saved.change(it => it.write(edition, changed.notes(), seen))
+  @saved.change(it => it.write(edition, changed.notes(), seen))
 }
 
 pub fn go_to(count: Int) {
@@ -92,10 +93,8 @@ pub fn pin(move: Move) {
   if changed.objection(index, beat) is some(said) {
     changed.count_grumble()
     changed.set_crossed(index, move, true)
-    save(changed)
-    @news = :objection(beat, said)
-  } else if changed.pin(index, move) {
-    save(changed)
+    if save(changed) { @news = :objection(beat, said) }
+  } else if changed.pin(index, move) and save(changed) {
     go_to(index + 1)
     if @is_solved { @news = :landed }
   }
@@ -104,22 +103,20 @@ pub fn pin(move: Move) {
 pub fn toggle_cross(move: Move) {
   var changed = copy @work
   changed.set_crossed(@at, move, not changed.is_crossed(@at, move))
-  save(changed)
-  @news = none
+  if save(changed) { @news = none }
 }
 
 pub fn take_hint() {
   var changed = copy @work
   given = hint.next_for(changed) else return
   given.apply(edit changed)
-  save(changed)
+  if not save(changed) { return }
   go_to_end()
   @news = if @is_solved { :landed } else { :hinted(given) }
 }
 
 pub fn start_over() {
-  save(attempt.resume(@puzzle, Notes {}))
-  go_to(0)
+  if save(attempt.resume(@puzzle, Notes {})) { go_to(0) }
 }
 
 // Flies the whole flight again, slowly enough to read what the turtle says.

@@ -50,6 +50,7 @@ pub fn Logbook.write(edit self, edition: Edition, notes: Notes, seen: Notes) -> 
     }
   }
 
+  if @notes_on(edition) != seen { return false }
   @entries.retain(entry => entry.edition != edition)
   @entries.insert(0, Entry { edition, notes })
   @entries.truncate(most_entries)
