@@ -228,3 +228,10 @@ test "a tab that missed another's save doesn't write over it" {
   tab.reload()
   expect current_beat(tab) == "6"
 }
+
+test "playing another puzzle in another tab leaves the turtle's hint in this one" {
+  tab = errand_after(3)
+  tab.click("Hint")
+  open_tab("/?level=hop&seed=1").click("Hint")
+  expect playing.speech(tab).starts_with("On beat 4 I said")
+}
