@@ -235,3 +235,27 @@ test "playing another puzzle in another tab leaves the turtle's hint in this one
   open_tab("/?level=hop&seed=1").click("Hint")
   expect playing.speech(tab).starts_with("On beat 4 I said")
 }
+
+type Activity = gone_back | hinted | grumbled_at | trying
+
+test "another tab changes this one's screen just when it works on the same puzzle" {
+  tab = errand_after(1)
+  tab.hover(css("h1"))  // Left on the map, the mouse would try a ring that appeared under it.
+  match each(Activity.gone_back, Activity.hinted, Activity.grumbled_at, Activity.trying) {
+    :gone_back => tab.click("Back")
+    :hinted => tab.click("Hint")
+    :grumbled_at => tab.click("Saffron to B5")
+    :trying => tab.tap("Saffron to H7")
+  }
+
+  before = tab.screen()
+  for address in ["/?level=hop&seed=1", "/?level=errand&seed=2"] {
+    open_tab(address).click("Hint")
+    expect tab.screen() == before
+  }
+
+  same = errand_after(0)
+  same.click("Saffron to H7")
+  same.reload()
+  expect tab.screen() == same.screen() and tab.count(css(".preview, .broken")) == 0
+}
