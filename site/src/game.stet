@@ -10,7 +10,7 @@ import ./stick { Move }
 // What the turtle has to say about the last thing that the player did.
 pub type News = objection(Beat, Remark) | hinted(Hint) | landed
 
-live saved = storage.slot("two-geese", Logbook(), on.outside_change: go_to_end())
+live saved = storage.slot("two-geese", Logbook(), on.outside_change: hear_other_tab())
 
 pub live book = @saved.value
 pub live puzzle = address.edition.puzzle()
@@ -53,9 +53,22 @@ pub fn tap(move: Move) {
   if @tapped == move { pin(move) } else { @tapped = move }
 }
 
+// The open puzzle's notes when this tab last opened, saved or heard about them.
+var known_notes = Notes {}
+
 task open_puzzle {
   restart on address.edition
 
+  start_from_notes()
+}
+
+// Work on some other puzzle is no reason to lose the player's place in this one.
+fn hear_other_tab() {
+  if @notes != @known_notes { start_from_notes() }
+}
+
+fn start_from_notes() {
+  @known_notes = @notes
   go_to_end()
 }
 
@@ -69,7 +82,9 @@ task keep_address {
 // Returns false if this tab was behind another. It then shows that tab's work, and saves nothing.
 fn save(changed: Attempt) -> Bool {
   (edition, seen) = (address.edition, copy @notes)
-  @saved.change(it => it.write(edition, changed.notes(), seen))
+  is_saved = @saved.change(it => it.write(edition, changed.notes(), seen))
+  if is_saved { @known_notes = changed.notes() }
+  is_saved
 }
 
 pub fn go_to(count: Int) {
