@@ -90,3 +90,14 @@ test "a hint takes back a wrong turn, and puts back a right move that was crosse
   expect playing.speech(tab).starts_with("You were too quick to cross out “Indigo swings")
   expect tab.name_of(css(".crossed")) == "Saffron to H3"
 }
+
+test "on a Hop, where every pin is right, the turtle doesn't suggest going back" {
+  tab = open_tab("/?level=hop&seed=1")
+  while current_beat(tab) == "1" { tab.click("Hint") }
+  for position in 1..=tab.count(css(".target")) {
+    ring = ".target:nth-child({position})"
+    if tab.count(css("{ring}.crossed")) == 0 { tab.right_click(css(ring)) }
+  }
+
+  expect playing.speech(tab).ends_with("we certainly went somewhere. Rub one out.")
+}
