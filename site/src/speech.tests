@@ -1,4 +1,8 @@
+import ./attempt { Notes }
+import ./clues { Clues }
 import ./helpers { land_with, stick_at }
+import ./model
+import ./setter { Level }
 import ./stick { Move }
 
 // The move leaves Saffron over a pond, the turtle over a roof and Indigo over trees.
@@ -16,4 +20,20 @@ test objection_to {
   :flew(:west), :glide(:east)                       => "You have us flying straight east."
   :no_turn, :swing(:indigo, :clockwise)             => "You have Indigo swinging clockwise."
   :swung(:indigo), :swing(:saffron, :anticlockwise) => "You have Saffron swinging anticlockwise."
+}
+
+// Whether the slow solver finds, in any of some puzzles, two ways to pin this many beats.
+fn can_go_astray(level: Level, count: Size) -> Bool {
+  List.filled_by(30, seed => setter.set(level, seed).clues).any(given => {
+    model.solutions(Clues { ..given, commentary: given.commentary[..count] }).size > 1
+  })
+}
+
+test "a stuck player is sent back just where a pin at that level can be wrong" {
+  (level, at) = (Level.all[each(0..Level.all.size)], each(0..4))
+  puzzle = setter.set(level, 1)
+  var work = attempt.resume(puzzle, Notes { moves: puzzle.flight[..at].map(beat => beat.move) })
+  for move in stick.all_moves { work.set_crossed(at, move, true) }
+  expect prompt(work, at).text
+    .ends_with(if can_go_astray(level, at) { "go back a beat." } else { "Rub one out." })
 }
