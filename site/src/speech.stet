@@ -17,7 +17,8 @@ pub fn prompt(work: Attempt, at: Size) -> Speech {
   }
 
   is_stuck = work.options(at).all(beat => work.is_crossed(at, beat.move))
-  text = if is_stuck and at == 0 {
+  may_be_astray = at > 0 and work.puzzle.lookahead > 0
+  text = if is_stuck and not may_be_astray {
     "You’ve crossed out every move, and we certainly went somewhere. Rub one out."
   } else if is_stuck {
     "You’ve crossed out every move from here. Perhaps you should go back a beat."
