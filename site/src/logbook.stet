@@ -43,17 +43,41 @@ pub fn Logbook.write(edit self, edition: Edition, notes: Notes, seen: Notes) -> 
   claim result == (old @notes_on(edition) == seen)
   claim if result { @notes_on(edition) == notes } else { identical(self, old self) }
 
-  // Until the book is full, writing about one puzzle loses nothing about another.
+  // Writing about one puzzle loses nothing about another, unless that has dropped out of the 400
+  // that were written about last.
+  claim if result { @entries[0].edition == edition }
   claim every other: Edition {
-    if other != edition and old @entries.size < most_entries {
+    if other != edition and old @entries.size < 400 { @notes_on(other) == old @notes_on(other) }
+  }
+
+  spec recent = (old @entries)[..min(399, old @entries.size)]
+  claim every other: Edition {
+    if other != edition and recent.any(entry => entry.edition == other) {
       @notes_on(other) == old @notes_on(other)
     }
   }
 
   if @notes_on(edition) != seen { return false }
+  spec older = @entries[recent.size..]
+  prove @entries == recent + older
+  proof filter_join(recent, older, entry => entry.edition != edition)
+  spec kept = recent.filter(entry => entry.edition != edition)
   @entries.retain(entry => entry.edition != edition)
+  prove @entries[..kept.size] == kept
   @entries.insert(0, Entry { edition, notes })
   @entries.truncate(most_entries)
+  prove @entries[1..kept.size + 1] == kept
+  prove every other: Edition {
+    if other != edition and recent.any(entry => entry.edition == other) {
+      kept.first_where(entry => entry.edition == other)
+          == recent.first_where(entry => entry.edition == other)
+        and (old @entries).first_where(entry => entry.edition == other)
+          == recent.first_where(entry => entry.edition == other)
+        and @entries.first_where(entry => entry.edition == other)
+          == kept.first_where(entry => entry.edition == other)
+    }
+  }
+
   true
 }
 
