@@ -1,5 +1,5 @@
 // Hints, which take the player through the setter's own reasoning one step at a time.
-import ./attempt { Attempt }
+import ./attempt { Attempt, Cross }
 import ./deduction { leads_on }
 import ./remark { Beat, Remark }
 import ./stick { Move }
@@ -130,6 +130,15 @@ pub fn Hint.warns_against(self) -> Beat? {
   if @advice is :wrong_turn(beat) | :dead_end(beat, _) { beat } else { none }
 }
 
+// Whether the turtle speaks of crossing this move out, or of putting it back.
+spec fn Hint.marks(self, move: Move) -> Bool {
+  match @advice {
+    :wrong_turn(beat) | :dead_end(beat, _) | :too_hasty(beat) => beat.move == move
+    :against(_, beats) => any beat in beats { beat.move == move }
+    :only_move(_) => false
+  }
+}
+
 // Does what the hint says.
 pub fn Hint.apply(self, edit work: Attempt) {
   proved require is_sound(self, work)
@@ -142,6 +151,19 @@ pub fn Hint.apply(self, edit work: Attempt) {
   // It never crosses out the right move.
   claim if work.is_crossed(@index, work.puzzle.flight[@index].move) {
     @advice is not :too_hasty(_) and old work.is_crossed(@index, work.puzzle.flight[@index].move)
+  }
+
+  // It crosses out or puts back the moves that it names, and leaves every other cross alone.
+  spec from = old work.stick_at(@index)
+  claim every cross: Cross {
+    work.crosses.has(cross)
+      == if cross
+            == Cross { index: @index, saffron: from.saffron, indigo: from.indigo, move: cross.move }
+          and @marks(cross.move) {
+            @advice is not :too_hasty(_)
+          } else {
+            (old work.crosses).has(cross)
+          }
   }
 
   work.count_hint()
