@@ -10,6 +10,7 @@ pub fn survives(clues: Clues, index: Size, from: Stick, move: Move, lookahead: S
   require index < clues.length()
   decreases lookahead
   claim if result { clues.try_move(index, from, move) is not none }
+  claim if lookahead == 0 { result == (clues.try_move(index, from, move) is not none) }
 
   // It looks just as far as it's told to, and misses no way on.
   claim result == any way: List<Beat> { leads_on(clues, index, from, move, lookahead, way) }
@@ -86,10 +87,23 @@ pub fn most_false_leads(clues: Clues, flight: [Beat], lookahead: Size) -> Int {
   require flight.size == clues.length() and lookahead <= longest_lookahead
   claim never panics except ["deep recursion"]
 
+  // There are none if the remarks about each beat rule out every wrong move there.
+  claim if is_deducible(clues, flight, 0) { result == 0 }
+
   var most = 0
   for i, beat in flight {
+    invariant if is_deducible(clues, flight, 0) { most == 0 }
+
     from = stick_before(clues.take_off, flight, i)
     wrong = all_moves.filter(move => move != beat.move)
+    prove if is_deducible(clues, flight, 0) {
+      every move in wrong { not survives(clues, i, from, move, 0) }
+    }
+
+    prove if is_deducible(clues, flight, 0) {
+      every move in wrong { count_leads(clues, i, from, move, lookahead) == 0 }
+    }
+
     most = max(most, wrong.sum(move => count_leads(clues, i, from, move, lookahead)))
   }
 
@@ -100,6 +114,7 @@ fn count_leads(clues: Clues, index: Size, from: Stick, move: Move, lookahead: Si
   require index < clues.length() and lookahead <= longest_lookahead
   decreases lookahead
   claim 0 <= result <= 9.pow(lookahead)
+  claim (result == 0) == (clues.try_move(index, from, move) is none)
   claim never panics except ["deep recursion"]
 
   beat = clues.try_move(index, from, move) else return 0

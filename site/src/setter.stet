@@ -17,6 +17,9 @@ pub table Level | title: Str  | beats: Size | lookahead: Size | false_leads: Int
   migration     | "Migration" | 16          | 3               | 14
 }
 
+// The help promises these numbers, and the other claims take them from the table.
+claim Level.all.map(level => level.lookahead) == [0, 1, 2, 3]
+
 pub Level is Json
 
 pub type Puzzle {
@@ -67,6 +70,7 @@ pub proof fn a_wrong_move_runs_out_within_the_lookahead(
 
 pub fn set(level: Level, seed: Int) -> Puzzle {
   claim result.flight.size == level.beats and result.lookahead == level.lookahead
+  claim most_false_leads(result.clues, result.flight, level.lookahead) <= level.false_leads
   claim terminates
   claim never panics except ["deep recursion"]
 
@@ -76,6 +80,8 @@ pub fn set(level: Level, seed: Int) -> Puzzle {
   flight = route.wander(take_off, level.beats, edit rng)
   var puzzle = told_in_full(countryside, take_off, flight, level.lookahead)
   for (index, said) in removal_order(puzzle.clues, edit rng) {
+    invariant most_false_leads(puzzle.clues, puzzle.flight, level.lookahead) <= level.false_leads
+
     puzzle.remove_if_spare(index, said, level.false_leads)
   }
 
@@ -92,6 +98,7 @@ fn told_in_full(countryside: Land, take_off: Stick, flight: List<Beat>, lookahea
 fn Puzzle.remove_if_spare(edit self, index: Size, said: Remark, false_leads: Int) {
   proved require index < @flight.size and @lookahead <= deduction.longest_lookahead
   claim @flight == old @flight and @lookahead == old @lookahead
+  claim @clues == old @clues or most_false_leads(@clues, @flight, @lookahead) <= false_leads
 
   var fewer = @clues
   fewer.commentary[index].retain(other => other != said)
