@@ -92,8 +92,6 @@ pub fn most_false_leads(clues: Clues, flight: [Beat], lookahead: Size) -> Int {
 
   var most = 0
   for i, beat in flight {
-    invariant if is_deducible(clues, flight, 0) { most == 0 }
-
     from = stick_before(clues.take_off, flight, i)
     wrong = all_moves.filter(move => move != beat.move)
     prove if is_deducible(clues, flight, 0) {

@@ -112,7 +112,6 @@ fn stuck_at(work: Attempt, index: Size, wrong: Beat) -> Int {
   )
   claim runs_out_at(work, index, wrong.move, result)
 
-  prove leads_on(work.puzzle.clues, index, work.stick_at(index), wrong.move, 0, [wrong])
   for ahead in 0..=work.puzzle.lookahead {
     invariant ahead == 0
       or deduction.survives(work.puzzle.clues, index, work.stick_at(index), wrong.move, ahead - 1)

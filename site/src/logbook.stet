@@ -58,6 +58,8 @@ pub fn Logbook.write(edit self, edition: Edition, notes: Notes, seen: Notes) -> 
   }
 
   if @notes_on(edition) != seen { return false }
+
+  // The recent entries stay at the front, behind the new one, so none of them is cut off.
   spec older = @entries[recent.size..]
   prove @entries == recent + older
   proof filter_join(recent, older, entry => entry.edition != edition)

@@ -80,6 +80,7 @@ pub fn set(level: Level, seed: Int) -> Puzzle {
   flight = route.wander(take_off, level.beats, edit rng)
   var puzzle = told_in_full(countryside, take_off, flight, level.lookahead)
   for (index, said) in removal_order(puzzle.clues, edit rng) {
+    // Told in full there are no false leads, and no removal takes them over the limit.
     invariant most_false_leads(puzzle.clues, puzzle.flight, level.lookahead) <= level.false_leads
 
     puzzle.remove_if_spare(index, said, level.false_leads)

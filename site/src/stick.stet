@@ -195,7 +195,6 @@ pub proof fn a_swing_stops_at_the_nearest_fitting_square(
   } by {
     cases start.x - pivot.x
     cases start.y - pivot.y
-    cases other.x - pivot.x
   }
 }
 
@@ -216,6 +215,5 @@ pub proof fn a_swing_is_allowed_just_when_it_has_room(
         and distance_squared(start, end) <= 4 * 4) by {
     cases start.x - pivot.x
     cases start.y - pivot.y
-    cases end.x - pivot.x
   }
 }
