@@ -1,7 +1,6 @@
 // The buttons under the commentary.
 import icons { Icon }
 import widgets/dialog
-import ./address
 import ./attempt { Notes }
 import ./game
 import ./words
@@ -31,7 +30,6 @@ pub view Controls() {
 }
 
 fn ask_to_start_over() {
-  edition = address.edition
   is_sure = await dialog.confirm(
     "Start this puzzle over?",
     detail: "Its pins, crosses, grumbles and hints will all be cleared.",
@@ -39,6 +37,5 @@ fn ask_to_start_over() {
     is_destructive: true,
   )
 
-  // The browser's Back button can open another puzzle while the question waits.
-  if is_sure and address.edition == edition { game.start_over() }
+  if is_sure { game.start_over() }
 }
