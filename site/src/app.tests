@@ -1,3 +1,4 @@
+import codec
 import test_tabs { css, open_blank_tab, open_tab, wait }
 import ./playing { errand_after, pins, position }
 
@@ -82,4 +83,20 @@ test "clicking about at random breaks nothing" {
     expect tab.count(css(".fliers .goose")) == 2
     tab.close()
   }
+}
+
+const style_sheet: Str = embed "../style.css"
+
+// The red, green and blue that the style sheet gives to whatever belongs to a flier.
+fn color_of(flier: Str) -> (u8, u8, u8) {
+  rest = style_sheet.cut_text(".{flier} \{ --flier: #").1 else panic("she has a color")
+  some([red, green, blue]) = codec.from_hex(rest[..6]) else panic("it has six digits")
+  (red, green, blue)
+}
+
+// The remarks name the geese, and on the map only their colors tell them apart.
+test "Saffron's color is an orange, and Indigo's is a blue" {
+  (saffron, indigo) = (color_of("saffron"), color_of("indigo"))
+  expect saffron.0 > saffron.1 > saffron.2
+  expect indigo.2 > indigo.0 and indigo.2 > indigo.1
 }

@@ -1,4 +1,4 @@
-import test_tabs { css, open_tab }
+import test_tabs { BrowserTab, css, open_tab }
 import ./playing { current_beat, errand_after, pins, tally }
 
 with test_tabs
@@ -100,4 +100,24 @@ test "on a Hop, where every pin is right, the turtle doesn't suggest going back"
   }
 
   expect playing.speech(tab).ends_with("we certainly went somewhere. Rub one out.")
+}
+
+// The mouths were matched to these names by eye.
+fn face(tab: BrowserTab) -> Text {
+  mouths: [(Str, Str); 3] = [
+    ("talking", "M43 41q5 1.5"), ("frowning", "M42 46q6 -6"), ("beaming", "M40 40h16"),
+  ]
+  mouths
+    .filter(it => tab.count(css(".narrator path[d*=\"{it.1}\"]")) == 1)
+    .map(it => it.0)
+    .join(" ")
+}
+
+test "the turtle frowns at a mistake, and beams when they land" {
+  tab = errand_after(8)
+  expect face(tab) == "talking"
+  tab.click("Saffron to G5")
+  expect face(tab) == "frowning"
+  tab.click("Indigo to J8")
+  expect face(tab) == "beaming"
 }
