@@ -175,6 +175,18 @@ test "a day's puzzle that another tab worked on is kept after midnight too" {
   expect tally(tab) == "0 grumbles, 1 hint"
 }
 
+test "the seed goes into the address without disturbing the player" {
+  tab = open_tab("/?level=errand&seed=1")
+  tab.visit("/")
+  tab.focus(css(".target:first-child"))
+  tab.press("h")
+  expect tab.address() == "/?level=hop&seed=20270301"
+  expect tab.is_focused(css(".target:first-child")) and playing.speech(tab).starts_with("On beat 1")
+  tab.click("Today")
+  tab.back()
+  expect tab.address() == "/?level=errand&seed=1"
+}
+
 type Step = hint | other_level | new_map | today | browser_back | reload | next_day | other_tab
 
 // A session takes some seconds, so there are only a few.
