@@ -22,7 +22,7 @@ A move that goes against a remark is refused, and earns a grumble. One that fits
 | Crossing | 12 | within two |
 | Migration | 16 | within three |
 
-Each day has a puzzle at each level, and "New map" draws another seed. An address such as `?level=errand&seed=1` always opens the same puzzle. The browser keeps your work on the last 400 that you've played.
+Each day has a puzzle at each level, and "New map" draws another seed. An address such as `?level=errand&seed=1` always opens the same puzzle. Once you've worked on a day's puzzle, its seed goes into the address, so that a reload or Back finds it on a later day too. The browser keeps your work on the last 400 that you've played. Tabs share that work, and one that has fallen behind catches up in place of making its move.
 
 ## Where the brief was open
 
@@ -31,6 +31,14 @@ Each day has a puzzle at each level, and "New map" draws another seed. An addres
 - The take-off is given. A remark about the ground is about where its beat ends.
 - "A goose is over a pond" allows both to be, though he says it only when just one is.
 
+These are for the owner to decide:
+
+- **Should a goose swing only to the very nearest square?** That's the brief's plainest reading. It would leave each goose one swing, and would change every seed's puzzle.
+- **Should the page list unfinished puzzles?** An earlier day's or map's is saved, but only its address leads back to it.
+- **Should a day's address stay without a seed?** As it is, a bookmark that's made after the first move keeps opening that day. Without the seed, a reload after midnight would hide the work.
+- **Should replacing a pin ask first?** Pinning another move on an earlier beat drops the later pins, with no undo.
+- **Should one damaged entry cost only its own puzzle?** Now the whole logbook starts afresh, and the old text is kept under "two-geese.unread". The page itself never writes such an entry.
+
 ## The rules, and what's proved
 
 These are proved for every seed and every move.
@@ -38,23 +46,23 @@ These are proved for every seed and every move.
 - **The stick keeps its length.** Its ends are two squares apart one way and four the other, and the turtle is exactly halfway, over a whole square.
 - **The moves are the brief's.** A glide takes both geese one square the same way. A swing leaves one goose still, and no fitting square on that side is as near as the one where the other stops. Every move that stays on the map is offered, and no two rings fall on one square.
 - **Every remark is true of the beat that it names,** in a flight whose every beat is one legal move. True means that someone who saw just the map, and the geese before and after the beat, would agree.
-- **The setter removes a remark only while the flight can still be deduced.** At each beat, every other move goes against a remark or runs out within the level's lookahead, which is in the table above. It follows that no other flight fits, and that's proved too.
+- **The setter removes a remark only while the flight can still be deduced.** At each beat, every other move goes against a remark or runs out within the level's lookahead, which is in the table above. It follows that no other flight fits, and that's proved too. The count of false leads at any beat is within the level's limit. That they're counted rightly is only tested.
 - **The setter always finishes,** and doesn't panic. Nor does resuming a saved game or choosing a hint. That leaves out running out of memory or stack, and the search is at most four calls deep.
 - **What's pinned always agrees with the remarks so far.** Unless it's crossed out, a move is refused just when it leaves the map or goes against a remark, and the remark that the turtle objects with is one that it makes false.
 - **A puzzle counts as solved just when the pins are the setter's flight.** A level is marked solved just when its saved moves pin that flight, whatever has been saved.
-- **Saving loses nothing.** An attempt's notes give back the same pins, crosses and tally, and until the browser holds 400 puzzles, saving one leaves the others as they were. Writing them as JSON, the browser's storage and which puzzle is forgotten first are only tested.
-- **A hint never recommends a wrong move or warns against the right one,** and its reason is true, down to the beat at which a dead end runs out. Taking it keeps the pins as far as they're right, pins nothing wrong, and never crosses out its beat's right move. That it crosses out the moves that it names, and that hints alone finish a puzzle, are only tested.
+- **Saving loses nothing.** An attempt's notes give back the same pins, crosses and tally, and a save is refused just when the saved notes aren't the ones that it started from. A save puts its puzzle at the front of the logbook, and keeps the notes on the first 399 that were there. Writing them as JSON, the browser's storage and the order of the others are only tested.
+- **A hint never recommends a wrong move or warns against the right one,** and its reason is true, down to the beat at which a dead end runs out. Taking it keeps the pins as far as they're right, pins nothing wrong, and never crosses out its beat's right move. It crosses out or puts back just the moves that it names. That hints alone finish a puzzle is only tested.
 
 The proofs stop at these rules' answers, and otherwise say nothing of a call that doesn't return. That the page asks the right rule, and all that it then says and draws, are only tested, as is the rest:
 
 - A slow solver, which shares no code for moves or remarks, finds the setter's flight and no other, and counts the same false leads.
-- No beat has more false leads than its level allows, and no remark that's left could go without breaking that or the deduction.
+- No remark that's left could go without breaking the deduction or the limit on false leads.
 - A seed keeps its puzzle. Saved games and shared links hold only a seed, so seeds.tests pins down 156 puzzles at each level, and opens six of each in the browser. A change that fails there would break people's links and games.
 - The pictures agree with the words. Tests read back all 26 remarks with their pictures, each ring with its arrow, the arcs, the readout, the help's pictures, and the scenery and water on every square.
 - The stick keeps its length between beats too, and is drawn from goose to goose.
-- Page tests play by mouse, keyboard and touch, and read back the paths, the turtle's speeches and the tally. They also cover reloads, several tabs, damaged or full storage, shared links and six sizes of screen.
+- Page tests play by mouse, keyboard, touch and mixtures of them, and read back the paths, the turtle's speeches and the tally. They also cover reloads, midnight, several tabs, damaged or full storage, shared links and six sizes of screen.
 
-Nothing checks the colors in the style sheets, or the turtle's face. The tests see whose color a thing is given and which shapes are drawn, and not the pixels.
+Of the colors in the style sheets, only the two geese's are checked. The tests see whose color a thing is given and which shapes are drawn, and not the pixels.
 
 ## The code
 
