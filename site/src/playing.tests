@@ -20,6 +20,32 @@ pub fn errand_after(count: Size) -> BrowserTab {
   tab
 }
 
+pub const migration: [Str; 16] = [
+  "Saffron to H9",
+  "Saffron to F7",
+  "Saffron to F3",
+  "Indigo to H7",
+  "Indigo to D7",
+  "Saffron to F2",
+  "Saffron to H4",
+  "Saffron to H8",
+  "Indigo to F4",
+  "Saffron to J6",
+  "Indigo to H2",
+  "Saffron to J7",
+  "Saffron to I7",
+  "Saffron to E7",
+  "Indigo to C3",
+  "Saffron to E8",
+]
+
+// The same for the Migration with seed 7.
+pub fn migration_after(count: Size) -> BrowserTab {
+  tab = open_tab("/?level=migration&seed=7")
+  for target in migration[..count] { tab.click(target) }
+  tab
+}
+
 // The squares that the commentary shows for each pinned beat, from the take-off.
 pub fn pins(tab: BrowserTab) -> Text {
   tab.texts(css(".pins span")).chunks(2).map(pair => pair.join("-")).join(" ")
