@@ -108,6 +108,9 @@ pub fn Attempt.pin(edit self, index: Size, move: Move) -> Bool {
     }
   }
 
+  // It costs no more pins than a wrong turn can have.
+  claim every i in 0..(old @pinned).size - @puzzle.lookahead { @pinned.get(i) == (old @pinned)[i] }
+
   if index == @puzzle.clues.length() { return false }
   beat = @puzzle.clues.try_move(index, @stick_at(index), move) else return false
   if @pinned.get(index) != beat { @pinned = @pinned[..index] + [beat] }
