@@ -15,6 +15,8 @@ The rings on the map are the squares that a goose could reach next. Point at one
 
 A move that goes against a remark is refused, and earns a grumble. One that fits may still be a dead end, and going back is free. A hint takes one step of the reasoning, and says why.
 
+Another move on an earlier beat lets go of the pins from there on. The page asks first if those are more than a wrong turn can have: one on an Errand, two on a Crossing and three on a Migration. If another tab changes the puzzle while it's asking, accepting pins nothing.
+
 | Level | Beats | A wrong move shows itself |
 |-|-|-|
 | Hop | 6 | at once |
@@ -36,7 +38,6 @@ These are for the owner to decide:
 - **Should a goose swing only to the very nearest square?** That's the brief's plainest reading. It would leave each goose one swing, and would change every seed's puzzle.
 - **Should the page list unfinished puzzles?** An earlier day's or map's is saved, but only its address leads back to it.
 - **Should a day's address stay without a seed?** As it is, a bookmark that's made after the first move keeps opening that day. Without the seed, a reload after midnight would hide the work.
-- **Should replacing a pin ask first?** Pinning another move on an earlier beat drops the later pins, with no undo.
 - **Should one damaged entry cost only its own puzzle?** Now the whole logbook starts afresh, and the old text is kept under "two-geese.unread". The page itself never writes such an entry.
 
 ## The rules, and what's proved
@@ -49,6 +50,7 @@ These are proved for every seed and every move.
 - **The setter removes a remark only while the flight can still be deduced.** At each beat, every other move goes against a remark or runs out within the level's lookahead, which is in the table above. It follows that no other flight fits, and that's proved too. The count of false leads at any beat is within the level's limit. That they're counted rightly is only tested.
 - **The setter always finishes,** and doesn't panic. Nor does resuming a saved game or choosing a hint. That leaves out running out of memory or stack, and the search is at most four calls deep.
 - **What's pinned always agrees with the remarks so far.** Unless it's crossed out, a move is refused just when it leaves the map or goes against a remark, and the remark that the turtle objects with is one that it makes false.
+- **A pin never costs more pins than a wrong turn can have, unless you've said yes to a question first.** The count of pins at stake is just those that would go, and backing out of a dead end never calls for the question. That the page shows that count, asks at no other time, and heeds another tab are only tested.
 - **A puzzle counts as solved just when the pins are the setter's flight.** A level is marked solved just when its saved moves pin that flight, whatever has been saved.
 - **Saving loses nothing.** An attempt's notes give back the same pins, crosses and tally, and a save is refused just when the saved notes aren't the ones that it started from. A save puts its puzzle at the front of the logbook, and keeps the notes on the first 399 that were there. Writing them as JSON, the browser's storage and the order of the others are only tested.
 - **A hint never recommends a wrong move or warns against the right one,** and its reason is true, down to the beat at which a dead end runs out. Taking it keeps the pins as far as they're right, pins nothing wrong, and never crosses out its beat's right move. It crosses out or puts back just the moves that it names. That hints alone finish a puzzle is only tested.

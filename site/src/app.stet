@@ -11,9 +11,15 @@ import ./keys
 import ./masthead { Masthead }
 import ./narrator { Narrator }
 import ./readout { Readout }
+import ./attempt
+import ./hint
 
 // The built page works from any folder.
 const config = site.Config { base: "./" }
+
+// The page never takes it that the player has agreed to lose pins, unless they've just said so.
+claim before game.save_pin(_, _, _, is_agreed) { not is_agreed or dialog.confirm returned true }
+claim never uses attempt.Attempt.pin except [game.save_pin, attempt.resume, hint.Hint.apply]
 
 view Page() {
   <div class="page" on.keydown={keys.press(event)}>

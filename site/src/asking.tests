@@ -1,5 +1,5 @@
 // The question that comes before a new pin lets go of many others.
-import test_tabs { BrowserTab, css }
+import test_tabs { BoundingBox, BrowserTab, css, open_tab }
 import ./playing { current_beat, errand_after, migration_after, pins, tally }
 
 with test_tabs
@@ -48,4 +48,115 @@ test "an Errand asks about two pins, but not about one, or about a move that's r
   tab.click("Saffron to H6")
   expect question(tab) == "" and tab.texts(css(".broken")) == ["We turned anticlockwise."]
   expect tally(tab) == "1 grumble, 0 hints" and pins(tab) == "D6-F2 D7-F3 H7-F3 H7-D5 H7-D9 F5-D9"
+}
+
+// The Errand with five pins, gone back to where "Saffron to H3" would let go of two.
+fn errand_gone_back() -> BrowserTab {
+  tab = errand_after(5)
+  tab.click("Beat 3: Saffron at H7, Indigo at D5")
+  tab
+}
+
+type Way = mouse | enter | space | second_tap | pin_button
+
+fn try_h3(tab: BrowserTab, way: Way) {
+  match way {
+    :mouse => tab.hover("Saffron to H3")
+    :enter | :space => tab.press("q")
+    :second_tap | :pin_button => tab.tap("Saffron to H3")
+  }
+}
+
+fn pick_h3(tab: BrowserTab, way: Way) {
+  match way {
+    :mouse => tab.click("Saffron to H3")
+    :enter | :space => tab.press(way.name)
+    :second_tap => tab.tap("Saffron to H3")
+    :pin_button => tab.tap("Pin")
+  }
+}
+
+fn answer(tab: BrowserTab, way: Way, is_yes: Bool) {
+  button = if is_yes { "Let them go" } else { "Keep my pins" }
+  match way {
+    :mouse => tab.click(button)
+    :enter | :space => {
+      if is_yes { tab.press("tab") }
+      tab.press(way.name)
+    }
+    :second_tap | :pin_button => tab.tap(button)
+  }
+}
+
+test "the question comes by mouse, keys or touch, and declining changes nothing" {
+  set_time_limit(120s)
+  tab = errand_gone_back()
+  way = Way.all[each(0..5)]
+  try_h3(tab, way)
+  (shown, saved) = (tab.screen(), tab.stored(:local, "two-geese"))
+  pick_h3(tab, way)
+  expect question(tab) == "Let go of 2 pins?"
+  expect tab.has_text(css("dialog"), "to H3” would replace all that you’ve pinned from beat 4 on.")
+  tab.press("h")
+  answer(tab, way, false)
+  expect tab.screen() == shown and tab.stored(:local, "two-geese") == saved
+  pick_h3(tab, way)
+  answer(tab, way, true)
+  expect pins(tab) == "D6-F2 D7-F3 H7-F3 H7-D5 H3-D5" and current_beat(tab) == "5"
+}
+
+test "neither a double click nor a held Enter agrees to it" {
+  tab = migration_after(4)
+  tab.resize(420, 804)
+  tab.click(take_off)
+
+  // At this size, the button that agrees comes up just under the pointer.
+  ring = tab.bounding_box("Saffron to G10")
+  pointer = BoundingBox { x: ring.x + 32.0, y: ring.y + 20.0, width: 1.0, height: 1.0 }
+  tab.point_at("Saffron to G10", 32.0, 20.0)
+  tab.double_click("Saffron to G10")
+  expect question(tab) == "Let go of 4 pins?" and tab.bounding_box("Let them go").overlaps(pointer)
+  tab.press("escape")
+  tab.key_down("enter")
+  for _ in 0..3 { tab.key_repeat("enter") }
+  expect tab.count(css(".pins")) == 5
+}
+
+test "a hint never asks, even as it takes back a whole dead end" {
+  tab = migration_after(3)
+  for target in ["Saffron to F7", "Saffron to F3", "Indigo to H7", take_off, "Hint"] {
+    tab.click(target)
+  }
+
+  expect question(tab) == "" and pins(tab) == "G9-I5 H9-J5 F7-J5 F3-J5"
+}
+
+type Change = pinned | crossed | crossed_and_rubbed_out | started_over | unheard
+
+test "accepting pins nothing if another tab has changed the puzzle meanwhile" {
+  set_time_limit(120s)
+  (tab, other) = (errand_gone_back(), errand_after(0))
+  tab.click("Saffron to H3")
+  match Change.all[each(0..5)] {
+    :pinned => other.click("Indigo to H9")
+    :crossed => other.right_click("Indigo to H9")
+    :crossed_and_rubbed_out => for _ in 0..2 { other.right_click("Indigo to H9") }
+    :started_over => for target in ["Start over", "Clear it"] { other.click(target) }
+    :unheard => {
+      hinted = tab.stored(:local, "two-geese")?.replace(`"hints":0`, `"hints":1`)
+      tab.store(:local, "two-geese", hinted, is_heard: false)
+    }
+  }
+
+  saved = tab.stored(:local, "two-geese")
+  tab.click("Let them go")
+  expect tab.stored(:local, "two-geese") == saved and pins(tab) == pins(other)
+}
+
+test "accepting still pins the move after another tab has played some other puzzle" {
+  tab = errand_gone_back()
+  tab.click("Saffron to H3")
+  open_tab("/?level=hop&seed=1").click("Hint")
+  tab.click("Let them go")
+  expect pins(tab) == "D6-F2 D7-F3 H7-F3 H7-D5 H3-D5"
 }

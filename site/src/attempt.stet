@@ -87,10 +87,30 @@ pub fn Attempt.stick_at(self, count: Size) -> Stick {
   clues.stick_before(@puzzle.clues.take_off, @pinned, count)
 }
 
+// How many pins this move would let go of, counting the one that it replaces.
+pub fn Attempt.pins_at_stake(self, index: Size, move: Move) -> Size {
+  replaced = @pinned.get(index) else return 0
+  fits = @puzzle.clues.try_move(index, @stick_at(index), move) is not none
+  if fits and move != replaced.move { @pinned.size - index } else { 0 }
+}
+
+// Whether the move would let go of more pins than a wrong turn can have.
+pub fn Attempt.should_ask(self, index: Size, move: Move) -> Bool {
+  @pins_at_stake(index, move) > @puzzle.lookahead
+}
+
+pub proof fn backing_out_of_a_dead_end_never_asks(work: Attempt, index: Size, move: Move) {
+  require index < work.pinned.size and work.pinned[index] != work.puzzle.flight[index]
+  claim not work.should_ask(index, move)
+
+  setter.a_wrong_move_runs_out_within_the_lookahead(work.puzzle, work.pinned, index)
+}
+
 // Returns false, and changes nothing, if the move doesn't fit. Pinning a beat anew lets go of the
 // beats after it, unless the move is the one that was there.
-pub fn Attempt.pin(edit self, index: Size, move: Move) -> Bool {
+pub fn Attempt.pin(edit self, index: Size, move: Move, is_agreed: Bool = false) -> Bool {
   require index <= @pinned.size
+  proved require is_agreed or not @should_ask(index, move)
   claim result
     == (index < @puzzle.clues.length()
       and @puzzle.clues.try_move(index, old @stick_at(index), move) is not none)
@@ -108,8 +128,13 @@ pub fn Attempt.pin(edit self, index: Size, move: Move) -> Bool {
     }
   }
 
-  // It costs no more pins than a wrong turn can have.
-  claim every i in 0..(old @pinned).size - @puzzle.lookahead { @pinned.get(i) == (old @pinned)[i] }
+  // It costs no more pins than a wrong turn can have, unless the player has agreed.
+  claim is_agreed
+    or every i in 0..(old @pinned).size - @puzzle.lookahead { @pinned.get(i) == (old @pinned)[i] }
+
+  // The pins that go are just the last ones, as many as were said to be at stake.
+  spec kept = (old @pinned).size - old @pins_at_stake(index, move)
+  claim every i in 0..(old @pinned).size { (@pinned.get(i) == (old @pinned)[i]) == (i < kept) }
 
   if index == @puzzle.clues.length() { return false }
   beat = @puzzle.clues.try_move(index, @stick_at(index), move) else return false

@@ -30,7 +30,7 @@ test "pinning the same move again keeps the later beats, and another move drops 
   for index in 0..12 {
     for beat in solved.options(index) {
       var attempt = copy solved
-      if not attempt.pin(index, beat.move) { continue }
+      if not attempt.pin(index, beat.move, is_agreed: true) { continue }
       is_same = beat == puzzle.flight[index]
       expect attempt.pinned.size == if is_same { 12 } else { index + 1 }
       if not is_same { detours += 1 }
@@ -38,6 +38,24 @@ test "pinning the same move again keeps the later beats, and another move drops 
   }
 
   expect detours > 0
+}
+
+test "it asks just when more pins would go than the level allows" (seed: u16) {
+  for (level, most) in [(setter.Level.hop, 0), (:errand, 1), (:crossing, 2), (:migration, 3)] {
+    var attempt = resume(setter.set(level, seed), Notes {})
+    for count, right in right_moves(attempt) {
+      expect attempt.pin(count, right)
+      for index in 0..=count {
+        for move in stick.all_moves {
+          var changed = copy attempt
+          _ = changed.pin(index, move, is_agreed: true)
+          lost =
+            List.filled_by(count + 1, i => i).count(i => changed.pinned.get(i) != attempt.pinned[i])
+          expect attempt.should_ask(index, move) == (lost > most)
+        }
+      }
+    }
+  }
 }
 
 test "a cross belongs to one move of one beat, and can be rubbed out" {

@@ -136,5 +136,6 @@ test "going back keeps the later beats until another move is pinned" {
   tab.click("Indigo to D5")
   expect pins(tab) == "D6-F2 D7-F3 H7-F3 H7-D5 H7-D9 F5-D9" and current_beat(tab) == "4"
   tab.click("Saffron to H3")
+  tab.click("Let them go")
   expect pins(tab) == "D6-F2 D7-F3 H7-F3 H7-D5 H3-D5" and current_beat(tab) == "5"
 }

@@ -1,11 +1,13 @@
 // The state of the game, and everything that the player can do to it.
 import storage
+import widgets/dialog
 import ./address
 import ./attempt { Attempt, Notes }
 import ./hint { Hint }
 import ./logbook { Logbook }
 import ./remark { Beat, Remark }
 import ./stick { Move }
+import ./words
 
 // What the turtle has to say about the last thing that the player did.
 pub type News = objection(Beat, Remark) | hinted(Hint) | landed
@@ -99,7 +101,9 @@ pub fn go_to(count: Int) {
 pub fn go_to_end() { go_to(@work.pinned.size) }
 
 // A move that goes against a remark earns a grumble, and is crossed out so that it can't earn two.
-pub fn pin(move: Move) {
+pub action pin(move: Move) {
+  skip if running
+
   index = @at
   beat = @options.first_where(option => option.move == move) else return
   if @work.is_crossed(index, move) { return }
@@ -109,7 +113,28 @@ pub fn pin(move: Move) {
     changed.count_grumble()
     changed.set_crossed(index, move, true)
     if save(changed) { @news = :objection(beat, said) }
-  } else if changed.pin(index, move) and save(changed) {
+  } else if not changed.should_ask(index, move) {
+    save_pin(changed, index, move, is_agreed: false)
+  } else if await ask_to_let_go(changed.pins_at_stake(index, move), beat) {
+    // Another tab's change takes the geese to the last pin, so it shows even if it's been undone.
+    if @at == index and @work == changed { save_pin(changed, index, move, is_agreed: true) }
+  }
+}
+
+fn ask_to_let_go(count: Size, beat: Beat) -> Bool {
+  await dialog.confirm(
+    "Let go of {count} pins?",
+    detail: "“{words.deed(beat)}” would replace all that you’ve pinned from beat {@at + 1} on.",
+    accept: "Let them go",
+    decline: "Keep my pins",
+    is_destructive: true,
+  )
+}
+
+fn save_pin(take changed: Attempt, index: Size, move: Move, is_agreed: Bool) {
+  proved require is_agreed or not changed.should_ask(index, move)
+
+  if changed.pin(index, move, is_agreed) and save(changed) {
     go_to(index + 1)
     if @is_solved { @news = :landed }
   }
