@@ -11,7 +11,7 @@ It's written in Stet, whose pages are experimental. It has been tried only in Ch
 
 ## How to play
 
-The rings on the map are the squares that a goose could reach next. Point at one to see where all three would be, click to pin it, and right-click to cross it out. On a touch screen, tap once to try and again to pin. "How to play" lists the keys.
+The rings on the map are the squares that a goose could reach next. Point at one to see where all three would be, click to pin it, and right-click to cross it out. On a touch screen, tap once to try and again to pin. "How to play" lists the keys. A screen reader finds the map as a table, with each square's name and ground.
 
 A move that goes against a remark is refused, and earns a grumble. One that fits may still be a dead end, and going back is free. A hint takes one step of the reasoning, and says why.
 
@@ -61,6 +61,7 @@ The proofs stop at these rules' answers, and otherwise say nothing of a call tha
 - No remark that's left could go without breaking the deduction or the limit on false leads.
 - A seed keeps its puzzle. Saved games and shared links hold only a seed, so seeds.tests pins down 156 puzzles at each level, and opens six of each in the browser. A change that fails there would break people's links and games.
 - The pictures agree with the words. Tests read back all 26 remarks with their pictures, each ring with its arrow, the arcs, the readout, the help's pictures, and the scenery and water on every square.
+- The ground that's read out for each square is the ground that's drawn there. No real screen reader has been tried.
 - The stick keeps its length between beats too, and is drawn from goose to goose.
 - Page tests play by mouse, keyboard, touch and mixtures of them, and read back the paths, the turtle's speeches and the tally. They also cover reloads, midnight, several tabs, damaged or full storage, shared links and six sizes of screen.
 
@@ -77,12 +78,12 @@ It's all in site/src, with each file's tests and styles beside it.
 | Playing one | attempt, hint, logbook |
 | Words and geometry | words, speech, motion |
 | State | address, game, animation, keys |
-| Views | app, masthead, board, scenery, paths, fliers, targets, arrows, commentary, narrator, readout, controls, finale, help |
+| Views | app, masthead, board, scenery, survey, paths, fliers, targets, arrows, commentary, narrator, readout, controls, finale, help |
 
 The page uses Stet's look, icons, dialog, toasts and shortcuts. It leaves out these parts:
 
 - widgets/tabs, since the levels are links, and the arrow keys belong to the geese.
-- extra/data_table, since the commentary is a list in a fixed order, with nothing to sort or filter.
+- extra/data_table, since the commentary is a list in a fixed order, with nothing to sort or filter. Nor does it suit the map's table, which is never seen and needs a header for each row. Its grid would take the geese's arrow keys.
 - extra/undo, since Back and Forward move along the pins, and shouldn't take back a grumble or a cross.
 - extra/zoomable and extra/panes, since the whole map has to stay in view.
 - widgets/tooltips, since the readout describes a move without covering the map, and works by touch.

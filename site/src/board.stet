@@ -8,6 +8,7 @@ import ./paths { Arcs, Ghost, Trail }
 import ./remark { Beat }
 import ./scenery { Scenery, side }
 import ./stick { Goose, map_size }
+import ./survey { Survey }
 import ./targets { Targets }
 import ./words
 
@@ -23,6 +24,7 @@ pub view Board() {
     </div>
     <div class="map">
       <Picture/>
+      <Survey land={game.puzzle.clues.land}/>
       <Targets/>
       if game.news == :landed { <Feathers/> }
       if game.replay.running and game.at > 0 {
