@@ -1,0 +1,78 @@
+// A small phone has to show all that play needs at once.
+import test_tabs { BoundingBox, BrowserTab, css, open_blank_tab, wait }
+import ./playing { current_beat, migration, migration_after }
+
+with test_tabs
+
+fn phone(address: Str, size: (Int, Int)) -> BrowserTab {
+  tab = open_blank_tab()
+  tab.add_touch_screen()
+  tab.set_reduced_motion(true)
+  tab.resize(size.0, size.1)
+  tab.visit(address)
+  tab
+}
+
+// Scrolling goes by whole pixels, so an edge may be out by part of one.
+fn is_inside(inner: BoundingBox, outer: BoundingBox) -> Bool {
+  inner.x > outer.x - 1.0
+    and inner.y > outer.y - 1.0
+    and inner.x + inner.width < outer.x + outer.width + 1.0
+    and inner.y + inner.height < outer.y + outer.height + 1.0
+}
+
+// The numbers of the beats whose whole rows show in the commentary.
+fn beats_in_view(tab: BrowserTab) -> List<Int> {
+  list = tab.bounding_box(css("#commentary"))
+  var beats = List<Int>()
+  for number, row in tab.bounding_boxes(css(".beat")) {
+    if is_inside(row, list) { beats.push(number) }
+  }
+
+  beats
+}
+
+// Remarks that stand side by side make one line, and so does a silence.
+fn lines_in_view(tab: BrowserTab) -> Int {
+  list = tab.bounding_box(css("#commentary"))
+  shown = tab.bounding_boxes(css(".said > *")).filter(it => is_inside(it, list))
+  Set.of(shown.map(it => it.y.to_fixed(0))).size
+}
+
+fn expect_all_in_view(tab: BrowserTab, size: (Int, Int)) {
+  window = BoundingBox { x: 0.0, y: 0.0, width: F64(size.0), height: F64(size.1) }
+  expect is_inside(tab.bounding_box(css("html")), window)
+  expect not tab.overflows_horizontally(css("html, .readout, .controls, #commentary"))
+
+  var parts = [".map", ".narrator p", "#commentary"].map(part => tab.bounding_box(css(part)))
+  parts.append(tab.bounding_boxes(css(".readout [role=img], .readout button, .controls button")))
+  for index, part in parts {
+    expect is_inside(part, window) and not parts[..index].any(other => other.overlaps(part))
+  }
+
+  expect ["Back", "Forward", "Hint"].all(label => tab.is_visible(label))
+  expect min(parts[0].width, parts[0].height) >= 260.0 and lines_in_view(tab) >= 4
+  expect beats_in_view(tab).any(number => "{number}" == current_beat(tab))
+}
+
+test "a small phone shows a Migration's next four beats with all else, after a tap too" {
+  size = each((360, 640), (390, 664))
+  tab = phone("/?level=migration&seed=7", size)
+  for target in migration[..10] { tab.click(target) }
+  expect_all_in_view(tab, size)
+  expect beats_in_view(tab).starts_with([11, 12, 13, 14])
+  tab.tap("Indigo to H2")
+  expect_all_in_view(tab, size)
+  expect beats_in_view(tab).starts_with([11, 12, 13, 14])
+  expect tab.is_visible("Pin") and tab.is_visible("Cross out")
+}
+
+test "the current beat still shows after the window is made a phone's size" {
+  tab = migration_after(10)
+  tab.set_reduced_motion(true)
+  wait(1s)
+  tab.resize(360, 640)
+  wait(100ms)
+  expect beats_in_view(tab).first() == 11
+  expect_all_in_view(tab, (360, 640))
+}
