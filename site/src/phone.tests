@@ -1,4 +1,5 @@
 // A small phone has to show all that play needs at once.
+import random
 import test_tabs { BoundingBox, BrowserTab, css, open_blank_tab, wait }
 import ./playing { current_beat, migration, migration_after }
 
@@ -75,4 +76,37 @@ test "the current beat still shows after the window is made a phone's size" {
   wait(100ms)
   expect beats_in_view(tab).first() == 11
   expect_all_in_view(tab, (360, 640))
+}
+
+// The speeches, the tally and the rows all change size as a game goes on.
+test "everything stays in view on a small phone, at each step of a whole game" {
+  set_time_limit(180s)
+  (level, size) = each(("migration", (360, 640)), ("hop", (360, 640)), ("errand", (390, 664)))
+  tab = phone("/?level={level}&seed=3", size)
+  var rng = random.new(0)
+  while tab.is_enabled("Hint") {
+    expect_all_in_view(tab, size)
+    step = ["Hint", "Hint", "Hint", "Hint", "a ring", "Pin", "Back"][rng.below(7)]
+    if step == "a ring" {
+      tab.tap(css(".target:nth-child({1 + rng.below(tab.count(css(".target")))})"))
+    } else if tab.is_visible(step) and tab.is_enabled(step) {
+      tab.tap(step)
+    }
+
+    if tab.is_visible("Keep my pins") { tab.tap("Keep my pins") }
+  }
+}
+
+test "the current beat stays in view from any size of window to any other" {
+  set_time_limit(120s)
+  tab = migration_after(each(4, 10, 15))
+  tab.set_reduced_motion(true)
+  sizes = [(360, 640), (844, 390), (820, 1180), (1280, 800)]
+  for from in sizes {
+    for (width, height) in sizes.filter(it => it != from).flat_map(to => [from, to]) {
+      tab.resize(width, height)
+      wait(100ms)
+      expect beats_in_view(tab).any(number => "{number}" == current_beat(tab))
+    }
+  }
 }
