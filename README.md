@@ -13,6 +13,8 @@ It's written in Stet, whose pages are experimental. It has been tried only in Ch
 
 The rings on the map are the squares that a goose could reach next. Point at one to see where all three would be, click to pin it, and right-click to cross it out. On a touch screen, tap once to try and again to pin. "How to play" lists the keys. A screen reader finds the map as a table, with each square's name and ground.
 
+On a small phone, the levels and the buttons at the top fold into a menu, so that the map and the clues show together.
+
 A move that goes against a remark is refused, and earns a grumble. One that fits may still be a dead end, and going back is free. A hint takes one step of the reasoning, and says why.
 
 Another move on an earlier beat lets go of the pins from there on. The page asks first if those are more than a wrong turn can have: one on an Errand, two on a Crossing and three on a Migration. If another tab changes the puzzle while it's asking, accepting pins nothing.
@@ -64,6 +66,7 @@ The proofs stop at these rules' answers, and otherwise say nothing of a call tha
 - The ground that's read out for each square is the ground that's drawn there. No real screen reader has been tried.
 - The stick keeps its length between beats too, and is drawn from goose to goose.
 - Page tests play by mouse, keyboard, touch and mixtures of them, and read back the paths, the turtle's speeches and the tally. They also cover reloads, midnight, several tabs, damaged or full storage, shared links and six sizes of screen.
+- At 360 by 640 and 390 by 664, all that play needs stays in view through whole games, with squares of 26 pixels or more and four lines of remarks. The current beat stays in view after a resize.
 
 Of the colors in the style sheets, only the two geese's are checked. The tests see whose color a thing is given and which shapes are drawn, and not the pixels.
 
@@ -80,7 +83,7 @@ It's all in site/src, with each file's tests and styles beside it.
 | State | address, game, animation, keys |
 | Views | app, masthead, board, scenery, survey, paths, fliers, targets, arrows, commentary, narrator, readout, controls, finale, help |
 
-The page uses Stet's look, icons, dialog, toasts and shortcuts. It leaves out these parts:
+The page uses Stet's look, icons, dialog, popover, toasts and shortcuts. It leaves out these parts:
 
 - widgets/tabs, since the levels are links, and the arrow keys belong to the geese.
 - extra/data_table, since the commentary is a list in a fixed order, with nothing to sort or filter. Nor does it suit the map's table, which is never seen and needs a header for each row. Its grid would take the geese's arrow keys.

@@ -57,6 +57,13 @@ main { display: grid; grid-template: minmax(var(--board), auto) / var(--board) m
   .readout, .finale { order: -1 }
 }
 
+/* On a small phone the map gives way to all that's round it, down to squares of 26 pixels. */
+@media (orientation: portrait) and (height < 50rem) {
+  .page { --board: min(100%, max(100dvh - 22.25rem, 280px)); padding-bottom: 0.25rem }
+  main { gap: 0.35rem }
+  .panel { gap: 0.25rem }
+}
+
 @keyframes appear {
   from { opacity: 0 }
 }

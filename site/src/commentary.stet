@@ -11,17 +11,26 @@ import ./words
 // The beat that stands out is the one to be pinned, or the one on show once there are none left.
 live current = if game.is_solved { game.at - 1 } else { game.at }
 
-// The list scrolls, and the page doesn't, so that the map stays where it is.
 task follow_current {
   restart on game.at, game.is_solved, address.edition
 
-  await next_draw()
+  loop {
+    await next_draw()
+    show_current()
+    await Window.wait_for(["resize"])
+  }
+}
+
+// The list scrolls, and the page doesn't, so that the map stays where it is.
+fn show_current() {
   list = page.rect(".beats") else return
   box = page.rect("#commentary") else return
   row = page.rect(".beat[aria-current]") else list
 
-  // Most of the room goes to the beats ahead, since those are the clues.
-  top = row.y - list.y - max(box.height - 150.0, 0.0) / 4.0
+  // Most of the room goes to the beats ahead, since those are the clues. A short list has none to
+  // spare.
+  room_behind = if box.height < 240.0 { 0.0 } else { (box.height - 150.0) / 4.0 }
+  top = row.y - list.y - room_behind
   Window.scroll("commentary", 0, top.to_int_clamped(0, 100_000))
 }
 

@@ -6,3 +6,8 @@
   button { padding-inline: 0.55rem; font-size: 0.85rem }
   .tally { font-size: 0.72rem; line-height: 1.15 }
 }
+
+@media (orientation: portrait) and (height < 50rem) {
+  button { min-height: 2.5rem; padding-block: 0 }
+  .tally { text-wrap: balance }
+}

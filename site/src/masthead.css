@@ -24,18 +24,32 @@ small { display: block; font-size: 0.7rem; font-weight: 400; line-height: 1.2 }
 
 .tools { display: flex; gap: 0.15rem; margin-left: auto }
 
+.unfolded { display: contents }
+.folded { display: none; margin-left: auto }
+.menu { display: grid; gap: 0.4rem }
+.menu .tools { flex-direction: column; margin: 0 }
+.menu .tools button { justify-content: start }
+
 @media (width < 68rem) {
   header { column-gap: 0.75rem }
   h1 { font-size: 1.4rem }
 
   /* The words are still there for a screen reader. */
-  .tools span { position: absolute; width: 1px; overflow: hidden; clip-path: inset(50%) }
+  .unfolded .tools span { position: absolute; width: 1px; overflow: hidden; clip-path: inset(50%) }
   .tools button { padding-inline: 0.55rem }
 }
 
 @media (orientation: portrait) and (width < 64rem), (width < 50rem) {
   header { flex-wrap: wrap; gap: 0.1rem 0; padding: 0.2rem 0 }
   h1 { margin-left: 0.25rem; font-size: min(1.4rem, 5.6vw) }
-  nav { order: 1; width: 100% }
+  .unfolded nav { order: 1; width: 100% }
   a { padding: 0.15rem 0; font-size: 0.82rem }
+}
+
+@media (orientation: portrait) and (height < 50rem) {
+  header { flex-wrap: nowrap; min-height: 0; padding: 0.2rem 0 0 }
+  .unfolded { display: none }
+  .folded { display: block }
+  .folded > :global(button) { min-height: 2rem; padding-block: 0; font-size: 0.85rem }
+  a { padding-block: 0.4rem }
 }

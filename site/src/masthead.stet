@@ -1,5 +1,6 @@
 // The top of the page, where a puzzle is chosen.
 import icons { Icon }
+import widgets/menus
 import ./address
 import ./game
 import ./help { Help }
@@ -11,22 +12,38 @@ pub view Masthead() {
 
   <header>
     <h1>"Two Geese " <em>"and a"</em> " Stick"</h1>
-    <nav aria-label="Levels">
-      for level in Level.all { <LevelLink level={level}/> }
-    </nav>
-    <div class="tools">
-      <button class="ghost" aria-pressed={address.is_today} on.click={address.open_today()}>
-        <Icon name={icons.calendar_days}/><span>"Today"</span>
-      </button>
-      <button class="ghost" on.click={address.open_random()}>
-        <Icon name={icons.dices}/><span>"New map"</span>
-      </button>
-      <button class="ghost" on.click={@shows_help = true}>
-        <Icon name={icons.circle_question_mark}/><span>"How to play"</span>
-      </button>
+    <div class="unfolded"><Choices on.help={@shows_help = true}/></div>
+    <div class="folded">
+      <menus.Popover
+        aria-label="{address.edition.level.title}: levels and more"
+        popup_label="Levels and more"
+      >
+        view label() { {address.edition.level.title} <Icon name={icons.menu}/> }
+        <div class="menu" role="presentation" on.click={menus.close_popover()}>
+          <Choices on.help={@shows_help = true}/>
+        </div>
+      </menus.Popover>
     </div>
   </header>
   if @shows_help { <Help on.close={@shows_help = false}/> }
+}
+
+// A small phone has these one tap away.
+view Choices(on.help) {
+  <nav aria-label="Levels">
+    for level in Level.all { <LevelLink level={level}/> }
+  </nav>
+  <div class="tools">
+    <button class="ghost" aria-pressed={address.is_today} on.click={address.open_today()}>
+      <Icon name={icons.calendar_days}/><span>"Today"</span>
+    </button>
+    <button class="ghost" on.click={address.open_random()}>
+      <Icon name={icons.dices}/><span>"New map"</span>
+    </button>
+    <button class="ghost" on.click={on.help()}>
+      <Icon name={icons.circle_question_mark}/><span>"How to play"</span>
+    </button>
+  </div>
 }
 
 view LevelLink(level: Level) {

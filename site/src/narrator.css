@@ -61,3 +61,8 @@ path, ellipse { stroke: var(--ink); stroke-width: 1.6; stroke-linecap: round; st
   svg { width: 3.5rem }
   p { min-height: 3.9rem; padding: 0.2rem 0.6rem; font-size: 0.92rem; line-height: 1.2 }
 }
+
+@media (orientation: portrait) and (height < 50rem) {
+  svg { width: 3rem }
+  p { min-height: 3.4rem; padding-block: 0.1rem; border-radius: 0.75rem; font-size: 0.85rem; line-height: 1.15 }
+}

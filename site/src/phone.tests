@@ -110,3 +110,23 @@ test "the current beat stays in view from any size of window to any other" {
     }
   }
 }
+
+test "on a small phone, the levels and the other buttons are one tap deep" {
+  tab = phone("/?level=migration&seed=7", (360, 640))
+  expect not tab.is_visible("Errand") and not tab.is_visible("New map")
+  tab.tap("Migration: levels and more")
+  tab.tap("Errand")
+  expect tab.address() == "/?level=errand&seed=7" and not tab.is_visible("New map")
+  tab.tap("Errand: levels and more")
+  tab.tap("Today")
+  expect tab.address() == "/?level=errand"
+  tab.tap("Errand: levels and more")
+  tab.tap("New map")
+  expect tab.address().starts_with("/?level=errand&seed=")
+  tab.tap("Errand: levels and more")
+  tab.tap("How to play")
+  tab.tap("Let’s fly")
+  expect tab.is_focused("Errand: levels and more")
+  tab.resize(1280, 800)
+  expect tab.is_visible("Errand") and not tab.is_visible("Errand: levels and more")
+}

@@ -34,3 +34,8 @@ p { margin: 0 0 0 0.4rem; color: var(--muted-foreground); font-size: 0.82rem; li
 @container (width < 21rem) {
   small { display: none }
 }
+
+@media (orientation: portrait) and (height < 50rem) {
+  .readout { height: 2.5rem }
+  button { min-height: 2.5rem; padding-block: 0 }
+}
