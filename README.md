@@ -13,6 +13,8 @@ It's written in Stet, whose pages are experimental. It has been tried only in Ch
 
 The rings on the map are the squares that a goose could reach next. Point at one to see where all three would be, click to pin it, and right-click to cross it out. On a touch screen, tap once to try and again to pin. "How to play" lists the keys. A screen reader finds the map as a table, with each square's name and ground.
 
+Until the puzzle is solved, only the last two beats flown are drawn at full strength. Older ones are thin lines with small numbers.
+
 On a small phone, the levels and the buttons at the top fold into a menu, so that the map and the clues show together.
 
 A move that goes against a remark is refused, and earns a grumble. One that fits may still be a dead end, and going back is free. A hint takes one step of the reasoning, and says why.
@@ -63,6 +65,7 @@ The proofs stop at these rules' answers, and otherwise say nothing of a call tha
 - No remark that's left could go without breaking the deduction or the limit on false leads.
 - A seed keeps its puzzle. Saved games and shared links hold only a seed, so seeds.tests pins down 156 puzzles at each level, and opens six of each in the browser. A change that fails there would break people's links and games.
 - The pictures agree with the words. Tests read back all 26 remarks with their pictures, each ring with its arrow, the arcs, the readout, the help's pictures, and the scenery and water on every square.
+- At every beat of a flight, at a laptop's size, older pins are small, and their numbers stand off the rings' marks. How faint they look was judged by eye.
 - The ground that's read out for each square is the ground that's drawn there. No real screen reader has been tried.
 - The stick keeps its length between beats too, and is drawn from goose to goose.
 - Page tests play by mouse, keyboard, touch and mixtures of them, and read back the paths, the turtle's speeches and the tally. They also cover reloads, midnight, several tabs, damaged or full storage, shared links and six sizes of screen.

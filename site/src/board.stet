@@ -42,7 +42,13 @@ view Picture() {
   <svg viewBox="0 0 {side} {side}" role="img" aria-label="The map">
     <Scenery land={@clues.land}/>
     for goose in Goose.all {
-      <Trail goose={goose} take_off={@clues.take_off} beats={game.work.pinned} flown={@flown}/>
+      <Trail
+        goose={goose}
+        take_off={@clues.take_off}
+        beats={game.work.pinned}
+        flown={@flown}
+        is_solved={game.is_solved}
+      />
     }
     <Arcs key={game.at} from={game.work.stick_at(game.at)} options={game.options}/>
     <g class="aloft" class.faded={game.aimed is not none}>

@@ -7,12 +7,23 @@ path { fill: none; stroke-linecap: round }
 .pin text { fill: var(--on-flier); font-size: 12px; font-weight: 700; text-anchor: middle }
 .later { opacity: 0.35 }
 
+.older .casing { stroke-width: 4; opacity: 0.45 }
+.older .leg { stroke-width: 2.2; opacity: 0.8 }
+.older circle, .start.older { stroke-width: 1.2 }
+.older.pin text { fill: var(--flier-dark); stroke: #fff; stroke-width: 2.5; stroke-linejoin: round; paint-order: stroke; font-size: 11px }
+
 .arc { stroke: var(--flier-dark); stroke-width: 2.6; stroke-dasharray: 0 7; opacity: 0.75 }
 
 .ring { fill: none; stroke: var(--flier); stroke-width: 4.5 }
 .pole { stroke: var(--ink); stroke-width: 2; stroke-dasharray: 5 6 }
 .preview path.casing { stroke-width: 5; opacity: 0.7 }
 .refused .ring, .refused .pole { stroke: var(--wrong) }
+
+/* On a small map they'd otherwise be too fine to follow. */
+@media (width < 34rem) {
+  .older .leg { stroke-width: 2.8 }
+  .older.pin text { font-size: 14px }
+}
 
 @media (prefers-reduced-motion: no-preference) {
   .arc { animation: appear 0.25s 0.25s backwards }

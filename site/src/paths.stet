@@ -4,22 +4,48 @@ import ./remark { Beat }
 import ./scenery { middle, unit }
 import ./stick { Goose, Square, Stick }
 
-// Beats that are pinned but not yet flown are drawn faintly.
-pub view Trail(goose: Goose, take_off: Stick, beats: List<Beat>, flown: Int) {
+// Beats that are pinned but not yet flown are drawn faintly. Until the puzzle is solved, those
+// before the last two that were flown recede, so that the rings and the ground stand out.
+pub view Trail(goose: Goose, take_off: Stick, beats: List<Beat>, flown: Int, is_solved: Bool) {
+  live first_recent = if is_solved { 0 } else { flown - 2 }
+
   <g class="trail {goose.name}">
     for index, beat in beats if beat.move.takes(goose) key index {
       line = leg(goose, stick_before(take_off, beats, index), beat)
-      <g class.later={index >= flown}>
+      <g class.older={index < @first_recent} class.later={index >= flown}>
         <path class="casing" d={line}/><path class="leg" d={line}/>
       </g>
     }
-    <circle class="start" r="6" transform={over(take_off.goose(goose))}/>
+    <circle
+      class="start"
+      class.older={@first_recent > 0}
+      r={if @first_recent > 0 { 3 } else { 6 }}
+      transform={over(take_off.goose(goose))}
+    />
     for index, beat in beats if beat.move.takes(goose) key index {
-      <g class="pin" class.later={index >= flown} transform={over(beat.stick.goose(goose))}>
-        <circle r="10.5"/>
-        <text dy="0.36em">{index + 1}</text>
-      </g>
+      square = beat.stick.goose(goose)
+      if index < @first_recent {
+        visits =
+          beats[..index].count(it => it.move.takes(goose) and it.stick.goose(goose) == square)
+        <OldPin goose={goose} square={square} number={index + 1} earlier_visits={visits}/>
+      } else {
+        <g class="pin" class.later={index >= flown} transform={over(square)}>
+          <circle r="10.5"/>
+          <text dy="0.36em">{index + 1}</text>
+        </g>
+      }
     }
+  </g>
+}
+
+// It's a dot with a bare number beside it, since a disc would look like a ring's mark. Saffron's
+// numbers go in a row above the dot, and Indigo's below.
+view OldPin(goose: Goose, square: Square, number: Int, earlier_visits: Int) {
+  <g class="pin older" transform={over(square)}>
+    <circle r="3"/>
+    <text x={17 * earlier_visits - 14} y={if goose == :saffron { -13 } else { 13 }} dy="0.36em">
+      {number}
+    </text>
   </g>
 }
 

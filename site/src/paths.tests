@@ -28,12 +28,12 @@ test "only the last two beats flown are at full strength, until the puzzle is so
 // A ring's mark is a disc that's over a quarter of a square wide, and so is a pin at full strength.
 fn expect_no_old_pin_in_the_way(tab: BrowserTab) {
   side = tab.bounding_box(css(".map > svg")).width / 10.0
-  marks = tab.bounding_boxes(css(".mark"))
+  marks = tab.bounding_boxes(css(".mark")).map(mark => (on_map(tab, mark), mark.width / side / 2.0))
   for dot in tab.bounding_boxes(css(".pin.older circle, .start")) { expect dot.width < side / 8.0 }
   for number in tab.bounding_boxes(css(".pin.older text")) {
     place = on_map(tab, number)
     expect (place.y - place.y.round()).abs() > 0.2 and number.height < side / 4.0
-    expect not marks.any(mark => mark.overlaps(number))
+    expect marks.all(((middle, radius)) => (middle - place).length() > radius)
   }
 }
 
