@@ -68,3 +68,14 @@ test "each goose's pins are in her own color" {
   expect tab.texts(css(".pins .saffron")) == ["D6", "D7", "H7"]
   expect tab.texts(css(".pins .indigo")) == ["F2", "F3", "F3"]
 }
+
+test "no two of a Migration's beats have the same aside or silence" {
+  asides = open_tab("/?level=migration&seed=7").texts(css(".aside"))
+  expect asides.count(aside => aside == "I feel a little green.") == 1
+  expect Set.of(asides).size == asides.size
+}
+
+test "he doesn't say that he can't tell which goose, just after he has told" {
+  expect errand_after(0).texts(css(".beat:nth-child(2) .said > *"))
+    == ["Indigo is over trees.", "A goose is over a pond.", "Lucky her."]
+}
