@@ -58,6 +58,7 @@ These are proved for every seed and every move.
 - **A puzzle counts as solved just when the pins are the setter's flight.** A level is marked solved just when its saved moves pin that flight, whatever has been saved.
 - **Saving loses nothing.** An attempt's notes give back the same pins, crosses and tally, and a save is refused just when the saved notes aren't the ones that it started from. A save puts its puzzle at the front of the logbook, and keeps the notes on the first 399 that were there. Writing them as JSON, the browser's storage and the order of the others are only tested.
 - **A hint never recommends a wrong move or warns against the right one,** and its reason is true, down to the beat at which a dead end runs out. Taking it keeps the pins as far as they're right, pins nothing wrong, and never crosses out its beat's right move. It crosses out or puts back just the moves that it names. That hints alone finish a puzzle is only tested.
+- **No aside or silence comes twice in a puzzle.** They're chosen from the remarks alone, so they give nothing away. That every silent beat has its line, and that none pleads ignorance, are only tested.
 
 The proofs stop at these rules' answers, and otherwise say nothing of a call that doesn't return. That the page asks the right rule, and all that it then says and draws, are only tested, as is the rest:
 

@@ -43,13 +43,13 @@ pub view Commentary() {
         <Pins count={0} title="Take-off"/>
       </li>
       for index, remarks in game.puzzle.clues.commentary key index {
-        <Row index={index} remarks={remarks}/>
+        <Row index={index} remarks={remarks} aside={game.asides[index]}/>
       }
     </ol>
   </section>
 }
 
-view Row(index: Size, remarks: List<Remark>) {
+view Row(index: Size, remarks: List<Remark>, aside: Text?) {
   live is_current = index == @current
 
   <li class="beat" class.flown={index < game.at} aria-current={if @is_current { "step" }}>
@@ -63,7 +63,7 @@ view Row(index: Size, remarks: List<Remark>) {
           <Sign said={said}/>{words.fact(said)}
         </span>
       }
-      <span class="aside">{words.aside(remarks, index)}</span>
+      if aside is some(added) { <span class="aside">{added}</span> }
     </span>
     <Pins count={index + 1} title="Beat {index + 1}"/>
   </li>

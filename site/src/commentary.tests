@@ -77,5 +77,5 @@ test "no two of a Migration's beats have the same aside or silence" {
 
 test "he doesn't say that he can't tell which goose, just after he has told" {
   expect errand_after(0).texts(css(".beat:nth-child(2) .said > *"))
-    == ["Indigo is over trees.", "A goose is over a pond.", "Lucky her."]
+    == ["Indigo is over trees.", "A goose is over a pond.", "Nice for some."]
 }

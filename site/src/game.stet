@@ -16,6 +16,7 @@ live saved = storage.slot("two-geese", Logbook(), on.outside_change: hear_other_
 
 pub live book = @saved.value
 pub live puzzle = address.edition.puzzle()
+pub live asides = words.asides(@puzzle.clues.commentary)
 
 live notes = @book.notes_on(address.edition)
 

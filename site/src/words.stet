@@ -31,26 +31,57 @@ pub fn deed(beat: Beat) -> Text {
   }
 }
 
-// What he adds after a beat's remarks, which is never a clue. It varies with the beat's index.
-pub fn aside(remarks: [Remark], index: Size) -> Text {
-  last = remarks.last() else return silences[index % silences.size]
-  asides(last)[index % 3]
+// What he adds after each beat's remarks, or what stands for his silence. It goes by the remarks
+// alone, so it's never a clue. Once he has used up the asides for a remark, he adds nothing.
+pub fn asides(commentary: [List<Remark>]) -> List<Text?> {
+  claim result.size == commentary.size
+  claim every later in 0..result.size {
+    every earlier in 0..later { result[later] is none or result[later] != result[earlier] }
+  }
+
+  var said = List<Text?>()
+  for index, remarks in commentary {
+    said.push(choices(remarks, index).first_where(aside => not said.has(aside)))
+  }
+
+  said
+}
+
+// The one that he'd rather use comes first, and varies with the beat's index.
+fn choices(remarks: [Remark], index: Size) -> List<Text> {
+  last = remarks.last() else return [silences[index % silences.size]]
+  List.filled_by(3, turn => asides_after(last)[(index + turn) % 3])
 }
 
 // All that he said about a beat, as one speech.
-pub fn chatter(remarks: [Remark], index: Size) -> Text {
+pub fn chatter(remarks: [Remark], aside: Text?) -> Text {
   if remarks.is_empty() { return "…" }
-  "{remarks.map(fact).join(" ")} {aside(remarks, index)}"
+  facts = remarks.map(fact).join(" ")
+  if aside is some(added) { "{facts} {added}" } else { facts }
 }
 
-const silences: [Str; 4] = [
+// There's one for each beat of the longest flight.
+const silences: [Str; 16] = [
   "Not a word. He swallowed a fly.",
   "He has his eyes shut.",
   "He’s getting his breath back.",
   "Whatever he said, the wind took it.",
+  "He’s busy with a yawn.",
+  "He’s thinking about lettuce.",
+  "He has the hiccups.",
+  "He’s humming to himself.",
+  "He has dozed off.",
+  "He’s waiting for a sneeze.",
+  "He has gone into his shell.",
+  "He’s counting his toes.",
+  "He’s sulking.",
+  "A goose honked over him.",
+  "He’s composing his memoirs.",
+  "For once, he has nothing to say.",
 ]
 
-table asides(said: Remark) -> [Str; 3] {
+// None pleads ignorance, since the beat's other remarks may tell what he'd claim not to know.
+table asides_after(said: Remark) -> [Str; 3] {
   :turtle_over(:pond)     => ["Who’s that handsome fellow?", "I could drop in.", "Mine was nicer."]
   :turtle_over(:roof)     => ["They can’t even carry it about.", "Good morning, chimney!", "Someone’s baking."]
   :turtle_over(:trees)    => ["That tickles.", "So that’s what the tops are like.", "Big broccoli."]
@@ -59,9 +90,9 @@ table asides(said: Remark) -> [Str; 3] {
   :goose_over(_, :roof)   => ["Mind the washing!", "Do wave to the cat.", "I hope she behaves."]
   :goose_over(_, :trees)  => ["The crows are staring.", "We have a stick already.", "Feet up, dear."]
   :goose_over(_, :grass)  => ["No grazing!", "Eyes front, please.", "I’ve seen greener."]
-  :either_over(_)         => ["Don’t ask me which.", "They look alike from below.", "I forget who."]
+  :either_over(_)         => ["Nice for some.", "Geese get all the fun.", "What a view."]
   :no_turn or :flew(_)    => ["Very dignified.", "I was born for this.", "More of that, please."]
-  :some_turn              => ["Don’t ask me which way.", "My stomach didn’t.", "Nobody warned me."]
+  :some_turn              => ["Hold on, everybody!", "My stomach didn’t.", "Nobody warned me."]
   :turned(_) or :swung(_) => ["Wheee!", "I feel a little green.", "Is that allowed?"]
 }
 

@@ -8,13 +8,29 @@ test "a remark's words say what it means" {
 }
 
 test "a beat with no remarks is told as a silence" {
-  expect aside([], 5) == "He has his eyes shut." and chatter([], 5) == "…"
+  expect asides([[:no_turn], []])[1] == "He has his eyes shut."
+  expect chatter([], "He has his eyes shut.") == "…"
+}
+
+test "every silent beat has a line, whatever else is said" (said: [Remark?; 16]) {
+  commentary = said.map(remark => [remark].filter_map(it => it))
+  for index, aside in asides(commentary) { expect said[index] is not none or aside is not none }
+}
+
+test "a flight of any level could be silent all the way" (level: Level) {
+  expect asides(List.filled(level.beats, List<Remark>())).all(aside => aside is not none)
+}
+
+test "he uses each of a remark's asides once, and then says just the remark" {
+  turned: List<Remark> = [:turned(:clockwise)]
+  expect asides([turned, [], [], turned, turned, turned]).map(aside => aside else "")
+    == ["Wheee!", silences[1], silences[2], "I feel a little green.", "Is that allowed?", ""]
+  expect chatter(turned, none) == "We turned clockwise."
 }
 
 // Each beat's aside or silence, in a puzzle that the setter has made.
 fn asides_in(level: Level, seed: Int) -> List<Text> {
-  commentary = setter.set(level, seed).clues.commentary
-  List.filled_by(commentary.size, index => aside(commentary[index], index))
+  asides(setter.set(level, seed).clues.commentary).filter_map(it => it)
 }
 
 test "no aside or silence comes twice in a puzzle" (level: Level, seed: Int) {
