@@ -32,17 +32,14 @@ Each day has a puzzle at each level, and "New map" draws another seed. An addres
 
 ## Where the brief was open
 
-- **"The nearest fitting square"** is taken to be the nearest in the direction of the swing, and a goose may swing either way. The stick could never turn right round if only the nearer of those two counted.
-- Geese fly north, east, south or west, and not diagonally. Every beat ends with both on the map.
-- The take-off is given. A remark about the ground is about where its beat ends.
+- **A goose swings either way.** "The nearest fitting square" is the nearest in the direction of the swing.
+- **There are four glides:** north, east, south and west. Every beat ends with both geese on the map.
+- **The take-off is given.**
+- **A day's seed goes into the address once there's work,** so a bookmark that's made after the first move keeps opening that day.
+- **There's no list of unfinished puzzles.** An earlier one is saved, and its address leads back to it.
+- **A damaged logbook starts afresh,** and its old text is kept under "two-geese.unread".
+- A remark about the ground is about where its beat ends.
 - "A goose is over a pond" allows both to be, though he says it only when just one is.
-
-These are for the owner to decide:
-
-- **Should a goose swing only to the very nearest square?** That's the brief's plainest reading. It would leave each goose one swing, and would change every seed's puzzle.
-- **Should the page list unfinished puzzles?** An earlier day's or map's is saved, but only its address leads back to it.
-- **Should a day's address stay without a seed?** As it is, a bookmark that's made after the first move keeps opening that day. Without the seed, a reload after midnight would hide the work.
-- **Should one damaged entry cost only its own puzzle?** Now the whole logbook starts afresh, and the old text is kept under "two-geese.unread". The page itself never writes such an entry.
 
 ## The rules, and what's proved
 

@@ -146,6 +146,14 @@ test "the game goes on when what's saved is damaged, or nothing can be saved" {
   expect pins(tab) == "D6-F2 D7-F3 H7-F3"
 }
 
+test "a damaged logbook starts afresh, and its old text is kept" {
+  tab = errand_after(2)
+  tab.store(:local, "two-geese", "\{ not json")
+  tab.reload()
+  tab.click("Saffron to D7")
+  expect pins(tab) == "D6-F2 D7-F3" and tab.stored(:local, "two-geese.unread") == "\{ not json"
+}
+
 test "a reload after midnight keeps the day's puzzle that was being worked on" {
   tab = open_tab("/")
   first = remarks(tab)
