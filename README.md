@@ -13,9 +13,7 @@ It's written in Stet, whose pages are experimental. It has been tried only in Ch
 
 The rings on the map are the squares that a goose could reach next. Point at one to see where all three would be, click to pin it, and right-click to cross it out. On a touch screen, tap once to try and again to pin. "How to play" lists the keys. A screen reader finds the map as a table, with each square's name and ground.
 
-Until the puzzle is solved, only the last two beats flown are drawn at full strength. Older ones are thin lines with small numbers.
-
-On a small phone, the levels and the buttons at the top fold into a menu, so that the map and the clues show together.
+Until the puzzle is solved, only the last two beats flown are drawn at full strength. Older ones are thin lines with small numbers. On a small phone, the levels and the buttons at the top fold into a menu, so that the map and the clues show together.
 
 A move that goes against a remark is refused, and earns a grumble. One that fits may still be a dead end, and going back is free. A hint takes one step of the reasoning, and says why.
 
@@ -55,7 +53,7 @@ These are proved for every seed and every move.
 - **A puzzle counts as solved just when the pins are the setter's flight.** A level is marked solved just when its saved moves pin that flight, whatever has been saved.
 - **Saving loses nothing.** An attempt's notes give back the same pins, crosses and tally, and a save is refused just when the saved notes aren't the ones that it started from. A save puts its puzzle at the front of the logbook, and keeps the notes on the first 399 that were there. Writing them as JSON, the browser's storage and the order of the others are only tested.
 - **A hint never recommends a wrong move or warns against the right one,** and its reason is true, down to the beat at which a dead end runs out. Taking it keeps the pins as far as they're right, pins nothing wrong, and never crosses out its beat's right move. It crosses out or puts back just the moves that it names. That hints alone finish a puzzle is only tested.
-- **No aside or silence comes twice in a puzzle.** They're chosen from the remarks alone, so they give nothing away. That every silent beat has its line, and that none pleads ignorance, are only tested.
+- **No aside or silence comes twice in a puzzle.** That every silent beat has its line, and that none pleads ignorance, are only tested. The code that chooses them is given the remarks and nothing else, and that their words give nothing away was checked by reading them.
 
 The proofs stop at these rules' answers, and otherwise say nothing of a call that doesn't return. That the page asks the right rule, and all that it then says and draws, are only tested, as is the rest:
 
@@ -86,6 +84,7 @@ It's all in site/src, with each file's tests and styles beside it.
 
 The page uses Stet's look, icons, dialog, popover, toasts and shortcuts. It leaves out these parts:
 
+- widgets/menus' Menu, since its arrow keys and typing would clash with the game's. The phone's menu is a popover.
 - widgets/tabs, since the levels are links, and the arrow keys belong to the geese.
 - extra/data_table, since the commentary is a list in a fixed order, with nothing to sort or filter. Nor does it suit the map's table, which is never seen and needs a header for each row. Its grid would take the geese's arrow keys.
 - extra/undo, since Back and Forward move along the pins, and shouldn't take back a grumble or a cross.

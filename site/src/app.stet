@@ -2,22 +2,22 @@
 import site
 import widgets/dialog
 import widgets/toasts
+import ./attempt
 import ./board { Board }
 import ./commentary { Commentary }
 import ./controls { Controls }
 import ./finale { Finale }
 import ./game
+import ./hint
 import ./keys
 import ./masthead { Masthead }
 import ./narrator { Narrator }
 import ./readout { Readout }
-import ./attempt
-import ./hint
 
 // The built page works from any folder.
 const config = site.Config { base: "./" }
 
-// The page never takes it that the player has agreed to lose pins, unless they've just said so.
+// A pin counts as agreed to only after a yes, and no other code on the page can make one.
 claim before game.save_pin(_, _, _, is_agreed) { not is_agreed or dialog.confirm returned true }
 claim never uses attempt.Attempt.pin except [game.save_pin, attempt.resume, hint.Hint.apply]
 

@@ -29,7 +29,11 @@ pub view Board() {
       if game.news == :landed { <Feathers/> }
       if game.replay.running and game.at > 0 {
         remarks = game.puzzle.clues.commentary[game.at - 1]
-        <Bubble key={game.at} text={words.chatter(remarks, game.asides[game.at - 1])} at={@pose.turtle().at}/>
+        <Bubble
+          key={game.at}
+          text={words.chatter(remarks, game.asides[game.at - 1])}
+          at={@pose.turtle().at}
+        />
       }
     </div>
   </div>

@@ -1,5 +1,5 @@
-// The map in words, for a screen reader. Its own keys move about a table, so the game keeps its
-// keys, and Tab has no stop here.
+// The map in words, for a screen reader. The reader has its own keys for moving about a table, so
+// this takes none of the game's, and has no tab stop.
 import ./land { Land }
 import ./stick { Square, map_size }
 import ./words
