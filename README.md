@@ -1,6 +1,6 @@
 # Two Geese and a Stick
 
-A deduction puzzle. Two geese, Saffron and Indigo, carried a turtle across a map on a stick, and he talked most of the way. You know where they took off. From what he said about ponds, roofs, trees and turns, pin down both geese at every beat.
+A deduction puzzle. Two geese, Saffron and Indigo, carried a turtle across a map on a stick, and he talked most of the way. Except in a Fog, you know where they took off. From what he said about ponds, roofs, trees and turns, pin down both geese at every beat.
 
     stet run --watch    # serves it at http://127.0.0.1:8080
     stet prove          # proves the claims
@@ -25,14 +25,26 @@ Another move on an earlier beat lets go of the pins from there on. The page asks
 | Errand | 9 | within one more beat |
 | Crossing | 12 | within two |
 | Migration | 16 | within three |
+| Fog | 10 | within two, in either direction |
 
 Each day has a puzzle at each level, and "New map" draws another seed. An address such as `?level=errand&seed=1` always opens the same puzzle. Once you've worked on a day's puzzle, its seed goes into the address, so that a reload or Back finds it on a later day too. The browser keeps your work on the last 400 that you've played. Tabs share that work, and one that has fallen behind catches up in place of making its move.
+
+### The Fog
+
+Nobody saw a Fog's take-off, and it opens with no geese on the map. One of beats 4 to 7 is the *clearing*, where the turtle names the ground under all three. A *place* is a square for each goose, a stick apart, and two to four places fit the clearing.
+
+- **Placing.** Pick a square for Saffron, and rings show where Indigo could be. They're tried, crossed out and pinned as moves are, and a place that goes against the clearing's ground earns a grumble.
+- **Working outward.** From the clearing you pin forward to the landing and backward to the take-off, and can change ends at any time. Going backward, the rings are where a goose could have come from. A step back from beat 6 must fit beat 6's remarks on flying and turning, and beat 5's on the ground. Arrows and words give each move as it was flown.
+- **Deduction.** Just one flight fits, from any take-off. A wrong step shows itself within two more, with a Crossing's limit on false leads, and never reaches a take-off or a landing. From a wrong place, no second step fits in either direction. No remark is left that could go, apart from the clearing's three.
+- **Changing your mind.** Another step lets go of the pin that it replaces and those beyond it, on that side alone. Another place lets go of every pin. The page asks first about more than two pins for a step, or three for a place.
+- **Hints** first draw the places that fit, then cross out the wrong ones, and then pin the last. Once the geese are placed, a hint takes back a wrong place or pin first. Otherwise it reasons at the end where you're working, or at the other if yours is finished.
+- Apart from hints, nothing that's drawn or read out gives away a square that you haven't pinned.
 
 ## Where the brief was open
 
 - **A goose swings either way.** "The nearest fitting square" is the nearest in the direction of the swing.
 - **There are four glides:** north, east, south and west. Every beat ends with both geese on the map.
-- **The take-off is given.**
+- **The take-off is given,** except in a Fog.
 - **A day's seed goes into the address once there's work,** so a bookmark that's made after the first move keeps opening that day.
 - **There's no list of unfinished puzzles.** An earlier one is saved, and its address leads back to it.
 - **A damaged logbook starts afresh,** and its old text is kept under "two-geese.unread".
