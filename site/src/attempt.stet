@@ -69,7 +69,7 @@ pub proof fn notes_lose_nothing(work: Attempt) {
   claim resume(work.puzzle, work.notes()) == work
 
   spec again = resume(work.puzzle, work.notes()).pinned
-  clues.the_moves_settle_a_flight(work.puzzle.clues.take_off, again, work.pinned, again.size)
+  clues.the_moves_settle_a_flight(work.puzzle.clues.start, again, work.pinned, again.size)
 }
 
 pub fn Attempt.is_solved(self) -> Bool {
@@ -84,7 +84,7 @@ pub fn Attempt.is_solved(self) -> Bool {
 
 // Where the stick is once this many of the pinned beats have been flown.
 pub fn Attempt.stick_at(self, count: Size) -> Stick {
-  clues.stick_before(@puzzle.clues.take_off, @pinned, count)
+  clues.stick_before(@puzzle.clues.start, @pinned, count)
 }
 
 // How many pins this move would let go of, counting the one that it replaces.

@@ -12,7 +12,7 @@ import ./survey { Survey }
 import ./targets { Targets }
 import ./words
 
-live pose = motion.pose_at(game.puzzle.clues.take_off, game.work.pinned, animation.time)
+live pose = motion.pose_at(game.puzzle.clues.start, game.work.pinned, animation.time)
 
 pub view Board() {
   <div class="board">
@@ -48,7 +48,7 @@ view Picture() {
     for goose in Goose.all {
       <Trail
         goose={goose}
-        take_off={@clues.take_off}
+        take_off={@clues.start}
         beats={game.work.pinned}
         flown={@flown}
         is_solved={game.is_solved}

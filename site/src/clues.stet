@@ -5,13 +5,13 @@ import ./stick { Move, Stick }
 
 // The commentary has a list of remarks for each beat, which is empty if the turtle said nothing.
 // Beats are indexed from 0 in the code, and numbered from 1 on the page.
-pub data Clues { land: Land, take_off: Stick, commentary: List<List<Remark>> }
+pub data Clues { land: Land, start: Stick, commentary: List<List<Remark>> }
 
 pub fn Clues.length(self) -> Size { @commentary.size }
 
 // Where the stick is when the beat at `index` begins.
-pub fn stick_before(take_off: Stick, beats: [Beat], index: Size) -> Stick {
-  if index == 0 { take_off } else { beats[index - 1].stick }
+pub fn stick_before(start: Stick, beats: [Beat], index: Size) -> Stick {
+  if index == 0 { start } else { beats[index - 1].stick }
 }
 
 // Returns none if the move leaves the map, or goes against a remark about this beat.
@@ -21,15 +21,15 @@ pub fn Clues.try_move(self, index: Size, from: Stick, move: Move) -> Beat? {
 }
 
 // Each beat is one legal move from the beat before.
-pub spec fn is_flight(take_off: Stick, beats: [Beat]) -> Bool {
+pub spec fn is_flight(start: Stick, beats: [Beat]) -> Bool {
   every i in 0..beats.size {
-    stick_before(take_off, beats, i).after(beats[i].move) == beats[i].stick
+    stick_before(start, beats, i).after(beats[i].move) == beats[i].stick
   }
 }
 
 // The beats are a flight, or the start of one, and each remark is true of the beat that it names.
 pub spec fn Clues.allow(self, beats: [Beat]) -> Bool {
-  beats.size <= @commentary.size and is_flight(@take_off, beats) and every i in 0..beats.size {
+  beats.size <= @commentary.size and is_flight(@start, beats) and every i in 0..beats.size {
     every said in @commentary[i] { said.is_true_of(beats[i], @land) }
   }
 }
@@ -48,10 +48,10 @@ pub spec fn Clues.are_solved_by(self, beats: [Beat]) -> Bool {
   @allow(beats) and beats.size == @commentary.size
 }
 
-pub proof fn the_moves_settle_a_flight(take_off: Stick, a: [Beat], b: [Beat], count: Size) {
-  require is_flight(take_off, a) and is_flight(take_off, b) and count <= min(a.size, b.size)
+pub proof fn the_moves_settle_a_flight(start: Stick, a: [Beat], b: [Beat], count: Size) {
+  require is_flight(start, a) and is_flight(start, b) and count <= min(a.size, b.size)
   require every i in 0..count { a[i].move == b[i].move }
   claim every i in 0..count { a[i] == b[i] }
 
-  if count > 0 { the_moves_settle_a_flight(take_off, a, b, count - 1) }
+  if count > 0 { the_moves_settle_a_flight(start, a, b, count - 1) }
 }

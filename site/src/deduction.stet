@@ -64,12 +64,12 @@ pub fn is_deducible(clues: Clues, flight: [Beat], lookahead: Size) -> Bool {
   claim result == every i in 0..flight.size {
     every move: Move {
       move == flight[i].move
-        or not survives(clues, i, stick_before(clues.take_off, flight, i), move, lookahead)
+        or not survives(clues, i, stick_before(clues.start, flight, i), move, lookahead)
     }
   }
 
   for i, beat in flight {
-    from = stick_before(clues.take_off, flight, i)
+    from = stick_before(clues.start, flight, i)
     if all_moves.any(move => move != beat.move and survives(clues, i, from, move, lookahead)) {
       return false
     }
@@ -92,7 +92,7 @@ pub fn most_false_leads(clues: Clues, flight: [Beat], lookahead: Size) -> Int {
 
   var most = 0
   for i, beat in flight {
-    from = stick_before(clues.take_off, flight, i)
+    from = stick_before(clues.start, flight, i)
     wrong = all_moves.filter(move => move != beat.move)
     prove if is_deducible(clues, flight, 0) {
       every move in wrong { not survives(clues, i, from, move, 0) }
@@ -136,7 +136,7 @@ pub proof fn a_wrong_move_runs_out(
   if wrong > 0 and beats[wrong - 1] != flight[wrong - 1] {
     a_wrong_move_runs_out(clues, flight, lookahead, beats, wrong - 1)
   } else {
-    spec from = stick_before(clues.take_off, flight, wrong)
+    spec from = stick_before(clues.start, flight, wrong)
     spec end = min(wrong + lookahead + 1, flight.size)
 
     // The move was ruled out, and beats that went on to `end` would be a way on from it.

@@ -3,11 +3,11 @@ import ./remark { Remark }
 
 // The turtle takes off from E4. The only pond is two squares east of him.
 fn clues_with(commentary: List<List<Remark>>) -> Clues {
-  Clues { land: land_with([("G4", :pond)]), take_off: stick_at("C3", "G5"), commentary }
+  Clues { land: land_with([("G4", :pond)]), start: stick_at("C3", "G5"), commentary }
 }
 
 fn first_moves(clues: Clues, lookahead: Size) -> List<Move> {
-  all_moves.filter(move => survives(clues, 0, clues.take_off, move, lookahead))
+  all_moves.filter(move => survives(clues, 0, clues.start, move, lookahead))
 }
 
 fn twice_east() -> List<Beat> {
@@ -45,6 +45,6 @@ test "false leads are the wrong moves that fit, and the ways on from them that f
 }
 
 test "the edge of the map rules moves out too" {
-  clues = Clues { ..clues_with([[:no_turn]]), take_off: stick_at("A1", "E3") }
+  clues = Clues { ..clues_with([[:no_turn]]), start: stick_at("A1", "E3") }
   expect first_moves(clues, 0) == [:glide(:east), :glide(:south)]
 }

@@ -32,7 +32,7 @@ test "hints alone finish a puzzle from any muddle" (
 // Whether some flight goes through this beat and fits every remark up to the beat at `last`.
 fn reaches(work: Attempt, index: Int, beat: Beat, last: Int) -> Bool {
   given = work.puzzle.clues
-  rest = Clues { ..given, take_off: beat.stick, commentary: given.commentary[index + 1..last + 1] }
+  rest = Clues { ..given, start: beat.stick, commentary: given.commentary[index + 1..last + 1] }
   not model.solutions(rest).is_empty()
 }
 

@@ -11,7 +11,7 @@ pub fn solutions(clues: Clues) -> List<List<Stick>> {
   for remarks in clues.commentary {
     var longer = List<List<Stick>>()
     for flight in flights {
-      from = flight.last() else clues.take_off
+      from = flight.last() else clues.start
       for to in next_sticks(from) {
         if remarks.all(said => is_true(said, clues.land, from, to)) { longer.push(flight + [to]) }
       }

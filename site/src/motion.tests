@@ -5,14 +5,14 @@ fn is_near(a: Point, b: Point) -> Bool { (a - b).length() < 1e-9 }
 
 test "the stick keeps its length all through a flight" (seed: u16, step: u8) {
   puzzle = setter.set(:hop, seed)
-  pose = pose_at(puzzle.clues.take_off, puzzle.flight, F64(step) / 40.0)
+  pose = pose_at(puzzle.clues.start, puzzle.flight, F64(step) / 40.0)
   expect ((pose.saffron.at - pose.indigo.at).length() - F64(20).sqrt()).abs() < 1e-9
 }
 
 test "on the beat, all three are over their squares" (seed: u16) {
   puzzle = setter.set(:hop, seed)
   for index, beat in puzzle.flight {
-    pose = pose_at(puzzle.clues.take_off, puzzle.flight, F64(index + 1))
+    pose = pose_at(puzzle.clues.start, puzzle.flight, F64(index + 1))
     expect is_near(pose.saffron.at, point(beat.stick.saffron))
     expect is_near(pose.indigo.at, point(beat.stick.indigo))
     expect is_near(pose.turtle().at, point(beat.stick.turtle()))

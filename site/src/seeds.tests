@@ -31,7 +31,7 @@ fn map_rows(puzzle: Puzzle) -> List<Text> {
 
 // The map, the take-off, and a line for each beat with its remarks.
 fn written_out(puzzle: Puzzle) -> Text {
-  var lines: List<Text> = [map_rows(puzzle).join(" "), ends(puzzle.clues.take_off)]
+  var lines: List<Text> = [map_rows(puzzle).join(" "), ends(puzzle.clues.start)]
   for index, beat in puzzle.flight {
     lines.push(([ends(beat.stick)] + puzzle.clues.commentary[index].map(shorthand)).join(" "))
   }
@@ -87,7 +87,7 @@ test "an address opens those same puzzles in a browser" with test_tabs {
     for seed in far_seeds {
       tab.visit("/?level={level.name}&seed={seed}")
       clues = setter.set(level, seed).clues
-      expect pins(tab) == ends(clues.take_off)
+      expect pins(tab) == ends(clues.start)
       for index, remarks in clues.commentary {
         expect tab.texts(css(".beat:nth-child({index + 2}) .remark")) == remarks.map(words.fact)
       }

@@ -43,7 +43,7 @@ pub proof fn a_puzzle_has_just_one_solution(puzzle: Puzzle, other: List<Beat>) {
 pub proof fn an_onlooker_would_agree_with_every_remark(puzzle: Puzzle, index: Size, said: Remark) {
   require index < puzzle.flight.size and puzzle.clues.commentary[index].has(said)
 
-  spec from = if index == 0 { puzzle.clues.take_off } else { puzzle.flight[index - 1].stick }
+  spec from = if index == 0 { puzzle.clues.start } else { puzzle.flight[index - 1].stick }
   claim from.after(puzzle.flight[index].move) == puzzle.flight[index].stick
   claim remark.is_seen(said, from, puzzle.flight[index].stick, puzzle.clues.land)
 
@@ -93,7 +93,7 @@ fn told_in_full(countryside: Land, take_off: Stick, flight: List<Beat>, lookahea
   proved require clues.is_flight(take_off, flight)
 
   commentary = flight.map(beat => remark.all_about(beat, countryside))
-  Puzzle { clues: Clues { land: countryside, take_off, commentary }, flight, lookahead }
+  Puzzle { clues: Clues { land: countryside, start: take_off, commentary }, flight, lookahead }
 }
 
 fn Puzzle.remove_if_spare(edit self, index: Size, said: Remark, false_leads: Int) {

@@ -30,7 +30,7 @@ fn wrong_ways(puzzle: Puzzle, index: Size, size: Size) -> Int {
   if index + size > given.length() { return 0 }
   stretch = Clues {
     land: given.land,
-    take_off: clues.stick_before(given.take_off, puzzle.flight, index),
+    start: clues.stick_before(given.start, puzzle.flight, index),
     commentary: given.commentary[index..index + size],
   }
 
