@@ -69,7 +69,7 @@ pub proof fn notes_lose_nothing(work: Attempt) {
   claim resume(work.puzzle, work.notes()) == work
 
   spec again = resume(work.puzzle, work.notes()).pinned
-  clues.the_moves_settle_a_flight(work.puzzle.clues.start, again, work.pinned, again.size)
+  clues.the_moves_settle_a_flight(work.puzzle.clues.start, again, work.pinned, :forward, again.size)
 }
 
 pub fn Attempt.is_solved(self) -> Bool {

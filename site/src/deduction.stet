@@ -1,4 +1,4 @@
-// The reasoning that a puzzle may ask of a person. They work forward from the take-off, and rule a
+// The reasoning that a puzzle may ask of a person. They work one way from a known start, and rule a
 // move out if it goes against a remark, or if every way on from it does within a few beats.
 import ./clues { Clues, stick_before }
 import ./remark { Beat }

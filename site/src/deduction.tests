@@ -48,3 +48,9 @@ test "the edge of the map rules moves out too" {
   clues = Clues { ..clues_with([[:no_turn]]), start: stick_at("A1", "E3") }
   expect first_moves(clues, 0) == [:glide(:east), :glide(:south)]
 }
+
+test "working backward, a move is judged as it was flown, and the ground is where it began" {
+  clues = Clues { ..clues_with([[:no_turn], [:flew(:west), :turtle_over(:pond)]]), way: :backward }
+  expect first_moves(clues, 1) == [:glide(:west)]
+  expect clues.try_move(0, clues.start, :glide(:west))?.stick == stick_at("D3", "H5")
+}

@@ -1,15 +1,18 @@
 // What the turtle can say about a beat, and when it's true.
 import ./land { Ground, Land }
-import ./stick { Direction, Goose, Move, Spin, Stick }
+import ./stick { Direction, Goose, Move, Spin, Stick, Way }
 
-// A move, and where it leaves the stick.
+// A move, and where it leaves the stick. On a step back, the move is still the one that was flown,
+// and the stick is where that began.
 pub data Beat { move: Move, stick: Stick }
 
 // Every move from here that keeps both geese on the map.
-pub fn beats_from(from: Stick) -> List<Beat> {
-  claim every beat: Beat { result.has(beat) == (from.after(beat.move) == beat.stick) }
+pub fn beats_from(from: Stick, way: Way = :forward) -> List<Beat> {
+  claim every beat: Beat {
+    result.has(beat) == (from.step(way, beat.move) == beat.stick)
+  }
 
-  stick.all_moves.filter_map(move => Beat { move, stick: try from.after(move) })
+  stick.all_moves.filter_map(move => Beat { move, stick: try from.step(way, move) })
 }
 
 // A remark about the ground is about where they are once the beat's move is over.
@@ -120,8 +123,9 @@ pub proof fn no_two_rings_share_a_square(
   b: Beat,
   first: Goose,
   second: Goose,
+  way: Way,
 ) {
-  require from.after(a.move) == a.stick and from.after(b.move) == b.stick
+  require from.step(way, a.move) == a.stick and from.step(way, b.move) == b.stick
   require a.move.takes(first) and b.move.takes(second)
   claim if a.stick.goose(first) == b.stick.goose(second) { a == b and first == second }
 }

@@ -44,3 +44,15 @@ test "from every place on the map, the moves are just those that the brief allow
     }
   }
 }
+
+test "the steps back are just the moves that lead here, as they were flown" {
+  for saffron in stick.all_squares() {
+    for from in stick.all_squares().filter_map(indigo => stick.between(saffron, indigo)) {
+      for beat in beats_from(from) {
+        expect beats_from(beat.stick, :backward).has(Beat { move: beat.move, stick: from })
+      }
+
+      for step in beats_from(from, :backward) { expect step.stick.after(step.move) == from }
+    }
+  }
+}

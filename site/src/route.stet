@@ -14,7 +14,7 @@ pub fn pick_take_off(edit rng: Rng) -> Stick {
 }
 
 pub fn wander(take_off: Stick, length: Size, edit rng: Rng) -> List<Beat> {
-  claim result.size == length and is_flight(take_off, result)
+  claim result.size == length and is_flight(take_off, result, :forward)
 
   var beats = List<Beat>(), visited: List<Stick> = [take_off]
   for i in 0..length {

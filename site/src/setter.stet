@@ -90,7 +90,7 @@ pub fn set(level: Level, seed: Int) -> Puzzle {
 }
 
 fn told_in_full(countryside: Land, take_off: Stick, flight: List<Beat>, lookahead: Size) -> Puzzle {
-  proved require clues.is_flight(take_off, flight)
+  proved require clues.is_flight(take_off, flight, :forward)
 
   commentary = flight.map(beat => remark.all_about(beat, countryside))
   Puzzle { clues: Clues { land: countryside, start: take_off, commentary }, flight, lookahead }

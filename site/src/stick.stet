@@ -48,6 +48,23 @@ pub type Spin = clockwise | anticlockwise
 // On a glide both geese fly one square. On a swing the goose that's named goes round her partner.
 pub type Move = glide(Direction) | swing(Goose, Spin)
 
+// The move that undoes this one.
+pub table Move.reversed(self) -> Move {
+  :glide(:north)                => :glide(:south)
+  :glide(:east)                 => :glide(:west)
+  :glide(:south)                => :glide(:north)
+  :glide(:west)                 => :glide(:east)
+  :swing(goose, :clockwise)     => :swing(goose, :anticlockwise)
+  :swing(goose, :anticlockwise) => :swing(goose, :clockwise)
+}
+
+// The way that a player works along a flight: toward the landing, or toward the take-off.
+pub type Way = forward | backward
+
+pub fn Way.opposite(self) -> Way {
+  if self == :forward { :backward } else { :forward }
+}
+
 // Whether this goose leaves her square.
 pub fn Move.takes(self, goose: Goose) -> Bool {
   match self {
@@ -114,6 +131,15 @@ pub fn Stick.after(self, move: Move) -> Stick? {
     :glide(direction) => @glided(direction)
     :swing(goose, spin) => @swung(goose, spin)
   }
+}
+
+// Going backward, it's where the stick was before this move brought it here.
+pub fn Stick.step(self, way: Way, move: Move) -> Stick? {
+  @after(if way == :forward { move } else { move.reversed() })
+}
+
+pub proof fn a_step_back_is_where_the_move_came_from(from: Stick, move: Move, to: Stick) {
+  claim (to.step(:backward, move) == from) == (from.after(move) == to)
 }
 
 fn Stick.glided(self, direction: Direction) -> Stick? {
