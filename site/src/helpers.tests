@@ -10,12 +10,20 @@ pub fn stick_at(saffron: Str, indigo: Str) -> Stick {
   stick.between(square(saffron), square(indigo)) else panic("the stick doesn't fit")
 }
 
+pub fn ends(stick: Stick) -> Text { "{stick.saffron.name()}-{stick.indigo.name()}" }
+
+// Reads a name such as "H6-D8", which has Saffron's square first.
+pub fn place(name: Str) -> Stick {
+  (saffron, indigo) = name.cut('-')
+  stick_at(saffron, indigo else panic("no Indigo"))
+}
+
 // A land that's all grass, apart from these squares.
 pub fn land_with(squares: [(Str, Ground)]) -> Land {
   var land = Land {}
   for (name, ground) in squares {
-    place = square(name)
-    land.rows[place.y][place.x] = ground
+    spot = square(name)
+    land.rows[spot.y][spot.x] = ground
   }
 
   land

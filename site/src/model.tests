@@ -3,7 +3,8 @@
 import ./clues { Clues }
 import ./land { Land }
 import ./remark { Remark }
-import ./stick { Goose, Square, Stick }
+import ./stick { Goose, Square, Stick, Way }
+import ./words
 
 // Where the stick is after each beat, for every flight that fits the clues.
 pub fn solutions(clues: Clues) -> List<List<Stick>> {
@@ -21,6 +22,44 @@ pub fn solutions(clues: Clues) -> List<List<Stick>> {
   }
 
   flights
+}
+
+// The same from every take-off, which comes first in each flight.
+pub fn solutions_from_anywhere(clues: Clues) -> List<List<Stick>> {
+  every_place().flat_map(start => solutions(Clues { ..clues, start }).map(rest => [start] + rest))
+}
+
+fn every_place() -> List<Stick> {
+  squares = stick.all_squares()
+  squares.flat_map(saffron => squares.filter_map(indigo => stick.between(saffron, indigo)))
+}
+
+// The places that fit the ground that he names at the beat with this number.
+pub fn places(clues: Clues, number: Int) -> List<Stick> {
+  every_place().filter(place => fits_ground(clues, number, place))
+}
+
+fn fits_ground(clues: Clues, number: Int, place: Stick) -> Bool {
+  number == 0 or clues.commentary[number - 1].all(
+    said => not names_ground(said) or is_true(said, clues.land, place, place)
+  )
+}
+
+fn names_ground(said: Remark) -> Bool { words.fact(said).contains(" over ") }
+
+// Where one step can lead, with the geese here at the beat with this number.
+pub fn steps(clues: Clues, number: Int, here: Stick, way: Way) -> List<Stick> {
+  // Any move can be undone, so the squares behind the geese are those that are ahead of them.
+  next_sticks(here).filter(there => match way {
+    :forward => number < clues.commentary.size and fits(clues.commentary[number], clues.land, here, there)
+    :backward => number > 0
+      and fits(clues.commentary[number - 1].filter(said => not names_ground(said)), clues.land, there, here)
+      and fits_ground(clues, number - 1, there)
+  })
+}
+
+fn fits(remarks: [Remark], land: Land, from: Stick, to: Stick) -> Bool {
+  remarks.all(said => is_true(said, land, from, to))
 }
 
 pub fn next_sticks(from: Stick) -> List<Stick> {

@@ -26,12 +26,24 @@ pub type Remark =
   | turned(Spin)
   | swung(Goose)
 
-pub fn Remark.is_true_of(self, beat: Beat, land: Land) -> Bool {
-  (move, stick) = (beat.move, beat.stick)
+pub fn Remark.is_about_ground(self) -> Bool {
+  self is :turtle_over(_) | :goose_over(_, _) | :either_over(_)
+}
+
+// Whether a beat could end here. A remark on flying or turning has nothing against anywhere.
+pub fn Remark.allows(self, stick: Stick, land: Land) -> Bool {
   match self {
     :turtle_over(ground) => land.at(stick.turtle()) == ground
     :goose_over(goose, ground) => land.at(stick.goose(goose)) == ground
     :either_over(ground) => land.at(stick.saffron) == ground or land.at(stick.indigo) == ground
+    else => true
+  }
+}
+
+pub fn Remark.is_true_of(self, beat: Beat, land: Land) -> Bool {
+  move = beat.move
+  match self {
+    :turtle_over(_) | :goose_over(_, _) | :either_over(_) => @allows(beat.stick, land)
     :no_turn => move is :glide(_)
     :flew(direction) => move == :glide(direction)
     :some_turn => move is :swing(_, _)

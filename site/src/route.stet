@@ -7,10 +7,7 @@ import ./stick { Stick }
 pub fn pick_take_off(edit rng: Rng) -> Stick {
   claim never panics
 
-  squares = stick.all_squares()
-  prove stick.between(squares[0], squares[24]) is not none
-  sticks = squares.flat_map(saffron => squares.filter_map(indigo => stick.between(saffron, indigo)))
-  rng.choice(sticks) else panic("the stick fits on the map")
+  rng.choice(stick.all_sticks) else panic("the stick fits on the map")
 }
 
 pub fn wander(take_off: Stick, length: Size, edit rng: Rng) -> List<Beat> {

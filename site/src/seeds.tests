@@ -3,10 +3,10 @@
 import codec
 import sha256
 import test_tabs { css, open_tab }
+import ./helpers { ends }
 import ./playing { pins }
 import ./remark { Remark }
 import ./setter { Level, Puzzle }
-import ./stick { Stick }
 import ./words
 
 // These words are the tests' own, so that the turtle's can change.
@@ -22,8 +22,6 @@ fn shorthand(said: Remark) -> Text {
     :swung(goose) => "{goose.name}:swung"
   }
 }
-
-fn ends(stick: Stick) -> Text { "{stick.saffron.name()}-{stick.indigo.name()}" }
 
 fn map_rows(puzzle: Puzzle) -> List<Text> {
   puzzle.clues.land.rows.map(row => row.map(ground => ground.name[..1]).join(""))

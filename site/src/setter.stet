@@ -2,11 +2,12 @@
 import json { Json }
 import random { Rng }
 import ./clues { Clues }
-import ./deduction { is_deducible, most_false_leads }
+import ./deduction
 import ./land { Land }
+import ./outward
 import ./remark { Beat, Remark }
 import ./route
-import ./stick { Stick }
+import ./stick { Stick, Way }
 
 // The lookahead is how many beats further on a wrong move may first show itself. The limit on false
 // leads keeps a beat from turning into a long search.
@@ -22,14 +23,49 @@ claim Level.all.map(level => level.lookahead) == [0, 1, 2, 3]
 
 pub Level is Json
 
+// The clues start at the take-off, which the player is given only if the clearing is 0.
 pub type Puzzle {
   pub readonly clues: Clues,
   pub readonly flight: List<Beat>,
   pub readonly lookahead: Size,
+  pub readonly clearing: Size,
 }
   // The flight is legal, and every remark is true of the beat that it names.
-  claim @clues.are_solved_by(@flight)
-  claim is_deducible(@clues, @flight, @lookahead)
+  claim @clues.way == :forward and @clues.are_solved_by(@flight)
+  claim @clearing == 0 or outward.is_clearing(@clues, @clearing)
+  claim every way: Way {
+    outward.is_deducible(@clues, @flight, @clearing, way, @lookahead)
+  }
+
+// Where the geese really were at the clearing.
+pub fn Puzzle.place(self) -> Stick { clues.stick_before(@clues.start, @flight, @clearing) }
+
+pub fn Puzzle.places(self) -> List<Stick> { outward.places(@clues, @clearing) }
+
+pub fn Puzzle.clues_from(self, place: Stick, way: Way) -> Clues {
+  outward.clues_from(@clues, @clearing, place, way)
+}
+
+pub fn Puzzle.steps(self, way: Way) -> List<Beat> {
+  outward.steps(@clues.start, @flight, @clearing, way)
+}
+
+fn Puzzle.most_false_leads(self, way: Way) -> Int {
+  outward.most_false_leads(@clues, @flight, @clearing, way, @lookahead)
+}
+
+// Returns none unless these clues make a puzzle that's fair at this level.
+pub fn if_fair(given: Clues, flight: List<Beat>, clearing: Size, level: Level) -> Puzzle? {
+  proved require given.way == :forward and given.are_solved_by(flight)
+
+  if clearing > 0 and not outward.is_clearing(given, clearing) { return none }
+  if not Way.all.all(way => outward.is_deducible(given, flight, clearing, way, level.lookahead)) {
+    return none
+  }
+
+  puzzle = Puzzle { clues: given, flight, lookahead: level.lookahead, clearing }
+  if Way.all.all(way => puzzle.most_false_leads(way) <= level.false_leads) { puzzle } else { none }
+}
 
 pub proof fn a_puzzle_has_just_one_solution(puzzle: Puzzle, other: List<Beat>) {
   require puzzle.clues.are_solved_by(other)
@@ -70,7 +106,7 @@ pub proof fn a_wrong_move_runs_out_within_the_lookahead(
 
 pub fn set(level: Level, seed: Int) -> Puzzle {
   claim result.flight.size == level.beats and result.lookahead == level.lookahead
-  claim most_false_leads(result.clues, result.flight, level.lookahead) <= level.false_leads
+  claim every way: Way { result.most_false_leads(way) <= level.false_leads }
   claim terminates
   claim never panics except ["deep recursion"]
 
@@ -81,9 +117,9 @@ pub fn set(level: Level, seed: Int) -> Puzzle {
   var puzzle = told_in_full(countryside, take_off, flight, level.lookahead)
   for (index, said) in removal_order(puzzle.clues, edit rng) {
     // Told in full there are no false leads, and no removal takes them over the limit.
-    invariant most_false_leads(puzzle.clues, puzzle.flight, level.lookahead) <= level.false_leads
+    invariant every way: Way { puzzle.most_false_leads(way) <= level.false_leads }
 
-    puzzle.remove_if_spare(index, said, level.false_leads)
+    puzzle.remove_if_spare(index, said, level)
   }
 
   puzzle
@@ -93,18 +129,20 @@ fn told_in_full(countryside: Land, take_off: Stick, flight: List<Beat>, lookahea
   proved require clues.is_flight(take_off, flight, :forward)
 
   commentary = flight.map(beat => remark.all_about(beat, countryside))
-  Puzzle { clues: Clues { land: countryside, start: take_off, commentary }, flight, lookahead }
+  Puzzle {
+    clues: Clues { land: countryside, start: take_off, commentary },
+    flight,
+    lookahead,
+    clearing: 0,
+  }
 }
 
-fn Puzzle.remove_if_spare(edit self, index: Size, said: Remark, false_leads: Int) {
-  proved require index < @flight.size and @lookahead <= deduction.longest_lookahead
-  claim @flight == old @flight and @lookahead == old @lookahead
-  claim @clues == old @clues or most_false_leads(@clues, @flight, @lookahead) <= false_leads
+fn Puzzle.remove_if_spare(edit self, index: Size, said: Remark, level: Level) {
+  proved require index < @flight.size
 
-  var fewer = @clues
+  var fewer = copy @clues
   fewer.commentary[index].retain(other => other != said)
-  if not is_deducible(fewer, @flight, @lookahead) { return }
-  if most_false_leads(fewer, @flight, @lookahead) <= false_leads { @clues = fewer }
+  if if_fair(fewer, @flight, @clearing, level) is some(sparer) { self = sparer }
 }
 
 // Each remark with the index of its beat. The dull ones tend to come first, and so are likeliest to

@@ -1,3 +1,4 @@
+import ./deduction { is_deducible, most_false_leads }
 import ./model
 
 test "a search of every flight finds the setter's, and no other" (level: Level, seed: u32) {

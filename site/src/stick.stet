@@ -114,6 +114,15 @@ pub fn between(saffron: Square, indigo: Square) -> Stick? {
   if fit_stick(saffron, indigo) { Stick { saffron, indigo } } else { none }
 }
 
+// The ways that the stick can lie with Saffron on this square.
+pub fn sticks_from(saffron: Square) -> List<Stick> {
+  all_squares().filter_map(indigo => between(saffron, indigo))
+}
+
+pub const all_sticks: List<Stick> = all_squares().flat_map(sticks_from)
+
+claim every stick: Stick { all_sticks.has(stick) }
+
 pub fn Stick.goose(self, goose: Goose) -> Square {
   if goose == :saffron { @saffron } else { @indigo }
 }
