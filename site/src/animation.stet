@@ -11,7 +11,7 @@ pub var time = F64(game.at)
 task arrive {
   restart on address.edition
 
-  @time = F64(game.work.pinned.size)
+  @time = F64(game.work.pinned(:forward).size)
 }
 
 task catch_up {

@@ -1,11 +1,13 @@
-// A player's work on one puzzle.
+// A player's work on one puzzle. The steps that go each way are indexed outward from the clearing.
 import json { Json }
+import ./clues { Clues }
+import ./outward
 import ./remark { Beat, Remark }
 import ./setter { Puzzle }
-import ./stick { Move, Square, Stick }
-import ./clues
+import ./stick { Move, Square, Stick, Way }
 
-// A move that has been crossed out. It stays so whenever that beat starts from the same squares.
+// A move that has been crossed out. It stays so whenever that beat is tried from the same squares.
+// The index is the beat's in the whole flight, which tells which way it was tried.
 pub data Cross { index: Int, saffron: Square, indigo: Square, move: Move }
 
 // What's saved of an attempt.
@@ -14,6 +16,12 @@ pub data Notes {
   crosses: List<Cross> = [],
   grumbles: Int = 0,
   hints: Int = 0,
+
+  // Only a Fog has these.
+  place: Stick? = none,
+  moves_back: List<Move> = [],
+  crossed_places: List<Stick> = [],
+  shows_places: Bool = false,
 }
 
 Cross is Json
@@ -21,46 +29,91 @@ pub Notes is Json
 
 pub type Attempt {
   pub readonly puzzle: Puzzle,
-  pub readonly pinned: List<Beat> = [],
+  pub readonly place: Stick?,
+  forward: List<Beat> = [],
+  backward: List<Beat> = [],
   pub crosses: List<Cross> = [],
+  pub crossed_places: List<Stick> = [],
+
+  // Whether a hint has drawn the places that fit.
+  pub shows_places: Bool = false,
   pub readonly grumbles: Int = 0,
   pub readonly hints: Int = 0,
 }
   // What's pinned may be a dead end, but it's legal, and it agrees with the turtle so far.
-  claim @puzzle.clues.allow(@pinned)
+  claim if @place is some(place) {
+    outward.fits(@puzzle.clues, @puzzle.clearing, place)
+      and @puzzle.clues_from(place, :forward).allow(@forward)
+      and @puzzle.clues_from(place, :backward).allow(@backward)
+  } else {
+    @puzzle.clearing > 0 and @forward.is_empty() and @backward.is_empty()
+  }
   claim @grumbles >= 0 and @hints >= 0
 
-// Notes may have been tampered with, so their moves are kept only as far as they fit.
+// Notes may have been tampered with, so their place and moves are kept only as far as they fit.
 pub fn resume(puzzle: Puzzle, notes: Notes) -> Attempt {
   claim never panics
   claim result.puzzle == puzzle and result.crosses == notes.crosses
+  claim result.crossed_places == notes.crossed_places and result.shows_places == notes.shows_places
   claim result.grumbles == max(notes.grumbles, 0) and result.hints == max(notes.hints, 0)
-  spec kept = result.pinned.size
-  claim kept <= notes.moves.size and every i in 0..kept { result.pinned[i].move == notes.moves[i] }
-  claim if kept < min(notes.moves.size, puzzle.clues.length()) {
-    puzzle.clues.try_move(kept, result.stick_at(kept), notes.moves[kept]) is none
+  claim result.place == place_in(notes, puzzle)
+  claim if result.place is not none {
+    result.keeps(:forward, notes.moves) and result.keeps(:backward, notes.moves_back)
   }
 
   var attempt = Attempt {
     puzzle,
+    place: place_in(notes, puzzle),
     crosses: notes.crosses,
+    crossed_places: notes.crossed_places,
+    shows_places: notes.shows_places,
     grumbles: max(notes.grumbles, 0),
     hints: max(notes.hints, 0),
   }
 
-  for index, move in notes.moves {
-    if not attempt.pin(index, move) { break }
+  if attempt.place is not none {
+    attempt.pin_all(:forward, notes.moves)
+    attempt.pin_all(:backward, notes.moves_back)
   }
 
   attempt
 }
 
+fn place_in(notes: Notes, puzzle: Puzzle) -> Stick? {
+  if puzzle.clearing == 0 { return puzzle.clues.start }
+  place = try notes.place
+  if outward.fits(puzzle.clues, puzzle.clearing, place) { place } else { none }
+}
+
+// The pins that go this way are these moves, up to the first that doesn't fit.
+spec fn Attempt.keeps(self, way: Way, moves: [Move]) -> Bool {
+  kept = @pinned(way).size
+  kept <= moves.size
+    and (every i in 0..kept { @pinned(way)[i].move == moves[i] })
+    and if kept < min(moves.size, @clues(way).length()) {
+      @clues(way).try_move(kept, @stick_at(way, kept), moves[kept]) is none
+    }
+}
+
+fn Attempt.pin_all(edit self, way: Way, moves: [Move]) {
+  proved require @place is not none and @pinned(way).is_empty()
+  claim @keeps(way, moves) and @differs_only_in_pins(old self, way)
+
+  for index, move in moves {
+    if not @pin(way, index, move) { break }
+  }
+}
+
 pub fn Attempt.notes(self) -> Notes {
   Notes {
-    moves: @pinned.map(beat => beat.move),
+    moves: @forward.map(beat => beat.move),
     crosses: @crosses,
     grumbles: @grumbles,
     hints: @hints,
+    place: if @puzzle.clearing == 0 { none } else { @place },
+    moves_back: @backward.map(beat => beat.move),
+    crossed_places: @crossed_places,
+    shows_places: @shows_places,
   }
 }
 
@@ -68,126 +121,243 @@ pub fn Attempt.notes(self) -> Notes {
 pub proof fn notes_lose_nothing(work: Attempt) {
   claim resume(work.puzzle, work.notes()) == work
 
-  spec again = resume(work.puzzle, work.notes()).pinned
-  clues.the_moves_settle_a_flight(work.puzzle.clues.start, again, work.pinned, :forward, again.size)
+  spec again = resume(work.puzzle, work.notes())
+  if work.place is some(place) {
+    clues.the_moves_settle_a_flight(
+      place, again.forward, work.forward, :forward, again.forward.size,
+    )
+    clues.the_moves_settle_a_flight(
+      place, again.backward, work.backward, :backward, again.backward.size,
+    )
+  }
 }
+
+pub fn Attempt.pinned(self, way: Way) -> [Beat] {
+  if way == :forward { @forward } else { @backward }
+}
+
+// Whether the pins reach the landing, or going backward, the take-off.
+pub fn Attempt.is_finished(self, way: Way) -> Bool { @pinned(way).size == @puzzle.steps(way).size }
 
 pub fn Attempt.is_solved(self) -> Bool {
-  claim result == (@pinned == @puzzle.flight)
+  claim result
+    == (@place == @puzzle.place() and every way: Way { @pinned(way) == @puzzle.steps(way) })
 
-  proof if @pinned.size == @puzzle.flight.size {
-    setter.a_puzzle_has_just_one_solution(@puzzle, @pinned)
-  }
-
-  @pinned.size == @puzzle.flight.size
+  @is_finished(:forward) and @is_finished(:backward)
 }
 
-// Where the stick is once this many of the pinned beats have been flown.
-pub fn Attempt.stick_at(self, count: Size) -> Stick {
-  clues.stick_before(@puzzle.clues.start, @pinned, count)
+fn Attempt.start(self) -> Stick { @place else panic("a step comes after the geese are placed") }
+
+pub fn Attempt.clues(self, way: Way) -> Clues { @puzzle.clues_from(@start(), way) }
+
+// Where the stick is after this many of the steps that are pinned.
+pub fn Attempt.stick_at(self, way: Way, count: Size) -> Stick {
+  clues.stick_before(@start(), @pinned(way), count)
 }
 
 // How many pins this move would let go of, counting the one that it replaces.
-pub fn Attempt.pins_at_stake(self, index: Size, move: Move) -> Size {
-  replaced = @pinned.get(index) else return 0
-  fits = @puzzle.clues.try_move(index, @stick_at(index), move) is not none
-  if fits and move != replaced.move { @pinned.size - index } else { 0 }
+pub fn Attempt.pins_at_stake(self, way: Way, index: Size, move: Move) -> Size {
+  replaced = @pinned(way).get(index) else return 0
+  fits = @clues(way).try_move(index, @stick_at(way, index), move) is not none
+  if fits and move != replaced.move { @pinned(way).size - index } else { 0 }
 }
 
 // Whether the move would let go of more pins than a wrong turn can have.
-pub fn Attempt.should_ask(self, index: Size, move: Move) -> Bool {
-  @pins_at_stake(index, move) > @puzzle.lookahead
+pub fn Attempt.should_ask(self, way: Way, index: Size, move: Move) -> Bool {
+  @pins_at_stake(way, index, move) > @puzzle.lookahead
 }
 
-pub proof fn backing_out_of_a_dead_end_never_asks(work: Attempt, index: Size, move: Move) {
-  require index < work.pinned.size and work.pinned[index] != work.puzzle.flight[index]
-  claim not work.should_ask(index, move)
-
-  setter.a_wrong_move_runs_out_within_the_lookahead(work.puzzle, work.pinned, index)
+pub proof fn backing_out_of_a_dead_end_never_asks(
+  work: Attempt,
+  way: Way,
+  index: Size,
+  move: Move,
+) {
+  require index < work.pinned(way).size
+  require work.place != work.puzzle.place()
+    or work.pinned(way)[index] != work.puzzle.steps(way)[index]
+  claim not work.should_ask(way, index, move)
 }
 
-// Returns false, and changes nothing, if the move doesn't fit. Pinning a beat anew lets go of the
-// beats after it, unless the move is the one that was there.
-pub fn Attempt.pin(edit self, index: Size, move: Move, is_agreed: Bool = false) -> Bool {
-  require index <= @pinned.size
-  proved require is_agreed or not @should_ask(index, move)
+// All is as it was, apart from the pins that go this way.
+spec fn Attempt.differs_only_in_pins(self, before: Attempt, way: Way) -> Bool {
+  match way {
+    :forward => identical(self, Attempt { ..before, forward: @forward })
+    :backward => identical(self, Attempt { ..before, backward: @backward })
+  }
+}
+
+// Returns false, and changes nothing, if the move doesn't fit. Pinning a step anew lets go of the
+// steps beyond it, unless the move is the one that was there.
+pub fn Attempt.pin(edit self, way: Way, index: Size, move: Move, is_agreed: Bool = false) -> Bool {
+  require @place is not none and index <= @pinned(way).size
+  proved require is_agreed or not @should_ask(way, index, move)
+  spec before = old @pinned(way)
   claim result
-    == (index < @puzzle.clues.length()
-      and @puzzle.clues.try_move(index, old @stick_at(index), move) is not none)
+    == (index < @clues(way).length()
+      and @clues(way).try_move(index, old @stick_at(way, index), move) is not none)
   claim if result {
-    @pinned[index].move == move and @pinned[..index] == (old @pinned)[..index]
+    @pinned(way)[index].move == move and @pinned(way)[..index] == before[..index]
   }
 
   claim if not result { identical(self, old self) }
-  claim identical(self, Attempt { ..old self, pinned: @pinned })
+  claim @differs_only_in_pins(old self, way)
   claim if result {
-    if (old @pinned).get(index)?.move == move {
-      @pinned == old @pinned
+    if before.get(index)?.move == move {
+      @pinned(way) == before
     } else {
-      @pinned.size == index + 1
+      @pinned(way).size == index + 1
     }
   }
 
   // It costs no more pins than a wrong turn can have, unless the player has agreed.
   claim is_agreed
-    or every i in 0..(old @pinned).size - @puzzle.lookahead { @pinned.get(i) == (old @pinned)[i] }
+    or every i in 0..before.size - @puzzle.lookahead { @pinned(way).get(i) == before[i] }
 
   // The pins that go are just the last ones, as many as were said to be at stake.
-  spec kept = (old @pinned).size - old @pins_at_stake(index, move)
-  claim every i in 0..(old @pinned).size { (@pinned.get(i) == (old @pinned)[i]) == (i < kept) }
+  spec kept = before.size - old @pins_at_stake(way, index, move)
+  claim every i in 0..before.size { (@pinned(way).get(i) == before[i]) == (i < kept) }
 
-  if index == @puzzle.clues.length() { return false }
-  beat = @puzzle.clues.try_move(index, @stick_at(index), move) else return false
-  if @pinned.get(index) != beat { @pinned = @pinned[..index] + [beat] }
+  given = @clues(way)
+  if index == given.length() { return false }
+  beat = given.try_move(index, @stick_at(way, index), move) else return false
+  if @pinned(way).get(index) == beat { return true }
+  match way {
+    :forward => @forward = @forward[..index] + [beat]
+    :backward => @backward = @backward[..index] + [beat]
+  }
+
   true
+}
+
+pub fn Attempt.unpin_from(edit self, way: Way, index: Size) {
+  if way == :forward { @forward.truncate(index) } else { @backward.truncate(index) }
+}
+
+// The place is a pin too.
+fn Attempt.count_pins(self) -> Int {
+  if @place is none { 0 } else { 1 + @forward.size + @backward.size }
+}
+
+pub fn Attempt.pins_at_stake_for(self, place: Stick) -> Int {
+  if place != @place and outward.fits(@puzzle.clues, @puzzle.clearing, place) {
+    @count_pins()
+  } else {
+    0
+  }
+}
+
+// A wrong place can have one step on each side of it.
+pub fn Attempt.should_ask_for(self, place: Stick) -> Bool { @pins_at_stake_for(place) > 3 }
+
+pub proof fn leaving_a_wrong_place_never_asks(work: Attempt, place: Stick) {
+  require work.place != work.puzzle.place()
+  claim not work.should_ask_for(place)
+}
+
+// Returns false, and changes nothing, if the place doesn't fit. Another place lets go of every pin.
+pub fn Attempt.pin_place(edit self, place: Stick, is_agreed: Bool = false) -> Bool {
+  proved require is_agreed or not @should_ask_for(place)
+  claim result == outward.fits(@puzzle.clues, @puzzle.clearing, place)
+  claim if result and place != old @place {
+    identical(self, Attempt { ..old self, place, forward: [], backward: [] })
+      and old @pins_at_stake_for(place) == old @count_pins()
+  } else {
+    identical(self, old self) and old @pins_at_stake_for(place) == 0
+  }
+
+  // It costs no more than three pins, unless the player has agreed.
+  claim is_agreed or identical(self, old self) or old (@forward.size + @backward.size) <= 2
+
+  if not outward.fits(@puzzle.clues, @puzzle.clearing, place) { return false }
+  if place != @place { self = Attempt { ..self, place, forward: [], backward: [] } }
+  true
+}
+
+pub fn Attempt.unpin_place(edit self) {
+  proved require @puzzle.clearing > 0
+
+  self = Attempt { ..self, place: none, forward: [], backward: [] }
 }
 
 // A saved tally may be any number, so one that can go no higher stays as it is.
 pub fn Attempt.count_grumble(edit self) { @grumbles = @grumbles.checked_add(1) else @grumbles }
 pub fn Attempt.count_hint(edit self) { @hints = @hints.checked_add(1) else @hints }
 
-pub fn Attempt.unpin_from(edit self, index: Size) { @pinned.truncate(index) }
-
-// The first of the turtle's remarks that this move would make false.
-pub fn Attempt.objection(self, index: Size, beat: Beat) -> Remark? {
-  spec remarks = @puzzle.clues.commentary[index]
+// The first of the turtle's remarks that this step would make false.
+pub fn Attempt.objection(self, way: Way, index: Size, beat: Beat) -> Remark? {
+  spec remarks = @clues(way).commentary[index]
   claim (result is none) == every said in remarks { said.is_true_of(beat, @puzzle.clues.land) }
   claim if result is some(said) {
     remarks.has(said) and not said.is_true_of(beat, @puzzle.clues.land)
   }
 
-  @puzzle.clues.commentary[index].first_where(said => not said.is_true_of(beat, @puzzle.clues.land))
+  @clues(way).commentary[index].first_where(said => not said.is_true_of(beat, @puzzle.clues.land))
 }
 
-// The moves that keep both geese on the map, whether or not they fit the remarks.
-pub fn Attempt.options(self, index: Size) -> List<Beat> { remark.beats_from(@stick_at(index)) }
+// The same for a place, and his remarks about the clearing.
+pub fn Attempt.objection_to(self, place: Stick) -> Remark? {
+  require @puzzle.clearing > 0
+  claim (result is none) == outward.fits(@puzzle.clues, @puzzle.clearing, place)
+  claim if result is some(said) {
+    @puzzle.clues.commentary[@puzzle.clearing - 1].has(said)
+      and not said.allows(place, @puzzle.clues.land)
+  }
 
-pub fn Attempt.is_crossed(self, index: Size, move: Move) -> Bool {
+  @puzzle.clues.commentary[@puzzle.clearing - 1].first_where(
+    said => not said.allows(place, @puzzle.clues.land)
+  )
+}
+
+// The moves that keep both geese on the map, whether or not they fit the remarks. There are none
+// beyond the landing or the take-off.
+pub fn Attempt.options(self, way: Way, index: Size) -> List<Beat> {
+  if index == @puzzle.steps(way).size { return [] }
+  remark.beats_from(@stick_at(way, index), way)
+}
+
+pub fn Attempt.is_crossed(self, way: Way, index: Size, move: Move) -> Bool {
   // A cross that was made on another way to this beat doesn't block the move.
-  spec from = @stick_at(index)
+  spec from = @stick_at(way, index)
   claim result == any cross in @crosses {
-    cross.index == index
+    cross.index + 1 == @puzzle.beat_flown(way, index)
       and cross.move == move
       and cross.saffron == from.saffron
       and cross.indigo == from.indigo
   }
 
-  @crosses.has(@cross(index, move))
+  @crosses.has(@cross(way, index, move))
 }
 
-pub fn Attempt.set_crossed(edit self, index: Size, move: Move, is_crossed: Bool) {
+pub fn Attempt.set_crossed(edit self, way: Way, index: Size, move: Move, is_crossed: Bool) {
   claim identical(self, Attempt { ..old self, crosses: @crosses })
   claim every other: Cross {
     @crosses.has(other)
-      == if other == @cross(index, move) { is_crossed } else { (old @crosses).has(other) }
+      == if other == @cross(way, index, move) { is_crossed } else { (old @crosses).has(other) }
   }
 
-  cross = @cross(index, move)
+  cross = @cross(way, index, move)
   @crosses.retain(other => other != cross)
   if is_crossed { @crosses.push(cross) }
 }
 
-fn Attempt.cross(self, index: Size, move: Move) -> Cross {
-  from = @stick_at(index)
-  Cross { index, saffron: from.saffron, indigo: from.indigo, move }
+pub fn Attempt.cross(self, way: Way, index: Size, move: Move) -> Cross {
+  from = @stick_at(way, index)
+  Cross {
+    index: @puzzle.beat_flown(way, index) - 1,
+    saffron: from.saffron,
+    indigo: from.indigo,
+    move,
+  }
+}
+
+pub fn Attempt.set_place_crossed(edit self, place: Stick, is_crossed: Bool) {
+  claim identical(self, Attempt { ..old self, crossed_places: @crossed_places })
+  claim every other: Stick {
+    @crossed_places.has(other)
+      == if other == place { is_crossed } else { (old @crossed_places).has(other) }
+  }
+
+  @crossed_places.retain(other => other != place)
+  if is_crossed { @crossed_places.push(place) }
 }

@@ -12,7 +12,7 @@ import ./survey { Survey }
 import ./targets { Targets }
 import ./words
 
-live pose = motion.pose_at(game.puzzle.clues.start, game.work.pinned, animation.time)
+live pose = motion.pose_at(game.puzzle.clues.start, game.work.pinned(:forward), animation.time)
 
 pub view Board() {
   <div class="board">
@@ -49,12 +49,12 @@ view Picture() {
       <Trail
         goose={goose}
         take_off={@clues.start}
-        beats={game.work.pinned}
+        beats={game.work.pinned(:forward)}
         flown={@flown}
         is_solved={game.is_solved}
       />
     }
-    <Arcs key={game.at} from={game.work.stick_at(game.at)} options={game.options}/>
+    <Arcs key={game.at} from={game.work.stick_at(:forward, game.at)} options={game.options}/>
     <g class="aloft" class.faded={game.aimed is not none}>
       <Fliers pose={@pose}/>
     </g>

@@ -71,8 +71,8 @@ view Row(index: Size, remarks: List<Remark>, aside: Text?) {
 
 // Where the geese are pinned after this many beats. A click takes them back there.
 view Pins(count: Size, title: Str) {
-  if count <= game.work.pinned.size {
-    stick = game.work.stick_at(count)
+  if count <= game.work.pinned(:forward).size {
+    stick = game.work.stick_at(:forward, count)
     <button
       class="plain pins"
       class.later={count > game.at}

@@ -10,7 +10,10 @@ pub view Controls() {
     <button disabled={game.at == 0} on.click={game.go_to(game.at - 1)}>
       <Icon name={icons.undo_2}/>"Back"
     </button>
-    <button disabled={game.at == game.work.pinned.size} on.click={game.go_to(game.at + 1)}>
+    <button
+      disabled={game.at == game.work.pinned(:forward).size}
+      on.click={game.go_to(game.at + 1)}
+    >
       <Icon name={icons.redo_2}/>"Forward"
     </button>
     <button disabled={game.is_solved} on.click={game.take_hint()}>

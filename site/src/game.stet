@@ -30,9 +30,9 @@ var rewound_to: Size? = none
 
 // How many beats the geese have flown, which is also the index of the beat that's to be pinned
 // next.
-pub live at: Size = min(@rewound_to else @work.pinned.size, @work.pinned.size)
+pub live at: Size = min(@rewound_to else @work.pinned(:forward).size, @work.pinned(:forward).size)
 pub live is_solved = @work.is_solved()
-pub live options = if @is_solved { List<Beat>() } else { @work.options(@at) }
+pub live options = if @is_solved { List<Beat>() } else { @work.options(:forward, @at) }
 
 // The move that's under the pointer or has the focus.
 var hovered: Move? = none
@@ -91,15 +91,15 @@ fn save(changed: Attempt) -> Bool {
 }
 
 pub fn go_to(count: Int) {
-  if not 0 <= count <= @work.pinned.size { return }
+  if not 0 <= count <= @work.pinned(:forward).size { return }
   replay.stop()
-  @rewound_to = if count < @work.pinned.size { count } else { none }
+  @rewound_to = if count < @work.pinned(:forward).size { count } else { none }
   @news = none
   @hovered = none
   @tapped = none
 }
 
-pub fn go_to_end() { go_to(@work.pinned.size) }
+pub fn go_to_end() { go_to(@work.pinned(:forward).size) }
 
 // A move that goes against a remark earns a grumble, and is crossed out so that it can't earn two.
 pub action pin(move: Move) {
@@ -107,16 +107,16 @@ pub action pin(move: Move) {
 
   index = @at
   beat = @options.first_where(option => option.move == move) else return
-  if @work.is_crossed(index, move) { return }
+  if @work.is_crossed(:forward, index, move) { return }
 
   var changed = copy @work
-  if changed.objection(index, beat) is some(said) {
+  if changed.objection(:forward, index, beat) is some(said) {
     changed.count_grumble()
-    changed.set_crossed(index, move, true)
+    changed.set_crossed(:forward, index, move, true)
     if save(changed) { @news = :objection(beat, said) }
-  } else if not changed.should_ask(index, move) {
+  } else if not changed.should_ask(:forward, index, move) {
     save_pin(changed, index, move, is_agreed: false)
-  } else if await ask_to_let_go(changed.pins_at_stake(index, move), beat) {
+  } else if await ask_to_let_go(changed.pins_at_stake(:forward, index, move), beat) {
     // Another tab's change takes the geese to the last pin, so it shows even if it's been undone.
     if @at == index and @work == changed { save_pin(changed, index, move, is_agreed: true) }
   }
@@ -133,9 +133,9 @@ fn ask_to_let_go(count: Size, beat: Beat) -> Bool {
 }
 
 fn save_pin(take changed: Attempt, index: Size, move: Move, is_agreed: Bool) {
-  proved require is_agreed or not changed.should_ask(index, move)
+  proved require is_agreed or not changed.should_ask(:forward, index, move)
 
-  if changed.pin(index, move, is_agreed) and save(changed) {
+  if changed.pin(:forward, index, move, is_agreed) and save(changed) {
     go_to(index + 1)
     if @is_solved { @news = :landed }
   }
@@ -143,7 +143,7 @@ fn save_pin(take changed: Attempt, index: Size, move: Move, is_agreed: Bool) {
 
 pub fn toggle_cross(move: Move) {
   var changed = copy @work
-  changed.set_crossed(@at, move, not changed.is_crossed(@at, move))
+  changed.set_crossed(:forward, @at, move, not changed.is_crossed(:forward, @at, move))
   if save(changed) { @news = none }
 }
 
@@ -165,7 +165,7 @@ pub action replay() {
   restart if running
 
   @news = none
-  for count in 0..=@work.pinned.size {
+  for count in 0..=@work.pinned(:forward).size {
     @rewound_to = count
     await sleep(2s)
   }

@@ -21,17 +21,22 @@ pub type Advice =
 // Returns none once the puzzle is solved.
 pub fn next_for(work: Attempt) -> Hint? {
   claim never panics except ["deep recursion"]
-  claim (result is none) == (work.pinned == work.puzzle.flight)
+  claim (result is none) == (work.pinned(:forward) == work.puzzle.flight)
   claim if result is some(hint) { is_sound(hint, work) }
   claim if result is some(hint) { gives_a_true_reason(hint, work) }
 
   index = count_right(work)
   right = try work.puzzle.flight.get(index)
-  if work.pinned.get(index) is some(wrong) { return Hint { index, advice: :wrong_turn(wrong) } }
-  if work.is_crossed(index, right.move) { return Hint { index, advice: :too_hasty(right) } }
+  if work.pinned(:forward).get(index) is some(wrong) {
+    return Hint { index, advice: :wrong_turn(wrong) }
+  }
 
-  rivals =
-    work.options(index).filter(beat => beat != right and not work.is_crossed(index, beat.move))
+  if work.is_crossed(:forward, index, right.move) {
+    return Hint { index, advice: :too_hasty(right) }
+  }
+
+  rivals = work.options(:forward, index)
+    .filter(beat => beat != right and not work.is_crossed(:forward, index, beat.move))
   for said in work.puzzle.clues.commentary[index] {
     refuted = rivals.filter(beat => not said.is_true_of(beat, work.puzzle.clues.land))
     if not refuted.is_empty() { return Hint { index, advice: :against(said, refuted) } }
@@ -44,11 +49,11 @@ pub fn next_for(work: Attempt) -> Hint? {
 // A hint never recommends a wrong move or warns against the right one.
 spec fn is_sound(hint: Hint, work: Attempt) -> Bool {
   right = work.puzzle.flight.get(hint.index) else return false
-  hint.index <= work.pinned.size
-    and (every i in 0..hint.index { work.pinned[i] == work.puzzle.flight[i] })
-    and (hint.advice is :wrong_turn(_) or hint.index == work.pinned.size)
+  hint.index <= work.pinned(:forward).size
+    and (every i in 0..hint.index { work.pinned(:forward)[i] == work.puzzle.flight[i] })
+    and (hint.advice is :wrong_turn(_) or hint.index == work.pinned(:forward).size)
     and match hint.advice {
-      :wrong_turn(beat) => work.pinned.get(hint.index) == beat and beat.move != right.move
+      :wrong_turn(beat) => work.pinned(:forward).get(hint.index) == beat and beat.move != right.move
       :too_hasty(beat) | :only_move(beat) => beat == right
       :against(_, beats) => every beat in beats { beat.move != right.move }
       :dead_end(beat, _) => beat.move != right.move
@@ -58,10 +63,10 @@ spec fn is_sound(hint: Hint, work: Attempt) -> Bool {
 // What the turtle says as he gives a hint is so.
 spec fn gives_a_true_reason(hint: Hint, work: Attempt) -> Bool {
   (clues, index) = (work.puzzle.clues, hint.index)
-  from = work.stick_at(index)
+  from = work.stick_at(:forward, index)
   match hint.advice {
     :wrong_turn(_) => true
-    :too_hasty(beat) => work.is_crossed(index, beat.move)
+    :too_hasty(beat) => work.is_crossed(:forward, index, beat.move)
     :against(said, beats) => clues.commentary[index].has(said)
       and not beats.is_empty()
       and every beat in beats {
@@ -71,7 +76,7 @@ spec fn gives_a_true_reason(hint: Hint, work: Attempt) -> Bool {
       and runs_out_at(work, index, beat.move, stuck_at)
     :only_move(beat) => every other: Beat {
       if from.after(other.move) == other.stick {
-        work.is_crossed(index, other.move) == (other != beat)
+        work.is_crossed(:forward, index, other.move) == (other != beat)
       }
     }
   }
@@ -79,7 +84,7 @@ spec fn gives_a_true_reason(hint: Hint, work: Attempt) -> Bool {
 
 // Some way on from this move fits every beat before the one at `last`, and none fits that too.
 spec fn runs_out_at(work: Attempt, index: Size, move: Move, last: Int) -> Bool {
-  (clues, from) = (work.puzzle.clues, work.stick_at(index))
+  (clues, from) = (work.puzzle.clues, work.stick_at(:forward, index))
   index < last <= index + work.puzzle.lookahead
     and last < clues.length()
     and (any way: List<Beat> { leads_on(clues, index, from, move, last - index - 1, way) })
@@ -88,25 +93,28 @@ spec fn runs_out_at(work: Attempt, index: Size, move: Move, last: Int) -> Bool {
 
 // How many beats are pinned rightly, counting from the take-off.
 fn count_right(work: Attempt) -> Size {
-  claim result <= work.pinned.size
-    and every i in 0..result { work.pinned[i] == work.puzzle.flight[i] }
-  claim if result < work.pinned.size { work.pinned[result] != work.puzzle.flight[result] }
+  claim result <= work.pinned(:forward).size
+    and every i in 0..result { work.pinned(:forward)[i] == work.puzzle.flight[i] }
+  claim if result < work.pinned(:forward).size {
+    work.pinned(:forward)[result] != work.puzzle.flight[result]
+  }
 
-  for index, beat in work.pinned {
+  for index, beat in work.pinned(:forward) {
     if beat != work.puzzle.flight[index] { return index }
   }
 
-  work.pinned.size
+  work.pinned(:forward).size
 }
 
 // The index of the first beat that no flight through this wrong move can fit.
 fn stuck_at(work: Attempt, index: Size, wrong: Beat) -> Int {
-  proved require index <= work.pinned.size and index < work.puzzle.clues.length()
-  proved require work.puzzle.clues.try_move(index, work.stick_at(index), wrong.move) == wrong
+  proved require index <= work.pinned(:forward).size and index < work.puzzle.clues.length()
+  proved require work.puzzle.clues.try_move(index, work.stick_at(:forward, index), wrong.move)
+    == wrong
   proved require not deduction.survives(
     work.puzzle.clues,
     index,
-    work.stick_at(index),
+    work.stick_at(:forward, index),
     wrong.move,
     work.puzzle.lookahead,
   )
@@ -114,9 +122,21 @@ fn stuck_at(work: Attempt, index: Size, wrong: Beat) -> Int {
 
   for ahead in 0..=work.puzzle.lookahead {
     invariant ahead == 0
-      or deduction.survives(work.puzzle.clues, index, work.stick_at(index), wrong.move, ahead - 1)
+      or deduction.survives(
+        work.puzzle.clues,
+        index,
+        work.stick_at(:forward, index),
+        wrong.move,
+        ahead - 1,
+      )
 
-    if not deduction.survives(work.puzzle.clues, index, work.stick_at(index), wrong.move, ahead) {
+    if not deduction.survives(
+      work.puzzle.clues,
+      index,
+      work.stick_at(:forward, index),
+      wrong.move,
+      ahead,
+    ) {
       return index + ahead
     }
   }
@@ -144,16 +164,20 @@ pub fn Hint.apply(self, edit work: Attempt) {
 
   // It never takes back a pin that was right, and whatever it pins is right.
   claim work.puzzle == old work.puzzle and work.grumbles == old work.grumbles
-  claim every i in 0..work.pinned.size { work.pinned[i] == work.puzzle.flight[i] }
-  claim work.pinned.size == @index + if @advice is :only_move(_) { 1 } else { 0 }
+  claim every i in 0..work.pinned(:forward).size {
+    work.pinned(:forward)[i] == work.puzzle.flight[i]
+  }
+
+  claim work.pinned(:forward).size == @index + if @advice is :only_move(_) { 1 } else { 0 }
 
   // It never crosses out the right move.
-  claim if work.is_crossed(@index, work.puzzle.flight[@index].move) {
-    @advice is not :too_hasty(_) and old work.is_crossed(@index, work.puzzle.flight[@index].move)
+  claim if work.is_crossed(:forward, @index, work.puzzle.flight[@index].move) {
+    @advice is not :too_hasty(_)
+      and old work.is_crossed(:forward, @index, work.puzzle.flight[@index].move)
   }
 
   // It crosses out or puts back the moves that it names, and leaves every other cross alone.
-  spec from = old work.stick_at(@index)
+  spec from = old work.stick_at(:forward, @index)
   claim every cross: Cross {
     work.crosses.has(cross)
       == if cross
@@ -168,11 +192,11 @@ pub fn Hint.apply(self, edit work: Attempt) {
   work.count_hint()
   match @advice {
     :wrong_turn(beat) | :dead_end(beat, _) => {
-      work.unpin_from(@index)
-      work.set_crossed(@index, beat.move, true)
+      work.unpin_from(:forward, @index)
+      work.set_crossed(:forward, @index, beat.move, true)
     }
-    :too_hasty(beat) => work.set_crossed(@index, beat.move, false)
-    :against(_, beats) => for beat in beats { work.set_crossed(@index, beat.move, true) }
-    :only_move(beat) => _ = work.pin(@index, beat.move)
+    :too_hasty(beat) => work.set_crossed(:forward, @index, beat.move, false)
+    :against(_, beats) => for beat in beats { work.set_crossed(:forward, @index, beat.move, true) }
+    :only_move(beat) => _ = work.pin(:forward, @index, beat.move)
   }
 }

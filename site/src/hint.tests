@@ -8,8 +8,12 @@ import ./stick { Move }
 fn muddled(level: Level, seed: Int, steps: [(Move, Bool)]) -> Attempt {
   var work = attempt.resume(setter.set(level, seed), Notes {})
   for (move, is_pinned) in steps {
-    index = work.pinned.size
-    if is_pinned { _ = work.pin(index, move) } else { work.set_crossed(index, move, true) }
+    index = work.pinned(:forward).size
+    if is_pinned {
+      _ = work.pin(:forward, index, move)
+    } else {
+      work.set_crossed(:forward, index, move, true)
+    }
   }
 
   work
@@ -50,7 +54,9 @@ test "each hint's reason is true" (level: Level, seed: u16) {
         expect reaches(work, index, beat, last - 1) and not reaches(work, index, beat, last)
       }
       :only_move(beat) => {
-        expect work.options(index).filter(it => not work.is_crossed(index, it.move)) == [beat]
+        expect work.options(:forward, index)
+            .filter(it => not work.is_crossed(:forward, index, it.move))
+          == [beat]
       }
       :wrong_turn(_) | :too_hasty(_) => panic("hints alone make no mistakes")
     }

@@ -2,6 +2,7 @@
 import json { Json }
 import ./attempt { Notes }
 import ./setter { Level, Puzzle }
+import ./stick { Way }
 
 // A level and a seed are all that it takes to set a puzzle again.
 pub data Edition { level: Level, seed: Int }
@@ -11,11 +12,14 @@ pub fn Edition.puzzle(self) -> Puzzle { setter.set(@level, @seed) }
 // Saved moves may be anything, so they count only if they pin the whole flight.
 pub fn Edition.is_solved_by(self, notes: Notes) -> Bool {
   claim if @puzzle() returns puzzle {
-    result == (attempt.resume(puzzle, notes).pinned == puzzle.flight)
+    work = attempt.resume(puzzle, notes)
+    result
+      == (work.place == puzzle.place() and every way: Way { work.pinned(way) == puzzle.steps(way) })
   }
 
   // Setting a puzzle takes a moment, which too few moves aren't worth.
-  notes.moves.size >= @level.beats and attempt.resume(@puzzle(), notes).is_solved()
+  notes.moves.size + notes.moves_back.size >= @level.beats
+    and attempt.resume(@puzzle(), notes).is_solved()
 }
 
 data Entry { edition: Edition, notes: Notes }

@@ -40,9 +40,10 @@ pub fn places(clues: Clues, number: Int) -> List<Stick> {
 }
 
 fn fits_ground(clues: Clues, number: Int, place: Stick) -> Bool {
-  number == 0 or clues.commentary[number - 1].all(
-    said => not names_ground(said) or is_true(said, clues.land, place, place)
-  )
+  number == 0
+    or clues.commentary[number - 1].all(
+      said => not names_ground(said) or is_true(said, clues.land, place, place)
+    )
 }
 
 fn names_ground(said: Remark) -> Bool { words.fact(said).contains(" over ") }
@@ -51,9 +52,15 @@ fn names_ground(said: Remark) -> Bool { words.fact(said).contains(" over ") }
 pub fn steps(clues: Clues, number: Int, here: Stick, way: Way) -> List<Stick> {
   // Any move can be undone, so the squares behind the geese are those that are ahead of them.
   next_sticks(here).filter(there => match way {
-    :forward => number < clues.commentary.size and fits(clues.commentary[number], clues.land, here, there)
+    :forward =>
+      number < clues.commentary.size and fits(clues.commentary[number], clues.land, here, there)
     :backward => number > 0
-      and fits(clues.commentary[number - 1].filter(said => not names_ground(said)), clues.land, there, here)
+      and fits(
+        clues.commentary[number - 1].filter(said => not names_ground(said)),
+        clues.land,
+        there,
+        here,
+      )
       and fits_ground(clues, number - 1, there)
   })
 }

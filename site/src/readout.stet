@@ -6,7 +6,7 @@ import ./stick { Move, Square }
 import ./words
 
 pub view Readout() {
-  live stick = game.aimed?.stick else game.work.stick_at(game.at)
+  live stick = game.aimed?.stick else game.work.stick_at(:forward, game.at)
 
   <div class="readout">
     <Below name="Saffron" square={@stick.saffron} class="saffron"/>
@@ -34,7 +34,7 @@ view Below(name: Str, square: Square, ...div) {
 
 // A finger can't hover or right-click, so it gets buttons.
 view Choices(move: Move) {
-  live is_crossed = game.work.is_crossed(game.at, move)
+  live is_crossed = game.work.is_crossed(:forward, game.at, move)
 
   <span class="choices">
     <button on.click={game.toggle_cross(move)}>

@@ -50,6 +50,16 @@ pub fn Puzzle.steps(self, way: Way) -> List<Beat> {
   outward.steps(@clues.start, @flight, @clearing, way)
 }
 
+// The number of the beat that's this many steps from the clearing, where the take-off's is 0.
+pub fn Puzzle.reached(self, way: Way, count: Int) -> Int {
+  if way == :forward { @clearing + count } else { @clearing - count }
+}
+
+// The number of the beat whose move is pinned by the step at `index`.
+pub fn Puzzle.beat_flown(self, way: Way, index: Size) -> Int {
+  if way == :forward { @clearing + index + 1 } else { @clearing - index }
+}
+
 fn Puzzle.most_false_leads(self, way: Way) -> Int {
   outward.most_false_leads(@clues, @flight, @clearing, way, @lookahead)
 }

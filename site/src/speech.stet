@@ -16,7 +16,7 @@ pub fn prompt(work: Attempt, at: Size) -> Speech {
     return Speech { mood: :pleased, text: verdict(work.grumbles, work.hints) }
   }
 
-  is_stuck = work.options(at).all(beat => work.is_crossed(at, beat.move))
+  is_stuck = work.options(:forward, at).all(beat => work.is_crossed(:forward, at, beat.move))
   may_be_astray = at > 0 and work.puzzle.lookahead > 0
   text = if is_stuck and not may_be_astray {
     "You’ve crossed out every move, and we certainly went somewhere. Rub one out."

@@ -102,6 +102,8 @@ fn fit_stick(a: Square, b: Square) -> Bool {
 pub type Stick { pub readonly saffron: Square, pub readonly indigo: Square }
   claim fit_stick(@saffron, @indigo)
 
+pub Stick is Json
+
 // Returns none unless the stick reaches exactly from one square to the other.
 pub fn between(saffron: Square, indigo: Square) -> Stick? {
   claim (result is none) == (distance_squared(saffron, indigo) != 2 * 2 + 4 * 4) by {
