@@ -89,7 +89,7 @@ test "any notes at all can be resumed, and hinted to the end" (notes: Notes) {
   var attempt = resume(fresh().puzzle, notes)
   attempt.count_grumble()
   for _ in 0..9 * 12 {
-    if hint.next_for(attempt) is some(given) { given.apply(edit attempt) }
+    if hint.next_for(attempt, :forward) is some(given) { given.apply(edit attempt) }
   }
 
   expect attempt.is_solved() and attempt.grumbles > 0

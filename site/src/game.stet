@@ -149,7 +149,7 @@ pub fn toggle_cross(move: Move) {
 
 pub fn take_hint() {
   var changed = copy @work
-  given = hint.next_for(changed) else return
+  given = hint.next_for(changed, :forward) else return
   given.apply(edit changed)
   if not save(changed) { return }
   go_to_end()

@@ -1,11 +1,13 @@
-// Hints, which take the player through the setter's own reasoning one step at a time.
+// Hints, which take the player through the setter's own reasoning one step at a time. These
+// come once the geese are in the right place.
 import ./attempt { Attempt, Cross }
+import ./clues { Clues }
 import ./deduction { leads_on }
 import ./remark { Beat, Remark }
-import ./stick { Move }
+import ./stick { Move, Stick, Way }
 
-// A hint is about the first beat that isn't yet pinned rightly.
-pub data Hint { index: Size, advice: Advice }
+// A hint is about the first step that isn't yet pinned rightly, going one way from the clearing.
+pub data Hint { way: Way, index: Size, advice: Advice }
 
 pub type Advice =
   // The move that's pinned here is wrong.
@@ -18,42 +20,77 @@ pub type Advice =
   | dead_end(Beat, stuck_at: Int)
   | only_move(Beat)
 
-// Returns none once the puzzle is solved.
-pub fn next_for(work: Attempt) -> Hint? {
+// `way` is how the player is working. Returns none once the puzzle is solved.
+pub fn next_for(work: Attempt, way: Way) -> Hint? {
+  require work.place == work.puzzle.place()
   claim never panics except ["deep recursion"]
-  claim (result is none) == (work.pinned(:forward) == work.puzzle.flight)
+  claim (result is none) == every end: Way { work.pinned(end) == work.puzzle.steps(end) }
   claim if result is some(hint) { is_sound(hint, work) }
   claim if result is some(hint) { gives_a_true_reason(hint, work) }
 
-  index = count_right(work)
-  right = try work.puzzle.flight.get(index)
-  if work.pinned(:forward).get(index) is some(wrong) {
-    return Hint { index, advice: :wrong_turn(wrong) }
+  // A wrong pin at either end comes first. Otherwise it keeps to the player's, until that's
+  // finished.
+  claim if result is some(hint) {
+    if any end: Way { is_astray(work, end) } {
+      hint.advice is :wrong_turn(_)
+    } else {
+      (hint.way == way) == (work.pinned(way) != work.puzzle.steps(way))
+    }
   }
 
-  if work.is_crossed(:forward, index, right.move) {
-    return Hint { index, advice: :too_hasty(right) }
+  other = way.opposite()
+  is_elsewhere = not is_astray(work, way) and (is_astray(work, other) or work.is_finished(way))
+  next_at(work, if is_elsewhere { other } else { way })
+}
+
+fn is_astray(work: Attempt, way: Way) -> Bool {
+  claim result
+    == any i in 0..work.pinned(way).size { work.pinned(way)[i] != work.puzzle.steps(way)[i] }
+
+  count_right(work, way) < work.pinned(way).size
+}
+
+fn next_at(work: Attempt, way: Way) -> Hint? {
+  proved require work.place == work.puzzle.place()
+  claim never panics except ["deep recursion"]
+  claim (result is none) == (work.pinned(way) == work.puzzle.steps(way))
+  claim if result is some(hint) { hint.way == way and is_sound(hint, work) }
+  claim if result is some(hint) { gives_a_true_reason(hint, work) }
+  claim if is_astray(work, way) { result?.advice is some(:wrong_turn(_)) }
+
+  index = count_right(work, way)
+  right = try work.puzzle.steps(way).get(index)
+  if work.pinned(way).get(index) is some(wrong) {
+    return Hint { way, index, advice: :wrong_turn(wrong) }
   }
 
-  rivals = work.options(:forward, index)
-    .filter(beat => beat != right and not work.is_crossed(:forward, index, beat.move))
-  for said in work.puzzle.clues.commentary[index] {
+  if work.is_crossed(way, index, right.move) {
+    return Hint { way, index, advice: :too_hasty(right) }
+  }
+
+  rivals = work.options(way, index)
+    .filter(beat => beat != right and not work.is_crossed(way, index, beat.move))
+  for said in work.clues(way).commentary[index] {
     refuted = rivals.filter(beat => not said.is_true_of(beat, work.puzzle.clues.land))
-    if not refuted.is_empty() { return Hint { index, advice: :against(said, refuted) } }
+    if not refuted.is_empty() { return Hint { way, index, advice: :against(said, refuted) } }
   }
 
-  rival = rivals.first() else return Hint { index, advice: :only_move(right) }
-  Hint { index, advice: :dead_end(rival, stuck_at(work, index, rival)) }
+  rival = rivals.first() else return Hint { way, index, advice: :only_move(right) }
+  last =
+    stuck_at(work.clues(way), index, work.stick_at(way, index), rival.move, work.puzzle.lookahead)
+  Hint { way, index, advice: :dead_end(rival, last) }
 }
 
 // A hint never recommends a wrong move or warns against the right one.
 spec fn is_sound(hint: Hint, work: Attempt) -> Bool {
-  right = work.puzzle.flight.get(hint.index) else return false
-  hint.index <= work.pinned(:forward).size
-    and (every i in 0..hint.index { work.pinned(:forward)[i] == work.puzzle.flight[i] })
-    and (hint.advice is :wrong_turn(_) or hint.index == work.pinned(:forward).size)
+  (pinned, steps) = (work.pinned(hint.way), work.puzzle.steps(hint.way))
+  right = steps.get(hint.index) else return false
+  work.place == work.puzzle.place()
+    and hint.index <= pinned.size
+    and (every i in 0..hint.index { pinned[i] == steps[i] })
+    and (hint.advice is :wrong_turn(_) or hint.index == pinned.size)
     and match hint.advice {
-      :wrong_turn(beat) => work.pinned(:forward).get(hint.index) == beat and beat.move != right.move
+      :wrong_turn(beat) => pinned.get(hint.index) == beat and beat.move != right.move
       :too_hasty(beat) | :only_move(beat) => beat == right
       :against(_, beats) => every beat in beats { beat.move != right.move }
       :dead_end(beat, _) => beat.move != right.move
@@ -62,83 +99,58 @@ spec fn is_sound(hint: Hint, work: Attempt) -> Bool {
 
 // What the turtle says as he gives a hint is so.
 spec fn gives_a_true_reason(hint: Hint, work: Attempt) -> Bool {
-  (clues, index) = (work.puzzle.clues, hint.index)
-  from = work.stick_at(:forward, index)
+  (way, index) = (hint.way, hint.index)
+  (clues, from) = (work.clues(way), work.stick_at(way, index))
   match hint.advice {
     :wrong_turn(_) => true
-    :too_hasty(beat) => work.is_crossed(:forward, index, beat.move)
+    :too_hasty(beat) => work.is_crossed(way, index, beat.move)
     :against(said, beats) => clues.commentary[index].has(said)
       and not beats.is_empty()
       and every beat in beats {
-        from.after(beat.move) == beat.stick and not said.is_true_of(beat, clues.land)
+        from.step(way, beat.move) == beat.stick and not said.is_true_of(beat, clues.land)
       }
     :dead_end(beat, stuck_at) => clues.try_move(index, from, beat.move) == beat
-      and runs_out_at(work, index, beat.move, stuck_at)
+      and stuck_at <= index + work.puzzle.lookahead
+      and runs_out_at(clues, index, from, beat.move, stuck_at)
     :only_move(beat) => every other: Beat {
-      if from.after(other.move) == other.stick {
-        work.is_crossed(:forward, index, other.move) == (other != beat)
+      if from.step(way, other.move) == other.stick {
+        work.is_crossed(way, index, other.move) == (other != beat)
       }
     }
   }
 }
 
-// Some way on from this move fits every beat before the one at `last`, and none fits that too.
-spec fn runs_out_at(work: Attempt, index: Size, move: Move, last: Int) -> Bool {
-  (clues, from) = (work.puzzle.clues, work.stick_at(:forward, index))
-  index < last <= index + work.puzzle.lookahead
-    and last < clues.length()
+// Some way on from this move fits every step before the one at `last`, and none fits that too.
+spec fn runs_out_at(clues: Clues, index: Size, from: Stick, move: Move, last: Int) -> Bool {
+  index < last < clues.length()
     and (any way: List<Beat> { leads_on(clues, index, from, move, last - index - 1, way) })
     and not any way: List<Beat> { leads_on(clues, index, from, move, last - index, way) }
 }
 
-// How many beats are pinned rightly, counting from the take-off.
-fn count_right(work: Attempt) -> Size {
-  claim result <= work.pinned(:forward).size
-    and every i in 0..result { work.pinned(:forward)[i] == work.puzzle.flight[i] }
-  claim if result < work.pinned(:forward).size {
-    work.pinned(:forward)[result] != work.puzzle.flight[result]
+// How many steps are pinned rightly, counting from the clearing.
+fn count_right(work: Attempt, way: Way) -> Size {
+  spec pinned = work.pinned(way)
+  claim result <= pinned.size and every i in 0..result { pinned[i] == work.puzzle.steps(way)[i] }
+  claim if result < pinned.size { pinned[result] != work.puzzle.steps(way)[result] }
+
+  right = work.puzzle.steps(way)
+  for index, beat in work.pinned(way) {
+    if beat != right[index] { return index }
   }
 
-  for index, beat in work.pinned(:forward) {
-    if beat != work.puzzle.flight[index] { return index }
-  }
-
-  work.pinned(:forward).size
+  work.pinned(way).size
 }
 
-// The index of the first beat that no flight through this wrong move can fit.
-fn stuck_at(work: Attempt, index: Size, wrong: Beat) -> Int {
-  proved require index <= work.pinned(:forward).size and index < work.puzzle.clues.length()
-  proved require work.puzzle.clues.try_move(index, work.stick_at(:forward, index), wrong.move)
-    == wrong
-  proved require not deduction.survives(
-    work.puzzle.clues,
-    index,
-    work.stick_at(:forward, index),
-    wrong.move,
-    work.puzzle.lookahead,
-  )
-  claim runs_out_at(work, index, wrong.move, result)
+// The index of the first step that no flight through this wrong move can fit.
+fn stuck_at(clues: Clues, index: Size, from: Stick, wrong: Move, lookahead: Size) -> Int {
+  proved require index < clues.length() and clues.try_move(index, from, wrong) is not none
+  proved require not deduction.survives(clues, index, from, wrong, lookahead)
+  claim result <= index + lookahead and runs_out_at(clues, index, from, wrong, result)
 
-  for ahead in 0..=work.puzzle.lookahead {
-    invariant ahead == 0
-      or deduction.survives(
-        work.puzzle.clues,
-        index,
-        work.stick_at(:forward, index),
-        wrong.move,
-        ahead - 1,
-      )
+  for ahead in 0..=lookahead {
+    invariant ahead == 0 or deduction.survives(clues, index, from, wrong, ahead - 1)
 
-    if not deduction.survives(
-      work.puzzle.clues,
-      index,
-      work.stick_at(:forward, index),
-      wrong.move,
-      ahead,
-    ) {
-      return index + ahead
-    }
+    if not deduction.survives(clues, index, from, wrong, ahead) { return index + ahead }
   }
 
   panic("every wrong move can be ruled out within the puzzle's lookahead")
@@ -164,39 +176,36 @@ pub fn Hint.apply(self, edit work: Attempt) {
 
   // It never takes back a pin that was right, and whatever it pins is right.
   claim work.puzzle == old work.puzzle and work.grumbles == old work.grumbles
-  claim every i in 0..work.pinned(:forward).size {
-    work.pinned(:forward)[i] == work.puzzle.flight[i]
-  }
+  claim work.place == old work.place
+    and work.pinned(@way.opposite()) == old work.pinned(@way.opposite())
+  claim every i in 0..work.pinned(@way).size { work.pinned(@way)[i] == work.puzzle.steps(@way)[i] }
 
-  claim work.pinned(:forward).size == @index + if @advice is :only_move(_) { 1 } else { 0 }
+  claim work.pinned(@way).size == @index + if @advice is :only_move(_) { 1 } else { 0 }
 
   // It never crosses out the right move.
-  claim if work.is_crossed(:forward, @index, work.puzzle.flight[@index].move) {
+  claim if work.is_crossed(@way, @index, work.puzzle.steps(@way)[@index].move) {
     @advice is not :too_hasty(_)
-      and old work.is_crossed(:forward, @index, work.puzzle.flight[@index].move)
+      and old work.is_crossed(@way, @index, work.puzzle.steps(@way)[@index].move)
   }
 
   // It crosses out or puts back the moves that it names, and leaves every other cross alone.
-  spec from = old work.stick_at(:forward, @index)
   claim every cross: Cross {
     work.crosses.has(cross)
-      == if cross
-            == Cross { index: @index, saffron: from.saffron, indigo: from.indigo, move: cross.move }
-          and @marks(cross.move) {
-            @advice is not :too_hasty(_)
-          } else {
-            (old work.crosses).has(cross)
-          }
+      == if cross == (old work).cross(@way, @index, cross.move) and @marks(cross.move) {
+        @advice is not :too_hasty(_)
+      } else {
+        (old work.crosses).has(cross)
+      }
   }
 
   work.count_hint()
   match @advice {
     :wrong_turn(beat) | :dead_end(beat, _) => {
-      work.unpin_from(:forward, @index)
-      work.set_crossed(:forward, @index, beat.move, true)
+      work.unpin_from(@way, @index)
+      work.set_crossed(@way, @index, beat.move, true)
     }
-    :too_hasty(beat) => work.set_crossed(:forward, @index, beat.move, false)
-    :against(_, beats) => for beat in beats { work.set_crossed(:forward, @index, beat.move, true) }
-    :only_move(beat) => _ = work.pin(:forward, @index, beat.move)
+    :too_hasty(beat) => work.set_crossed(@way, @index, beat.move, false)
+    :against(_, beats) => for beat in beats { work.set_crossed(@way, @index, beat.move, true) }
+    :only_move(beat) => _ = work.pin(@way, @index, beat.move)
   }
 }

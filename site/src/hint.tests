@@ -1,6 +1,8 @@
 import ./attempt { Notes }
 import ./clues { Clues }
+import ./helpers { ends }
 import ./model
+import ./sample { pins, step_to }
 import ./setter { Level }
 import ./stick { Move }
 
@@ -25,7 +27,7 @@ test "hints alone finish a puzzle from any muddle" (
   steps: List<(Move, Bool)>,
 ) {
   var work = muddled(level, seed, steps)
-  while next_for(work) is some(hint) {
+  while next_for(work, :forward) is some(hint) {
     hint.apply(edit work)
     expect work.hints <= 9 * level.beats
   }
@@ -42,7 +44,7 @@ fn reaches(work: Attempt, index: Int, beat: Beat, last: Int) -> Bool {
 
 test "each hint's reason is true" (level: Level, seed: u16) {
   var work = muddled(level, seed, [])
-  while next_for(work) is some(hint) {
+  while next_for(work, :forward) is some(hint) {
     index = hint.index
     match hint.advice {
       :against(said, beats) => {
@@ -63,4 +65,34 @@ test "each hint's reason is true" (level: Level, seed: u16) {
 
     hint.apply(edit work)
   }
+}
+
+test "a hint takes back a wrong pin at the far end before it reasons at the near one" {
+  var work = sample.pinned_from(6, 7)
+  expect work.pin(:backward, 0, step_to(work, :backward, 0, "H5-D7").move)
+  hint = next_for(work, :forward) else panic("it isn't solved")
+  expect hint.way == :backward and hint.advice is :wrong_turn(_)
+  hint.apply(edit work)
+  expect pins(work) == "H6-D8 H5-D7"
+}
+
+test "a hint keeps to the player's end, unless that's finished" (way: Way) {
+  expect next_for(sample.pinned_from(5, 7), way)?.way == way
+  expect next_for(sample.pinned_from(0, 7), way)?.way == :forward
+  expect next_for(sample.pinned_from(5, 10), way)?.way == :backward
+}
+
+test "hints alone finish a Fog from its clearing, and say where a wrong step back runs out" (
+  way: Way,
+) {
+  var work = sample.pinned_from(6, 6), dead_ends = List<(Text, Int)>()
+  while next_for(work, way) is some(hint) {
+    if hint.way == :backward and hint.advice is :dead_end(beat, last) {
+      dead_ends.push((ends(beat.stick), last))
+    }
+
+    hint.apply(edit work)
+  }
+
+  expect pins(work) == sample.right_pins and dead_ends.has(("H5-D7", 1))
 }
