@@ -35,7 +35,7 @@ test "an address that makes no sense opens today's Hop, and any whole number is 
 
 test "each level has the beats that it says, and keeps its own pins" {
   tab = errand_after(2)
-  expect tab.texts(css("nav small")) == ["6 beats", "9 beats", "12 beats", "16 beats"]
+  expect tab.texts(css("nav small")) == ["6 beats", "9 beats", "12 beats", "16 beats", "10 beats"]
   tab.click("Back")
   for (title, beats) in [("Hop", 6), ("Crossing", 12), ("Migration", 16)] {
     tab.click(title)
@@ -105,8 +105,13 @@ test "a level is marked just when its saved moves solve it, whichever level is o
     expect tab.count(css(".pins")) == 1 + pinned
     expect tab.is_visible("Hop, solved") == (pinned == 6)
     tab.click("Errand")
-    expect tab.texts(css("nav small"))
-      == [if pinned == 6 { "✓ solved" } else { "6 beats" }, "9 beats", "12 beats", "16 beats"]
+    expect tab.texts(css("nav small")) == [
+      if pinned == 6 { "✓ solved" } else { "6 beats" },
+      "9 beats",
+      "12 beats",
+      "16 beats",
+      "10 beats",
+    ]
     tab.visit("/?level=hop&seed=2")
     expect not tab.is_visible("Hop, solved")
   }

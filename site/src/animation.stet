@@ -4,14 +4,14 @@ import ./game
 
 const seconds_a_beat = 0.5
 
-// How far along the pinned beats the geese are drawn.
+// How far along the flight the geese are drawn.
 pub var time = F64(game.at)
 
 // In a puzzle that has just been opened, they're already where the player left them.
 task arrive {
   restart on address.edition
 
-  @time = F64(game.work.pinned(:forward).size)
+  @time = F64(game.end)
 }
 
 task catch_up {

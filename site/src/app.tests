@@ -80,7 +80,8 @@ test "clicking about at random breaks nothing" {
   for pinned in [0, 8] {
     tab = errand_after(pinned)
     tab.run_random_steps(60)
-    expect tab.count(css(".fliers .goose")) == 2
+    is_unplaced = tab.address().contains("level=fog") and pins(tab).is_empty()
+    expect tab.count(css(".map .goose")) == if is_unplaced { 0 } else { 2 }
     tab.close()
   }
 }

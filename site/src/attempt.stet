@@ -155,6 +155,28 @@ pub fn Attempt.stick_at(self, way: Way, count: Size) -> Stick {
   clues.stick_before(@start(), @pinned(way), count)
 }
 
+// All that's pinned, in the order that it was flown, from where the beat numbered `first` ended.
+pub data Stretch { first: Size, start: Stick, beats: List<Beat> }
+
+// The page draws the geese and their paths from this alone. It's none until they're placed.
+pub fn Attempt.stretch(self) -> Stretch? {
+  claim (result is none) == (@place is none)
+
+  place = try @place
+  count = @backward.size
+  Stretch {
+    first: @puzzle.clearing - count,
+    start: @stick_at(:backward, count),
+    beats: outward.steps(place, @backward, count, :backward) + @forward,
+  }
+}
+
+// Where the beat with this number is pinned, if it is. The take-off's number is 0.
+pub fn Stretch.stick_after(self, number: Size) -> Stick? {
+  if not @first <= number <= @first + @beats.size { return none }
+  clues.stick_before(@start, @beats, number - @first)
+}
+
 // How many pins this move would let go of, counting the one that it replaces.
 pub fn Attempt.pins_at_stake(self, way: Way, index: Size, move: Move) -> Size {
   replaced = @pinned(way).get(index) else return 0

@@ -12,7 +12,9 @@ import ./survey { Survey }
 import ./targets { Targets }
 import ./words
 
-live pose = motion.pose_at(game.puzzle.clues.start, game.work.pinned(:forward), animation.time)
+live pose = game.stretch.map(
+  pins => motion.pose_at(pins.start, pins.beats, max(animation.time - F64(pins.first), 0.0))
+)
 
 pub view Board() {
   <div class="board">
@@ -27,12 +29,12 @@ pub view Board() {
       <Survey land={game.puzzle.clues.land}/>
       <Targets/>
       if game.news == :landed { <Feathers/> }
-      if game.replay.running and game.at > 0 {
+      if game.replay.running and game.at > 0 and @pose is some(pose) {
         remarks = game.puzzle.clues.commentary[game.at - 1]
         <Bubble
           key={game.at}
           text={words.chatter(remarks, game.asides[game.at - 1])}
-          at={@pose.turtle().at}
+          at={pose.turtle().at}
         />
       }
     </div>
@@ -40,24 +42,23 @@ pub view Board() {
 }
 
 view Picture() {
-  live clues = game.puzzle.clues
   live flown = animation.time.floor().to_int_clamped(0, game.at)
 
   <svg viewBox="0 0 {side} {side}" role="img" aria-label="The map">
-    <Scenery land={@clues.land}/>
-    for goose in Goose.all {
-      <Trail
-        goose={goose}
-        take_off={@clues.start}
-        beats={game.work.pinned(:forward)}
-        flown={@flown}
-        is_solved={game.is_solved}
-      />
+    <Scenery land={game.puzzle.clues.land}/>
+    if game.stretch is some(pins) {
+      for goose in Goose.all {
+        <Trail goose={goose} pins={pins} flown={@flown} is_solved={game.is_solved}/>
+      }
+      if pins.stick_after(game.at) is some(from) {
+        <Arcs key={game.at} from={from} options={game.options}/>
+      }
     }
-    <Arcs key={game.at} from={game.work.stick_at(:forward, game.at)} options={game.options}/>
-    <g class="aloft" class.faded={game.aimed is not none}>
-      <Fliers pose={@pose}/>
-    </g>
+    if @pose is some(pose) {
+      <g class="aloft" class.faded={game.aimed is not none}>
+        <Fliers pose={pose}/>
+      </g>
+    }
     <Preview/>
   </svg>
 }

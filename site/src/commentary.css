@@ -36,6 +36,18 @@ section {
 .remark { display: inline-flex; align-items: center; gap: 0.35rem; font-weight: 550 }
 .aside { color: var(--muted-foreground); font: italic 0.95em var(--font-heading) }
 
+.clearing {
+  display: inline-flex;
+  align-items: center;
+  gap: 0.25rem;
+  padding: 0.1rem 0.5rem;
+  border-radius: 1rem;
+  background: var(--turtle);
+  color: #fff;
+  font-size: 0.85em;
+  font-weight: 700;
+}
+
 .sign {
   display: grid;
   place-items: center;

@@ -9,7 +9,7 @@ import ./scenery { Tile }
 import ./words
 
 // The beat that stands out is the one to be pinned, or the one on show once there are none left.
-live current = if game.is_solved { game.at - 1 } else { game.at }
+live current = if game.is_solved or game.is_placing { game.at - 1 } else { game.at }
 
 task follow_current {
   restart on game.at, game.is_solved, address.edition
@@ -51,10 +51,14 @@ pub view Commentary() {
 
 view Row(index: Size, remarks: List<Remark>, aside: Text?) {
   live is_current = index == @current
+  live is_flown = index < game.at and game.stretch?.stick_after(index + 1) is not none
 
-  <li class="beat" class.flown={index < game.at} aria-current={if @is_current { "step" }}>
+  <li class="beat" class.flown={@is_flown} aria-current={if @is_current { "step" }}>
     <span class="count">{index + 1}</span>
     <span class="said">
+      if index + 1 == game.puzzle.clearing {
+        <span class="clearing"><Icon name={icons.cloud_sun}/>"Clearing"</span>
+      }
       for position, said in remarks key position {
         <span
           class="remark"
@@ -71,8 +75,7 @@ view Row(index: Size, remarks: List<Remark>, aside: Text?) {
 
 // Where the geese are pinned after this many beats. A click takes them back there.
 view Pins(count: Size, title: Str) {
-  if count <= game.work.pinned(:forward).size {
-    stick = game.work.stick_at(:forward, count)
+  if game.stretch?.stick_after(count) is some(stick) {
     <button
       class="plain pins"
       class.later={count > game.at}

@@ -7,13 +7,10 @@ import ./words
 
 pub view Controls() {
   <div class="controls">
-    <button disabled={game.at == 0} on.click={game.go_to(game.at - 1)}>
+    <button disabled={not game.can_go_back} on.click={game.go_back()}>
       <Icon name={icons.undo_2}/>"Back"
     </button>
-    <button
-      disabled={game.at == game.work.pinned(:forward).size}
-      on.click={game.go_to(game.at + 1)}
-    >
+    <button disabled={not game.can_go_forward} on.click={game.go_forward()}>
       <Icon name={icons.redo_2}/>"Forward"
     </button>
     <button disabled={game.is_solved} on.click={game.take_hint()}>

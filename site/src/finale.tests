@@ -20,13 +20,13 @@ test "the turtle's verdict remembers a grumble" {
   expect speech(tab).contains("with no hints. I’ll forget the grumbling")
 }
 
-test "hints alone finish the hardest level, which leads to another map" {
+test "hints alone finish a Migration, which leads to the Fog" {
   set_time_limit(120s)
   tab = open_tab("/?level=migration&seed=1")
   while tab.is_enabled("Hint") { tab.click("Hint") }
   expect speech(tab).contains("We make a fine team")
-  tab.click("Fly another")
-  expect current_beat(tab) == "1" and tab.address().contains("level=migration")
+  tab.click("Try the Fog")
+  expect tab.address() == "/?level=fog&seed=1"
 }
 
 test "watching flies each beat in turn, with its remarks" {

@@ -25,14 +25,31 @@ pub live work = attempt.resume(@puzzle, @notes)
 
 pub var news: News? = none
 
+pub live stretch = @work.stretch()
+pub live is_solved = @work.is_solved()
+pub live is_placing = @work.place is none
+
 // This is none while the geese are at the last beat that's pinned.
 var rewound_to: Size? = none
 
-// How many beats the geese have flown, which is also the index of the beat that's to be pinned
-// next.
-pub live at: Size = min(@rewound_to else @work.pinned(:forward).size, @work.pinned(:forward).size)
-pub live is_solved = @work.is_solved()
-pub live options = if @is_solved { List<Beat>() } else { @work.options(:forward, @at) }
+// A solved puzzle is one flight from its take-off, wherever its clearing was.
+live home: Size = if @is_solved { 0 } else { @puzzle.clearing }
+pub live end: Size = @puzzle.reached(:forward, @work.pinned(:forward).size)
+
+// The number of the beat that the geese are at, where the take-off's is 0.
+pub live at: Size = (@rewound_to else @end).clamp(@home, @end)
+
+// The index of the step that's to be pinned next.
+pub live step: Size = (@at - @puzzle.clearing).abs()
+
+pub live options = if @is_solved or @is_placing {
+  List<Beat>()
+} else {
+  @work.options(:forward, @step)
+}
+
+pub live can_go_back = @at != @home
+pub live can_go_forward = @at != @end
 
 // The move that's under the pointer or has the focus.
 var hovered: Move? = none
@@ -90,22 +107,29 @@ fn save(changed: Attempt) -> Bool {
   is_saved
 }
 
-pub fn go_to(count: Int) {
-  if not 0 <= count <= @work.pinned(:forward).size { return }
+pub fn go_to(number: Size) {
   replay.stop()
-  @rewound_to = if count < @work.pinned(:forward).size { count } else { none }
+  @rewound_to = if number == @end { none } else { number }
   @news = none
   @hovered = none
   @tapped = none
 }
 
-pub fn go_to_end() { go_to(@work.pinned(:forward).size) }
+pub fn go_to_end() { go_to(@end) }
+
+pub fn go_back() {
+  if @can_go_back { go_to(@at - 1) }
+}
+
+pub fn go_forward() {
+  if @can_go_forward { go_to(@at + 1) }
+}
 
 // A move that goes against a remark earns a grumble, and is crossed out so that it can't earn two.
 pub action pin(move: Move) {
   skip if running
 
-  index = @at
+  index = @step
   beat = @options.first_where(option => option.move == move) else return
   if @work.is_crossed(:forward, index, move) { return }
 
@@ -118,7 +142,7 @@ pub action pin(move: Move) {
     save_pin(changed, index, move, is_agreed: false)
   } else if await ask_to_let_go(changed.pins_at_stake(:forward, index, move), beat) {
     // Another tab's change takes the geese to the last pin, so it shows even if it's been undone.
-    if @at == index and @work == changed { save_pin(changed, index, move, is_agreed: true) }
+    if @step == index and @work == changed { save_pin(changed, index, move, is_agreed: true) }
   }
 }
 
@@ -136,18 +160,19 @@ fn save_pin(take changed: Attempt, index: Size, move: Move, is_agreed: Bool) {
   proved require is_agreed or not changed.should_ask(:forward, index, move)
 
   if changed.pin(:forward, index, move, is_agreed) and save(changed) {
-    go_to(index + 1)
+    go_to(@puzzle.reached(:forward, index + 1))
     if @is_solved { @news = :landed }
   }
 }
 
 pub fn toggle_cross(move: Move) {
   var changed = copy @work
-  changed.set_crossed(:forward, @at, move, not changed.is_crossed(:forward, @at, move))
+  changed.set_crossed(:forward, @step, move, not changed.is_crossed(:forward, @step, move))
   if save(changed) { @news = none }
 }
 
 pub fn take_hint() {
+  if @is_placing { return }
   var changed = copy @work
   given = hint.next_for(changed, :forward) else return
   given.apply(edit changed)
@@ -157,7 +182,7 @@ pub fn take_hint() {
 }
 
 pub fn start_over() {
-  if save(attempt.resume(@puzzle, Notes {})) { go_to(0) }
+  if save(attempt.resume(@puzzle, Notes {})) { go_to_end() }
 }
 
 // Flies the whole flight again, slowly enough to read what the turtle says.
@@ -165,7 +190,7 @@ pub action replay() {
   restart if running
 
   @news = none
-  for count in 0..=@work.pinned(:forward).size {
+  for count in 0..=@end {
     @rewound_to = count
     await sleep(2s)
   }

@@ -1,6 +1,6 @@
 import ./attempt { Notes }
 import ./clues { Clues }
-import ./helpers { ends }
+import ./helpers { Unfogged, ends }
 import ./model
 import ./sample { pins, step_to }
 import ./setter { Level }
@@ -22,7 +22,7 @@ fn muddled(level: Level, seed: Int, steps: [(Move, Bool)]) -> Attempt {
 }
 
 test "hints alone finish a puzzle from any muddle" (
-  level: Level,
+  level: Unfogged,
   seed: u16,
   steps: List<(Move, Bool)>,
 ) {
@@ -42,7 +42,7 @@ fn reaches(work: Attempt, index: Int, beat: Beat, last: Int) -> Bool {
   not model.solutions(rest).is_empty()
 }
 
-test "each hint's reason is true" (level: Level, seed: u16) {
+test "each hint's reason is true" (level: Unfogged, seed: u16) {
   var work = muddled(level, seed, [])
   while next_for(work, :forward) is some(hint) {
     index = hint.index

@@ -39,8 +39,8 @@ pub fn press(event: KeyEvent) {
   match order {
     :aim(move) => targets.focus(move)
     :cross_out => if game.aimed is some(beat) { game.toggle_cross(beat.move) }
-    :back => game.go_to(game.at - 1)
-    :forward => game.go_to(game.at + 1)
+    :back => game.go_back()
+    :forward => game.go_forward()
     :hint => game.take_hint()
   }
 }

@@ -5,7 +5,11 @@ import ./speech { Mood }
 live saying = match game.news {
   some(:objection(beat, said)) => speech.objection(beat, said, game.puzzle.clues.land)
   some(:hinted(given)) => speech.advice(given)
-  else => speech.prompt(game.work, game.at)
+  else => if game.is_placing {
+    speech.placing(game.work)
+  } else {
+    speech.prompt(game.work, game.step)
+  }
 }
 
 pub view Narrator() {

@@ -1,4 +1,5 @@
 // The lines on the map: the two flight paths so far, and the preview of a move.
+import ./attempt { Stretch }
 import ./clues { stick_before }
 import ./remark { Beat }
 import ./scenery { middle, unit }
@@ -6,27 +7,27 @@ import ./stick { Goose, Square, Stick }
 
 // Beats that are pinned but not yet flown are drawn faintly. Until the puzzle is solved, those
 // before the last two that were flown recede, so that the rings and the ground stand out.
-pub view Trail(goose: Goose, take_off: Stick, beats: List<Beat>, flown: Int, is_solved: Bool) {
+pub view Trail(goose: Goose, pins: Stretch, flown: Int, is_solved: Bool) {
   live first_recent = if is_solved { 0 } else { flown - 2 }
 
   <g class="trail {goose.name}">
-    for index, beat in beats if beat.move.takes(goose) key index {
-      line = leg(goose, stick_before(take_off, beats, index), beat)
-      <g class.older={index < @first_recent} class.later={index >= flown}>
+    for i, beat in pins.beats if beat.move.takes(goose) key pins.first + i {
+      line = leg(goose, stick_before(pins.start, pins.beats, i), beat)
+      <g class.older={pins.first + i < @first_recent} class.later={pins.first + i >= flown}>
         <path class="casing" d={line}/><path class="leg" d={line}/>
       </g>
     }
     <circle
       class="start"
-      class.older={@first_recent > 0}
-      r={if @first_recent > 0 { 3 } else { 6 }}
-      transform={over(take_off.goose(goose))}
+      class.older={@first_recent > pins.first}
+      r={if @first_recent > pins.first { 3 } else { 6 }}
+      transform={over(pins.start.goose(goose))}
     />
-    for index, beat in beats if beat.move.takes(goose) key index {
-      square = beat.stick.goose(goose)
+    for i, beat in pins.beats if beat.move.takes(goose) key pins.first + i {
+      (index, square) = (pins.first + i, beat.stick.goose(goose))
       if index < @first_recent {
         visits =
-          beats[..index].count(it => it.move.takes(goose) and it.stick.goose(goose) == square)
+          pins.beats[..i].count(it => it.move.takes(goose) and it.stick.goose(goose) == square)
         <OldPin goose={goose} square={square} number={index + 1} earlier_visits={visits}/>
       } else {
         <g class="pin" class.later={index >= flown} transform={over(square)}>

@@ -13,6 +13,7 @@
 }
 
 [role="img"] span { font-size: 0.85rem; font-weight: 700; line-height: 1.1 }
+[role="img"] .fog { display: grid; place-items: center; width: 1.6em; height: 1.6em; font-size: 1em }
 small { display: block; color: inherit; font-size: 0.66rem; font-weight: 500; line-height: 1.1 }
 
 p { margin: 0 0 0 0.4rem; color: var(--muted-foreground); font-size: 0.82rem; line-height: 1.2 }

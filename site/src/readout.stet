@@ -1,17 +1,22 @@
 // Says what's under each flier, since they hide it on the map. It follows the move that's
 // previewed.
+import icons { Icon }
 import ./game
 import ./scenery { Tile }
 import ./stick { Move, Square }
 import ./words
 
 pub view Readout() {
-  live stick = game.aimed?.stick else game.work.stick_at(:forward, game.at)
+  live stick = if game.aimed is some(beat) {
+    beat.stick
+  } else {
+    game.stretch?.stick_after(game.at)
+  }
 
   <div class="readout">
-    <Below name="Saffron" square={@stick.saffron} class="saffron"/>
-    <Below name="Turtle" square={@stick.turtle()} class="turtle"/>
-    <Below name="Indigo" square={@stick.indigo} class="indigo"/>
+    <Below name="Saffron" square={@stick?.saffron} class="saffron"/>
+    <Below name="Turtle" square={@stick?.turtle()} class="turtle"/>
+    <Below name="Indigo" square={@stick?.indigo} class="indigo"/>
     if game.tapped is some(move) {
       <Choices move={move}/>
     } else if game.aimed is some(beat) {
@@ -23,18 +28,23 @@ pub view Readout() {
   </div>
 }
 
-view Below(name: Str, square: Square, ...div) {
-  live ground = game.puzzle.clues.land.at(square)
+view Below(name: Str, square: Square?, ...div) {
+  live land = game.puzzle.clues.land
+  live below = square.map(it => "over {words.ground_name(@land.at(it))} at {it.name()}")
 
-  <div role="img" aria-label="{name} over {words.ground_name(@ground)} at {square.name()}" ...>
-    <Tile ground={@ground}/>
-    <span><small>{name}</small>{square.name()}</span>
+  <div role="img" aria-label="{name} {@below else "isn’t placed"}" ...>
+    if square is some(known) {
+      <Tile ground={@land.at(known)}/>
+    } else {
+      <span class="fog"><Icon name={icons.cloud_fog}/></span>
+    }
+    <span><small>{name}</small>{square?.name() else "?"}</span>
   </div>
 }
 
 // A finger can't hover or right-click, so it gets buttons.
 view Choices(move: Move) {
-  live is_crossed = game.work.is_crossed(:forward, game.at, move)
+  live is_crossed = game.work.is_crossed(:forward, game.step, move)
 
   <span class="choices">
     <button on.click={game.toggle_cross(move)}>

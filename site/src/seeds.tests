@@ -34,6 +34,7 @@ fn written_out(puzzle: Puzzle) -> Text {
     lines.push(([ends(beat.stick)] + puzzle.clues.commentary[index].map(shorthand)).join(" "))
   }
 
+  if puzzle.clearing > 0 { lines.push("clearing:{puzzle.clearing}") }
   lines.join("\n")
 }
 
@@ -51,6 +52,7 @@ test fingerprint {
   :errand    => "c2b98cbf9052e034"
   :crossing  => "b1feea73569b992e"
   :migration => "92f6cb03c7a95fc2"
+  :fog       => "93b14c4e686f5606"
 }
 
 // When a fingerprint changes, this may show how.
@@ -85,7 +87,7 @@ test "an address opens those same puzzles in a browser" with test_tabs {
     for seed in far_seeds {
       tab.visit("/?level={level.name}&seed={seed}")
       clues = setter.set(level, seed).clues
-      expect pins(tab) == ends(clues.start)
+      expect pins(tab) == if level == :fog { "" } else { ends(clues.start) }
       for index, remarks in clues.commentary {
         expect tab.texts(css(".beat:nth-child({index + 2}) .remark")) == remarks.map(words.fact)
       }

@@ -3,7 +3,7 @@ import json { Json }
 import random { Rng }
 import ./clues { Clues }
 import ./deduction
-import ./land { Land }
+import ./land
 import ./outward
 import ./remark { Beat, Remark }
 import ./route
@@ -16,10 +16,12 @@ pub table Level | title: Str  | beats: Size | lookahead: Size | false_leads: Int
   errand        | "Errand"    | 9           | 1               | 7
   crossing      | "Crossing"  | 12          | 2               | 8
   migration     | "Migration" | 16          | 3               | 14
+  fog           | "Fog"       | 10          | 2               | 8
 }
 
 // The help promises these numbers, and the other claims take them from the table.
-claim Level.all.map(level => level.lookahead) == [0, 1, 2, 3]
+claim Level.all.map(level => level.lookahead) == [0, 1, 2, 3, 2]
+claim Level.fog.false_leads == Level.crossing.false_leads
 
 pub Level is Json
 
@@ -117,14 +119,17 @@ pub proof fn a_wrong_move_runs_out_within_the_lookahead(
 pub fn set(level: Level, seed: Int) -> Puzzle {
   claim result.flight.size == level.beats and result.lookahead == level.lookahead
   claim every way: Way { result.most_false_leads(way) <= level.false_leads }
+  claim (result.clearing > 0) == (level == :fog)
   claim terminates
   claim never panics except ["deep recursion"]
 
   var rng = random.stream(seed, Int(level))
-  countryside = land.draw(edit rng)
-  take_off = route.pick_take_off(edit rng)
-  flight = route.wander(take_off, level.beats, edit rng)
-  var puzzle = told_in_full(countryside, take_off, flight, level.lookahead)
+  var puzzle = if level == :fog {
+    find_fog(edit rng) else spare_fog
+  } else {
+    draw_puzzle(level, edit rng)
+  }
+
   for (index, said) in removal_order(puzzle.clues, edit rng) {
     // Told in full there are no false leads, and no removal takes them over the limit.
     invariant every way: Way { puzzle.most_false_leads(way) <= level.false_leads }
@@ -135,16 +140,45 @@ pub fn set(level: Level, seed: Int) -> Puzzle {
   puzzle
 }
 
-fn told_in_full(countryside: Land, take_off: Stick, flight: List<Beat>, lookahead: Size) -> Puzzle {
-  proved require clues.is_flight(take_off, flight, :forward)
-
+// A map and a flight over it, with everything that the turtle could say.
+fn told_in_full(length: Size, edit rng: Rng) -> (Clues, List<Beat>) {
+  countryside = land.draw(edit rng)
+  take_off = route.pick_take_off(edit rng)
+  flight = route.wander(take_off, length, edit rng)
   commentary = flight.map(beat => remark.all_about(beat, countryside))
-  Puzzle {
-    clues: Clues { land: countryside, start: take_off, commentary },
-    flight,
-    lookahead,
-    clearing: 0,
+  (Clues { land: countryside, start: take_off, commentary }, flight)
+}
+
+fn draw_puzzle(level: Level, edit rng: Rng) -> Puzzle {
+  (given, flight) = told_in_full(level.beats, edit rng)
+  Puzzle { clues: given, flight, lookahead: level.lookahead, clearing: 0 }
+}
+
+type Fog = Puzzle
+  where it.clearing > 0
+    and it.flight.size == Level.fog.beats
+    and it.lookahead == Level.fog.lookahead
+    and Way.all.all(way => it.most_false_leads(way) <= Level.fog.false_leads)
+
+// About half of all flights have no beat that will do for a clearing, and then it draws another.
+fn find_fog(edit rng: Rng) -> Fog? {
+  for _ in 0..200 {
+    (given, flight) = told_in_full(Level.fog.beats, edit rng)
+    var clearings: List<Size> = [4, 5, 6, 7]
+    rng.shuffle(edit clearings)
+    for clearing in clearings {
+      if if_fair(given, flight, clearing, :fog) is some(fog) { return fog }
+    }
   }
+
+  none
+}
+
+// Far fewer than one seed is expected to draw 200 such flights in a row, but no proof can rule that
+// out. It would get this flight, which is found as the page is built.
+const spare_fog: Fog = {
+  var rng = random.new(0)
+  find_fog(edit rng) else panic("this seed has a Fog")
 }
 
 fn Puzzle.remove_if_spare(edit self, index: Size, said: Remark, level: Level) {

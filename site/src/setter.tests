@@ -1,4 +1,5 @@
 import ./deduction { is_deducible, most_false_leads }
+import ./helpers { Unfogged }
 import ./model
 
 test "a search of every flight finds the setter's, and no other" (level: Level, seed: u32) {
@@ -7,7 +8,7 @@ test "a search of every flight finds the setter's, and no other" (level: Level, 
   expect model.solutions(puzzle.clues) == [puzzle.flight.map(beat => beat.stick)]
 }
 
-test "no remark that's left could be spared" (level: Level, seed: u32) {
+test "no remark that's left could be spared" (level: Unfogged, seed: u32) {
   puzzle = set(level, seed)
   for index, remarks in puzzle.clues.commentary {
     for position in 0..remarks.size {
@@ -19,7 +20,7 @@ test "no remark that's left could be spared" (level: Level, seed: u32) {
   }
 }
 
-test "no beat has more false leads than its level allows" (level: Level, seed: u32) {
+test "no beat has more false leads than its level allows" (level: Unfogged, seed: u32) {
   puzzle = set(level, seed)
   expect most_false_leads(puzzle.clues, puzzle.flight, level.lookahead) <= level.false_leads
 }
@@ -39,7 +40,7 @@ fn wrong_ways(puzzle: Puzzle, index: Size, size: Size) -> Int {
 }
 
 test "the slow solver finds the same false leads, and none beyond the lookahead" (
-  level: Level,
+  level: Unfogged,
   seed: u32,
 ) {
   puzzle = set(level, seed)
@@ -54,7 +55,7 @@ test "the slow solver finds the same false leads, and none beyond the lookahead"
 }
 
 test "nearly every puzzle needs all of its level's lookahead" {
-  for level in Level.all.filter(it => it.lookahead > 0) {
+  for level in Level.all.filter(it => it.lookahead > 0 and it != :fog) {
     puzzles = List.filled_by(50, seed => set(level, seed))
     expect puzzles.count(it => is_deducible(it.clues, it.flight, level.lookahead - 1)) <= 5
   }
@@ -63,4 +64,8 @@ test "nearly every puzzle needs all of its level's lookahead" {
 test "a seed always sets the same puzzle, and another seed sets another" {
   expect set(:errand, 7) == set(:errand, 7)
   expect set(:errand, 7) != set(:errand, 8)
+}
+
+test "the spare Fog has just one flight too" {
+  expect model.solutions_from_anywhere(spare_fog.clues).size == 1
 }

@@ -33,6 +33,13 @@ pub fn prompt(work: Attempt, at: Size) -> Speech {
   Speech { text }
 }
 
+// What he says while the geese are being placed at a Fog's clearing.
+pub fn placing(work: Attempt) -> Speech {
+  Speech {
+    text: "Nobody saw the take-off, but the fog cleared on beat {work.puzzle.clearing}. Pick a square for Saffron that fits what I said then.",
+  }
+}
+
 fn opening(lookahead: Size) -> Text {
   if lookahead == 0 {
     return "Where did my geese take me? Every word that I said was true, so pick the ring that fits beat 1."

@@ -30,7 +30,7 @@ fn can_go_astray(level: Level, count: Size) -> Bool {
 }
 
 test "a stuck player is sent back just where a pin at that level can be wrong" {
-  (level, at) = (Level.all[each(0..Level.all.size)], each(0..4))
+  (level, at) = (each(Level.hop, :errand, :crossing, :migration), each(0..4))
   puzzle = setter.set(level, 1)
   var work = attempt.resume(puzzle, Notes { moves: puzzle.flight[..at].map(beat => beat.move) })
   for move in stick.all_moves { work.set_crossed(:forward, at, move, true) }

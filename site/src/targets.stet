@@ -37,7 +37,7 @@ type Press = mouse | finger | key
 view Target(beat: Beat, goose: Goose) {
   var press = Press.mouse
   live square = beat.stick.goose(goose)
-  live is_crossed = game.work.is_crossed(:forward, game.at, beat.move)
+  live is_crossed = game.work.is_crossed(:forward, game.step, beat.move)
   live ground = words.ground_name(game.puzzle.clues.land.at(@square))
 
   fn activate() {
