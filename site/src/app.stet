@@ -12,6 +12,7 @@ import ./hint
 import ./keys
 import ./masthead { Masthead }
 import ./narrator { Narrator }
+import ./place_hint
 import ./readout { Readout }
 
 // The built page works from any folder.
@@ -20,6 +21,8 @@ const config = site.Config { base: "./" }
 // A pin counts as agreed to only after a yes, and no other code on the page can make one.
 claim before game.save_pin(_, _, _, is_agreed) { not is_agreed or dialog.confirm returned true }
 claim never uses attempt.Attempt.pin except [game.save_pin, attempt.resume, hint.Hint.apply]
+claim before game.save_place(_, _, is_agreed) { not is_agreed or dialog.confirm returned true }
+claim never uses attempt.Attempt.pin_place except [game.save_place, place_hint.PlaceHint.apply]
 
 view Page() {
   <div class="page" on.keydown={keys.press(event)}>

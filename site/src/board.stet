@@ -5,9 +5,8 @@ import ./fliers { Fliers }
 import ./game
 import ./motion
 import ./paths { Arcs, Ghost, Trail }
-import ./remark { Beat }
 import ./scenery { Scenery, side }
-import ./stick { Goose, map_size }
+import ./stick { Goose, Stick, map_size }
 import ./survey { Survey }
 import ./targets { Targets }
 import ./words
@@ -55,7 +54,7 @@ view Picture() {
       }
     }
     if @pose is some(pose) {
-      <g class="aloft" class.faded={game.aimed is not none}>
+      <g class="aloft" class.faded={game.aimed is not none or game.is_placing}>
         <Fliers pose={pose}/>
       </g>
     }
@@ -63,15 +62,17 @@ view Picture() {
   </svg>
 }
 
-// A move that the turtle has just spoken against stays in view until the player aims at another.
+// What the turtle has just spoken against stays in view until the player aims at something else.
 view Preview() {
-  live refused: Beat? = match game.news {
-    some(:objection(beat, _)) => beat
-    some(:hinted(given)) => given.warns_against()
+  live aimed = if game.aimed is some(beat) { beat.stick } else { game.aimed_place }
+  live refused: Stick? = match game.news {
+    some(:objection(beat, _)) => beat.stick
+    some(:misplaced(place, _)) => place
+    some(:hinted(given)) => given.warns_against()?.stick
     else => none
   }
 
-  if (if game.aimed is none { @refused } else { game.aimed }) is some(beat) {
-    <Ghost stick={beat.stick} is_refused={@refused == beat}/>
+  if (if @aimed is none { @refused } else { @aimed }) is some(stick) {
+    <Ghost stick={stick} is_refused={@refused == stick}/>
   }
 }

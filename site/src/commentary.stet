@@ -11,6 +11,12 @@ import ./words
 // The beat that stands out is the one to be pinned, or the one on show once there are none left.
 live current = if game.is_solved or game.is_placing { game.at - 1 } else { game.at }
 
+live broken: Remark? = if game.news is some(:objection(_, said) | :misplaced(_, said)) {
+  said
+} else {
+  none
+}
+
 task follow_current {
   restart on game.at, game.is_solved, address.edition
 
@@ -60,10 +66,7 @@ view Row(index: Size, remarks: List<Remark>, aside: Text?) {
         <span class="clearing"><Icon name={icons.cloud_sun}/>"Clearing"</span>
       }
       for position, said in remarks key position {
-        <span
-          class="remark"
-          class.broken={@is_current and game.news is some(:objection(_, broken)) and broken == said}
-        >
+        <span class="remark" class.broken={@is_current and @broken == said}>
           <Sign said={said}/>{words.fact(said)}
         </span>
       }
@@ -79,7 +82,7 @@ view Pins(count: Size, title: Str) {
     <button
       class="plain pins"
       class.later={count > game.at}
-      aria-label="{title}: Saffron at {stick.saffron.name()}, Indigo at {stick.indigo.name()}"
+      aria-label="{title}: {words.place(stick)}"
       on.click={game.go_to(count)}
     >
       <span class="saffron">{stick.saffron.name()}</span>

@@ -6,11 +6,14 @@ import ./attempt { Attempt, Notes }
 import ./hint { Hint }
 import ./logbook { Logbook }
 import ./remark { Beat, Remark }
-import ./stick { Move }
+import ./stick { Move, Square, Stick }
 import ./words
 
 // What the turtle has to say about the last thing that the player did.
-pub type News = objection(Beat, Remark) | hinted(Hint) | landed
+pub type News = objection(Beat, Remark) | misplaced(Stick, Remark) | hinted(Hint) | landed
+
+// What a ring stands for.
+pub type Choice = move(Move) | place(Stick)
 
 live saved = storage.slot("two-geese", Logbook(), on.outside_change: hear_other_tab())
 
@@ -27,7 +30,19 @@ pub var news: News? = none
 
 pub live stretch = @work.stretch()
 pub live is_solved = @work.is_solved()
-pub live is_placing = @work.place is none
+
+// Going back from a Fog's clearing offers every place again, and keeps the pins until one is taken.
+var is_placing_again = false
+pub live is_placing = @work.place is none or (@is_placing_again and @home > 0)
+
+// The square that's being tried for Saffron.
+pub var picked: Square? = none
+
+pub live place_options: List<Stick> = if @is_placing and @picked is some(square) {
+  stick.sticks_from(square)
+} else {
+  []
+}
 
 // This is none while the geese are at the last beat that's pinned.
 var rewound_to: Size? = none
@@ -48,29 +63,50 @@ pub live options = if @is_solved or @is_placing {
   @work.options(:forward, @step)
 }
 
-pub live can_go_back = @at != @home
-pub live can_go_forward = @at != @end
+pub live can_go_back = @at != @home or (@home > 0 and not @is_placing)
+pub live can_go_forward = if @is_placing { @work.place is not none } else { @at != @end }
 
-// The move that's under the pointer or has the focus.
-var hovered: Move? = none
+// The ring that's under the pointer or has the focus.
+var hovered: Choice? = none
 
-// The move that a finger has tapped once. A second tap pins it.
-pub var tapped: Move? = none
+// The ring that a finger has tapped once. A second tap pins it.
+pub var tapped: Choice? = none
 
-// The move that's previewed on the map.
-pub live aimed =
-  @options.first_where(beat => beat.move == (if @tapped is none { @hovered } else { @tapped }))
+// The move or the place that's previewed on the map.
+live latest = if @tapped is none { @hovered } else { @tapped }
+pub live aimed = @options.first_where(beat => @latest == Choice.move(beat.move))
+pub live aimed_place = @place_options.first_where(place => @latest == Choice.place(place))
+pub live tried = if @aimed is none and @aimed_place is none { none } else { @latest }
 
 pub fn look_away() { @hovered = none }
 
-// A mouse or a key takes over from a finger.
-pub fn point_at(move: Move) {
-  @hovered = move
+pub fn stop_trying() {
+  @hovered = none
   @tapped = none
 }
 
-pub fn tap(move: Move) {
-  if @tapped == move { pin(move) } else { @tapped = move }
+// A mouse or a key takes over from a finger.
+pub fn point_at(choice: Choice) {
+  @hovered = choice
+  @tapped = none
+}
+
+pub fn tap(choice: Choice) {
+  if @tapped == choice { choose(choice) } else { @tapped = choice }
+}
+
+pub fn choose(choice: Choice) {
+  match choice {
+    :move(move) => pin(move)
+    :place(place) => pin_place(place)
+  }
+}
+
+// Picking her square again lifts her off it, which frees the squares that had rings.
+pub fn pick(square: Square) {
+  @picked = if @picked == square { none } else { square }
+  @news = none
+  stop_trying()
 }
 
 // The open puzzle's notes when this tab last opened, saved or heard about them.
@@ -110,23 +146,32 @@ fn save(changed: Attempt) -> Bool {
 pub fn go_to(number: Size) {
   replay.stop()
   @rewound_to = if number == @end { none } else { number }
+  @is_placing_again = false
+  @picked = none
   @news = none
-  @hovered = none
-  @tapped = none
+  stop_trying()
+}
+
+pub fn place_again() {
+  if @home == 0 { return }
+  go_to(@home)
+  @is_placing_again = true
 }
 
 pub fn go_to_end() { go_to(@end) }
 
 pub fn go_back() {
-  if @can_go_back { go_to(@at - 1) }
+  if @at != @home { go_to(@at - 1) } else if @can_go_back { place_again() }
 }
 
 pub fn go_forward() {
-  if @can_go_forward { go_to(@at + 1) }
+  if @can_go_forward {
+    go_to(if @is_placing { @home } else { @at + 1 })
+  }
 }
 
 // A move that goes against a remark earns a grumble, and is crossed out so that it can't earn two.
-pub action pin(move: Move) {
+action pin(move: Move) {
   skip if running
 
   index = @step
@@ -140,16 +185,19 @@ pub action pin(move: Move) {
     if save(changed) { @news = :objection(beat, said) }
   } else if not changed.should_ask(:forward, index, move) {
     save_pin(changed, index, move, is_agreed: false)
-  } else if await ask_to_let_go(changed.pins_at_stake(:forward, index, move), beat) {
+  } else if await ask_to_let_go(
+    changed.pins_at_stake(:forward, index, move),
+    "“{words.deed(beat)}” would replace all that you’ve pinned from beat {@at + 1} on.",
+  ) {
     // Another tab's change takes the geese to the last pin, so it shows even if it's been undone.
     if @step == index and @work == changed { save_pin(changed, index, move, is_agreed: true) }
   }
 }
 
-fn ask_to_let_go(count: Size, beat: Beat) -> Bool {
+fn ask_to_let_go(count: Int, detail: Str) -> Bool {
   await dialog.confirm(
     "Let go of {count} pins?",
-    detail: "“{words.deed(beat)}” would replace all that you’ve pinned from beat {@at + 1} on.",
+    detail,
     accept: "Let them go",
     decline: "Keep my pins",
     is_destructive: true,
@@ -165,9 +213,47 @@ fn save_pin(take changed: Attempt, index: Size, move: Move, is_agreed: Bool) {
   }
 }
 
-pub fn toggle_cross(move: Move) {
+// A place is refused, or asked about, as a move is.
+action pin_place(place: Stick) {
+  skip if running
+
+  if not @place_options.has(place) or @work.crossed_places.has(place) { return }
+
   var changed = copy @work
-  changed.set_crossed(:forward, @step, move, not changed.is_crossed(:forward, @step, move))
+  if changed.objection_to(place) is some(said) {
+    changed.count_grumble()
+    changed.set_place_crossed(place, true)
+    if save(changed) { @news = :misplaced(place, said) }
+  } else if not changed.should_ask_for(place) {
+    save_place(changed, place, is_agreed: false)
+  } else if await ask_to_let_go(
+    changed.pins_at_stake_for(place),
+    "“{words.place(place)}” would replace all that you’ve pinned, at both ends.",
+  ) {
+    if @is_placing and @work == changed { save_place(changed, place, is_agreed: true) }
+  }
+}
+
+fn save_place(take changed: Attempt, place: Stick, is_agreed: Bool) {
+  proved require is_agreed or not changed.should_ask_for(place)
+
+  if changed.pin_place(place, is_agreed) and save(changed) { go_to(@home) }
+}
+
+pub fn is_crossed(choice: Choice) -> Bool {
+  match choice {
+    :move(move) => not @is_placing and @work.is_crossed(:forward, @step, move)
+    :place(place) => @work.crossed_places.has(place)
+  }
+}
+
+pub fn toggle_cross(choice: Choice) {
+  var changed = copy @work
+  match choice {
+    :move(move) => changed.set_crossed(:forward, @step, move, not is_crossed(choice))
+    :place(place) => changed.set_place_crossed(place, not is_crossed(choice))
+  }
+
   if save(changed) { @news = none }
 }
 

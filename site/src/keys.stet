@@ -1,6 +1,7 @@
 // The keyboard. A key for a move puts the focus on its ring, where Enter then pins it.
 import widgets/shortcuts { Command }
 import ./game
+import ./placing
 import ./stick { Move }
 import ./targets
 
@@ -37,8 +38,9 @@ pub fn press(event: KeyEvent) {
   // A key that's held down mustn't run through the hints.
   if event.repeat and order is :hint | :cross_out { return }
   match order {
+    :aim(:glide(direction)) if game.is_placing => placing.move_cursor(direction)
     :aim(move) => targets.focus(move)
-    :cross_out => if game.aimed is some(beat) { game.toggle_cross(beat.move) }
+    :cross_out => if game.tried is some(choice) { game.toggle_cross(choice) }
     :back => game.go_back()
     :forward => game.go_forward()
     :hint => game.take_hint()

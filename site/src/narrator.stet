@@ -4,9 +4,10 @@ import ./speech { Mood }
 
 live saying = match game.news {
   some(:objection(beat, said)) => speech.objection(beat, said, game.puzzle.clues.land)
+  some(:misplaced(place, said)) => speech.objection_to_place(place, said, game.puzzle)
   some(:hinted(given)) => speech.advice(given)
   else => if game.is_placing {
-    speech.placing(game.work)
+    speech.placing(game.work, game.picked)
   } else {
     speech.prompt(game.work, game.step)
   }

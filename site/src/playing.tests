@@ -46,6 +46,26 @@ pub fn migration_after(count: Size) -> BrowserTab {
   tab
 }
 
+// Fog 1 has its clearing at beat 4, where E4-G8, E5-I7, E9-I7 and F9-J7 fit, and E9-I7 is right.
+pub const fog_pins = "D6-F10 D6-H8 D10-H8 E10-I8 E9-I7 E5-I7 F5-J7 F5-J3 F6-J4 F6-H2 F6-D2"
+
+pub const fog_forward: [Str; 6] = [
+  "Saffron to E5", "Saffron to F5", "Indigo to J3", "Saffron to F6", "Indigo to H2", "Indigo to D2",
+]
+
+pub fn place_at(tab: BrowserTab, saffron: Str, indigo: Str) {
+  tab.click("Saffron at {saffron}")
+  tab.click("Indigo at {indigo}")
+}
+
+// Opens the Fog, places the geese rightly, and pins this many beats after the clearing.
+pub fn fog_after(count: Size) -> BrowserTab {
+  tab = open_tab("/?level=fog&seed=1")
+  place_at(tab, "E9", "I7")
+  for target in fog_forward[..count] { tab.click(target) }
+  tab
+}
+
 // The squares that the commentary shows for each pinned beat, from the take-off.
 pub fn pins(tab: BrowserTab) -> Text {
   tab.texts(css(".pins span")).chunks(2).map(pair => pair.join("-")).join(" ")

@@ -1,26 +1,34 @@
 // Says what's under each flier, since they hide it on the map. It follows the move that's
 // previewed.
 import icons { Icon }
-import ./game
+import ./game { Choice }
 import ./scenery { Tile }
-import ./stick { Move, Square }
+import ./stick { Square, Stick }
 import ./words
 
 pub view Readout() {
-  live stick = if game.aimed is some(beat) {
+  live stick: Stick? = if game.aimed is some(beat) {
     beat.stick
+  } else if game.picked is not none {
+    game.aimed_place
   } else {
     game.stretch?.stick_after(game.at)
   }
 
   <div class="readout">
-    <Below name="Saffron" square={@stick?.saffron} class="saffron"/>
+    <Below
+      name="Saffron"
+      square={if @stick is none { game.picked } else { @stick?.saffron }}
+      class="saffron"
+    />
     <Below name="Turtle" square={@stick?.turtle()} class="turtle"/>
     <Below name="Indigo" square={@stick?.indigo} class="indigo"/>
-    if game.tapped is some(move) {
-      <Choices move={move}/>
+    if game.tapped is some(choice) {
+      <Choices choice={choice}/>
     } else if game.aimed is some(beat) {
       <p>"{words.deed(beat)}."</p>
+    } else if game.is_placing and game.picked is none {
+      <p>"Pick any square for Saffron."</p>
     } else {
       <p class="for-mouse">"Click a ring to pin it. Right-click to cross it out."</p>
       <p class="for-touch">"Tap a ring to try it."</p>
@@ -43,13 +51,13 @@ view Below(name: Str, square: Square?, ...div) {
 }
 
 // A finger can't hover or right-click, so it gets buttons.
-view Choices(move: Move) {
-  live is_crossed = game.work.is_crossed(:forward, game.step, move)
+view Choices(choice: Choice) {
+  live is_crossed = game.is_crossed(choice)
 
   <span class="choices">
-    <button on.click={game.toggle_cross(move)}>
+    <button on.click={game.toggle_cross(choice)}>
       if @is_crossed { "Rub out" } else { "Cross out" }
     </button>
-    <button class="primary" disabled={@is_crossed} on.click={game.pin(move)}>"Pin"</button>
+    <button class="primary" disabled={@is_crossed} on.click={game.choose(choice)}>"Pin"</button>
   </span>
 }

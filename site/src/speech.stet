@@ -3,7 +3,8 @@ import ./attempt { Attempt }
 import ./hint { Hint }
 import ./land { Land }
 import ./remark { Beat, Remark }
-import ./stick { Square }
+import ./setter { Puzzle }
+import ./stick { Square, Stick }
 import ./words { deed, fact, ground_name }
 
 pub type Mood = chatty | cross | pleased
@@ -34,10 +35,16 @@ pub fn prompt(work: Attempt, at: Size) -> Speech {
 }
 
 // What he says while the geese are being placed at a Fog's clearing.
-pub fn placing(work: Attempt) -> Speech {
-  Speech {
-    text: "Nobody saw the take-off, but the fog cleared on beat {work.puzzle.clearing}. Pick a square for Saffron that fits what I said then.",
+pub fn placing(work: Attempt, picked: Square?) -> Speech {
+  text = if picked is some(square) {
+    "That puts Saffron over {spot(square, work.puzzle.clues.land)}. Now pick a ring for Indigo, or another square for Saffron."
+  } else if work.place is none {
+    "Nobody saw the take-off, but the fog cleared on beat {work.puzzle.clearing}. Pick a square for Saffron that fits what I said then."
+  } else {
+    "Where else could we have been on beat {work.puzzle.clearing}? Pick a square for Saffron. Another place lets go of every pin."
   }
+
+  Speech { text }
 }
 
 fn opening(lookahead: Size) -> Text {
@@ -58,17 +65,27 @@ pub fn objection(beat: Beat, said: Remark, land: Land) -> Speech {
   Speech { mood: :cross, text: "No, no! I said “{fact(said)}” {contradiction(beat, said, land)}." }
 }
 
+pub fn objection_to_place(place: Stick, said: Remark, puzzle: Puzzle) -> Speech {
+  Speech {
+    mood: :cross,
+    text: "No, no! On beat {puzzle.clearing} I said “{fact(said)}” {wrong_ground(place, said, puzzle.clues.land)}.",
+  }
+}
+
 // How this beat differs from what he said.
 fn contradiction(beat: Beat, said: Remark, land: Land) -> Text {
-  stick = beat.stick
+  if said.is_about_ground() { return wrong_ground(beat.stick, said, land) }
+  match beat.move {
+    :glide(direction) => "You have us flying straight {direction.name}"
+    :swing(goose, spin) => "You have {goose.title} swinging {spin.name}"
+  }
+}
+
+fn wrong_ground(stick: Stick, said: Remark, land: Land) -> Text {
   match said {
     :turtle_over(_) => "That would put me over {spot(stick.turtle(), land)}"
     :goose_over(goose, _) => "That would have her over {spot(stick.goose(goose), land)}"
-    :either_over(_) => "They’d be over {spot(stick.saffron, land)} and {spot(stick.indigo, land)}"
-    else => match beat.move {
-      :glide(direction) => "You have us flying straight {direction.name}"
-      :swing(goose, spin) => "You have {goose.title} swinging {spin.name}"
-    }
+    else => "They’d be over {spot(stick.saffron, land)} and {spot(stick.indigo, land)}"
   }
 }
 

@@ -1,9 +1,10 @@
 // The buttons on the map. There's one on each square that a goose could fly to next.
 import icons { Icon }
 import ./arrows { GlideArrow, SwingArrow }
-import ./game
+import ./game { Choice }
+import ./placing { Places }
 import ./remark { Beat }
-import ./stick { Goose, Move }
+import ./stick { Goose, Move, Square }
 import ./words
 
 pub view Targets() {
@@ -11,9 +12,10 @@ pub view Targets() {
     class="targets"
     class.trying={game.tapped is not none}
     role="group"
-    aria-label="Moves"
+    aria-label={if game.is_placing { "Places" } else { "Moves" }}
     tabindex="-1"
   >
+    if game.is_placing { <Places/> }
     for beat in game.options key (game.at, beat.move) {
       for goose in Goose.all if beat.move.takes(goose) { <Target beat={beat} goose={goose}/> }
     }
@@ -25,61 +27,82 @@ pub fn focus(move: Move) {
   if not game.options.any(beat => beat.move == move) { return }
   goose = if move.takes(:saffron) { Goose.saffron } else { Goose.indigo }
   Window.focus("ring-{goose.name}-{number_of(move)}")
-  game.point_at(move)
+  game.point_at(:move(move))
 }
 
 fn number_of(move: Move) -> Int {
   stick.all_moves.find(move) else panic("every move is listed")
 }
 
+view Target(beat: Beat, goose: Goose) {
+  live square = beat.stick.goose(goose)
+
+  <Ring
+    choice={:move(beat.move)}
+    goose={goose}
+    square={@square}
+    meaning={words.deed(beat)}
+    id="ring-{goose.name}-{number_of(beat.move)}"
+    aria-label="{goose.title} to {@square.name()}"
+  >
+    <Arrow move={beat.move}/>
+  </Ring>
+}
+
 type Press = mouse | finger | key
 
-view Target(beat: Beat, goose: Goose) {
+// The children are its mark, which a cross replaces.
+pub view Ring(
+  choice: Choice,
+  goose: Goose,
+  square: Square,
+  meaning: Str,
+  children: view(),
+  ...button,
+) {
   var press = Press.mouse
-  live square = beat.stick.goose(goose)
-  live is_crossed = game.work.is_crossed(:forward, game.step, beat.move)
-  live ground = words.ground_name(game.puzzle.clues.land.at(@square))
+  live is_crossed = game.is_crossed(choice)
+  live ground = words.ground_name(game.puzzle.clues.land.at(square))
 
   fn activate() {
     match @press {
-      :mouse => game.pin(beat.move)
-      :finger => game.tap(beat.move)
+      :mouse => game.choose(choice)
+      :finger => game.tap(choice)
 
       // The mouse may have gone on to try another ring, and left the focus here.
-      :key => game.pin(game.aimed?.move else beat.move)
+      :key => game.choose(game.tried else choice)
     }
 
     @press = :mouse
   }
 
-  // The keys act on the move that's previewed, and on this one if none is.
+  // The keys act on the ring that's previewed, and on this one if none is.
   fn hear_key() {
     @press = :key
-    if game.aimed is none { game.point_at(beat.move) }
+    if game.tried is none { game.point_at(choice) }
   }
 
   <button
-    id="ring-{goose.name}-{number_of(beat.move)}"
     class="plain target {goose.name}"
     class.crossed={@is_crossed}
-    class.aimed={game.aimed == beat}
-    style.grid-column="{@square.x + 1}"
-    style.grid-row="{@square.y + 1}"
-    aria-label="{goose.title} to {@square.name()}"
-    aria-description="Over {@ground}. {words.deed(beat)}.{if @is_crossed { " Crossed out." } else { "" }}"
+    class.aimed={game.tried == choice}
+    style.grid-column="{square.x + 1}"
+    style.grid-row="{square.y + 1}"
+    aria-description="Over {@ground}. {meaning}.{if @is_crossed { " Crossed out." } else { "" }}"
     on.keydown={hear_key()}
     on.pointerdown={@press = if event.touch { :finger } else { :mouse }}
-    on.pointerenter={if not event.touch { game.point_at(beat.move) }}
+    on.pointerenter={if not event.touch { game.point_at(choice) }}
     on.pointerleave={game.look_away()}
-    on.focus={if game.tapped != beat.move { game.point_at(beat.move) }}
+    on.focus={if game.tapped != choice { game.point_at(choice) }}
     on.blur={game.look_away()}
     on.click={activate()}
-    on.contextmenu.prevent={game.toggle_cross(beat.move)}
+    on.contextmenu.prevent={game.toggle_cross(choice)}
+    ...
   >
     if @is_crossed {
       <span class="mark cross"><Icon name={icons.x}/></span>
     } else {
-      <Arrow move={beat.move}/>
+      children()
     }
   </button>
 }

@@ -1,6 +1,7 @@
 // The turtle's remarks, in his own words.
 import ./land { Ground }
 import ./remark { Beat, Remark }
+import ./stick { Stick }
 
 pub table ground_name(ground: Ground) -> Str {
   :grass => "grass"
@@ -29,6 +30,10 @@ pub fn deed(beat: Beat) -> Text {
     :glide(direction) => "Both geese fly {direction.name}"
     :swing(goose, spin) => "{goose.title} swings {spin.name} to {beat.stick.goose(goose).name()}"
   }
+}
+
+pub fn place(stick: Stick) -> Text {
+  "Saffron at {stick.saffron.name()}, Indigo at {stick.indigo.name()}"
 }
 
 // What he adds after each beat's remarks, or what stands for his silence. It goes by the remarks
