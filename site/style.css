@@ -36,6 +36,7 @@ html, body { background: var(--paper) }
 main { display: grid; grid-template: minmax(var(--board), auto) / var(--board) minmax(0, 1fr); gap: 1.5rem }
 
 .panel { display: flex; flex-direction: column; gap: 0.7rem; padding-top: var(--margin) }
+.clues { display: flex; flex: 1; flex-direction: column; gap: 0.4rem }
 
 /* On a narrow screen the map goes on top, and the commentary gets whatever height is left. */
 @media (orientation: portrait) and (width < 64rem), (width < 42rem) {

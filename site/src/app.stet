@@ -6,6 +6,7 @@ import ./attempt
 import ./board { Board }
 import ./commentary { Commentary }
 import ./controls { Controls }
+import ./ends { Ends }
 import ./finale { Finale }
 import ./game
 import ./hint
@@ -19,7 +20,7 @@ import ./readout { Readout }
 const config = site.Config { base: "./" }
 
 // A pin counts as agreed to only after a yes, and no other code on the page can make one.
-claim before game.save_pin(_, _, _, is_agreed) { not is_agreed or dialog.confirm returned true }
+claim before game.save_pin(_, _, _, _, is_agreed) { not is_agreed or dialog.confirm returned true }
 claim never uses attempt.Attempt.pin except [game.save_pin, attempt.resume, hint.Hint.apply]
 claim before game.save_place(_, _, is_agreed) { not is_agreed or dialog.confirm returned true }
 claim never uses attempt.Attempt.pin_place except [game.save_place, place_hint.PlaceHint.apply]
@@ -31,7 +32,10 @@ view Page() {
       <Board/>
       <div class="panel">
         <Narrator/>
-        <Commentary/>
+        <div class="clues">
+          if game.puzzle.clearing > 0 and not game.is_solved { <Ends/> }
+          <Commentary/>
+        </div>
         if game.is_solved { <Finale/> } else { <Readout/> }
         <Controls/>
       </div>

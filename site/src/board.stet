@@ -41,16 +41,19 @@ pub view Board() {
 }
 
 view Picture() {
-  live flown = animation.time.floor().to_int_clamped(0, game.at)
+  live flown = match game.way {
+    :forward => animation.time.floor().to_int_clamped(0, game.at)
+    :backward => max(animation.time.ceil().to_int_clamped(0, game.puzzle.flight.size), game.at)
+  }
 
   <svg viewBox="0 0 {side} {side}" role="img" aria-label="The map">
     <Scenery land={game.puzzle.clues.land}/>
     if game.stretch is some(pins) {
       for goose in Goose.all {
-        <Trail goose={goose} pins={pins} flown={@flown} is_solved={game.is_solved}/>
+        <Trail goose={goose} pins={pins} flown={@flown} way={game.way} is_solved={game.is_solved}/>
       }
       if pins.stick_after(game.at) is some(from) {
-        <Arcs key={game.at} from={from} options={game.options}/>
+        <Arcs key={(game.way, game.at)} from={from} options={game.options} way={game.way}/>
       }
     }
     if @pose is some(pose) {

@@ -64,6 +64,9 @@ section {
 .flown .count { border-color: var(--turtle); background: var(--turtle); color: #fff }
 .beat[aria-current] { background: light-dark(#fdf0c4, #45432a) }
 .beat[aria-current]:not(.flown) .count { border-color: var(--foreground) }
+
+/* A step back has to fit part of two rows. */
+.due { --due: light-dark(#f9dc7d, #6b6126); border-radius: 0.3rem; background: var(--due); box-shadow: 0 0 0 2px var(--due) }
 .broken { color: light-dark(var(--wrong), #ff9d9d); text-decoration: underline wavy; text-underline-offset: 0.25em }
 
 /* The button's reach is stretched over its whole row. */

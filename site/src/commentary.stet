@@ -8,8 +8,15 @@ import ./remark { Remark }
 import ./scenery { Tile }
 import ./words
 
-// The beat that stands out is the one to be pinned, or the one on show once there are none left.
-live current = if game.is_solved or game.is_placing { game.at - 1 } else { game.at }
+// The number of the beat that stands out. It's the one to be pinned, or else the one on show.
+live current = if game.options.is_empty() { game.at } else { game.puzzle.reached(game.way, game.step + 1) }
+live is_stepping_back = game.way == :backward and not game.options.is_empty()
+
+// Whether the next pin has to fit this remark, which he made on the beat with this number.
+fn is_due(said: Remark, number: Int) -> Bool {
+  if game.is_placing { return number == game.puzzle.clearing and said.is_about_ground() }
+  not game.options.is_empty() and number == game.puzzle.beat_of(said, game.way, game.step)
+}
 
 live broken: Remark? = if game.news is some(:objection(_, said) | :misplaced(_, said)) {
   said
@@ -17,8 +24,12 @@ live broken: Remark? = if game.news is some(:objection(_, said) | :misplaced(_, 
   none
 }
 
+fn is_beyond_the_geese(number: Int) -> Bool {
+  if game.way == :forward { number > game.at } else { number < game.at }
+}
+
 task follow_current {
-  restart on game.at, game.is_solved, address.edition
+  restart on game.at, @current, game.is_solved, address.edition
 
   loop {
     await next_draw()
@@ -36,43 +47,52 @@ fn show_current() {
   // Most of the room goes to the beats ahead, since those are the clues. A short list has none to
   // spare.
   room_behind = if box.height < 240.0 { 0.0 } else { (box.height - 150.0) / 4.0 }
-  top = row.y - list.y - room_behind
-  Window.scroll("commentary", 0, top.to_int_clamped(0, 100_000))
+  var top = row.y - room_behind
+
+  // Going backward those are above, and the row below has the flying that the step must fit.
+  if @is_stepping_back and page.rect(".beat[aria-current] + .beat") is some(below) {
+    top = min(row.y, below.y + below.height + room_behind - box.height)
+  }
+
+  Window.scroll("commentary", 0, (top - list.y).to_int_clamped(0, 100_000))
 }
 
 pub view Commentary() {
   <section id="commentary" aria-label="The turtle’s commentary">
     <ol class="beats">
-      <li class="beat">
+      <li class="beat" aria-current={if @current == 0 and not game.is_solved { "step" }}>
         <span class="count"><Icon name={icons.flag}/></span>
         <span class="said"><span class="aside">"Take-off. He promises to keep quiet."</span></span>
         <Pins count={0} title="Take-off"/>
       </li>
       for index, remarks in game.puzzle.clues.commentary key index {
-        <Row index={index} remarks={remarks} aside={game.asides[index]}/>
+        <Row number={index + 1} remarks={remarks} aside={game.asides[index]}/>
       }
     </ol>
   </section>
 }
 
-view Row(index: Size, remarks: List<Remark>, aside: Text?) {
-  live is_current = index == @current
-  live is_flown = index < game.at and game.stretch?.stick_after(index + 1) is not none
+view Row(number: Size, remarks: List<Remark>, aside: Text?) {
+  live is_flown = game.stretch?.stick_after(number) is not none and not is_beyond_the_geese(number)
 
-  <li class="beat" class.flown={@is_flown} aria-current={if @is_current { "step" }}>
-    <span class="count">{index + 1}</span>
+  <li class="beat" class.flown={@is_flown} aria-current={if number == @current { "step" }}>
+    <span class="count">{number}</span>
     <span class="said">
-      if index + 1 == game.puzzle.clearing {
+      if number == game.puzzle.clearing {
         <span class="clearing"><Icon name={icons.cloud_sun}/>"Clearing"</span>
       }
       for position, said in remarks key position {
-        <span class="remark" class.broken={@is_current and @broken == said}>
+        <span
+          class="remark"
+          class.due={@is_stepping_back and is_due(said, number)}
+          class.broken={@broken == said and is_due(said, number)}
+        >
           <Sign said={said}/>{words.fact(said)}
         </span>
       }
       if aside is some(added) { <span class="aside">{added}</span> }
     </span>
-    <Pins count={index + 1} title="Beat {index + 1}"/>
+    <Pins count={number} title="Beat {number}"/>
   </li>
 }
 
@@ -81,7 +101,7 @@ view Pins(count: Size, title: Str) {
   if game.stretch?.stick_after(count) is some(stick) {
     <button
       class="plain pins"
-      class.later={count > game.at}
+      class.later={is_beyond_the_geese(count)}
       aria-label="{title}: {words.place(stick)}"
       on.click={game.go_to(count)}
     >

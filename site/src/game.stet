@@ -6,7 +6,7 @@ import ./attempt { Attempt, Notes }
 import ./hint { Hint }
 import ./logbook { Logbook }
 import ./remark { Beat, Remark }
-import ./stick { Move, Square, Stick }
+import ./stick { Move, Square, Stick, Way }
 import ./words
 
 // What the turtle has to say about the last thing that the player did.
@@ -49,10 +49,14 @@ var rewound_to: Size? = none
 
 // A solved puzzle is one flight from its take-off, wherever its clearing was.
 live home: Size = if @is_solved { 0 } else { @puzzle.clearing }
-pub live end: Size = @puzzle.reached(:forward, @work.pinned(:forward).size)
+
+// The end that the player is working at. It's forward wherever there's nothing behind home.
+var chosen_way = Way.forward
+pub live way = if @home == 0 { Way.forward } else { @chosen_way }
+pub live end: Size = @puzzle.reached(@way, @work.pinned(@way).size)
 
 // The number of the beat that the geese are at, where the take-off's is 0.
-pub live at: Size = (@rewound_to else @end).clamp(@home, @end)
+pub live at: Size = (@rewound_to else @end).clamp(min(@home, @end), max(@home, @end))
 
 // The index of the step that's to be pinned next.
 pub live step: Size = (@at - @puzzle.clearing).abs()
@@ -60,9 +64,10 @@ pub live step: Size = (@at - @puzzle.clearing).abs()
 pub live options = if @is_solved or @is_placing {
   List<Beat>()
 } else {
-  @work.options(:forward, @step)
+  @work.options(@way, @step)
 }
 
+live outward = if @way == :forward { 1 } else { -1 }
 pub live can_go_back = @at != @home or (@home > 0 and not @is_placing)
 pub live can_go_forward = if @is_placing { @work.place is not none } else { @at != @end }
 
@@ -115,6 +120,7 @@ var known_notes = Notes {}
 task open_puzzle {
   restart on address.edition
 
+  @chosen_way = if @work.is_finished(:forward) { :backward } else { :forward }
   start_from_notes()
 }
 
@@ -143,8 +149,10 @@ fn save(changed: Attempt) -> Bool {
   is_saved
 }
 
+// Going to a beat on the far side of the clearing changes ends.
 pub fn go_to(number: Size) {
   replay.stop()
+  if number != @home { @chosen_way = if number < @home { :backward } else { :forward } }
   @rewound_to = if number == @end { none } else { number }
   @is_placing_again = false
   @picked = none
@@ -160,13 +168,20 @@ pub fn place_again() {
 
 pub fn go_to_end() { go_to(@end) }
 
+pub fn work_toward(way: Way) {
+  if @work.place is none or @home == 0 { return }
+  @chosen_way = way
+  go_to_end()
+}
+
+// Back and Forward go in toward the clearing and out again, whichever end that's at.
 pub fn go_back() {
-  if @at != @home { go_to(@at - 1) } else if @can_go_back { place_again() }
+  if @at != @home { go_to(@at - @outward) } else if @can_go_back { place_again() }
 }
 
 pub fn go_forward() {
   if @can_go_forward {
-    go_to(if @is_placing { @home } else { @at + 1 })
+    go_to(if @is_placing { @home } else { @at + @outward })
   }
 }
 
@@ -174,24 +189,26 @@ pub fn go_forward() {
 action pin(move: Move) {
   skip if running
 
-  index = @step
+  (toward, index) = (@way, @step)
   beat = @options.first_where(option => option.move == move) else return
-  if @work.is_crossed(:forward, index, move) { return }
+  if @work.is_crossed(toward, index, move) { return }
 
   var changed = copy @work
-  if changed.objection(:forward, index, beat) is some(said) {
+  if changed.objection(toward, index, beat) is some(said) {
     changed.count_grumble()
-    changed.set_crossed(:forward, index, move, true)
+    changed.set_crossed(toward, index, move, true)
     if save(changed) { @news = :objection(beat, said) }
-  } else if not changed.should_ask(:forward, index, move) {
-    save_pin(changed, index, move, is_agreed: false)
-  } else if await ask_to_let_go(
-    changed.pins_at_stake(:forward, index, move),
-    "“{words.deed(beat)}” would replace all that you’ve pinned from beat {@at + 1} on.",
-  ) {
+  } else if not changed.should_ask(toward, index, move) {
+    save_pin(changed, toward, index, move, is_agreed: false)
+  } else if await ask_to_let_go(changed.pins_at_stake(toward, index, move), warning(beat)) {
     // Another tab's change takes the geese to the last pin, so it shows even if it's been undone.
-    if @step == index and @work == changed { save_pin(changed, index, move, is_agreed: true) }
+    if @way == toward and @step == index and @work == changed { save_pin(changed, toward, index, move, is_agreed: true) }
   }
+}
+
+fn warning(beat: Beat) -> Text {
+  beyond = "from beat {@at + @outward} {if @way == :forward { "on" } else { "back" }}"
+  "“{words.deed(beat, @way)}” would replace all that you’ve pinned {beyond}."
 }
 
 fn ask_to_let_go(count: Int, detail: Str) -> Bool {
@@ -204,11 +221,11 @@ fn ask_to_let_go(count: Int, detail: Str) -> Bool {
   )
 }
 
-fn save_pin(take changed: Attempt, index: Size, move: Move, is_agreed: Bool) {
-  proved require is_agreed or not changed.should_ask(:forward, index, move)
+fn save_pin(take changed: Attempt, way: Way, index: Size, move: Move, is_agreed: Bool) {
+  proved require is_agreed or not changed.should_ask(way, index, move)
 
-  if changed.pin(:forward, index, move, is_agreed) and save(changed) {
-    go_to(@puzzle.reached(:forward, index + 1))
+  if changed.pin(way, index, move, is_agreed) and save(changed) {
+    go_to(if @is_solved { @end } else { @puzzle.reached(way, index + 1) })
     if @is_solved { @news = :landed }
   }
 }
@@ -242,7 +259,7 @@ fn save_place(take changed: Attempt, place: Stick, is_agreed: Bool) {
 
 pub fn is_crossed(choice: Choice) -> Bool {
   match choice {
-    :move(move) => not @is_placing and @work.is_crossed(:forward, @step, move)
+    :move(move) => not @is_placing and @work.is_crossed(@way, @step, move)
     :place(place) => @work.crossed_places.has(place)
   }
 }
@@ -250,7 +267,7 @@ pub fn is_crossed(choice: Choice) -> Bool {
 pub fn toggle_cross(choice: Choice) {
   var changed = copy @work
   match choice {
-    :move(move) => changed.set_crossed(:forward, @step, move, not is_crossed(choice))
+    :move(move) => changed.set_crossed(@way, @step, move, not is_crossed(choice))
     :place(place) => changed.set_place_crossed(place, not is_crossed(choice))
   }
 
@@ -268,7 +285,9 @@ pub fn take_hint() {
 }
 
 pub fn start_over() {
-  if save(attempt.resume(@puzzle, Notes {})) { go_to_end() }
+  if not save(attempt.resume(@puzzle, Notes {})) { return }
+  @chosen_way = :forward
+  go_to_end()
 }
 
 // Flies the whole flight again, slowly enough to read what the turtle says.

@@ -67,7 +67,7 @@ view Example(move: Move, children: view()) {
           <rect class.mown={(x + y) % 2 == 0} x={x * unit} y={y * unit} width={unit} height={unit}/>
         }
       }
-      <Arcs from={@from} options={[@beat]}/>
+      <Arcs from={@from} options={[@beat]} way={:forward}/>
       <Ghost stick={@beat.stick} is_refused={false}/>
       <Fliers pose={motion.pose_at(@from, [], 0.0)}/>
     </svg>

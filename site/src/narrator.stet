@@ -3,13 +3,16 @@ import ./game
 import ./speech { Mood }
 
 live saying = match game.news {
-  some(:objection(beat, said)) => speech.objection(beat, said, game.puzzle.clues.land)
+  some(:objection(beat, said)) => {
+    number: Int? = if game.puzzle.clearing > 0 { game.puzzle.beat_of(said, game.way, game.step) } else { none }
+    speech.objection(beat, said, game.puzzle.clues.land, number)
+  }
   some(:misplaced(place, said)) => speech.objection_to_place(place, said, game.puzzle)
   some(:hinted(given)) => speech.advice(given)
   else => if game.is_placing {
     speech.placing(game.work, game.picked)
   } else {
-    speech.prompt(game.work, game.step)
+    speech.prompt(game.work, game.way, game.step)
   }
 }
 

@@ -3,39 +3,58 @@ import ./attempt { Stretch }
 import ./clues { stick_before }
 import ./remark { Beat }
 import ./scenery { middle, unit }
-import ./stick { Goose, Square, Stick }
+import ./stick { Goose, Square, Stick, Way }
 
-// Beats that are pinned but not yet flown are drawn faintly. Until the puzzle is solved, those
-// before the last two that were flown recede, so that the rings and the ground stand out.
-pub view Trail(goose: Goose, pins: Stretch, flown: Int, is_solved: Bool) {
-  live first_recent = if is_solved { 0 } else { flown - 2 }
+// Beats that are pinned beyond the geese are drawn faintly. Until the puzzle is solved, those
+// before the last two that they came by recede, so that the rings and the ground stand out.
+pub view Trail(goose: Goose, pins: Stretch, flown: Int, way: Way, is_solved: Bool) {
+  // How many beats the geese have gone since the one at this index.
+  fn age(index: Int) -> Int {
+    if way == :forward { flown - 1 - index } else { index - flown }
+  }
+
+  fn is_older(index: Int) -> Bool { not is_solved and age(index) >= 2 }
+
+  live start = pins.start.goose(goose)
 
   <g class="trail {goose.name}">
     for i, beat in pins.beats if beat.move.takes(goose) key pins.first + i {
       line = leg(goose, stick_before(pins.start, pins.beats, i), beat)
-      <g class.older={pins.first + i < @first_recent} class.later={pins.first + i >= flown}>
+      <g class.older={is_older(pins.first + i)} class.later={age(pins.first + i) < 0}>
         <path class="casing" d={line}/><path class="leg" d={line}/>
       </g>
     }
-    <circle
-      class="start"
-      class.older={@first_recent > pins.first}
-      r={if @first_recent > pins.first { 3 } else { 6 }}
-      transform={over(pins.start.goose(goose))}
-    />
+    if pins.first == 0 {
+      <circle
+        class="start"
+        class.older={is_older(0)}
+        class.later={way == :backward and flown > 0}
+        r={if is_older(0) { 3 } else { 6 }}
+        transform={over(@start)}
+      />
+    } else if is_older(pins.first - 1) {
+      <OldPin goose={goose} square={@start} number={pins.first} earlier_visits={0}/>
+    } else {
+      <Pin square={@start} number={pins.first} is_later={way == :backward and flown > pins.first}/>
+    }
     for i, beat in pins.beats if beat.move.takes(goose) key pins.first + i {
       (index, square) = (pins.first + i, beat.stick.goose(goose))
-      if index < @first_recent {
-        visits =
-          pins.beats[..i].count(it => it.move.takes(goose) and it.stick.goose(goose) == square)
+      if is_older(index) {
+        visits = pins.beats[..i].count(
+          it => it.move.takes(goose) and it.stick.goose(goose) == square
+        ) + if pins.first > 0 and square == @start { 1 } else { 0 }
         <OldPin goose={goose} square={square} number={index + 1} earlier_visits={visits}/>
       } else {
-        <g class="pin" class.later={index >= flown} transform={over(square)}>
-          <circle r="10.5"/>
-          <text dy="0.36em">{index + 1}</text>
-        </g>
+        <Pin square={square} number={index + 1} is_later={age(index) < 0}/>
       }
     }
+  </g>
+}
+
+view Pin(square: Square, number: Int, is_later: Bool) {
+  <g class="pin" class.later={is_later} transform={over(square)}>
+    <circle r="10.5"/>
+    <text dy="0.36em">{number}</text>
   </g>
 }
 
@@ -50,11 +69,16 @@ view OldPin(goose: Goose, square: Square, number: Int, earlier_visits: Int) {
   </g>
 }
 
-// The arcs that lead to the squares that a goose could swing to.
-pub view Arcs(from: Stick, options: List<Beat>) {
+// The arcs that lead to the squares that a goose could swing to, or could have swung from.
+pub view Arcs(from: Stick, options: List<Beat>, way: Way) {
   for beat in options key beat.move {
     if beat.move is :swing(goose, _) {
-      <path class="arc {goose.name}" d={leg(goose, from, beat)}/>
+      line = if way == :forward {
+        leg(goose, from, beat)
+      } else {
+        leg(goose, beat.stick, Beat { ..beat, stick: from })
+      }
+      <path class="arc {goose.name}" d={line}/>
     }
   }
 }

@@ -26,10 +26,10 @@ pub view Readout() {
     if game.tapped is some(choice) {
       <Choices choice={choice}/>
     } else if game.aimed is some(beat) {
-      <p>"{words.deed(beat)}."</p>
+      <p>"{words.deed(beat, game.way)}."</p>
     } else if game.is_placing and game.picked is none {
       <p>"Pick any square for Saffron."</p>
-    } else {
+    } else if game.is_placing or not game.options.is_empty() {
       <p class="for-mouse">"Click a ring to pin it. Right-click to cross it out."</p>
       <p class="for-touch">"Tap a ring to try it."</p>
     }

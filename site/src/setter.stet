@@ -62,6 +62,11 @@ pub fn Puzzle.beat_flown(self, way: Way, index: Size) -> Int {
   if way == :forward { @clearing + index + 1 } else { @clearing - index }
 }
 
+// The number of the beat on which he made this remark, which the step at `index` has to fit.
+pub fn Puzzle.beat_of(self, said: Remark, way: Way, index: Size) -> Int {
+  if said.is_about_ground() { @reached(way, index + 1) } else { @beat_flown(way, index) }
+}
+
 fn Puzzle.most_false_leads(self, way: Way) -> Int {
   outward.most_false_leads(@clues, @flight, @clearing, way, @lookahead)
 }

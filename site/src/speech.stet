@@ -4,25 +4,32 @@ import ./hint { Hint }
 import ./land { Land }
 import ./remark { Beat, Remark }
 import ./setter { Puzzle }
-import ./stick { Square, Stick }
+import ./stick { Square, Stick, Way }
 import ./words { deed, fact, ground_name }
 
 pub type Mood = chatty | cross | pleased
 
 pub data Speech { mood: Mood = :chatty, text: Text }
 
-// What he says when there's no news, with the geese at this beat.
-pub fn prompt(work: Attempt, at: Size) -> Speech {
+// What he says when there's no news, with the geese this many steps from the clearing.
+pub fn prompt(work: Attempt, way: Way, at: Size) -> Speech {
   if work.is_solved() {
     return Speech { mood: :pleased, text: verdict(work.grumbles, work.hints) }
   }
 
-  is_stuck = work.options(:forward, at).all(beat => work.is_crossed(:forward, at, beat.move))
+  if at == work.puzzle.steps(way).size { return Speech { mood: :pleased, text: at_an_end(way) } }
+
+  is_fog = work.puzzle.clearing > 0
+  is_stuck = work.options(way, at).all(beat => work.is_crossed(way, at, beat.move))
   may_be_astray = at > 0 and work.puzzle.lookahead > 0
-  text = if is_stuck and not may_be_astray {
-    "You’ve crossed out every move, and we certainly went somewhere. Rub one out."
-  } else if is_stuck {
+  text = if is_stuck and may_be_astray {
     "You’ve crossed out every move from here. Perhaps you should go back a beat."
+  } else if is_stuck and is_fog {
+    "You’ve crossed out every move from here. Perhaps you should try another place."
+  } else if is_stuck {
+    "You’ve crossed out every move, and we certainly went somewhere. Rub one out."
+  } else if is_fog {
+    "That fits so far. {question(way, work.puzzle.beat_flown(way, at))}"
   } else if at == 0 {
     opening(work.puzzle.lookahead)
   } else if work.puzzle.lookahead == 0 {
@@ -32,6 +39,18 @@ pub fn prompt(work: Attempt, at: Size) -> Speech {
   }
 
   Speech { text }
+}
+
+table at_an_end(way: Way) -> Text {
+  :forward  => "That’s where we landed! Now change ends, and work backward to the take-off."
+  :backward => "So that’s where we took off! Now change ends, and work forward to the landing."
+}
+
+// The number is that of the beat whose move is to be found.
+fn question(way: Way, number: Int) -> Text {
+  if way == :forward { return "Working forward, where did we go on beat {number}?" }
+  if number == 1 { return "Working backward, where did we take off? Go by how we flew on beat 1." }
+  "Working backward, where were we on beat {number - 1}? Go by its ground, and how we flew on beat {number}."
 }
 
 // What he says while the geese are being placed at a Fog's clearing.
@@ -61,8 +80,10 @@ table verdict(grumbles: Int, hints: Int) -> Text {
   _ | _ => "That’s just how it went! We make a fine team. I do the talking."
 }
 
-pub fn objection(beat: Beat, said: Remark, land: Land) -> Speech {
-  Speech { mood: :cross, text: "No, no! I said “{fact(said)}” {contradiction(beat, said, land)}." }
+// In a Fog he gives the number of the remark's beat, since a step back has to fit two.
+pub fn objection(beat: Beat, said: Remark, land: Land, number: Int? = none) -> Speech {
+  when = if number is some(known) { "On beat {known} " } else { "" }
+  Speech { mood: :cross, text: "No, no! {when}I said “{fact(said)}” {contradiction(beat, said, land)}." }
 }
 
 pub fn objection_to_place(place: Stick, said: Remark, puzzle: Puzzle) -> Speech {
@@ -95,13 +116,13 @@ pub fn advice(given: Hint) -> Speech {
   number = given.index + 1
   text = match given.advice {
     :wrong_turn(beat) =>
-      "Beat {number} is where you went astray, so I’ve crossed out “{deed(beat)}”."
-    :too_hasty(beat) => "You were too quick to cross out “{deed(beat)}”, so I’ve put it back."
+      "Beat {number} is where you went astray, so I’ve crossed out “{deed(beat, given.way)}”."
+    :too_hasty(beat) => "You were too quick to cross out “{deed(beat, given.way)}”, so I’ve put it back."
     :against(said, beats) => "On beat {number} I said “{fact(said)}” So I’ve crossed out {beats.size.with_noun("move", "moves")}."
     :dead_end(beat, stuck_at) =>
-      "“{deed(beat)}” fits beat {number}, but it leaves no way to fit beat {stuck_at + 1}."
+      "“{deed(beat, given.way)}” fits beat {number}, but it leaves no way to fit beat {stuck_at + 1}."
     :only_move(beat) =>
-      "“{deed(beat)}” was the only move left for beat {number}, so I’ve pinned it."
+      "“{deed(beat, given.way)}” was the only move left for beat {number}, so I’ve pinned it."
   }
 
   Speech { text }

@@ -34,6 +34,6 @@ test "a stuck player is sent back just where a pin at that level can be wrong" {
   puzzle = setter.set(level, 1)
   var work = attempt.resume(puzzle, Notes { moves: puzzle.flight[..at].map(beat => beat.move) })
   for move in stick.all_moves { work.set_crossed(:forward, at, move, true) }
-  expect prompt(work, at).text
+  expect prompt(work, :forward, at).text
     .ends_with(if can_go_astray(level, at) { "go back a beat." } else { "Rub one out." })
 }

@@ -48,10 +48,10 @@
 }
 
 /* A glide's arrow is on the side that's furthest from the goose. */
-.mark.north { top: 10%; left: 50% }
-.mark.east { top: 50%; left: 90% }
-.mark.south { top: 90%; left: 50% }
-.mark.west { top: 50%; left: 10% }
+.mark.north, .mark.behind.south { top: 10%; left: 50% }
+.mark.east, .mark.behind.west { top: 50%; left: 90% }
+.mark.south, .mark.behind.north { top: 90%; left: 50% }
+.mark.west, .mark.behind.east { top: 50%; left: 10% }
 
 .mark :global(svg) { width: 72%; height: 72%; stroke-width: 3.2 }
 .mark.cross { top: 50%; left: 50%; opacity: 0.85; background: #5f5b4d; color: #fff }

@@ -12,11 +12,11 @@ pub view Targets() {
     class="targets"
     class.trying={game.tapped is not none}
     role="group"
-    aria-label={if game.is_placing { "Places" } else { "Moves" }}
+    aria-label={if game.is_placing { "Places" } else if game.way == :backward { "Steps back" } else { "Moves" }}
     tabindex="-1"
   >
     if game.is_placing { <Places/> }
-    for beat in game.options key (game.at, beat.move) {
+    for beat in game.options key (game.way, game.at, beat.move) {
       for goose in Goose.all if beat.move.takes(goose) { <Target beat={beat} goose={goose}/> }
     }
   </div>
@@ -41,9 +41,9 @@ view Target(beat: Beat, goose: Goose) {
     choice={:move(beat.move)}
     goose={goose}
     square={@square}
-    meaning={words.deed(beat)}
+    meaning={words.deed(beat, game.way)}
     id="ring-{goose.name}-{number_of(beat.move)}"
-    aria-label="{goose.title} to {@square.name()}"
+    aria-label="{goose.title} {words.to_or_from(game.way)} {@square.name()}"
   >
     <Arrow move={beat.move}/>
   </Ring>
@@ -109,7 +109,7 @@ pub view Ring(
 
 view Arrow(move: Move) {
   match move {
-    :glide(direction) => <span class="mark {direction.name}">
+    :glide(direction) => <span class="mark {direction.name}" class.behind={game.way == :backward}>
       <GlideArrow direction={direction}/>
     </span>
     :swing(_, spin) => <span class="mark"><SwingArrow spin={spin}/></span>

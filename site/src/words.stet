@@ -1,7 +1,7 @@
 // The turtle's remarks, in his own words.
 import ./land { Ground }
 import ./remark { Beat, Remark }
-import ./stick { Stick }
+import ./stick { Stick, Way }
 
 pub table ground_name(ground: Ground) -> Str {
   :grass => "grass"
@@ -24,12 +24,18 @@ pub fn fact(said: Remark) -> Text {
   }
 }
 
-// A move, in words that can begin a sentence.
-pub fn deed(beat: Beat) -> Text {
+// A move as it was flown, in words that can begin a sentence.
+pub fn deed(beat: Beat, way: Way) -> Text {
   match beat.move {
     :glide(direction) => "Both geese fly {direction.name}"
-    :swing(goose, spin) => "{goose.title} swings {spin.name} to {beat.stick.goose(goose).name()}"
+    :swing(goose, spin) => "{goose.title} swings {spin.name} {to_or_from(way)} {beat.stick.goose(goose).name()}"
   }
+}
+
+// How a goose's move leads up to the square of her ring.
+pub table to_or_from(way: Way) -> Str {
+  :forward  => "to"
+  :backward => "from"
 }
 
 pub fn place(stick: Stick) -> Text {
