@@ -4,7 +4,7 @@ import ./finale { Bubble, Feathers }
 import ./fliers { Fliers }
 import ./game
 import ./motion
-import ./paths { Arcs, Ghost, Trail }
+import ./paths { Arcs, Candidate, Ghost, Trail }
 import ./scenery { Scenery, side }
 import ./stick { Goose, Stick, map_size }
 import ./survey { Survey }
@@ -61,6 +61,9 @@ view Picture() {
         <Fliers pose={pose}/>
       </g>
     }
+    for place in game.drawn_places key words.place(place) {
+      <Candidate stick={place} is_crossed={game.is_crossed(:place(place))}/>
+    }
     <Preview/>
   </svg>
 }
@@ -72,6 +75,7 @@ view Preview() {
     some(:objection(beat, _)) => beat.stick
     some(:misplaced(place, _)) => place
     some(:hinted(given)) => given.warns_against()?.stick
+    some(:hinted_place(given)) => given.warns_against()
     else => none
   }
 

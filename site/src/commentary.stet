@@ -9,12 +9,20 @@ import ./scenery { Tile }
 import ./words
 
 // The number of the beat that stands out. It's the one to be pinned, or else the one on show.
-live current = if game.options.is_empty() { game.at } else { game.puzzle.reached(game.way, game.step + 1) }
+live current = if game.options.is_empty() {
+  game.at
+} else {
+  game.puzzle.reached(game.way, game.step + 1)
+}
+
 live is_stepping_back = game.way == :backward and not game.options.is_empty()
 
 // Whether the next pin has to fit this remark, which he made on the beat with this number.
 fn is_due(said: Remark, number: Int) -> Bool {
-  if game.is_placing { return number == game.puzzle.clearing and said.is_about_ground() }
+  if game.is_placing {
+    return number == game.puzzle.clearing and said.is_about_ground()
+  }
+
   not game.options.is_empty() and number == game.puzzle.beat_of(said, game.way, game.step)
 }
 

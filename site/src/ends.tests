@@ -176,3 +176,37 @@ test "pinning the take-off last lands the geese, and the Fog can be shared and s
   tab.click("Clear it")
   expect pins(tab) == "" and working(tab) == "Place the geese" and tab.is_disabled(backward)
 }
+
+test "hints reason backward, and name the beats that they mean" {
+  tab = fog_both_ways(0, 0)
+  tab.click("Hint")
+  expect speech(tab).starts_with("On beat 3 I said “Saffron is over trees.”")
+  tab.click("Hint")
+  expect speech(tab)
+    == "“Both geese fly north” was the only move left for the step back to beat 3, so I’ve pinned it."
+  tab.click("Hint")
+  tab.click("Hint")
+  expect speech(tab)
+    == "“Indigo swings clockwise from G6” fits the step back to beat 2, but it leaves no way back to beat 1."
+  tab.click("Hint")
+  tab.click("Hint")
+  expect speech(tab).starts_with("On beat 2 I said “We turned anticlockwise.”")
+  expect pins(tab) == "D10-H8 E10-I8 E9-I7" and working(tab) == backward
+}
+
+test "a hint goes to a wrong pin at the other end" {
+  tab = fog_both_ways(1, 1)
+  for target in ["Indigo from G6", forward, "Hint"] { tab.click(target) }
+  expect speech(tab).starts_with("The step back to beat 2 is where you went astray")
+  expect pins(tab) == "E10-I8 E9-I7 E5-I7" and working(tab) == backward
+  expect tab.name_of(css(".crossed")) == "Indigo from G6"
+}
+
+test "hints alone finish a Fog, which leads to another map" {
+  set_time_limit(120s)
+  tab = open_tab("/?level=fog&seed=1")
+  while tab.is_enabled("Hint") { tab.click("Hint") }
+  expect pins(tab) == fog_pins
+  tab.click("Fly another")
+  expect pins(tab) == "" and tab.address().contains("level=fog")
+}

@@ -1,8 +1,11 @@
 // The setter's Fogs, as the slow solver sees them.
+import ./attempt { Attempt, Notes }
 import ./clues { Clues, stick_before }
+import ./hint
 import ./model
+import ./place_hint
 import ./setter { Level, Puzzle }
-import ./stick { Stick, Way }
+import ./stick { Move, Stick, Way }
 
 fn sticks(fog: Puzzle) -> List<Stick> { [fog.clues.start] + fog.flight.map(beat => beat.stick) }
 
@@ -80,4 +83,43 @@ test "a Fog can be deduced, and no remark could go but the clearing's three" (se
 test "a Fog's map is no other level's" {
   expect Level.all.count(level => setter.set(level, 7).clues.land == setter.set(:fog, 7).clues.land)
     == 1
+}
+
+type Act = place(u8) | cross_place(u8) | pin(Way, Move) | cross(Way, Move) | hint(Way)
+
+fn take_hint(edit work: Attempt, way: Way) {
+  if place_hint.next_for(work) is some(given) {
+    given.apply(edit work)
+  } else if hint.next_for(work, way) is some(given) {
+    given.apply(edit work)
+  }
+}
+
+test "whatever is done to a Fog is saved, and hints alone then finish it" (
+  seed: u16,
+  acts: List<Act>,
+  last_way: Way,
+) {
+  fog = setter.set(:fog, seed)
+  var work = attempt.resume(fog, Notes {})
+  places = fog.places()
+  for act in acts {
+    match act {
+      :place(n) => _ = work.pin_place(places[n % places.size], is_agreed: true)
+      :cross_place(n) => work.set_place_crossed(places[n % places.size], true)
+      :pin(way, move) => if work.place is not none {
+        _ = work.pin(way, work.pinned(way).size, move)
+      }
+      :cross(way, move) => if work.place is not none {
+        work.set_crossed(way, work.pinned(way).size, move, true)
+      }
+      :hint(way) => take_hint(edit work, way)
+    }
+
+    expect attempt.resume(fog, work.notes()) == work
+  }
+
+  for _ in 0..9 * 11 { take_hint(edit work, last_way) }
+  expect work.is_solved()
+    and work.stretch() == attempt.Stretch { first: 0, start: fog.clues.start, beats: fog.flight }
 }

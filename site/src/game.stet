@@ -5,12 +5,18 @@ import ./address
 import ./attempt { Attempt, Notes }
 import ./hint { Hint }
 import ./logbook { Logbook }
+import ./place_hint { PlaceHint }
 import ./remark { Beat, Remark }
 import ./stick { Move, Square, Stick, Way }
 import ./words
 
 // What the turtle has to say about the last thing that the player did.
-pub type News = objection(Beat, Remark) | misplaced(Stick, Remark) | hinted(Hint) | landed
+pub type News =
+  | objection(Beat, Remark)
+  | misplaced(Stick, Remark)
+  | hinted(Hint)
+  | hinted_place(PlaceHint)
+  | landed
 
 // What a ring stands for.
 pub type Choice = move(Move) | place(Stick)
@@ -34,6 +40,13 @@ pub live is_solved = @work.is_solved()
 // Going back from a Fog's clearing offers every place again, and keeps the pins until one is taken.
 var is_placing_again = false
 pub live is_placing = @work.place is none or (@is_placing_again and @home > 0)
+
+// The places that a hint has drawn.
+pub live drawn_places: List<Stick> = if @is_placing and @work.shows_places {
+  @puzzle.places()
+} else {
+  []
+}
 
 // The square that's being tried for Saffron.
 pub var picked: Square? = none
@@ -61,11 +74,7 @@ pub live at: Size = (@rewound_to else @end).clamp(min(@home, @end), max(@home, @
 // The index of the step that's to be pinned next.
 pub live step: Size = (@at - @puzzle.clearing).abs()
 
-pub live options = if @is_solved or @is_placing {
-  List<Beat>()
-} else {
-  @work.options(@way, @step)
-}
+pub live options = if @is_solved or @is_placing { List<Beat>() } else { @work.options(@way, @step) }
 
 live outward = if @way == :forward { 1 } else { -1 }
 pub live can_go_back = @at != @home or (@home > 0 and not @is_placing)
@@ -152,7 +161,10 @@ fn save(changed: Attempt) -> Bool {
 // Going to a beat on the far side of the clearing changes ends.
 pub fn go_to(number: Size) {
   replay.stop()
-  if number != @home { @chosen_way = if number < @home { :backward } else { :forward } }
+  if number != @home {
+    @chosen_way = if number < @home { :backward } else { :forward }
+  }
+
   @rewound_to = if number == @end { none } else { number }
   @is_placing_again = false
   @picked = none
@@ -202,7 +214,9 @@ action pin(move: Move) {
     save_pin(changed, toward, index, move, is_agreed: false)
   } else if await ask_to_let_go(changed.pins_at_stake(toward, index, move), warning(beat)) {
     // Another tab's change takes the geese to the last pin, so it shows even if it's been undone.
-    if @way == toward and @step == index and @work == changed { save_pin(changed, toward, index, move, is_agreed: true) }
+    if @way == toward and @step == index and @work == changed {
+      save_pin(changed, toward, index, move, is_agreed: true)
+    }
   }
 }
 
@@ -274,14 +288,21 @@ pub fn toggle_cross(choice: Choice) {
   if save(changed) { @news = none }
 }
 
+// A hint takes the geese to the end that it's about.
 pub fn take_hint() {
-  if @is_placing { return }
   var changed = copy @work
-  given = hint.next_for(changed, :forward) else return
-  given.apply(edit changed)
-  if not save(changed) { return }
-  go_to_end()
-  @news = if @is_solved { :landed } else { :hinted(given) }
+  if place_hint.next_for(changed) is some(given) {
+    given.apply(edit changed)
+    if not save(changed) { return }
+    go_to_end()
+    @news = :hinted_place(given)
+  } else if hint.next_for(changed, @way) is some(given) {
+    given.apply(edit changed)
+    if not save(changed) { return }
+    @chosen_way = given.way
+    go_to_end()
+    @news = if @is_solved { :landed } else { :hinted(given) }
+  }
 }
 
 pub fn start_over() {

@@ -4,11 +4,17 @@ import ./speech { Mood }
 
 live saying = match game.news {
   some(:objection(beat, said)) => {
-    number: Int? = if game.puzzle.clearing > 0 { game.puzzle.beat_of(said, game.way, game.step) } else { none }
+    number: Int? = if game.puzzle.clearing > 0 {
+      game.puzzle.beat_of(said, game.way, game.step)
+    } else {
+      none
+    }
+
     speech.objection(beat, said, game.puzzle.clues.land, number)
   }
   some(:misplaced(place, said)) => speech.objection_to_place(place, said, game.puzzle)
-  some(:hinted(given)) => speech.advice(given)
+  some(:hinted(given)) => speech.advice(given, game.puzzle)
+  some(:hinted_place(given)) => speech.advice_on_place(given)
   else => if game.is_placing {
     speech.placing(game.work, game.picked)
   } else {

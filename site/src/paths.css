@@ -19,6 +19,14 @@ path { fill: none; stroke-linecap: round }
 .preview path.casing { stroke-width: 5; opacity: 0.7 }
 .refused .ring, .refused .pole { stroke: var(--wrong) }
 
+.bar { stroke: #8a5c33; stroke-width: 4.5 }
+.candidate circle { fill: var(--flier); stroke: #fff; stroke-width: 2.5 }
+.ruled-out { opacity: 0.65 }
+.ruled-out .casing { stroke-width: 5 }
+.ruled-out .bar { stroke: #5f5b4d; stroke-width: 2; stroke-dasharray: 5 6 }
+.ruled-out circle { fill: #5f5b4d; stroke: var(--flier) }
+.strike { stroke: #fff; stroke-width: 2.5 }
+
 /* On a small map they'd otherwise be too fine to follow. */
 @media (width < 34rem) {
   .older .leg { stroke-width: 2.8 }

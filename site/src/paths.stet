@@ -83,6 +83,26 @@ pub view Arcs(from: Stick, options: List<Beat>, way: Way) {
   }
 }
 
+// A place that a hint has drawn. Each goose keeps to her own corner of a square, since another
+// place may have the two of them the other way round.
+pub view Candidate(stick: Stick, is_crossed: Bool) {
+  fn corner(goose: Goose) -> Text {
+    (square, shift) = (stick.goose(goose), if goose == :saffron { -14 } else { 14 })
+    "{middle(square.x) + shift} {middle(square.y) + shift}"
+  }
+
+  <g class="candidate" class.ruled-out={is_crossed}>
+    <path class="casing" d="M{corner(:saffron)}L{corner(:indigo)}"/>
+    <path class="bar" d="M{corner(:saffron)}L{corner(:indigo)}"/>
+    for goose in Goose.all {
+      <g class={goose.name} transform="translate({corner(goose)})">
+        <circle r="11"/>
+        if is_crossed { <path class="strike" d="M-5 -5l10 10m0 -10l-10 10"/> }
+      </g>
+    }
+  </g>
+}
+
 // Where a move would leave all three. It's made of rings, so that the ground shows through.
 pub view Ghost(stick: Stick, is_refused: Bool) {
   <g class="preview" class.refused={is_refused}>

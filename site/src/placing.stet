@@ -18,6 +18,15 @@ pub view Places() {
   live free = stick.all_squares()
     .filter(square => not game.place_options.any(place => place.indigo == square))
 
+  if not game.drawn_places.is_empty() {
+    <ul class="sr-only" aria-label="The places that fit">
+      for place in game.drawn_places key words.place(place) {
+        <li>
+          "{words.place(place)}{if game.is_crossed(:place(place)) { ", crossed out" } else { "" }}"
+        </li>
+      }
+    </ul>
+  }
   for square in @free key square.name() { <Spot square={square}/> }
   for place in game.place_options key words.place(place) {
     <Ring

@@ -53,7 +53,10 @@ pub const fog_forward: [Str; 6] = [
   "Saffron to E5", "Saffron to F5", "Indigo to J3", "Saffron to F6", "Indigo to H2", "Indigo to D2",
 ]
 
-pub const fog_backward: [Str; 4] = ["Saffron from E10", "Saffron from D10", "Saffron from D6", "Indigo from F10"]
+pub const fog_backward: [Str; 4] = [
+  "Saffron from E10", "Saffron from D10", "Saffron from D6", "Indigo from F10",
+]
+
 pub const backward = "Work backward to the take-off"
 pub const forward = "Work forward to the landing"
 

@@ -2,6 +2,7 @@
 import ./attempt { Attempt }
 import ./hint { Hint }
 import ./land { Land }
+import ./place_hint { PlaceHint }
 import ./remark { Beat, Remark }
 import ./setter { Puzzle }
 import ./stick { Square, Stick, Way }
@@ -49,7 +50,10 @@ table at_an_end(way: Way) -> Text {
 // The number is that of the beat whose move is to be found.
 fn question(way: Way, number: Int) -> Text {
   if way == :forward { return "Working forward, where did we go on beat {number}?" }
-  if number == 1 { return "Working backward, where did we take off? Go by how we flew on beat 1." }
+  if number == 1 {
+    return "Working backward, where did we take off? Go by how we flew on beat 1."
+  }
+
   "Working backward, where were we on beat {number - 1}? Go by its ground, and how we flew on beat {number}."
 }
 
@@ -83,7 +87,10 @@ table verdict(grumbles: Int, hints: Int) -> Text {
 // In a Fog he gives the number of the remark's beat, since a step back has to fit two.
 pub fn objection(beat: Beat, said: Remark, land: Land, number: Int? = none) -> Speech {
   when = if number is some(known) { "On beat {known} " } else { "" }
-  Speech { mood: :cross, text: "No, no! {when}I said “{fact(said)}” {contradiction(beat, said, land)}." }
+  Speech {
+    mood: :cross,
+    text: "No, no! {when}I said “{fact(said)}” {contradiction(beat, said, land)}.",
+  }
 }
 
 pub fn objection_to_place(place: Stick, said: Remark, puzzle: Puzzle) -> Speech {
@@ -112,17 +119,44 @@ fn wrong_ground(stick: Stick, said: Remark, land: Land) -> Text {
 
 fn spot(square: Square, land: Land) -> Text { "{ground_name(land.at(square))} at {square.name()}" }
 
-pub fn advice(given: Hint) -> Speech {
-  number = given.index + 1
+pub fn advice(given: Hint, puzzle: Puzzle) -> Speech {
+  (way, is_forward) = (given.way, given.way == :forward)
+  number = puzzle.reached(way, given.index + 1)
+  step = if is_forward { "beat {number}" } else { "the step back to {beat_name(number)}" }
   text = match given.advice {
-    :wrong_turn(beat) =>
-      "Beat {number} is where you went astray, so I’ve crossed out “{deed(beat, given.way)}”."
-    :too_hasty(beat) => "You were too quick to cross out “{deed(beat, given.way)}”, so I’ve put it back."
-    :against(said, beats) => "On beat {number} I said “{fact(said)}” So I’ve crossed out {beats.size.with_noun("move", "moves")}."
-    :dead_end(beat, stuck_at) =>
-      "“{deed(beat, given.way)}” fits beat {number}, but it leaves no way to fit beat {stuck_at + 1}."
-    :only_move(beat) =>
-      "“{deed(beat, given.way)}” was the only move left for beat {number}, so I’ve pinned it."
+    :wrong_turn(beat) => {
+      pin = if is_forward { "Beat {number}" } else { "The step back to beat {number}" }
+      "{pin} is where you went astray, so I’ve crossed out “{deed(beat, way)}”."
+    }
+    :too_hasty(beat) => "You were too quick to cross out “{deed(beat, way)}”, so I’ve put it back."
+    :against(said, beats) => "On beat {puzzle.beat_of(said, way, given.index)} I said “{fact(said)}” So I’ve crossed out {beats.size.with_noun("move", "moves")}."
+    :dead_end(beat, stuck_at) => {
+      last = beat_name(puzzle.reached(way, stuck_at + 1))
+      "“{deed(beat, way)}” fits {step}, but it leaves no way {if is_forward { "to fit" } else { "back to" }} {last}."
+    }
+    :only_move(beat) => "“{deed(beat, way)}” was the only move left for {step}, so I’ve pinned it."
+  }
+
+  Speech { text }
+}
+
+fn beat_name(number: Int) -> Text {
+  if number == 0 { "the take-off" } else { "beat {number}" }
+}
+
+pub fn advice_on_place(given: PlaceHint) -> Speech {
+  text = match given {
+    :wrong_place(place) =>
+      "We were never there, so I’ve crossed out “{words.place(place)}”, and taken back your pins."
+    :fitting(places) => {
+      pairs = places.map(place => "{place.saffron.name()} and {place.indigo.name()}")
+      "I’ve drawn the {places.size} places that fit. Saffron and Indigo could be at {pairs.join(", or ")}."
+    }
+    :too_hasty(place) =>
+      "You were too quick to cross out “{words.place(place)}”, so I’ve put it back."
+    :dead_end(place, stuck_at) =>
+      "“{words.place(place)}” fits the clearing, but it leaves no way to fit beat {stuck_at}."
+    :only_place(place) => "“{words.place(place)}” was the only place left, so I’ve pinned it."
   }
 
   Speech { text }

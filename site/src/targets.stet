@@ -12,7 +12,15 @@ pub view Targets() {
     class="targets"
     class.trying={game.tapped is not none}
     role="group"
-    aria-label={if game.is_placing { "Places" } else if game.way == :backward { "Steps back" } else { "Moves" }}
+    aria-label={
+      if game.is_placing {
+        "Places"
+      } else if game.way == :backward {
+        "Steps back"
+      } else {
+        "Moves"
+      }
+    }
     tabindex="-1"
   >
     if game.is_placing { <Places/> }

@@ -28,7 +28,8 @@ pub fn fact(said: Remark) -> Text {
 pub fn deed(beat: Beat, way: Way) -> Text {
   match beat.move {
     :glide(direction) => "Both geese fly {direction.name}"
-    :swing(goose, spin) => "{goose.title} swings {spin.name} {to_or_from(way)} {beat.stick.goose(goose).name()}"
+    :swing(goose, spin) =>
+      "{goose.title} swings {spin.name} {to_or_from(way)} {beat.stick.goose(goose).name()}"
   }
 }
 
