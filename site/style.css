@@ -56,6 +56,10 @@ main { display: grid; grid-template: minmax(var(--board), auto) / var(--board) m
   .board { justify-self: center; width: var(--board); padding-right: 0.25rem }
   .panel { gap: 0.4rem; padding-top: 0 }
   .readout, .finale { order: -1 }
+
+  /* There's no height to spare, so a Fog's buttons stand beside the commentary. */
+  .clues { flex-direction: row; gap: 0.25rem }
+  #commentary { contain: size }
 }
 
 /* On a small phone the map gives way to all that's round it, down to squares of 26 pixels. */

@@ -58,8 +58,9 @@ fn show_current() {
   var top = row.y - room_behind
 
   // Going backward those are above, and the row below has the flying that the step must fit.
-  if @is_stepping_back and page.rect(".beat[aria-current] + .beat") is some(below) {
-    top = min(row.y, below.y + below.height + room_behind - box.height)
+  if @is_stepping_back {
+    lowest = page.rect(".beat[aria-current] + .beat .due:not(:has(+ .due))") else row
+    top = min(row.y, lowest.y + lowest.height + max(room_behind, 6.0) - box.height)
   }
 
   Window.scroll("commentary", 0, (top - list.y).to_int_clamped(0, 100_000))

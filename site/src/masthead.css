@@ -27,10 +27,12 @@ small { display: block; font-size: 0.7rem; font-weight: 400; line-height: 1.2 }
 .unfolded { display: contents }
 .folded { display: none; margin-left: auto }
 .menu { display: grid; gap: 0.4rem }
+.menu nav { flex-wrap: wrap }
+.menu a { min-width: 30% }
 .menu .tools { flex-direction: column; margin: 0 }
 .menu .tools button { justify-content: start }
 
-@media (width < 68rem) {
+@media (width < 72rem), (height < 40rem) {
   header { column-gap: 0.75rem }
   h1 { font-size: 1.4rem }
 

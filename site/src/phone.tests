@@ -1,7 +1,7 @@
 // A small phone has to show all that play needs at once.
 import random
 import test_tabs { BoundingBox, BrowserTab, css, open_blank_tab, wait }
-import ./playing { current_beat, migration, migration_after }
+import ./playing { current_beat, fog_backward, fog_forward, migration, migration_after }
 
 with test_tabs
 
@@ -46,14 +46,19 @@ fn expect_all_in_view(tab: BrowserTab, size: (Int, Int)) {
   expect not tab.overflows_horizontally(css("html, .readout, .controls, #commentary"))
 
   var parts = [".map", ".narrator p", "#commentary"].map(part => tab.bounding_box(css(part)))
-  parts.append(tab.bounding_boxes(css(".readout [role=img], .readout button, .controls button")))
+  parts.append(
+    tab.bounding_boxes(css(".readout [role=img], .readout button, .controls button, .ends button"))
+  )
   for index, part in parts {
     expect is_inside(part, window) and not parts[..index].any(other => other.overlaps(part))
   }
 
   expect ["Back", "Forward", "Hint"].all(label => tab.is_visible(label))
   expect min(parts[0].width, parts[0].height) >= 260.0 and lines_in_view(tab) >= 4
-  expect beats_in_view(tab).any(number => "{number}" == current_beat(tab))
+
+  // The take-off's row has a flag in place of its 0.
+  expect tab.count(css("[aria-current=step]")) == 1
+  expect beats_in_view(tab).has(current_beat(tab).to_int() else 0)
 }
 
 test "a small phone shows a Migration's next four beats with all else, after a tap too" {
@@ -129,4 +134,57 @@ test "on a small phone, the levels and the other buttons are one tap deep" {
   expect tab.is_focused("Errand: levels and more")
   tab.resize(1280, 800)
   expect tab.is_visible("Errand") and not tab.is_visible("Errand: levels and more")
+}
+
+// Going backward, the step has to fit remarks on two rows.
+fn expect_due_in_view(tab: BrowserTab) {
+  if tab.count(css(".due")) == 0 { return }
+  list = tab.bounding_box(css("#commentary"))
+  for remark in tab.bounding_boxes(css(".due")) { expect is_inside(remark, list) }
+}
+
+test "a Fog can be solved forward first by touch on a small phone, with everything in view" {
+  set_time_limit(180s)
+  size = each((360, 640), (390, 664))
+  tab = phone("/?level=fog&seed=1", size)
+  for target in ["Saffron at E9", "Indigo at I7", "Pin"]
+      + fog_forward.flat_map(ring => [ring, ring])
+      + [playing.backward]
+      + fog_backward.flat_map(ring => [ring, ring]) {
+    expect_all_in_view(tab, size)
+    expect_due_in_view(tab)
+    tab.tap(target)
+    wait(1s)  // Two taps at once on neighboring squares would be taken for one.
+  }
+
+  expect playing.pins(tab) == playing.fog_pins and tab.is_visible("Watch")
+}
+
+// Fog 7's clearing has four remarks, and Fog 2's has two places on the same squares.
+test "everything stays in view on a small phone, as hints finish a Fog" {
+  set_time_limit(180s)
+  tab = phone("/?level=fog&seed={each(2, 7)}", (360, 640))
+  while tab.is_enabled("Hint") {
+    expect_all_in_view(tab, (360, 640))
+    expect_due_in_view(tab)
+    tab.tap("Hint")
+  }
+}
+
+test "all five levels fit in the header, or in the phone's menu" {
+  size = each(
+    (360, 640),
+    (360, 840),
+    (680, 400),
+    (810, 400),
+    (1024, 768),
+    (1100, 700),
+    (1160, 700),
+    (1280, 560),
+  )
+  tab = phone("/?level=fog&seed=1", size)
+  if size == (360, 640) { tab.tap("Fog: levels and more") }
+  expect not tab.overflows_horizontally(css("html, header, nav"))
+  window = BoundingBox { x: 0.0, y: 0.0, width: F64(size.0), height: F64(size.1) }
+  for label in ["Hop", "Fog", "How to play"] { expect is_inside(tab.bounding_box(label), window) }
 }
