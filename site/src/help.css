@@ -11,3 +11,7 @@ figcaption { margin-top: 0.4rem }
 svg { display: block; width: 100%; height: auto; overflow: visible }
 rect { fill: #e2ebbb }
 rect.mown { fill: #d3e0a3 }
+
+h3 { margin: 1rem 0 0.5rem; font: 700 1.2rem var(--font-heading) }
+.fog { display: grid; grid-template-columns: repeat(auto-fit, minmax(14rem, 1fr)); align-items: start; gap: 1rem }
+.arrow { fill: none; stroke: var(--flier-dark); stroke-width: 5; stroke-linecap: round; stroke-linejoin: round }

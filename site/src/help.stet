@@ -1,4 +1,5 @@
 // How to play. Its pictures are drawn by the game's own rules, so the two can't disagree.
+import math
 import widgets/dialog
 import widgets/shortcuts
 import ./fliers { Fliers }
@@ -6,8 +7,8 @@ import ./keys
 import ./motion
 import ./paths { Arcs, Ghost }
 import ./remark { Beat }
-import ./scenery { unit }
-import ./stick { Move, Square }
+import ./scenery { middle, unit }
+import ./stick { Goose, Move, Square, Way }
 
 pub view Help(on.close) {
   <dialog.Dialog class="help" aria-label="How to play" on.close={on.close()}>
@@ -15,7 +16,7 @@ pub view Help(on.close) {
     <p>
       "Two geese, Saffron and Indigo, carried a turtle across the map on a stick. Its ends are always "
       <b>"two squares apart one way and four the other"</b>
-      ", and he hangs in the middle. You know where they took off. Work out the rest from what he said."
+      ", and he hangs in the middle. Except in a Fog, you know where they took off. Work out the rest from what he said."
     </p>
     <div class="examples">
       <Example move={:glide(:south)}>
@@ -28,9 +29,10 @@ pub view Help(on.close) {
       </Example>
     </div>
     <Advice/>
+    <Fog/>
     <details>
       <summary>"Keys"</summary>
-      <p>"Enter pins the move that you’re trying."</p>
+      <p>"Enter pins the move that you’re trying. To place the geese in a Fog, the arrow keys go from square to square, Enter picks one, and Tab goes on to Indigo’s rings. Working backward, a key names the move as it was flown."</p>
       <shortcuts.Sheet commands={keys.commands}/>
     </details>
     <footer><button class="primary" on.click={on.close()}>"Let’s fly"</button></footer>
@@ -55,10 +57,34 @@ view Advice() {
   </ul>
 }
 
-view Example(move: Move, children: view()) {
+view Fog() {
+  <h3>"In a Fog"</h3>
+  <div class="fog">
+    <ul>
+      <li>
+        <b>"Nobody saw the take-off."</b>
+        " Start at the clearing, the beat where he names the ground under all three. Pick a square for Saffron, and then a ring for Indigo. Two to four places fit, and the wrong ones run out within two steps either way."
+      </li>
+      <li>
+        <b>"Work outward,"</b>
+        " forward to the landing and backward to the take-off, and change ends when you like. A wrong step runs out within two more."
+      </li>
+      <li>
+        <b>"A step back from beat 6"</b>
+        " must fit what he said about flying and turning on beat 6, and about the ground on beat 5."
+      </li>
+    </ul>
+    <Example move={:glide(:north)} way={:backward}>
+      "Going backward, the rings are " <b>"where the geese came from."</b>
+      " These two flew north, so their rings lie to the south."
+    </Example>
+  </div>
+}
+
+view Example(move: Move, way: Way = :forward, children: view()) {
   live from =
     stick.between(Square { x: 1, y: 2 }, Square { x: 5, y: 0 }) else panic("the example fits")
-  live beat = Beat { move, stick: @from.after(move) else panic("the example stays on the map") }
+  live beat = Beat { move, stick: @from.step(way, move) else panic("the example stays on the map") }
 
   <figure>
     <svg viewBox="0 0 {7 * unit} {5 * unit}" aria-hidden="true">
@@ -67,10 +93,26 @@ view Example(move: Move, children: view()) {
           <rect class.mown={(x + y) % 2 == 0} x={x * unit} y={y * unit} width={unit} height={unit}/>
         }
       }
-      <Arcs from={@from} options={[@beat]} way={:forward}/>
+      <Arcs from={@from} options={[@beat]} way={way}/>
       <Ghost stick={@beat.stick} is_refused={false}/>
-      <Fliers pose={motion.pose_at(@from, [], 0.0)}/>
+      if way == :forward {
+        <Fliers pose={motion.pose_at(@from, [], 0.0)}/>
+      } else {
+        <Fliers pose={motion.pose_at(@beat.stick, [Beat { move, stick: @from }], 1.0)}/>
+        for goose in Goose.all { <Arrow goose={goose} from={@beat.stick.goose(goose)} to={@from.goose(goose)}/> }
+      }
     </svg>
     <figcaption>children()</figcaption>
   </figure>
+}
+
+// It lies in the ring that a goose came from, and points the way that she flew.
+view Arrow(goose: Goose, from: Square, to: Square) {
+  live degrees = (motion.point(to) - motion.point(from)).angle() * 180.0 / math.pi
+
+  <path
+    class="arrow {goose.name}"
+    d="M-14 0h28m-11 -11l11 11l-11 11"
+    transform="translate({middle(from.x)} {middle(from.y)}) rotate({@degrees.to_fixed(0)})"
+  />
 }
