@@ -284,3 +284,34 @@ test "another tab changes this one's screen just when it works on the same puzzl
   same.reload()
   expect tab.screen() == same.screen() and tab.count(css(".preview, .broken")) == 0
 }
+
+// The page wrote this before there was a Fog, after ten pins and a cross.
+const old_logbook = `{"entries":[{"edition":{"level":"migration","seed":7},"notes":{"moves":[{"glide":"east"},{"swing":["saffron","clockwise"]},{"swing":["saffron","clockwise"]},{"swing":["indigo","clockwise"]},{"swing":["indigo","clockwise"]},{"glide":"north"},{"swing":["saffron","clockwise"]},{"swing":["saffron","clockwise"]},{"swing":["indigo","clockwise"]},{"swing":["saffron","anticlockwise"]}],"crosses":[{"index":10,"saffron":{"x":9,"y":5},"indigo":{"x":5,"y":3},"move":{"glide":"south"}}],"grumbles":0,"hints":0}}]}`
+
+test "a logbook from before the Fog keeps its Migration, which leads on to the Fog" {
+  set_time_limit(120s)
+  ten_pins = "G9-I5 H9-J5 F7-J5 F3-J5 F3-H7 F3-D7 F2-D6 H4-D6 H8-D6 H8-F4 J6-F4"
+  tab = open_tab("/?level=migration&seed=7")
+  tab.store(:local, "two-geese", old_logbook)
+  tab.reload()
+  expect pins(tab) == ten_pins
+  tab.click("Fog")
+  for _ in 0..8 { tab.click("Hint") }
+  expect not pins(tab).is_empty()
+  tab.visit("/?level=migration&seed=7")
+  expect pins(tab) == ten_pins and tab.name_of(css(".crossed.saffron")) == "Saffron to J7"
+  for target in playing.migration[10..] { tab.click(target) }
+  tab.click("Try the Fog")
+  expect tab.address() == "/?level=fog&seed=7" and tally(tab) == "0 grumbles, 8 hints"
+}
+
+test "each day has its Fog, whose seed goes into the address with the first work on it" {
+  tab = open_tab("/?level=fog")
+  first = remarks(tab)
+  tab.click("Saffron at A1")
+  tab.right_click("Indigo at C5")
+  expect tab.address() == "/?level=fog&seed=20270301" and tab.is_visible("Indigo at C5")
+  wait(24h)
+  tab.click("Today")
+  expect remarks(tab) != first and tab.count(css(".target")) == 0
+}

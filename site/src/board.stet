@@ -43,7 +43,7 @@ pub view Board() {
 view Picture() {
   live flown = match game.way {
     :forward => animation.time.floor().to_int_clamped(0, game.at)
-    :backward => max(animation.time.ceil().to_int_clamped(0, game.puzzle.flight.size), game.at)
+    :backward => max(animation.time.ceil().to_int_clamped(0, game.puzzle.clues.length()), game.at)
   }
 
   <svg viewBox="0 0 {side} {side}" role="img" aria-label="The map">

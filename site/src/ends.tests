@@ -1,11 +1,14 @@
 // Working both ways from the clearing of Fog 1, which is beat 4.
+import random
 import test_tabs { BrowserTab, css, open_tab, wait }
+import ./helpers
 import ./looking { on_map, picture }
 import ./motion { Point }
 import ./playing {
   backward, current_beat, fog_after, fog_backward, fog_forward, fog_pins, forward, pins, position,
   speech, tally,
 }
+import ./stick { Goose }
 
 with test_tabs
 
@@ -209,4 +212,60 @@ test "hints alone finish a Fog, which leads to another map" {
   expect pins(tab) == fog_pins
   tab.click("Fly another")
   expect pins(tab) == "" and tab.address().contains("level=fog")
+}
+
+// Where everything in a goose's color is drawn on the map, apart from the rings, which are just her
+// moves.
+fn expect_only_pins_drawn(tab: BrowserTab) {
+  pinned = pins(tab).words().list().map(helpers.place)
+  for goose in Goose.all {
+    parts = ".trail.{goose.name} :is(.pin circle, .start)"
+    for box in tab.bounding_boxes(css(parts)) {
+      expect pinned.any(it => (motion.point(it.goose(goose)) - on_map(tab, box)).length() < 0.05)
+    }
+
+    legs =
+      List.filled_by(pinned.size - 1, i => pinned[i].goose(goose) != pinned[i + 1].goose(goose))
+    expect tab.count(css(".trail.{goose.name} .leg")) == legs.count(has_moved => has_moved)
+  }
+
+  named = tab.texts(css(".readout [role=img]")).map(label => label.cut(' ').1 else "")
+  expect pinned.any(it => named == [it.saffron.name(), it.turtle().name(), it.indigo.name()])
+}
+
+test "at each step, the map and the readout show only what has been pinned" {
+  set_time_limit(120s)
+  tab = fog_after(0)
+  right = fog_pins.words().list()
+  var first = 4, last = 4
+  for is_forward in [false, true, true, false, false, true, true, true, false] {
+    tab.click(if is_forward { forward } else { backward })
+    tab.click(if is_forward { fog_forward[last - 4] } else { fog_backward[4 - first] })
+    if is_forward { last += 1 } else { first -= 1 }
+    tab.hover(css("h1"))
+    expect pins(tab) == right[first..last + 1].join(" ")
+    expect_only_pins_drawn(tab)
+  }
+}
+
+test "clicking about at random in a Fog breaks nothing" {
+  set_time_limit(120s)
+  tab = fog_both_ways(2, 2)
+  tab.run_random_steps(60)
+  expect tab.count(css(".map .goose")) == if pins(tab).is_empty() { 0 } else { 2 }
+}
+
+// Random clicks soon leave the level, and these keys never do.
+test "whatever keys are pressed in a Fog, the page shows what's saved, and where the work is" {
+  set_time_limit(180s)
+  (tab, other) = (open_tab("/?level=fog&seed=7"), open_tab("/?level=fog&seed=7"))
+  var rng = random.new(each(0..2))
+  for _ in 0..80 {
+    keys = ["h", "h", "h", "b", "f", "e", "p", "up", "left", "q", "s", "enter", "enter", "x"]
+    if rng.below(10) == 0 { other.press("h") } else { tab.press(keys[rng.below(keys.size)]) }
+    if tab.count(css("dialog")) > 0 { tab.click("Let them go") }
+    expect pins(tab) == pins(other) and tab.count(css("[aria-current=step]")) == 1
+    expect tab.is_visible("Watch")
+      or (working(tab) == "Place the geese") == (tab.count(css(".spot")) > 0)
+  }
 }
