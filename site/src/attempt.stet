@@ -143,7 +143,19 @@ pub fn Attempt.is_solved(self) -> Bool {
   claim result
     == (@place == @puzzle.place() and every way: Way { @pinned(way) == @puzzle.steps(way) })
 
+  proof if @is_finished(:forward) and @is_finished(:backward) {
+    finished_pins_are_right(self, :forward)
+    finished_pins_are_right(self, :backward)
+  }
+
   @is_finished(:forward) and @is_finished(:backward)
+}
+
+pub proof fn finished_pins_are_right(work: Attempt, way: Way) {
+  require work.place is not none and work.is_finished(way)
+  claim work.place == work.puzzle.place() and work.pinned(way) == work.puzzle.steps(way)
+
+  setter.only_the_right_steps_reach_an_end(work.puzzle, work.start(), way, work.pinned(way))
 }
 
 fn Attempt.start(self) -> Stick { @place else panic("a step comes after the geese are placed") }
@@ -162,13 +174,30 @@ pub data Stretch { first: Size, start: Stick, beats: List<Beat> }
 pub fn Attempt.stretch(self) -> Stretch? {
   claim (result is none) == (@place is none)
 
+  // Flown forward, the pins at both ends are one legal flight, and each remark is true of its beat.
+  claim if result is some(pins) {
+    pins.first == @puzzle.clearing - @backward.size
+      and pins.beats.size == @backward.size + @forward.size
+      and @puzzle.clues.allow_from(pins.first, pins.start, pins.beats)
+      and (pins.first == 0 or outward.fits(@puzzle.clues, pins.first, pins.start))
+  }
+
   place = try @place
   count = @backward.size
+  proof if @puzzle.clearing > 0 {
+    outward.steps_back_make_a_flight(@puzzle.clues, @puzzle.clearing, place, @backward)
+  }
+
   Stretch {
     first: @puzzle.clearing - count,
     start: @stick_at(:backward, count),
     beats: outward.steps(place, @backward, count, :backward) + @forward,
   }
+}
+
+pub proof fn solved_pins_are_the_whole_flight(work: Attempt) {
+  spec whole = Stretch { first: 0, start: work.puzzle.clues.start, beats: work.puzzle.flight }
+  claim work.is_solved() == (work.stretch() == whole)
 }
 
 // Where the beat with this number is pinned, if it is. The take-off's number is 0.
@@ -199,6 +228,12 @@ pub proof fn backing_out_of_a_dead_end_never_asks(
   require work.place != work.puzzle.place()
     or work.pinned(way)[index] != work.puzzle.steps(way)[index]
   claim not work.should_ask(way, index, move)
+
+  if work.place == work.puzzle.place() {
+    setter.a_wrong_move_runs_out_within_the_lookahead(work.puzzle, way, work.pinned(way), index)
+  } else {
+    setter.a_wrong_place_runs_out_within_two_steps(work.puzzle, work.start(), way, work.pinned(way))
+  }
 }
 
 // All is as it was, apart from the pins that go this way.
@@ -275,6 +310,11 @@ pub fn Attempt.should_ask_for(self, place: Stick) -> Bool { @pins_at_stake_for(p
 pub proof fn leaving_a_wrong_place_never_asks(work: Attempt, place: Stick) {
   require work.place != work.puzzle.place()
   claim not work.should_ask_for(place)
+
+  if work.place is some(wrong) {
+    setter.a_wrong_place_runs_out_within_two_steps(work.puzzle, wrong, :forward, work.forward)
+    setter.a_wrong_place_runs_out_within_two_steps(work.puzzle, wrong, :backward, work.backward)
+  }
 }
 
 // Returns false, and changes nothing, if the place doesn't fit. Another place lets go of every pin.

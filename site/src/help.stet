@@ -32,7 +32,9 @@ pub view Help(on.close) {
     <Fog/>
     <details>
       <summary>"Keys"</summary>
-      <p>"Enter pins the move that you’re trying. To place the geese in a Fog, the arrow keys go from square to square, Enter picks one, and Tab goes on to Indigo’s rings. Working backward, a key names the move as it was flown."</p>
+      <p>
+        "Enter pins the move that you’re trying. To place the geese in a Fog, the arrow keys go from square to square, Enter picks one, and Tab goes on to Indigo’s rings. Working backward, a key names the move as it was flown."
+      </p>
       <shortcuts.Sheet commands={keys.commands}/>
     </details>
     <footer><button class="primary" on.click={on.close()}>"Let’s fly"</button></footer>
@@ -99,7 +101,9 @@ view Example(move: Move, way: Way = :forward, children: view()) {
         <Fliers pose={motion.pose_at(@from, [], 0.0)}/>
       } else {
         <Fliers pose={motion.pose_at(@beat.stick, [Beat { move, stick: @from }], 1.0)}/>
-        for goose in Goose.all { <Arrow goose={goose} from={@beat.stick.goose(goose)} to={@from.goose(goose)}/> }
+        for goose in Goose.all {
+          <Arrow goose={goose} from={@beat.stick.goose(goose)} to={@from.goose(goose)}/>
+        }
       }
     </svg>
     <figcaption>children()</figcaption>

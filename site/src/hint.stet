@@ -4,6 +4,7 @@ import ./attempt { Attempt, Cross }
 import ./clues { Clues }
 import ./deduction { leads_on }
 import ./remark { Beat, Remark }
+import ./setter
 import ./stick { Move, Stick, Way }
 
 // A hint is about the first step that isn't yet pinned rightly, going one way from the clearing.
@@ -58,6 +59,7 @@ fn next_at(work: Attempt, way: Way) -> Hint? {
   claim if result is some(hint) { gives_a_true_reason(hint, work) }
   claim if is_astray(work, way) { result?.advice is some(:wrong_turn(_)) }
 
+  proof setter.the_right_steps_can_be_deduced(work.puzzle, way)
   index = count_right(work, way)
   right = try work.puzzle.steps(way).get(index)
   if work.pinned(way).get(index) is some(wrong) {
@@ -198,6 +200,7 @@ pub fn Hint.apply(self, edit work: Attempt) {
       }
   }
 
+  proof setter.the_right_steps_can_be_deduced(work.puzzle, @way)
   work.count_hint()
   match @advice {
     :wrong_turn(beat) | :dead_end(beat, _) => {

@@ -12,9 +12,11 @@ pub fn Edition.puzzle(self) -> Puzzle { setter.set(@level, @seed) }
 // Saved moves may be anything, so they count only if they pin the whole flight.
 pub fn Edition.is_solved_by(self, notes: Notes) -> Bool {
   claim if @puzzle() returns puzzle {
-    work = attempt.resume(puzzle, notes)
-    result
-      == (work.place == puzzle.place() and every way: Way { work.pinned(way) == puzzle.steps(way) })
+    if attempt.resume(puzzle, notes) returns work {
+      result
+        == (work.place == puzzle.place()
+          and every way: Way { work.pinned(way) == puzzle.steps(way) })
+    }
   }
 
   // Setting a puzzle takes a moment, which too few moves aren't worth.

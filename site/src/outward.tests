@@ -20,7 +20,7 @@ test "a step back has to fit its beat's flying, and the ground of the beat befor
 
 test "from any place, the steps that fit either way are the slow solver's" {
   given = sample.fog().clues
-  for here in stick.all_sticks {
+  for here in stick.all_sticks() {
     for (number, way) in [(1, Way.backward), (4, :backward), (5, :backward), (3, :forward)] {
       from = clues_from(given, number, here, way)
       found = all_moves.filter_map(move => from.try_move(0, here, move)?.stick)

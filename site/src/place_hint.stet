@@ -31,9 +31,38 @@ pub fn next_for(work: Attempt) -> PlaceHint? {
   rival = puzzle.places()
       .first_where(place => place != right and not work.crossed_places.has(place))
     else return :only_place(right)
-  onward = puzzle.clues_from(rival, :forward)
-  has_a_step = all_moves.any(move => onward.try_move(0, rival, move) is not none)
-  :dead_end(rival, puzzle.reached(:forward, if has_a_step { 2 } else { 1 }))
+  prove outward.is_deducible(
+    puzzle.clues, puzzle.flight, puzzle.clearing, :forward, puzzle.lookahead,
+  )
+  :dead_end(rival, puzzle.clearing + steps_that_fit(puzzle.clues_from(rival, :forward)) + 1)
+}
+
+fn steps_that_fit(from: Clues) -> Int {
+  proved require outward.runs_out_within_two(from)
+  claim 0 <= result <= 1 and lasts(from, result) and not lasts(from, result + 1)
+
+  prove every beats: List<Beat> {
+    if from.allow(beats) { beats.size <= 1 }
+  } by {
+    outward.one_step_is_all_that_fits(from, beats)
+  }
+
+  for move in all_moves {
+    if from.try_move(0, from.start, move) is some(beat) {
+      spec one: List<Beat> = [beat]
+      prove from.allow(one)
+      return 1
+    }
+  }
+
+  prove from.allow(List<Beat>())
+  prove every beats: List<Beat> {
+    if beats.size == 1 and from.allow(beats) {
+      from.try_move(0, from.start, beats[0].move) is not none
+    }
+  }
+
+  0
 }
 
 // It never recommends a wrong place or warns against the right one, and its reason is true.

@@ -2,12 +2,15 @@
 import random { Rng }
 import ./clues { is_flight }
 import ./remark { Beat }
-import ./stick { Stick }
+import ./stick { Square, Stick }
 
 pub fn pick_take_off(edit rng: Rng) -> Stick {
   claim never panics
 
-  rng.choice(stick.all_sticks) else panic("the stick fits on the map")
+  sticks = stick.all_sticks()
+  prove stick.between(Square { x: 0, y: 0 }, Square { x: 4, y: 2 }) is some(corner)
+    and sticks.has(corner)
+  rng.choice(sticks) else panic("the stick fits on the map")
 }
 
 pub fn wander(take_off: Stick, length: Size, edit rng: Rng) -> List<Beat> {

@@ -34,10 +34,9 @@ pub type Puzzle {
 }
   // The flight is legal, and every remark is true of the beat that it names.
   claim @clues.way == :forward and @clues.are_solved_by(@flight)
-  claim @clearing == 0 or outward.is_clearing(@clues, @clearing)
-  claim every way: Way {
-    outward.is_deducible(@clues, @flight, @clearing, way, @lookahead)
-  }
+  claim @clearing == 0 or (outward.is_clearing(@clues, @clearing) and @lookahead > 0)
+  claim outward.is_deducible(@clues, @flight, @clearing, :forward, @lookahead)
+  claim outward.is_deducible(@clues, @flight, @clearing, :backward, @lookahead)
 
 // Where the geese really were at the clearing.
 pub fn Puzzle.place(self) -> Stick { clues.stick_before(@clues.start, @flight, @clearing) }
@@ -71,9 +70,22 @@ fn Puzzle.most_false_leads(self, way: Way) -> Int {
   outward.most_false_leads(@clues, @flight, @clearing, way, @lookahead)
 }
 
+fn Puzzle.suits(self, level: Level) -> Bool {
+  @lookahead == level.lookahead
+    and @most_false_leads(:forward) <= level.false_leads
+    and @most_false_leads(:backward) <= level.false_leads
+}
+
 // Returns none unless these clues make a puzzle that's fair at this level.
 pub fn if_fair(given: Clues, flight: List<Beat>, clearing: Size, level: Level) -> Puzzle? {
   proved require given.way == :forward and given.are_solved_by(flight)
+  proved require clearing == 0 or level.lookahead > 0
+  claim if result is some(puzzle) {
+    puzzle.clues == given
+      and puzzle.flight == flight
+      and puzzle.clearing == clearing
+      and puzzle.suits(level)
+  }
 
   if clearing > 0 and not outward.is_clearing(given, clearing) { return none }
   if not Way.all.all(way => outward.is_deducible(given, flight, clearing, way, level.lookahead)) {
@@ -81,16 +93,75 @@ pub fn if_fair(given: Clues, flight: List<Beat>, clearing: Size, level: Level) -
   }
 
   puzzle = Puzzle { clues: given, flight, lookahead: level.lookahead, clearing }
-  if Way.all.all(way => puzzle.most_false_leads(way) <= level.false_leads) { puzzle } else { none }
+  if puzzle.suits(level) { puzzle } else { none }
 }
 
-pub proof fn a_puzzle_has_just_one_solution(puzzle: Puzzle, other: List<Beat>) {
-  require puzzle.clues.are_solved_by(other)
-  claim other == puzzle.flight
+// In a Fog, the other flight may take off from anywhere.
+pub proof fn a_puzzle_has_just_one_solution(puzzle: Puzzle, take_off: Stick, other: List<Beat>) {
+  spec given = Clues { ..puzzle.clues, start: take_off }
 
-  deduction.what_is_deducible_is_the_only_solution(
-    puzzle.clues, puzzle.flight, other, puzzle.lookahead,
+  require given.are_solved_by(other) and (puzzle.clearing > 0 or take_off == puzzle.clues.start)
+
+  claim take_off == puzzle.clues.start and other == puzzle.flight
+
+  spec place = clues.stick_before(take_off, other, puzzle.clearing)
+  spec onward = outward.steps(take_off, other, puzzle.clearing, :forward)
+  spec back = outward.steps(take_off, other, puzzle.clearing, :backward)
+  outward.a_flight_fits_both_ways(given, other, puzzle.clearing, :forward)
+  outward.a_flight_fits_both_ways(given, other, puzzle.clearing, :backward)
+  only_the_right_steps_reach_an_end(puzzle, place, :forward, onward)
+  only_the_right_steps_reach_an_end(puzzle, place, :backward, back)
+  outward.the_steps_settle_a_flight(
+    take_off, other, puzzle.clues.start, puzzle.flight, puzzle.clearing,
   )
+}
+
+pub proof fn only_the_right_steps_reach_an_end(
+  puzzle: Puzzle,
+  place: Stick,
+  way: Way,
+  beats: List<Beat>,
+) {
+  require outward.fits(puzzle.clues, puzzle.clearing, place)
+  require puzzle.clues_from(place, way).are_solved_by(beats)
+  claim place == puzzle.place() and beats == puzzle.steps(way)
+
+  if place != puzzle.place() {
+    a_wrong_place_runs_out_within_two_steps(puzzle, place, way, beats)
+  }
+
+  the_right_steps_can_be_deduced(puzzle, way)
+  deduction.what_is_deducible_is_the_only_solution(
+    puzzle.clues_from(puzzle.place(), way),
+    puzzle.steps(way),
+    beats,
+    puzzle.lookahead,
+  )
+}
+
+pub proof fn the_right_steps_can_be_deduced(puzzle: Puzzle, way: Way) {
+  spec given = puzzle.clues_from(puzzle.place(), way)
+  claim outward.fits(puzzle.clues, puzzle.clearing, puzzle.place())
+  claim given.are_solved_by(puzzle.steps(way))
+  claim deduction.is_deducible(given, puzzle.steps(way), puzzle.lookahead)
+
+  outward.a_flight_fits_both_ways(puzzle.clues, puzzle.flight, puzzle.clearing, way)
+}
+
+pub proof fn a_wrong_place_runs_out_within_two_steps(
+  puzzle: Puzzle,
+  place: Stick,
+  way: Way,
+  beats: List<Beat>,
+) {
+  require outward.fits(puzzle.clues, puzzle.clearing, place) and place != puzzle.place()
+  require puzzle.clues_from(place, way).allow(beats)
+  claim beats.size < 2 and beats.size < puzzle.steps(way).size
+
+  prove outward.is_deducible(puzzle.clues, puzzle.flight, puzzle.clearing, way, puzzle.lookahead)
+  prove puzzle.places().has(place)
+
+  outward.one_step_is_all_that_fits(puzzle.clues_from(place, way), beats)
 }
 
 pub proof fn an_onlooker_would_agree_with_every_remark(puzzle: Puzzle, index: Size, said: Remark) {
@@ -108,17 +179,23 @@ pub proof fn an_onlooker_would_agree_with_every_remark(puzzle: Puzzle, index: Si
   )
 }
 
-// Whoever takes a wrong move can fit no more than the lookahead's worth of beats from there on.
+// Whoever takes a wrong step can fit no more than the lookahead's worth of beats from there on, and
+// reaches neither a landing nor a take-off.
 pub proof fn a_wrong_move_runs_out_within_the_lookahead(
   puzzle: Puzzle,
+  way: Way,
   beats: List<Beat>,
   wrong: Size,
 ) {
-  require puzzle.clues.allow(beats)
-  require wrong < beats.size and beats[wrong] != puzzle.flight[wrong]
-  claim beats.size - wrong <= puzzle.lookahead
+  spec given = puzzle.clues_from(puzzle.place(), way)
 
-  deduction.a_wrong_move_runs_out(puzzle.clues, puzzle.flight, puzzle.lookahead, beats, wrong)
+  require given.allow(beats)
+  require wrong < beats.size and beats[wrong] != puzzle.steps(way)[wrong]
+
+  claim beats.size - wrong <= puzzle.lookahead and beats.size < puzzle.steps(way).size
+
+  the_right_steps_can_be_deduced(puzzle, way)
+  deduction.a_wrong_move_runs_out(given, puzzle.steps(way), puzzle.lookahead, beats, wrong)
 }
 
 pub fn set(level: Level, seed: Int) -> Puzzle {
@@ -137,7 +214,8 @@ pub fn set(level: Level, seed: Int) -> Puzzle {
 
   for (index, said) in removal_order(puzzle.clues, edit rng) {
     // Told in full there are no false leads, and no removal takes them over the limit.
-    invariant every way: Way { puzzle.most_false_leads(way) <= level.false_leads }
+    invariant puzzle.suits(level) and puzzle.flight.size == level.beats
+    invariant (puzzle.clearing > 0) == (level == :fog)
 
     puzzle.remove_if_spare(index, said, level)
   }
@@ -155,15 +233,17 @@ fn told_in_full(length: Size, edit rng: Rng) -> (Clues, List<Beat>) {
 }
 
 fn draw_puzzle(level: Level, edit rng: Rng) -> Puzzle {
+  claim result.clearing == 0 and result.flight.size == level.beats and result.suits(level)
+  claim never panics except ["deep recursion"]
+
   (given, flight) = told_in_full(level.beats, edit rng)
-  Puzzle { clues: given, flight, lookahead: level.lookahead, clearing: 0 }
+  prove deduction.is_deducible(given, flight, 0)
+  prove deduction.is_deducible(given, flight, level.lookahead)
+  proof outward.with_a_take_off_it_is_one_walk(given, flight, level.lookahead)
+  if_fair(given, flight, 0, level) else panic("told in full, each beat gives its move away")
 }
 
-type Fog = Puzzle
-  where it.clearing > 0
-    and it.flight.size == Level.fog.beats
-    and it.lookahead == Level.fog.lookahead
-    and Way.all.all(way => it.most_false_leads(way) <= Level.fog.false_leads)
+type Fog = Puzzle where it.clearing > 0 and it.flight.size == Level.fog.beats and it.suits(:fog)
 
 // About half of all flights have no beat that will do for a clearing, and then it draws another.
 fn find_fog(edit rng: Rng) -> Fog? {
@@ -187,7 +267,9 @@ const spare_fog: Fog = {
 }
 
 fn Puzzle.remove_if_spare(edit self, index: Size, said: Remark, level: Level) {
-  proved require index < @flight.size
+  proved require index < @flight.size and @lookahead == level.lookahead
+  claim @flight == old @flight and @clearing == old @clearing
+  claim identical(self, old self) or @suits(level)
 
   var fewer = copy @clues
   fewer.commentary[index].retain(other => other != said)

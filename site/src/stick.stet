@@ -116,14 +116,25 @@ pub fn between(saffron: Square, indigo: Square) -> Stick? {
   if fit_stick(saffron, indigo) { Stick { saffron, indigo } } else { none }
 }
 
+// The squares that fit round a goose, measured from her, row by row.
+const reaches: [(Int, Int); 8] = [
+  (-2, -4), (2, -4), (-4, -2), (4, -2), (-4, 2), (4, 2), (-2, 4), (2, 4),
+]
+
 // The ways that the stick can lie with Saffron on this square.
 pub fn sticks_from(saffron: Square) -> List<Stick> {
-  all_squares().filter_map(indigo => between(saffron, indigo))
+  claim every stick: Stick { result.has(stick) == (stick.saffron == saffron) }
+
+  reaches.filter_map(((dx, dy)) => between(saffron, try square_at(saffron.x + dx, saffron.y + dy)))
 }
 
-pub const all_sticks: List<Stick> = all_squares().flat_map(sticks_from)
+pub fn all_sticks() -> List<Stick> {
+  claim every stick: Stick { result.has(stick) }
 
-claim every stick: Stick { all_sticks.has(stick) }
+  squares = all_squares()
+  prove every square: Square { squares[square.y * map_size + square.x] == square }
+  squares.flat_map(sticks_from)
+}
 
 pub fn Stick.goose(self, goose: Goose) -> Square {
   if goose == :saffron { @saffron } else { @indigo }
