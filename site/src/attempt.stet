@@ -143,6 +143,7 @@ pub fn Attempt.is_solved(self) -> Bool {
   claim result
     == (@place == @puzzle.place() and every way: Way { @pinned(way) == @puzzle.steps(way) })
 
+  // No wrong place or step leads to either end.
   proof if @is_finished(:forward) and @is_finished(:backward) {
     finished_pins_are_right(self, :forward)
     finished_pins_are_right(self, :backward)

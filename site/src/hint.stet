@@ -150,6 +150,7 @@ fn stuck_at(clues: Clues, index: Size, from: Stick, wrong: Move, lookahead: Size
   claim result <= index + lookahead and runs_out_at(clues, index, from, wrong, result)
 
   for ahead in 0..=lookahead {
+    // The move has lasted this far.
     invariant ahead == 0 or deduction.survives(clues, index, from, wrong, ahead - 1)
 
     if not deduction.survives(clues, index, from, wrong, ahead) { return index + ahead }

@@ -155,9 +155,6 @@ pub proof fn with_a_take_off_it_is_one_walk(given: Clues, flight: List<Beat>, lo
     == deduction.most_false_leads(given, flight, lookahead)
   claim is_deducible(given, flight, 0, :backward, lookahead)
   claim most_false_leads(given, flight, 0, :backward, lookahead) == 0
-
-  prove identical(clues_from(given, 0, given.start, :forward), given)
-  prove identical(steps(given.start, flight, 0, :forward), flight)
 }
 
 // Whatever flight fits the clues also fits them when it's worked outward from its own place.
@@ -210,7 +207,6 @@ pub proof fn one_step_is_all_that_fits(from: Clues, beats: List<Beat>) {
 
   if beats.size > 1 {
     prove deduction.leads_on(from, 0, from.start, beats[0].move, 1, beats[..2])
-    prove not deduction.survives(from, 0, from.start, beats[0].move, 1)
   }
 }
 

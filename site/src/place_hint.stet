@@ -31,21 +31,12 @@ pub fn next_for(work: Attempt) -> PlaceHint? {
   rival = puzzle.places()
       .first_where(place => place != right and not work.crossed_places.has(place))
     else return :only_place(right)
-  prove outward.is_deducible(
-    puzzle.clues, puzzle.flight, puzzle.clearing, :forward, puzzle.lookahead,
-  )
   :dead_end(rival, puzzle.clearing + steps_that_fit(puzzle.clues_from(rival, :forward)) + 1)
 }
 
 fn steps_that_fit(from: Clues) -> Int {
   proved require outward.runs_out_within_two(from)
   claim 0 <= result <= 1 and lasts(from, result) and not lasts(from, result + 1)
-
-  prove every beats: List<Beat> {
-    if from.allow(beats) { beats.size <= 1 }
-  } by {
-    outward.one_step_is_all_that_fits(from, beats)
-  }
 
   for move in all_moves {
     if from.try_move(0, from.start, move) is some(beat) {

@@ -2,15 +2,12 @@
 import random { Rng }
 import ./clues { is_flight }
 import ./remark { Beat }
-import ./stick { Square, Stick }
+import ./stick { Stick }
 
 pub fn pick_take_off(edit rng: Rng) -> Stick {
   claim never panics
 
-  sticks = stick.all_sticks()
-  prove stick.between(Square { x: 0, y: 0 }, Square { x: 4, y: 2 }) is some(corner)
-    and sticks.has(corner)
-  rng.choice(sticks) else panic("the stick fits on the map")
+  rng.choice(stick.all_sticks()) else panic("the stick fits on the map")
 }
 
 pub fn wander(take_off: Stick, length: Size, edit rng: Rng) -> List<Beat> {

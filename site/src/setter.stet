@@ -107,6 +107,8 @@ pub proof fn a_puzzle_has_just_one_solution(puzzle: Puzzle, take_off: Stick, oth
   spec place = clues.stick_before(take_off, other, puzzle.clearing)
   spec onward = outward.steps(take_off, other, puzzle.clearing, :forward)
   spec back = outward.steps(take_off, other, puzzle.clearing, :backward)
+
+  // The other flight's place fits the clearing, and its steps reach both ends.
   outward.a_flight_fits_both_ways(given, other, puzzle.clearing, :forward)
   outward.a_flight_fits_both_ways(given, other, puzzle.clearing, :backward)
   only_the_right_steps_reach_an_end(puzzle, place, :forward, onward)
@@ -157,9 +159,6 @@ pub proof fn a_wrong_place_runs_out_within_two_steps(
   require outward.fits(puzzle.clues, puzzle.clearing, place) and place != puzzle.place()
   require puzzle.clues_from(place, way).allow(beats)
   claim beats.size < 2 and beats.size < puzzle.steps(way).size
-
-  prove outward.is_deducible(puzzle.clues, puzzle.flight, puzzle.clearing, way, puzzle.lookahead)
-  prove puzzle.places().has(place)
 
   outward.one_step_is_all_that_fits(puzzle.clues_from(place, way), beats)
 }
@@ -215,7 +214,6 @@ pub fn set(level: Level, seed: Int) -> Puzzle {
   for (index, said) in removal_order(puzzle.clues, edit rng) {
     // Told in full there are no false leads, and no removal takes them over the limit.
     invariant puzzle.suits(level) and puzzle.flight.size == level.beats
-    invariant (puzzle.clearing > 0) == (level == :fog)
 
     puzzle.remove_if_spare(index, said, level)
   }
@@ -237,8 +235,6 @@ fn draw_puzzle(level: Level, edit rng: Rng) -> Puzzle {
   claim never panics except ["deep recursion"]
 
   (given, flight) = told_in_full(level.beats, edit rng)
-  prove deduction.is_deducible(given, flight, 0)
-  prove deduction.is_deducible(given, flight, level.lookahead)
   proof outward.with_a_take_off_it_is_one_walk(given, flight, level.lookahead)
   if_fair(given, flight, 0, level) else panic("told in full, each beat gives its move away")
 }
