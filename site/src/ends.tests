@@ -269,3 +269,16 @@ test "whatever keys are pressed in a Fog, the page shows what's saved, and where
       or (working(tab) == "Place the geese") == (tab.count(css(".spot")) > 0)
   }
 }
+
+// Fog 7's clearing is beat 7, so there are more steps behind it than ahead.
+test "a tab that's trying a step back follows another that solves the Fog" {
+  set_time_limit(120s)
+  tab = open_tab("/?level=fog&seed=7")
+  playing.place_at(tab, "G10", "C8")
+  tab.click(backward)
+  while current_beat(tab) != "1" { tab.press("h") }
+  tab.tap(css(".target:first-child"))
+  other = open_tab("/?level=fog&seed=7")
+  while other.is_enabled("Hint") { other.press("h") }
+  expect pins(tab) == pins(other) and tab.is_visible("Watch") and current_beat(tab) == "10"
+}

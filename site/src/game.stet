@@ -273,7 +273,7 @@ fn save_place(take changed: Attempt, place: Stick, is_agreed: Bool) {
 
 pub fn is_crossed(choice: Choice) -> Bool {
   match choice {
-    :move(move) => not @is_placing and @work.is_crossed(@way, @step, move)
+    :move(move) => not @options.is_empty() and @work.is_crossed(@way, @step, move)
     :place(place) => @work.crossed_places.has(place)
   }
 }

@@ -2,6 +2,7 @@ import ./attempt { Notes }
 import ./clues { Clues }
 import ./helpers { land_with, stick_at }
 import ./model
+import ./sample
 import ./setter { Level }
 import ./stick { Move }
 
@@ -36,4 +37,26 @@ test "a stuck player is sent back just where a pin at that level can be wrong" {
   for move in stick.all_moves { work.set_crossed(:forward, at, move, true) }
   expect prompt(work, :forward, at).text
     .ends_with(if can_go_astray(level, at) { "go back a beat." } else { "Rub one out." })
+}
+
+// What he says of a step back from the sample Fog's clearing, which is H6-D8 on beat 6.
+fn reply_to_step_back(name: Str) -> Text {
+  work = sample.pinned_from(6, 6)
+  beat = sample.step_to(work, :backward, 0, name)
+  said = work.objection(:backward, 0, beat) else return deed(beat, :backward)
+  number = work.puzzle.beat_of(said, :backward, 0)
+  objection(beat, said, work.puzzle.clues.land, number).text.cut_text("” ").0
+}
+
+test reply_to_step_back {
+  "H7-D9" => "Both geese fly north"
+  "I6-E8" => "No, no! On beat 5 I said “I’m over grass."
+  "F4-D8" => "No, no! On beat 6 I said “We didn’t turn."
+}
+
+test "with every step from a Fog's clearing crossed out, he suggests another place" (way: Way) {
+  var work = sample.pinned_from(6, 6)
+  for move in stick.all_moves { work.set_crossed(way, 0, move, true) }
+  expect prompt(work, way, 0).text.ends_with("try another place.")
+  expect prompt(work, way.opposite(), 0).text.starts_with("That fits so far.")
 }
