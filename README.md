@@ -17,7 +17,7 @@ Until the puzzle is solved, only the last two beats flown are drawn at full stre
 
 A move that goes against a remark is refused, and earns a grumble. One that fits may still be a dead end, and going back is free. A hint takes one step of the reasoning, and says why.
 
-Another move on an earlier beat lets go of the pins from there on. The page asks first if those are more than a wrong turn can have: one on an Errand, two on a Crossing and three on a Migration. If another tab changes the puzzle while it's asking, accepting pins nothing.
+Another move on an earlier beat lets go of the pins from there on. The page asks first if those are more than a wrong turn can have: one on an Errand, two on a Crossing or a Fog, and three on a Migration. Only right pins can prompt it. If another tab changes the puzzle while it's asking, accepting pins nothing.
 
 | Level | Beats | A wrong move shows itself |
 |-|-|-|
@@ -33,10 +33,10 @@ Each day has a puzzle at each level, and "New map" draws another seed. An addres
 
 Nobody saw a Fog's take-off, and it opens with no geese on the map. One of beats 4 to 7 is the *clearing*, where the turtle names the ground under all three. A *place* is a square for each goose, a stick apart, and two to four places fit the clearing.
 
-- **Placing.** Pick a square for Saffron, and rings show where Indigo could be. They're tried, crossed out and pinned as moves are, and a place that goes against the clearing's ground earns a grumble.
-- **Working outward.** From the clearing you pin forward to the landing and backward to the take-off, and can change ends at any time. Going backward, the rings are where a goose could have come from. A step back from beat 6 must fit beat 6's remarks on flying and turning, and beat 5's on the ground. Arrows and words give each move as it was flown.
+- **Placing.** Pick a square for Saffron, and rings show where Indigo could be. They're tried, crossed out and pinned as moves are, and a place that goes against the clearing's ground earns a grumble. Picking Saffron's square again lifts her off it. The arrow keys go from square to square, Enter picks one, and Tab goes on to the rings.
+- **Working outward.** From the clearing you pin forward to the landing and backward to the take-off, and can change ends at any time, by the Take-off and Landing buttons or the E key. Going backward, the rings are where a goose could have come from. A step back from beat 6 must fit beat 6's remarks on flying and turning, and beat 5's on the ground. Those remarks are highlighted. Arrows, words and keys give each move as it was flown, so the up arrow tries "flew north", whose rings lie to the south.
 - **Deduction.** Just one flight fits, from any take-off. A wrong step shows itself within two more, with a Crossing's limit on false leads, and never reaches a take-off or a landing. From a wrong place, no second step fits in either direction. No remark is left that could go, apart from the clearing's three.
-- **Changing your mind.** Another step lets go of the pin that it replaces and those beyond it, on that side alone. Another place lets go of every pin. The page asks first about more than two pins for a step, or three for a place.
+- **Changing your mind.** Another step lets go of the pin that it replaces and those beyond it, on that side alone. Another place, which Place or the P key offers, lets go of every pin. The page asks first about more than two pins for a step, or three for a place.
 - **Hints** first draw the places that fit, then cross out the wrong ones, and then pin the last. Once the geese are placed, a hint takes back a wrong place or pin first. Otherwise it reasons at the end where you're working, or at the other if yours is finished.
 - Apart from hints, nothing that's drawn or read out gives away a square that you haven't pinned.
 
@@ -45,6 +45,9 @@ Nobody saw a Fog's take-off, and it opens with no geese on the map. One of beats
 - **A goose swings either way.** "The nearest fitting square" is the nearest in the direction of the swing.
 - **There are four glides:** north, east, south and west. Every beat ends with both geese on the map.
 - **The take-off is given,** except in a Fog.
+- **In a Fog, Back goes in toward the clearing and Forward goes out again,** at either end. Back from the clearing offers the places. Once it's solved, they go along the flight from take-off to landing.
+- **Finishing one end of a Fog doesn't change ends,** though a hint does. The end isn't saved, so a Fog opens working forward, unless that end is finished.
+- **A hint names the beat where a wrong place runs out going forward.**
 - **A day's seed goes into the address once there's work,** so a bookmark that's made after the first move keeps opening that day.
 - **There's no list of unfinished puzzles.** An earlier one is saved, and its address leads back to it.
 - **A damaged logbook starts afresh,** and its old text is kept under "two-geese.unread".
@@ -56,21 +59,23 @@ Nobody saw a Fog's take-off, and it opens with no geese on the map. One of beats
 These are proved for every seed and every move.
 
 - **The stick keeps its length.** Its ends are two squares apart one way and four the other, and the turtle is exactly halfway, over a whole square.
-- **The moves are the brief's.** A glide takes both geese one square the same way. A swing leaves one goose still, and no fitting square on that side is as near as the one where the other stops. Every move that stays on the map is offered, and no two rings fall on one square.
+- **The moves are the brief's.** A glide takes both geese one square the same way. A swing leaves one goose still, and no fitting square on that side is as near as the one where the other stops. Every move that stays on the map is offered, and no two rings fall on one square. A step back leads to just where that move would have come from. Every square that fits is offered for Indigo.
 - **Every remark is true of the beat that it names,** in a flight whose every beat is one legal move. True means that someone who saw just the map, and the geese before and after the beat, would agree.
-- **The setter removes a remark only while the flight can still be deduced.** At each beat, every other move goes against a remark or runs out within the level's lookahead, which is in the table above. It follows that no other flight fits, and that's proved too. The count of false leads at any beat is within the level's limit. That they're counted rightly is only tested.
-- **The setter always finishes,** and doesn't panic. Nor does resuming a saved game or choosing a hint. That leaves out running out of memory or stack, and the search is at most four calls deep.
-- **What's pinned always agrees with the remarks so far.** Unless it's crossed out, a move is refused just when it leaves the map or goes against a remark, and the remark that the turtle objects with is one that it makes false.
-- **A pin never costs more pins than a wrong turn can have, unless you've said yes to a question first.** The count of pins at stake is just those that would go, and backing out of a dead end never calls for the question. That the page shows that count, asks at no other time, and heeds another tab are only tested.
+- **The setter removes a remark only while the flight can still be deduced.** At each beat, every other move goes against a remark or runs out within the level's lookahead, which is in the table above. In a Fog that holds both ways from the clearing, no wrong step reaches a take-off or a landing, and no second step fits either way from a wrong place. It follows that no other flight fits, from any take-off in a Fog, and that's proved too. The count of false leads at any beat is within the level's limit. A Fog's clearing is one of beats 4 to 7, names all three grounds, and has a list of two to four places, which are just those that fit. That the false leads are counted rightly, and that no place is listed twice, are only tested.
+- **The setter always finishes,** and doesn't panic. Nor does resuming a saved game or choosing a hint. That leaves out running out of memory or stack, and the search is at most four calls deep. About half of all flights have no fair clearing, so for a Fog it draws up to 200 and checks each. A seed that found none would get a spare flight, which is checked as the page is built. That each seed has a map of its own is only tested, on 200 of them.
+- **What's pinned always agrees with the remarks so far.** A Fog's two ends make one legal flight, with each remark true of its own beat. Unless it's crossed out, a move or a place is refused just when it leaves the map or goes against a remark, and the remark that the turtle objects with is one that it makes false.
+- **A pin never costs more pins than a wrong turn can have, unless you've said yes to a question first.** For a place, that's three. The count of pins at stake is just those that would go, a step leaves the other end alone, and backing out of a dead end or a wrong place never calls for the question. That the page shows that count, asks at no other time, and heeds another tab are only tested.
 - **A puzzle counts as solved just when the pins are the setter's flight.** A level is marked solved just when its saved moves pin that flight, whatever has been saved.
-- **Saving loses nothing.** An attempt's notes give back the same pins, crosses and tally, and a save is refused just when the saved notes aren't the ones that it started from. A save puts its puzzle at the front of the logbook, and keeps the notes on the first 399 that were there. Writing them as JSON, the browser's storage and the order of the others are only tested.
-- **A hint never recommends a wrong move or warns against the right one,** and its reason is true, down to the beat at which a dead end runs out. Taking it keeps the pins as far as they're right, pins nothing wrong, and never crosses out its beat's right move. It crosses out or puts back just the moves that it names. That hints alone finish a puzzle is only tested.
+- **Saving loses nothing.** An attempt's notes give back the same place, pins, crosses and tally, and a save is refused just when the saved notes aren't the ones that it started from. A save puts its puzzle at the front of the logbook, and keeps the notes on the first 399 that were there. Writing them as JSON, the browser's storage and the order of the others are only tested.
+- **A hint never recommends a wrong move or place, or warns against the right one,** and its reason is true, down to the step at which a dead end runs out. The places that it draws are just those that fit. With the right place pinned, a wrong pin at either end comes first, and otherwise it keeps to your end until that's finished. Taking it keeps the pins as far as they're right, pins nothing wrong, and never crosses out its beat's right move. It crosses out or puts back just the moves or the place that it names. That hints alone finish a puzzle, the order of those about places, and the beats' numbers in his speeches are only tested.
 - **No aside or silence comes twice in a puzzle.** That every silent beat has its line, and that none pleads ignorance, are only tested. The code that chooses them is given the remarks and nothing else, and that their words give nothing away was checked by reading them.
 
 The proofs stop at these rules' answers, and otherwise say nothing of a call that doesn't return. That the page asks the right rule, and all that it then says and draws, are only tested, as is the rest:
 
-- A slow solver, which shares no code for moves or remarks, finds the setter's flight and no other, and counts the same false leads.
-- No remark that's left could go without breaking the deduction or the limit on false leads.
+- A slow solver, which shares no code for moves or remarks, finds the setter's flight and no other, and counts the same false leads. For Fogs 0 to 199 it searches from every take-off.
+- No remark that's left could go without breaking the deduction or the limit on false leads, apart from a clearing's three.
+- A Fog opens with no square drawn or named, and at each step of Fog 1 the paths, the commentary and the readout show only what's pinned.
+- A logbook from before the Fog still opens. The reverse isn't so: the older page takes a logbook with a Fog in it for a damaged one.
 - A seed keeps its puzzle. Saved games and shared links hold only a seed, so seeds.tests pins down 156 puzzles at each level, and opens six of each in the browser. A change that fails there would break people's links and games.
 - The pictures agree with the words. Tests read back all 26 remarks with their pictures, each ring with its arrow, the arcs, the readout, the help's pictures, and the scenery and water on every square.
 - At every beat of a flight, at a laptop's size, older pins are small, and their numbers stand off the rings' marks. How faint they look was judged by eye.
@@ -87,17 +92,18 @@ It's all in site/src, with each file's tests and styles beside it.
 
 | | Files |
 |-|-|
-| The rules | stick, land, remark, clues, deduction |
+| The rules | stick, land, remark, clues, deduction, outward |
 | Setting a puzzle | route, setter |
-| Playing one | attempt, hint, logbook |
+| Playing one | attempt, hint, place_hint, logbook |
 | Words and geometry | words, speech, motion |
 | State | address, game, animation, keys |
-| Views | app, masthead, board, scenery, survey, paths, fliers, targets, arrows, commentary, narrator, readout, controls, finale, help |
+| Views | app, masthead, board, scenery, survey, paths, fliers, targets, placing, arrows, ends, commentary, narrator, readout, controls, finale, help |
 
 The page uses Stet's look, icons, dialog, popover, toasts and shortcuts. It leaves out these parts:
 
 - widgets/menus' Menu, since its arrow keys and typing would clash with the game's. The phone's menu is a popover.
-- widgets/tabs, since the levels are links, and the arrow keys belong to the geese.
+- widgets/tabs, since the levels are links, a Fog's ends share one panel, and the arrow keys belong to the geese.
+- widgets/list_keys, since it moves along a list, and placing the geese moves over a grid with the game's own keys.
 - extra/data_table, since the commentary is a list in a fixed order, with nothing to sort or filter. Nor does it suit the map's table, which is never seen and needs a header for each row. Its grid would take the geese's arrow keys.
 - extra/undo, since Back and Forward move along the pins, and shouldn't take back a grumble or a cross.
 - extra/zoomable and extra/panes, since the whole map has to stay in view.
