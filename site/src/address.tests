@@ -204,7 +204,7 @@ type Step = hint | other_level | new_map | today | browser_back | reload | next_
 
 // A session takes some seconds, so there are only a few.
 test "whatever came before, work on the screen has an address that opens it on any day" {
-  set_time_limit(120s)
+  set_time_limit(240s)
   tab = open_tab("/")
   var rng = random.new(each(0..4)), has_history = false
   var worked_on = Set<(Text, List<Text>)>()

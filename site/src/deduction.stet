@@ -102,6 +102,11 @@ pub fn most_false_leads(clues: Clues, flight: [Beat], lookahead: Size) -> Int {
       every move in wrong { count_leads(clues, i, from, move, lookahead) == 0 }
     }
 
+    // This keeps the sum from overflowing.
+    prove every move in wrong {
+      0 <= count_leads(clues, i, from, move, lookahead) <= 9.pow(8)
+    }
+
     most = max(most, wrong.sum(move => count_leads(clues, i, from, move, lookahead)))
   }
 

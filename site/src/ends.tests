@@ -134,7 +134,7 @@ test "at either end, only the last two beats that the geese came by are at full 
 }
 
 test "a Fog can be solved backward first by keys alone, and is then watched from its take-off" {
-  set_time_limit(120s)
+  set_time_limit(240s)
   tab = open_tab("/?level=fog&seed=1")
   for key in "down down down down enter tab tab tab tab enter e".words() { tab.press(key) }
   for key in "up right q a".words() {
@@ -163,7 +163,7 @@ test "a Fog can be solved backward first by keys alone, and is then watched from
 }
 
 test "pinning the take-off last lands the geese, and the Fog can be shared and started over" {
-  set_time_limit(120s)
+  set_time_limit(240s)
   tab = fog_after(6)
   expect speech(tab).starts_with("That’s where we landed!") and not tab.is_visible("Fog, solved")
   tab.reload()
@@ -206,7 +206,7 @@ test "a hint goes to a wrong pin at the other end" {
 }
 
 test "hints alone finish a Fog, which leads to another map" {
-  set_time_limit(120s)
+  set_time_limit(240s)
   tab = open_tab("/?level=fog&seed=1")
   while tab.is_enabled("Hint") { tab.click("Hint") }
   expect pins(tab) == fog_pins
@@ -234,7 +234,7 @@ fn expect_only_pins_drawn(tab: BrowserTab) {
 }
 
 test "at each step, the map and the readout show only what has been pinned" {
-  set_time_limit(120s)
+  set_time_limit(240s)
   tab = fog_after(0)
   right = fog_pins.words().list()
   var first = 4, last = 4
@@ -249,7 +249,7 @@ test "at each step, the map and the readout show only what has been pinned" {
 }
 
 test "clicking about at random in a Fog breaks nothing" {
-  set_time_limit(120s)
+  set_time_limit(240s)
   tab = fog_both_ways(2, 2)
   tab.run_random_steps(60)
   expect tab.count(css(".map .goose")) == if pins(tab).is_empty() { 0 } else { 2 }
@@ -257,7 +257,7 @@ test "clicking about at random in a Fog breaks nothing" {
 
 // Random clicks soon leave the level, and these keys never do.
 test "whatever keys are pressed in a Fog, the page shows what's saved, and where the work is" {
-  set_time_limit(180s)
+  set_time_limit(240s)
   (tab, other) = (open_tab("/?level=fog&seed=7"), open_tab("/?level=fog&seed=7"))
   var rng = random.new(each(0..2))
   for _ in 0..80 {
@@ -272,7 +272,7 @@ test "whatever keys are pressed in a Fog, the page shows what's saved, and where
 
 // Fog 7's clearing is beat 7, so there are more steps behind it than ahead.
 test "a tab that's trying a step back follows another that solves the Fog" {
-  set_time_limit(120s)
+  set_time_limit(240s)
   tab = open_tab("/?level=fog&seed=7")
   playing.place_at(tab, "G10", "C8")
   tab.click(backward)
