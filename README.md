@@ -29,6 +29,15 @@ Another move on an earlier beat lets go of the pins from there on. The page asks
 
 Each day has a puzzle at each level, and "New map" draws another seed. An address such as `?level=errand&seed=1` always opens the same puzzle. Once you've worked on a day's puzzle, its seed goes into the address, so that a reload or Back finds it on a later day too. The browser keeps your work on the last 400 that you've played. Tabs share that work, and one that has fallen behind catches up in place of making its move.
 
+### Dead ends
+
+**Dead end**, or the D key, takes back the pin that the geese are at, with any beyond it, and crosses out its move. The geese go to the pin before. In a Fog it works at either end, and at the clearing it takes back the place with all its steps, crosses it out, and offers the places again. It's disabled at a given take-off, while you're placing, and once the puzzle is solved. A key that's held down counts as one press.
+
+- **Crossing something out never leaves it pinned.** Crossing out the ring of a pinned move or place does the same to that pin. Rubbing out the cross pins nothing, and other crosses stay.
+- **Backing out is free.** It never counts as a grumble or a hint, and it's saved like any move.
+- The turtle names what was crossed out, in the same words for a right pin as for a wrong one. If that leaves every ring crossed, he says so too.
+- **One slip can't lose the flight.** If more pins would go than a wrong turn can have, the page asks first, as it does for another move or place. So a real dead end always takes one press, and so does a single pin, even on a Hop.
+
 ### The Fog
 
 Nobody saw a Fog's take-off, and it opens with no geese on the map. One of beats 4 to 7 is the *clearing*, where the turtle names the ground under all three. A *place* is a square for each goose, a stick apart, and two to four places fit the clearing.
@@ -51,6 +60,9 @@ Nobody saw a Fog's take-off, and it opens with no geese on the map. One of beats
 - **A day's seed goes into the address once there's work,** so a bookmark that's made after the first move keeps opening that day.
 - **There's no list of unfinished puzzles.** An earlier one is saved, and its address leads back to it.
 - **A damaged logbook starts afresh,** and its old text is kept under "two-geese.unread".
+- **Dead end asks before it lets go of many pins,** though its ticket mentions no question. Otherwise a slip of the finger from F to D, or a right-click at the take-off, would lose a whole flight for good. It doesn't ask about one pin, since the cross shows which that was.
+- **A pin that an older page saved with a cross on it opens with both,** so that no work is lost. Dead end takes it back, or the cross can be rubbed out.
+- **For a place, "every ring" means Indigo's rings round that square of Saffron's.** Crossing out the ring leaves her square picked, and Dead end doesn't pick one.
 - A remark about the ground is about where its beat ends.
 - "A goose is over a pond" allows both to be, though he says it only when just one is.
 
