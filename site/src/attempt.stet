@@ -32,8 +32,8 @@ pub type Attempt {
   pub readonly place: Stick?,
   forward: List<Beat> = [],
   backward: List<Beat> = [],
-  pub crosses: List<Cross> = [],
-  pub crossed_places: List<Stick> = [],
+  pub readonly crosses: List<Cross> = [],
+  pub readonly crossed_places: List<Stick> = [],
 
   // Whether a hint has drawn the places that fit.
   pub shows_places: Bool = false,
@@ -288,10 +288,6 @@ pub fn Attempt.pin(edit self, way: Way, index: Size, move: Move, is_agreed: Bool
   true
 }
 
-pub fn Attempt.unpin_from(edit self, way: Way, index: Size) {
-  if way == :forward { @forward.truncate(index) } else { @backward.truncate(index) }
-}
-
 // The place is a pin too.
 fn Attempt.count_pins(self) -> Int {
   if @place is none { 0 } else { 1 + @forward.size + @backward.size }
@@ -335,12 +331,6 @@ pub fn Attempt.pin_place(edit self, place: Stick, is_agreed: Bool = false) -> Bo
   if not outward.fits(@puzzle.clues, @puzzle.clearing, place) { return false }
   if place != @place { self = Attempt { ..self, place, forward: [], backward: [] } }
   true
-}
-
-pub fn Attempt.unpin_place(edit self) {
-  proved require @puzzle.clearing > 0
-
-  self = Attempt { ..self, place: none, forward: [], backward: [] }
 }
 
 // A saved tally may be any number, so one that can go no higher stays as it is.
@@ -392,11 +382,23 @@ pub fn Attempt.is_crossed(self, way: Way, index: Size, move: Move) -> Bool {
   @crosses.has(@cross(way, index, move))
 }
 
+pub fn Attempt.is_pinned(self, way: Way, index: Size, move: Move) -> Bool {
+  @pinned(way).get(index)?.move == move
+}
+
+// Crossing out a move that's pinned takes it back, with the steps beyond it.
 pub fn Attempt.set_crossed(edit self, way: Way, index: Size, move: Move, is_crossed: Bool) {
-  claim identical(self, Attempt { ..old self, crosses: @crosses })
+  spec before = old @pinned(way)
+  claim @pinned(way)
+    == if is_crossed and before.get(index)?.move == move { before[..index] } else { before }
+  claim @differs_only_in_pins(Attempt { ..old self, crosses: @crosses }, way)
   claim every other: Cross {
     @crosses.has(other)
       == if other == @cross(way, index, move) { is_crossed } else { (old @crosses).has(other) }
+  }
+
+  if is_crossed and @is_pinned(way, index, move) {
+    if way == :forward { @forward.truncate(index) } else { @backward.truncate(index) }
   }
 
   cross = @cross(way, index, move)
@@ -414,11 +416,28 @@ pub fn Attempt.cross(self, way: Way, index: Size, move: Move) -> Cross {
   }
 }
 
+// Crossing out the place that's pinned takes back every pin.
 pub fn Attempt.set_place_crossed(edit self, place: Stick, is_crossed: Bool) {
-  claim identical(self, Attempt { ..old self, crossed_places: @crossed_places })
+  require @puzzle.clearing > 0
+  claim if is_crossed and place == old @place {
+    identical(self, Attempt {
+      ..old self,
+      crossed_places: @crossed_places,
+      place: none,
+      forward: [],
+      backward: [],
+    })
+  } else {
+    identical(self, Attempt { ..old self, crossed_places: @crossed_places })
+  }
+
   claim every other: Stick {
     @crossed_places.has(other)
       == if other == place { is_crossed } else { (old @crossed_places).has(other) }
+  }
+
+  if is_crossed and place == @place {
+    self = Attempt { ..self, place: none, forward: [], backward: [] }
   }
 
   @crossed_places.retain(other => other != place)

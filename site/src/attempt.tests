@@ -181,3 +181,17 @@ test "a saved place is kept only if it fits, and only in a Fog" {
   expect pins(resume(sample.fog(), notes)) == ""
   expect resume(fresh().puzzle, Notes { ..notes, moves: [] }) == fresh()
 }
+
+test "crossing out a pinned step takes back its own side from there, and rubbing out pins nothing" {
+  (way, left) =
+    each((Way.forward, "G7-C9 H7-D9 H6-D8 H5-D7"), (Way.backward, "H7-D9 H6-D8 H5-D7 I5-E7"))
+  var work = sample.pinned_from(4, 8)
+  move = work.pinned(way)[1].move
+  for other in stick.all_moves.filter(it => it != move) { work.set_crossed(way, 1, other, true) }
+  work.set_crossed(way, 1, move, false)
+  expect pins(work) == "G7-C9 H7-D9 H6-D8 H5-D7 I5-E7"
+  work.set_crossed(way, 1, move, true)
+  expect pins(work) == left and work.crosses.size == 8
+  work.set_crossed(way, 1, move, false)
+  expect pins(work) == left and work.crosses.size == 7
+}

@@ -7,6 +7,7 @@ import ./hint { Hint }
 import ./logbook { Logbook }
 import ./place_hint { PlaceHint }
 import ./remark { Beat, Remark }
+import ./speech { Speech }
 import ./stick { Move, Square, Stick, Way }
 import ./words
 
@@ -16,6 +17,7 @@ pub type News =
   | misplaced(Stick, Remark)
   | hinted(Hint)
   | hinted_place(PlaceHint)
+  | backed_out(Speech)
   | landed
 
 // What a ring stands for.
@@ -280,12 +282,29 @@ pub fn is_crossed(choice: Choice) -> Bool {
 
 pub fn toggle_cross(choice: Choice) {
   var changed = copy @work
+  is_crossing = not is_crossed(choice)
   match choice {
-    :move(move) => changed.set_crossed(@way, @step, move, not is_crossed(choice))
-    :place(place) => changed.set_place_crossed(place, not is_crossed(choice))
+    :move(move) if is_crossing and changed.is_pinned(@way, @step, move) => return take_back(@step)
+    :place(place) if is_crossing and changed.place == place => return take_back_place(place)
+    :move(move) => changed.set_crossed(@way, @step, move, is_crossing)
+    :place(place) => changed.set_place_crossed(place, is_crossing)
   }
 
   if save(changed) { @news = none }
+}
+
+// Crosses out the step that's pinned at this index.
+fn take_back(index: Size) {
+  var changed = copy @work
+  beat = copy changed.pinned(@way)[index]
+  changed.set_crossed(@way, index, beat.move, true)
+  if save(changed) { @news = :backed_out(speech.backed_out(changed, @way, index, beat)) }
+}
+
+fn take_back_place(place: Stick) {
+  var changed = copy @work
+  changed.set_place_crossed(place, true)
+  if save(changed) { @news = :backed_out(speech.backed_out_of_place(changed, place)) }
 }
 
 // A hint takes the geese to the end that it's about.

@@ -204,10 +204,7 @@ pub fn Hint.apply(self, edit work: Attempt) {
   proof setter.the_right_steps_can_be_deduced(work.puzzle, @way)
   work.count_hint()
   match @advice {
-    :wrong_turn(beat) | :dead_end(beat, _) => {
-      work.unpin_from(@way, @index)
-      work.set_crossed(@way, @index, beat.move, true)
-    }
+    :wrong_turn(beat) | :dead_end(beat, _) => work.set_crossed(@way, @index, beat.move, true)
     :too_hasty(beat) => work.set_crossed(@way, @index, beat.move, false)
     :against(_, beats) => for beat in beats { work.set_crossed(@way, @index, beat.move, true) }
     :only_move(beat) => _ = work.pin(@way, @index, beat.move)

@@ -15,6 +15,7 @@ live saying = match game.news {
   some(:misplaced(place, said)) => speech.objection_to_place(place, said, game.puzzle)
   some(:hinted(given)) => speech.advice(given, game.puzzle)
   some(:hinted_place(given)) => speech.advice_on_place(given)
+  some(:backed_out(reply)) => reply
   else => if game.is_placing {
     speech.placing(game.work, game.picked)
   } else {

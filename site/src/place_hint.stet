@@ -104,10 +104,7 @@ pub fn PlaceHint.apply(self, edit work: Attempt) {
 
   work.count_hint()
   match self {
-    :wrong_place(place) | :dead_end(place, _) => {
-      work.unpin_place()
-      work.set_place_crossed(place, true)
-    }
+    :wrong_place(place) | :dead_end(place, _) => work.set_place_crossed(place, true)
     :fitting(_) => work.shows_places = true
     :too_hasty(place) => work.set_place_crossed(place, false)
     :only_place(place) => _ = work.pin_place(place)

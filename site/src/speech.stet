@@ -20,16 +20,9 @@ pub fn prompt(work: Attempt, way: Way, at: Size) -> Speech {
 
   if at == work.puzzle.steps(way).size { return Speech { mood: :pleased, text: at_an_end(way) } }
 
-  is_fog = work.puzzle.clearing > 0
-  is_stuck = work.options(way, at).all(beat => work.is_crossed(way, at, beat.move))
-  may_be_astray = at > 0 and work.puzzle.lookahead > 0
-  text = if is_stuck and may_be_astray {
-    "You’ve crossed out every move from here. Perhaps you should go back a beat."
-  } else if is_stuck and is_fog {
-    "You’ve crossed out every move from here. Perhaps you should try another place."
-  } else if is_stuck {
-    "You’ve crossed out every move, and we certainly went somewhere. Rub one out."
-  } else if is_fog {
+  text = if way_out(work, way, at) is some(suggestion) {
+    suggestion
+  } else if work.puzzle.clearing > 0 {
     "That fits so far. {question(way, work.puzzle.beat_flown(way, at))}"
   } else if at == 0 {
     opening(work.puzzle.lookahead)
@@ -37,6 +30,39 @@ pub fn prompt(work: Attempt, way: Way, at: Size) -> Speech {
     "Yes, I remember that. Now, where did we go on beat {at + 1}?"
   } else {
     "That fits what I’ve said so far. Where did we go on beat {at + 1}?"
+  }
+
+  Speech { text }
+}
+
+// What he suggests once every ring is crossed out. It's none until then.
+fn way_out(work: Attempt, way: Way, at: Size) -> Text? {
+  if not work.options(way, at).all(beat => work.is_crossed(way, at, beat.move)) { return none }
+  if at > 0 and work.puzzle.lookahead > 0 {
+    "You’ve crossed out every move from here. Perhaps you should go back a beat."
+  } else if work.puzzle.clearing > 0 {
+    "You’ve crossed out every move from here. Perhaps you should try another place."
+  } else {
+    "You’ve crossed out every move, and we certainly went somewhere. Rub one out."
+  }
+}
+
+// What he says once a pin has been crossed out. He never lets on whether it was right.
+pub fn backed_out(work: Attempt, way: Way, index: Size, beat: Beat) -> Speech {
+  step = step_name(way, work.puzzle.reached(way, index + 1))
+  var text = "If you say so. I’ve crossed out “{deed(beat, way)}” for {step}."
+  if way_out(work, way, index) is some(suggestion) { text.add(" {suggestion}") }
+  Speech { text }
+}
+
+pub fn backed_out_of_place(work: Attempt, place: Stick) -> Speech {
+  var text = "If you say so. I’ve crossed out “{words.place(place)}”."
+  if stick.sticks_from(place.saffron).all(ring => work.crossed_places.has(ring)) {
+    text.add(
+      " You’ve crossed out every ring for Indigo from there. Try another square for Saffron."
+    )
+  } else {
+    text.add(" Where else could we have been on beat {work.puzzle.clearing}?")
   }
 
   Speech { text }
@@ -122,7 +148,7 @@ fn spot(square: Square, land: Land) -> Text { "{ground_name(land.at(square))} at
 pub fn advice(given: Hint, puzzle: Puzzle) -> Speech {
   (way, is_forward) = (given.way, given.way == :forward)
   number = puzzle.reached(way, given.index + 1)
-  step = if is_forward { "beat {number}" } else { "the step back to {beat_name(number)}" }
+  step = step_name(way, number)
   text = match given.advice {
     :wrong_turn(beat) => {
       pin = if is_forward { "Beat {number}" } else { "The step back to beat {number}" }
@@ -138,6 +164,11 @@ pub fn advice(given: Hint, puzzle: Puzzle) -> Speech {
   }
 
   Speech { text }
+}
+
+// The step that pins the beat with this number.
+fn step_name(way: Way, number: Int) -> Text {
+  if way == :forward { "beat {number}" } else { "the step back to {beat_name(number)}" }
 }
 
 fn beat_name(number: Int) -> Text {

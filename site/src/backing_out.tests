@@ -1,0 +1,116 @@
+// Taking back a pin by crossing it out.
+import test_tabs { BrowserTab, css, open_tab }
+import ./playing { current_beat, errand_after, fog_after, migration_after, pins, speech, tally }
+
+with test_tabs
+
+const three_beats = "G9-I5 H9-J5 F7-J5 F3-J5"
+
+// Migration 7, with three right pins and then three wrong ones.
+fn wrong_turn() -> BrowserTab {
+  tab = migration_after(3)
+  for target in ["Saffron to F7", "Saffron to F3", "Indigo to H7"] { tab.click(target) }
+  tab
+}
+
+fn crossed(tab: BrowserTab) -> List<Text> {
+  List.filled_by(
+    tab.count(css(".crossed")),
+    i => tab.name_of(css(":nth-child({i + 1} of .crossed)")),
+  )
+}
+
+type Means = mouse | keys | touch
+
+fn cross_out(tab: BrowserTab, ring: Str, means: Means) {
+  match means {
+    :mouse => tab.right_click(ring)
+    :keys => {
+      tab.focus(ring)
+      tab.press("x")
+    }
+    :touch => for target in [ring, "Cross out"] { tab.tap(target) }
+  }
+}
+
+test "crossing out a pinned move's ring takes it back with those beyond, by any means" {
+  set_time_limit(120s)
+  tab = wrong_turn()
+  for _ in 0..3 { tab.click("Back") }
+  cross_out(tab, "Saffron to F7", Means.all[each(0..3)])
+  expect pins(tab) == three_beats and crossed(tab) == ["Saffron to F7"]
+  expect speech(tab)
+    == "If you say so. I’ve crossed out “Saffron swings anticlockwise to F7” for beat 4."
+  expect tab.is_disabled("Forward") and tally(tab) == "0 grumbles, 0 hints"
+
+  // The moves that were beyond it have no crosses.
+  tab.right_click("Saffron to F7")
+  expect pins(tab) == three_beats and speech(tab).starts_with("That fits")
+  for target in ["Saffron to F7", "Saffron to F3", "Indigo to H7"] {
+    expect crossed(tab) == []
+    tab.click(target)
+  }
+
+  expect current_beat(tab) == "7"
+}
+
+test "crossing out another ring leaves the pins alone" {
+  tab = wrong_turn()
+  for _ in 0..3 { tab.click("Back") }
+  tab.right_click("Indigo to J1")
+  expect pins(tab) == "{three_beats} F7-J5 F3-J5 F3-H7" and crossed(tab) == ["Indigo to J1"]
+  expect speech(tab).starts_with("That fits")
+}
+
+test "crossing out the pinned place's ring takes back both ends, by any means" {
+  set_time_limit(120s)
+  tab = fog_after(1)
+  for target in [playing.backward, "Saffron from E10", "Place the geese", "Saffron at E9"] {
+    tab.click(target)
+  }
+
+  tab.right_click("Indigo at C5")
+  expect pins(tab) == "E10-I8 E9-I7 E5-I7"
+  cross_out(tab, "Indigo at I7", Means.all[each(0..3)])
+  expect pins(tab) == "" and crossed(tab) == ["Indigo at C5", "Indigo at I7"]
+  expect speech(tab)
+    == "If you say so. I’ve crossed out “Saffron at E9, Indigo at I7”. Where else could we have been on beat 4?"
+  tab.right_click("Indigo at I7")
+  expect pins(tab) == "" and tally(tab) == "0 grumbles, 0 hints"
+  tab.click("Indigo at I7")
+  expect pins(tab) == "E9-I7"
+}
+
+test "the turtle says when the pin's ring was the last one left" {
+  tab = errand_after(1)
+  tab.click("Back")
+  for name in ["D5", "E6", "C6", "B4", "H6"] { tab.right_click("Saffron to {name}") }
+  for target in ["Indigo to H4", "Indigo to B2", "Saffron to D7"] { tab.right_click(target) }
+  expect speech(tab)
+    == "If you say so. I’ve crossed out “Both geese fly south” for beat 1. You’ve crossed out every move, and we certainly went somewhere. Rub one out."
+
+  fog = fog_after(0)
+  for target in ["Back", "Saffron at E9"] { fog.click(target) }
+  for name in ["C5", "G5", "A7", "I7"] { fog.right_click("Indigo at {name}") }
+  expect speech(fog).ends_with(
+    "I7”. You’ve crossed out every ring for Indigo from there. Try another square for Saffron."
+  )
+}
+
+// In Errand 1, the old page saved this after two pins, and then a cross on the first.
+const pinned_and_crossed = `{"entries":[{"edition":{"level":"errand","seed":1},"notes":{"moves":[{"glide":"south"},{"swing":["saffron","anticlockwise"]}],"crosses":[{"index":0,"saffron":{"x":3,"y":5},"indigo":{"x":5,"y":1},"move":{"glide":"south"}}],"grumbles":0,"hints":0}}]}`
+
+fn old_errand() -> BrowserTab {
+  tab = open_tab("/?level=errand&seed=1")
+  tab.store(:local, "two-geese", pinned_and_crossed)
+  tab.reload()
+  tab
+}
+
+test "a pin that was saved with a cross on it opens with both, and outlasts the cross" {
+  tab = old_errand()
+  for _ in 0..2 { tab.click("Back") }
+  expect pins(tab) == "D6-F2 D7-F3 H7-F3" and crossed(tab) == ["Saffron to D7", "Indigo to F3"]
+  tab.right_click("Saffron to D7")
+  expect pins(tab) == "D6-F2 D7-F3 H7-F3" and crossed(tab) == []
+}
