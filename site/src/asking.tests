@@ -160,3 +160,35 @@ test "accepting still pins the move after another tab has played some other puzz
   tab.click("Let them go")
   expect pins(tab) == "D6-F2 D7-F3 H7-F3 H7-D5 H3-D5"
 }
+
+test "a slip that crosses out the first of ten pins asks before it lets go of them" {
+  set_time_limit(120s)
+  tab = migration_after(10)
+  tab.click(take_off)
+  saved = tab.stored(:local, "two-geese")
+  tab.right_click("Saffron to H9")
+  expect question(tab) == "Let go of 10 pins?"
+  expect tab.has_text(css("dialog"), "east” would take back all that you’ve pinned from beat 1 on.")
+  tab.click("Keep my pins")
+  expect pins(tab) == ten_pins and tab.stored(:local, "two-geese") == saved
+  tab.right_click("Saffron to H9")
+  tab.click("Let them go")
+  expect pins(tab) == "G9-I5" and tab.name_of(css(".crossed.saffron")) == "Saffron to H9"
+}
+
+test "crossing out a place asks about four pins, and does nothing if another tab has played meanwhile" {
+  set_time_limit(120s)
+  tab = playing.fog_after(3)
+  for target in ["Place the geese", "Saffron at E9"] { tab.click(target) }
+  tab.right_click("Indigo at I7")
+  expect question(tab) == "Let go of 4 pins?"
+  reply = each("no", "yes", "too late")
+  if reply == "too late" {
+    other = open_tab("/?level=fog&seed=1")
+    for _ in 0..2 { other.right_click("Saffron to F6") }
+  }
+
+  tab.click(if reply == "no" { "Keep my pins" } else { "Let them go" })
+  expect pins(tab) == if reply == "yes" { "" } else { "E9-I7 E5-I7 F5-J7 F5-J3" }
+  expect tab.count(css(".crossed")) == if reply == "yes" { 1 } else { 0 }
+}

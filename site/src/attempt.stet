@@ -289,7 +289,7 @@ pub fn Attempt.pin(edit self, way: Way, index: Size, move: Move, is_agreed: Bool
 }
 
 // The place is a pin too.
-fn Attempt.count_pins(self) -> Int {
+pub fn Attempt.count_pins(self) -> Int {
   if @place is none { 0 } else { 1 + @forward.size + @backward.size }
 }
 
@@ -302,7 +302,11 @@ pub fn Attempt.pins_at_stake_for(self, place: Stick) -> Int {
 }
 
 // A wrong place can have one step on each side of it.
-pub fn Attempt.should_ask_for(self, place: Stick) -> Bool { @pins_at_stake_for(place) > 3 }
+const most_pins_of_a_wrong_place = 3
+
+pub fn Attempt.should_ask_for(self, place: Stick) -> Bool {
+  @pins_at_stake_for(place) > most_pins_of_a_wrong_place
+}
 
 pub proof fn leaving_a_wrong_place_never_asks(work: Attempt, place: Stick) {
   require work.place != work.puzzle.place()
@@ -386,8 +390,22 @@ pub fn Attempt.is_pinned(self, way: Way, index: Size, move: Move) -> Bool {
   @pinned(way).get(index)?.move == move
 }
 
+// Whether crossing the move out would let go of more pins than a wrong turn can have. One pin is
+// never worth a question, even on a Hop, since the cross shows which it was.
+pub fn Attempt.should_ask_to_cross(self, way: Way, index: Size, move: Move) -> Bool {
+  @is_pinned(way, index, move) and @pinned(way).size - index > max(@puzzle.lookahead, 1)
+}
+
 // Crossing out a move that's pinned takes it back, with the steps beyond it.
-pub fn Attempt.set_crossed(edit self, way: Way, index: Size, move: Move, is_crossed: Bool) {
+pub fn Attempt.set_crossed(
+  edit self,
+  way: Way,
+  index: Size,
+  move: Move,
+  is_crossed: Bool,
+  is_agreed: Bool = false,
+) {
+  proved require is_agreed or not (is_crossed and @should_ask_to_cross(way, index, move))
   spec before = old @pinned(way)
   claim @pinned(way)
     == if is_crossed and before.get(index)?.move == move { before[..index] } else { before }
@@ -416,9 +434,19 @@ pub fn Attempt.cross(self, way: Way, index: Size, move: Move) -> Cross {
   }
 }
 
+pub fn Attempt.should_ask_to_cross_place(self, place: Stick) -> Bool {
+  place == @place and @count_pins() > most_pins_of_a_wrong_place
+}
+
 // Crossing out the place that's pinned takes back every pin.
-pub fn Attempt.set_place_crossed(edit self, place: Stick, is_crossed: Bool) {
+pub fn Attempt.set_place_crossed(
+  edit self,
+  place: Stick,
+  is_crossed: Bool,
+  is_agreed: Bool = false,
+) {
   require @puzzle.clearing > 0
+  proved require is_agreed or not (is_crossed and @should_ask_to_cross_place(place))
   claim if is_crossed and place == old @place {
     identical(self, Attempt {
       ..old self,

@@ -61,6 +61,25 @@ test "it asks just when more pins would go than the level allows" (seed: u16) {
   }
 }
 
+test "a cross asks just when more pins would go than the level allows, and never about one" {
+  (level, most) = each(
+    (setter.Level.hop, 1),
+    (setter.Level.errand, 1),
+    (setter.Level.crossing, 2),
+    (setter.Level.migration, 3),
+  )
+  puzzle = setter.set(level, 1)
+  work = resume(puzzle, Notes { moves: puzzle.flight[..5].map(beat => beat.move) })
+  for index in 0..=5 {
+    for move in stick.all_moves {
+      var changed = copy work
+      changed.set_crossed(:forward, index, move, true, is_agreed: true)
+      lost = 5 - changed.pinned(:forward).size
+      expect work.should_ask_to_cross(:forward, index, move) == (lost > most)
+    }
+  }
+}
+
 test "a cross belongs to one move of one beat, and can be rubbed out" {
   var attempt = fresh()
   expect attempt.pin(:forward, 0, right_moves(attempt)[0])

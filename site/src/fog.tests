@@ -106,7 +106,7 @@ test "whatever is done to a Fog is saved, and hints alone then finish it" (
   for act in acts {
     match act {
       :place(n) => _ = work.pin_place(places[n % places.size], is_agreed: true)
-      :cross_place(n) => work.set_place_crossed(places[n % places.size], true)
+      :cross_place(n) => work.set_place_crossed(places[n % places.size], true, is_agreed: true)
       :pin(way, move) => if work.place is not none {
         _ = work.pin(way, work.pinned(way).size, move)
       }

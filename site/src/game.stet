@@ -222,9 +222,12 @@ action pin(move: Move) {
   }
 }
 
-fn warning(beat: Beat) -> Text {
-  beyond = "from beat {@at + @outward} {if @way == :forward { "on" } else { "back" }}"
-  "“{words.deed(beat, @way)}” would replace all that you’ve pinned {beyond}."
+fn warning(beat: Beat) -> Text { "“{words.deed(beat, @way)}” would replace {pins_from(@step)}." }
+
+// The step at this index and those beyond it, in words.
+fn pins_from(index: Size) -> Text {
+  onward = if @way == :forward { "on" } else { "back" }
+  "all that you’ve pinned from beat {@puzzle.reached(@way, index + 1)} {onward}"
 }
 
 fn ask_to_let_go(count: Int, detail: Str) -> Bool {
@@ -293,17 +296,49 @@ pub fn toggle_cross(choice: Choice) {
   if save(changed) { @news = none }
 }
 
-// Crosses out the step that's pinned at this index.
-fn take_back(index: Size) {
-  var changed = copy @work
-  beat = copy changed.pinned(@way)[index]
-  changed.set_crossed(@way, index, beat.move, true)
-  if save(changed) { @news = :backed_out(speech.backed_out(changed, @way, index, beat)) }
+// Crosses out the step that's pinned at this index. It's asked about as another move would be.
+action take_back(index: Size) {
+  skip if running
+
+  (toward, from, seen) = (@way, @at, copy @work)
+  beat = seen.pinned(toward)[index]
+  if not seen.should_ask_to_cross(toward, index, beat.move) {
+    save_cross(seen, toward, index, beat, is_agreed: false)
+  } else if await ask_to_let_go(
+    seen.pinned(toward).size - index,
+    "Crossing out “{words.deed(beat, toward)}” would take back {pins_from(index)}.",
+  ) {
+    if @way == toward and @at == from and @work == seen {
+      save_cross(seen, toward, index, beat, is_agreed: true)
+    }
+  }
 }
 
-fn take_back_place(place: Stick) {
-  var changed = copy @work
-  changed.set_place_crossed(place, true)
+fn save_cross(take changed: Attempt, way: Way, index: Size, beat: Beat, is_agreed: Bool) {
+  proved require is_agreed or not changed.should_ask_to_cross(way, index, beat.move)
+
+  changed.set_crossed(way, index, beat.move, true, is_agreed)
+  if save(changed) { @news = :backed_out(speech.backed_out(changed, way, index, beat)) }
+}
+
+action take_back_place(place: Stick) {
+  skip if running
+
+  (was_placing, seen) = (@is_placing, copy @work)
+  if not seen.should_ask_to_cross_place(place) {
+    save_place_cross(seen, place, is_agreed: false)
+  } else if await ask_to_let_go(
+    seen.count_pins(),
+    "Crossing out “{words.place(place)}” would take back all that you’ve pinned, at both ends.",
+  ) {
+    if @is_placing == was_placing and @at == @home and @work == seen { save_place_cross(seen, place, is_agreed: true) }
+  }
+}
+
+fn save_place_cross(take changed: Attempt, place: Stick, is_agreed: Bool) {
+  proved require is_agreed or not changed.should_ask_to_cross_place(place)
+
+  changed.set_place_crossed(place, true, is_agreed)
   if save(changed) { @news = :backed_out(speech.backed_out_of_place(changed, place)) }
 }
 
