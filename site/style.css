@@ -28,14 +28,19 @@ html, body { background: var(--paper) }
 .page {
   --board: min(max(100dvh - 6rem, 20rem), 54vw, 54rem);
 
+  display: flex;
+  flex-direction: column;
   max-width: calc(var(--board) + 36rem);
+
+  /* The panel is as tall as the map would be in a wide window, and the commentary takes it up. */
+  min-height: calc(min(100dvh, 60rem) - 0.75rem);
   margin: 0 auto;
   padding: 0 1.25rem 1rem;
 }
 
-main { display: grid; grid-template: minmax(var(--board), auto) / var(--board) minmax(0, 1fr); gap: 1.5rem }
+main { display: grid; flex: 1; grid-template: minmax(var(--board), auto) / var(--board) minmax(0, 1fr); gap: 1.5rem }
 
-.panel { display: flex; flex-direction: column; gap: 0.7rem; padding-top: var(--margin) }
+.panel { display: flex; flex-direction: column; gap: 0.7rem; padding-top: var(--margin); container-type: inline-size }
 .clues { display: flex; flex: 1; flex-direction: column; gap: 0.4rem }
 
 /* On a narrow screen the map goes on top, and the commentary gets whatever height is left. */
@@ -45,14 +50,12 @@ main { display: grid; grid-template: minmax(var(--board), auto) / var(--board) m
   .page {
     --board: min(100%, max(58dvh, 24rem));
 
-    display: flex;
-    flex-direction: column;
     max-width: 44rem;
     min-height: 100dvh;
     padding: 0 0.5rem 0.5rem;
   }
 
-  main { flex: 1; grid-template: auto 1fr / minmax(0, 1fr); gap: 0.5rem }
+  main { grid-template: auto 1fr / minmax(0, 1fr); gap: 0.5rem }
   .board { justify-self: center; width: var(--board); padding-right: 0.25rem }
   .panel { gap: 0.4rem; padding-top: 0 }
   .readout, .finale { order: -1 }

@@ -26,8 +26,13 @@ claim before game.save_place(_, _, is_agreed) { not is_agreed or dialog.confirm 
 claim never uses attempt.Attempt.pin_place except [game.save_place, place_hint.PlaceHint.apply]
 
 // The same goes for a cross that takes back pins.
-claim before game.save_cross(_, _, _, _, is_agreed) { not is_agreed or dialog.confirm returned true }
-claim before game.save_place_cross(_, _, is_agreed) { not is_agreed or dialog.confirm returned true }
+claim before game.save_cross(_, _, _, _, is_agreed) {
+  not is_agreed or dialog.confirm returned true
+}
+
+claim before game.save_place_cross(_, _, is_agreed) {
+  not is_agreed or dialog.confirm returned true
+}
 
 view Page() {
   <div class="page" on.keydown={keys.press(event)}>

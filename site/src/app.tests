@@ -118,3 +118,18 @@ test "Saffron's color is an orange, and Indigo's is a blue" {
   expect saffron.0 > saffron.1 > saffron.2
   expect indigo.2 > indigo.0 and indigo.2 > indigo.1
 }
+
+test "beside the map, the buttons keep to one line, and the commentary has the spare height" {
+  set_time_limit(120s)
+  tab = open_tab("/?level=fog&seed=1")
+  for (width, height) in [(900, 700), (780, 700), (1024, 768), (1160, 700), (1280, 800)] {
+    tab.resize(width, height)
+    buttons = tab.bounding_boxes(css(".controls button"))
+    expect buttons.all(
+      it => (it.y + it.height / 2.0 - buttons[0].y - buttons[0].height / 2.0).abs() < 1.0
+    )
+    expect tab.bounding_box(css("#commentary")).height >= 250.0
+    expect tab.bounding_box(css("html")).height <= F64(height)
+    expect not tab.overflows_horizontally(css("html, .controls"))
+  }
+}
