@@ -124,7 +124,8 @@ test "beside the map, the buttons keep to one line, and the commentary has the s
   tab = open_tab("/?level=fog&seed=1")
   for (width, height) in [(900, 700), (780, 700), (1024, 768), (1160, 700), (1280, 800)] {
     tab.resize(width, height)
-    buttons = tab.bounding_boxes(css(".controls button"))
+    buttons =
+      ["Back", "Forward", "Dead end", "Hint", "Start over"].map(label => tab.bounding_box(label))
     expect buttons.all(
       it => (it.y + it.height / 2.0 - buttons[0].y - buttons[0].height / 2.0).abs() < 1.0
     )

@@ -1,6 +1,8 @@
-// Taking back a pin by crossing it out.
-import test_tabs { BrowserTab, css, open_tab }
-import ./playing { current_beat, errand_after, fog_after, migration_after, pins, speech, tally }
+// Taking back a pin, by Dead end or by crossing out its ring.
+import test_tabs { BrowserTab, css, open_tab, wait }
+import ./playing {
+  current_beat, errand_after, fog_after, migration_after, pins, position, speech, tally,
+}
 
 with test_tabs
 
@@ -18,6 +20,128 @@ fn crossed(tab: BrowserTab) -> List<Text> {
     tab.count(css(".crossed")),
     i => tab.name_of(css(":nth-child({i + 1} of .crossed)")),
   )
+}
+
+// Where the readout has the geese, once the mouse is off the map.
+fn geese(tab: BrowserTab) -> Text {
+  tab.hover(css("h1"))
+  tab.texts(css(".readout :is(.saffron, .indigo)")).map(label => label.cut(' ').1 else "").join("-")
+}
+
+test "Dead end takes back the pin that the geese are at, and crosses it out for good" {
+  tab = errand_after(3)
+  for target in ["Saffron to H3", "Dead end"] { tab.click(target) }
+  expect speech(tab)
+    == "If you say so. I’ve crossed out “Saffron swings anticlockwise to H3” for beat 4."
+  for _ in 0..2 {
+    wait(1s)
+    expect pins(tab) == "D6-F2 D7-F3 H7-F3 H7-D5" and geese(tab) == "H7-D5"
+    expect position(tab, ".goose.saffron") == "450.0 390.0"
+    expect crossed(tab) == ["Saffron to H3"] and tab.count(css(".trail.saffron .leg")) == 2
+    expect tab.count(css(".preview")) == 0
+    expect tab.is_disabled("Forward") and tally(tab) == "0 grumbles, 0 hints"
+    tab.reload()
+  }
+}
+
+test "a held key backs out one beat, and the crosses beyond are kept" {
+  set_time_limit(120s)
+  tab = wrong_turn()
+  key = each("d", "enter")
+  if key == "enter" { tab.focus("Dead end") }
+  tab.key_down(key)
+  for _ in 0..3 { tab.key_repeat(key) }
+  tab.key_up(key)
+  expect pins(tab) == "{three_beats} F7-J5 F3-J5"
+  for _ in 0..2 { tab.press(key) }
+  expect pins(tab) == three_beats and geese(tab) == "F3-J5" and crossed(tab) == ["Saffron to F7"]
+  tab.right_click("Saffron to F7")
+  expect pins(tab) == three_beats and crossed(tab) == []
+  tab.click("Saffron to F7")
+  expect crossed(tab) == ["Saffron to F3"]
+}
+
+test "Dead end at an earlier pin takes those beyond it too, and lets go of the ring being tried" {
+  tab = wrong_turn()
+  for _ in 0..2 { tab.click("Back") }
+  tab.tap("Saffron to F3")
+  tab.click("Dead end")
+  expect pins(tab) == three_beats and crossed(tab) == ["Saffron to F7"]
+  expect tab.count(css(".aimed, .choices")) == 0
+}
+
+test "Dead end works backward in a Fog, and leaves the other end alone" {
+  tab = fog_after(1)
+  for target in [playing.backward, "Saffron from E10", "Indigo from G6", "Dead end"] {
+    tab.click(target)
+  }
+
+  expect pins(tab) == "E10-I8 E9-I7 E5-I7" and geese(tab) == "E10-I8"
+  expect tab.name_of(css(".ends [aria-pressed=true]")) == playing.backward
+  expect crossed(tab) == ["Indigo from G6"]
+  expect speech(tab)
+    == "If you say so. I’ve crossed out “Indigo swings clockwise from G6” for the step back to beat 2."
+}
+
+test "Dead end at the clearing takes back the place, and offers the places again" {
+  tab = open_tab("/?level=fog&seed=1")
+  playing.place_at(tab, "E5", "I7")
+  for target in [playing.backward, "Saffron from F5", "Dead end"] { tab.click(target) }
+  expect pins(tab) == "E5-I7" and crossed(tab) == ["Saffron from F5", "Indigo from J7"]
+  tab.tap("Saffron from F5")
+  tab.click("Dead end")
+  expect pins(tab) == "" and tab.count(css(".fliers, .trail, .preview, .choices")) == 0
+  expect tab.name_of(css(".ends [aria-pressed=true]")) == "Place the geese"
+  expect speech(tab).starts_with("If you say so. I’ve crossed out “Saffron at E5, Indigo at I7”.")
+  tab.click("Saffron at E5")
+  expect crossed(tab) == ["Indigo at I7"] and tally(tab) == "0 grumbles, 0 hints"
+}
+
+test "the turtle says the same of a right pin, and the next hint puts its ring back" {
+  tab = errand_after(1)
+  tab.click("Dead end")
+  expect pins(tab) == "D6-F2" and crossed(tab) == ["Saffron to D7", "Indigo to F3"]
+  expect speech(tab) == "If you say so. I’ve crossed out “Both geese fly south” for beat 1."
+  expect tab.count(css(".narrator.chatty")) == 1
+
+  // The button that had the focus is disabled now, and the keys still work.
+  tab.press("h")
+  expect crossed(tab) == [] and speech(tab).ends_with("so I’ve put it back.")
+}
+
+fn expect_no_way_to_back_out(tab: BrowserTab) {
+  (shown, saved) = (tab.screen(), tab.stored(:local, "two-geese"))
+  tab.press("d")
+  expect tab.is_disabled("Dead end")
+  expect tab.screen() == shown and tab.stored(:local, "two-geese") == saved
+}
+
+test "Dead end does nothing at a given take-off, while placing, or once the puzzle is solved" {
+  set_time_limit(120s)
+  fog = open_tab("/?level=fog&seed=1")
+  expect_no_way_to_back_out(fog)
+  playing.place_at(fog, "E9", "I7")
+  fog.click("Back")
+  expect_no_way_to_back_out(fog)
+
+  tab = errand_after(0)
+  expect_no_way_to_back_out(tab)
+  for target in [playing.errand[0], "Back"] { tab.click(target) }
+  expect_no_way_to_back_out(tab)
+  for target in playing.errand { tab.click(target) }
+  for _ in 0..=9 {
+    expect_no_way_to_back_out(tab)
+    tab.press("b")
+  }
+}
+
+test "a Fog's take-off is a pin like any other, until the puzzle is solved" {
+  tab = fog_after(0)
+  tab.click(playing.backward)
+  for target in playing.fog_backward { tab.click(target) }
+  tab.press("d")
+  expect pins(tab) == "D6-H8 D10-H8 E10-I8 E9-I7" and crossed(tab) == ["Indigo from F10"]
+  expect speech(tab).ends_with("from F10” for the step back to the take-off.")
 }
 
 type Means = mouse | keys | touch
@@ -113,4 +237,10 @@ test "a pin that was saved with a cross on it opens with both, and outlasts the 
   expect pins(tab) == "D6-F2 D7-F3 H7-F3" and crossed(tab) == ["Saffron to D7", "Indigo to F3"]
   tab.right_click("Saffron to D7")
   expect pins(tab) == "D6-F2 D7-F3 H7-F3" and crossed(tab) == []
+}
+
+test "Dead end takes back a pin that was saved with a cross on it, and keeps the cross" {
+  tab = old_errand()
+  for _ in 0..2 { tab.click("Dead end") }
+  expect pins(tab) == "D6-F2" and crossed(tab) == ["Saffron to D7", "Indigo to F3"]
 }

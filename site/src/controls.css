@@ -7,15 +7,19 @@
   .tally { font-size: 0.72rem; line-height: 1.15 }
 }
 
-@media (orientation: portrait) and (height < 50rem) {
-  button { min-height: 2.5rem; padding-block: 0 }
-  .tally { text-wrap: balance }
-}
-
 /* Where the panel is narrow, each button's word goes under its icon. */
 @container (width < 31.5rem) {
   .controls { gap: 0.25rem }
-  button { min-height: 2.5rem; padding-block: 0 }
+  button { min-height: 2.75rem; padding-block: 0 }
   button:not(.icon) { flex-direction: column; gap: 0.1rem; min-width: 2.75rem; padding-inline: 0.35rem; font-size: 0.75rem; line-height: 1.1 }
   .tally { font-size: 0.72rem; line-height: 1.15; text-wrap: balance }
+}
+
+@container (width < 21rem) {
+  .tally { flex-basis: 100%; order: 1 }
+}
+
+@media (orientation: portrait) and (height < 50rem) {
+  button { min-height: 2.5rem; padding-block: 0 }
+  .tally { text-wrap: balance }
 }

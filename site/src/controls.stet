@@ -13,6 +13,13 @@ pub view Controls() {
     <button disabled={not game.can_go_forward} on.click={game.go_forward()}>
       <Icon name={icons.redo_2}/>"Forward"
     </button>
+    <button
+      disabled={not game.can_back_out}
+      on.keydown.enter={if event.repeat { event.prevent_default() }}
+      on.click={game.back_out()}
+    >
+      <Icon name={icons.octagon_x}/>"Dead end"
+    </button>
     <button disabled={game.is_solved} on.click={game.take_hint()}>
       <Icon name={icons.lightbulb}/>"Hint"
     </button>

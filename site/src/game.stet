@@ -82,6 +82,9 @@ live outward = if @way == :forward { 1 } else { -1 }
 pub live can_go_back = @at != @home or (@home > 0 and not @is_placing)
 pub live can_go_forward = if @is_placing { @work.place is not none } else { @at != @end }
 
+// A given take-off is no pin of the player's.
+pub live can_back_out = not @is_solved and not @is_placing and (@step > 0 or @home > 0)
+
 // The ring that's under the pointer or has the focus.
 var hovered: Choice? = none
 
@@ -296,6 +299,12 @@ pub fn toggle_cross(choice: Choice) {
   if save(changed) { @news = none }
 }
 
+// Crosses out the pin that the geese are at.
+pub fn back_out() {
+  if not @can_back_out { return }
+  if @step > 0 { take_back(@step - 1) } else if @work.place is some(place) { take_back_place(copy place) }
+}
+
 // Crosses out the step that's pinned at this index. It's asked about as another move would be.
 action take_back(index: Size) {
   skip if running
@@ -317,8 +326,11 @@ action take_back(index: Size) {
 fn save_cross(take changed: Attempt, way: Way, index: Size, beat: Beat, is_agreed: Bool) {
   proved require is_agreed or not changed.should_ask_to_cross(way, index, beat.move)
 
+  shows_its_ring = @step == index
   changed.set_crossed(way, index, beat.move, true, is_agreed)
-  if save(changed) { @news = :backed_out(speech.backed_out(changed, way, index, beat)) }
+  if not save(changed) { return }
+  if not shows_its_ring { go_to_end() }
+  @news = :backed_out(speech.backed_out(changed, way, index, beat))
 }
 
 action take_back_place(place: Stick) {
@@ -338,8 +350,11 @@ action take_back_place(place: Stick) {
 fn save_place_cross(take changed: Attempt, place: Stick, is_agreed: Bool) {
   proved require is_agreed or not changed.should_ask_to_cross_place(place)
 
+  shows_its_ring = @is_placing
   changed.set_place_crossed(place, true, is_agreed)
-  if save(changed) { @news = :backed_out(speech.backed_out_of_place(changed, place)) }
+  if not save(changed) { return }
+  if not shows_its_ring { go_to_end() }
+  @news = :backed_out(speech.backed_out_of_place(changed, place))
 }
 
 // A hint takes the geese to the end that it's about.

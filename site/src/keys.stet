@@ -5,7 +5,7 @@ import ./placing
 import ./stick { Move }
 import ./targets
 
-pub type Order = aim(Move) | cross_out | back | forward | change_ends | place | hint
+pub type Order = aim(Move) | cross_out | back | forward | dead_end | change_ends | place | hint
 
 pub const commands: List<Command<Order>> = [
   Command { id: :aim(:glide(:north)), label: "Try flying north", keys: "up" },
@@ -27,6 +27,7 @@ pub const commands: List<Command<Order>> = [
   Command { id: :cross_out, label: "Cross out, or rub out a cross", keys: "x" },
   Command { id: :back, label: "Back a beat", keys: "b" },
   Command { id: :forward, label: "Forward a beat", keys: "f" },
+  Command { id: :dead_end, label: "Dead end: cross out the pin that you’re at", keys: "d" },
   Command { id: :change_ends, label: "Change ends, in a Fog", keys: "e" },
   Command { id: :place, label: "Place the geese again, in a Fog", keys: "p" },
   Command { id: :hint, label: "Hint", keys: "h" },
@@ -37,14 +38,15 @@ var listener = shortcuts.Listener()
 pub fn press(event: KeyEvent) {
   order = @listener.press(event, commands) else return
 
-  // A key that's held down mustn't run through the hints.
-  if event.repeat and order is :hint | :cross_out | :change_ends { return }
+  // A key that's held down mustn't run through the hints or the pins.
+  if event.repeat and order is :hint | :cross_out | :dead_end | :change_ends { return }
   match order {
     :aim(:glide(direction)) if game.is_placing => placing.move_cursor(direction)
     :aim(move) => targets.focus(move)
     :cross_out => if game.tried is some(choice) { game.toggle_cross(choice) }
     :back => game.go_back()
     :forward => game.go_forward()
+    :dead_end => game.back_out()
     :change_ends => game.work_toward(game.way.opposite())
     :place => game.place_again()
     :hint => game.take_hint()

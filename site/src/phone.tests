@@ -53,7 +53,7 @@ fn expect_all_in_view(tab: BrowserTab, size: (Int, Int)) {
     expect is_inside(part, window) and not parts[..index].any(other => other.overlaps(part))
   }
 
-  expect ["Back", "Forward", "Hint"].all(label => tab.is_visible(label))
+  expect ["Back", "Forward", "Dead end", "Hint", "Start over"].all(label => tab.is_visible(label))
   expect min(parts[0].width, parts[0].height) >= 260.0 and lines_in_view(tab) >= 4
 
   // The take-off's row has a flag in place of its 0.
@@ -158,6 +158,44 @@ test "a Fog can be solved forward first by touch on a small phone, with everythi
   }
 
   expect playing.pins(tab) == playing.fog_pins and tab.is_visible("Watch")
+}
+
+fn tap_all(tab: BrowserTab, size: (Int, Int), targets: [Str]) {
+  for target in targets {
+    tab.tap(target)
+    wait(1s)
+    expect_all_in_view(tab, size)
+    expect_due_in_view(tab)
+  }
+}
+
+test "a dead end can be backed out of by touch on a small phone, with everything in view" {
+  set_time_limit(180s)
+  size = (360, 640)
+  tab = phone("/?level=fog&seed=1", size)
+  tap_all(tab, size, [
+    "Saffron at E9",
+    "Indigo at I7",
+    "Pin",
+    "Saffron to E5",
+    "Pin",
+    playing.backward,
+  ])
+  tap_all(tab, size, ["Saffron from E10", "Pin", "Indigo from G6", "Pin", "Dead end"])
+  expect playing.pins(tab) == "E10-I8 E9-I7 E5-I7"
+  expect tab.name_of(css(".crossed")) == "Indigo from G6"
+
+  // This leads to his longest speech, which also says that every ring is crossed out.
+  tap_all(tab, size, ["Indigo from G6", "Rub out"])
+  for square in ["E6", "E9", "D10", "F10"] {
+    tap_all(tab, size, ["Saffron from {square}", "Cross out"])
+  }
+
+  tap_all(tab, size, ["Indigo from G6", "Pin"])
+  tap_all(tab, size, each(["Dead end"][..], ["Back", "Indigo from G6", "Cross out"][..]))
+  expect playing.speech(tab).ends_with(
+    "beat 2. You’ve crossed out every move from here. Perhaps you should go back a beat."
+  )
 }
 
 // Fog 7's clearing has four remarks, and Fog 2's has two places on the same squares.
