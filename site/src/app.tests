@@ -35,6 +35,13 @@ test "the game takes no keys while the help is open" {
   expect tab.count(css(".help")) == 0 and playing.tally(tab) == "0 grumbles, 0 hints"
 }
 
+test "the help explains Dead end, and lists its key" {
+  tab = errand_after(0)
+  for target in [css("button", text: "How to play"), css("summary")] { tab.click(target) }
+  expect tab.has_text(css(".help"), "Dead end takes back the pin that the geese are at")
+  expect tab.has_text(css(".help dl"), "Dead end") and tab.texts(css(".help kbd")).has("D")
+}
+
 test "the help's pictures show the moves that their captions describe" {
   tab = errand_after(0)
   tab.click("How to play")

@@ -55,6 +55,10 @@ view Advice() {
       <b>"Read ahead."</b>
       " After the Hop, several moves may fit a beat, and the wrong ones run out within one beat on an Errand, two on a Crossing and three on a Migration. Going back is free."
     </li>
+    <li>
+      <b>"Dead end"</b>
+      " takes back the pin that the geese are at, with any beyond it, and crosses out its move, or its place in a Fog. So does crossing out a pinned ring. That’s free too, and he takes your word for it."
+    </li>
     <li><b>"Just one flight fits,"</b> " so you never have to guess."</li>
   </ul>
 }
