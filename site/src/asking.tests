@@ -192,3 +192,45 @@ test "crossing out a place asks about four pins, and does nothing if another tab
   expect pins(tab) == if reply == "yes" { "" } else { "E9-I7 E5-I7 F5-J7 F5-J3" }
   expect tab.count(css(".crossed")) == if reply == "yes" { 1 } else { 0 }
 }
+
+test "Dead end asks about two pins on an Errand, and does nothing if another tab has played meanwhile" {
+  set_time_limit(120s)
+  tab = errand_after(5)
+  tab.click("Back")
+  shown = tab.screen()
+  tab.press("d")
+  expect question(tab) == "Let go of 2 pins?" and tab.has_text(css("dialog"), "from beat 4 on.")
+  tab.click("Keep my pins")
+  expect tab.screen() == shown
+  tab.click("Dead end")
+  is_late = each(false, true)
+  if is_late {
+    other = errand_after(0)
+    for _ in 0..2 { other.right_click("Indigo to H9") }
+  }
+
+  tab.click("Let them go")
+  expect pins(tab) == "D6-F2 D7-F3 H7-F3 H7-D5{if is_late { " H7-D9 F5-D9" } else { "" }}"
+  expect current_beat(tab) == if is_late { "6" } else { "4" }
+}
+
+test "Dead end at the clearing counts the pins at both ends, and asks about four but not three" {
+  set_time_limit(120s)
+  ahead = each(2, 3)
+  tab = playing.fog_after(ahead)
+  for target in [playing.backward, "Dead end"] { tab.click(target) }
+  if ahead == 3 {
+    expect question(tab) == "Let go of 4 pins?"
+    tab.click("Let them go")
+  }
+
+  expect pins(tab) == "" and question(tab) == ""
+}
+
+test "Dead end doesn't ask about one pin on a Hop" {
+  tab = open_tab("/?level=hop&seed=1")
+  while current_beat(tab) == "1" { tab.click("Hint") }
+  tab.click("Dead end")
+  expect question(tab) == "" and tab.count(css(".pins")) == 1
+  expect playing.speech(tab).ends_with("Rub one out.")
+}

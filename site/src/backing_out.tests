@@ -1,4 +1,5 @@
 // Taking back a pin, by Dead end or by crossing out its ring.
+import random
 import test_tabs { BrowserTab, css, open_tab, wait }
 import ./playing {
   current_beat, errand_after, fog_after, migration_after, pins, position, speech, tally,
@@ -243,4 +244,41 @@ test "Dead end takes back a pin that was saved with a cross on it, and keeps the
   tab = old_errand()
   for _ in 0..2 { tab.click("Dead end") }
   expect pins(tab) == "D6-F2" and crossed(tab) == ["Saffron to D7", "Indigo to F3"]
+}
+
+test "another tab follows a dead end, and a tab that missed a save backs out of nothing" {
+  (tab, other) = (wrong_turn(), migration_after(0))
+  saved = tab.stored(:local, "two-geese")
+  tab.click("Dead end")
+  expect pins(other) == "{three_beats} F7-J5 F3-J5" and crossed(other) == ["Indigo to H7"]
+  tab.store(:local, "two-geese", saved, is_heard: false)
+  tab.click("Dead end")
+  expect tab.stored(:local, "two-geese") == saved and current_beat(tab) == "7"
+  expect speech(tab).starts_with("That fits")
+}
+
+// Hints make the pins here, since they put back a right move that's been crossed out.
+test "whatever keys came before, D takes back just the pin that the geese are at, for nothing" {
+  set_time_limit(240s)
+  tab = open_tab("/?level={each("fog", "crossing")}&seed=7")
+  var rng = random.new(0), times = 0
+  for _ in 0..90 {
+    key = ["h", "h", "h", "h", "h", "h", "b", "f", "e", "q", "x", "d"][rng.below(12)]
+    if key != "d" or tab.is_disabled("Dead end") {
+      tab.press(key)
+    } else {
+      (before, score, at) = (pins(tab), tally(tab), geese(tab))
+      tab.press("d")
+      if tab.count(css("dialog")) > 0 { tab.click("Let them go") }
+      expect pins(tab).size < before.size and tally(tab) == score
+      expect pins(tab) == ""
+        or before.starts_with("{pins(tab)} {at}")
+        or before.ends_with("{at} {pins(tab)}")
+      times += 1
+    }
+
+    if tab.count(css("dialog")) > 0 { tab.click("Let them go") }
+  }
+
+  expect times >= 3
 }
