@@ -26,13 +26,17 @@ claim before game.save_place(_, _, is_agreed) { not is_agreed or dialog.confirm 
 claim never uses attempt.Attempt.pin_place except [game.save_place, place_hint.PlaceHint.apply]
 
 // The same goes for a cross that takes back pins.
-claim before game.save_cross(_, _, _, _, is_agreed) {
+claim before attempt.Attempt.set_crossed(is_agreed: is_agreed) {
   not is_agreed or dialog.confirm returned true
 }
 
-claim before game.save_place_cross(_, _, is_agreed) {
+claim before attempt.Attempt.set_place_crossed(is_agreed: is_agreed) {
   not is_agreed or dialog.confirm returned true
 }
+
+// Backing out is free, since only a refused pin or a hint can add to the tally.
+claim never uses attempt.Attempt.count_grumble except [game.pin, game.pin_place]
+claim never uses attempt.Attempt.count_hint except [game.take_hint]
 
 view Page() {
   <div class="page" on.keydown={keys.press(event)}>

@@ -228,7 +228,7 @@ pub proof fn backing_out_of_a_dead_end_never_asks(
   require index < work.pinned(way).size
   require work.place != work.puzzle.place()
     or work.pinned(way)[index] != work.puzzle.steps(way)[index]
-  claim not work.should_ask(way, index, move)
+  claim not work.should_ask(way, index, move) and not work.should_ask_to_cross(way, index, move)
 
   if work.place == work.puzzle.place() {
     setter.a_wrong_move_runs_out_within_the_lookahead(work.puzzle, way, work.pinned(way), index)
@@ -310,7 +310,7 @@ pub fn Attempt.should_ask_for(self, place: Stick) -> Bool {
 
 pub proof fn leaving_a_wrong_place_never_asks(work: Attempt, place: Stick) {
   require work.place != work.puzzle.place()
-  claim not work.should_ask_for(place)
+  claim not work.should_ask_for(place) and not work.should_ask_to_cross_place(place)
 
   if work.place is some(wrong) {
     setter.a_wrong_place_runs_out_within_two_steps(work.puzzle, wrong, :forward, work.forward)
@@ -366,6 +366,13 @@ pub fn Attempt.objection_to(self, place: Stick) -> Remark? {
   )
 }
 
+// Crossing out a move that the turtle refuses takes nothing back.
+pub proof fn a_refused_move_is_not_pinned(work: Attempt, way: Way, index: Size, beat: Beat) {
+  require work.place is not none and index <= work.pinned(way).size
+  require work.options(way, index).has(beat) and work.objection(way, index, beat) is not none
+  claim not work.is_pinned(way, index, beat.move)
+}
+
 // The moves that keep both geese on the map, whether or not they fit the remarks. There are none
 // beyond the landing or the take-off.
 pub fn Attempt.options(self, way: Way, index: Size) -> List<Beat> {
@@ -415,6 +422,19 @@ pub fn Attempt.set_crossed(
       == if other == @cross(way, index, move) { is_crossed } else { (old @crosses).has(other) }
   }
 
+  // No pin is left with a new cross on it, at either end, and backing out is free.
+  claim every end: Way {
+    every i, beat in @pinned(end) {
+      if @is_crossed(end, i, beat.move) { (old @crosses).has(@cross(end, i, beat.move)) }
+    }
+  }
+
+  claim @grumbles == old @grumbles and @hints == old @hints
+
+  // It costs no more than one pin, or as many as a wrong turn can have, unless the player has
+  // agreed.
+  claim is_agreed or @pinned(way).size >= before.size - max(@puzzle.lookahead, 1)
+
   if is_crossed and @is_pinned(way, index, move) {
     if way == :forward { @forward.truncate(index) } else { @backward.truncate(index) }
   }
@@ -463,6 +483,10 @@ pub fn Attempt.set_place_crossed(
     @crossed_places.has(other)
       == if other == place { is_crossed } else { (old @crossed_places).has(other) }
   }
+
+  // The place isn't left pinned, and it costs no more than three pins unless the player has agreed.
+  claim not is_crossed or @place != place
+  claim is_agreed or @place == old @place or old (@forward.size + @backward.size) <= 2
 
   if is_crossed and place == @place {
     self = Attempt { ..self, place: none, forward: [], backward: [] }

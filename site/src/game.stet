@@ -207,11 +207,12 @@ action pin(move: Move) {
   skip if running
 
   (toward, index) = (@way, @step)
-  beat = @options.first_where(option => option.move == move) else return
-  if @work.is_crossed(toward, index, move) { return }
+  if @options.is_empty() or @work.is_crossed(toward, index, move) { return }
 
   var changed = copy @work
+  beat = changed.options(toward, index).first_where(option => option.move == move) else return
   if changed.objection(toward, index, beat) is some(said) {
+    proof attempt.a_refused_move_is_not_pinned(changed, toward, index, beat)
     changed.count_grumble()
     changed.set_crossed(toward, index, move, true)
     if save(changed) { @news = :objection(beat, said) }
@@ -225,7 +226,9 @@ action pin(move: Move) {
   }
 }
 
-fn warning(beat: Beat) -> Text { "“{words.deed(beat, @way)}” would replace {pins_from(@step)}." }
+fn warning(beat: Beat) -> Text {
+  "“{words.deed(beat, @way)}” would replace {pins_from(@step)}."
+}
 
 // The step at this index and those beyond it, in words.
 fn pins_from(index: Size) -> Text {
@@ -288,11 +291,11 @@ pub fn is_crossed(choice: Choice) -> Bool {
 
 pub fn toggle_cross(choice: Choice) {
   var changed = copy @work
-  is_crossing = not is_crossed(choice)
+  (toward, index, is_crossing) = (@way, @step, not is_crossed(choice))
   match choice {
-    :move(move) if is_crossing and changed.is_pinned(@way, @step, move) => return take_back(@step)
+    :move(move) if is_crossing and changed.is_pinned(toward, index, move) => return take_back(index)
     :place(place) if is_crossing and changed.place == place => return take_back_place(place)
-    :move(move) => changed.set_crossed(@way, @step, move, is_crossing)
+    :move(move) => changed.set_crossed(toward, index, move, is_crossing)
     :place(place) => changed.set_place_crossed(place, is_crossing)
   }
 
@@ -302,7 +305,11 @@ pub fn toggle_cross(choice: Choice) {
 // Crosses out the pin that the geese are at.
 pub fn back_out() {
   if not @can_back_out { return }
-  if @step > 0 { take_back(@step - 1) } else if @work.place is some(place) { take_back_place(copy place) }
+  if @step > 0 {
+    take_back(@step - 1)
+  } else if @work.place is some(place) {
+    take_back_place(copy place)
+  }
 }
 
 // Crosses out the step that's pinned at this index. It's asked about as another move would be.
@@ -343,7 +350,9 @@ action take_back_place(place: Stick) {
     seen.count_pins(),
     "Crossing out “{words.place(place)}” would take back all that you’ve pinned, at both ends.",
   ) {
-    if @is_placing == was_placing and @at == @home and @work == seen { save_place_cross(seen, place, is_agreed: true) }
+    if @is_placing == was_placing and @at == @home and @work == seen {
+      save_place_cross(seen, place, is_agreed: true)
+    }
   }
 }
 

@@ -202,6 +202,10 @@ pub fn Hint.apply(self, edit work: Attempt) {
   }
 
   proof setter.the_right_steps_can_be_deduced(work.puzzle, @way)
+  proof if @advice is :wrong_turn(beat) {
+    attempt.backing_out_of_a_dead_end_never_asks(work, @way, @index, beat.move)
+  }
+
   work.count_hint()
   match @advice {
     :wrong_turn(beat) | :dead_end(beat, _) => work.set_crossed(@way, @index, beat.move, true)

@@ -35,8 +35,11 @@ pub const commands: List<Command<Order>> = [
 
 var listener = shortcuts.Listener()
 
+// This stands apart from `press`, so that the page's claims about crosses needn't look into it.
+fn order_for(event: KeyEvent) -> Order? { @listener.press(event, commands) }
+
 pub fn press(event: KeyEvent) {
-  order = @listener.press(event, commands) else return
+  order = order_for(event) else return
 
   // A key that's held down mustn't run through the hints or the pins.
   if event.repeat and order is :hint | :cross_out | :dead_end | :change_ends { return }

@@ -102,6 +102,7 @@ pub fn PlaceHint.apply(self, edit work: Attempt) {
         or (self != :too_hasty(place) and (old work.crossed_places).has(place)))
   }
 
+  proof if self is :wrong_place(place) { attempt.leaving_a_wrong_place_never_asks(work, place) }
   work.count_hint()
   match self {
     :wrong_place(place) | :dead_end(place, _) => work.set_place_crossed(place, true)
