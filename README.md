@@ -13,7 +13,7 @@ It's written in Stet, whose pages are experimental. It has been tried only in Ch
 
 The rings on the map are the squares that a goose could reach next. Point at one to see where all three would be, click to pin it, and right-click to cross it out. On a touch screen, tap once to try and again to pin. "How to play" lists the keys. A screen reader finds the map as a table, with each square's name and ground.
 
-Until the puzzle is solved, only the last two beats flown are drawn at full strength. Older ones are thin lines with small numbers. On a small phone, the levels and the buttons at the top fold into a menu, so that the map and the clues show together.
+Until the puzzle is solved, only the last two beats flown are drawn at full strength. Older ones are thin lines with small numbers. On a small phone, the levels and the buttons at the top fold into a menu, so that the map and the clues show together. Wherever the buttons under the commentary are short of room, their words go under their icons.
 
 A move that goes against a remark is refused, and earns a grumble. One that fits may still be a dead end, and going back is free. A hint takes one step of the reasoning, and says why.
 
@@ -36,7 +36,7 @@ Each day has a puzzle at each level, and "New map" draws another seed. An addres
 - **Crossing something out never leaves it pinned.** Crossing out the ring of a pinned move or place does the same to that pin. Rubbing out the cross pins nothing, and other crosses stay.
 - **Backing out is free.** It never counts as a grumble or a hint, and it's saved like any move.
 - The turtle names what was crossed out, in the same words for a right pin as for a wrong one. If that leaves every ring crossed, he says so too.
-- **One slip can't lose the flight.** If more pins would go than a wrong turn can have, the page asks first, as it does for another move or place. So a real dead end always takes one press, and so does a single pin, even on a Hop.
+- **One slip can't lose the flight.** If more pins would go than a wrong turn can have, the page asks first, as it does for another move or place. So a real dead end always takes one press, and so does a single pin, even on a Hop. Accepting does nothing if another tab has left the puzzle changed meanwhile.
 
 ### The Fog
 
@@ -76,7 +76,10 @@ These are proved for every seed and every move.
 - **The setter removes a remark only while the flight can still be deduced.** At each beat, every other move goes against a remark or runs out within the level's lookahead, which is in the table above. In a Fog that holds both ways from the clearing, no wrong step reaches a take-off or a landing, and no second step fits either way from a wrong place. It follows that no other flight fits, from any take-off in a Fog, and that's proved too. The count of false leads at any beat is within the level's limit. A Fog's clearing is one of beats 4 to 7, names all three grounds, and has a list of two to four places, which are just those that fit. That the false leads are counted rightly, and that no place is listed twice, are only tested.
 - **The setter always finishes,** and doesn't panic. Nor does resuming a saved game or choosing a hint. That leaves out running out of memory or stack, and the search is at most four calls deep. About half of all flights have no fair clearing, so for a Fog it draws up to 200 and checks each. A seed that found none would get a spare flight, which is checked as the page is built. That each seed has a map of its own is only tested, on 200 of them.
 - **What's pinned always agrees with the remarks so far.** A Fog's two ends make one legal flight, with each remark true of its own beat. Unless it's crossed out, a move or a place is refused just when it leaves the map or goes against a remark, and the remark that the turtle objects with is one that it makes false.
-- **A pin never costs more pins than a wrong turn can have, unless you've said yes to a question first.** For a place, that's three. The count of pins at stake is just those that would go, a step leaves the other end alone, and backing out of a dead end or a wrong place never calls for the question. That the page shows that count, asks at no other time, and heeds another tab are only tested.
+- **A pin never costs more pins than a wrong turn can have, unless you've said yes to a question first.** For a place, that's three. The count of pins at stake is just those that would go, a step leaves the other end alone, and backing out of a dead end or a wrong place never calls for the question. That the page shows that count, asks about no other pin, and heeds another tab are only tested.
+- **Crossing something out never leaves it pinned.** Crossing out a pinned move takes back just that pin and those beyond it, and crossing out the pinned place takes back every pin. Any other cross, or rubbing one out, changes no pin, and every other cross stays. That Dead end crosses out the pin that the geese are at, where they go next, when it's disabled and what the turtle says are only tested.
+- **Backing out is free.** A cross leaves the tally as it was, and only the code for a pin or a hint can add to it.
+- **A cross never costs more pins than a wrong turn can have, or one on a Hop, unless you've said yes to a question first.** Crossing out a wrong move or place never calls for the question. Its count, and that it heeds another tab, are only tested.
 - **A puzzle counts as solved just when the pins are the setter's flight.** A level is marked solved just when its saved moves pin that flight, whatever has been saved.
 - **Saving loses nothing.** An attempt's notes give back the same place, pins, crosses and tally, and a save is refused just when the saved notes aren't the ones that it started from. A save puts its puzzle at the front of the logbook, and keeps the notes on the first 399 that were there. Writing them as JSON, the browser's storage and the order of the others are only tested.
 - **A hint never recommends a wrong move or place, or warns against the right one,** and its reason is true, down to the step at which a dead end runs out. The places that it draws are just those that fit. With the right place pinned, a wrong pin at either end comes first, and otherwise it keeps to your end until that's finished. Taking it keeps the pins as far as they're right, pins nothing wrong, and never crosses out its beat's right move. It crosses out or puts back just the moves or the place that it names. That hints alone finish a puzzle, the order of those about places, and the beats' numbers in his speeches are only tested.
@@ -95,6 +98,7 @@ The proofs stop at these rules' answers, and otherwise say nothing of a call tha
 - The stick keeps its length between beats too, and is drawn from goose to goose.
 - Page tests play by mouse, keyboard, touch and mixtures of them, and read back the paths, the turtle's speeches and the tally. They also cover reloads, midnight, several tabs, damaged or full storage, shared links and six sizes of screen.
 - At 360 by 640 and 390 by 664, all that play needs stays in view through whole games, with squares of 26 pixels or more and four lines of remarks. The current beat stays in view after a resize.
+- At 900 by 700, and four other sizes with the commentary beside the map, a Fog opens with its five buttons on one line, at least 250 pixels of commentary, and no scrolling of the page.
 
 Of the colors in the style sheets, only the two geese's are checked. The tests see whose color a thing is given and which shapes are drawn, and not the pixels.
 
@@ -117,6 +121,6 @@ The page uses Stet's look, icons, dialog, popover, toasts and shortcuts. It leav
 - widgets/tabs, since the levels are links, a Fog's ends share one panel, and the arrow keys belong to the geese.
 - widgets/list_keys, since it moves along a list, and placing the geese moves over a grid with the game's own keys.
 - extra/data_table, since the commentary is a list in a fixed order, with nothing to sort or filter. Nor does it suit the map's table, which is never seen and needs a header for each row. Its grid would take the geese's arrow keys.
-- extra/undo, since Back and Forward move along the pins, and shouldn't take back a grumble or a cross.
+- extra/undo, since Back and Forward move along the pins, and neither they nor Dead end should take back a grumble or a cross.
 - extra/zoomable and extra/panes, since the whole map has to stay in view.
 - widgets/tooltips, since the readout describes a move without covering the map, and works by touch.
