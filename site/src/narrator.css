@@ -56,7 +56,7 @@ path, ellipse { stroke: var(--ink); stroke-width: 1.6; stroke-linecap: round; st
   to { transform: skewX(3deg) }
 }
 
-@media (width < 56rem) {
+@media (width < 60rem) {
   .narrator { gap: 0.6rem }
   svg { width: 3.5rem }
   p { min-height: 3.9rem; padding: 0.2rem 0.6rem; font-size: 0.92rem; line-height: 1.2 }
