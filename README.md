@@ -68,24 +68,49 @@ Nobody saw a Fog's take-off, and it opens with no geese on the map. One of beats
 
 ## The rules, and what's proved
 
-These are proved for every seed and every move.
+The rules below are proved for every seed and every move. The proofs cover the code that works out the answers. **That the page asks the right rule, and all that it then says and draws, are only tested.** That includes the wording of the turtle's remarks and the beat numbers in his speeches.
+
+**The flight**
 
 - **The stick keeps its length.** Its ends are two squares apart one way and four the other, and the turtle is exactly halfway, over a whole square.
-- **The moves are the brief's.** A glide takes both geese one square the same way. A swing leaves one goose still, and no fitting square on that side is as near as the one where the other stops. Every move that stays on the map is offered, and no two rings fall on one square. A step back leads to just where that move would have come from. Every square that fits is offered for Indigo.
-- **Every remark is true of the beat that it names,** in a flight whose every beat is one legal move. True means that someone who saw just the map, and the geese before and after the beat, would agree.
-- **The setter removes a remark only while the flight can still be deduced.** At each beat, every other move goes against a remark or runs out within the level's lookahead, which is in the table above. In a Fog that holds both ways from the clearing, no wrong step reaches a take-off or a landing, and no second step fits either way from a wrong place. It follows that no other flight fits, from any take-off in a Fog, and that's proved too. The count of false leads at any beat is within the level's limit. A Fog's clearing is one of beats 4 to 7, names all three grounds, and has a list of two to four places, which are just those that fit. That the false leads are counted rightly, and that no place is listed twice, are only tested.
-- **The setter always finishes,** and doesn't panic. Nor does resuming a saved game or choosing a hint. That leaves out running out of memory or stack, and the search is at most four calls deep. About half of all flights have no fair clearing, so for a Fog it draws up to 200 and checks each. A seed that found none would get a spare flight, which is checked as the page is built. That each seed has a map of its own is only tested, on 200 of them.
-- **What's pinned always agrees with the remarks so far.** A Fog's two ends make one legal flight, with each remark true of its own beat. Unless it's crossed out, a move or a place is refused just when it leaves the map or goes against a remark, and the remark that the turtle objects with is one that it makes false.
-- **A pin never costs more pins than a wrong turn can have, unless you've said yes to a question first.** For a place, that's three. The count of pins at stake is just those that would go, a step leaves the other end alone, and backing out of a dead end or a wrong place never calls for the question. That the page shows that count, asks about no other pin, and heeds another tab are only tested.
-- **Crossing something out never leaves it pinned.** Crossing out a pinned move takes back just that pin and those beyond it, and crossing out the pinned place takes back every pin. Any other cross, or rubbing one out, changes no pin, and every other cross stays. That Dead end crosses out the pin that the geese are at, where they go next, when it's disabled and what the turtle says are only tested.
-- **Backing out is free.** A cross leaves the tally as it was, and only the code for a pin or a hint can add to it.
-- **A cross never costs more pins than a wrong turn can have, or one on a Hop, unless you've said yes to a question first.** Crossing out a wrong move or place never calls for the question. Its count, and that it heeds another tab, are only tested.
-- **A puzzle counts as solved just when the pins are the setter's flight.** A level is marked solved just when its saved moves pin that flight, whatever has been saved.
-- **Saving loses nothing.** An attempt's notes give back the same place, pins, crosses and tally, and a save is refused just when the saved notes aren't the ones that it started from. A save puts its puzzle at the front of the logbook, and keeps the notes on the first 399 that were there. Writing them as JSON, the browser's storage and the order of the others are only tested.
-- **A hint never recommends a wrong move or place, or warns against the right one,** and its reason is true, down to the step at which a dead end runs out. The places that it draws are just those that fit. With the right place pinned, a wrong pin at either end comes first, and otherwise it keeps to your end until that's finished. Taking it keeps the pins as far as they're right, pins nothing wrong, and never crosses out its beat's right move. It crosses out or puts back just the moves or the place that it names. That hints alone finish a puzzle, the order of those about places, and the beats' numbers in his speeches are only tested.
-- **No aside or silence comes twice in a puzzle.** That every silent beat has its line, and that none pleads ignorance, are only tested. The code that chooses them is given the remarks and nothing else, and that their words give nothing away was checked by reading them.
+- **The moves are the brief's.** A glide takes both geese one square the same way. A swing leaves one goose still, and takes the other to the nearest fitting square on that side. A step back leads to where that move would have come from.
+- **No choice is missing.** Every move that stays on the map is offered, and no two rings share a square. When you place the geese, every square that fits is offered for Indigo.
+- **Every remark is true of the beat that it names.** Someone who saw just the map, and the geese before and after that beat, would agree with it.
 
-The proofs stop at these rules' answers, and otherwise say nothing of a call that doesn't return. That the page asks the right rule, and all that it then says and draws, are only tested, as is the rest:
+**The puzzle**
+
+- **Just one flight fits.** In a Fog, no other fits from any take-off.
+- **The setter removes a remark only while the flight can still be deduced.** Every wrong move shows itself within the beats that the table above allows, and none leads to a landing or a take-off. From a wrong place in a Fog, no second step fits either way.
+- **A Fog has a fair clearing.** It's one of beats 4 to 7, it names the ground under all three, and its list of two to four places has just those that fit. That no place is listed twice is only tested.
+- **No beat has more false leads than its level allows.** A false lead is a wrong move that fits, or a move that fits after one. Counting them rightly is only tested.
+- **Every seed gets a puzzle.** For a Fog, the setter checks up to 200 flights for a fair clearing, which about half of them have, and otherwise uses a spare. That each seed has a map of its own is only tested, on 200 of them.
+- **Setting a puzzle, resuming a saved game and choosing a hint never crash,** short of running out of memory or stack. The setter always finishes, too. Elsewhere, the proofs don't rule out a crash or a hang.
+- **No aside or silence comes twice in a puzzle.** That every silent beat has its line, and that none pleads ignorance, are only tested. That their words give nothing away was checked by reading them.
+
+**Pins and crosses**
+
+- **What's pinned is one legal flight that agrees with the remarks on its beats,** across both ends of a Fog too.
+- **The turtle's objections are fair.** He objects just when a move or a place makes a remark false, and he quotes such a remark.
+- **Crossing something out never leaves it pinned.** For a move, it takes back just that pin and those beyond it, and for the place, every pin. Any other cross, or rubbing one out, changes no pin, and other crosses stay. That a crossed ring can't then be pinned is only tested, as are which pin Dead end crosses out, where the geese go, and when it's disabled.
+- **Backing out is free.** A cross leaves the tally as it was. Only pinning or taking a hint can add to it.
+- **One slip can't lose the flight.** Unless you've said yes to a question, a pin or a cross costs no more pins than a wrong turn can have. For a place that's three, and on a Hop a cross may cost one. A step leaves the other end of a Fog alone, and leaving a wrong move or place never needs the question. The number in the question, and that it heeds another tab, are only tested.
+- **A puzzle counts as solved just when the pins are the setter's flight.** The same goes for a level's "solved" mark, whatever has been saved.
+
+**Hints**
+
+- **A hint never recommends a wrong move or place, or warns against the right one.** Its reason is true, down to the step at which a dead end runs out, and the places that it lists are just those that fit.
+- **A hint never spoils your work.** It takes back pins only from your first wrong one on, pins nothing wrong, and crosses out or puts back just what it speaks of.
+- **With the right place pinned, a hint deals with a wrong pin first,** at either end. Otherwise it keeps to your end until that's finished. The order of the hints about places, and that hints alone finish a puzzle, are only tested.
+
+**Saving**
+
+- **The notes on a puzzle give back the same place, pins, crosses and tally.**
+- **A save never writes over notes that it hasn't seen.** It's refused just when they've changed since it read them.
+- **A save keeps the notes on the first 399 puzzles in the logbook,** and puts its own at the front. That the rest stay in order, so that the oldest is the one to go, is only tested.
+
+Getting the logbook into the browser's storage and out again is only tested, and work can be lost there. If storage is full, the page says so once and plays on without saving. A browser that's killed can lose its last minute of saves, and if two tabs save within a few milliseconds, one save may be lost.
+
+### What else is tested
 
 - A slow solver, which shares no code for moves or remarks, finds the setter's flight and no other, and counts the same false leads. For Fogs 0 to 199 it searches from every take-off.
 - No remark that's left could go without breaking the deduction or the limit on false leads, apart from a clearing's three.
