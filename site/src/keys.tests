@@ -89,3 +89,35 @@ test "Enter pins a ring at once, even after a touch on it that came to nothing" 
   tab.press("enter")
   expect pins(tab) == "D6-F2 D7-F3"
 }
+
+test "Enter pins the move under the mouse, and doesn't press the button that was clicked last" {
+  tab = errand_after(3)
+  (clicks, score) = each(
+    (["Saffron to H3", "Dead end"][..], "0 grumbles, 0 hints"),
+    (["Hint"][..], "0 grumbles, 1 hint"),
+  )
+  for target in clicks { tab.click(target) }
+  tab.hover("Indigo to D9")
+  tab.press("enter")
+  expect pins(tab) == "D6-F2 D7-F3 H7-F3 H7-D5 H7-D9" and tally(tab) == score
+}
+
+test "Enter pins the move under the mouse on a page that has just opened, and after a click" {
+  tab = errand_after(0)
+  tab.hover("Saffron to D7")
+  tab.press("enter")
+  expect pins(tab) == "D6-F2 D7-F3"
+  tab.click("Saffron to H7")
+  tab.hover("Indigo to D5")
+  tab.press("enter")
+  expect pins(tab) == "D6-F2 D7-F3 H7-F3 H7-D5" and tally(tab) == "0 grumbles, 0 hints"
+}
+
+test "a button that's tabbed to keeps Enter, though the mouse rests on a ring" {
+  tab = errand_after(0)
+  tab.hover("Indigo to F1")
+  key = each("tab", "shift+tab")
+  while not tab.is_focused("Hint") { tab.press(key) }
+  for _ in 0..2 { tab.press("enter") }
+  expect pins(tab) == "D6-F2" and tally(tab) == "0 grumbles, 2 hints"
+}
