@@ -13,6 +13,8 @@ It's written in Stet, whose pages are experimental. It has been tried only in Ch
 
 The rings on the map are the squares that a goose could reach next. Point at one to see where all three would be, click to pin it, and right-click to cross it out. On a touch screen, tap once to try and again to pin. "How to play" lists the keys. A screen reader finds the map as a table, with each square's name and ground.
 
+Enter pins the move or place that's previewed, and does nothing else. With none previewed, it presses whatever has the focus. A button or link that you tab to keeps Enter, even if the mouse is resting on the map, until you move the mouse onto a ring or try one by key or touch. An open question, help or menu keeps Enter too.
+
 Until the puzzle is solved, only the last two beats flown are drawn at full strength. Older ones are thin lines with small numbers. On a small phone, the levels and the buttons at the top fold into a menu, so that the map and the clues show together. Wherever the buttons under the commentary are short of room, their words go under their icons.
 
 A move that goes against a remark is refused, and earns a grumble. One that fits may still be a dead end, and going back is free. A hint takes one step of the reasoning, and says why.

@@ -39,7 +39,7 @@ claim never uses attempt.Attempt.count_grumble except [game.pin, game.pin_place]
 claim never uses attempt.Attempt.count_hint except [game.take_hint]
 
 view Page() {
-  <div class="page" on.keydown={keys.press(event)}>
+  <div class="page" on.keydown={keys.press(event)} on.keyup={keys.release(event)}>
     <Masthead/>
     <main>
       <Board/>

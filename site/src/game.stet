@@ -97,21 +97,40 @@ pub live aimed = @options.first_where(beat => @latest == Choice.move(beat.move))
 pub live aimed_place = @place_options.first_where(place => @latest == Choice.place(place))
 pub live tried = if @aimed is none and @aimed_place is none { none } else { @latest }
 
+// Whether the player has tabbed off the map, and hasn't tried a ring since.
+pub var has_tabbed_away = false
+
 pub fn look_away() { @hovered = none }
+
+pub fn tab_away() {
+  @has_tabbed_away = true
+  look_away()
+}
 
 pub fn stop_trying() {
   @hovered = none
   @tapped = none
 }
 
-// A mouse or a key takes over from a finger.
+// A ring may come up under a pointer that's at rest, so this takes over from nothing.
+pub fn hover(choice: Choice) { @hovered = choice }
+
+pub fn move_mouse() {
+  if @hovered is some(choice) { point_at(copy choice) }
+}
+
+// A key, or a mouse that moves, takes over from a finger, and takes Enter back from a button.
 pub fn point_at(choice: Choice) {
   @hovered = choice
   @tapped = none
+  @has_tabbed_away = false
 }
 
 pub fn tap(choice: Choice) {
-  if @tapped == choice { choose(choice) } else { @tapped = choice }
+  if @tapped == choice { return choose(choice) }
+  @hovered = none
+  @tapped = choice
+  @has_tabbed_away = false
 }
 
 pub fn choose(choice: Choice) {

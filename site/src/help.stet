@@ -33,7 +33,7 @@ pub view Help(on.close) {
     <details>
       <summary>"Keys"</summary>
       <p>
-        "Enter pins the move that you’re trying. To place the geese in a Fog, the arrow keys go from square to square, Enter picks one, and Tab goes on to Indigo’s rings. Working backward, a key names the move as it was flown."
+        "Enter pins the move or place that you’re trying, unless you’ve since tabbed to a button. To place the geese in a Fog, the arrow keys go from square to square, Enter picks one, and Tab goes on to Indigo’s rings. Working backward, a key names the move as it was flown."
       </p>
       <shortcuts.Sheet commands={keys.commands}/>
     </details>

@@ -1,4 +1,5 @@
-// The keyboard. A key for a move puts the focus on its ring, where Enter then pins it.
+// The keyboard. A key for a move tries it, and Enter pins whatever is being tried.
+import page
 import widgets/shortcuts { Command }
 import ./game
 import ./placing
@@ -38,7 +39,29 @@ var listener = shortcuts.Listener()
 // This stands apart from `press`, so that the page's claims about crosses needn't look into it.
 fn order_for(event: KeyEvent) -> Order? { @listener.press(event, commands) }
 
+fn is_focus_on_map() -> Bool { page.exists(".targets:focus-within") }
+
+// A dialog keeps its own keys, but the phone's menu lets them through.
+fn is_enter_taken() -> Bool {
+  page.exists(".menu") or (game.has_tabbed_away and not is_focus_on_map())
+}
+
+// Otherwise the browser presses whatever has the focus.
+fn press_enter(event: KeyEvent) {
+  choice = game.tried else return
+  if event.ctrl or event.alt or event.meta or is_enter_taken() { return }
+  event.prevent_default()
+  if not event.repeat { game.choose(choice) }
+}
+
+// A Tab that comes in from the browser's own bars is heard only as it's let go.
+pub fn release(event: KeyEvent) {
+  if event.key == "Tab" and not is_focus_on_map() { game.tab_away() }
+}
+
 pub fn press(event: KeyEvent) {
+  if event.key == "Tab" { return game.tab_away() }
+  if event.key == "Enter" { return press_enter(event) }
   order = order_for(event) else return
 
   // A key that's held down mustn't run through the hints or the pins.

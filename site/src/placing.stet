@@ -44,7 +44,7 @@ pub view Places() {
 view Spot(square: Square) {
   live is_picked = game.picked == square
 
-  // Enter pins the ring that the mouse is trying, as it does from another ring.
+  // Space pins the ring that the mouse is trying, as it does from another ring.
   fn activate(is_by_key: Bool) {
     if is_by_key and game.tried is some(choice) { game.choose(choice) } else { game.pick(square) }
   }

@@ -22,6 +22,7 @@ pub view Targets() {
       }
     }
     tabindex="-1"
+    on.pointermove={if not event.touch { game.move_mouse() }}
   >
     if game.is_placing { <Places/> }
     for beat in game.options key (game.way, game.at, beat.move) {
@@ -99,7 +100,7 @@ pub view Ring(
     aria-description="Over {@ground}. {meaning}.{if @is_crossed { " Crossed out." } else { "" }}"
     on.keydown={hear_key()}
     on.pointerdown={@press = if event.touch { :finger } else { :mouse }}
-    on.pointerenter={if not event.touch { game.point_at(choice) }}
+    on.pointerenter={if not event.touch { game.hover(choice) }}
     on.pointerleave={game.look_away()}
     on.focus={if game.tapped != choice { game.point_at(choice) }}
     on.blur={game.look_away()}
