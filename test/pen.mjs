@@ -30,8 +30,13 @@ async function hover(tab, label, pointerType = "pen") {
 
 async function tap(tab, label, pointerType = "pen") {
   const at = await middleOf(tab, label)
-  for (const type of ["mousePressed", "mouseReleased"]) {
-    await tab.send("Input.dispatchMouseEvent", { type, ...at, pointerType, button: "left", clickCount: 1 })
+  if (pointerType === "touch") {
+    await tab.send("Input.dispatchTouchEvent", { type: "touchStart", touchPoints: [at] })
+    await tab.send("Input.dispatchTouchEvent", { type: "touchEnd", touchPoints: [] })
+  } else {
+    const press = { ...at, pointerType, button: "left", clickCount: 1 }
+    await tab.send("Input.dispatchMouseEvent", { type: "mousePressed", ...press })
+    await tab.send("Input.dispatchMouseEvent", { type: "mouseReleased", ...press })
   }
 
   // For half a second, Stet takes a tap on whatever has come up there for half of a double tap.
@@ -76,6 +81,49 @@ async function oneTapTriesAndTwoPin(open, hoversFirst) {
   await expectOfTap(places, "Indigo at I7", pinned("E9 I7"))
 }
 
+// The two rings of a glide have one meaning, which is the second sentence of their descriptions.
+function openRings(tab) {
+  return tab.run(() => [...document.querySelectorAll(".target:not(.crossed)")].map(ring => ({
+    label: ring.ariaLabel,
+    meaning: ring.ariaDescription.split(". ")[1],
+  })))
+}
+
+function saved(tab) {
+  return tab.run(() => localStorage.getItem("two-geese"))
+}
+
+// Whatever came before, the one gesture here that may cost anything is a second tap on a ring.
+async function tryingIsFree(tab, seed) {
+  const draw = list => list[(seed = seed * 48271 % 2147483647) % list.length]
+  const story = []
+  let tapped = null
+  for (let step = 0; step < 35; step++) {
+    const rings = await openRings(tab)
+    if (rings.length === 0) break
+
+    const [gesture, pointer] = draw([
+      [tap, "pen"], [tap, "pen"], [tap, "touch"], [hover, "pen"], [hover, "pen"], [hover, "mouse"],
+    ])
+    const ring = draw([draw(rings), draw(rings), tapped ?? draw(rings)])
+    const isSecondTap = gesture === tap && ring.meaning === tapped?.meaning
+    const before = await saved(tab)
+    await gesture(tab, ring.label, pointer)
+    story.push(`${gesture.name} of ${pointer} on ${ring.label}`)
+    assert.equal(await saved(tab) !== before, isSecondTap, story.join(", "))
+
+    // A mouse takes over from a tap, and a pen that hovers doesn't.
+    if (isSecondTap || pointer === "mouse") tapped = null
+    else if (gesture === tap) tapped = ring
+    if (tapped) assert((await shown(tab)).tried.includes(tapped.label), story.join(", "))
+  }
+}
+
 await withChromium(async open => {
+  await tryingIsFree(await open(errand), 1)
+  const places = await open(fog)
+  await tap(places, "Saffron at E5")
+  await tryingIsFree(places, 2)
+
   for (const hoversFirst of [false, true]) await oneTapTriesAndTwoPin(open, hoversFirst)
 })
