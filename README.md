@@ -11,7 +11,7 @@ It's written in Stet, whose pages are experimental. It has been tried only in Ch
 
 ## How to play
 
-The rings on the map are the squares that a goose could reach next. Point at one to see where all three would be, click to pin it, and right-click to cross it out. On a touch screen, tap once to try and again to pin. "How to play" lists the keys. A screen reader finds the map as a table, with each square's name and ground.
+The rings on the map are the squares that a goose could reach next. Point at one to see where all three would be, click to pin it, and right-click to cross it out. With a finger or a pen, tap once to try and again to pin. A pen that hovers previews a ring until you've tapped one, and never counts as a tap. "How to play" lists the keys. A screen reader finds the map as a table, with each square's name and ground.
 
 Enter pins the move or place that's previewed, and does nothing else. With none previewed, it presses whatever has the focus. A button or link that you tab to keeps Enter, even if the mouse is resting on the map, until you move the mouse onto a ring or try one by key or touch. An open question, help or menu keeps Enter too.
 

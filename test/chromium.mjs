@@ -19,7 +19,9 @@ async function serve(folder) {
   })
 
   await once(server.listen(0, "127.0.0.1"), "listening")
-  return server
+
+  // It mustn't keep the script waiting if Chromium has gone.
+  return server.unref()
 }
 
 // Returns a function that sends one command of the DevTools protocol, and waits for its answer.

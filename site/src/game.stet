@@ -88,7 +88,7 @@ pub live can_back_out = not @is_solved and not @is_placing and (@step > 0 or @ho
 // The ring that's under the pointer or has the focus.
 var hovered: Choice? = none
 
-// The ring that a finger has tapped once. A second tap pins it.
+// The ring that a finger or a pen has tapped once. A second tap pins it.
 pub var tapped: Choice? = none
 
 // The move or the place that's previewed on the map.

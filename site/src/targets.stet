@@ -22,7 +22,7 @@ pub view Targets() {
       }
     }
     tabindex="-1"
-    on.pointermove={if not event.touch { game.move_mouse() }}
+    on.pointermove={if press_of(event) == :mouse { game.move_mouse() }}
   >
     if game.is_placing { <Places/> }
     for beat in game.options key (game.way, game.at, beat.move) {
@@ -59,6 +59,11 @@ view Target(beat: Beat, goose: Goose) {
 }
 
 type Press = mouse | finger | key
+
+// A pen works as a finger does, though it may hover too.
+fn press_of(event: PointerEvent) -> Press {
+  if event.touch or event.pen { :finger } else { :mouse }
+}
 
 // The children are its mark, which a cross replaces.
 pub view Ring(
@@ -99,7 +104,7 @@ pub view Ring(
     style.grid-row="{square.y + 1}"
     aria-description="Over {@ground}. {meaning}.{if @is_crossed { " Crossed out." } else { "" }}"
     on.keydown={hear_key()}
-    on.pointerdown={@press = if event.touch { :finger } else { :mouse }}
+    on.pointerdown={@press = press_of(event)}
     on.pointerenter={if not event.touch { game.hover(choice) }}
     on.pointerleave={game.look_away()}
     on.focus={if game.tapped != choice { game.point_at(choice) }}
