@@ -1,6 +1,6 @@
 // A small phone has to show all that play needs at once.
 import random
-import test_tabs { BoundingBox, BrowserTab, css, open_blank_tab, wait }
+import test_tabs { BoundingBox, BrowserTab, css, open_blank_tab, role, wait }
 import ./playing { current_beat, fog_backward, fog_forward, migration, migration_after }
 
 with test_tabs
@@ -196,6 +196,43 @@ test "a dead end can be backed out of by touch on a small phone, with everything
   expect playing.speech(tab).ends_with(
     "beat 2. You’ve crossed out every move from here. Perhaps you should go back a beat."
   )
+}
+
+// The sign's own tests are in unsaved.tests.
+test "with storage full, a small phone shows the sign and all else to the end of a flight" {
+  set_time_limit(180s)
+  size = (360, 640)
+  tab = phone("/?level=errand&seed=1", size)
+  for target in playing.errand[..2] { tab.click(target) }
+  map = tab.bounding_box(css(".map"))
+  tab.set_storage_full(true)
+  for target in playing.errand[2..] {
+    expect_all_in_view(tab, size)
+    tap_all(tab, size, [target])
+    tab.tap("Pin")
+    expect_sign_in_the_clear(tab, size)
+    expect tab.bounding_box(css(".map")) == map
+  }
+
+  expect_all_in_view(tab, size)
+  expect tab.is_visible("Watch")
+}
+
+fn expect_sign_in_the_clear(tab: BrowserTab, size: (Int, Int)) {
+  window = BoundingBox { x: 0.0, y: 0.0, width: F64(size.0), height: F64(size.1) }
+  sign = tab.bounding_box(role(:alert))
+  expect is_inside(sign, window) and is_inside(tab.bounding_box(css("[role=alert] span")), sign)
+  expect not tab.bounding_boxes(css("main, a, button")).any(part => part.overlaps(sign))
+}
+
+test "the sign that work isn't saved covers nothing, at any size" {
+  tab = phone("/?level=migration&seed=7", (360, 640))
+  tab.set_storage_full(true)
+  tab.press("h")
+  for size in [(360, 640), (360, 840), (683, 650), (844, 390), (820, 1180), (1280, 800)] {
+    tab.resize(size.0, size.1)
+    expect_sign_in_the_clear(tab, size)
+  }
 }
 
 // Fog 7's clearing has four remarks, and Fog 2's has two places on the same squares.
