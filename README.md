@@ -31,6 +31,8 @@ Another move on an earlier beat lets go of the pins from there on. The page asks
 
 Each day has a puzzle at each level, and "New map" draws another seed. An address such as `?level=errand&seed=1` always opens the same puzzle. Once you've worked on a day's puzzle, its seed goes into the address, so that a reload or Back finds it on a later day too. The browser keeps your work on the last 400 that you've played. Tabs share that work, and one that has fallen behind catches up in place of making its move.
 
+If a save fails, as it does when storage is full, you can play on. For as long as the tab has work that it couldn't save, on any puzzle, a red sign takes the title's place: "Your latest work isn’t saved on this device." It's an alert for a screen reader, and can't be dismissed. Each move tries again, and the first that's saved takes all the rest with it and clears the sign.
+
 ### Dead ends
 
 **Dead end**, or the D key, takes back the pin that the geese are at, with any beyond it, and crosses out its move. The geese go to the pin before. In a Fog it works at either end, and at the clearing it takes back the place with all its steps, crosses it out, and offers the places again. It's disabled at a given take-off, while you're placing, and once the puzzle is solved. A key that's held down counts as one press.
@@ -110,7 +112,7 @@ The rules below are proved for every seed and every move. The proofs cover the c
 - **A save never writes over notes that it hasn't seen.** It's refused just when they've changed since it read them.
 - **A save keeps the notes on the first 399 puzzles in the logbook,** and puts its own at the front. That the rest stay in order, so that the oldest is the one to go, is only tested.
 
-Getting the logbook into the browser's storage and out again is only tested, and work can be lost there. If storage is full, the page says so once and plays on without saving. A browser that's killed can lose its last minute of saves, and if two tabs save within a few milliseconds, one save may be lost.
+Getting the logbook into the browser's storage and out again is only tested, and work can be lost there. Work that couldn't be saved is lost when its tab is closed or reloaded. If another tab saves meanwhile, or the logbook is cleared from the browser, this one can't save until it's reloaded, and its sign stays. A browser that's killed can lose its last minute of saves, and if two tabs save within a few milliseconds, one save may be lost.
 
 ### What else is tested
 

@@ -23,9 +23,13 @@ pub type News =
 // What a ring stands for.
 pub type Choice = move(Move) | place(Stick)
 
-live saved = storage.slot("two-geese", Logbook(), on.outside_change: hear_other_tab())
+live saved = storage.slot("two-geese", Logbook(), shows_notice: false, on.outside_change: hear_other_tab())
 
 pub live book = @saved.value
+
+// Each save has the whole logbook, so one that succeeds makes up for any that failed.
+pub live has_unsaved_work = @saved.has_failed
+
 pub live puzzle = address.edition.puzzle()
 pub live asides = words.asides(@puzzle.clues.commentary)
 

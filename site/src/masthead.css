@@ -1,7 +1,27 @@
 header { display: flex; align-items: center; gap: 0.3rem 1.5rem; min-height: 4.25rem; padding-top: 0.4rem }
 
-h1 { margin: 0 0 0 var(--margin); font-size: 1.7rem; white-space: nowrap }
+.title { position: relative; display: flex; align-items: center; margin-left: var(--margin) }
+h1 { margin: 0; font-size: 1.7rem; white-space: nowrap }
 h1 em { color: var(--primary-text); font-weight: 400 }
+
+/* The sign takes the title's place, so that nothing is covered, and the map doesn't move. */
+h1:has(+ .unsaved) { opacity: 0 }
+
+.unsaved {
+  position: absolute;
+  inset-inline: 0;
+  display: flex;
+  align-items: center;
+  gap: 0.4rem;
+  margin: 0;
+  padding: 0.25rem 0.5rem;
+  border-radius: 0.5rem;
+  background: var(--wrong);
+  color: #fff;
+  font-size: 0.95rem;
+  font-weight: 600;
+  line-height: 1.1;
+}
 
 nav { display: flex; gap: 2px; padding: 3px; border-radius: 0.8rem; background: var(--rule) }
 
@@ -35,6 +55,7 @@ small { display: block; font-size: 0.7rem; font-weight: 400; line-height: 1.2 }
 @media (width < 72rem), (height < 40rem) {
   header { column-gap: 0.75rem }
   h1 { font-size: 1.4rem }
+  .unsaved { padding-block: 0.1rem; font-size: 0.75rem }
 
   /* The words are still there for a screen reader. */
   .unfolded .tools span { position: absolute; width: 1px; overflow: hidden; clip-path: inset(50%) }
@@ -43,7 +64,8 @@ small { display: block; font-size: 0.7rem; font-weight: 400; line-height: 1.2 }
 
 @media (orientation: portrait) and (width < 64rem), (width < 50rem) {
   header { flex-wrap: wrap; gap: 0.1rem 0; padding: 0.2rem 0 }
-  h1 { margin-left: 0.25rem; font-size: min(1.4rem, 5.6vw) }
+  .title { margin-left: 0.25rem }
+  h1 { font-size: min(1.4rem, 5.6vw) }
   .unfolded nav { order: 1; width: 100% }
   a { padding: 0.15rem 0; font-size: 0.82rem }
 }

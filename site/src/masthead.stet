@@ -11,7 +11,14 @@ pub view Masthead() {
   var shows_help = false
 
   <header>
-    <h1>"Two Geese " <em>"and a"</em> " Stick"</h1>
+    <div class="title">
+      <h1>"Two Geese " <em>"and a"</em> " Stick"</h1>
+      if game.has_unsaved_work {
+        <p class="unsaved" role="alert">
+          <Icon name={icons.triangle_alert}/><span>"Your latest work isn’t saved on this device."</span>
+        </p>
+      }
+    </div>
     <div class="unfolded"><Choices on.help={@shows_help = true}/></div>
     <div class="folded">
       <menus.Popover
