@@ -43,3 +43,11 @@ pub fn on_map(tab: BrowserTab, box: BoundingBox) -> Point {
     y: (box.y + box.height / 2.0 - map.y) * 10.0 / map.height - 0.5,
   }
 }
+
+// Scrolling goes by whole pixels, so an edge may be out by part of one.
+pub fn is_inside(inner: BoundingBox, outer: BoundingBox) -> Bool {
+  inner.x > outer.x - 1.0
+    and inner.y > outer.y - 1.0
+    and inner.x + inner.width < outer.x + outer.width + 1.0
+    and inner.y + inner.height < outer.y + outer.height + 1.0
+}

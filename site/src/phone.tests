@@ -1,6 +1,7 @@
 // A small phone has to show all that play needs at once.
 import random
 import test_tabs { BoundingBox, BrowserTab, css, open_blank_tab, role, wait }
+import ./looking { is_inside }
 import ./playing { current_beat, fog_backward, fog_forward, migration, migration_after }
 
 with test_tabs
@@ -12,14 +13,6 @@ fn phone(address: Str, size: (Int, Int)) -> BrowserTab {
   tab.resize(size.0, size.1)
   tab.visit(address)
   tab
-}
-
-// Scrolling goes by whole pixels, so an edge may be out by part of one.
-fn is_inside(inner: BoundingBox, outer: BoundingBox) -> Bool {
-  inner.x > outer.x - 1.0
-    and inner.y > outer.y - 1.0
-    and inner.x + inner.width < outer.x + outer.width + 1.0
-    and inner.y + inner.height < outer.y + outer.height + 1.0
 }
 
 // The numbers of the beats whose whole rows show in the commentary.

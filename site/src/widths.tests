@@ -1,0 +1,32 @@
+// The page has to fit every width from 360 up, with each button whole and inside its strip.
+import test_tabs { BrowserTab, css, open_blank_tab }
+import ./looking { is_inside }
+
+with test_tabs
+
+fn open_on(address: Str, has_touch: Bool) -> BrowserTab {
+  tab = open_blank_tab()
+  if has_touch { tab.add_touch_screen() }
+  tab.visit(address)
+  tab
+}
+
+fn expect_to_fit(tab: BrowserTab, strips: [Str]) {
+  expect not tab.overflows_horizontally(css("html, button:not(.plain), a"))
+  for strip in strips {
+    outer = tab.bounding_box(css(strip))
+    expect tab.bounding_boxes(css("{strip} :is(button, a)")).all(it => is_inside(it, outer))
+  }
+}
+
+test "a Fog fits a window that's only just wide enough for the commentary beside the map" {
+  (width, height, has_touch) =
+    each((672, 650, false), (683, 650, false), (720, 700, true), (772, 650, true))
+  tab = open_on("/?level=fog&seed=1", has_touch)
+  tab.resize(width, height)
+  expect_to_fit(tab, [".ends", ".controls"])
+
+  // The buttons and the tally share one line.
+  parts = tab.bounding_boxes(css(".controls > *"))
+  expect parts.size == 6 and parts.all(it => it.y < parts[0].y + parts[0].height)
+}
