@@ -30,3 +30,26 @@ test "a Fog fits a window that's only just wide enough for the commentary beside
   parts = tab.bounding_boxes(css(".controls > *"))
   expect parts.size == 6 and parts.all(it => it.y < parts[0].y + parts[0].height)
 }
+
+// These are the widths at which the style sheets change the layout.
+const breaks: [Int; 7] = [544, 672, 800, 896, 960, 1024, 1152]
+
+// Each strip has its widest buttons in one of these two scenes.
+test "the page fits at any width, with a mouse or a touch screen, in play and once solved" {
+  set_time_limit(240s)
+  (is_solved, has_touch) = (each(false, true), each(false, true))
+  tab = open_on("/?level={if is_solved { "crossing" } else { "fog" }}&seed=1", has_touch)
+  if is_solved {
+    while tab.is_enabled("Hint") { tab.press("h") }
+  } else {
+    for target in ["Saffron at H6", "Indigo at F10"] { tab.tap(target) }
+  }
+
+  strips: List<Str> = if is_solved { [".finale"] } else { [".ends", ".readout"] }
+  for width in List.filled_by(24, i => 360 + 40 * i) + breaks.flat_map(at => [at - 1, at]) {
+    for height in [360, 650, 1180] {
+      tab.resize(width, height)
+      expect_to_fit(tab, strips + ["header", ".controls"])
+    }
+  }
+}
