@@ -15,7 +15,7 @@ The rings on the map are the squares that a goose could reach next. Point at one
 
 Enter pins the move or place that's previewed, and does nothing else. With none previewed, it presses whatever has the focus. A button or link that you tab to keeps Enter, even if the mouse is resting on the map, until you move the mouse onto a ring or try one by key or touch. An open question, help or menu keeps Enter too.
 
-Until the puzzle is solved, only the last two beats flown are drawn at full strength. Older ones are thin lines with small numbers. On a small phone, the levels and the buttons at the top fold into a menu, so that the map and the clues show together. Wherever the buttons under the commentary are short of room, their words go under their icons.
+Until the puzzle is solved, only the last two beats flown are drawn at full strength. Older ones are thin lines with small numbers. On a small phone, the levels and the buttons at the top fold into a menu, so that the map and the clues show together. Wherever the buttons under the commentary are short of room, their words go under their icons. The page fits every width from 360 pixels up, and in a narrow window it's the map that gives way.
 
 A move that goes against a remark is refused, and earns a grumble. One that fits may still be a dead end, and going back is free. A hint takes one step of the reasoning, and says why.
 

@@ -38,10 +38,21 @@ html, body { background: var(--paper) }
   padding: 0 1.25rem 1rem;
 }
 
-main { display: grid; flex: 1; grid-template: minmax(var(--board), auto) / var(--board) minmax(0, 1fr); gap: 1.5rem }
+/* The map gives way, so that the panel is never narrower than on a phone, where its buttons just fit. */
+main {
+  display: grid;
+  flex: 1;
+  grid-template: minmax(var(--board), auto) / minmax(0, var(--board)) minmax(21.5rem, 1fr);
+  gap: 1.5rem;
+}
 
 .panel { display: flex; flex-direction: column; gap: 0.7rem; padding-top: var(--margin); container-type: inline-size }
 .clues { display: flex; flex: 1; flex-direction: column; gap: 0.4rem }
+
+@media (width < 56rem) {
+  .page { padding-inline: 0.5rem }
+  main { gap: 0.75rem }
+}
 
 /* On a narrow screen the map goes on top, and the commentary gets whatever height is left. */
 @media (orientation: portrait) and (width < 64rem), (width < 42rem) {

@@ -1,6 +1,10 @@
 .finale { display: flex; align-items: center; gap: 0.4rem; height: 2.75rem }
 .finale .primary { flex: 1 }
 
+@container (width < 24rem) {
+  .finale > * { padding-inline: 0.55rem }
+}
+
 .feathers {
   position: absolute;
   inset: 0;
