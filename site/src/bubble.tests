@@ -5,6 +5,7 @@ import ./attempt { Notes }
 import ./logbook { Edition, Logbook }
 import ./looking { is_inside, on_map }
 import ./motion { Point }
+import ./words
 
 with test_tabs
 
@@ -52,5 +53,35 @@ test "on a small phone, every bubble of Fog 6 and Hop 5 is wholly on the screen"
       said = tab.texts(css(".bubble")).join("")
       expect said.starts_with("We turned clockwise.") and said.ends_with("The crows are staring.")
     }
+  }
+}
+
+// The Fogs have the most remarks on a beat. This gives the puzzle and the beat's number.
+fn longest_speech_over(row: Int) -> (Edition, Int) {
+  var longest = 0, found = (Edition { level: :fog, seed: 0 }, 0)
+  for seed in 0..200 {
+    edition = Edition { level: :fog, seed }
+    puzzle = edition.puzzle()
+    asides = words.asides(puzzle.clues.commentary)
+    for index, beat in puzzle.flight {
+      size = words.chatter(puzzle.clues.commentary[index], asides[index]).size
+      if beat.stick.turtle().y == row and size > longest {
+        (longest, found) = (size, (edition, index + 1))
+      }
+    }
+  }
+
+  found
+}
+
+// On the map it covers none of the buttons either, nor the sign that work isn't saved.
+test "whichever row the turtle is over, his longest speech stays on the map, at any size" {
+  set_time_limit(120s)
+  (edition, number) = longest_speech_over(each(1..9))
+  tab = watch(edition)
+  wait(2s * number)
+  for (width, height) in [(360, 640), (390, 844), (672, 650), (844, 390), (1280, 800)] {
+    tab.resize(width, height)
+    expect_whole_bubble(tab, tab.bounding_box(css(".map")))
   }
 }
