@@ -17,6 +17,8 @@ Enter pins the move or place that's previewed, and does nothing else. With none 
 
 Until the puzzle is solved, only the last two beats flown are drawn at full strength. Older ones are thin lines with small numbers. On a small phone, the levels and the buttons at the top fold into a menu, so that the map and the clues show together. Wherever the buttons under the commentary are short of room, their words go under their icons. The page fits every width from 360 pixels up, and in a narrow window it's the map that gives way.
 
+Once it's solved, Watch flies it again with the turtle's remarks in a bubble. That stays on the map and points at him, from below while he's in the top half.
+
 A move that goes against a remark is refused, and earns a grumble. One that fits may still be a dead end, and going back is free. A hint takes one step of the reasoning, and says why.
 
 Another move on an earlier beat lets go of the pins from there on. The page asks first if those are more than a wrong turn can have: one on an Errand, two on a Crossing or a Fog, and three on a Migration. Only right pins can prompt it. If another tab changes the puzzle while it's asking, accepting pins nothing.
@@ -152,4 +154,5 @@ The page uses Stet's look, icons, dialog, popover, toasts and shortcuts. It leav
 - extra/data_table, since the commentary is a list in a fixed order, with nothing to sort or filter. Nor does it suit the map's table, which is never seen and needs a header for each row. Its grid would take the geese's arrow keys.
 - extra/undo, since Back and Forward move along the pins, and neither they nor Dead end should take back a grumble or a cross.
 - extra/zoomable and extra/panes, since the whole map has to stay in view.
+- widgets/floating, since it would keep Watch's bubble in the window and not on the map, where it could cover the buttons or the sign of unsaved work.
 - widgets/tooltips, since the readout describes a move without covering the map, and works by touch.

@@ -37,10 +37,15 @@ strong {
 }
 
 .bubble {
+  /* From the turtle's middle, that's half a square and the tail. */
+  --reach: calc(5% + 0.4rem);
+
   position: absolute;
   width: max-content;
-  max-width: 60%;
-  margin: 0;
+
+  /* On a small map, a long speech needs the whole width to fit in half the height. */
+  max-width: clamp(60%, 18rem, 100%);
+  margin: calc(-1 * var(--reach)) 0 0;
   padding: 0.3rem 0.7rem;
   border: 1.5px solid var(--ink);
   border-radius: 0.8rem;
@@ -62,6 +67,9 @@ strong {
   background: inherit;
   transform: translate(-50%, -42%) rotate(45deg);
 }
+
+.below { margin-top: var(--reach) }
+.below::after { top: 0; transform: translate(-50%, -58%) rotate(225deg) }
 
 @media (prefers-reduced-motion: no-preference) {
   .feathers span { animation: drift 3s ease-in-out }

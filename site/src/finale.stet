@@ -58,15 +58,19 @@ pub view Feathers() {
 // While the flight is watched, the turtle says his remarks where he said them first.
 pub view Bubble(text: Str, at: Point) {
   live across = (at.x + 0.5) * 100.0 / F64(map_size)
-  live down = at.y * 100.0 / F64(map_size)
+  live down = (at.y + 0.5) * 100.0 / F64(map_size)
+
+  // It goes on the side of him that has more room.
+  live is_below = @down < 50.0
 
   // Sliding it back by the same share of its own width keeps it on the map.
   <p
     class="bubble"
+    class.below={@is_below}
     style.left="{@across}%"
     style.top="{@down}%"
     style.--tail="{@across}%"
-    style.translate="{-@across}% -100%"
+    style.translate="{-@across}% {if @is_below { 0 } else { -100 }}%"
   >
     {text}
   </p>
