@@ -23,7 +23,12 @@ pub type News =
 // What a ring stands for.
 pub type Choice = move(Move) | place(Stick)
 
-live saved = storage.slot("two-geese", Logbook(), shows_notice: false, on.outside_change: hear_other_tab())
+live saved = storage.slot(
+  "two-geese",
+  Logbook(),
+  shows_notice: false,
+  on.outside_change: hear_other_tab(),
+)
 
 pub live book = @saved.value
 
@@ -101,13 +106,13 @@ pub live aimed = @options.first_where(beat => @latest == Choice.move(beat.move))
 pub live aimed_place = @place_options.first_where(place => @latest == Choice.place(place))
 pub live tried = if @aimed is none and @aimed_place is none { none } else { @latest }
 
-// Whether the player has tabbed off the map, and hasn't tried a ring since.
-pub var has_tabbed_away = false
+// Whether the player has pressed Tab since they last tried a ring.
+pub var has_tabbed = false
 
 pub fn look_away() { @hovered = none }
 
 pub fn tab_away() {
-  @has_tabbed_away = true
+  @has_tabbed = true
   look_away()
 }
 
@@ -127,14 +132,14 @@ pub fn move_mouse() {
 pub fn point_at(choice: Choice) {
   @hovered = choice
   @tapped = none
-  @has_tabbed_away = false
+  @has_tabbed = false
 }
 
 pub fn tap(choice: Choice) {
   if @tapped == choice { return choose(choice) }
   @hovered = none
   @tapped = choice
-  @has_tabbed_away = false
+  @has_tabbed = false
 }
 
 pub fn choose(choice: Choice) {

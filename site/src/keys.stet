@@ -43,10 +43,10 @@ fn is_focus_on_map() -> Bool { page.exists(".targets:focus-within") }
 
 // A dialog keeps its own keys, but the phone's menu lets them through.
 fn is_enter_taken() -> Bool {
-  page.exists(".menu") or (game.has_tabbed_away and not is_focus_on_map())
+  page.exists(".menu") or (game.has_tabbed and not is_focus_on_map())
 }
 
-// Otherwise the browser presses whatever has the focus.
+// Wherever this returns early, the browser presses whatever has the focus.
 fn press_enter(event: KeyEvent) {
   choice = game.tried else return
   if event.ctrl or event.alt or event.meta or is_enter_taken() { return }
