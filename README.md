@@ -2,20 +2,20 @@
 
 A deduction puzzle. Two geese, Saffron and Indigo, carried a turtle across a map on a stick, and he talked most of the way. Except in a Fog, you know where they took off. From what he said about ponds, roofs, trees and turns, pin down both geese at every beat.
 
-    stet run --watch    # serves it at http://127.0.0.1:8080
-    stet prove          # proves the claims
-    stet test           # runs the tests, most of the page's in Chromium
-    stet release        # writes the site to site/dist
+    stet run --watch       # serves it at http://127.0.0.1:8080
+    stet prove             # proves the claims
+    stet test --scripts    # runs the tests, most of the page's in Chromium
+    stet release           # writes the site to site/dist
 
 It's written in Stet, whose pages are experimental. It has been tried only in Chromium.
 
 ## How to play
 
-The rings on the map are the squares that a goose could reach next. Point at one to see where all three would be, click to pin it, and right-click to cross it out. With a finger or a pen, tap once to try and again to pin. A pen that hovers previews a ring until you've tapped one, and never counts as a tap. "How to play" lists the keys. A screen reader finds the map as a table, with each square's name and ground.
+The rings on the map are the squares that a goose could reach next. Point at one to see where all three would be, click to pin it, and right-click to cross it out. With a finger or a pen, tap once to try and again to pin. A pen that hovers previews a ring until you've tapped one, and never counts as a tap. "How to play" lists the keys. The letter keys need a Latin keyboard layout. A screen reader finds the map as a table, with each square's name and ground.
 
 Enter pins the move or place that's previewed, and does nothing else. With none previewed, it presses whatever has the focus. A button or link that you tab to keeps Enter, even if the mouse is resting on the map, until you move the mouse onto a ring or try one by key or touch. An open question, help or menu keeps Enter too.
 
-Until the puzzle is solved, only the last two beats flown are drawn at full strength. Older ones are thin lines with small numbers. On a small phone, the levels and the buttons at the top fold into a menu, so that the map and the clues show together. Wherever the buttons under the commentary are short of room, their words go under their icons. The page fits every width from 360 pixels up, and in a narrow window it's the map that gives way.
+Until the puzzle is solved, only the last two beats flown are drawn at full strength. Older ones are thin lines with small numbers. On a small phone, the levels and the buttons at the top fold into a menu, so that the map and the clues show together. A small phone is best held upright, since on its side it has no room for both. Wherever the buttons under the commentary are short of room, their words go under their icons. The page fits every width from 360 pixels up, and in a narrow window it's the map that gives way.
 
 Once it's solved, Watch flies it again with the turtle's remarks in a bubble. That stays on the map and points at him, from below while he's in the top half.
 
@@ -69,6 +69,8 @@ Nobody saw a Fog's take-off, and it opens with no geese on the map. One of beats
 - **Dead end asks before it lets go of many pins,** though its ticket mentions no question. Otherwise a slip of the finger from F to D, or a right-click at the take-off, would lose a whole flight for good. It doesn't ask about one pin, since the cross shows which that was.
 - **A pin that an older page saved with a cross on it opens with both,** so that no work is lost. Dead end takes it back, or the cross can be rubbed out.
 - **For a place, "every ring" means Indigo's rings round that square of Saffron's.** Crossing out the ring leaves her square picked, and Dead end doesn't pick one.
+- **Tab drops the mouse's preview,** so a nudge within the ring where the mouse was resting doesn't take Enter back from a button.
+- **Unsaved work is tried again at the next move,** on any puzzle, and not by itself. The sign is at the top of the page, so in a window too short for the page it scrolls away with the levels.
 - A remark about the ground is about where its beat ends.
 - "A goose is over a pond" allows both to be, though he says it only when just one is.
 
@@ -128,6 +130,11 @@ Getting the logbook into the browser's storage and out again is only tested, and
 - The ground that's read out for each square is the ground that's drawn there. No real screen reader has been tried.
 - The stick keeps its length between beats too, and is drawn from goose to goose.
 - Page tests play by mouse, keyboard, touch and mixtures of them, and read back the paths, the turtle's speeches and the tally. They also cover reloads, midnight, several tabs, damaged or full storage, shared links and six sizes of screen.
+- Enter does what a click on the previewed ring does, whichever kind of button was clicked before, and what a click on the button does after a Tab.
+- Amid random taps and hovers of a pen, a finger and a mouse, only a second tap on a ring changes the work. Stet's page tests have no pen, so test/pen.mjs drives Chromium's emulated one, and needs `chromium` on the PATH, or CHROME_PATH. No real pen has been tried.
+- Amid random moves, reloads, full storage and other tabs, what a tab shows is saved, or its sign is up. The sign covers nothing at six sizes.
+- At 38 widths from 360 to 1280 and three heights, by mouse and by touch, nothing scrolls sideways and every button is inside its strip.
+- For each row of the map, the longest speech of 200 Fogs stays on the map and off the turtle's square, at five sizes.
 - At 360 by 640 and 390 by 664, all that play needs stays in view through whole games, with squares of 26 pixels or more and four lines of remarks. The current beat stays in view after a resize.
 - At 900 by 700, and four other sizes with the commentary beside the map, a Fog opens with its five buttons on one line, at least 250 pixels of commentary, and no scrolling of the page.
 
@@ -135,7 +142,7 @@ Of the colors in the style sheets, only the two geese's are checked. The tests s
 
 ## The code
 
-It's all in site/src, with each file's tests and styles beside it.
+It's all in site/src, with each file's tests and styles beside it. The pen's test is in test/.
 
 | | Files |
 |-|-|
