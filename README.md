@@ -69,7 +69,7 @@ Nobody saw a Fog's take-off, and it opens with no geese on the map. One of beats
 - **Dead end asks before it lets go of many pins,** though its ticket mentions no question. Otherwise a slip of the finger from F to D, or a right-click at the take-off, would lose a whole flight for good. It doesn't ask about one pin, since the cross shows which that was.
 - **A pin that an older page saved with a cross on it opens with both,** so that no work is lost. Dead end takes it back, or the cross can be rubbed out.
 - **For a place, "every ring" means Indigo's rings round that square of Saffron's.** Crossing out the ring leaves her square picked, and Dead end doesn't pick one.
-- **Tab drops the mouse's preview,** so a nudge within the ring where the mouse was resting doesn't take Enter back from a button.
+- **Tabbing to a button drops the mouse's preview,** so a nudge within the ring where the mouse was resting doesn't take Enter back. Moving there with a screen reader counts as tabbing.
 - **Unsaved work is tried again at the next move,** on any puzzle, and not by itself. The sign is at the top of the page, so in a window too short for the page it scrolls away with the levels.
 - A remark about the ground is about where its beat ends.
 - "A goose is over a pond" allows both to be, though he says it only when just one is.

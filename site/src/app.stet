@@ -39,7 +39,12 @@ claim never uses attempt.Attempt.count_grumble except [game.pin, game.pin_place]
 claim never uses attempt.Attempt.count_hint except [game.take_hint]
 
 view Page() {
-  <div class="page" on.keydown={keys.press(event)} on.keyup={keys.release(event)}>
+  <div
+    class="page"
+    on.keydown={keys.press(event)}
+    on.pointerdown={keys.hear_pointer(event.handle)}
+    on.focusin={keys.hear_focus(event.handle)}
+  >
     <Masthead/>
     <main>
       <Board/>

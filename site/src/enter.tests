@@ -81,6 +81,26 @@ test "a ring that comes up under a resting mouse doesn't take Enter, and one tha
   expect pins(tab) == "D6-F2 D7-F3 H7-F3 H7-D5 H3-D5"
 }
 
+test "a button that a screen reader moves to keeps Enter, as if it were tabbed to" {
+  tab = errand_after(0)
+  tab.hover("Indigo to F1")
+  tab.focus("Hint")
+  tab.press("enter")
+  expect pins(tab) == "D6-F2" and tally(tab) == "0 grumbles, 1 hint"
+}
+
+test "a button that's tapped, or that gets the focus back from a dialog, doesn't take Enter" {
+  tab = errand_after(1)
+  tab.tap("Saffron to H7")
+  for target in each(["Cross out", "Rub out"], ["How to play", "Let’s fly"]) {
+    tab.tap(target)
+    wait(1s)
+  }
+
+  tab.press("enter")
+  expect pins(tab) == "D6-F2 D7-F3 H7-F3" and tab.count(css("dialog")) == 0
+}
+
 test "with nothing previewed, Enter presses the button that was clicked last" {
   tab = errand_after(3)
   tab.click("Back")

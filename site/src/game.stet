@@ -23,12 +23,8 @@ pub type News =
 // What a ring stands for.
 pub type Choice = move(Move) | place(Stick)
 
-live saved = storage.slot(
-  "two-geese",
-  Logbook(),
-  shows_notice: false,
-  on.outside_change: hear_other_tab(),
-)
+live saved =
+  storage.slot("two-geese", Logbook(), shows_notice: false, on.outside_change: hear_other_tab())
 
 pub live book = @saved.value
 
@@ -106,7 +102,7 @@ pub live aimed = @options.first_where(beat => @latest == Choice.move(beat.move))
 pub live aimed_place = @place_options.first_where(place => @latest == Choice.place(place))
 pub live tried = if @aimed is none and @aimed_place is none { none } else { @latest }
 
-// Whether the player has pressed Tab since they last tried a ring.
+// Whether the player has tabbed to a button off the map since they last tried a ring.
 pub var has_tabbed = false
 
 pub fn look_away() { @hovered = none }

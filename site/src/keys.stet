@@ -1,4 +1,5 @@
 // The keyboard. A key for a move tries it, and Enter pins whatever is being tried.
+import browser
 import page
 import widgets/shortcuts { Command }
 import ./game
@@ -54,13 +55,28 @@ fn press_enter(event: KeyEvent) {
   if not event.repeat { game.choose(choice) }
 }
 
-// A Tab that comes in from the browser's own bars is heard only as it's let go.
-pub fn release(event: KeyEvent) {
-  if event.key == "Tab" and not is_focus_on_map() { game.tab_away() }
+// The button or link that was last pressed or given the focus, outside any dialog or menu.
+var last_control: Element? = none
+
+fn target_outside_popups(handle: EventHandle) -> Element? {
+  target = try browser.event_of(handle)?.target?.as<Element>()
+  if target.closest("dialog, .menu") is none { target } else { none }
+}
+
+pub fn hear_pointer(handle: EventHandle) {
+  target = target_outside_popups(handle) else return
+  @last_control = target.closest("button, a")
+}
+
+// A screen reader tabs without the Tab key, so this goes by the focus. It's no tab if that comes
+// with a click, or comes back from a dialog or another window.
+pub fn hear_focus(handle: EventHandle) {
+  control = target_outside_popups(handle)?.closest("button, a") else return
+  if not control.is_same_node(@last_control) and not is_focus_on_map() { game.tab_away() }
+  @last_control = control
 }
 
 pub fn press(event: KeyEvent) {
-  if event.key == "Tab" { return game.tab_away() }
   if event.key == "Enter" { return press_enter(event) }
   order = order_for(event) else return
 

@@ -15,7 +15,8 @@ pub view Masthead() {
       <h1>"Two Geese " <em>"and a"</em> " Stick"</h1>
       if game.has_unsaved_work {
         <p class="unsaved" role="alert">
-          <Icon name={icons.triangle_alert}/><span>"Your latest work isn’t saved on this device."</span>
+          <Icon name={icons.triangle_alert}/>
+          <span>"Your latest work isn’t saved on this device."</span>
         </p>
       }
     </div>
