@@ -234,3 +234,53 @@ test "Dead end doesn't ask about one pin on a Hop" {
   expect question(tab) == "" and tab.count(css(".pins")) == 1
   expect playing.speech(tab).ends_with("Rub one out.")
 }
+
+fn detail(tab: BrowserTab) -> Text { tab.texts(css("dialog p")).join("") }
+
+test "the questions about a place name it and both ends, and declining them keeps every pin" {
+  tab = playing.fog_after(3)
+  tab.press("p")
+  expect playing.speech(tab)
+    == "Where else could we have been on beat 4? Pick a square for Saffron. Another place lets go of every pin."
+  playing.place_at(tab, "E4", "G8")
+  expect question(tab) == "Let go of 4 pins?"
+  expect detail(tab)
+    == "“Saffron at E4, Indigo at G8” would replace all that you’ve pinned, at both ends."
+  for target in ["Keep my pins", "Saffron at E9"] { tab.click(target) }
+  tab.right_click("Indigo at I7")
+  expect question(tab) == "Let go of 4 pins?"
+  expect detail(tab)
+    == "Crossing out “Saffron at E9, Indigo at I7” would take back all that you’ve pinned, at both ends."
+  tab.click("Keep my pins")
+  expect pins(tab) == "E9-I7 E5-I7 F5-J7 F5-J3" and tab.count(css(".crossed")) == 0
+  expect tab.stored(:local, "two-geese")?.contains(`"crossed_places":[]`) == true
+}
+
+test "Dead end asks about three steps back, and leaves the other end's pins" {
+  tab = playing.fog_after(1)
+  tab.click(playing.backward)
+  for target in playing.fog_backward[..3] { tab.click(target) }
+  expect playing.speech(tab)
+    == "That fits so far. Working backward, where did we take off? Go by how we flew on beat 1."
+  for target in ["Back", "Back", "Dead end"] { tab.click(target) }
+  expect question(tab) == "Let go of 3 pins?"
+  expect detail(tab)
+    == "Crossing out “Both geese fly north” would take back all that you’ve pinned from beat 3 back."
+  tab.click("Let them go")
+  expect pins(tab) == "E9-I7 E5-I7" and tally(tab) == "0 grumbles, 0 hints"
+}
+
+// A solved puzzle turns this tab to work forward, and the geese then come back to the clearing.
+test "a yes outlasts a change of ends if it's about the place, but not if it's about a step" {
+  set_time_limit(120s)
+  (tab, solver) = (playing.fog_after(0), open_tab("/?level=fog&seed=1", browser: "solver"))
+  while solver.is_enabled("Hint") { solver.press("h") }
+  tab.click(playing.backward)
+  for target in playing.fog_backward[..3] + ["Back", "Back", "Back"] { tab.click(target) }
+  is_about_place = each(false, true)
+  if is_about_place { tab.click("Dead end") } else { tab.right_click("Saffron from E10") }
+  saved = tab.stored(:local, "two-geese")
+  for text in [solver.stored(:local, "two-geese"), saved] { tab.store(:local, "two-geese", text) }
+  tab.click("Let them go")
+  expect pins(tab) == if is_about_place { "" } else { "D6-H8 D10-H8 E10-I8 E9-I7" }
+}

@@ -282,3 +282,12 @@ test "a tab that's trying a step back follows another that solves the Fog" {
   while other.is_enabled("Hint") { other.press("h") }
   expect pins(tab) == pins(other) and tab.is_visible("Watch") and current_beat(tab) == "10"
 }
+
+test "a held E changes ends once, and a screen reader is told which end is finished" {
+  tab = fog_after(0)
+  playing.hold(tab, "e")
+  expect working(tab) == backward
+  for target in fog_backward { tab.click(target) }
+  expect tab.attribute(backward, "aria-description") == "Finished."
+  expect tab.attribute(forward, "aria-description") is none
+}

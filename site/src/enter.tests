@@ -137,3 +137,30 @@ test "a finger's Cross out button can be tabbed to and pressed" {
   tab.press("enter")
   expect tab.count(css(".crossed")) == 1 and tally(tab) == "0 grumbles, 0 hints"
 }
+
+test "Space pins the place that the mouse is trying, though Saffron's square has the focus" {
+  tab = open_tab("/?level=fog&seed=1")
+  tab.click("Saffron at E9")
+  expect playing.speech(tab)
+    == "That puts Saffron over a roof at E9. Now pick a ring for Indigo, or another square for Saffron."
+  tab.hover("Indigo at I7")
+  tab.press("space")
+  expect pins(tab) == "E9-I7"
+  expect playing.speech(tab) == "That fits so far. Working forward, where did we go on beat 5?"
+}
+
+test "Enter with a modifier and a Fog's keys leave the preview alone, and a held X crosses once" {
+  tab = errand_after(0)
+  tab.hover("Saffron to D7")
+  for key in ["ctrl+enter", "alt+enter", "p", "e"] {
+    tab.press(key)
+    expect pins(tab) == "D6-F2" and playing.position(tab, ".preview .saffron") == "210 390"
+  }
+
+  playing.hold(tab, "x")
+  expect tab.name_of(css(".crossed.saffron")) == "Saffron to D7"
+  tab.press("enter")
+  expect pins(tab) == "D6-F2"
+  for key in ["x", "enter"] { tab.press(key) }
+  expect pins(tab) == "D6-F2 D7-F3" and tally(tab) == "0 grumbles, 0 hints"
+}

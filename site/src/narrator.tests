@@ -121,3 +121,10 @@ test "the turtle frowns at a mistake, and beams when they land" {
   tab.click("Indigo to J8")
   expect face(tab) == "beaming"
 }
+
+test "on a Hop, where every pin is right, the turtle remembers each" {
+  tab = open_tab("/?level=hop&seed=1")
+  tab.click("Indigo to C6")
+  expect tab.is_visible("Beat 1: Saffron at G8, Indigo at C6")
+  expect playing.speech(tab) == "Yes, I remember that. Now, where did we go on beat 2?"
+}

@@ -192,3 +192,16 @@ test "a hint takes back a wrong place with its pins" {
   tab.click("Saffron at E5")
   expect tab.name_of(css(".crossed")) == "Indigo at I7"
 }
+
+test "a hint puts back the right place, once it has drawn those that fit" {
+  tab = open_tab("/?level=fog&seed=1")
+  tab.click("Saffron at E9")
+  tab.right_click("Indigo at I7")
+  tab.click("Hint")
+  expect tab.count(css(".candidate")) == 4 and tab.count(css(".ruled-out")) == 1
+  tab.click("Hint")
+  expect speech(tab)
+    == "You were too quick to cross out “Saffron at E9, Indigo at I7”, so I’ve put it back."
+  expect tab.count(css(".ruled-out")) == 0
+  expect pins(tab) == "" and tally(tab) == "0 grumbles, 2 hints"
+}

@@ -91,3 +91,10 @@ pub fn position(tab: BrowserTab, selector: Str) -> Text {
 pub fn speech(tab: BrowserTab) -> Text { tab.texts(css(".narrator p")).join("") }
 
 pub fn tally(tab: BrowserTab) -> Text { tab.texts(css(".tally")).join("") }
+
+// Holds the key until it has repeated three times.
+pub fn hold(tab: BrowserTab, key: Str) {
+  tab.key_down(key)
+  for _ in 0..3 { tab.key_repeat(key) }
+  tab.key_up(key)
+}

@@ -73,3 +73,16 @@ test "whatever came before, work is saved or the page says that it isn't" {
     expect may_be_unsaved or not shows_sign(tab)
   }
 }
+
+test "the sign stays on another puzzle, and a move there saves the first one's work too" {
+  tab = errand_after(2)
+  tab.set_storage_full(true)
+  for target in ["Indigo to D5", "Hop"] { tab.click(target) }
+  expect shows_sign(tab)
+  tab.set_storage_full(false)
+  tab.click("Hint")
+  expect not shows_sign(tab)
+  tab.reload()
+  tab.click("Errand")
+  expect pins(tab) == "D6-F2 D7-F3 H7-F3 H7-D5"
+}
