@@ -1,6 +1,6 @@
-import ./helpers { ends, place, square }
+import ./notation { ends, place, square }
 import ./hint
-import ./sample { pins, step_to }
+import ./handmade_fog { pins, step_to }
 
 fn fresh() -> Attempt { resume(setter.set(:crossing, 1), Notes {}) }
 
@@ -125,7 +125,7 @@ test "saved moves are kept only as far as they fit" {
 }
 
 test "a Fog opens with nothing placed, and refuses a place that goes against the clearing" {
-  var work = resume(sample.fog(), Notes {})
+  var work = resume(handmade_fog.fog(), Notes {})
   expect stick.sticks_from(square("H6")).map(it => it.indigo.name())
     == ["F2", "J2", "D4", "D8", "F10", "J10"]
   expect work.objection_to(place("H6-F2")) is not none and not work.pin_place(place("H6-F2"))
@@ -141,7 +141,7 @@ fn open_steps(work: Attempt, way: Way) -> List<Text> {
 }
 
 test "a wrong place runs out both ways, and is left without a question" {
-  var work = resume(sample.fog(), Notes {})
+  var work = resume(handmade_fog.fog(), Notes {})
   expect work.pin_place(place("E1-I3"))
   for way in Way.all {
     expect open_steps(work, way) == ["D1-H3"]
@@ -154,7 +154,7 @@ test "a wrong place runs out both ways, and is left without a question" {
 }
 
 test "a step back fits its own beat's flying, and the ground of the beat before" {
-  var work = sample.pinned_from(6, 6)
+  var work = handmade_fog.pinned_from(6, 6)
   expect step_to(work, :backward, 0, "H7-D9").move == :glide(:north)
   expect work.objection(:backward, 0, step_to(work, :backward, 0, "I6-E8")) == :turtle_over(:grass)
   expect work.objection(:backward, 0, step_to(work, :backward, 0, "F4-D8")) == :no_turn
@@ -164,13 +164,13 @@ test "a step back fits its own beat's flying, and the ground of the beat before"
 }
 
 test "another step lets go of its own side's pins, and another place lets go of them all" {
-  var work = sample.pinned_from(3, 8)
+  var work = handmade_fog.pinned_from(3, 8)
   (move, wrong) = (step_to(work, :backward, 0, "H5-D7").move, place("G5-E9"))
   expect work.should_ask(:backward, 0, move) and work.pins_at_stake(:backward, 0, move) == 3
-  expect not sample.pinned_from(4, 8).should_ask(:backward, 0, move)
+  expect not handmade_fog.pinned_from(4, 8).should_ask(:backward, 0, move)
   expect work.should_ask_for(wrong) and work.pins_at_stake_for(wrong) == 6
-  expect sample.pinned_from(4, 7).should_ask_for(wrong)
-  expect not sample.pinned_from(4, 6).should_ask_for(wrong)
+  expect handmade_fog.pinned_from(4, 7).should_ask_for(wrong)
+  expect not handmade_fog.pinned_from(4, 6).should_ask_for(wrong)
   expect not work.should_ask_for(place("H6-D8")) and not work.should_ask_for(place("H6-F2"))
   expect work.pin(:backward, 0, move, is_agreed: true) and pins(work) == "H5-D7 H6-D8 H5-D7 I5-E7"
   expect work.pin_place(place("H6-D8")) and pins(work) == "H5-D7 H6-D8 H5-D7 I5-E7"
@@ -178,15 +178,16 @@ test "another step lets go of its own side's pins, and another place lets go of 
 }
 
 test "a Fog is solved once both ends are finished, and neither takes another step" {
-  expect not sample.pinned_from(1, 10).is_solved() and not sample.pinned_from(0, 9).is_solved()
-  var work = sample.pinned_from(0, 10)
-  expect work.is_solved() and pins(work) == sample.right_pins
+  expect not handmade_fog.pinned_from(1, 10).is_solved()
+    and not handmade_fog.pinned_from(0, 9).is_solved()
+  var work = handmade_fog.pinned_from(0, 10)
+  expect work.is_solved() and pins(work) == handmade_fog.right_pins
   expect work.options(:backward, 6).is_empty() and work.options(:forward, 4).is_empty()
   for move in stick.all_moves { expect not work.pin(:backward, 6, move) }
 }
 
 test "a cross belongs to one end, and a Fog's notes keep all its work" {
-  var work = sample.pinned_from(4, 7)
+  var work = handmade_fog.pinned_from(4, 7)
   work.set_crossed(:backward, 0, :glide(:east), true)
   work.set_place_crossed(place("E1-I3"), true)
   work.shows_places = true
@@ -196,15 +197,15 @@ test "a cross belongs to one end, and a Fog's notes keep all its work" {
 }
 
 test "a saved place is kept only if it fits, and only in a Fog" {
-  notes = Notes { ..sample.pinned_from(4, 7).notes(), place: place("H6-F2") }
-  expect pins(resume(sample.fog(), notes)) == ""
+  notes = Notes { ..handmade_fog.pinned_from(4, 7).notes(), place: place("H6-F2") }
+  expect pins(resume(handmade_fog.fog(), notes)) == ""
   expect resume(fresh().puzzle, Notes { ..notes, moves: [] }) == fresh()
 }
 
 test "crossing out a pinned step takes back its own side from there, and rubbing out pins nothing" {
   (way, left) =
     each((Way.forward, "G7-C9 H7-D9 H6-D8 H5-D7"), (Way.backward, "H7-D9 H6-D8 H5-D7 I5-E7"))
-  var work = sample.pinned_from(4, 8)
+  var work = handmade_fog.pinned_from(4, 8)
   move = work.pinned(way)[1].move
   for other in stick.all_moves.filter(it => it != move) { work.set_crossed(way, 1, other, true) }
   work.set_crossed(way, 1, move, false)

@@ -1,4 +1,4 @@
-import ./helpers { land_with, stick_at }
+import ./notation { land_with, stick_at }
 import ./remark { Remark }
 
 // The turtle takes off from E4. The only pond is two squares east of him.

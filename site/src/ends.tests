@@ -1,7 +1,7 @@
 // Working both ways from the clearing of Fog 1, which is beat 4.
 import random
 import test_tabs { BrowserTab, css, open_tab, wait }
-import ./helpers
+import ./notation
 import ./looking { on_map, picture }
 import ./motion { Point }
 import ./playing {
@@ -217,7 +217,7 @@ test "hints alone finish a Fog, which leads to another map" {
 // Where everything in a goose's color is drawn on the map, apart from the rings, which are just her
 // moves.
 fn expect_only_pins_drawn(tab: BrowserTab) {
-  pinned = pins(tab).words().list().map(helpers.place)
+  pinned = pins(tab).words().list().map(notation.place)
   for goose in Goose.all {
     parts = ".trail.{goose.name} :is(.pin circle, .start)"
     for box in tab.bounding_boxes(css(parts)) {

@@ -1,9 +1,9 @@
 import ./attempt { Notes }
 import ./clues { Clues }
-import ./helpers { Unfogged, ends }
+import ./notation { ends }
 import ./model
-import ./sample { pins, step_to }
-import ./setter { Level }
+import ./handmade_fog { pins, step_to }
+import ./setter { Level, Unfogged }
 import ./stick { Move }
 
 // Each step pins a move if it's true, and crosses it out if it's false.
@@ -68,7 +68,7 @@ test "each hint's reason is true" (level: Unfogged, seed: u16) {
 }
 
 test "a hint takes back a wrong pin at the far end before it reasons at the near one" {
-  var work = sample.pinned_from(6, 7)
+  var work = handmade_fog.pinned_from(6, 7)
   expect work.pin(:backward, 0, step_to(work, :backward, 0, "H5-D7").move)
   hint = next_for(work, :forward) else panic("it isn't solved")
   expect hint.way == :backward and hint.advice is :wrong_turn(_)
@@ -77,15 +77,15 @@ test "a hint takes back a wrong pin at the far end before it reasons at the near
 }
 
 test "a hint keeps to the player's end, unless that's finished" (way: Way) {
-  expect next_for(sample.pinned_from(5, 7), way)?.way == way
-  expect next_for(sample.pinned_from(0, 7), way)?.way == :forward
-  expect next_for(sample.pinned_from(5, 10), way)?.way == :backward
+  expect next_for(handmade_fog.pinned_from(5, 7), way)?.way == way
+  expect next_for(handmade_fog.pinned_from(0, 7), way)?.way == :forward
+  expect next_for(handmade_fog.pinned_from(5, 10), way)?.way == :backward
 }
 
 test "hints alone finish a Fog from its clearing, and say where a wrong step back runs out" (
   way: Way,
 ) {
-  var work = sample.pinned_from(6, 6), dead_ends = List<(Text, Int)>()
+  var work = handmade_fog.pinned_from(6, 6), dead_ends = List<(Text, Int)>()
   while next_for(work, way) is some(hint) {
     if hint.way == :backward and hint.advice is :dead_end(beat, last) {
       dead_ends.push((ends(beat.stick), last))
@@ -94,5 +94,5 @@ test "hints alone finish a Fog from its clearing, and say where a wrong step bac
     hint.apply(edit work)
   }
 
-  expect pins(work) == sample.right_pins and dead_ends.has(("H5-D7", 1))
+  expect pins(work) == handmade_fog.right_pins and dead_ends.has(("H5-D7", 1))
 }

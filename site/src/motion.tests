@@ -1,4 +1,4 @@
-import ./helpers { stick_at }
+import ./notation { stick_at }
 import ./setter
 
 fn is_near(a: Point, b: Point) -> Bool { (a - b).length() < 1e-9 }

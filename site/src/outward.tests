@@ -1,25 +1,25 @@
-import ./helpers { ends, place }
+import ./notation { ends, place }
 import ./model
-import ./sample
+import ./handmade_fog
 import ./setter
 
-test "three places fit the sample's clearing, and one flight from any take-off fits it all" {
-  fog = sample.fog()
+test "three places fit the handmade Fog's clearing, and one flight from any take-off fits it all" {
+  fog = handmade_fog.fog()
   expect fog.places().map(ends) == ["E1-I3", "G5-E9", "H6-D8"] and ends(fog.place()) == "H6-D8"
   expect model.places(fog.clues, 6) == fog.places()
   expect model.solutions_from_anywhere(fog.clues).map(flight => flight.map(ends).join(" "))
-    == [sample.right_pins]
+    == [handmade_fog.right_pins]
 }
 
 test "a step back has to fit its beat's flying, and the ground of the beat before" {
-  back = sample.fog().clues_from(place("H6-D8"), :backward).commentary
+  back = handmade_fog.fog().clues_from(place("H6-D8"), :backward).commentary
   expect back.size == 6 and back[0] == [:no_turn, :turtle_over(:grass)]
   expect back[2] == [] and back[3] == [:turned(:anticlockwise), :turtle_over(:trees)]
   expect back[5] == [:flew(:east)]
 }
 
 test "from any place, the steps that fit either way are the slow solver's" {
-  given = sample.fog().clues
+  given = handmade_fog.fog().clues
   for here in stick.all_sticks() {
     for (number, way) in [(1, Way.backward), (4, :backward), (5, :backward), (3, :forward)] {
       from = clues_from(given, number, here, way)
@@ -30,7 +30,7 @@ test "from any place, the steps that fit either way are the slow solver's" {
 }
 
 test "clues aren't fair if a wrong place lasts, or a wrong take-off fits, or a ground isn't named" {
-  fog = sample.fog()
+  fog = handmade_fog.fog()
   (index, said) = each((7, Remark.turtle_over(:roof)), (0, :flew(:east)), (5, :turtle_over(:trees)))
   var fewer = copy fog.clues
   fewer.commentary[index].retain(other => other != said)

@@ -1,7 +1,7 @@
 import ./attempt { Notes }
-import ./helpers { place }
+import ./notation { place }
 import ./model
-import ./sample { pins }
+import ./handmade_fog { pins }
 
 fn hints_until_placed(edit work: Attempt) -> List<PlaceHint> {
   var given = List<PlaceHint>()
@@ -14,7 +14,7 @@ fn hints_until_placed(edit work: Attempt) -> List<PlaceHint> {
 }
 
 test "hints draw the places, cross out the wrong ones, and pin the last" {
-  var work = attempt.resume(sample.fog(), Notes {})
+  var work = attempt.resume(handmade_fog.fog(), Notes {})
   expect hints_until_placed(edit work) == [
     :fitting(["E1-I3", "G5-E9", "H6-D8"].map(place)),
     :dead_end(place("E1-I3"), 8),
@@ -38,7 +38,7 @@ test "a hint takes back a wrong place with its pins, and puts back the right one
     shows_places: true,
   }
 
-  var work = attempt.resume(sample.fog(), notes)
+  var work = attempt.resume(handmade_fog.fog(), notes)
   expect pins(work) == "D1-H3 E1-I3 D1-H3"
   expect hints_until_placed(edit work)
     == [:wrong_place(place("E1-I3")), :too_hasty(place("H6-D8")), :only_place(place("H6-D8"))]

@@ -1,4 +1,4 @@
-import ./helpers { land_with, stick_at }
+import ./notation { land_with, stick_at }
 import ./model
 
 // Saffron is over a pond, the turtle over a roof and Indigo over trees.

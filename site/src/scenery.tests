@@ -1,6 +1,6 @@
 import random
 import test_tabs { css, open_tab }
-import ./helpers { land_with }
+import ./notation { land_with }
 import ./looking { on_map, picture }
 import ./motion { Point, point }
 import ./setter

@@ -3,7 +3,7 @@
 import codec
 import sha256
 import test_tabs { css, open_tab }
-import ./helpers { ends }
+import ./notation { ends }
 import ./playing { pins }
 import ./remark { Remark }
 import ./setter { Level, Puzzle }

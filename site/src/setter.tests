@@ -1,6 +1,8 @@
 import ./deduction { is_deducible, most_false_leads }
-import ./helpers { Unfogged }
 import ./model
+
+// A level that gives the take-off. The Fog's own tests are in fog.tests.
+pub type Unfogged = Level where it != :fog
 
 test "a search of every flight finds the setter's, and no other" (level: Level, seed: u32) {
   puzzle = set(level, seed)

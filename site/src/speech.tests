@@ -1,8 +1,8 @@
 import ./attempt { Notes }
 import ./clues { Clues }
-import ./helpers { land_with, stick_at }
+import ./notation { land_with, stick_at }
 import ./model
-import ./sample
+import ./handmade_fog
 import ./setter { Level }
 import ./stick { Move }
 
@@ -39,10 +39,10 @@ test "a stuck player is sent back just where a pin at that level can be wrong" {
     .ends_with(if can_go_astray(level, at) { "go back a beat." } else { "Rub one out." })
 }
 
-// What he says of a step back from the sample Fog's clearing, which is H6-D8 on beat 6.
+// What he says of a step back from the handmade Fog's clearing, which is H6-D8 on beat 6.
 fn reply_to_step_back(name: Str) -> Text {
-  work = sample.pinned_from(6, 6)
-  beat = sample.step_to(work, :backward, 0, name)
+  work = handmade_fog.pinned_from(6, 6)
+  beat = handmade_fog.step_to(work, :backward, 0, name)
   said = work.objection(:backward, 0, beat) else return deed(beat, :backward)
   number = work.puzzle.beat_of(said, :backward, 0)
   objection(beat, said, work.puzzle.clues.land, number).text.cut_text("” ").0
@@ -55,7 +55,7 @@ test reply_to_step_back {
 }
 
 test "with every step from a Fog's clearing crossed out, he suggests another place" (way: Way) {
-  var work = sample.pinned_from(6, 6)
+  var work = handmade_fog.pinned_from(6, 6)
   for move in stick.all_moves { work.set_crossed(way, 0, move, true) }
   expect prompt(work, way, 0).text.ends_with("try another place.")
   expect prompt(work, way.opposite(), 0).text.starts_with("That fits so far.")

@@ -1,4 +1,4 @@
-import ./helpers { square, stick_at }
+import ./notation { square, stick_at }
 
 fn after(saffron: Str, indigo: Str, move: Move) -> Text {
   to = stick_at(saffron, indigo).after(move) else return "off the map"

@@ -1,5 +1,5 @@
 import test_tabs { BrowserTab, css }
-import ./helpers { square }
+import ./notation { square }
 import ./looking { on_map, picture }
 import ./motion { Point, point }
 import ./playing { errand_after }

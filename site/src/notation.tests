@@ -1,9 +1,6 @@
+// Helpers that read and write squares, sticks and maps by name.
 import ./land { Ground, Land }
-import ./setter { Level }
 import ./stick { Square, Stick }
-
-// A level that gives the take-off. The Fog's own tests are in fog.tests.
-pub type Unfogged = Level where it != :fog
 
 // Reads a name such as "C7".
 pub fn square(name: Str) -> Square {

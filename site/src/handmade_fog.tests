@@ -1,7 +1,7 @@
 // A Fog that was worked out by hand, on the map of Errand 1. No seed gives it.
 import ./attempt { Attempt, Notes }
 import ./clues { Clues }
-import ./helpers { ends, place }
+import ./notation { ends, place }
 import ./remark { Beat, Remark }
 import ./setter { Puzzle }
 import ./stick { Way }
@@ -32,7 +32,7 @@ pub fn fog() -> Puzzle {
   setter.if_fair(clues, flight, 6, :crossing) else panic("it can be deduced")
 }
 
-// The sample with these beats pinned rightly, which have to take in the clearing.
+// The Fog with these beats pinned rightly, which have to take in the clearing.
 pub fn pinned_from(first: Size, last: Size) -> Attempt {
   puzzle = fog()
   attempt.resume(puzzle, Notes {
