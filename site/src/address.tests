@@ -1,10 +1,8 @@
 import random
 import test_tabs { BrowserTab, css, open_blank_tab, open_tab, wait }
-import ./playing { current_beat, errand_after, pins, position, tally }
+import ./playing { current_beat, errand_after, pins, position, remarks, tally, ten_pins }
 
 with test_tabs
-
-fn remarks(tab: BrowserTab) -> List<Text> { tab.texts(css(".remark")) }
 
 fn remarks_on(date: time.Date) -> List<Text> {
   remarks(open_tab("/?level=hop&seed={"{date}".replace("-", "")}", browser: "other"))
@@ -290,7 +288,6 @@ const old_logbook = `{"entries":[{"edition":{"level":"migration","seed":7},"note
 
 test "a logbook from before the Fog keeps its Migration, which leads on to the Fog" {
   set_time_limit(120s)
-  ten_pins = "G9-I5 H9-J5 F7-J5 F3-J5 F3-H7 F3-D7 F2-D6 H4-D6 H8-D6 H8-F4 J6-F4"
   tab = open_tab("/?level=migration&seed=7")
   tab.store(:local, "two-geese", old_logbook)
   tab.reload()

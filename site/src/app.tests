@@ -1,6 +1,6 @@
 import codec
 import test_tabs { css, open_blank_tab, open_tab, wait }
-import ./playing { errand_after, pins, position }
+import ./playing { errand_after, open_on, pins, position }
 
 with test_tabs
 
@@ -74,9 +74,7 @@ test "the help's picture of a step back has the rings behind the geese, and arro
 }
 
 test "the page fits a phone, a tablet and a laptop" {
-  tab = open_blank_tab()
-  tab.add_touch_screen()
-  tab.visit("/?level=errand&seed=1")
+  tab = open_on(:touch_screen, "/?level=errand&seed=1")
   tab.tap("Saffron to D7")
   for (width, height) in [
     (360, 740), (390, 844), (844, 390), (820, 1180), (1024, 768), (1440, 900),

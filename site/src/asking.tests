@@ -1,14 +1,13 @@
 // The question that comes before a new pin lets go of many others.
 import test_tabs { BoundingBox, BrowserTab, css, open_tab }
-import ./playing { current_beat, errand_after, migration_after, pins, tally }
+import ./playing {
+  Means, current_beat, errand_after, fog_both_ways, migration_after, migration_astray, pins,
+  press_by, question, question_detail, tally, ten_pins, three_pins,
+}
 
 with test_tabs
 
 const take_off = "Take-off: Saffron at G9, Indigo at I5"
-const ten_pins = "G9-I5 H9-J5 F7-J5 F3-J5 F3-H7 F3-D7 F2-D6 H4-D6 H8-D6 H8-F4 J6-F4"
-
-// This is empty if nothing is being asked.
-fn question(tab: BrowserTab) -> Text { tab.texts(css("dialog h2")).join("") }
 
 test "a slip at the take-off asks before it lets go of ten pins" {
   tab = migration_after(10)
@@ -26,12 +25,11 @@ test "a slip at the take-off asks before it lets go of ten pins" {
 }
 
 test "backing out of a Migration's longest dead end doesn't ask" {
-  tab = migration_after(3)
-  for target in ["Saffron to F7", "Saffron to F3", "Indigo to H7"] { tab.click(target) }
+  tab = migration_astray()
   expect current_beat(tab) == "7"
   tab.click("Beat 3: Saffron at F3, Indigo at J5")
   tab.click("Indigo to H7")
-  expect question(tab) == "" and pins(tab) == "G9-I5 H9-J5 F7-J5 F3-J5 F3-H7"
+  expect question(tab) == "" and pins(tab) == "{three_pins} F3-H7"
 }
 
 test "an Errand asks about two pins, but not about one, or about a move that's refused" {
@@ -57,51 +55,38 @@ fn errand_gone_back() -> BrowserTab {
   tab
 }
 
-type Way = mouse | enter | space | second_tap | pin_button
-
-fn try_h3(tab: BrowserTab, way: Way) {
-  match way {
-    :mouse => tab.hover("Saffron to H3")
-    :enter | :space => tab.press("q")
-    :second_tap | :pin_button => tab.tap("Saffron to H3")
-  }
-}
-
-fn pick_h3(tab: BrowserTab, way: Way) {
-  match way {
-    :mouse => tab.click("Saffron to H3")
-    :enter | :space => tab.press(way.name)
-    :second_tap => tab.tap("Saffron to H3")
-    :pin_button => tab.tap("Pin")
-  }
-}
-
-fn answer(tab: BrowserTab, way: Way, is_yes: Bool) {
+// The keys answer by the one that pinned, which is Enter or Space.
+fn answer(tab: BrowserTab, means: Means, pinner: Str, is_yes: Bool) {
+  if means == :keys and is_yes { tab.press("tab") }
   button = if is_yes { "Let them go" } else { "Keep my pins" }
-  match way {
-    :mouse => tab.click(button)
-    :enter | :space => {
-      if is_yes { tab.press("tab") }
-      tab.press(way.name)
-    }
-    :second_tap | :pin_button => tab.tap(button)
-  }
+  press_by(tab, if means == :keys { pinner } else { button }, means)
 }
 
 test "the question comes by mouse, keys or touch, and declining changes nothing" {
   set_time_limit(120s)
   tab = errand_gone_back()
-  way = Way.all[each(0..5)]
-  try_h3(tab, way)
+  (means, pinner) = each(
+    (Means.mouse, "Saffron to H3"),
+    (Means.keys, "enter"),
+    (Means.keys, "space"),
+    (Means.touch, "Saffron to H3"),
+    (Means.touch, "Pin"),
+  )
+  match means {
+    :mouse => tab.hover("Saffron to H3")
+    :keys => tab.press("q")
+    :touch => tab.tap("Saffron to H3")
+  }
+
   (shown, saved) = (tab.screen(), tab.stored(:local, "two-geese"))
-  pick_h3(tab, way)
+  press_by(tab, pinner, means)
   expect question(tab) == "Let go of 2 pins?"
   expect tab.has_text(css("dialog"), "to H3” would replace all that you’ve pinned from beat 4 on.")
   tab.press("h")
-  answer(tab, way, false)
+  answer(tab, means, pinner, false)
   expect tab.screen() == shown and tab.stored(:local, "two-geese") == saved
-  pick_h3(tab, way)
-  answer(tab, way, true)
+  press_by(tab, pinner, means)
+  answer(tab, means, pinner, true)
   expect pins(tab) == "D6-F2 D7-F3 H7-F3 H7-D5 H3-D5" and current_beat(tab) == "5"
 }
 
@@ -123,12 +108,9 @@ test "neither a double click nor a held Enter agrees to it" {
 }
 
 test "a hint never asks, even as it takes back a whole dead end" {
-  tab = migration_after(3)
-  for target in ["Saffron to F7", "Saffron to F3", "Indigo to H7", take_off, "Hint"] {
-    tab.click(target)
-  }
-
-  expect question(tab) == "" and pins(tab) == "G9-I5 H9-J5 F7-J5 F3-J5"
+  tab = migration_astray()
+  for target in [take_off, "Hint"] { tab.click(target) }
+  expect question(tab) == "" and pins(tab) == three_pins
 }
 
 type Change = pinned | crossed | crossed_and_rubbed_out | started_over | unheard
@@ -235,8 +217,6 @@ test "Dead end doesn't ask about one pin on a Hop" {
   expect playing.speech(tab).ends_with("Rub one out.")
 }
 
-fn detail(tab: BrowserTab) -> Text { tab.texts(css("dialog p")).join("") }
-
 test "the questions about a place name it and both ends, and declining them keeps every pin" {
   tab = playing.fog_after(3)
   tab.press("p")
@@ -244,12 +224,12 @@ test "the questions about a place name it and both ends, and declining them keep
     == "Where else could we have been on beat 4? Pick a square for Saffron. Another place lets go of every pin."
   playing.place_at(tab, "E4", "G8")
   expect question(tab) == "Let go of 4 pins?"
-  expect detail(tab)
+  expect question_detail(tab)
     == "“Saffron at E4, Indigo at G8” would replace all that you’ve pinned, at both ends."
   for target in ["Keep my pins", "Saffron at E9"] { tab.click(target) }
   tab.right_click("Indigo at I7")
   expect question(tab) == "Let go of 4 pins?"
-  expect detail(tab)
+  expect question_detail(tab)
     == "Crossing out “Saffron at E9, Indigo at I7” would take back all that you’ve pinned, at both ends."
   tab.click("Keep my pins")
   expect pins(tab) == "E9-I7 E5-I7 F5-J7 F5-J3" and tab.count(css(".crossed")) == 0
@@ -257,14 +237,12 @@ test "the questions about a place name it and both ends, and declining them keep
 }
 
 test "Dead end asks about three steps back, and leaves the other end's pins" {
-  tab = playing.fog_after(1)
-  tab.click(playing.backward)
-  for target in playing.fog_backward[..3] { tab.click(target) }
+  tab = fog_both_ways(1, 3)
   expect playing.speech(tab)
     == "That fits so far. Working backward, where did we take off? Go by how we flew on beat 1."
   for target in ["Back", "Back", "Dead end"] { tab.click(target) }
   expect question(tab) == "Let go of 3 pins?"
-  expect detail(tab)
+  expect question_detail(tab)
     == "Crossing out “Both geese fly north” would take back all that you’ve pinned from beat 3 back."
   tab.click("Let them go")
   expect pins(tab) == "E9-I7 E5-I7" and tally(tab) == "0 grumbles, 0 hints"
@@ -273,10 +251,9 @@ test "Dead end asks about three steps back, and leaves the other end's pins" {
 // A solved puzzle turns this tab to work forward, and the geese then come back to the clearing.
 test "a yes outlasts a change of ends if it's about the place, but not if it's about a step" {
   set_time_limit(120s)
-  (tab, solver) = (playing.fog_after(0), open_tab("/?level=fog&seed=1", browser: "solver"))
+  (tab, solver) = (fog_both_ways(0, 3), open_tab("/?level=fog&seed=1", browser: "solver"))
   while solver.is_enabled("Hint") { solver.press("h") }
-  tab.click(playing.backward)
-  for target in playing.fog_backward[..3] + ["Back", "Back", "Back"] { tab.click(target) }
+  for _ in 0..3 { tab.click("Back") }
   is_about_place = each(false, true)
   if is_about_place { tab.click("Dead end") } else { tab.right_click("Saffron from E10") }
   saved = tab.stored(:local, "two-geese")

@@ -2,29 +2,14 @@
 import random
 import test_tabs { BrowserTab, css, open_tab, wait }
 import ./playing {
-  current_beat, errand_after, fog_after, migration_after, pins, position, speech, tally,
+  Means, cross_out, crossed, current_beat, errand_after, fog_after, migration_after,
+  migration_astray, pins, position, speech, tally, three_pins, working,
 }
 
 with test_tabs
 
-const three_beats = "G9-I5 H9-J5 F7-J5 F3-J5"
-
-// Migration 7, with three right pins and then three wrong ones.
-fn wrong_turn() -> BrowserTab {
-  tab = migration_after(3)
-  for target in ["Saffron to F7", "Saffron to F3", "Indigo to H7"] { tab.click(target) }
-  tab
-}
-
-fn crossed(tab: BrowserTab) -> List<Text> {
-  List.filled_by(
-    tab.count(css(".crossed")),
-    i => tab.name_of(css(":nth-child({i + 1} of .crossed)")),
-  )
-}
-
 // Where the readout has the geese, once the mouse is off the map.
-fn geese(tab: BrowserTab) -> Text {
+fn geese_read_out(tab: BrowserTab) -> Text {
   tab.hover(css("h1"))
   tab.texts(css(".readout :is(.saffron, .indigo)")).map(label => label.cut(' ').1 else "").join("-")
 }
@@ -36,7 +21,7 @@ test "Dead end takes back the pin that the geese are at, and crosses it out for 
     == "If you say so. I’ve crossed out “Saffron swings anticlockwise to H3” for beat 4."
   for _ in 0..2 {
     wait(1s)
-    expect pins(tab) == "D6-F2 D7-F3 H7-F3 H7-D5" and geese(tab) == "H7-D5"
+    expect pins(tab) == "D6-F2 D7-F3 H7-F3 H7-D5" and geese_read_out(tab) == "H7-D5"
     expect position(tab, ".goose.saffron") == "450.0 390.0"
     expect crossed(tab) == ["Saffron to H3"] and tab.count(css(".trail.saffron .leg")) == 2
     expect tab.count(css(".preview")) == 0
@@ -47,27 +32,27 @@ test "Dead end takes back the pin that the geese are at, and crosses it out for 
 
 test "a held key backs out one beat, and the crosses beyond are kept" {
   set_time_limit(120s)
-  tab = wrong_turn()
+  tab = migration_astray()
   key = each("d", "enter")
   if key == "enter" { tab.focus("Dead end") }
-  tab.key_down(key)
-  for _ in 0..3 { tab.key_repeat(key) }
-  tab.key_up(key)
-  expect pins(tab) == "{three_beats} F7-J5 F3-J5"
+  playing.hold(tab, key)
+  expect pins(tab) == "{three_pins} F7-J5 F3-J5"
   for _ in 0..2 { tab.press(key) }
-  expect pins(tab) == three_beats and geese(tab) == "F3-J5" and crossed(tab) == ["Saffron to F7"]
+  expect pins(tab) == three_pins
+    and geese_read_out(tab) == "F3-J5"
+    and crossed(tab) == ["Saffron to F7"]
   tab.right_click("Saffron to F7")
-  expect pins(tab) == three_beats and crossed(tab) == []
+  expect pins(tab) == three_pins and crossed(tab) == []
   tab.click("Saffron to F7")
   expect crossed(tab) == ["Saffron to F3"]
 }
 
 test "Dead end at an earlier pin takes those beyond it too, and lets go of the ring being tried" {
-  tab = wrong_turn()
+  tab = migration_astray()
   for _ in 0..2 { tab.click("Back") }
   tab.tap("Saffron to F3")
   tab.click("Dead end")
-  expect pins(tab) == three_beats and crossed(tab) == ["Saffron to F7"]
+  expect pins(tab) == three_pins and crossed(tab) == ["Saffron to F7"]
   expect tab.count(css(".aimed, .choices")) == 0
 }
 
@@ -77,8 +62,8 @@ test "Dead end works backward in a Fog, and leaves the other end alone" {
     tab.click(target)
   }
 
-  expect pins(tab) == "E10-I8 E9-I7 E5-I7" and geese(tab) == "E10-I8"
-  expect tab.name_of(css(".ends [aria-pressed=true]")) == playing.backward
+  expect pins(tab) == "E10-I8 E9-I7 E5-I7" and geese_read_out(tab) == "E10-I8"
+  expect working(tab) == playing.backward
   expect crossed(tab) == ["Indigo from G6"]
   expect speech(tab)
     == "If you say so. I’ve crossed out “Indigo swings clockwise from G6” for the step back to beat 2."
@@ -92,7 +77,7 @@ test "Dead end at the clearing takes back the place, and offers the places again
   tab.tap("Saffron from F5")
   tab.click("Dead end")
   expect pins(tab) == "" and tab.count(css(".fliers, .trail, .preview, .choices")) == 0
-  expect tab.name_of(css(".ends [aria-pressed=true]")) == "Place the geese"
+  expect working(tab) == "Place the geese"
   expect speech(tab).starts_with("If you say so. I’ve crossed out “Saffron at E5, Indigo at I7”.")
   tab.click("Saffron at E5")
   expect crossed(tab) == ["Indigo at I7"] and tally(tab) == "0 grumbles, 0 hints"
@@ -137,41 +122,26 @@ test "Dead end does nothing at a given take-off, while placing, or once the puzz
 }
 
 test "a Fog's take-off is a pin like any other, until the puzzle is solved" {
-  tab = fog_after(0)
-  tab.click(playing.backward)
-  for target in playing.fog_backward { tab.click(target) }
+  tab = playing.fog_both_ways(0, 4)
   tab.press("d")
   expect pins(tab) == "D6-H8 D10-H8 E10-I8 E9-I7" and crossed(tab) == ["Indigo from F10"]
   expect speech(tab).ends_with("from F10” for the step back to the take-off.")
 }
 
-type Means = mouse | keys | touch
-
-fn cross_out(tab: BrowserTab, ring: Str, means: Means) {
-  match means {
-    :mouse => tab.right_click(ring)
-    :keys => {
-      tab.focus(ring)
-      tab.press("x")
-    }
-    :touch => for target in [ring, "Cross out"] { tab.tap(target) }
-  }
-}
-
 test "crossing out a pinned move's ring takes it back with those beyond, by any means" {
   set_time_limit(120s)
-  tab = wrong_turn()
+  tab = migration_astray()
   for _ in 0..3 { tab.click("Back") }
   cross_out(tab, "Saffron to F7", Means.all[each(0..3)])
-  expect pins(tab) == three_beats and crossed(tab) == ["Saffron to F7"]
+  expect pins(tab) == three_pins and crossed(tab) == ["Saffron to F7"]
   expect speech(tab)
     == "If you say so. I’ve crossed out “Saffron swings anticlockwise to F7” for beat 4."
   expect tab.is_disabled("Forward") and tally(tab) == "0 grumbles, 0 hints"
 
   // The moves that were beyond it have no crosses.
   tab.right_click("Saffron to F7")
-  expect pins(tab) == three_beats and speech(tab).starts_with("That fits")
-  for target in ["Saffron to F7", "Saffron to F3", "Indigo to H7"] {
+  expect pins(tab) == three_pins and speech(tab).starts_with("That fits")
+  for target in playing.wrong_turn {
     expect crossed(tab) == []
     tab.click(target)
   }
@@ -180,10 +150,10 @@ test "crossing out a pinned move's ring takes it back with those beyond, by any 
 }
 
 test "crossing out another ring leaves the pins alone" {
-  tab = wrong_turn()
+  tab = migration_astray()
   for _ in 0..3 { tab.click("Back") }
   tab.right_click("Indigo to J1")
-  expect pins(tab) == "{three_beats} F7-J5 F3-J5 F3-H7" and crossed(tab) == ["Indigo to J1"]
+  expect pins(tab) == "{three_pins} F7-J5 F3-J5 F3-H7" and crossed(tab) == ["Indigo to J1"]
   expect speech(tab).starts_with("That fits")
 }
 
@@ -247,10 +217,10 @@ test "Dead end takes back a pin that was saved with a cross on it, and keeps the
 }
 
 test "another tab follows a dead end, and a tab that missed a save backs out of nothing" {
-  (tab, other) = (wrong_turn(), migration_after(0))
+  (tab, other) = (migration_astray(), migration_after(0))
   saved = tab.stored(:local, "two-geese")
   tab.click("Dead end")
-  expect pins(other) == "{three_beats} F7-J5 F3-J5" and crossed(other) == ["Indigo to H7"]
+  expect pins(other) == "{three_pins} F7-J5 F3-J5" and crossed(other) == ["Indigo to H7"]
   tab.store(:local, "two-geese", saved, is_heard: false)
   tab.click("Dead end")
   expect tab.stored(:local, "two-geese") == saved and current_beat(tab) == "7"
@@ -267,7 +237,7 @@ test "whatever keys came before, D takes back just the pin that the geese are at
     if key != "d" or tab.is_disabled("Dead end") {
       tab.press(key)
     } else {
-      (before, score, at) = (pins(tab), tally(tab), geese(tab))
+      (before, score, at) = (pins(tab), tally(tab), geese_read_out(tab))
       tab.press("d")
       if tab.count(css("dialog")) > 0 { tab.click("Let them go") }
       expect pins(tab).size < before.size and tally(tab) == score

@@ -2,25 +2,15 @@
 import random
 import test_tabs { BrowserTab, css, open_tab, wait }
 import ./notation
-import ./looking { on_map, picture }
+import ./looking { beats_drawn, on_map, picture }
 import ./motion { Point }
 import ./playing {
-  backward, current_beat, fog_after, fog_backward, fog_forward, fog_pins, forward, pins, position,
-  speech, tally,
+  backward, current_beat, fog_after, fog_backward, fog_both_ways, fog_forward, fog_pins, forward,
+  pins, position, question, speech, tally, working,
 }
 import ./stick { Goose }
 
 with test_tabs
-
-// Pins this many beats after the clearing, and then this many before it.
-fn fog_both_ways(after: Size, before: Size) -> BrowserTab {
-  tab = fog_after(after)
-  tab.click(backward)
-  for target in fog_backward[..before] { tab.click(target) }
-  tab
-}
-
-fn working(tab: BrowserTab) -> Text { tab.name_of(css(".ends [aria-pressed=true]")) }
 
 test "going backward, the rings are where a goose came from, with each move as it was flown" {
   tab = fog_both_ways(0, 0)
@@ -88,7 +78,7 @@ test "another step back asks about three pins but not two, and leaves the other 
   tab.click("Beat 3: Saffron at E10, Indigo at I8")
   tab.click("Indigo from G6")
   if before == 4 {
-    expect tab.texts(css("dialog h2")) == ["Let go of 3 pins?"]
+    expect question(tab) == "Let go of 3 pins?"
     expect tab.has_text(
       css("dialog"),
       "from G6” would replace all that you’ve pinned from beat 2 back.",
@@ -112,23 +102,19 @@ test "a reload and another tab have the pins and crosses at both ends" {
   expect tab.name_of(css(".crossed.saffron")) == "Saffron from E9"
 }
 
-fn pins_drawn(tab: BrowserTab, how: Str) -> Text {
-  numbers = tab.texts(css(".pin{how}"))
-  List.filled_by(10, i => "{i + 1}").filter(number => numbers.has(number)).join(" ")
-}
-
 test "at either end, only the last two beats that the geese came by are at full strength" {
   tab = fog_both_ways(3, 3)
   tab.set_reduced_motion(true)
-  for (target, full, later, legs) in [
-    (backward, "1 2 3", "", 3),
-    ("Back", "3 4", "1 2", 4),
-    (forward, "6 7", "", 3),
-  ] {
+  rows: [(Str, List<Int>, List<Int>, Int); 3] = [
+    (backward, [1, 2, 3], [], 3),
+    ("Back", [3, 4], [1, 2], 4),
+    (forward, [6, 7], [], 3),
+  ]
+  for (target, full, later, legs) in rows {
     tab.click(target)
     wait(2s)
-    expect pins_drawn(tab, ":not(.older, .later)") == full
-    expect pins_drawn(tab, ".later") == later
+    expect beats_drawn(tab, ":not(.older, .later)") == full
+    expect beats_drawn(tab, ".later") == later
     expect tab.count(css(".trail > :not(.older, .later) > .leg")) == legs
   }
 }

@@ -1,12 +1,12 @@
 // Enter is for the ring that's previewed, unless the player has taken it somewhere else.
 import test_tabs { BrowserTab, becomes_true, css, open_tab, wait }
-import ./playing { current_beat, errand_after, pins, tally }
+import ./playing { current_beat, errand_after, pins, question, tally }
 
 with test_tabs
 
 // All that a press could change.
 fn outcome(tab: BrowserTab) -> List<Text> {
-  [tab.address(), pins(tab), current_beat(tab), tally(tab), tab.texts(css("dialog h2")).join("")]
+  [tab.address(), pins(tab), current_beat(tab), tally(tab), question(tab)]
 }
 
 // There's one of each kind of button and link that's off the map.

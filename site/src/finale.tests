@@ -1,5 +1,5 @@
 import test_tabs { css, open_tab, wait }
-import ./playing { current_beat, errand_after, pins, position, speech, tally }
+import ./playing { current_beat, errand_after, pins, position, remarks, speech, tally }
 
 with test_tabs
 
@@ -60,11 +60,11 @@ test "what's shared has the score, and a link that opens the same puzzle on anot
   [score, link] = (tab.copied() else "").lines() else panic("two lines are copied")
   expect score == "Two Geese and a Stick 🐢 Hop: {tally(tab)}" and link.starts_with("http")
 
-  remarks = tab.texts(css(".remark"))
+  shared = remarks(tab)
   tab.close()
   wait(48h)
   friend = open_tab("/?{link.cut('?').1 else ""}", browser: "friend")
-  expect friend.texts(css(".remark")) == remarks
+  expect remarks(friend) == shared
 }
 
 test "starting over asks first, and then clears everything" {

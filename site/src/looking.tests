@@ -51,3 +51,9 @@ pub fn is_inside(inner: BoundingBox, outer: BoundingBox) -> Bool {
     and inner.x + inner.width < outer.x + outer.width + 1.0
     and inner.y + inner.height < outer.y + outer.height + 1.0
 }
+
+// The beats whose pins are drawn as this selector says, such as ".older".
+pub fn beats_drawn(tab: BrowserTab, how: Str) -> List<Int> {
+  numbers = tab.texts(css(".pin{how}")).filter_map(number => number.to_int())
+  List.filled_by(16, i => i + 1).filter(beat => numbers.has(beat))
+}

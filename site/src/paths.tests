@@ -1,16 +1,10 @@
 import test_tabs { BrowserTab, css, wait }
-import ./looking { on_map }
+import ./looking { beats_drawn, on_map }
 import ./playing { migration, migration_after }
 
 with test_tabs
 
 const full = ":not(.older, .later)"
-
-// The beats whose pins are drawn this way.
-fn beats_drawn(tab: BrowserTab, how: Str) -> List<Int> {
-  numbers = tab.texts(css(".pin{how}")).filter_map(number => number.to_int())
-  List.filled_by(16, i => i + 1).filter(beat => numbers.has(beat))
-}
 
 test "only the last two beats flown are at full strength, until the puzzle is solved" {
   set_time_limit(120s)
@@ -58,7 +52,7 @@ test "at every beat, all but the last two legs and pins keep out of the way" {
 test "no old pin's number hides another's where a goose has come back to a square" {
   tab = migration_after(3)
   tab.set_reduced_motion(true)
-  for target in ["Saffron to F7", "Saffron to F3", "Indigo to H7"] { tab.click(target) }
+  for target in playing.wrong_turn { tab.click(target) }
   expect tab.texts(css(".saffron .pin.older")) == ["1", "2", "3", "4"]
   numbers = tab.bounding_boxes(css(".pin.older text"))
   for index, number in numbers {

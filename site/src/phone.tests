@@ -2,18 +2,9 @@
 import random
 import test_tabs { BoundingBox, BrowserTab, css, open_blank_tab, role, wait }
 import ./looking { is_inside }
-import ./playing { current_beat, fog_backward, fog_forward, migration, migration_after }
+import ./playing { current_beat, fog_backward, fog_forward, migration, migration_after, open_on }
 
 with test_tabs
-
-fn phone(address: Str, size: (Int, Int)) -> BrowserTab {
-  tab = open_blank_tab()
-  tab.add_touch_screen()
-  tab.set_reduced_motion(true)
-  tab.resize(size.0, size.1)
-  tab.visit(address)
-  tab
-}
 
 // The numbers of the beats whose whole rows show in the commentary.
 fn beats_in_view(tab: BrowserTab) -> List<Int> {
@@ -56,7 +47,7 @@ fn expect_all_in_view(tab: BrowserTab, size: (Int, Int)) {
 
 test "a small phone shows a Migration's next four beats with all else, after a tap too" {
   size = each((360, 640), (390, 664))
-  tab = phone("/?level=migration&seed=7", size)
+  tab = open_on(:phone(size), "/?level=migration&seed=7")
   for target in migration[..10] { tab.click(target) }
   expect_all_in_view(tab, size)
   expect beats_in_view(tab).starts_with([11, 12, 13, 14])
@@ -80,7 +71,7 @@ test "the current beat still shows after the window is made a phone's size" {
 test "everything stays in view on a small phone, at each step of a whole game" {
   set_time_limit(180s)
   (level, size) = each(("migration", (360, 640)), ("hop", (360, 640)), ("errand", (390, 664)))
-  tab = phone("/?level={level}&seed=3", size)
+  tab = open_on(:phone(size), "/?level={level}&seed=3")
   var rng = random.new(0)
   while tab.is_enabled("Hint") {
     expect_all_in_view(tab, size)
@@ -110,7 +101,7 @@ test "the current beat stays in view from any size of window to any other" {
 }
 
 test "on a small phone, the levels and the other buttons are one tap deep" {
-  tab = phone("/?level=migration&seed=7", (360, 640))
+  tab = open_on(:phone((360, 640)), "/?level=migration&seed=7")
   expect not tab.is_visible("Errand") and not tab.is_visible("New map")
   tab.tap("Migration: levels and more")
   tab.tap("Errand")
@@ -139,7 +130,7 @@ fn expect_due_in_view(tab: BrowserTab) {
 test "a Fog can be solved forward first by touch on a small phone, with everything in view" {
   set_time_limit(180s)
   size = each((360, 640), (390, 664))
-  tab = phone("/?level=fog&seed=1", size)
+  tab = open_on(:phone(size), "/?level=fog&seed=1")
   for target in ["Saffron at E9", "Indigo at I7", "Pin"]
       + fog_forward.flat_map(ring => [ring, ring])
       + [playing.backward]
@@ -165,7 +156,7 @@ fn tap_all(tab: BrowserTab, size: (Int, Int), targets: [Str]) {
 test "a dead end can be backed out of by touch on a small phone, with everything in view" {
   set_time_limit(180s)
   size = (360, 640)
-  tab = phone("/?level=fog&seed=1", size)
+  tab = open_on(:phone(size), "/?level=fog&seed=1")
   tap_all(tab, size, [
     "Saffron at E9",
     "Indigo at I7",
@@ -195,7 +186,7 @@ test "a dead end can be backed out of by touch on a small phone, with everything
 test "with storage full, a small phone shows the sign and all else to the end of a flight" {
   set_time_limit(180s)
   size = (360, 640)
-  tab = phone("/?level=errand&seed=1", size)
+  tab = open_on(:phone(size), "/?level=errand&seed=1")
   for target in playing.errand[..2] { tab.click(target) }
   map = tab.bounding_box(css(".map"))
   tab.set_storage_full(true)
@@ -219,7 +210,7 @@ fn expect_sign_in_the_clear(tab: BrowserTab, size: (Int, Int)) {
 }
 
 test "the sign that work isn't saved covers nothing, at any size" {
-  tab = phone("/?level=migration&seed=7", (360, 640))
+  tab = open_on(:phone((360, 640)), "/?level=migration&seed=7")
   tab.set_storage_full(true)
   tab.press("h")
   for size in [(360, 640), (360, 840), (683, 650), (844, 390), (820, 1180), (1280, 800)] {
@@ -231,7 +222,7 @@ test "the sign that work isn't saved covers nothing, at any size" {
 // Fog 7's clearing has four remarks, and Fog 2's has two places on the same squares.
 test "everything stays in view on a small phone, as hints finish a Fog" {
   set_time_limit(180s)
-  tab = phone("/?level=fog&seed={each(2, 7)}", (360, 640))
+  tab = open_on(:phone((360, 640)), "/?level=fog&seed={each(2, 7)}")
   while tab.is_enabled("Hint") {
     expect_all_in_view(tab, (360, 640))
     expect_due_in_view(tab)
@@ -250,7 +241,7 @@ test "all five levels fit in the header, or in the phone's menu" {
     (1160, 700),
     (1280, 560),
   )
-  tab = phone("/?level=fog&seed=1", size)
+  tab = open_on(:phone(size), "/?level=fog&seed=1")
   if size == (360, 640) { tab.tap("Fog: levels and more") }
   expect not tab.overflows_horizontally(css("html, header, nav"))
   window = BoundingBox { x: 0.0, y: 0.0, width: F64(size.0), height: F64(size.1) }

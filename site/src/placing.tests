@@ -3,7 +3,9 @@ import test_tabs { BrowserTab, css, open_blank_tab, open_tab }
 import ./notation { square }
 import ./looking { on_map }
 import ./motion { point }
-import ./playing { current_beat, fog_after, pins, place_at, position, speech, tally }
+import ./playing {
+  current_beat, fog_after, open_on, pins, place_at, position, question, speech, tally,
+}
 import ./stick
 
 with test_tabs
@@ -113,9 +115,7 @@ test "Enter pins the place that the mouse is trying" {
 }
 
 test "a finger picks a square with one tap, and tries a ring before it pins it" {
-  tab = open_blank_tab()
-  tab.add_touch_screen()
-  tab.visit("/?level=fog&seed=1")
+  tab = open_on(:touch_screen, "/?level=fog&seed=1")
   for target in ["Saffron at E9", "Indigo at C5", "Cross out"] { tab.tap(target) }
   expect tab.is_disabled("Pin")
   tab.tap("Indigo at I7")
@@ -143,7 +143,7 @@ test "another place asks about four pins, and pins nothing if another tab has pl
   tab = fog_after(3)
   for _ in 0..4 { tab.click("Back") }
   place_at(tab, "E4", "G8")
-  expect tab.texts(css("dialog h2")) == ["Let go of 4 pins?"]
+  expect question(tab) == "Let go of 4 pins?"
   match each("no", "yes", "too late") {
     "no" => {
       tab.click("Keep my pins")

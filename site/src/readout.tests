@@ -1,18 +1,11 @@
 import test_tabs { BrowserTab, css, open_blank_tab }
 import ./looking { picture }
-import ./playing { errand_after, pins, tally }
+import ./playing { errand_after, open_on, pins, tally }
 
 with test_tabs
 
 fn below(tab: BrowserTab) -> Text {
   ["saffron", "turtle", "indigo"].map(who => tab.name_of(css(".readout .{who}"))).join(", ")
-}
-
-fn phone() -> BrowserTab {
-  tab = open_blank_tab()
-  tab.add_touch_screen()
-  tab.visit("/?level=errand&seed=1")
-  tab
 }
 
 test "the readout says what's under the fliers, or would be after a move" {
@@ -34,7 +27,7 @@ test "the readout's pictures and squares agree with what it says" {
 }
 
 test "one tap tries a move, and a second pins it" {
-  tab = phone()
+  tab = open_on(:touch_screen, "/?level=errand&seed=1")
   tab.tap("Saffron to D5")
   tab.tap("Saffron to D7")
   expect pins(tab) == "D6-F2" and below(tab).starts_with("Saffron over a pond at D7")
@@ -44,7 +37,7 @@ test "one tap tries a move, and a second pins it" {
 }
 
 test "a finger has buttons to cross out, rub out and pin" {
-  tab = phone()
+  tab = open_on(:touch_screen, "/?level=errand&seed=1")
   tab.tap("Indigo to F3")
   tab.tap("Cross out")
   expect tab.count(css(".crossed")) == 2 and tab.is_disabled("Pin")

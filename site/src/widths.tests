@@ -1,15 +1,9 @@
 // The page has to fit every width from 360 up, with each button whole and inside its strip.
 import test_tabs { BrowserTab, css, open_blank_tab }
 import ./looking { is_inside }
+import ./playing { Device, open_on }
 
 with test_tabs
-
-fn open_on(address: Str, has_touch: Bool) -> BrowserTab {
-  tab = open_blank_tab()
-  if has_touch { tab.add_touch_screen() }
-  tab.visit(address)
-  tab
-}
 
 fn expect_to_fit(tab: BrowserTab, strips: [Str]) {
   expect not tab.overflows_horizontally(css("html, button:not(.plain), a"))
@@ -20,9 +14,13 @@ fn expect_to_fit(tab: BrowserTab, strips: [Str]) {
 }
 
 test "a Fog fits a window that's only just wide enough for the commentary beside the map" {
-  (width, height, has_touch) =
-    each((672, 650, false), (683, 650, false), (720, 700, true), (772, 650, true))
-  tab = open_on("/?level=fog&seed=1", has_touch)
+  (width, height, device) = each(
+    (672, 650, Device.laptop),
+    (683, 650, Device.laptop),
+    (720, 700, Device.touch_screen),
+    (772, 650, Device.touch_screen),
+  )
+  tab = open_on(device, "/?level=fog&seed=1")
   tab.resize(width, height)
   expect_to_fit(tab, [".ends", ".controls"])
 
@@ -37,8 +35,8 @@ const breaks: [Int; 7] = [544, 672, 800, 896, 960, 1024, 1152]
 // Each strip has its widest buttons in one of these two scenes.
 test "the page fits at any width, with a mouse or a touch screen, in play and once solved" {
   set_time_limit(240s)
-  (is_solved, has_touch) = (each(false, true), each(false, true))
-  tab = open_on("/?level={if is_solved { "crossing" } else { "fog" }}&seed=1", has_touch)
+  (is_solved, device) = (each(false, true), each(Device.laptop, Device.touch_screen))
+  tab = open_on(device, "/?level={if is_solved { "crossing" } else { "fog" }}&seed=1")
   if is_solved {
     while tab.is_enabled("Hint") { tab.press("h") }
   } else {
