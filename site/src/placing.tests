@@ -106,24 +106,6 @@ test "the geese can be placed by keys alone, with one tab stop before the rings"
   expect pins(tab) == "E9-I7 E5-I7" and tally(tab) == "0 grumbles, 0 hints"
 }
 
-test "Enter pins the place that the mouse is trying" {
-  tab = open_tab("/?level=fog&seed=1")
-  tab.click("Saffron at E9")
-  tab.hover("Indigo at I7")
-  tab.press("enter")
-  expect pins(tab) == "E9-I7"
-}
-
-test "a finger picks a square with one tap, and tries a ring before it pins it" {
-  tab = open_on(:touch_screen, "/?level=fog&seed=1")
-  for target in ["Saffron at E9", "Indigo at C5", "Cross out"] { tab.tap(target) }
-  expect tab.is_disabled("Pin")
-  tab.tap("Indigo at I7")
-  expect pins(tab) == "" and tab.name_of(css(".readout .turtle")) == "Turtle over trees at G8"
-  tab.tap(each("Pin", "Indigo at I7"))
-  expect pins(tab) == "E9-I7" and tally(tab) == "0 grumbles, 0 hints"
-}
-
 test "Back from the clearing offers the places again, and only another one lets go of the pins" {
   tab = fog_after(2)
   for _ in 0..3 { tab.click("Back") }

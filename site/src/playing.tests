@@ -175,3 +175,8 @@ pub fn working(tab: BrowserTab) -> Text { tab.name_of(css(".ends [aria-pressed=t
 pub fn question(tab: BrowserTab) -> Text { tab.texts(css("dialog h2")).join("") }
 
 pub fn question_detail(tab: BrowserTab) -> Text { tab.texts(css("dialog p")).join("") }
+
+// What the readout tells a screen reader is under each flier.
+pub fn below(tab: BrowserTab) -> Text {
+  ["saffron", "turtle", "indigo"].map(who => tab.name_of(css(".readout .{who}"))).join(", ")
+}
