@@ -73,30 +73,6 @@ test "the help's picture of a step back has the rings behind the geese, and arro
   }
 }
 
-test "the page fits a phone, a tablet and a laptop" {
-  tab = open_on(:touch_screen, "/?level=errand&seed=1")
-  tab.tap("Saffron to D7")
-  for (width, height) in [
-    (360, 740), (390, 844), (844, 390), (820, 1180), (1024, 768), (1440, 900),
-  ] {
-    tab.resize(width, height)
-    expect not tab.overflows_horizontally(css("html"))
-    (map, ring) = (tab.bounding_box(css(".map")), tab.bounding_box("Saffron to D7"))
-    expect (ring.x - map.x - 0.3 * map.width).abs() < 1.0
-    expect (ring.y - map.y - 0.6 * map.width).abs() < 1.0
-  }
-}
-
-test "the commentary scrolls to keep the current beat in view" {
-  tab = open_tab("/?level=migration&seed=1")
-  tab.resize(390, 844)
-  tab.set_reduced_motion(true)
-  while playing.current_beat(tab) != "9" { tab.press("h") }
-  wait(1s)
-  (box, row) = (tab.bounding_box(css("#commentary")), tab.bounding_box(css("[aria-current=step]")))
-  expect box.y <= row.y and row.y + row.height <= box.y + box.height
-}
-
 test "clicking about at random breaks nothing" {
   set_time_limit(120s)
   for pinned in [0, 8] {
@@ -122,20 +98,4 @@ test "Saffron's color is an orange, and Indigo's is a blue" {
   (saffron, indigo) = (color_of("saffron"), color_of("indigo"))
   expect saffron.0 > saffron.1 > saffron.2
   expect indigo.2 > indigo.0 and indigo.2 > indigo.1
-}
-
-test "beside the map, the buttons keep to one line, and the commentary has the spare height" {
-  set_time_limit(120s)
-  tab = open_tab("/?level=fog&seed=1")
-  for (width, height) in [(900, 700), (780, 700), (1024, 768), (1160, 700), (1280, 800)] {
-    tab.resize(width, height)
-    buttons =
-      ["Back", "Forward", "Dead end", "Hint", "Start over"].map(label => tab.bounding_box(label))
-    expect buttons.all(
-      it => (it.y + it.height / 2.0 - buttons[0].y - buttons[0].height / 2.0).abs() < 1.0
-    )
-    expect tab.bounding_box(css("#commentary")).height >= 250.0
-    expect tab.bounding_box(css("html")).height <= F64(height)
-    expect not tab.overflows_horizontally(css("html, .controls"))
-  }
 }

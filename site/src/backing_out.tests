@@ -252,14 +252,3 @@ test "whatever keys came before, D takes back just the pin that the geese are at
 
   expect times >= 3
 }
-
-test "at 900 by 700, the turtle's longest speech still leaves the commentary its height" {
-  tab = fog_after(0)
-  tab.resize(900, 700)
-  for target in [playing.backward, "Saffron from E10"] { tab.click(target) }
-  for square in ["E6", "E9", "D10", "F10"] { tab.right_click("Saffron from {square}") }
-  for target in ["Indigo from G6", "Dead end"] { tab.click(target) }
-  expect speech(tab).ends_with("Perhaps you should go back a beat.")
-  expect tab.bounding_box(css("#commentary")).height >= 250.0
-  expect tab.bounding_box(css("html")).height <= 700.0
-}

@@ -3,7 +3,7 @@ import json
 import test_tabs { BoundingBox, BrowserTab, css, open_blank_tab, wait }
 import ./attempt { Notes }
 import ./logbook { Edition, Logbook }
-import ./looking { is_inside, on_map }
+import ./looking { is_inside, on_map, window_of }
 import ./motion { Point }
 import ./words
 
@@ -48,7 +48,7 @@ test "on a small phone, every bubble of Fog 6 and Hop 5 is wholly on the screen"
   tab = watch(edition)
   for number in 1..=edition.level.beats {
     wait(2s)
-    expect_whole_bubble(tab, BoundingBox { x: 0.0, y: 0.0, width: 360.0, height: 640.0 })
+    expect_whole_bubble(tab, window_of((360, 640)))
     if number == 7 {
       said = tab.texts(css(".bubble")).join("")
       expect said.starts_with("We turned clockwise.") and said.ends_with("The crows are staring.")

@@ -57,3 +57,7 @@ pub fn beats_drawn(tab: BrowserTab, how: Str) -> List<Int> {
   numbers = tab.texts(css(".pin{how}")).filter_map(number => number.to_int())
   List.filled_by(16, i => i + 1).filter(beat => numbers.has(beat))
 }
+
+pub fn window_of(size: (Int, Int)) -> BoundingBox {
+  BoundingBox { x: 0.0, y: 0.0, width: F64(size.0), height: F64(size.1) }
+}

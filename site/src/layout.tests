@@ -1,10 +1,112 @@
-// A small phone has to show all that play needs at once.
+// The page has to fit every width from 360 up, with each button whole and inside its strip, and a
+// small phone has to show all that play needs at once. Watch's bubble is tested in bubble.tests.
 import random
-import test_tabs { BoundingBox, BrowserTab, css, open_blank_tab, role, wait }
-import ./looking { is_inside }
-import ./playing { current_beat, fog_backward, fog_forward, migration, migration_after, open_on }
+import test_tabs { BrowserTab, css, open_tab, role, wait }
+import ./looking { is_inside, window_of }
+import ./playing {
+  Device, current_beat, fog_after, fog_backward, fog_forward, migration, migration_after, open_on,
+  speech,
+}
 
 with test_tabs
+
+test "the page fits a phone, a tablet and a laptop" {
+  tab = open_on(:touch_screen, "/?level=errand&seed=1")
+  tab.tap("Saffron to D7")
+  for (width, height) in [
+    (360, 740), (390, 844), (844, 390), (820, 1180), (1024, 768), (1440, 900),
+  ] {
+    tab.resize(width, height)
+    expect not tab.overflows_horizontally(css("html"))
+    (map, ring) = (tab.bounding_box(css(".map")), tab.bounding_box("Saffron to D7"))
+    expect (ring.x - map.x - 0.3 * map.width).abs() < 1.0
+    expect (ring.y - map.y - 0.6 * map.width).abs() < 1.0
+  }
+}
+
+test "the commentary scrolls to keep the current beat in view" {
+  tab = open_tab("/?level=migration&seed=1")
+  tab.resize(390, 844)
+  tab.set_reduced_motion(true)
+  while current_beat(tab) != "9" { tab.press("h") }
+  wait(1s)
+  (box, row) = (tab.bounding_box(css("#commentary")), tab.bounding_box(css("[aria-current=step]")))
+  expect box.y <= row.y and row.y + row.height <= box.y + box.height
+}
+
+test "beside the map, the buttons keep to one line, and the commentary has the spare height" {
+  set_time_limit(120s)
+  tab = open_tab("/?level=fog&seed=1")
+  for (width, height) in [(900, 700), (780, 700), (1024, 768), (1160, 700), (1280, 800)] {
+    tab.resize(width, height)
+    buttons =
+      ["Back", "Forward", "Dead end", "Hint", "Start over"].map(label => tab.bounding_box(label))
+    expect buttons.all(
+      it => (it.y + it.height / 2.0 - buttons[0].y - buttons[0].height / 2.0).abs() < 1.0
+    )
+    expect tab.bounding_box(css("#commentary")).height >= 250.0
+    expect tab.bounding_box(css("html")).height <= F64(height)
+    expect not tab.overflows_horizontally(css("html, .controls"))
+  }
+}
+
+test "at 900 by 700, the turtle's longest speech still leaves the commentary its height" {
+  tab = fog_after(0)
+  tab.resize(900, 700)
+  for target in [playing.backward, "Saffron from E10"] { tab.click(target) }
+  for square in ["E6", "E9", "D10", "F10"] { tab.right_click("Saffron from {square}") }
+  for target in ["Indigo from G6", "Dead end"] { tab.click(target) }
+  expect speech(tab).ends_with("Perhaps you should go back a beat.")
+  expect tab.bounding_box(css("#commentary")).height >= 250.0
+  expect tab.bounding_box(css("html")).height <= 700.0
+}
+
+fn expect_to_fit(tab: BrowserTab, strips: [Str]) {
+  expect not tab.overflows_horizontally(css("html, button:not(.plain), a"))
+  for strip in strips {
+    outer = tab.bounding_box(css(strip))
+    expect tab.bounding_boxes(css("{strip} :is(button, a)")).all(it => is_inside(it, outer))
+  }
+}
+
+test "a Fog fits a window that's only just wide enough for the commentary beside the map" {
+  (width, height, device) = each(
+    (672, 650, Device.laptop),
+    (683, 650, Device.laptop),
+    (720, 700, Device.touch_screen),
+    (772, 650, Device.touch_screen),
+  )
+  tab = open_on(device, "/?level=fog&seed=1")
+  tab.resize(width, height)
+  expect_to_fit(tab, [".ends", ".controls"])
+
+  // The buttons and the tally share one line.
+  parts = tab.bounding_boxes(css(".controls > *"))
+  expect parts.size == 6 and parts.all(it => it.y < parts[0].y + parts[0].height)
+}
+
+// These are the widths at which the style sheets change the layout.
+const breaks: [Int; 7] = [544, 672, 800, 896, 960, 1024, 1152]
+
+// Each strip has its widest buttons in one of these two scenes.
+test "the page fits at any width, with a mouse or a touch screen, in play and once solved" {
+  set_time_limit(240s)
+  (is_solved, device) = (each(false, true), each(Device.laptop, Device.touch_screen))
+  tab = open_on(device, "/?level={if is_solved { "crossing" } else { "fog" }}&seed=1")
+  if is_solved {
+    while tab.is_enabled("Hint") { tab.press("h") }
+  } else {
+    for target in ["Saffron at H6", "Indigo at F10"] { tab.tap(target) }
+  }
+
+  strips: List<Str> = if is_solved { [".finale"] } else { [".ends", ".readout"] }
+  for width in List.filled_by(24, i => 360 + 40 * i) + breaks.flat_map(at => [at - 1, at]) {
+    for height in [360, 650, 1180] {
+      tab.resize(width, height)
+      expect_to_fit(tab, strips + ["header", ".controls"])
+    }
+  }
+}
 
 // The numbers of the beats whose whole rows show in the commentary.
 fn beats_in_view(tab: BrowserTab) -> List<Int> {
@@ -25,7 +127,7 @@ fn lines_in_view(tab: BrowserTab) -> Int {
 }
 
 fn expect_all_in_view(tab: BrowserTab, size: (Int, Int)) {
-  window = BoundingBox { x: 0.0, y: 0.0, width: F64(size.0), height: F64(size.1) }
+  window = window_of(size)
   expect is_inside(tab.bounding_box(css("html")), window)
   expect not tab.overflows_horizontally(css("html, .readout, .controls, #commentary"))
 
@@ -177,7 +279,7 @@ test "a dead end can be backed out of by touch on a small phone, with everything
 
   tap_all(tab, size, ["Indigo from G6", "Pin"])
   tap_all(tab, size, each(["Dead end"][..], ["Back", "Indigo from G6", "Cross out"][..]))
-  expect playing.speech(tab).ends_with(
+  expect speech(tab).ends_with(
     "beat 2. You’ve crossed out every move from here. Perhaps you should go back a beat."
   )
 }
@@ -203,7 +305,7 @@ test "with storage full, a small phone shows the sign and all else to the end of
 }
 
 fn expect_sign_in_the_clear(tab: BrowserTab, size: (Int, Int)) {
-  window = BoundingBox { x: 0.0, y: 0.0, width: F64(size.0), height: F64(size.1) }
+  window = window_of(size)
   sign = tab.bounding_box(role(:alert))
   expect is_inside(sign, window) and is_inside(tab.bounding_box(css("[role=alert] span")), sign)
   expect not tab.bounding_boxes(css("main, a, button")).any(part => part.overlaps(sign))
@@ -244,6 +346,6 @@ test "all five levels fit in the header, or in the phone's menu" {
   tab = open_on(:phone(size), "/?level=fog&seed=1")
   if size == (360, 640) { tab.tap("Fog: levels and more") }
   expect not tab.overflows_horizontally(css("html, header, nav"))
-  window = BoundingBox { x: 0.0, y: 0.0, width: F64(size.0), height: F64(size.1) }
+  window = window_of(size)
   for label in ["Hop", "Fog", "How to play"] { expect is_inside(tab.bounding_box(label), window) }
 }
