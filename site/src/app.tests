@@ -1,6 +1,6 @@
 import codec
-import test_tabs { css, open_blank_tab, open_tab, wait }
-import ./playing { errand_after, open_on, pins, position }
+import test_tabs { css }
+import ./playing { errand_after, pins, position }
 
 with test_tabs
 

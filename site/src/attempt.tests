@@ -1,6 +1,6 @@
-import ./notation { ends, place, square }
-import ./hint
 import ./handmade_fog { pins, step_to }
+import ./hint
+import ./notation { ends, place, square }
 
 fn fresh() -> Attempt { resume(setter.set(:crossing, 1), Notes {}) }
 

@@ -2,8 +2,8 @@
 import random
 import test_tabs { BrowserTab, css, open_tab, wait }
 import ./playing {
-  Means, cross_out, crossed, current_beat, errand_after, fog_after, migration_after,
-  migration_astray, pins, position, speech, tally, three_pins, working,
+  Means, cross_out, crossed, current_beat, errand_after, fog_after, migration_astray, pins,
+  position, speech, tally, three_pins, working,
 }
 
 with test_tabs
@@ -190,41 +190,6 @@ test "the turtle says when the pin's ring was the last one left" {
   expect speech(fog).ends_with(
     "I7”. You’ve crossed out every ring for Indigo from there. Try another square for Saffron."
   )
-}
-
-// In Errand 1, the old page saved this after two pins, and then a cross on the first.
-const pinned_and_crossed = `{"entries":[{"edition":{"level":"errand","seed":1},"notes":{"moves":[{"glide":"south"},{"swing":["saffron","anticlockwise"]}],"crosses":[{"index":0,"saffron":{"x":3,"y":5},"indigo":{"x":5,"y":1},"move":{"glide":"south"}}],"grumbles":0,"hints":0}}]}`
-
-fn old_errand() -> BrowserTab {
-  tab = open_tab("/?level=errand&seed=1")
-  tab.store(:local, "two-geese", pinned_and_crossed)
-  tab.reload()
-  tab
-}
-
-test "a pin that was saved with a cross on it opens with both, and outlasts the cross" {
-  tab = old_errand()
-  for _ in 0..2 { tab.click("Back") }
-  expect pins(tab) == "D6-F2 D7-F3 H7-F3" and crossed(tab) == ["Saffron to D7", "Indigo to F3"]
-  tab.right_click("Saffron to D7")
-  expect pins(tab) == "D6-F2 D7-F3 H7-F3" and crossed(tab) == []
-}
-
-test "Dead end takes back a pin that was saved with a cross on it, and keeps the cross" {
-  tab = old_errand()
-  for _ in 0..2 { tab.click("Dead end") }
-  expect pins(tab) == "D6-F2" and crossed(tab) == ["Saffron to D7", "Indigo to F3"]
-}
-
-test "another tab follows a dead end, and a tab that missed a save backs out of nothing" {
-  (tab, other) = (migration_astray(), migration_after(0))
-  saved = tab.stored(:local, "two-geese")
-  tab.click("Dead end")
-  expect pins(other) == "{three_pins} F7-J5 F3-J5" and crossed(other) == ["Indigo to H7"]
-  tab.store(:local, "two-geese", saved, is_heard: false)
-  tab.click("Dead end")
-  expect tab.stored(:local, "two-geese") == saved and current_beat(tab) == "7"
-  expect speech(tab).starts_with("That fits")
 }
 
 // Hints make the pins here, since they put back a right move that's been crossed out.

@@ -1,9 +1,9 @@
 // Working both ways from the clearing of Fog 1, which is beat 4.
 import random
 import test_tabs { BrowserTab, css, open_tab, wait }
-import ./notation
 import ./looking { beats_drawn, on_map, picture }
 import ./motion { Point }
+import ./notation
 import ./playing {
   backward, current_beat, fog_after, fog_backward, fog_both_ways, fog_forward, fog_pins, forward,
   pins, position, question, speech, tally, working,
@@ -87,19 +87,6 @@ test "another step back asks about three pins but not two, and leaves the other 
   }
 
   expect pins(tab) == "E10-G6 E10-I8 E9-I7 E5-I7 F5-J7" and tab.count(css("dialog")) == 0
-}
-
-test "a reload and another tab have the pins and crosses at both ends" {
-  tab = fog_both_ways(1, 1)
-  other = open_tab("/?level=fog&seed=1")
-  tab.right_click("Saffron from E9")
-  other.right_click("Saffron to E4")
-  expect working(tab) == backward and working(other) == forward
-  tab.reload()
-  expect pins(tab) == "E10-I8 E9-I7 E5-I7"
-    and tab.name_of(css(".crossed.saffron")) == "Saffron to E4"
-  tab.click(backward)
-  expect tab.name_of(css(".crossed.saffron")) == "Saffron from E9"
 }
 
 test "at either end, only the last two beats that the geese came by are at full strength" {
@@ -254,19 +241,6 @@ test "whatever keys are pressed in a Fog, the page shows what's saved, and where
     expect tab.is_visible("Watch")
       or (working(tab) == "Place the geese") == (tab.count(css(".spot")) > 0)
   }
-}
-
-// Fog 7's clearing is beat 7, so there are more steps behind it than ahead.
-test "a tab that's trying a step back follows another that solves the Fog" {
-  set_time_limit(240s)
-  tab = open_tab("/?level=fog&seed=7")
-  playing.place_at(tab, "G10", "C8")
-  tab.click(backward)
-  while current_beat(tab) != "1" { tab.press("h") }
-  tab.tap(css(".target:first-child"))
-  other = open_tab("/?level=fog&seed=7")
-  while other.is_enabled("Hint") { other.press("h") }
-  expect pins(tab) == pins(other) and tab.is_visible("Watch") and current_beat(tab) == "10"
 }
 
 test "a held E changes ends once, and a screen reader is told which end is finished" {

@@ -1,6 +1,6 @@
 // The setter's Fogs, as the slow solver sees them.
 import ./attempt { Attempt, Notes }
-import ./clues { Clues, stick_before }
+import ./clues { Clues }
 import ./hint
 import ./model
 import ./place_hint

@@ -1,8 +1,8 @@
 import ./attempt { Notes }
 import ./clues { Clues }
-import ./notation { ends }
-import ./model
 import ./handmade_fog { pins, step_to }
+import ./model
+import ./notation { ends }
 import ./setter { Level, Unfogged }
 import ./stick { Move }
 

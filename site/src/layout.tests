@@ -284,7 +284,7 @@ test "a dead end can be backed out of by touch on a small phone, with everything
   )
 }
 
-// The sign's own tests are in unsaved.tests.
+// The sign's other tests are in unsaved.tests.
 test "with storage full, a small phone shows the sign and all else to the end of a flight" {
   set_time_limit(180s)
   size = (360, 640)

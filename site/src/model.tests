@@ -3,7 +3,7 @@
 import ./clues { Clues }
 import ./land { Land }
 import ./remark { Remark }
-import ./stick { Goose, Square, Stick, Way }
+import ./stick { Square, Stick, Way }
 import ./words
 
 // Where the stick is after each beat, for every flight that fits the clues.

@@ -1,6 +1,6 @@
-import ./notation { ends, place }
-import ./model
 import ./handmade_fog
+import ./model
+import ./notation { ends, place }
 import ./setter
 
 test "three places fit the handmade Fog's clearing, and one flight from any take-off fits it all" {

@@ -1,7 +1,7 @@
 import ./attempt { Notes }
-import ./notation { place }
-import ./model
 import ./handmade_fog { pins }
+import ./model
+import ./notation { place }
 
 fn hints_until_placed(edit work: Attempt) -> List<PlaceHint> {
   var given = List<PlaceHint>()

@@ -1,11 +1,9 @@
 // Fog 1 has its clearing at beat 4, where four places fit: E4-G8, E5-I7, E9-I7 and F9-J7.
-import test_tabs { BrowserTab, css, open_blank_tab, open_tab }
-import ./notation { square }
+import test_tabs { BrowserTab, css, open_tab }
 import ./looking { on_map }
 import ./motion { point }
-import ./playing {
-  current_beat, fog_after, open_on, pins, place_at, position, question, speech, tally,
-}
+import ./notation { square }
+import ./playing { current_beat, fog_after, pins, place_at, position, question, speech, tally }
 import ./stick
 
 with test_tabs

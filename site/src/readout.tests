@@ -1,4 +1,4 @@
-import test_tabs { css, open_blank_tab }
+import test_tabs { css }
 import ./looking { picture }
 import ./playing { below, errand_after }
 

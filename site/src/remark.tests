@@ -1,5 +1,5 @@
-import ./notation { land_with, stick_at }
 import ./model
+import ./notation { land_with, stick_at }
 
 // Saffron is over a pond, the turtle over a roof and Indigo over trees.
 fn village() -> Land { land_with([("C3", :pond), ("E4", :roof), ("G5", :trees)]) }

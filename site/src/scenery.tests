@@ -1,8 +1,8 @@
 import random
 import test_tabs { css, open_tab }
-import ./notation { land_with }
 import ./looking { on_map, picture }
-import ./motion { Point, point }
+import ./motion { point }
+import ./notation { land_with }
 import ./setter
 
 // The squares that the water's pen touches. It starts each stroke with M, and goes on by h, v or l.

@@ -1,8 +1,8 @@
 import ./attempt { Notes }
 import ./clues { Clues }
-import ./notation { land_with, stick_at }
-import ./model
 import ./handmade_fog
+import ./model
+import ./notation { land_with, stick_at }
 import ./setter { Level }
 import ./stick { Move }
 

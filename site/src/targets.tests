@@ -1,7 +1,7 @@
 import test_tabs { BrowserTab, css }
-import ./notation { square }
 import ./looking { on_map, picture }
 import ./motion { Point, point }
+import ./notation { square }
 import ./playing { errand_after }
 
 with test_tabs

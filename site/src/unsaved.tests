@@ -30,7 +30,7 @@ test "the sign that work isn't saved stays through later moves, and goes once it
 
 fn work_shown(tab: BrowserTab) -> Text { "{pins(tab)}, {tally(tab)}" }
 
-type Step = hint | ring | dead_end | fill_or_empty | other_level | other_tab | reload
+type Act = hint | ring | dead_end | fill_or_empty | other_level | other_tab | reload
 
 // The witnesses are tabs that never fail to save, so they show what a reload would find.
 test "whatever came before, work is saved or the page says that it isn't" {
@@ -41,8 +41,8 @@ test "whatever came before, work is saved or the page says that it isn't" {
   var rng = random.new(each(0..3)), level = 0, is_full = false
   var may_be_unsaved = false, is_behind = false
   for _ in 0..40 {
-    step = Step.all[rng.below(Step.all.size)]
-    match step {
+    act = Act.all[rng.below(Act.all.size)]
+    match act {
       :hint => tab.press("h")
       :ring => tab.click(css(".target:nth-child({1 + rng.below(tab.count(css(".target")))})"))
       :dead_end => tab.press("d")
@@ -65,8 +65,8 @@ test "whatever came before, work is saved or the page says that it isn't" {
     }
 
     // A hint is always new work, and saves all that came before unless that would erase a tab's.
-    if is_full and step is :hint | :ring | :dead_end { may_be_unsaved = true }
-    if not is_full and step == :hint and not is_behind { may_be_unsaved = false }
+    if is_full and act is :hint | :ring | :dead_end { may_be_unsaved = true }
+    if not is_full and act == :hint and not is_behind { may_be_unsaved = false }
 
     dismiss_all(tab)
     expect shows_sign(tab) or work_shown(tab) == work_shown(witnesses[level])
