@@ -1,9 +1,6 @@
-// The question that comes before a new pin lets go of many others.
+// The question that comes before a pin or a cross lets go of many pins.
 import test_tabs { BoundingBox, BrowserTab, css, open_tab }
-import ./playing {
-  Means, current_beat, errand_after, fog_both_ways, migration_after, migration_astray, pins,
-  press_by, question, question_detail, tally, ten_pins, three_pins,
-}
+import ./playing { Means, current_beat, errand_after, fog_after, fog_both_ways, migration_after, migration_astray, pins, place_at, press_by, question, question_detail, speech, tally, ten_pins, three_pins }
 
 with test_tabs
 
@@ -160,7 +157,7 @@ test "a slip that crosses out the first of ten pins asks before it lets go of th
 
 test "crossing out a place asks about four pins, and does nothing if another tab has played meanwhile" {
   set_time_limit(120s)
-  tab = playing.fog_after(3)
+  tab = fog_after(3)
   for target in ["Place the geese", "Saffron at E9"] { tab.click(target) }
   tab.right_click("Indigo at I7")
   expect question(tab) == "Let go of 4 pins?"
@@ -199,7 +196,7 @@ test "Dead end asks about two pins on an Errand, and does nothing if another tab
 test "Dead end at the clearing counts the pins at both ends, and asks about four but not three" {
   set_time_limit(120s)
   ahead = each(2, 3)
-  tab = playing.fog_after(ahead)
+  tab = fog_after(ahead)
   for target in [playing.backward, "Dead end"] { tab.click(target) }
   if ahead == 3 {
     expect question(tab) == "Let go of 4 pins?"
@@ -214,15 +211,15 @@ test "Dead end doesn't ask about one pin on a Hop" {
   while current_beat(tab) == "1" { tab.click("Hint") }
   tab.click("Dead end")
   expect question(tab) == "" and tab.count(css(".pins")) == 1
-  expect playing.speech(tab).ends_with("Rub one out.")
+  expect speech(tab).ends_with("Rub one out.")
 }
 
 test "the questions about a place name it and both ends, and declining them keeps every pin" {
-  tab = playing.fog_after(3)
+  tab = fog_after(3)
   tab.press("p")
-  expect playing.speech(tab)
+  expect speech(tab)
     == "Where else could we have been on beat 4? Pick a square for Saffron. Another place lets go of every pin."
-  playing.place_at(tab, "E4", "G8")
+  place_at(tab, "E4", "G8")
   expect question(tab) == "Let go of 4 pins?"
   expect question_detail(tab)
     == "“Saffron at E4, Indigo at G8” would replace all that you’ve pinned, at both ends."
@@ -238,7 +235,7 @@ test "the questions about a place name it and both ends, and declining them keep
 
 test "Dead end asks about three steps back, and leaves the other end's pins" {
   tab = fog_both_ways(1, 3)
-  expect playing.speech(tab)
+  expect speech(tab)
     == "That fits so far. Working backward, where did we take off? Go by how we flew on beat 1."
   for target in ["Back", "Back", "Dead end"] { tab.click(target) }
   expect question(tab) == "Let go of 3 pins?"
@@ -260,4 +257,44 @@ test "a yes outlasts a change of ends if it's about the place, but not if it's a
   for text in [solver.stored(:local, "two-geese"), saved] { tab.store(:local, "two-geese", text) }
   tab.click("Let them go")
   expect pins(tab) == if is_about_place { "" } else { "D6-H8 D10-H8 E10-I8 E9-I7" }
+}
+
+test "another place asks about four pins, and pins nothing if another tab has played meanwhile" {
+  tab = fog_after(3)
+  for _ in 0..4 { tab.click("Back") }
+  place_at(tab, "E4", "G8")
+  expect question(tab) == "Let go of 4 pins?"
+  match each("no", "yes", "too late") {
+    "no" => {
+      tab.click("Keep my pins")
+      expect pins(tab) == "E9-I7 E5-I7 F5-J7 F5-J3" and tab.is_visible("Indigo at G8")
+    }
+    "yes" => {
+      tab.click("Let them go")
+      expect pins(tab) == "E4-G8"
+    }
+    else => {
+      other = open_tab("/?level=fog&seed=1")
+      for _ in 0..2 { other.right_click("Saffron to F6") }
+      tab.click("Let them go")
+      expect pins(tab) == "E9-I7 E5-I7 F5-J7 F5-J3"
+    }
+  }
+}
+
+test "another step back asks about three pins but not two, and leaves the other end alone" {
+  before = each(3, 4)
+  tab = fog_both_ways(2, before)
+  tab.click("Beat 3: Saffron at E10, Indigo at I8")
+  tab.click("Indigo from G6")
+  if before == 4 {
+    expect question(tab) == "Let go of 3 pins?"
+    expect tab.has_text(
+      css("dialog"),
+      "from G6” would replace all that you’ve pinned from beat 2 back.",
+    )
+    tab.click("Let them go")
+  }
+
+  expect pins(tab) == "E10-G6 E10-I8 E9-I7 E5-I7 F5-J7" and tab.count(css("dialog")) == 0
 }

@@ -5,6 +5,22 @@ import ./setter
 
 with test_tabs
 
+test "the commentary gives each beat's remarks" {
+  tab = errand_after(0)
+  facts = List.filled_by(9, i => tab.texts(css(".beat:nth-child({i + 2}) .remark")).join(" "))
+  expect facts == [
+    "Indigo is over trees. A goose is over a pond.",
+    "I’m over a roof.",
+    "We turned. Indigo is over grass.",
+    "We turned anticlockwise.",
+    "We turned. I’m over trees.",
+    "I’m over a roof.",
+    "Saffron is over a roof. Indigo is over trees.",
+    "We didn’t turn. I’m over grass.",
+    "A goose is over a pond.",
+  ]
+}
+
 // Every remark, with its words and the picture that belongs beside them.
 const phrase_book: [(Remark, Str, Str); 26] = [
   (:turtle_over(:grass), "I’m over grass.", "turtle tuft"),

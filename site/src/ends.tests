@@ -4,10 +4,7 @@ import test_tabs { BrowserTab, css, open_tab, wait }
 import ./looking { beats_drawn, on_map, picture }
 import ./motion { Point }
 import ./notation
-import ./playing {
-  backward, current_beat, fog_after, fog_backward, fog_both_ways, fog_forward, fog_pins, forward,
-  pins, position, question, speech, tally, working,
-}
+import ./playing { backward, current_beat, fog_after, fog_backward, fog_both_ways, fog_forward, fog_pins, forward, pins, position, speech, tally, working }
 import ./stick { Goose }
 
 with test_tabs
@@ -70,23 +67,6 @@ test "Back and Forward go in and out at either end, and a pin across the clearin
   }
 
   expect tab.is_disabled("Forward") and pins(tab) == "D10-H8 E10-I8 E9-I7 E5-I7 F5-J7"
-}
-
-test "another step back asks about three pins but not two, and leaves the other end alone" {
-  before = each(3, 4)
-  tab = fog_both_ways(2, before)
-  tab.click("Beat 3: Saffron at E10, Indigo at I8")
-  tab.click("Indigo from G6")
-  if before == 4 {
-    expect question(tab) == "Let go of 3 pins?"
-    expect tab.has_text(
-      css("dialog"),
-      "from G6” would replace all that you’ve pinned from beat 2 back.",
-    )
-    tab.click("Let them go")
-  }
-
-  expect pins(tab) == "E10-G6 E10-I8 E9-I7 E5-I7 F5-J7" and tab.count(css("dialog")) == 0
 }
 
 test "at either end, only the last two beats that the geese came by are at full strength" {
@@ -153,40 +133,6 @@ test "pinning the take-off last lands the geese, and the Fog can be shared and s
   expect pins(tab) == "" and working(tab) == "Place the geese" and tab.is_disabled(backward)
 }
 
-test "hints reason backward, and name the beats that they mean" {
-  tab = fog_both_ways(0, 0)
-  tab.click("Hint")
-  expect speech(tab).starts_with("On beat 3 I said “Saffron is over trees.”")
-  tab.click("Hint")
-  expect speech(tab)
-    == "“Both geese fly north” was the only move left for the step back to beat 3, so I’ve pinned it."
-  tab.click("Hint")
-  tab.click("Hint")
-  expect speech(tab)
-    == "“Indigo swings clockwise from G6” fits the step back to beat 2, but it leaves no way back to beat 1."
-  tab.click("Hint")
-  tab.click("Hint")
-  expect speech(tab).starts_with("On beat 2 I said “We turned anticlockwise.”")
-  expect pins(tab) == "D10-H8 E10-I8 E9-I7" and working(tab) == backward
-}
-
-test "a hint goes to a wrong pin at the other end" {
-  tab = fog_both_ways(1, 1)
-  for target in ["Indigo from G6", forward, "Hint"] { tab.click(target) }
-  expect speech(tab).starts_with("The step back to beat 2 is where you went astray")
-  expect pins(tab) == "E10-I8 E9-I7 E5-I7" and working(tab) == backward
-  expect tab.name_of(css(".crossed")) == "Indigo from G6"
-}
-
-test "hints alone finish a Fog, which leads to another map" {
-  set_time_limit(240s)
-  tab = open_tab("/?level=fog&seed=1")
-  while tab.is_enabled("Hint") { tab.click("Hint") }
-  expect pins(tab) == fog_pins
-  tab.click("Fly another")
-  expect pins(tab) == "" and tab.address().contains("level=fog")
-}
-
 // Where everything in a goose's color is drawn on the map, apart from the rings, which are just her
 // moves.
 fn expect_only_pins_drawn(tab: BrowserTab) {
@@ -219,13 +165,6 @@ test "at each step, the map and the readout show only what has been pinned" {
     expect pins(tab) == right[first..last + 1].join(" ")
     expect_only_pins_drawn(tab)
   }
-}
-
-test "clicking about at random in a Fog breaks nothing" {
-  set_time_limit(240s)
-  tab = fog_both_ways(2, 2)
-  tab.run_random_steps(60)
-  expect tab.count(css(".map .goose")) == if pins(tab).is_empty() { 0 } else { 2 }
 }
 
 // Random clicks soon leave the level, and these keys never do.

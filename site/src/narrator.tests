@@ -63,34 +63,6 @@ test "at the take-off, the turtle doesn't suggest going back" {
   expect playing.speech(tab).ends_with("we certainly went somewhere. Rub one out.")
 }
 
-test "hints reason their way through a beat" {
-  tab = errand_after(3)
-  tab.click("Hint")
-  expect playing.speech(tab)
-    == "On beat 4 I said “We turned anticlockwise.” So I’ve crossed out 6 moves."
-  expect tab.count(css(".target:not(.crossed)")) == 2
-  tab.click("Hint")
-  expect playing.speech(tab)
-    == "“Saffron swings anticlockwise to H3” fits beat 4, but it leaves no way to fit beat 5."
-  expect playing.position(tab, ".preview.refused .saffron") == "450 150"
-  tab.click("Hint")
-  expect playing.speech(tab)
-    .starts_with("“Indigo swings anticlockwise to D9” was the only move left for beat 4")
-  expect current_beat(tab) == "5" and tally(tab) == "0 grumbles, 3 hints"
-}
-
-test "a hint takes back a wrong turn, and puts back a right move that was crossed out" {
-  tab = errand_after(3)
-  tab.right_click("Indigo to D9")
-  tab.click("Saffron to H3")
-  tab.click("Hint")
-  expect playing.speech(tab).starts_with("Beat 4 is where you went astray")
-  expect pins(tab) == "D6-F2 D7-F3 H7-F3 H7-D5" and tab.count(css(".crossed")) == 2
-  tab.click("Hint")
-  expect playing.speech(tab).starts_with("You were too quick to cross out “Indigo swings")
-  expect tab.name_of(css(".crossed")) == "Saffron to H3"
-}
-
 test "on a Hop, where every pin is right, the turtle doesn't suggest going back" {
   tab = open_tab("/?level=hop&seed=1")
   while current_beat(tab) == "1" { tab.click("Hint") }

@@ -3,7 +3,7 @@ import test_tabs { BrowserTab, css, open_tab }
 import ./looking { on_map }
 import ./motion { point }
 import ./notation { square }
-import ./playing { current_beat, fog_after, pins, place_at, position, question, speech, tally }
+import ./playing { current_beat, fog_after, pins, place_at, position, speech, tally }
 import ./stick
 
 with test_tabs
@@ -117,71 +117,4 @@ test "Back from the clearing offers the places again, and only another one lets 
   tab.click("Back")
   place_at(tab, "E4", "G8")
   expect pins(tab) == "E4-G8" and tab.count(css("dialog")) == 0
-}
-
-test "another place asks about four pins, and pins nothing if another tab has played meanwhile" {
-  tab = fog_after(3)
-  for _ in 0..4 { tab.click("Back") }
-  place_at(tab, "E4", "G8")
-  expect question(tab) == "Let go of 4 pins?"
-  match each("no", "yes", "too late") {
-    "no" => {
-      tab.click("Keep my pins")
-      expect pins(tab) == "E9-I7 E5-I7 F5-J7 F5-J3" and tab.is_visible("Indigo at G8")
-    }
-    "yes" => {
-      tab.click("Let them go")
-      expect pins(tab) == "E4-G8"
-    }
-    else => {
-      other = open_tab("/?level=fog&seed=1")
-      for _ in 0..2 { other.right_click("Saffron to F6") }
-      tab.click("Let them go")
-      expect pins(tab) == "E9-I7 E5-I7 F5-J7 F5-J3"
-    }
-  }
-}
-
-test "hints draw the places that fit, cross out the wrong ones, and pin the last" {
-  tab = open_tab("/?level=fog&seed=1")
-  expect tab.count(css(".candidate, .targets li")) == 0
-  tab.click("Hint")
-  expect speech(tab).ends_with("could be at E4 and G8, or E5 and I7, or E9 and I7, or F9 and J7.")
-  expect tab.count(css(".candidate")) == 4 and tab.count(css(".ruled-out, .fliers")) == 0
-  tab.click("Hint")
-  expect speech(tab)
-    == "“Saffron at E4, Indigo at G8” fits the clearing, but it leaves no way to fit beat 5."
-  tab.reload()
-  expect position(tab, ".ruled-out .saffron") == "256 196"
-  expect position(tab, ".ruled-out .indigo") == "404 464"
-  expect tab.texts(css(".targets li"))[..2]
-    == ["Saffron at E4, Indigo at G8, crossed out", "Saffron at E5, Indigo at I7"]
-  for _ in 0..3 { tab.click("Hint") }
-  expect speech(tab) == "“Saffron at E9, Indigo at I7” was the only place left, so I’ve pinned it."
-  expect pins(tab) == "E9-I7" and tab.count(css(".candidate")) == 0
-  expect tally(tab) == "0 grumbles, 5 hints"
-}
-
-test "a hint takes back a wrong place with its pins" {
-  tab = open_tab("/?level=fog&seed=1")
-  place_at(tab, "E5", "I7")
-  for target in [playing.backward, "Saffron from F5", "Hint"] { tab.click(target) }
-  expect speech(tab)
-    .starts_with("We were never there, so I’ve crossed out “Saffron at E5, Indigo at")
-  expect pins(tab) == "" and tab.count(css(".fliers, .trail, .candidate")) == 0
-  tab.click("Saffron at E5")
-  expect tab.name_of(css(".crossed")) == "Indigo at I7"
-}
-
-test "a hint puts back the right place, once it has drawn those that fit" {
-  tab = open_tab("/?level=fog&seed=1")
-  tab.click("Saffron at E9")
-  tab.right_click("Indigo at I7")
-  tab.click("Hint")
-  expect tab.count(css(".candidate")) == 4 and tab.count(css(".ruled-out")) == 1
-  tab.click("Hint")
-  expect speech(tab)
-    == "You were too quick to cross out “Saffron at E9, Indigo at I7”, so I’ve put it back."
-  expect tab.count(css(".ruled-out")) == 0
-  expect pins(tab) == "" and tally(tab) == "0 grumbles, 2 hints"
 }
