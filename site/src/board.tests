@@ -53,7 +53,7 @@ fn numbers(tab: BrowserTab, selector: Str, attribute: Str) -> List<F64> {
 test "the stick that's drawn reaches from goose to goose, in the middle of a beat too" {
   tab = errand_after(1)
   tab.click("Saffron to H7")
-  var places = List<Text>()
+  var points = List<Text>()
   for _ in 0..8 {
     [x, y, degrees] =
       numbers(tab, ".fliers .turtle", "transform") else panic("he's placed and turned")
@@ -66,11 +66,11 @@ test "the stick that's drawn reaches from goose to goose, in the middle of a bea
     }
 
     expect (bottom - top - 60.0 * F64(20).sqrt()).abs() < 0.01
-    places.push(position(tab, ".goose.saffron"))
+    points.push(position(tab, ".goose.saffron"))
     wait(200ms)
   }
 
-  expect Set.of(places).size >= 4 and places.last() == "450.0 390.0"
+  expect Set.of(points).size >= 4 and points.last() == "450.0 390.0"
 }
 
 test "each goose is offered her four neighbors and her two swings" {

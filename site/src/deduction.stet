@@ -13,7 +13,7 @@ pub fn survives(clues: Clues, index: Size, from: Stick, move: Move, lookahead: S
   claim if lookahead == 0 { result == (clues.try_move(index, from, move) is not none) }
 
   // It looks just as far as it's told to, and misses no way on.
-  claim result == any way: List<Beat> { leads_on(clues, index, from, move, lookahead, way) }
+  claim result == any beats: List<Beat> { leads_on(clues, index, from, move, lookahead, beats) }
 
   beat = clues.try_move(index, from, move) else return false
   if lookahead == 0 or index + 1 == clues.length() {
@@ -33,16 +33,16 @@ pub fn survives(clues: Clues, index: Size, from: Stick, move: Move, lookahead: S
     }
   }
 
-  prove every way: List<Beat> {
-    if leads_on(clues, index, from, move, lookahead, way) {
-      leads_on(clues, index + 1, beat.stick, way[1].move, lookahead - 1, way[1..])
+  prove every beats: List<Beat> {
+    if leads_on(clues, index, from, move, lookahead, beats) {
+      leads_on(clues, index + 1, beat.stick, beats[1].move, lookahead - 1, beats[1..])
     }
   }
 
   false
 }
 
-// The way begins with this move, and fits the remarks for `lookahead` beats more, or to the last
+// The beats begin with this move, and fit the remarks for `lookahead` beats more, or to the last
 // beat if that comes sooner.
 pub spec fn leads_on(
   clues: Clues,
@@ -50,12 +50,12 @@ pub spec fn leads_on(
   from: Stick,
   move: Move,
   lookahead: Int,
-  way: [Beat],
+  beats: [Beat],
 ) -> Bool {
-  way.size == min(lookahead + 1, clues.length() - index)
-    and way.size > 0
-    and way[0].move == move
-    and clues.allow_from(index, from, way)
+  beats.size == min(lookahead + 1, clues.length() - index)
+    and beats.size > 0
+    and beats[0].move == move
+    and clues.allow_from(index, from, beats)
 }
 
 // Whether, at each beat of this flight, every other move can be ruled out.

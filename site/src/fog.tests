@@ -14,19 +14,19 @@ fn one_on(number: Int, way: Way) -> Int {
 }
 
 // Where each way of going one more step would end.
-fn go_on(given: Clues, number: Int, ways: [Stick], way: Way) -> List<Stick> {
-  ways.flat_map(here => model.steps(given, number, here, way))
+fn go_on(given: Clues, number: Int, sticks_now: [Stick], way: Way) -> List<Stick> {
+  sticks_now.flat_map(here => model.steps(given, number, here, way))
 }
 
 // No wrong step leads to an end or lasts for two more, and a beat has at most eight false leads.
 fn is_fair_step(given: Clues, right: [Stick], number: Int, way: Way) -> Bool {
-  var at = one_on(number, way), leads = 0
-  var wrong = model.steps(given, number, right[number], way).filter(it => it != right[at])
+  var reached = one_on(number, way), leads = 0
+  var wrong = model.steps(given, number, right[number], way).filter(it => it != right[reached])
   for _ in 0..2 {
-    if at == 0 or at == 10 { break }
+    if reached == 0 or reached == 10 { break }
     leads += wrong.size
-    wrong = go_on(given, at, wrong, way)
-    at = one_on(at, way)
+    wrong = go_on(given, reached, wrong, way)
+    reached = one_on(reached, way)
   }
 
   wrong.is_empty() and leads <= 8

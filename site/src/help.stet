@@ -106,7 +106,7 @@ view Example(move: Move, way: Way = :forward, children: view()) {
       } else {
         <Fliers pose={motion.pose_at(@beat.stick, [Beat { move, stick: @from }], 1.0)}/>
         for goose in Goose.all {
-          <Arrow goose={goose} from={@beat.stick.goose(goose)} to={@from.goose(goose)}/>
+          <FlownArrow goose={goose} from={@beat.stick.goose(goose)} to={@from.goose(goose)}/>
         }
       }
     </svg>
@@ -115,7 +115,7 @@ view Example(move: Move, way: Way = :forward, children: view()) {
 }
 
 // It lies in the ring that a goose came from, and points the way that she flew.
-view Arrow(goose: Goose, from: Square, to: Square) {
+view FlownArrow(goose: Goose, from: Square, to: Square) {
   live degrees = (motion.point(to) - motion.point(from)).angle() * 180.0 / math.pi
 
   <path

@@ -17,8 +17,8 @@ pub type Advice =
   | too_hasty(Beat)
   // These moves would make a remark about this beat false.
   | against(Remark, List<Beat>)
-  // This move fits, but nothing after it fits the remarks about a later beat.
-  | dead_end(Beat, stuck_at: Int)
+  // This move fits, but nothing after it fits the step with this index.
+  | dead_end(Beat, stuck_index: Int)
   | only_move(Beat)
 
 // `way` is how the player is working. Returns none once the puzzle is solved.
@@ -78,9 +78,14 @@ fn next_at(work: Attempt, way: Way) -> Hint? {
   }
 
   rival = rivals.first() else return Hint { way, index, advice: :only_move(right) }
-  last =
-    stuck_at(work.clues(way), index, work.stick_at(way, index), rival.move, work.puzzle.lookahead)
-  Hint { way, index, advice: :dead_end(rival, last) }
+  stuck_index = find_stuck_index(
+    work.clues(way),
+    index,
+    work.stick_at(way, index),
+    rival.move,
+    work.puzzle.lookahead,
+  )
+  Hint { way, index, advice: :dead_end(rival, stuck_index) }
 }
 
 // A hint never recommends a wrong move or warns against the right one.
@@ -111,9 +116,9 @@ spec fn gives_a_true_reason(hint: Hint, work: Attempt) -> Bool {
       and every beat in beats {
         from.step(way, beat.move) == beat.stick and not said.is_true_of(beat, clues.land)
       }
-    :dead_end(beat, stuck_at) => clues.try_move(index, from, beat.move) == beat
-      and stuck_at <= index + work.puzzle.lookahead
-      and runs_out_at(clues, index, from, beat.move, stuck_at)
+    :dead_end(beat, stuck_index) => clues.try_move(index, from, beat.move) == beat
+      and stuck_index <= index + work.puzzle.lookahead
+      and runs_out_at(clues, index, from, beat.move, stuck_index)
     :only_move(beat) => every other: Beat {
       if from.step(way, other.move) == other.stick {
         work.is_crossed(way, index, other.move) == (other != beat)
@@ -125,8 +130,8 @@ spec fn gives_a_true_reason(hint: Hint, work: Attempt) -> Bool {
 // Some way on from this move fits every step before the one at `last`, and none fits that too.
 spec fn runs_out_at(clues: Clues, index: Size, from: Stick, move: Move, last: Int) -> Bool {
   index < last < clues.length()
-    and (any way: List<Beat> { leads_on(clues, index, from, move, last - index - 1, way) })
-    and not any way: List<Beat> { leads_on(clues, index, from, move, last - index, way) }
+    and (any beats: List<Beat> { leads_on(clues, index, from, move, last - index - 1, beats) })
+    and not any beats: List<Beat> { leads_on(clues, index, from, move, last - index, beats) }
 }
 
 // How many steps are pinned rightly, counting from the clearing.
@@ -144,7 +149,7 @@ fn count_right(work: Attempt, way: Way) -> Size {
 }
 
 // The index of the first step that no flight through this wrong move can fit.
-fn stuck_at(clues: Clues, index: Size, from: Stick, wrong: Move, lookahead: Size) -> Int {
+fn find_stuck_index(clues: Clues, index: Size, from: Stick, wrong: Move, lookahead: Size) -> Int {
   proved require index < clues.length() and clues.try_move(index, from, wrong) is not none
   proved require not deduction.survives(clues, index, from, wrong, lookahead)
   claim result <= index + lookahead and runs_out_at(clues, index, from, wrong, result)

@@ -20,7 +20,7 @@ pub view Masthead() {
         </p>
       }
     </div>
-    <div class="unfolded"><Choices on.help={@shows_help = true}/></div>
+    <div class="unfolded"><LevelsAndTools on.help={@shows_help = true}/></div>
     <div class="folded">
       <menus.Popover
         aria-label="{address.edition.level.title}: levels and more"
@@ -28,7 +28,7 @@ pub view Masthead() {
       >
         view label() { {address.edition.level.title} <Icon name={icons.menu}/> }
         <div class="menu" role="presentation" on.click={menus.close_popover()}>
-          <Choices on.help={@shows_help = true}/>
+          <LevelsAndTools on.help={@shows_help = true}/>
         </div>
       </menus.Popover>
     </div>
@@ -37,7 +37,7 @@ pub view Masthead() {
 }
 
 // A small phone has these one tap away.
-view Choices(on.help) {
+view LevelsAndTools(on.help) {
   <nav aria-label="Levels">
     for level in Level.all { <LevelLink level={level}/> }
   </nav>

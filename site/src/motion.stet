@@ -4,7 +4,7 @@ import ./clues { stick_before }
 import ./remark { Beat }
 import ./stick { Goose, Square, Stick }
 
-// A place on the map, measured in squares.
+// A point on the map, measured in squares.
 pub data Point { x: F64, y: F64 }
 pub Point is vector
 

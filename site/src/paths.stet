@@ -103,31 +103,32 @@ pub view Candidate(stick: Stick, is_crossed: Bool) {
   </g>
 }
 
-// Where a move would leave all three. It's made of rings, so that the ground shows through.
+// Where a move would leave all three. It's made of outlines, so that the ground shows through.
 pub view Ghost(stick: Stick, is_refused: Bool) {
   <g class="preview" class.refused={is_refused}>
-    <path class="casing" d="M{place(stick.saffron)}L{place(stick.indigo)}"/>
-    <path class="pole" d="M{place(stick.saffron)}L{place(stick.indigo)}"/>
-    <g class="turtle" transform={over(stick.turtle())}><Ring/></g>
+    <path class="casing" d="M{coordinates(stick.saffron)}L{coordinates(stick.indigo)}"/>
+    <path class="pole" d="M{coordinates(stick.saffron)}L{coordinates(stick.indigo)}"/>
+    <g class="turtle" transform={over(stick.turtle())}><Outline/></g>
     for goose in Goose.all {
-      <g class={goose.name} transform={over(stick.goose(goose))}><Ring/></g>
+      <g class={goose.name} transform={over(stick.goose(goose))}><Outline/></g>
     }
   </g>
 }
 
-view Ring() {
+view Outline() {
   <rect class="casing" x="-26" y="-26" width="52" height="52" rx="14"/>
   <rect class="ring" x="-26" y="-26" width="52" height="52" rx="14"/>
 }
 
 // One goose's part in one beat, as an SVG path.
 fn leg(goose: Goose, from: Stick, beat: Beat) -> Text {
-  (start, end) = (place(from.goose(goose)), place(beat.stick.goose(goose)))
+  (start, end) = (coordinates(from.goose(goose)), coordinates(beat.stick.goose(goose)))
   :swing(_, spin) = beat.move else return "M{start}L{end}"
   radius = (F64(unit) * F64(2 * 2 + 4 * 4).sqrt()).to_fixed(1)
   "M{start}A{radius} {radius} 0 0 {if spin == :clockwise { 1 } else { 0 }} {end}"
 }
 
-fn place(square: Square) -> Text { "{middle(square.x)} {middle(square.y)}" }
+// The middle of a square, in the drawing's units.
+fn coordinates(square: Square) -> Text { "{middle(square.x)} {middle(square.y)}" }
 
-fn over(square: Square) -> Text { "translate({place(square)})" }
+fn over(square: Square) -> Text { "translate({coordinates(square)})" }

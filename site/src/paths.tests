@@ -25,9 +25,9 @@ fn expect_no_old_pin_in_the_way(tab: BrowserTab) {
   marks = tab.bounding_boxes(css(".mark")).map(mark => (on_map(tab, mark), mark.width / side / 2.0))
   for dot in tab.bounding_boxes(css(".pin.older circle, .start")) { expect dot.width < side / 8.0 }
   for number in tab.bounding_boxes(css(".pin.older text")) {
-    place = on_map(tab, number)
-    expect (place.y - place.y.round()).abs() > 0.2 and number.height < side / 4.0
-    expect marks.all(((middle, radius)) => (middle - place).length() > radius)
+    point = on_map(tab, number)
+    expect (point.y - point.y.round()).abs() > 0.2 and number.height < side / 4.0
+    expect marks.all(((middle, radius)) => (middle - point).length() > radius)
   }
 }
 

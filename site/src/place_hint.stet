@@ -13,7 +13,7 @@ pub type PlaceHint =
   // The right place has been crossed out.
   | too_hasty(Stick)
   // This place fits, but nothing after it fits the beat with this number.
-  | dead_end(Stick, stuck_at: Int)
+  | dead_end(Stick, stuck_number: Int)
   | only_place(Stick)
 
 // Returns none once the right place is pinned.
@@ -65,10 +65,10 @@ spec fn is_sound(hint: PlaceHint, work: Attempt) -> Bool {
       places.has(place) == outward.fits(puzzle.clues, puzzle.clearing, place)
     }
     :too_hasty(place) => place == right and work.crossed_places.has(place)
-    :dead_end(place, stuck_at) => place != right
+    :dead_end(place, stuck_number) => place != right
       and outward.fits(puzzle.clues, puzzle.clearing, place)
-      and lasts(puzzle.clues_from(place, :forward), stuck_at - puzzle.clearing - 1)
-      and not lasts(puzzle.clues_from(place, :forward), stuck_at - puzzle.clearing)
+      and lasts(puzzle.clues_from(place, :forward), stuck_number - puzzle.clearing - 1)
+      and not lasts(puzzle.clues_from(place, :forward), stuck_number - puzzle.clearing)
     :only_place(place) => place == right and every other: Stick {
       if outward.fits(puzzle.clues, puzzle.clearing, other) {
         work.crossed_places.has(other) == (other != right)

@@ -24,7 +24,7 @@ pub view Readout() {
     <Below name="Turtle" square={@stick?.turtle()} class="turtle"/>
     <Below name="Indigo" square={@stick?.indigo} class="indigo"/>
     if game.tapped is some(choice) {
-      <Choices choice={choice}/>
+      <TapButtons choice={choice}/>
     } else if game.aimed is some(beat) {
       <p>"{words.deed(beat, game.way)}."</p>
     } else if game.is_placing and game.picked is none {
@@ -51,7 +51,7 @@ view Below(name: Str, square: Square?, ...div) {
 }
 
 // A finger can't hover or right-click, so it gets buttons.
-view Choices(choice: Choice) {
+view TapButtons(choice: Choice) {
   live is_crossed = game.is_crossed(choice)
 
   <span class="choices">

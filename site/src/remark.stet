@@ -47,7 +47,7 @@ pub fn Remark.is_true_of(self, beat: Beat, land: Land) -> Bool {
     :no_turn => move is :glide(_)
     :flew(direction) => move == :glide(direction)
     :some_turn => move is :swing(_, _)
-    :turned(spin) => move is :swing(_, way) and way == spin
+    :turned(spin) => move is :swing(_, flown_spin) and flown_spin == spin
     :swung(goose) => move is :swing(swinger, _) and swinger == goose
   }
 }

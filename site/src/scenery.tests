@@ -56,9 +56,9 @@ test "every square shows its own ground, and does so again on another map" with 
     countryside = setter.set(level, 1).clues.land
     expect is_wet_just_on_ponds(countryside, tab.attribute(css(".scenery > .water"), "d") else "M")
     for square in stick.all_squares() {
-      place = "[data-square={square.name()}]"
-      expect picture(tab, place) == drawing_of(countryside.at(square))
-      expect (on_map(tab, tab.bounding_box(css(place))) - point(square)).length() < 0.25
+      selector = "[data-square={square.name()}]"
+      expect picture(tab, selector) == drawing_of(countryside.at(square))
+      expect (on_map(tab, tab.bounding_box(css(selector))) - point(square)).length() < 0.25
     }
   }
 }

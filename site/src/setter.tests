@@ -27,9 +27,9 @@ test "no beat has more false leads than its level allows" (level: Unfogged, seed
   expect most_false_leads(puzzle.clues, puzzle.flight, level.lookahead) <= level.false_leads
 }
 
-// The slow solver's count of the wrong ways from the beat at `index` that fit for just `size`
+// The slow solver's count of the wrong flights from the beat at `index` that fit for just `size`
 // beats.
-fn wrong_ways(puzzle: Puzzle, index: Size, size: Size) -> Int {
+fn wrong_flights(puzzle: Puzzle, index: Size, size: Size) -> Int {
   given = puzzle.clues
   if index + size > given.length() { return 0 }
   stretch = Clues {
@@ -38,7 +38,7 @@ fn wrong_ways(puzzle: Puzzle, index: Size, size: Size) -> Int {
     commentary: given.commentary[index..index + size],
   }
 
-  model.solutions(stretch).count(way => way[0] != puzzle.flight[index].stick)
+  model.solutions(stretch).count(sticks => sticks[0] != puzzle.flight[index].stick)
 }
 
 test "the slow solver finds the same false leads, and none beyond the lookahead" (
@@ -48,8 +48,8 @@ test "the slow solver finds the same false leads, and none beyond the lookahead"
   puzzle = set(level, seed)
   var most = 0
   for index in 0..level.beats {
-    expect wrong_ways(puzzle, index, level.lookahead + 1) == 0
-    leads = List.filled_by(level.lookahead, ahead => wrong_ways(puzzle, index, ahead + 1))
+    expect wrong_flights(puzzle, index, level.lookahead + 1) == 0
+    leads = List.filled_by(level.lookahead, ahead => wrong_flights(puzzle, index, ahead + 1))
     most = max(most, leads.sum())
   }
 

@@ -12,33 +12,36 @@ pub type Mood = chatty | cross | pleased
 
 pub data Speech { mood: Mood = :chatty, text: Text }
 
-// What he says when there's no news, with the geese this many steps from the clearing.
-pub fn prompt(work: Attempt, way: Way, at: Size) -> Speech {
+// What he says when there's no news, and the step at this index is the next to be pinned.
+pub fn prompt(work: Attempt, way: Way, index: Size) -> Speech {
   if work.is_solved() {
     return Speech { mood: :pleased, text: verdict(work.grumbles, work.hints) }
   }
 
-  if at == work.puzzle.steps(way).size { return Speech { mood: :pleased, text: at_an_end(way) } }
+  if index == work.puzzle.steps(way).size { return Speech { mood: :pleased, text: at_an_end(way) } }
 
-  text = if way_out(work, way, at) is some(suggestion) {
+  text = if way_out(work, way, index) is some(suggestion) {
     suggestion
   } else if work.puzzle.clearing > 0 {
-    "That fits so far. {question(way, work.puzzle.beat_flown(way, at))}"
-  } else if at == 0 {
+    "That fits so far. {question(way, work.puzzle.beat_flown(way, index))}"
+  } else if index == 0 {
     opening(work.puzzle.lookahead)
   } else if work.puzzle.lookahead == 0 {
-    "Yes, I remember that. Now, where did we go on beat {at + 1}?"
+    "Yes, I remember that. Now, where did we go on beat {index + 1}?"
   } else {
-    "That fits what I’ve said so far. Where did we go on beat {at + 1}?"
+    "That fits what I’ve said so far. Where did we go on beat {index + 1}?"
   }
 
   Speech { text }
 }
 
 // What he suggests once every ring is crossed out. It's none until then.
-fn way_out(work: Attempt, way: Way, at: Size) -> Text? {
-  if not work.options(way, at).all(beat => work.is_crossed(way, at, beat.move)) { return none }
-  if at > 0 and work.puzzle.lookahead > 0 {
+fn way_out(work: Attempt, way: Way, index: Size) -> Text? {
+  if not work.options(way, index).all(beat => work.is_crossed(way, index, beat.move)) {
+    return none
+  }
+
+  if index > 0 and work.puzzle.lookahead > 0 {
     "You’ve crossed out every move from here. Perhaps you should go back a beat."
   } else if work.puzzle.clearing > 0 {
     "You’ve crossed out every move from here. Perhaps you should try another place."
@@ -156,8 +159,8 @@ pub fn advice(given: Hint, puzzle: Puzzle) -> Speech {
     }
     :too_hasty(beat) => "You were too quick to cross out “{deed(beat, way)}”, so I’ve put it back."
     :against(said, beats) => "On beat {puzzle.beat_of(said, way, given.index)} I said “{fact(said)}” So I’ve crossed out {beats.size.with_noun("move", "moves")}."
-    :dead_end(beat, stuck_at) => {
-      last = beat_name(puzzle.reached(way, stuck_at + 1))
+    :dead_end(beat, stuck_index) => {
+      last = beat_name(puzzle.reached(way, stuck_index + 1))
       "“{deed(beat, way)}” fits {step}, but it leaves no way {if is_forward { "to fit" } else { "back to" }} {last}."
     }
     :only_move(beat) => "“{deed(beat, way)}” was the only move left for {step}, so I’ve pinned it."
@@ -185,8 +188,8 @@ pub fn advice_on_place(given: PlaceHint) -> Speech {
     }
     :too_hasty(place) =>
       "You were too quick to cross out “{words.place(place)}”, so I’ve put it back."
-    :dead_end(place, stuck_at) =>
-      "“{words.place(place)}” fits the clearing, but it leaves no way to fit beat {stuck_at}."
+    :dead_end(place, stuck_number) =>
+      "“{words.place(place)}” fits the clearing, but it leaves no way to fit beat {stuck_number}."
     :only_place(place) => "“{words.place(place)}” was the only place left, so I’ve pinned it."
   }
 

@@ -31,12 +31,12 @@ fn can_go_astray(level: Level, count: Size) -> Bool {
 }
 
 test "a stuck player is sent back just where a pin at that level can be wrong" {
-  (level, at) = (each(Level.hop, :errand, :crossing, :migration), each(0..4))
+  (level, index) = (each(Level.hop, :errand, :crossing, :migration), each(0..4))
   puzzle = setter.set(level, 1)
-  var work = attempt.resume(puzzle, Notes { moves: puzzle.flight[..at].map(beat => beat.move) })
-  for move in stick.all_moves { work.set_crossed(:forward, at, move, true) }
-  expect prompt(work, :forward, at).text
-    .ends_with(if can_go_astray(level, at) { "go back a beat." } else { "Rub one out." })
+  var work = attempt.resume(puzzle, Notes { moves: puzzle.flight[..index].map(beat => beat.move) })
+  for move in stick.all_moves { work.set_crossed(:forward, index, move, true) }
+  expect prompt(work, :forward, index).text
+    .ends_with(if can_go_astray(level, index) { "go back a beat." } else { "Rub one out." })
 }
 
 // What he says of a step back from the handmade Fog's clearing, which is H6-D8 on beat 6.

@@ -54,7 +54,7 @@ view Target(beat: Beat, goose: Goose) {
     id="ring-{goose.name}-{number_of(beat.move)}"
     aria-label="{goose.title} {words.to_or_from(game.way)} {@square.name()}"
   >
-    <Arrow move={beat.move}/>
+    <MoveMark move={beat.move}/>
   </Ring>
 }
 
@@ -121,7 +121,7 @@ pub view Ring(
   </button>
 }
 
-view Arrow(move: Move) {
+view MoveMark(move: Move) {
   match move {
     :glide(direction) => <span class="mark {direction.name}" class.behind={game.way == :backward}>
       <GlideArrow direction={direction}/>
