@@ -21,12 +21,12 @@ const config = site.Config { base: "./" }
 
 // A pin counts as agreed to only after a yes, and no other code on the page can make one.
 claim before game.save_pin(_, _, _, _, is_agreed) { not is_agreed or dialog.confirm returned true }
-claim never uses attempt.Attempt.pin except [game.save_pin, attempt.resume, hint.Hint.apply]
+claim never uses attempt.Attempt.pin_move except [game.save_pin, attempt.resume, hint.Hint.apply]
 claim before game.save_place(_, _, is_agreed) { not is_agreed or dialog.confirm returned true }
 claim never uses attempt.Attempt.pin_place except [game.save_place, place_hint.PlaceHint.apply]
 
 // The same goes for a cross that takes back pins.
-claim before attempt.Attempt.set_crossed(is_agreed: is_agreed) {
+claim before attempt.Attempt.set_move_crossed(is_agreed: is_agreed) {
   not is_agreed or dialog.confirm returned true
 }
 
@@ -51,7 +51,7 @@ view Page() {
       <div class="panel">
         <Narrator/>
         <div class="clues">
-          if game.puzzle.clearing > 0 and not game.is_solved { <Ends/> }
+          if game.is_unsolved_fog { <Ends/> }
           <Commentary/>
         </div>
         if game.is_solved { <Finale/> } else { <Readout/> }

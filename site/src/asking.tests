@@ -1,6 +1,9 @@
 // The question that comes before a pin or a cross lets go of many pins.
 import test_tabs { BoundingBox, BrowserTab, css, open_tab }
-import ./playing { Means, current_beat, errand_after, fog_after, fog_both_ways, migration_after, migration_astray, pins, place_at, press_by, question, question_detail, speech, tally, ten_pins, three_pins }
+import ./playing {
+  Means, current_beat, errand_after, fog_after, fog_both_ways, migration_after, migration_astray,
+  pins, place_at, press_by, question, question_detail, speech, tally, ten_pins, three_pins,
+}
 
 with test_tabs
 

@@ -1,4 +1,6 @@
 // A player's work on one puzzle. The steps that go each way are indexed outward from the clearing.
+// What can be done to a move can be done to a Fog's place, by a method that has "place" for "move"
+// in its name. A cost is a number of pins that would be let go of.
 import json { Json }
 import ./clues { Clues }
 import ./outward
@@ -46,7 +48,7 @@ pub type Attempt {
       and @puzzle.clues_from(place, :forward).allow(@forward)
       and @puzzle.clues_from(place, :backward).allow(@backward)
   } else {
-    @puzzle.clearing > 0 and @forward.is_empty() and @backward.is_empty()
+    @puzzle.is_fog() and @forward.is_empty() and @backward.is_empty()
   }
   claim @grumbles >= 0 and @hints >= 0
 
@@ -80,7 +82,7 @@ pub fn resume(puzzle: Puzzle, notes: Notes) -> Attempt {
 }
 
 fn place_in(notes: Notes, puzzle: Puzzle) -> Stick? {
-  if puzzle.clearing == 0 { return puzzle.clues.start }
+  if not puzzle.is_fog() { return puzzle.clues.start }
   place = try notes.place
   if outward.fits(puzzle.clues, puzzle.clearing, place) { place } else { none }
 }
@@ -100,7 +102,7 @@ fn Attempt.pin_all(edit self, way: Way, moves: [Move]) {
   claim @keeps(way, moves) and @differs_only_in_pins(old self, way)
 
   for index, move in moves {
-    if not @pin(way, index, move) { break }
+    if not @pin_move(way, index, move) { break }
   }
 }
 
@@ -110,7 +112,7 @@ pub fn Attempt.notes(self) -> Notes {
     crosses: @crosses,
     grumbles: @grumbles,
     hints: @hints,
-    place: if @puzzle.clearing == 0 { none } else { @place },
+    place: if @puzzle.is_fog() { @place } else { none },
     moves_back: @backward.map(beat => beat.move),
     crossed_places: @crossed_places,
     shows_places: @shows_places,
@@ -185,7 +187,7 @@ pub fn Attempt.stretch(self) -> Stretch? {
 
   place = try @place
   count = @backward.size
-  proof if @puzzle.clearing > 0 {
+  proof if @puzzle.is_fog() {
     outward.steps_back_make_a_flight(@puzzle.clues, @puzzle.clearing, place, @backward)
   }
 
@@ -207,16 +209,16 @@ pub fn Stretch.stick_after(self, number: Size) -> Stick? {
   clues.stick_before(@start, @beats, number - @first)
 }
 
-// How many pins this move would let go of, counting the one that it replaces.
-pub fn Attempt.pins_at_stake(self, way: Way, index: Size, move: Move) -> Size {
+// This counts the pin that the move would replace.
+pub fn Attempt.cost_to_pin_move(self, way: Way, index: Size, move: Move) -> Size {
   replaced = @pinned(way).get(index) else return 0
   fits = @clues(way).try_move(index, @stick_at(way, index), move) is not none
   if fits and move != replaced.move { @pinned(way).size - index } else { 0 }
 }
 
 // Whether the move would let go of more pins than a wrong turn can have.
-pub fn Attempt.should_ask(self, way: Way, index: Size, move: Move) -> Bool {
-  @pins_at_stake(way, index, move) > @puzzle.lookahead
+pub fn Attempt.should_ask_to_pin_move(self, way: Way, index: Size, move: Move) -> Bool {
+  @cost_to_pin_move(way, index, move) > @puzzle.lookahead
 }
 
 pub proof fn backing_out_of_a_dead_end_never_asks(
@@ -228,7 +230,8 @@ pub proof fn backing_out_of_a_dead_end_never_asks(
   require index < work.pinned(way).size
   require work.place != work.puzzle.place()
     or work.pinned(way)[index] != work.puzzle.steps(way)[index]
-  claim not work.should_ask(way, index, move) and not work.should_ask_to_cross(way, index, move)
+  claim not work.should_ask_to_pin_move(way, index, move)
+    and not work.should_ask_to_cross_move(way, index, move)
 
   if work.place == work.puzzle.place() {
     setter.a_wrong_move_runs_out_within_the_lookahead(work.puzzle, way, work.pinned(way), index)
@@ -247,9 +250,15 @@ spec fn Attempt.differs_only_in_pins(self, before: Attempt, way: Way) -> Bool {
 
 // Returns false, and changes nothing, if the move doesn't fit. Pinning a step anew lets go of the
 // steps beyond it, unless the move is the one that was there.
-pub fn Attempt.pin(edit self, way: Way, index: Size, move: Move, is_agreed: Bool = false) -> Bool {
+pub fn Attempt.pin_move(
+  edit self,
+  way: Way,
+  index: Size,
+  move: Move,
+  is_agreed: Bool = false,
+) -> Bool {
   require @place is not none and index <= @pinned(way).size
-  proved require is_agreed or not @should_ask(way, index, move)
+  proved require is_agreed or not @should_ask_to_pin_move(way, index, move)
   spec before = old @pinned(way)
   claim result
     == (index < @clues(way).length()
@@ -272,8 +281,8 @@ pub fn Attempt.pin(edit self, way: Way, index: Size, move: Move, is_agreed: Bool
   claim is_agreed
     or every i in 0..before.size - @puzzle.lookahead { @pinned(way).get(i) == before[i] }
 
-  // The pins that go are just the last ones, as many as were said to be at stake.
-  spec kept = before.size - old @pins_at_stake(way, index, move)
+  // The pins that go are just the last ones, as many as it was said to cost.
+  spec kept = before.size - old @cost_to_pin_move(way, index, move)
   claim every i in 0..before.size { (@pinned(way).get(i) == before[i]) == (i < kept) }
 
   given = @clues(way)
@@ -289,11 +298,11 @@ pub fn Attempt.pin(edit self, way: Way, index: Size, move: Move, is_agreed: Bool
 }
 
 // The place is a pin too.
-pub fn Attempt.count_pins(self) -> Int {
+fn Attempt.count_pins(self) -> Int {
   if @place is none { 0 } else { 1 + @forward.size + @backward.size }
 }
 
-pub fn Attempt.pins_at_stake_for(self, place: Stick) -> Int {
+pub fn Attempt.cost_to_pin_place(self, place: Stick) -> Int {
   if place != @place and outward.fits(@puzzle.clues, @puzzle.clearing, place) {
     @count_pins()
   } else {
@@ -304,13 +313,13 @@ pub fn Attempt.pins_at_stake_for(self, place: Stick) -> Int {
 // A wrong place can have one step on each side of it.
 const most_pins_of_a_wrong_place = 3
 
-pub fn Attempt.should_ask_for(self, place: Stick) -> Bool {
-  @pins_at_stake_for(place) > most_pins_of_a_wrong_place
+pub fn Attempt.should_ask_to_pin_place(self, place: Stick) -> Bool {
+  @cost_to_pin_place(place) > most_pins_of_a_wrong_place
 }
 
 pub proof fn leaving_a_wrong_place_never_asks(work: Attempt, place: Stick) {
   require work.place != work.puzzle.place()
-  claim not work.should_ask_for(place) and not work.should_ask_to_cross_place(place)
+  claim not work.should_ask_to_pin_place(place) and not work.should_ask_to_cross_place(place)
 
   if work.place is some(wrong) {
     setter.a_wrong_place_runs_out_within_two_steps(work.puzzle, wrong, :forward, work.forward)
@@ -320,13 +329,13 @@ pub proof fn leaving_a_wrong_place_never_asks(work: Attempt, place: Stick) {
 
 // Returns false, and changes nothing, if the place doesn't fit. Another place lets go of every pin.
 pub fn Attempt.pin_place(edit self, place: Stick, is_agreed: Bool = false) -> Bool {
-  proved require is_agreed or not @should_ask_for(place)
+  proved require is_agreed or not @should_ask_to_pin_place(place)
   claim result == outward.fits(@puzzle.clues, @puzzle.clearing, place)
   claim if result and place != old @place {
     identical(self, Attempt { ..old self, place, forward: [], backward: [] })
-      and old @pins_at_stake_for(place) == old @count_pins()
+      and old @cost_to_pin_place(place) == old @count_pins()
   } else {
-    identical(self, old self) and old @pins_at_stake_for(place) == 0
+    identical(self, old self) and old @cost_to_pin_place(place) == 0
   }
 
   // It costs no more than three pins, unless the player has agreed.
@@ -342,7 +351,7 @@ pub fn Attempt.count_grumble(edit self) { @grumbles = @grumbles.checked_add(1) e
 pub fn Attempt.count_hint(edit self) { @hints = @hints.checked_add(1) else @hints }
 
 // The first of the turtle's remarks that this step would make false.
-pub fn Attempt.objection(self, way: Way, index: Size, beat: Beat) -> Remark? {
+pub fn Attempt.objection_to_move(self, way: Way, index: Size, beat: Beat) -> Remark? {
   spec remarks = @clues(way).commentary[index]
   claim (result is none) == every said in remarks { said.is_true_of(beat, @puzzle.clues.land) }
   claim if result is some(said) {
@@ -353,8 +362,8 @@ pub fn Attempt.objection(self, way: Way, index: Size, beat: Beat) -> Remark? {
 }
 
 // The same for a place, and his remarks about the clearing.
-pub fn Attempt.objection_to(self, place: Stick) -> Remark? {
-  require @puzzle.clearing > 0
+pub fn Attempt.objection_to_place(self, place: Stick) -> Remark? {
+  require @puzzle.is_fog()
   claim (result is none) == outward.fits(@puzzle.clues, @puzzle.clearing, place)
   claim if result is some(said) {
     @puzzle.clues.commentary[@puzzle.clearing - 1].has(said)
@@ -369,8 +378,9 @@ pub fn Attempt.objection_to(self, place: Stick) -> Remark? {
 // Crossing out a move that the turtle refuses takes nothing back.
 pub proof fn a_refused_move_is_not_pinned(work: Attempt, way: Way, index: Size, beat: Beat) {
   require work.place is not none and index <= work.pinned(way).size
-  require work.options(way, index).has(beat) and work.objection(way, index, beat) is not none
-  claim not work.is_pinned(way, index, beat.move)
+  require work.options(way, index).has(beat)
+    and work.objection_to_move(way, index, beat) is not none
+  claim not work.is_move_pinned(way, index, beat.move)
 }
 
 // The moves that keep both geese on the map, whether or not they fit the remarks. There are none
@@ -380,7 +390,7 @@ pub fn Attempt.options(self, way: Way, index: Size) -> List<Beat> {
   remark.beats_from(@stick_at(way, index), way)
 }
 
-pub fn Attempt.is_crossed(self, way: Way, index: Size, move: Move) -> Bool {
+pub fn Attempt.is_move_crossed(self, way: Way, index: Size, move: Move) -> Bool {
   // A cross that was made on another way to this beat doesn't block the move.
   spec from = @stick_at(way, index)
   claim result == any cross in @crosses {
@@ -393,18 +403,22 @@ pub fn Attempt.is_crossed(self, way: Way, index: Size, move: Move) -> Bool {
   @crosses.has(@cross(way, index, move))
 }
 
-pub fn Attempt.is_pinned(self, way: Way, index: Size, move: Move) -> Bool {
+pub fn Attempt.is_move_pinned(self, way: Way, index: Size, move: Move) -> Bool {
   @pinned(way).get(index)?.move == move
+}
+
+pub fn Attempt.cost_to_cross_move(self, way: Way, index: Size, move: Move) -> Size {
+  if @is_move_pinned(way, index, move) { @pinned(way).size - index } else { 0 }
 }
 
 // Whether crossing the move out would let go of more pins than a wrong turn can have. One pin is
 // never worth a question, even on a Hop, since the cross shows which it was.
-pub fn Attempt.should_ask_to_cross(self, way: Way, index: Size, move: Move) -> Bool {
-  @is_pinned(way, index, move) and @pinned(way).size - index > max(@puzzle.lookahead, 1)
+pub fn Attempt.should_ask_to_cross_move(self, way: Way, index: Size, move: Move) -> Bool {
+  @cost_to_cross_move(way, index, move) > max(@puzzle.lookahead, 1)
 }
 
 // Crossing out a move that's pinned takes it back, with the steps beyond it.
-pub fn Attempt.set_crossed(
+pub fn Attempt.set_move_crossed(
   edit self,
   way: Way,
   index: Size,
@@ -412,7 +426,7 @@ pub fn Attempt.set_crossed(
   is_crossed: Bool,
   is_agreed: Bool = false,
 ) {
-  proved require is_agreed or not (is_crossed and @should_ask_to_cross(way, index, move))
+  proved require is_agreed or not (is_crossed and @should_ask_to_cross_move(way, index, move))
   spec before = old @pinned(way)
   claim @pinned(way)
     == if is_crossed and before.get(index)?.move == move { before[..index] } else { before }
@@ -425,7 +439,7 @@ pub fn Attempt.set_crossed(
   // No pin is left with a new cross on it, at either end, and backing out is free.
   claim every end: Way {
     every i, beat in @pinned(end) {
-      if @is_crossed(end, i, beat.move) { (old @crosses).has(@cross(end, i, beat.move)) }
+      if @is_move_crossed(end, i, beat.move) { (old @crosses).has(@cross(end, i, beat.move)) }
     }
   }
 
@@ -435,7 +449,7 @@ pub fn Attempt.set_crossed(
   // agreed.
   claim is_agreed or @pinned(way).size >= before.size - max(@puzzle.lookahead, 1)
 
-  if is_crossed and @is_pinned(way, index, move) {
+  if is_crossed and @is_move_pinned(way, index, move) {
     if way == :forward { @forward.truncate(index) } else { @backward.truncate(index) }
   }
 
@@ -454,8 +468,16 @@ pub fn Attempt.cross(self, way: Way, index: Size, move: Move) -> Cross {
   }
 }
 
+pub fn Attempt.is_place_crossed(self, place: Stick) -> Bool { @crossed_places.has(place) }
+
+pub fn Attempt.is_place_pinned(self, place: Stick) -> Bool { place == @place }
+
+pub fn Attempt.cost_to_cross_place(self, place: Stick) -> Int {
+  if @is_place_pinned(place) { @count_pins() } else { 0 }
+}
+
 pub fn Attempt.should_ask_to_cross_place(self, place: Stick) -> Bool {
-  place == @place and @count_pins() > most_pins_of_a_wrong_place
+  @cost_to_cross_place(place) > most_pins_of_a_wrong_place
 }
 
 // Crossing out the place that's pinned takes back every pin.
@@ -465,7 +487,7 @@ pub fn Attempt.set_place_crossed(
   is_crossed: Bool,
   is_agreed: Bool = false,
 ) {
-  require @puzzle.clearing > 0
+  require @puzzle.is_fog()
   proved require is_agreed or not (is_crossed and @should_ask_to_cross_place(place))
   claim if is_crossed and place == old @place {
     identical(self, Attempt {
@@ -488,7 +510,7 @@ pub fn Attempt.set_place_crossed(
   claim not is_crossed or @place != place
   claim is_agreed or @place == old @place or old (@forward.size + @backward.size) <= 2
 
-  if is_crossed and place == @place {
+  if is_crossed and @is_place_pinned(place) {
     self = Attempt { ..self, place: none, forward: [], backward: [] }
   }
 

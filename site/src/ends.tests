@@ -4,7 +4,10 @@ import test_tabs { BrowserTab, css, open_tab, wait }
 import ./looking { beats_drawn, on_map, picture }
 import ./motion { Point }
 import ./notation
-import ./playing { backward, current_beat, fog_after, fog_backward, fog_both_ways, fog_forward, fog_pins, forward, pins, position, speech, tally, working }
+import ./playing {
+  backward, current_beat, fog_after, fog_backward, fog_both_ways, fog_forward, fog_pins, forward,
+  pins, position, speech, tally, working,
+}
 import ./stick { Goose }
 
 with test_tabs

@@ -108,10 +108,10 @@ test "whatever is done to a Fog is saved, and hints alone then finish it" (
       :place(n) => _ = work.pin_place(places[n % places.size], is_agreed: true)
       :cross_place(n) => work.set_place_crossed(places[n % places.size], true, is_agreed: true)
       :pin(way, move) => if work.place is not none {
-        _ = work.pin(way, work.pinned(way).size, move)
+        _ = work.pin_move(way, work.pinned(way).size, move)
       }
       :cross(way, move) => if work.place is not none {
-        work.set_crossed(way, work.pinned(way).size, move, true)
+        work.set_move_crossed(way, work.pinned(way).size, move, true)
       }
       :hint(way) => take_hint(edit work, way)
     }

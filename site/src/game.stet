@@ -44,9 +44,13 @@ pub var news: News? = none
 pub live stretch = @work.stretch()
 pub live is_solved = @work.is_solved()
 
+// Only this has a place to choose and two ends to work at. Once it's solved, a Fog is one flight
+// from its take-off, like any other puzzle.
+pub live is_unsolved_fog = @puzzle.is_fog() and not @is_solved
+
 // Going back from a Fog's clearing offers every place again, and keeps the pins until one is taken.
 var is_placing_again = false
-pub live is_placing = @work.place is none or (@is_placing_again and @home > 0)
+pub live is_placing = @work.place is none or (@is_placing_again and @is_unsolved_fog)
 
 // The places that a hint has drawn.
 pub live drawn_places: List<Stick> = if @is_placing and @work.shows_places {
@@ -67,12 +71,12 @@ pub live place_options: List<Stick> = if @is_placing and @picked is some(square)
 // This is none while the geese are at the last beat that's pinned.
 var rewound_to: Size? = none
 
-// A solved puzzle is one flight from its take-off, wherever its clearing was.
-live home: Size = if @is_solved { 0 } else { @puzzle.clearing }
+// The number of the beat that the work goes outward from.
+live home: Size = if @is_unsolved_fog { @puzzle.clearing } else { 0 }
 
 // The end that the player is working at. It's forward wherever there's nothing behind home.
 var chosen_way = Way.forward
-pub live way = if @home == 0 { Way.forward } else { @chosen_way }
+pub live way = if @is_unsolved_fog { @chosen_way } else { Way.forward }
 pub live end: Size = @puzzle.reached(@way, @work.pinned(@way).size)
 
 // The number of the beat that the geese are at, where the take-off's is 0.
@@ -84,11 +88,11 @@ pub live step: Size = (@at - @puzzle.clearing).abs()
 pub live options = if @is_solved or @is_placing { List<Beat>() } else { @work.options(@way, @step) }
 
 live outward = if @way == :forward { 1 } else { -1 }
-pub live can_go_back = @at != @home or (@home > 0 and not @is_placing)
+pub live can_go_back = @at != @home or (@is_unsolved_fog and not @is_placing)
 pub live can_go_forward = if @is_placing { @work.place is not none } else { @at != @end }
 
 // A given take-off is no pin of the player's.
-pub live can_back_out = not @is_solved and not @is_placing and (@step > 0 or @home > 0)
+pub live can_back_out = not @is_solved and not @is_placing and (@step > 0 or @is_unsolved_fog)
 
 // The ring that's under the pointer or has the focus.
 var hovered: Choice? = none
@@ -202,7 +206,7 @@ pub fn go_to(number: Size) {
 }
 
 pub fn place_again() {
-  if @home == 0 { return }
+  if not @is_unsolved_fog { return }
   go_to(@home)
   @is_placing_again = true
 }
@@ -210,7 +214,7 @@ pub fn place_again() {
 pub fn go_to_end() { go_to(@end) }
 
 pub fn work_toward(way: Way) {
-  if @work.place is none or @home == 0 { return }
+  if @work.place is none or not @is_unsolved_fog { return }
   @chosen_way = way
   go_to_end()
 }
@@ -231,18 +235,18 @@ action pin(move: Move) {
   skip if running
 
   (toward, index) = (@way, @step)
-  if @options.is_empty() or @work.is_crossed(toward, index, move) { return }
+  if @options.is_empty() or @work.is_move_crossed(toward, index, move) { return }
 
   var changed = copy @work
   beat = changed.options(toward, index).first_where(option => option.move == move) else return
-  if changed.objection(toward, index, beat) is some(said) {
+  if changed.objection_to_move(toward, index, beat) is some(said) {
     proof attempt.a_refused_move_is_not_pinned(changed, toward, index, beat)
     changed.count_grumble()
-    changed.set_crossed(toward, index, move, true)
+    changed.set_move_crossed(toward, index, move, true)
     if save(changed) { @news = :objection(beat, said) }
-  } else if not changed.should_ask(toward, index, move) {
+  } else if not changed.should_ask_to_pin_move(toward, index, move) {
     save_pin(changed, toward, index, move, is_agreed: false)
-  } else if await ask_to_let_go(changed.pins_at_stake(toward, index, move), warning(beat)) {
+  } else if await ask_to_let_go(changed.cost_to_pin_move(toward, index, move), warning(beat)) {
     // Another tab's change takes the geese to the last pin, so it shows even if it's been undone.
     if @way == toward and @step == index and @work == changed {
       save_pin(changed, toward, index, move, is_agreed: true)
@@ -271,9 +275,9 @@ fn ask_to_let_go(count: Int, detail: Str) -> Bool {
 }
 
 fn save_pin(take changed: Attempt, way: Way, index: Size, move: Move, is_agreed: Bool) {
-  proved require is_agreed or not changed.should_ask(way, index, move)
+  proved require is_agreed or not changed.should_ask_to_pin_move(way, index, move)
 
-  if changed.pin(way, index, move, is_agreed) and save(changed) {
+  if changed.pin_move(way, index, move, is_agreed) and save(changed) {
     go_to(if @is_solved { @end } else { @puzzle.reached(way, index + 1) })
     if @is_solved { @news = :landed }
   }
@@ -283,17 +287,17 @@ fn save_pin(take changed: Attempt, way: Way, index: Size, move: Move, is_agreed:
 action pin_place(place: Stick) {
   skip if running
 
-  if not @place_options.has(place) or @work.crossed_places.has(place) { return }
+  if not @place_options.has(place) or @work.is_place_crossed(place) { return }
 
   var changed = copy @work
-  if changed.objection_to(place) is some(said) {
+  if changed.objection_to_place(place) is some(said) {
     changed.count_grumble()
     changed.set_place_crossed(place, true)
     if save(changed) { @news = :misplaced(place, said) }
-  } else if not changed.should_ask_for(place) {
+  } else if not changed.should_ask_to_pin_place(place) {
     save_place(changed, place, is_agreed: false)
   } else if await ask_to_let_go(
-    changed.pins_at_stake_for(place),
+    changed.cost_to_pin_place(place),
     "“{words.place(place)}” would replace all that you’ve pinned, at both ends.",
   ) {
     if @is_placing and @work == changed { save_place(changed, place, is_agreed: true) }
@@ -301,15 +305,15 @@ action pin_place(place: Stick) {
 }
 
 fn save_place(take changed: Attempt, place: Stick, is_agreed: Bool) {
-  proved require is_agreed or not changed.should_ask_for(place)
+  proved require is_agreed or not changed.should_ask_to_pin_place(place)
 
   if changed.pin_place(place, is_agreed) and save(changed) { go_to(@home) }
 }
 
 pub fn is_crossed(choice: Choice) -> Bool {
   match choice {
-    :move(move) => not @options.is_empty() and @work.is_crossed(@way, @step, move)
-    :place(place) => @work.crossed_places.has(place)
+    :move(move) => not @options.is_empty() and @work.is_move_crossed(@way, @step, move)
+    :place(place) => @work.is_place_crossed(place)
   }
 }
 
@@ -317,9 +321,10 @@ pub fn toggle_cross(choice: Choice) {
   var changed = copy @work
   (toward, index, is_crossing) = (@way, @step, not is_crossed(choice))
   match choice {
-    :move(move) if is_crossing and changed.is_pinned(toward, index, move) => return take_back(index)
-    :place(place) if is_crossing and changed.place == place => return take_back_place(place)
-    :move(move) => changed.set_crossed(toward, index, move, is_crossing)
+    :move(move) if is_crossing and changed.is_move_pinned(toward, index, move) =>
+      return take_back(index)
+    :place(place) if is_crossing and changed.is_place_pinned(place) => return take_back_place(place)
+    :move(move) => changed.set_move_crossed(toward, index, move, is_crossing)
     :place(place) => changed.set_place_crossed(place, is_crossing)
   }
 
@@ -342,10 +347,10 @@ action take_back(index: Size) {
 
   (toward, from, seen) = (@way, @at, copy @work)
   beat = seen.pinned(toward)[index]
-  if not seen.should_ask_to_cross(toward, index, beat.move) {
+  if not seen.should_ask_to_cross_move(toward, index, beat.move) {
     save_cross(seen, toward, index, beat, is_agreed: false)
   } else if await ask_to_let_go(
-    seen.pinned(toward).size - index,
+    seen.cost_to_cross_move(toward, index, beat.move),
     "Crossing out “{words.deed(beat, toward)}” would take back {pins_from(index)}.",
   ) {
     if @way == toward and @at == from and @work == seen {
@@ -355,10 +360,10 @@ action take_back(index: Size) {
 }
 
 fn save_cross(take changed: Attempt, way: Way, index: Size, beat: Beat, is_agreed: Bool) {
-  proved require is_agreed or not changed.should_ask_to_cross(way, index, beat.move)
+  proved require is_agreed or not changed.should_ask_to_cross_move(way, index, beat.move)
 
   shows_its_ring = @step == index
-  changed.set_crossed(way, index, beat.move, true, is_agreed)
+  changed.set_move_crossed(way, index, beat.move, true, is_agreed)
   if not save(changed) { return }
   if not shows_its_ring { go_to_end() }
   @news = :backed_out(speech.backed_out(changed, way, index, beat))
@@ -371,7 +376,7 @@ action take_back_place(place: Stick) {
   if not seen.should_ask_to_cross_place(place) {
     save_place_cross(seen, place, is_agreed: false)
   } else if await ask_to_let_go(
-    seen.count_pins(),
+    seen.cost_to_cross_place(place),
     "Crossing out “{words.place(place)}” would take back all that you’ve pinned, at both ends.",
   ) {
     if @is_placing == was_placing and @at == @home and @work == seen {

@@ -66,12 +66,12 @@ fn next_at(work: Attempt, way: Way) -> Hint? {
     return Hint { way, index, advice: :wrong_turn(wrong) }
   }
 
-  if work.is_crossed(way, index, right.move) {
+  if work.is_move_crossed(way, index, right.move) {
     return Hint { way, index, advice: :too_hasty(right) }
   }
 
   rivals = work.options(way, index)
-    .filter(beat => beat != right and not work.is_crossed(way, index, beat.move))
+    .filter(beat => beat != right and not work.is_move_crossed(way, index, beat.move))
   for said in work.clues(way).commentary[index] {
     refuted = rivals.filter(beat => not said.is_true_of(beat, work.puzzle.clues.land))
     if not refuted.is_empty() { return Hint { way, index, advice: :against(said, refuted) } }
@@ -110,7 +110,7 @@ spec fn gives_a_true_reason(hint: Hint, work: Attempt) -> Bool {
   (clues, from) = (work.clues(way), work.stick_at(way, index))
   match hint.advice {
     :wrong_turn(_) => true
-    :too_hasty(beat) => work.is_crossed(way, index, beat.move)
+    :too_hasty(beat) => work.is_move_crossed(way, index, beat.move)
     :against(said, beats) => clues.commentary[index].has(said)
       and not beats.is_empty()
       and every beat in beats {
@@ -121,7 +121,7 @@ spec fn gives_a_true_reason(hint: Hint, work: Attempt) -> Bool {
       and runs_out_at(clues, index, from, beat.move, stuck_index)
     :only_move(beat) => every other: Beat {
       if from.step(way, other.move) == other.stick {
-        work.is_crossed(way, index, other.move) == (other != beat)
+        work.is_move_crossed(way, index, other.move) == (other != beat)
       }
     }
   }
@@ -191,9 +191,9 @@ pub fn Hint.apply(self, edit work: Attempt) {
   claim work.pinned(@way).size == @index + if @advice is :only_move(_) { 1 } else { 0 }
 
   // It never crosses out the right move.
-  claim if work.is_crossed(@way, @index, work.puzzle.steps(@way)[@index].move) {
+  claim if work.is_move_crossed(@way, @index, work.puzzle.steps(@way)[@index].move) {
     @advice is not :too_hasty(_)
-      and old work.is_crossed(@way, @index, work.puzzle.steps(@way)[@index].move)
+      and old work.is_move_crossed(@way, @index, work.puzzle.steps(@way)[@index].move)
   }
 
   // It crosses out or puts back the moves that it names, and leaves every other cross alone.
@@ -213,9 +213,9 @@ pub fn Hint.apply(self, edit work: Attempt) {
 
   work.count_hint()
   match @advice {
-    :wrong_turn(beat) | :dead_end(beat, _) => work.set_crossed(@way, @index, beat.move, true)
-    :too_hasty(beat) => work.set_crossed(@way, @index, beat.move, false)
-    :against(_, beats) => for beat in beats { work.set_crossed(@way, @index, beat.move, true) }
-    :only_move(beat) => _ = work.pin(@way, @index, beat.move)
+    :wrong_turn(beat) | :dead_end(beat, _) => work.set_move_crossed(@way, @index, beat.move, true)
+    :too_hasty(beat) => work.set_move_crossed(@way, @index, beat.move, false)
+    :against(_, beats) => for beat in beats { work.set_move_crossed(@way, @index, beat.move, true) }
+    :only_move(beat) => _ = work.pin_move(@way, @index, beat.move)
   }
 }

@@ -12,9 +12,9 @@ fn muddled(level: Level, seed: Int, steps: [(Move, Bool)]) -> Attempt {
   for (move, is_pinned) in steps {
     index = work.pinned(:forward).size
     if is_pinned {
-      _ = work.pin(:forward, index, move)
+      _ = work.pin_move(:forward, index, move)
     } else {
-      work.set_crossed(:forward, index, move, true)
+      work.set_move_crossed(:forward, index, move, true)
     }
   }
 
@@ -57,7 +57,7 @@ test "each hint's reason is true" (level: Unfogged, seed: u16) {
       }
       :only_move(beat) => {
         expect work.options(:forward, index)
-            .filter(it => not work.is_crossed(:forward, index, it.move))
+            .filter(it => not work.is_move_crossed(:forward, index, it.move))
           == [beat]
       }
       :wrong_turn(_) | :too_hasty(_) => panic("hints alone make no mistakes")
@@ -69,7 +69,7 @@ test "each hint's reason is true" (level: Unfogged, seed: u16) {
 
 test "a hint takes back a wrong pin at the far end before it reasons at the near one" {
   var work = handmade_fog.pinned_from(6, 7)
-  expect work.pin(:backward, 0, step_to(work, :backward, 0, "H5-D7").move)
+  expect work.pin_move(:backward, 0, step_to(work, :backward, 0, "H5-D7").move)
   hint = next_for(work, :forward) else panic("it isn't solved")
   expect hint.way == :backward and hint.advice is :wrong_turn(_)
   hint.apply(edit work)

@@ -4,7 +4,7 @@ import ./speech { Mood }
 
 live saying = match game.news {
   some(:objection(beat, said)) => {
-    number: Int? = if game.puzzle.clearing > 0 {
+    number: Int? = if game.puzzle.is_fog() {
       game.puzzle.beat_of(said, game.way, game.step)
     } else {
       none
@@ -13,7 +13,7 @@ live saying = match game.news {
     speech.objection(beat, said, game.puzzle.clues.land, number)
   }
   some(:misplaced(place, said)) => speech.objection_to_place(place, said, game.puzzle)
-  some(:hinted(given)) => speech.advice(given, game.puzzle)
+  some(:hinted(given)) => speech.advice_on_move(given, game.puzzle)
   some(:hinted_place(given)) => speech.advice_on_place(given)
   some(:backed_out(reply)) => reply
   else => if game.is_placing {

@@ -26,10 +26,9 @@ pub fn next_for(work: Attempt) -> PlaceHint? {
   if work.place == right { return none }
   if work.place is some(wrong) { return :wrong_place(wrong) }
   if not work.shows_places { return :fitting(puzzle.places()) }
-  if work.crossed_places.has(right) { return :too_hasty(right) }
+  if work.is_place_crossed(right) { return :too_hasty(right) }
 
-  rival = puzzle.places()
-      .first_where(place => place != right and not work.crossed_places.has(place))
+  rival = puzzle.places().first_where(place => place != right and not work.is_place_crossed(place))
     else return :only_place(right)
   :dead_end(rival, puzzle.clearing + steps_that_fit(puzzle.clues_from(rival, :forward)) + 1)
 }
@@ -59,7 +58,7 @@ fn steps_that_fit(from: Clues) -> Int {
 // It never recommends a wrong place or warns against the right one, and its reason is true.
 spec fn is_sound(hint: PlaceHint, work: Attempt) -> Bool {
   (puzzle, right) = (work.puzzle, work.puzzle.place())
-  puzzle.clearing > 0 and (hint is :wrong_place(_) or work.place is none) and match hint {
+  puzzle.is_fog() and (hint is :wrong_place(_) or work.place is none) and match hint {
     :wrong_place(place) => work.place == place and place != right
     :fitting(places) => every place: Stick {
       places.has(place) == outward.fits(puzzle.clues, puzzle.clearing, place)

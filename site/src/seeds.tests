@@ -34,7 +34,7 @@ fn written_out(puzzle: Puzzle) -> Text {
     lines.push(([ends(beat.stick)] + puzzle.clues.commentary[index].map(shorthand)).join(" "))
   }
 
-  if puzzle.clearing > 0 { lines.push("clearing:{puzzle.clearing}") }
+  if puzzle.is_fog() { lines.push("clearing:{puzzle.clearing}") }
   lines.join("\n")
 }
 

@@ -38,6 +38,13 @@ pub type Puzzle {
   claim outward.is_deducible(@clues, @flight, @clearing, :forward, @lookahead)
   claim outward.is_deducible(@clues, @flight, @clearing, :backward, @lookahead)
 
+// Every other puzzle gives the take-off, which serves as its clearing.
+pub fn Puzzle.is_fog(self) -> Bool {
+  claim result == outward.is_clearing(@clues, @clearing)
+
+  @clearing > 0
+}
+
 // Where the geese really were at the clearing.
 pub fn Puzzle.place(self) -> Stick { clues.stick_before(@clues.start, @flight, @clearing) }
 
@@ -100,7 +107,7 @@ pub fn if_fair(given: Clues, flight: List<Beat>, clearing: Size, level: Level) -
 pub proof fn a_puzzle_has_just_one_solution(puzzle: Puzzle, take_off: Stick, other: List<Beat>) {
   spec given = Clues { ..puzzle.clues, start: take_off }
 
-  require given.are_solved_by(other) and (puzzle.clearing > 0 or take_off == puzzle.clues.start)
+  require given.are_solved_by(other) and (puzzle.is_fog() or take_off == puzzle.clues.start)
 
   claim take_off == puzzle.clues.start and other == puzzle.flight
 
@@ -200,7 +207,7 @@ pub proof fn a_wrong_move_runs_out_within_the_lookahead(
 pub fn set(level: Level, seed: Int) -> Puzzle {
   claim result.flight.size == level.beats and result.lookahead == level.lookahead
   claim every way: Way { result.most_false_leads(way) <= level.false_leads }
-  claim (result.clearing > 0) == (level == :fog)
+  claim result.is_fog() == (level == :fog)
   claim terminates
   claim never panics except ["deep recursion"]
 
@@ -231,7 +238,7 @@ fn told_in_full(length: Size, edit rng: Rng) -> (Clues, List<Beat>) {
 }
 
 fn draw_puzzle(level: Level, edit rng: Rng) -> Puzzle {
-  claim result.clearing == 0 and result.flight.size == level.beats and result.suits(level)
+  claim not result.is_fog() and result.flight.size == level.beats and result.suits(level)
   claim never panics except ["deep recursion"]
 
   (given, flight) = told_in_full(level.beats, edit rng)
@@ -239,7 +246,7 @@ fn draw_puzzle(level: Level, edit rng: Rng) -> Puzzle {
   if_fair(given, flight, 0, level) else panic("told in full, each beat gives its move away")
 }
 
-type Fog = Puzzle where it.clearing > 0 and it.flight.size == Level.fog.beats and it.suits(:fog)
+type Fog = Puzzle where it.is_fog() and it.flight.size == Level.fog.beats and it.suits(:fog)
 
 // About half of all flights have no beat that will do for a clearing, and then it draws another.
 fn find_fog(edit rng: Rng) -> Fog? {

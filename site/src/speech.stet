@@ -22,7 +22,7 @@ pub fn prompt(work: Attempt, way: Way, index: Size) -> Speech {
 
   text = if way_out(work, way, index) is some(suggestion) {
     suggestion
-  } else if work.puzzle.clearing > 0 {
+  } else if work.puzzle.is_fog() {
     "That fits so far. {question(way, work.puzzle.beat_flown(way, index))}"
   } else if index == 0 {
     opening(work.puzzle.lookahead)
@@ -37,13 +37,13 @@ pub fn prompt(work: Attempt, way: Way, index: Size) -> Speech {
 
 // What he suggests once every ring is crossed out. It's none until then.
 fn way_out(work: Attempt, way: Way, index: Size) -> Text? {
-  if not work.options(way, index).all(beat => work.is_crossed(way, index, beat.move)) {
+  if not work.options(way, index).all(beat => work.is_move_crossed(way, index, beat.move)) {
     return none
   }
 
   if index > 0 and work.puzzle.lookahead > 0 {
     "You’ve crossed out every move from here. Perhaps you should go back a beat."
-  } else if work.puzzle.clearing > 0 {
+  } else if work.puzzle.is_fog() {
     "You’ve crossed out every move from here. Perhaps you should try another place."
   } else {
     "You’ve crossed out every move, and we certainly went somewhere. Rub one out."
@@ -60,7 +60,7 @@ pub fn backed_out(work: Attempt, way: Way, index: Size, beat: Beat) -> Speech {
 
 pub fn backed_out_of_place(work: Attempt, place: Stick) -> Speech {
   var text = "If you say so. I’ve crossed out “{words.place(place)}”."
-  if stick.sticks_from(place.saffron).all(ring => work.crossed_places.has(ring)) {
+  if stick.sticks_from(place.saffron).all(ring => work.is_place_crossed(ring)) {
     text.add(
       " You’ve crossed out every ring for Indigo from there. Try another square for Saffron."
     )
@@ -148,7 +148,7 @@ fn wrong_ground(stick: Stick, said: Remark, land: Land) -> Text {
 
 fn spot(square: Square, land: Land) -> Text { "{ground_name(land.at(square))} at {square.name()}" }
 
-pub fn advice(given: Hint, puzzle: Puzzle) -> Speech {
+pub fn advice_on_move(given: Hint, puzzle: Puzzle) -> Speech {
   (way, is_forward) = (given.way, given.way == :forward)
   number = puzzle.reached(way, given.index + 1)
   step = step_name(way, number)

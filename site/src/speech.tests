@@ -34,7 +34,7 @@ test "a stuck player is sent back just where a pin at that level can be wrong" {
   (level, index) = (each(Level.hop, :errand, :crossing, :migration), each(0..4))
   puzzle = setter.set(level, 1)
   var work = attempt.resume(puzzle, Notes { moves: puzzle.flight[..index].map(beat => beat.move) })
-  for move in stick.all_moves { work.set_crossed(:forward, index, move, true) }
+  for move in stick.all_moves { work.set_move_crossed(:forward, index, move, true) }
   expect prompt(work, :forward, index).text
     .ends_with(if can_go_astray(level, index) { "go back a beat." } else { "Rub one out." })
 }
@@ -43,7 +43,7 @@ test "a stuck player is sent back just where a pin at that level can be wrong" {
 fn reply_to_step_back(name: Str) -> Text {
   work = handmade_fog.pinned_from(6, 6)
   beat = handmade_fog.step_to(work, :backward, 0, name)
-  said = work.objection(:backward, 0, beat) else return deed(beat, :backward)
+  said = work.objection_to_move(:backward, 0, beat) else return deed(beat, :backward)
   number = work.puzzle.beat_of(said, :backward, 0)
   objection(beat, said, work.puzzle.clues.land, number).text.cut_text("” ").0
 }
@@ -56,7 +56,7 @@ test reply_to_step_back {
 
 test "with every step from a Fog's clearing crossed out, he suggests another place" (way: Way) {
   var work = handmade_fog.pinned_from(6, 6)
-  for move in stick.all_moves { work.set_crossed(way, 0, move, true) }
+  for move in stick.all_moves { work.set_move_crossed(way, 0, move, true) }
   expect prompt(work, way, 0).text.ends_with("try another place.")
   expect prompt(work, way.opposite(), 0).text.starts_with("That fits so far.")
 }
