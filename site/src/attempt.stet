@@ -403,6 +403,10 @@ pub fn Attempt.is_move_crossed(self, way: Way, index: Size, move: Move) -> Bool 
   @crosses.has(@cross(way, index, move))
 }
 
+pub fn Attempt.is_every_move_crossed(self, way: Way, index: Size) -> Bool {
+  @options(way, index).all(beat => @is_move_crossed(way, index, beat.move))
+}
+
 pub fn Attempt.is_move_pinned(self, way: Way, index: Size, move: Move) -> Bool {
   @pinned(way).get(index)?.move == move
 }
@@ -469,6 +473,10 @@ pub fn Attempt.cross(self, way: Way, index: Size, move: Move) -> Cross {
 }
 
 pub fn Attempt.is_place_crossed(self, place: Stick) -> Bool { @crossed_places.has(place) }
+
+pub fn Attempt.is_every_place_crossed(self, saffron: Square) -> Bool {
+  stick.sticks_from(saffron).all(place => @is_place_crossed(place))
+}
 
 pub fn Attempt.is_place_pinned(self, place: Stick) -> Bool { place == @place }
 

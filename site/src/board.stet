@@ -57,12 +57,12 @@ view Picture() {
       }
     }
     if @pose is some(pose) {
-      <g class="aloft" class.faded={game.aimed is not none or game.is_placing}>
+      <g class="aloft" class.faded={game.tried is not none or game.is_placing}>
         <Fliers pose={pose}/>
       </g>
     }
     for place in game.drawn_places key words.place(place) {
-      <Candidate stick={place} is_crossed={game.is_crossed(:place(place))}/>
+      <Candidate stick={place} is_crossed={game.work.is_place_crossed(place)}/>
     }
     <Preview/>
   </svg>
@@ -70,11 +70,10 @@ view Picture() {
 
 // What the turtle has just spoken against stays in view until the player aims at something else.
 view Preview() {
-  live aimed = if game.aimed is some(beat) { beat.stick } else { game.aimed_place }
+  live aimed = game.tried?.stick()
   live refused: Stick? = match game.news {
-    some(:objection(beat, _)) => beat.stick
-    some(:misplaced(place, _)) => place
-    some(:hinted(given)) => given.warns_against()?.stick
+    some(:refused(choice, _)) => choice.stick()
+    some(:hinted_move(given)) => given.warns_against()?.stick
     some(:hinted_place(given)) => given.warns_against()
     else => none
   }

@@ -26,7 +26,7 @@ fn is_due(said: Remark, number: Int) -> Bool {
   not game.options.is_empty() and number == game.puzzle.beat_of(said, game.way, game.step)
 }
 
-live broken: Remark? = if game.news is some(:objection(_, said) | :misplaced(_, said)) {
+live broken: Remark? = if game.news is some(:refused(_, said)) {
   said
 } else {
   none

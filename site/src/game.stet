@@ -3,25 +3,21 @@ import storage
 import widgets/dialog
 import ./address
 import ./attempt { Attempt, Notes }
+import ./choice { Choice }
 import ./hint { Hint }
 import ./logbook { Logbook }
 import ./place_hint { PlaceHint }
 import ./remark { Beat, Remark }
-import ./speech { Speech }
 import ./stick { Move, Square, Stick, Way }
 import ./words
 
 // What the turtle has to say about the last thing that the player did.
 pub type News =
-  | objection(Beat, Remark)
-  | misplaced(Stick, Remark)
-  | hinted(Hint)
+  | refused(Choice, Remark)
+  | hinted_move(Hint)
   | hinted_place(PlaceHint)
-  | backed_out(Speech)
+  | backed_out(Choice, was_last_ring: Bool)
   | landed
-
-// What a ring stands for.
-pub type Choice = move(Move) | place(Stick)
 
 live saved =
   storage.slot("two-geese", Logbook(), shows_notice: false, on.outside_change: hear_other_tab())
@@ -87,6 +83,11 @@ pub live step: Size = (@at - @puzzle.clearing).abs()
 
 pub live options = if @is_solved or @is_placing { List<Beat>() } else { @work.options(@way, @step) }
 
+pub fn choice_of(beat: Beat) -> Choice { :move(@way, @step, beat) }
+
+// What the rings on the map stand for.
+live choices = @options.map(beat => choice_of(beat)) + @place_options.map(place => Choice.place(place))
+
 live outward = if @way == :forward { 1 } else { -1 }
 pub live can_go_back = @at != @home or (@is_unsolved_fog and not @is_placing)
 pub live can_go_forward = if @is_placing { @work.place is not none } else { @at != @end }
@@ -102,9 +103,8 @@ pub var tapped: Choice? = none
 
 // The move or the place that's previewed on the map.
 live latest = if @tapped is none { @hovered } else { @tapped }
-pub live aimed = @options.first_where(beat => @latest == Choice.move(beat.move))
-pub live aimed_place = @place_options.first_where(place => @latest == Choice.place(place))
-pub live tried = if @aimed is none and @aimed_place is none { none } else { @latest }
+pub live tried = @choices.first_where(choice => choice == @latest)
+pub live is_tapped = @tapped is not none
 
 // Whether the player has tabbed to a button off the map since they last tried a ring.
 pub var has_tabbed = false
@@ -144,7 +144,7 @@ pub fn tap(choice: Choice) {
 
 pub fn choose(choice: Choice) {
   match choice {
-    :move(move) => pin(move)
+    :move(_, _, beat) => pin(beat.move)
     :place(place) => pin_place(place)
   }
 }
@@ -243,7 +243,7 @@ action pin(move: Move) {
     proof attempt.a_refused_move_is_not_pinned(changed, toward, index, beat)
     changed.count_grumble()
     changed.set_move_crossed(toward, index, move, true)
-    if save(changed) { @news = :objection(beat, said) }
+    if save(changed) { @news = :refused(choice_of(beat), said) }
   } else if not changed.should_ask_to_pin_move(toward, index, move) {
     save_pin(changed, toward, index, move, is_agreed: false)
   } else if await ask_to_let_go(changed.cost_to_pin_move(toward, index, move), warning(beat)) {
@@ -293,7 +293,7 @@ action pin_place(place: Stick) {
   if changed.objection_to_place(place) is some(said) {
     changed.count_grumble()
     changed.set_place_crossed(place, true)
-    if save(changed) { @news = :misplaced(place, said) }
+    if save(changed) { @news = :refused(:place(place), said) }
   } else if not changed.should_ask_to_pin_place(place) {
     save_place(changed, place, is_agreed: false)
   } else if await ask_to_let_go(
@@ -310,21 +310,13 @@ fn save_place(take changed: Attempt, place: Stick, is_agreed: Bool) {
   if changed.pin_place(place, is_agreed) and save(changed) { go_to(@home) }
 }
 
-pub fn is_crossed(choice: Choice) -> Bool {
-  match choice {
-    :move(move) => not @options.is_empty() and @work.is_move_crossed(@way, @step, move)
-    :place(place) => @work.is_place_crossed(place)
-  }
-}
-
 pub fn toggle_cross(choice: Choice) {
   var changed = copy @work
-  (toward, index, is_crossing) = (@way, @step, not is_crossed(choice))
+  is_crossing = not choice.is_crossed(changed)
   match choice {
-    :move(move) if is_crossing and changed.is_move_pinned(toward, index, move) =>
-      return take_back(index)
-    :place(place) if is_crossing and changed.is_place_pinned(place) => return take_back_place(place)
-    :move(move) => changed.set_move_crossed(toward, index, move, is_crossing)
+    :move(_, index, _) if is_crossing and choice.is_pinned(changed) => return take_back(index)
+    :place(place) if is_crossing and choice.is_pinned(changed) => return take_back_place(place)
+    :move(way, index, beat) => changed.set_move_crossed(way, index, beat.move, is_crossing)
     :place(place) => changed.set_place_crossed(place, is_crossing)
   }
 
@@ -366,7 +358,7 @@ fn save_cross(take changed: Attempt, way: Way, index: Size, beat: Beat, is_agree
   changed.set_move_crossed(way, index, beat.move, true, is_agreed)
   if not save(changed) { return }
   if not shows_its_ring { go_to_end() }
-  @news = :backed_out(speech.backed_out(changed, way, index, beat))
+  @news = :backed_out(:move(way, index, beat), changed.is_every_move_crossed(way, index))
 }
 
 action take_back_place(place: Stick) {
@@ -392,7 +384,7 @@ fn save_place_cross(take changed: Attempt, place: Stick, is_agreed: Bool) {
   changed.set_place_crossed(place, true, is_agreed)
   if not save(changed) { return }
   if not shows_its_ring { go_to_end() }
-  @news = :backed_out(speech.backed_out_of_place(changed, place))
+  @news = :backed_out(:place(place), changed.is_every_place_crossed(place.saffron))
 }
 
 // A hint takes the geese to the end that it's about.
@@ -408,7 +400,7 @@ pub fn take_hint() {
     if not save(changed) { return }
     @chosen_way = given.way
     go_to_end()
-    @news = if @is_solved { :landed } else { :hinted(given) }
+    @news = if @is_solved { :landed } else { :hinted_move(given) }
   }
 }
 

@@ -3,19 +3,10 @@ import ./game
 import ./speech { Mood }
 
 live saying = match game.news {
-  some(:objection(beat, said)) => {
-    number: Int? = if game.puzzle.is_fog() {
-      game.puzzle.beat_of(said, game.way, game.step)
-    } else {
-      none
-    }
-
-    speech.objection(beat, said, game.puzzle.clues.land, number)
-  }
-  some(:misplaced(place, said)) => speech.objection_to_place(place, said, game.puzzle)
-  some(:hinted(given)) => speech.advice_on_move(given, game.puzzle)
+  some(:refused(choice, said)) => speech.objection(choice, said, game.puzzle)
+  some(:hinted_move(given)) => speech.advice_on_move(given, game.puzzle)
   some(:hinted_place(given)) => speech.advice_on_place(given)
-  some(:backed_out(reply)) => reply
+  some(:backed_out(pin, was_last_ring)) => speech.backed_out(pin, was_last_ring, game.puzzle)
   else => if game.is_placing {
     speech.placing(game.work, game.picked)
   } else {

@@ -22,7 +22,7 @@ pub view Places() {
     <ul class="sr-only" aria-label="The places that fit">
       for place in game.drawn_places key words.place(place) {
         <li>
-          "{words.place(place)}{if game.is_crossed(:place(place)) { ", crossed out" } else { "" }}"
+          "{words.place(place)}{if game.work.is_place_crossed(place) { ", crossed out" } else { "" }}"
         </li>
       }
     </ul>

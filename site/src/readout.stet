@@ -1,16 +1,17 @@
 // Says what's under each flier, since they hide it on the map. It follows the move that's
 // previewed.
 import icons { Icon }
-import ./game { Choice }
+import ./choice { Choice }
+import ./game
 import ./scenery { Tile }
 import ./stick { Square, Stick }
 import ./words
 
 pub view Readout() {
-  live stick: Stick? = if game.aimed is some(beat) {
-    beat.stick
+  live stick: Stick? = if game.tried is some(choice) {
+    choice.stick()
   } else if game.picked is not none {
-    game.aimed_place
+    none
   } else {
     game.stretch?.stick_after(game.at)
   }
@@ -23,10 +24,10 @@ pub view Readout() {
     />
     <Below name="Turtle" square={@stick?.turtle()} class="turtle"/>
     <Below name="Indigo" square={@stick?.indigo} class="indigo"/>
-    if game.tapped is some(choice) {
+    if game.tried is some(choice) and game.is_tapped {
       <TapButtons choice={choice}/>
-    } else if game.aimed is some(beat) {
-      <p>"{words.deed(beat, game.way)}."</p>
+    } else if game.tried is some(:move(way, _, beat)) {
+      <p>"{words.deed(beat, way)}."</p>
     } else if game.is_placing and game.picked is none {
       <p>"Pick any square for Saffron."</p>
     } else if game.is_placing or not game.options.is_empty() {
@@ -52,7 +53,7 @@ view Below(name: Str, square: Square?, ...div) {
 
 // A finger can't hover or right-click, so it gets buttons.
 view TapButtons(choice: Choice) {
-  live is_crossed = game.is_crossed(choice)
+  live is_crossed = choice.is_crossed(game.work)
 
   <span class="choices">
     <button on.click={game.toggle_cross(choice)}>

@@ -1,5 +1,6 @@
 // What the turtle says to the player, as opposed to what he said in the air.
 import ./attempt { Attempt }
+import ./choice { Choice }
 import ./hint { Hint }
 import ./land { Land }
 import ./place_hint { PlaceHint }
@@ -20,8 +21,8 @@ pub fn prompt(work: Attempt, way: Way, index: Size) -> Speech {
 
   if index == work.puzzle.steps(way).size { return Speech { mood: :pleased, text: at_an_end(way) } }
 
-  text = if way_out(work, way, index) is some(suggestion) {
-    suggestion
+  text = if work.is_every_move_crossed(way, index) {
+    way_out(work.puzzle, index)
   } else if work.puzzle.is_fog() {
     "That fits so far. {question(way, work.puzzle.beat_flown(way, index))}"
   } else if index == 0 {
@@ -35,15 +36,11 @@ pub fn prompt(work: Attempt, way: Way, index: Size) -> Speech {
   Speech { text }
 }
 
-// What he suggests once every ring is crossed out. It's none until then.
-fn way_out(work: Attempt, way: Way, index: Size) -> Text? {
-  if not work.options(way, index).all(beat => work.is_move_crossed(way, index, beat.move)) {
-    return none
-  }
-
-  if index > 0 and work.puzzle.lookahead > 0 {
+// What he suggests once every move for the step at this index is crossed out.
+fn way_out(puzzle: Puzzle, index: Size) -> Text {
+  if index > 0 and puzzle.lookahead > 0 {
     "You’ve crossed out every move from here. Perhaps you should go back a beat."
-  } else if work.puzzle.is_fog() {
+  } else if puzzle.is_fog() {
     "You’ve crossed out every move from here. Perhaps you should try another place."
   } else {
     "You’ve crossed out every move, and we certainly went somewhere. Rub one out."
@@ -51,21 +48,17 @@ fn way_out(work: Attempt, way: Way, index: Size) -> Text? {
 }
 
 // What he says once a pin has been crossed out. He never lets on whether it was right.
-pub fn backed_out(work: Attempt, way: Way, index: Size, beat: Beat) -> Speech {
-  step = step_name(way, work.puzzle.reached(way, index + 1))
-  var text = "If you say so. I’ve crossed out “{deed(beat, way)}” for {step}."
-  if way_out(work, way, index) is some(suggestion) { text.add(" {suggestion}") }
-  Speech { text }
-}
-
-pub fn backed_out_of_place(work: Attempt, place: Stick) -> Speech {
-  var text = "If you say so. I’ve crossed out “{words.place(place)}”."
-  if stick.sticks_from(place.saffron).all(ring => work.is_place_crossed(ring)) {
-    text.add(
-      " You’ve crossed out every ring for Indigo from there. Try another square for Saffron."
+pub fn backed_out(pin: Choice, was_last_ring: Bool, puzzle: Puzzle) -> Speech {
+  var text = "If you say so. I’ve crossed out “{pin.in_words()}”"
+  match pin {
+    :move(way, index, _) => {
+      text.add(" for {step_name(way, puzzle.reached(way, index + 1))}.")
+      if was_last_ring { text.add(" {way_out(puzzle, index)}") }
+    }
+    :place(_) if was_last_ring => text.add(
+      ". You’ve crossed out every ring for Indigo from there. Try another square for Saffron."
     )
-  } else {
-    text.add(" Where else could we have been on beat {work.puzzle.clearing}?")
+    :place(_) => text.add(". Where else could we have been on beat {puzzle.clearing}?")
   }
 
   Speech { text }
@@ -114,19 +107,15 @@ table verdict(grumbles: Int, hints: Int) -> Text {
 }
 
 // In a Fog he gives the number of the remark's beat, since a step back has to fit two.
-pub fn objection(beat: Beat, said: Remark, land: Land, number: Int? = none) -> Speech {
-  when = if number is some(known) { "On beat {known} " } else { "" }
-  Speech {
-    mood: :cross,
-    text: "No, no! {when}I said “{fact(said)}” {contradiction(beat, said, land)}.",
+pub fn objection(refused: Choice, said: Remark, puzzle: Puzzle) -> Speech {
+  land = puzzle.clues.land
+  (number, reason) = match refused {
+    :move(way, index, beat) => (puzzle.beat_of(said, way, index), contradiction(beat, said, land))
+    :place(place) => (puzzle.clearing, wrong_ground(place, said, land))
   }
-}
 
-pub fn objection_to_place(place: Stick, said: Remark, puzzle: Puzzle) -> Speech {
-  Speech {
-    mood: :cross,
-    text: "No, no! On beat {puzzle.clearing} I said “{fact(said)}” {wrong_ground(place, said, puzzle.clues.land)}.",
-  }
+  when = if puzzle.is_fog() { "On beat {number} " } else { "" }
+  Speech { mood: :cross, text: "No, no! {when}I said “{fact(said)}” {reason}." }
 }
 
 // How this beat differs from what he said.

@@ -9,7 +9,10 @@ import ./stick { Move }
 // The move leaves Saffron over a pond, the turtle over a roof and Indigo over trees.
 fn objection_to(said: Remark, move: Move) -> Text {
   village = land_with([("C3", :pond), ("E4", :roof), ("G5", :trees)])
-  text = objection(Beat { move, stick: stick_at("C3", "G5") }, said, village).text
+  beat = Beat { move, stick: stick_at("C3", "G5") }
+  clues = Clues { land: village, start: beat.stick, commentary: [] }
+  puzzle = setter.if_fair(clues, [], 0, :hop) else panic("with no beats, there's nothing unfair")
+  text = objection(:move(:forward, 0, beat), said, puzzle).text
   text.cut_text("” ").1 else panic("he quotes himself first")
 }
 
@@ -44,8 +47,7 @@ fn reply_to_step_back(name: Str) -> Text {
   work = handmade_fog.pinned_from(6, 6)
   beat = handmade_fog.step_to(work, :backward, 0, name)
   said = work.objection_to_move(:backward, 0, beat) else return deed(beat, :backward)
-  number = work.puzzle.beat_of(said, :backward, 0)
-  objection(beat, said, work.puzzle.clues.land, number).text.cut_text("” ").0
+  objection(:move(:backward, 0, beat), said, work.puzzle).text.cut_text("” ").0
 }
 
 test reply_to_step_back {

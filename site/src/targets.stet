@@ -1,7 +1,8 @@
 // The buttons on the map. There's one on each square that a goose could fly to next.
 import icons { Icon }
 import ./arrows { GlideArrow, SwingArrow }
-import ./game { Choice }
+import ./choice { Choice }
+import ./game
 import ./placing { Places }
 import ./remark { Beat }
 import ./stick { Goose, Move, Square }
@@ -10,7 +11,7 @@ import ./words
 pub view Targets() {
   <div
     class="targets"
-    class.trying={game.tapped is not none}
+    class.trying={game.is_tapped}
     role="group"
     aria-label={
       if game.is_placing {
@@ -33,10 +34,10 @@ pub view Targets() {
 
 // A move that would leave the map has no ring, and then this does nothing.
 pub fn focus(move: Move) {
-  if not game.options.any(beat => beat.move == move) { return }
+  beat = game.options.first_where(option => option.move == move) else return
   goose = if move.takes(:saffron) { Goose.saffron } else { Goose.indigo }
   Window.focus("ring-{goose.name}-{number_of(move)}")
-  game.point_at(:move(move))
+  game.point_at(game.choice_of(beat))
 }
 
 fn number_of(move: Move) -> Int {
@@ -47,7 +48,7 @@ view Target(beat: Beat, goose: Goose) {
   live square = beat.stick.goose(goose)
 
   <Ring
-    choice={:move(beat.move)}
+    choice={game.choice_of(beat)}
     goose={goose}
     square={@square}
     meaning={words.deed(beat, game.way)}
@@ -75,7 +76,7 @@ pub view Ring(
   ...button,
 ) {
   var press = Press.mouse
-  live is_crossed = game.is_crossed(choice)
+  live is_crossed = choice.is_crossed(game.work)
   live ground = words.ground_name(game.puzzle.clues.land.at(square))
 
   fn activate() {
