@@ -4,6 +4,7 @@ import widgets/dialog
 import widgets/toasts
 import ./attempt
 import ./board { Board }
+import ./change
 import ./commentary { Commentary }
 import ./controls { Controls }
 import ./ends { Ends }
@@ -20,10 +21,9 @@ import ./readout { Readout }
 const config = site.Config { base: "./" }
 
 // A pin counts as agreed to only after a yes, and no other code on the page can make one.
-claim before game.save_pin(_, _, _, _, is_agreed) { not is_agreed or dialog.confirm returned true }
-claim never uses attempt.Attempt.pin_move except [game.save_pin, attempt.resume, hint.Hint.apply]
-claim before game.save_place(_, _, is_agreed) { not is_agreed or dialog.confirm returned true }
-claim never uses attempt.Attempt.pin_place except [game.save_place, place_hint.PlaceHint.apply]
+claim before change.Change.apply(_, _, is_agreed) { not is_agreed or dialog.confirm returned true }
+claim never uses attempt.Attempt.pin_move except [change.Change.apply, attempt.resume, hint.Hint.apply]
+claim never uses attempt.Attempt.pin_place except [change.Change.apply, place_hint.PlaceHint.apply]
 
 // The same goes for a cross that takes back pins.
 claim before attempt.Attempt.set_move_crossed(is_agreed: is_agreed) {
@@ -35,7 +35,7 @@ claim before attempt.Attempt.set_place_crossed(is_agreed: is_agreed) {
 }
 
 // Backing out is free, since only a refused pin or a hint can add to the tally.
-claim never uses attempt.Attempt.count_grumble except [game.pin, game.pin_place]
+claim never uses attempt.Attempt.count_grumble except [game.pin]
 claim never uses attempt.Attempt.count_hint except [game.take_hint]
 
 view Page() {

@@ -3,12 +3,13 @@ import storage
 import widgets/dialog
 import ./address
 import ./attempt { Attempt, Notes }
+import ./change { Change }
 import ./choice { Choice }
 import ./hint { Hint }
 import ./logbook { Logbook }
 import ./place_hint { PlaceHint }
 import ./remark { Beat, Remark }
-import ./stick { Move, Square, Stick, Way }
+import ./stick { Square, Stick, Way }
 import ./words
 
 // What the turtle has to say about the last thing that the player did.
@@ -136,17 +137,10 @@ pub fn point_at(choice: Choice) {
 }
 
 pub fn tap(choice: Choice) {
-  if @tapped == choice { return choose(choice) }
+  if @tapped == choice { return pin(choice) }
   @hovered = none
   @tapped = choice
   @has_tabbed = false
-}
-
-pub fn choose(choice: Choice) {
-  match choice {
-    :move(_, _, beat) => pin(beat.move)
-    :place(place) => pin_place(place)
-  }
 }
 
 // Picking her square again lifts her off it, which frees the squares that had rings.
@@ -230,161 +224,84 @@ pub fn go_forward() {
   }
 }
 
-// A move that goes against a remark earns a grumble, and is crossed out so that it can't earn two.
-action pin(move: Move) {
-  skip if running
-
-  (toward, index) = (@way, @step)
-  if @options.is_empty() or @work.is_move_crossed(toward, index, move) { return }
+// A ring that goes against a remark earns a grumble, and is crossed out so that it can't earn two.
+pub fn pin(choice: Choice) {
+  if not @choices.has(choice) or choice.is_crossed(@work) { return }
 
   var changed = copy @work
-  beat = changed.options(toward, index).first_where(option => option.move == move) else return
-  if changed.objection_to_move(toward, index, beat) is some(said) {
-    proof attempt.a_refused_move_is_not_pinned(changed, toward, index, beat)
-    changed.count_grumble()
-    changed.set_move_crossed(toward, index, move, true)
-    if save(changed) { @news = :refused(choice_of(beat), said) }
-  } else if not changed.should_ask_to_pin_move(toward, index, move) {
-    save_pin(changed, toward, index, move, is_agreed: false)
-  } else if await ask_to_let_go(changed.cost_to_pin_move(toward, index, move), warning(beat)) {
-    // Another tab's change takes the geese to the last pin, so it shows even if it's been undone.
-    if @way == toward and @step == index and @work == changed {
-      save_pin(changed, toward, index, move, is_agreed: true)
-    }
-  }
-}
-
-fn warning(beat: Beat) -> Text {
-  "“{words.deed(beat, @way)}” would replace {pins_from(@step)}."
-}
-
-// The step at this index and those beyond it, in words.
-fn pins_from(index: Size) -> Text {
-  onward = if @way == :forward { "on" } else { "back" }
-  "all that you’ve pinned from beat {@puzzle.reached(@way, index + 1)} {onward}"
-}
-
-fn ask_to_let_go(count: Int, detail: Str) -> Bool {
-  await dialog.confirm(
-    "Let go of {count} pins?",
-    detail,
-    accept: "Let them go",
-    decline: "Keep my pins",
-    is_destructive: true,
-  )
-}
-
-fn save_pin(take changed: Attempt, way: Way, index: Size, move: Move, is_agreed: Bool) {
-  proved require is_agreed or not changed.should_ask_to_pin_move(way, index, move)
-
-  if changed.pin_move(way, index, move, is_agreed) and save(changed) {
-    go_to(if @is_solved { @end } else { @puzzle.reached(way, index + 1) })
-    if @is_solved { @news = :landed }
-  }
-}
-
-// A place is refused, or asked about, as a move is.
-action pin_place(place: Stick) {
-  skip if running
-
-  if not @place_options.has(place) or @work.is_place_crossed(place) { return }
-
-  var changed = copy @work
-  if changed.objection_to_place(place) is some(said) {
-    changed.count_grumble()
-    changed.set_place_crossed(place, true)
-    if save(changed) { @news = :refused(:place(place), said) }
-  } else if not changed.should_ask_to_pin_place(place) {
-    save_place(changed, place, is_agreed: false)
-  } else if await ask_to_let_go(
-    changed.cost_to_pin_place(place),
-    "“{words.place(place)}” would replace all that you’ve pinned, at both ends.",
-  ) {
-    if @is_placing and @work == changed { save_place(changed, place, is_agreed: true) }
-  }
-}
-
-fn save_place(take changed: Attempt, place: Stick, is_agreed: Bool) {
-  proved require is_agreed or not changed.should_ask_to_pin_place(place)
-
-  if changed.pin_place(place, is_agreed) and save(changed) { go_to(@home) }
+  said = choice.objection(changed) else return propose(Change { deed: :pin, choice })
+  changed.count_grumble()
+  _ = Change { deed: :cross_out, choice }.apply(edit changed, is_agreed: false)
+  if save(changed) { @news = :refused(choice, said) }
 }
 
 pub fn toggle_cross(choice: Choice) {
-  var changed = copy @work
-  is_crossing = not choice.is_crossed(changed)
-  match choice {
-    :move(_, index, _) if is_crossing and choice.is_pinned(changed) => return take_back(index)
-    :place(place) if is_crossing and choice.is_pinned(changed) => return take_back_place(place)
-    :move(way, index, beat) => changed.set_move_crossed(way, index, beat.move, is_crossing)
-    :place(place) => changed.set_place_crossed(place, is_crossing)
-  }
-
-  if save(changed) { @news = none }
+  propose(Change { deed: if choice.is_crossed(@work) { :rub_out } else { :cross_out }, choice })
 }
 
 // Crosses out the pin that the geese are at.
 pub fn back_out() {
   if not @can_back_out { return }
   if @step > 0 {
-    take_back(@step - 1)
+    index = @step - 1
+    propose(Change { deed: :cross_out, choice: :move(@way, index, @work.pinned(@way)[index]) })
   } else if @work.place is some(place) {
-    take_back_place(copy place)
+    propose(Change { deed: :cross_out, choice: :place(place) })
   }
 }
 
-// Crosses out the step that's pinned at this index. It's asked about as another move would be.
-action take_back(index: Size) {
+// Makes the change, but asks first if it would let go of many pins.
+action propose(change: Change) {
   skip if running
 
-  (toward, from, seen) = (@way, @at, copy @work)
-  beat = seen.pinned(toward)[index]
-  if not seen.should_ask_to_cross_move(toward, index, beat.move) {
-    save_cross(seen, toward, index, beat, is_agreed: false)
-  } else if await ask_to_let_go(
-    seen.cost_to_cross_move(toward, index, beat.move),
-    "Crossing out “{words.deed(beat, toward)}” would take back {pins_from(index)}.",
-  ) {
-    if @way == toward and @at == from and @work == seen {
-      save_cross(seen, toward, index, beat, is_agreed: true)
-    }
+  seen = scene_of(change)
+  if not change.should_ask(seen.work) { return carry_out(change, seen.work, is_agreed: false) }
+
+  is_agreed = await dialog.confirm(
+    "Let go of {change.cost(seen.work)} pins?",
+    detail: change.warning(@puzzle),
+    accept: "Let them go",
+    decline: "Keep my pins",
+    is_destructive: true,
+  )
+
+  if is_agreed and scene_of(change) == seen { carry_out(change, seen.work, is_agreed) }
+}
+
+// A yes counts only for the scene that it was asked about. That has more than the work, since
+// another tab's change takes the geese to the last pin, and so shows even if it's been undone.
+data Scene { work: Attempt, at: Size, is_placing: Bool, way: Way? }
+
+fn scene_of(change: Change) -> Scene {
+  // A place belongs to both ends, so it doesn't matter which the player is at.
+  Scene {
+    work: @work,
+    at: @at,
+    is_placing: @is_placing,
+    way: if change.choice is :place(_) { none } else { @way },
   }
 }
 
-fn save_cross(take changed: Attempt, way: Way, index: Size, beat: Beat, is_agreed: Bool) {
-  proved require is_agreed or not changed.should_ask_to_cross_move(way, index, beat.move)
+fn carry_out(change: Change, work: Attempt, is_agreed: Bool) {
+  proved require is_agreed or not change.should_ask(work)
 
-  shows_its_ring = @step == index
-  changed.set_move_crossed(way, index, beat.move, true, is_agreed)
-  if not save(changed) { return }
-  if not shows_its_ring { go_to_end() }
-  @news = :backed_out(:move(way, index, beat), changed.is_every_move_crossed(way, index))
-}
-
-action take_back_place(place: Stick) {
-  skip if running
-
-  (was_placing, seen) = (@is_placing, copy @work)
-  if not seen.should_ask_to_cross_place(place) {
-    save_place_cross(seen, place, is_agreed: false)
-  } else if await ask_to_let_go(
-    seen.cost_to_cross_place(place),
-    "Crossing out “{words.place(place)}” would take back all that you’ve pinned, at both ends.",
-  ) {
-    if @is_placing == was_placing and @at == @home and @work == seen {
-      save_place_cross(seen, place, is_agreed: true)
+  choice = change.choice
+  shows_its_ring = @choices.has(choice)
+  var changed = copy work
+  if not (change.apply(edit changed, is_agreed) and save(changed)) { return }
+  match (change.deed, choice) {
+    (:pin, :place(_)) => go_to(@home)
+    (:pin, _) if @is_solved => {
+      go_to_end()
+      @news = :landed
     }
+    (:pin, :move(way, index, _)) => go_to(@puzzle.reached(way, index + 1))
+    (:cross_out, _) if choice.is_pinned(work) => {
+      if not shows_its_ring { go_to_end() }
+      @news = :backed_out(choice, choice.is_every_ring_crossed(changed))
+    }
+    else => @news = none
   }
-}
-
-fn save_place_cross(take changed: Attempt, place: Stick, is_agreed: Bool) {
-  proved require is_agreed or not changed.should_ask_to_cross_place(place)
-
-  shows_its_ring = @is_placing
-  changed.set_place_crossed(place, true, is_agreed)
-  if not save(changed) { return }
-  if not shows_its_ring { go_to_end() }
-  @news = :backed_out(:place(place), changed.is_every_place_crossed(place.saffron))
 }
 
 // A hint takes the geese to the end that it's about.

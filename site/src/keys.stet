@@ -52,7 +52,7 @@ fn press_enter(event: KeyEvent) {
   choice = game.tried else return
   if event.ctrl or event.alt or event.meta or is_enter_taken() { return }
   event.prevent_default()
-  if not event.repeat { game.choose(choice) }
+  if not event.repeat { game.pin(choice) }
 }
 
 // The button or link that was last pressed or given the focus, outside any dialog or menu.

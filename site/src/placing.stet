@@ -46,7 +46,7 @@ view Spot(square: Square) {
 
   // Space pins the ring that the mouse is trying, as it does from another ring.
   fn activate(is_by_key: Bool) {
-    if is_by_key and game.tried is some(choice) { game.choose(choice) } else { game.pick(square) }
+    if is_by_key and game.tried is some(choice) { game.pin(choice) } else { game.pick(square) }
   }
 
   <button

@@ -59,6 +59,6 @@ view TapButtons(choice: Choice) {
     <button on.click={game.toggle_cross(choice)}>
       if @is_crossed { "Rub out" } else { "Cross out" }
     </button>
-    <button class="primary" disabled={@is_crossed} on.click={game.choose(choice)}>"Pin"</button>
+    <button class="primary" disabled={@is_crossed} on.click={game.pin(choice)}>"Pin"</button>
   </span>
 }

@@ -81,11 +81,11 @@ pub view Ring(
 
   fn activate() {
     match @press {
-      :mouse => game.choose(choice)
+      :mouse => game.pin(choice)
       :finger => game.tap(choice)
 
       // The mouse may have gone on to try another ring, and left the focus here.
-      :key => game.choose(game.tried else choice)
+      :key => game.pin(game.tried else choice)
     }
 
     @press = :mouse
