@@ -1,23 +1,23 @@
 // Flies the geese to the beat that the game is at, forward or backward.
 import ./address
-import ./game
+import ./geese
 
 const seconds_a_beat = 0.5
 
 // How far along the flight the geese are drawn.
-pub var time = F64(game.at)
+pub var time = F64(geese.beat_number)
 
 // In a puzzle that has just been opened, they're already where the player left them.
 task arrive {
   restart on address.edition
 
-  @time = F64(game.end)
+  @time = F64(geese.end)
 }
 
 task catch_up {
-  restart on game.at
+  restart on geese.beat_number
 
-  goal = F64(game.at)
+  goal = F64(geese.beat_number)
   if Window.matches_media("(prefers-reduced-motion: reduce)") { @time = goal }
 
   // A jump of many beats takes no longer than two.

@@ -11,9 +11,11 @@ import ./ends { Ends }
 import ./finale { Finale }
 import ./game
 import ./hint
+import ./hinting
 import ./keys
 import ./masthead { Masthead }
 import ./narrator { Narrator }
+import ./pinning
 import ./place_hint
 import ./readout { Readout }
 
@@ -22,7 +24,13 @@ const config = site.Config { base: "./" }
 
 // A pin counts as agreed to only after a yes, and no other code on the page can make one.
 claim before change.Change.apply(_, _, is_agreed) { not is_agreed or dialog.confirm returned true }
-claim never uses attempt.Attempt.pin_move except [change.Change.apply, attempt.resume, hint.Hint.apply]
+
+claim never uses attempt.Attempt.pin_move except [
+  change.Change.apply,
+  attempt.resume,
+  hint.Hint.apply,
+]
+
 claim never uses attempt.Attempt.pin_place except [change.Change.apply, place_hint.PlaceHint.apply]
 
 // The same goes for a cross that takes back pins.
@@ -35,8 +43,8 @@ claim before attempt.Attempt.set_place_crossed(is_agreed: is_agreed) {
 }
 
 // Backing out is free, since only a refused pin or a hint can add to the tally.
-claim never uses attempt.Attempt.count_grumble except [game.pin]
-claim never uses attempt.Attempt.count_hint except [game.take_hint]
+claim never uses attempt.Attempt.count_grumble except [pinning.pin]
+claim never uses attempt.Attempt.count_hint except [hinting.take_hint]
 
 view Page() {
   <div

@@ -1,10 +1,14 @@
 // The map, with everything that's drawn on it.
+import ./aim
 import ./animation
 import ./finale { Bubble, Feathers }
 import ./fliers { Fliers }
 import ./game
+import ./geese
 import ./motion
+import ./news
 import ./paths { Arcs, Candidate, Ghost, Trail }
+import ./replay
 import ./scenery { Scenery, side }
 import ./stick { Goose, Stick, map_size }
 import ./survey { Survey }
@@ -27,12 +31,12 @@ pub view Board() {
       <Picture/>
       <Survey land={game.puzzle.clues.land}/>
       <Targets/>
-      if game.news == :landed { <Feathers/> }
-      if game.replay.running and game.at > 0 and @pose is some(pose) {
-        remarks = game.puzzle.clues.commentary[game.at - 1]
+      if news.latest == :landed { <Feathers/> }
+      if replay.watch.running and geese.beat_number > 0 and @pose is some(pose) {
+        remarks = game.puzzle.clues.commentary[geese.beat_number - 1]
         <Bubble
-          key={game.at}
-          text={words.chatter(remarks, game.asides[game.at - 1])}
+          key={geese.beat_number}
+          text={words.chatter(remarks, game.asides[geese.beat_number - 1])}
           at={pose.turtle().at}
         />
       }
@@ -41,27 +45,33 @@ pub view Board() {
 }
 
 view Picture() {
-  live flown = match game.way {
-    :forward => animation.time.floor().to_int_clamped(0, game.at)
-    :backward => max(animation.time.ceil().to_int_clamped(0, game.puzzle.clues.length()), game.at)
+  live flown = match geese.way {
+    :forward => animation.time.floor().to_int_clamped(0, geese.beat_number)
+    :backward =>
+      max(animation.time.ceil().to_int_clamped(0, game.puzzle.clues.length()), geese.beat_number)
   }
 
   <svg viewBox="0 0 {side} {side}" role="img" aria-label="The map">
     <Scenery land={game.puzzle.clues.land}/>
     if game.stretch is some(pins) {
       for goose in Goose.all {
-        <Trail goose={goose} pins={pins} flown={@flown} way={game.way} is_solved={game.is_solved}/>
+        <Trail goose={goose} pins={pins} flown={@flown} way={geese.way} is_solved={game.is_solved}/>
       }
-      if pins.stick_after(game.at) is some(from) {
-        <Arcs key={(game.way, game.at)} from={from} options={game.options} way={game.way}/>
+      if pins.stick_after(geese.beat_number) is some(from) {
+        <Arcs
+          key={(geese.way, geese.beat_number)}
+          from={from}
+          options={geese.move_options}
+          way={geese.way}
+        />
       }
     }
     if @pose is some(pose) {
-      <g class="aloft" class.faded={game.tried is not none or game.is_placing}>
+      <g class="aloft" class.faded={aim.tried is not none or geese.is_placing}>
         <Fliers pose={pose}/>
       </g>
     }
-    for place in game.drawn_places key words.place(place) {
+    for place in geese.drawn_places key words.place(place) {
       <Candidate stick={place} is_crossed={game.work.is_place_crossed(place)}/>
     }
     <Preview/>
@@ -70,8 +80,8 @@ view Picture() {
 
 // What the turtle has just spoken against stays in view until the player aims at something else.
 view Preview() {
-  live aimed = game.tried?.stick()
-  live refused: Stick? = match game.news {
+  live aimed = aim.tried?.stick()
+  live refused: Stick? = match news.latest {
     some(:refused(choice, _)) => choice.stick()
     some(:hinted_move(given)) => given.warns_against()?.stick
     some(:hinted_place(given)) => given.warns_against()

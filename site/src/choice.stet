@@ -29,7 +29,8 @@ pub fn Choice.objection(self, work: Attempt) -> Remark? {
   // Crossing out what he refuses takes nothing back.
   claim result is none or not @is_pinned(work)
 
-  proof if self is :move(way, index, beat) and work.objection_to_move(way, index, beat) is not none {
+  proof if self is :move(way, index, beat)
+      and work.objection_to_move(way, index, beat) is not none {
     attempt.a_refused_move_is_not_pinned(work, way, index, beat)
   }
 

@@ -4,40 +4,39 @@ import page
 import ./address
 import ./arrows { GlideArrow, SwingArrow }
 import ./game
+import ./geese
+import ./news
 import ./remark { Remark }
 import ./scenery { Tile }
 import ./words
 
 // The number of the beat that stands out. It's the one to be pinned, or else the one on show.
-live current = if game.options.is_empty() {
-  game.at
+live current = if geese.move_options.is_empty() {
+  geese.beat_number
 } else {
-  game.puzzle.reached(game.way, game.step + 1)
+  game.puzzle.reached(geese.way, geese.step_index + 1)
 }
 
-live is_stepping_back = game.way == :backward and not game.options.is_empty()
+live is_stepping_back = geese.way == :backward and not geese.move_options.is_empty()
 
 // Whether the next pin has to fit this remark, which he made on the beat with this number.
 fn is_due(said: Remark, number: Int) -> Bool {
-  if game.is_placing {
+  if geese.is_placing {
     return number == game.puzzle.clearing and said.is_about_ground()
   }
 
-  not game.options.is_empty() and number == game.puzzle.beat_of(said, game.way, game.step)
+  not geese.move_options.is_empty()
+    and number == game.puzzle.beat_of(said, geese.way, geese.step_index)
 }
 
-live broken: Remark? = if game.news is some(:refused(_, said)) {
-  said
-} else {
-  none
-}
+live broken: Remark? = if news.latest is some(:refused(_, said)) { said } else { none }
 
 fn is_beyond_the_geese(number: Int) -> Bool {
-  if game.way == :forward { number > game.at } else { number < game.at }
+  if geese.way == :forward { number > geese.beat_number } else { number < geese.beat_number }
 }
 
 task follow_current {
-  restart on game.at, @current, game.is_solved, address.edition
+  restart on geese.beat_number, @current, game.is_solved, address.edition
 
   loop {
     await next_draw()
@@ -112,7 +111,7 @@ view Pins(count: Size, title: Str) {
       class="plain pins"
       class.later={is_beyond_the_geese(count)}
       aria-label="{title}: {words.place(stick)}"
-      on.click={game.go_to(count)}
+      on.click={geese.go_to(count)}
     >
       <span class="saffron">{stick.saffron.name()}</span>
       <span class="indigo">{stick.indigo.name()}</span>

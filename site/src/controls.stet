@@ -1,26 +1,28 @@
 // The buttons under the commentary.
 import icons { Icon }
-import widgets/dialog
 import ./attempt { Notes }
 import ./game
+import ./geese
+import ./hinting
+import ./pinning
 import ./words
 
 pub view Controls() {
   <div class="controls">
-    <button disabled={not game.can_go_back} on.click={game.go_back()}>
+    <button disabled={not geese.can_go_back} on.click={geese.go_back()}>
       <Icon name={icons.undo_2}/>"Back"
     </button>
-    <button disabled={not game.can_go_forward} on.click={game.go_forward()}>
+    <button disabled={not geese.can_go_forward} on.click={geese.go_forward()}>
       <Icon name={icons.redo_2}/>"Forward"
     </button>
     <button
-      disabled={not game.can_back_out}
+      disabled={geese.current_pin is none}
       on.keydown.enter={if event.repeat { event.prevent_default() }}
-      on.click={game.back_out()}
+      on.click={pinning.back_out()}
     >
       <Icon name={icons.octagon_x}/>"Dead end"
     </button>
-    <button disabled={game.is_solved} on.click={game.take_hint()}>
+    <button disabled={game.is_solved} on.click={hinting.take_hint()}>
       <Icon name={icons.lightbulb}/>"Hint"
     </button>
     <p class="tally">{words.tally(game.work.grumbles, game.work.hints)}</p>
@@ -29,20 +31,9 @@ pub view Controls() {
       aria-label="Start over"
       title="Start over"
       disabled={game.work.notes() == Notes {}}
-      on.click={await ask_to_start_over()}
+      on.click={await pinning.start_over()}
     >
       <Icon name={icons.eraser}/>
     </button>
   </div>
-}
-
-fn ask_to_start_over() {
-  is_sure = await dialog.confirm(
-    "Start this puzzle over?",
-    detail: "Its pins, crosses, grumbles and hints will all be cleared.",
-    accept: "Clear it",
-    is_destructive: true,
-  )
-
-  if is_sure { game.start_over() }
 }

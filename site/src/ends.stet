@@ -2,6 +2,7 @@
 // way that the work goes along the commentary.
 import icons { Icon }
 import ./game
+import ./geese
 import ./stick { Way }
 
 pub view Ends() {
@@ -9,8 +10,8 @@ pub view Ends() {
     <End way={:backward} label="Work backward to the take-off" goal="Take-off"/>
     <button
       aria-label="Place the geese"
-      aria-pressed={game.is_placing}
-      on.click={game.place_again()}
+      aria-pressed={geese.is_placing}
+      on.click={geese.place_again()}
     >
       <Icon name={icons.cloud_sun}/><span>"Place"</span>
     </button>
@@ -25,9 +26,9 @@ view End(way: Way, label: Str, goal: Str) {
   <button
     aria-label={label}
     aria-description={if @is_finished { "Finished." }}
-    aria-pressed={game.way == way and not game.is_placing}
+    aria-pressed={geese.way == way and not geese.is_placing}
     disabled={game.work.place is none}
-    on.click={game.work_toward(way)}
+    on.click={geese.work_toward(way)}
   >
     <Icon name={if @is_finished { icons.check } else { @arrow }}/><span>{goal}</span>
   </button>

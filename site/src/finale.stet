@@ -4,17 +4,19 @@ import icons { Icon }
 import widgets/toasts
 import ./address
 import ./game
+import ./geese
 import ./motion { Point }
+import ./replay
 import ./setter { Level }
 import ./stick { map_size }
 import ./words
 
 pub view Finale() {
   <div class="finale">
-    if game.replay.running {
-      <button on.click={game.go_to_end()}><Icon name={icons.square}/>"Stop"</button>
+    if replay.watch.running {
+      <button on.click={geese.go_to_end()}><Icon name={icons.square}/>"Stop"</button>
     } else {
-      <button on.click={game.replay()}><Icon name={icons.play}/>"Watch"</button>
+      <button on.click={replay.watch()}><Icon name={icons.play}/>"Watch"</button>
     }
     <button on.click={await share()}><Icon name={icons.share_2}/>"Share"</button>
     if Level.all.get(Int(address.edition.level) + 1) is some(next) {

@@ -2,7 +2,10 @@
 import browser
 import page
 import widgets/shortcuts { Command }
-import ./game
+import ./aim
+import ./geese
+import ./hinting
+import ./pinning
 import ./placing
 import ./stick { Move }
 import ./targets
@@ -44,15 +47,15 @@ fn is_focus_on_map() -> Bool { page.exists(".targets:focus-within") }
 
 // A dialog keeps its own keys, but the phone's menu lets them through.
 fn is_enter_taken() -> Bool {
-  page.exists(".menu") or (game.has_tabbed and not is_focus_on_map())
+  page.exists(".menu") or (aim.has_tabbed and not is_focus_on_map())
 }
 
 // Wherever this returns early, the browser presses whatever has the focus.
 fn press_enter(event: KeyEvent) {
-  choice = game.tried else return
+  choice = aim.tried else return
   if event.ctrl or event.alt or event.meta or is_enter_taken() { return }
   event.prevent_default()
-  if not event.repeat { game.pin(choice) }
+  if not event.repeat { pinning.pin(choice) }
 }
 
 // The button or link that was last pressed or given the focus, outside any dialog or menu.
@@ -72,7 +75,7 @@ pub fn hear_pointer(handle: EventHandle) {
 // with a click, or comes back from a dialog or another window.
 pub fn hear_focus(handle: EventHandle) {
   control = target_outside_popups(handle)?.closest("button, a") else return
-  if not control.is_same_node(@last_control) and not is_focus_on_map() { game.tab_away() }
+  if not control.is_same_node(@last_control) and not is_focus_on_map() { aim.tab_away() }
   @last_control = control
 }
 
@@ -83,14 +86,14 @@ pub fn press(event: KeyEvent) {
   // A key that's held down mustn't run through the hints or the pins.
   if event.repeat and order is :hint | :cross_out | :dead_end | :change_ends { return }
   match order {
-    :aim(:glide(direction)) if game.is_placing => placing.move_cursor(direction)
+    :aim(:glide(direction)) if geese.is_placing => placing.move_cursor(direction)
     :aim(move) => targets.focus(move)
-    :cross_out => if game.tried is some(choice) { game.toggle_cross(choice) }
-    :back => game.go_back()
-    :forward => game.go_forward()
-    :dead_end => game.back_out()
-    :change_ends => game.work_toward(game.way.opposite())
-    :place => game.place_again()
-    :hint => game.take_hint()
+    :cross_out => if aim.tried is some(choice) { pinning.toggle_cross(choice) }
+    :back => geese.go_back()
+    :forward => geese.go_forward()
+    :dead_end => pinning.back_out()
+    :change_ends => geese.work_toward(geese.way.opposite())
+    :place => geese.place_again()
+    :hint => hinting.take_hint()
   }
 }

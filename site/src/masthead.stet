@@ -2,9 +2,9 @@
 import icons { Icon }
 import widgets/menus
 import ./address
-import ./game
 import ./help { Help }
 import ./logbook { Edition }
+import ./saving
 import ./setter { Level }
 
 pub view Masthead() {
@@ -13,7 +13,7 @@ pub view Masthead() {
   <header>
     <div class="title">
       <h1>"Two Geese " <em>"and a"</em> " Stick"</h1>
-      if game.has_unsaved_work {
+      if saving.has_unsaved_work {
         <p class="unsaved" role="alert">
           <Icon name={icons.triangle_alert}/>
           <span>"Your latest work isn’t saved on this device."</span>
@@ -57,7 +57,7 @@ view LevelsAndTools(on.help) {
 view LevelLink(level: Level) {
   // These are kept apart, so that a move at one level doesn't set the others' puzzles again.
   live edition = Edition { ..address.edition, level }
-  live notes = game.book.notes_on(@edition)
+  live notes = saving.book.notes_on(@edition)
   live is_solved = @edition.is_solved_by(@notes)
 
   <a

@@ -1,16 +1,18 @@
 // The turtle's portrait and his speech bubble.
 import ./game
+import ./geese
+import ./news
 import ./speech { Mood }
 
-live saying = match game.news {
+live saying = match news.latest {
   some(:refused(choice, said)) => speech.objection(choice, said, game.puzzle)
   some(:hinted_move(given)) => speech.advice_on_move(given, game.puzzle)
   some(:hinted_place(given)) => speech.advice_on_place(given)
   some(:backed_out(pin, was_last_ring)) => speech.backed_out(pin, was_last_ring, game.puzzle)
-  else => if game.is_placing {
-    speech.placing(game.work, game.picked)
+  else => if geese.is_placing {
+    speech.placing(game.work, geese.picked)
   } else {
-    speech.prompt(game.work, game.way, game.step)
+    speech.prompt(game.work, geese.way, geese.step_index)
   }
 }
 

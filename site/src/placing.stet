@@ -1,7 +1,10 @@
 // The buttons for placing the geese at a Fog's clearing. Every square has one, which is either a
 // square for Saffron, or a ring for Indigo.
 import icons { Icon }
+import ./aim
 import ./game
+import ./geese
+import ./pinning
 import ./stick { Direction, Square }
 import ./targets { Ring }
 import ./words
@@ -16,11 +19,11 @@ pub fn move_cursor(direction: Direction) {
 
 pub view Places() {
   live free = stick.all_squares()
-    .filter(square => not game.place_options.any(place => place.indigo == square))
+    .filter(square => not geese.place_options.any(place => place.indigo == square))
 
-  if not game.drawn_places.is_empty() {
+  if not geese.drawn_places.is_empty() {
     <ul class="sr-only" aria-label="The places that fit">
-      for place in game.drawn_places key words.place(place) {
+      for place in geese.drawn_places key words.place(place) {
         <li>
           "{words.place(place)}{if game.work.is_place_crossed(place) { ", crossed out" } else { "" }}"
         </li>
@@ -28,7 +31,7 @@ pub view Places() {
     </ul>
   }
   for square in @free key square.name() { <Spot square={square}/> }
-  for place in game.place_options key words.place(place) {
+  for place in geese.place_options key words.place(place) {
     <Ring
       choice={:place(place)}
       goose={:indigo}
@@ -42,11 +45,11 @@ pub view Places() {
 }
 
 view Spot(square: Square) {
-  live is_picked = game.picked == square
+  live is_picked = geese.picked == square
 
   // Space pins the ring that the mouse is trying, as it does from another ring.
   fn activate(is_by_key: Bool) {
-    if is_by_key and game.tried is some(choice) { game.pin(choice) } else { game.pick(square) }
+    if is_by_key and aim.tried is some(choice) { pinning.pin(choice) } else { geese.pick(square) }
   }
 
   <button
@@ -60,7 +63,7 @@ view Spot(square: Square) {
     aria-pressed={@is_picked}
     on.focus={
       @cursor = square
-      game.stop_trying()
+      aim.clear()
     }
     on.click={activate(event.click_count == 0)}
   >

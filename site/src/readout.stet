@@ -1,36 +1,39 @@
 // Says what's under each flier, since they hide it on the map. It follows the move that's
 // previewed.
 import icons { Icon }
+import ./aim
 import ./choice { Choice }
 import ./game
+import ./geese
+import ./pinning
 import ./scenery { Tile }
 import ./stick { Square, Stick }
 import ./words
 
 pub view Readout() {
-  live stick: Stick? = if game.tried is some(choice) {
+  live stick: Stick? = if aim.tried is some(choice) {
     choice.stick()
-  } else if game.picked is not none {
+  } else if geese.picked is not none {
     none
   } else {
-    game.stretch?.stick_after(game.at)
+    game.stretch?.stick_after(geese.beat_number)
   }
 
   <div class="readout">
     <Below
       name="Saffron"
-      square={if @stick is none { game.picked } else { @stick?.saffron }}
+      square={if @stick is none { geese.picked } else { @stick?.saffron }}
       class="saffron"
     />
     <Below name="Turtle" square={@stick?.turtle()} class="turtle"/>
     <Below name="Indigo" square={@stick?.indigo} class="indigo"/>
-    if game.tried is some(choice) and game.is_tapped {
+    if aim.tried is some(choice) and aim.is_tapped {
       <TapButtons choice={choice}/>
-    } else if game.tried is some(:move(way, _, beat)) {
+    } else if aim.tried is some(:move(way, _, beat)) {
       <p>"{words.deed(beat, way)}."</p>
-    } else if game.is_placing and game.picked is none {
+    } else if geese.is_placing and geese.picked is none {
       <p>"Pick any square for Saffron."</p>
-    } else if game.is_placing or not game.options.is_empty() {
+    } else if geese.is_placing or not geese.move_options.is_empty() {
       <p class="for-mouse">"Click a ring to pin it. Right-click to cross it out."</p>
       <p class="for-touch">"Tap a ring to try it."</p>
     }
@@ -56,9 +59,9 @@ view TapButtons(choice: Choice) {
   live is_crossed = choice.is_crossed(game.work)
 
   <span class="choices">
-    <button on.click={game.toggle_cross(choice)}>
+    <button on.click={pinning.toggle_cross(choice)}>
       if @is_crossed { "Rub out" } else { "Cross out" }
     </button>
-    <button class="primary" disabled={@is_crossed} on.click={game.pin(choice)}>"Pin"</button>
+    <button class="primary" disabled={@is_crossed} on.click={pinning.pin(choice)}>"Pin"</button>
   </span>
 }

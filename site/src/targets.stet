@@ -1,8 +1,11 @@
 // The buttons on the map. There's one on each square that a goose could fly to next.
 import icons { Icon }
+import ./aim
 import ./arrows { GlideArrow, SwingArrow }
 import ./choice { Choice }
 import ./game
+import ./geese
+import ./pinning
 import ./placing { Places }
 import ./remark { Beat }
 import ./stick { Goose, Move, Square }
@@ -11,22 +14,22 @@ import ./words
 pub view Targets() {
   <div
     class="targets"
-    class.trying={game.is_tapped}
+    class.trying={aim.is_tapped}
     role="group"
     aria-label={
-      if game.is_placing {
+      if geese.is_placing {
         "Places"
-      } else if game.way == :backward {
+      } else if geese.way == :backward {
         "Steps back"
       } else {
         "Moves"
       }
     }
     tabindex="-1"
-    on.pointermove={if press_of(event) == :mouse { game.move_mouse() }}
+    on.pointermove={if press_of(event) == :mouse { aim.move_mouse() }}
   >
-    if game.is_placing { <Places/> }
-    for beat in game.options key (game.way, game.at, beat.move) {
+    if geese.is_placing { <Places/> }
+    for beat in geese.move_options key (geese.way, geese.beat_number, beat.move) {
       for goose in Goose.all if beat.move.takes(goose) { <Target beat={beat} goose={goose}/> }
     }
   </div>
@@ -34,10 +37,10 @@ pub view Targets() {
 
 // A move that would leave the map has no ring, and then this does nothing.
 pub fn focus(move: Move) {
-  beat = game.options.first_where(option => option.move == move) else return
+  beat = geese.move_options.first_where(option => option.move == move) else return
   goose = if move.takes(:saffron) { Goose.saffron } else { Goose.indigo }
   Window.focus("ring-{goose.name}-{number_of(move)}")
-  game.point_at(game.choice_of(beat))
+  aim.point_at(geese.choice_of(beat))
 }
 
 fn number_of(move: Move) -> Int {
@@ -48,12 +51,12 @@ view Target(beat: Beat, goose: Goose) {
   live square = beat.stick.goose(goose)
 
   <Ring
-    choice={game.choice_of(beat)}
+    choice={geese.choice_of(beat)}
     goose={goose}
     square={@square}
-    meaning={words.deed(beat, game.way)}
+    meaning={words.deed(beat, geese.way)}
     id="ring-{goose.name}-{number_of(beat.move)}"
-    aria-label="{goose.title} {words.to_or_from(game.way)} {@square.name()}"
+    aria-label="{goose.title} {words.to_or_from(geese.way)} {@square.name()}"
   >
     <MoveMark move={beat.move}/>
   </Ring>
@@ -81,11 +84,11 @@ pub view Ring(
 
   fn activate() {
     match @press {
-      :mouse => game.pin(choice)
-      :finger => game.tap(choice)
+      :mouse => pinning.pin(choice)
+      :finger => aim.tap(choice)
 
       // The mouse may have gone on to try another ring, and left the focus here.
-      :key => game.pin(game.tried else choice)
+      :key => pinning.pin(aim.tried else choice)
     }
 
     @press = :mouse
@@ -94,24 +97,24 @@ pub view Ring(
   // The keys act on the ring that's previewed, and on this one if none is.
   fn hear_key() {
     @press = :key
-    if game.tried is none { game.point_at(choice) }
+    if aim.tried is none { aim.point_at(choice) }
   }
 
   <button
     class="plain target {goose.name}"
     class.crossed={@is_crossed}
-    class.aimed={game.tried == choice}
+    class.aimed={aim.tried == choice}
     style.grid-column="{square.x + 1}"
     style.grid-row="{square.y + 1}"
     aria-description="Over {@ground}. {meaning}.{if @is_crossed { " Crossed out." } else { "" }}"
     on.keydown={hear_key()}
     on.pointerdown={@press = press_of(event)}
-    on.pointerenter={if not event.touch { game.hover(choice) }}
-    on.pointerleave={game.look_away()}
-    on.focus={if game.tapped != choice { game.point_at(choice) }}
-    on.blur={game.look_away()}
+    on.pointerenter={if not event.touch { aim.hover(choice) }}
+    on.pointerleave={aim.look_away()}
+    on.focus={if aim.tapped != choice { aim.point_at(choice) }}
+    on.blur={aim.look_away()}
     on.click={activate()}
-    on.contextmenu.prevent={game.toggle_cross(choice)}
+    on.contextmenu.prevent={pinning.toggle_cross(choice)}
     ...
   >
     if @is_crossed {
@@ -124,7 +127,7 @@ pub view Ring(
 
 view MoveMark(move: Move) {
   match move {
-    :glide(direction) => <span class="mark {direction.name}" class.behind={game.way == :backward}>
+    :glide(direction) => <span class="mark {direction.name}" class.behind={geese.way == :backward}>
       <GlideArrow direction={direction}/>
     </span>
     :swing(_, spin) => <span class="mark"><SwingArrow spin={spin}/></span>
