@@ -194,6 +194,13 @@ test "a button that a screen reader moves to keeps Enter, as if it were tabbed t
   expect pins(tab) == "D6-F2" and tally(tab) == "0 grumbles, 1 hint"
 }
 
+test "a screen reader's click pins its own ring, and not the one under the mouse" {
+  tab = errand_after(0)
+  tab.hover("Indigo to F1")
+  tab.fire_event("Saffron to D7", "click")
+  expect pins(tab) == "D6-F2 D7-F3" and tally(tab) == "0 grumbles, 0 hints"
+}
+
 test "a button that's tapped, or that gets the focus back from a dialog, doesn't take Enter" {
   tab = errand_after(1)
   tab.tap("Saffron to H7")

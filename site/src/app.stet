@@ -2,6 +2,7 @@
 import site
 import widgets/dialog
 import widgets/toasts
+import ./aim
 import ./attempt
 import ./board { Board }
 import ./change
@@ -50,8 +51,8 @@ view Page() {
   <div
     class="page"
     on.keydown={keys.press(event)}
-    on.pointerdown={keys.hear_pointer(event.handle)}
-    on.focusin={keys.hear_focus(event.handle)}
+    on.pointerdown={aim.hear_pointer_down(event.handle)}
+    on.focusin={aim.hear_focus(event.handle)}
   >
     <Masthead/>
     <main>

@@ -80,7 +80,6 @@ view Picture() {
 
 // What the turtle has just spoken against stays in view until the player aims at something else.
 view Preview() {
-  live aimed = aim.tried?.stick()
   live refused: Stick? = match news.latest {
     some(:refused(choice, _)) => choice.stick()
     some(:hinted_move(given)) => given.warns_against()?.stick
@@ -88,7 +87,7 @@ view Preview() {
     else => none
   }
 
-  if (if @aimed is none { @refused } else { @aimed }) is some(stick) {
+  if (aim.tried?.stick() else @refused) is some(stick) {
     <Ghost stick={stick} is_refused={@refused == stick}/>
   }
 }

@@ -1,10 +1,9 @@
 // The buttons for placing the geese at a Fog's clearing. Every square has one, which is either a
 // square for Saffron, or a ring for Indigo.
 import icons { Icon }
-import ./aim
+import ./aim { SquareButton }
 import ./game
 import ./geese
-import ./pinning
 import ./stick { Direction, Square }
 import ./targets { Ring }
 import ./words
@@ -47,12 +46,8 @@ pub view Places() {
 view Spot(square: Square) {
   live is_picked = geese.picked == square
 
-  // Space pins the ring that the mouse is trying, as it does from another ring.
-  fn activate(is_by_key: Bool) {
-    if is_by_key and aim.tried is some(choice) { pinning.pin(choice) } else { geese.pick(square) }
-  }
-
-  <button
+  <SquareButton
+    square={square}
     id="square-{square.name()}"
     class="plain spot saffron"
     style.grid-column="{square.x + 1}"
@@ -61,12 +56,8 @@ view Spot(square: Square) {
     aria-label="Saffron at {square.name()}"
     aria-description="Over {words.ground_name(game.puzzle.clues.land.at(square))}."
     aria-pressed={@is_picked}
-    on.focus={
-      @cursor = square
-      aim.clear()
-    }
-    on.click={activate(event.click_count == 0)}
+    on.focus={@cursor = square}
   >
     if @is_picked { <span><Icon name={icons.bird}/></span> }
-  </button>
+  </SquareButton>
 }

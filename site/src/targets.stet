@@ -1,11 +1,10 @@
 // The buttons on the map. There's one on each square that a goose could fly to next.
 import icons { Icon }
-import ./aim
+import ./aim { RingButton }
 import ./arrows { GlideArrow, SwingArrow }
 import ./choice { Choice }
 import ./game
 import ./geese
-import ./pinning
 import ./placing { Places }
 import ./remark { Beat }
 import ./stick { Goose, Move, Square }
@@ -26,7 +25,7 @@ pub view Targets() {
       }
     }
     tabindex="-1"
-    on.pointermove={if press_of(event) == :mouse { aim.move_mouse() }}
+    on.pointermove={aim.hear_move_on_map(event)}
   >
     if geese.is_placing { <Places/> }
     for beat in geese.move_options key (geese.way, geese.beat_number, beat.move) {
@@ -62,13 +61,6 @@ view Target(beat: Beat, goose: Goose) {
   </Ring>
 }
 
-type Press = mouse | finger | key
-
-// A pen works as a finger does, though it may hover too.
-fn press_of(event: PointerEvent) -> Press {
-  if event.touch or event.pen { :finger } else { :mouse }
-}
-
 // The children are its mark, which a cross replaces.
 pub view Ring(
   choice: Choice,
@@ -76,45 +68,19 @@ pub view Ring(
   square: Square,
   meaning: Str,
   children: view(),
-  ...button,
+  ...RingButton,
 ) {
-  var press = Press.mouse
   live is_crossed = choice.is_crossed(game.work)
   live ground = words.ground_name(game.puzzle.clues.land.at(square))
 
-  fn activate() {
-    match @press {
-      :mouse => pinning.pin(choice)
-      :finger => aim.tap(choice)
-
-      // The mouse may have gone on to try another ring, and left the focus here.
-      :key => pinning.pin(aim.tried else choice)
-    }
-
-    @press = :mouse
-  }
-
-  // The keys act on the ring that's previewed, and on this one if none is.
-  fn hear_key() {
-    @press = :key
-    if aim.tried is none { aim.point_at(choice) }
-  }
-
-  <button
+  <RingButton
+    choice={choice}
     class="plain target {goose.name}"
     class.crossed={@is_crossed}
     class.aimed={aim.tried == choice}
     style.grid-column="{square.x + 1}"
     style.grid-row="{square.y + 1}"
     aria-description="Over {@ground}. {meaning}.{if @is_crossed { " Crossed out." } else { "" }}"
-    on.keydown={hear_key()}
-    on.pointerdown={@press = press_of(event)}
-    on.pointerenter={if not event.touch { aim.hover(choice) }}
-    on.pointerleave={aim.look_away()}
-    on.focus={if aim.tapped != choice { aim.point_at(choice) }}
-    on.blur={aim.look_away()}
-    on.click={activate()}
-    on.contextmenu.prevent={pinning.toggle_cross(choice)}
     ...
   >
     if @is_crossed {
@@ -122,7 +88,7 @@ pub view Ring(
     } else {
       children()
     }
-  </button>
+  </RingButton>
 }
 
 view MoveMark(move: Move) {
