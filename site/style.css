@@ -1,4 +1,5 @@
 @import "stet/look";
+@import "./small-phone.css";
 
 @palette { color: #2f6f4f; gray: warm }
 
@@ -11,11 +12,20 @@
   --secondary: var(--rule);
   --accent: var(--rule);
   --ink: #33302a;
-  --turtle: #2c7a4b;
   --wrong: #c62f3b;
+  --crossed: #5f5b4d;
+  --meadow: #e2ebbb;
+
+  /* The turtle and the stick are drawn on the map, and again beside his speech. */
+  --turtle: #2c7a4b;
+  --turtle-skin: #b9d96b;
+  --stick: #b07c4b;
 
   /* The room for the map's letters and digits. */
   --margin: 1.3rem;
+
+  /* The height of a row of buttons in the panel. */
+  --strip-height: 2.75rem;
 }
 
 /* Whatever belongs to a flier takes its colors from these. */
@@ -49,6 +59,7 @@ main {
 .panel { display: flex; flex-direction: column; gap: 0.7rem; padding-top: var(--margin); container-type: inline-size }
 .clues { display: flex; flex: 1; flex-direction: column; gap: 0.4rem }
 
+/* A narrow window has no room for wide margins. */
 @media (width < 56rem) {
   .page { padding-inline: 0.5rem }
   main { gap: 0.75rem }
@@ -73,14 +84,10 @@ main {
 
   /* There's no height to spare, so a Fog's buttons stand beside the commentary. */
   .clues { flex-direction: row; gap: 0.25rem }
+  .clues .ends { flex: none; flex-direction: column; gap: 0; padding: 0; border-radius: var(--radius) }
+  .ends button { flex-direction: column; gap: 0; min-height: 2.5rem; padding: 0 0.2rem; font-size: 1rem }
+  .ends span { font-size: 0.62rem; line-height: 1.2 }
   #commentary { contain: size }
-}
-
-/* On a small phone the map gives way to all that's round it, down to squares of 26 pixels. */
-@media (orientation: portrait) and (height < 50rem) {
-  .page { --board: min(100%, max(100dvh - 22.25rem, 280px)); padding-bottom: 0.25rem }
-  main { gap: 0.35rem }
-  .panel { gap: 0.25rem }
 }
 
 @keyframes appear {

@@ -86,19 +86,9 @@ section {
   section { scroll-behavior: smooth }
 }
 
+/* On a phone, an aside shows only where there's no remark. */
 @media (width < 34rem) {
   section { font-size: 0.85rem }
   .beat { gap: 0.5rem; padding: 0.3rem 0.5rem }
   .remark + .aside { display: none }
-}
-
-@media (orientation: portrait) and (height < 50rem) {
-  section { font-size: 0.8rem; line-height: 1.2 }
-  .beat { gap: 0.4rem; min-height: 1.9rem; padding: 0.1rem 0.4rem }
-  .count { width: 1.4rem; height: 1.4rem; font-size: 0.72rem }
-  .said { gap: 0.15rem 0.5rem }
-  .remark { gap: 0.25rem }
-  .remark > :global(*) { font-size: 0.8em }
-  .pins { min-height: 0; font-size: 0.72rem }
-  .pins span { width: 1.8rem }
 }

@@ -1,6 +1,7 @@
-.finale { display: flex; align-items: center; gap: 0.4rem; height: 2.75rem }
+.finale { display: flex; align-items: center; gap: 0.4rem; height: var(--strip-height) }
 .finale .primary { flex: 1 }
 
+/* In a narrow panel, the three buttons need less padding to share a line. */
 @container (width < 24rem) {
   .finale > * { padding-inline: 0.55rem }
 }

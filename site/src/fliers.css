@@ -3,10 +3,10 @@
 path, ellipse { stroke: var(--ink); stroke-width: 1.3; stroke-linecap: round; stroke-linejoin: round }
 
 .bark { fill: none; stroke-width: 7.5 }
-.wood { fill: none; stroke: #b07c4b; stroke-width: 5 }
+.wood { fill: none; stroke: var(--stick); stroke-width: 5 }
 .leaf { fill: #8fc24f }
 
-.skin { fill: #b9d96b }
+.skin { fill: var(--turtle-skin) }
 .shell { fill: var(--turtle) }
 .plates { fill: none; stroke: #a5d99b }
 .eyes { stroke-width: 2.3 }

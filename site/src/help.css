@@ -9,7 +9,7 @@ ul { display: grid; gap: 0.3rem; margin: 0; padding-left: 1.1rem }
 figure { margin: 0 }
 figcaption { margin-top: 0.4rem }
 svg { display: block; width: 100%; height: auto; overflow: visible }
-rect { fill: #e2ebbb }
+rect { fill: var(--meadow) }
 rect.mown { fill: #d3e0a3 }
 
 h3 { margin: 1rem 0 0.5rem; font: 700 1.2rem var(--font-heading) }

@@ -52,6 +52,7 @@ small { display: block; font-size: 0.7rem; font-weight: 400; line-height: 1.2 }
 .menu .tools { flex-direction: column; margin: 0 }
 .menu .tools button { justify-content: start }
 
+/* Where there's less room than on a laptop, the title is smaller and the tools are icons. */
 @media (width < 72rem), (height < 40rem) {
   header { column-gap: 0.75rem }
   h1 { font-size: 1.4rem }
@@ -62,18 +63,11 @@ small { display: block; font-size: 0.7rem; font-weight: 400; line-height: 1.2 }
   .tools button { padding-inline: 0.55rem }
 }
 
+/* On a narrow screen, the levels get a line of their own. */
 @media (orientation: portrait) and (width < 64rem), (width < 50rem) {
   header { flex-wrap: wrap; gap: 0.1rem 0; padding: 0.2rem 0 }
   .title { margin-left: 0.25rem }
   h1 { font-size: min(1.4rem, 5.6vw) }
   .unfolded nav { order: 1; width: 100% }
   a { padding: 0.15rem 0; font-size: 0.82rem }
-}
-
-@media (orientation: portrait) and (height < 50rem) {
-  header { flex-wrap: nowrap; min-height: 0; padding: 0.2rem 0 0 }
-  .unfolded { display: none }
-  .folded { display: block }
-  .folded > :global(button) { min-height: 2rem; padding-block: 0; font-size: 0.85rem }
-  a { padding-block: 0.4rem }
 }

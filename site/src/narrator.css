@@ -36,8 +36,8 @@ p::before {
 path, ellipse { stroke: var(--ink); stroke-width: 1.6; stroke-linecap: round; stroke-linejoin: round }
 
 .bark { stroke-width: 8 }
-.wood { stroke: #b07c4b; stroke-width: 5 }
-.skin { fill: #b9d96b }
+.wood { stroke: var(--stick); stroke-width: 5 }
+.skin { fill: var(--turtle-skin) }
 .shell { fill: var(--turtle) }
 .belly { fill: #f4e3a1 }
 .seams { fill: none; stroke: #c9b063 }
@@ -56,13 +56,9 @@ path, ellipse { stroke: var(--ink); stroke-width: 1.6; stroke-linecap: round; st
   to { transform: skewX(3deg) }
 }
 
+/* In a narrow window he is smaller, so that a long speech leaves the commentary its height. */
 @media (width < 60rem) {
   .narrator { gap: 0.6rem }
   svg { width: 3.5rem }
   p { min-height: 3.9rem; padding: 0.2rem 0.6rem; font-size: 0.92rem; line-height: 1.2 }
-}
-
-@media (orientation: portrait) and (height < 50rem) {
-  svg { width: 3rem }
-  p { min-height: 3.4rem; padding-block: 0.1rem; border-radius: 0.75rem; font-size: 0.85rem; line-height: 1.15 }
 }

@@ -23,8 +23,8 @@ path { fill: none; stroke-linecap: round }
 .candidate circle { fill: var(--flier); stroke: #fff; stroke-width: 2.5 }
 .ruled-out { opacity: 0.65 }
 .ruled-out .casing { stroke-width: 5 }
-.ruled-out .bar { stroke: #5f5b4d; stroke-width: 2; stroke-dasharray: 5 6 }
-.ruled-out circle { fill: #5f5b4d; stroke: var(--flier) }
+.ruled-out .bar { stroke: var(--crossed); stroke-width: 2; stroke-dasharray: 5 6 }
+.ruled-out circle { fill: var(--crossed); stroke: var(--flier) }
 .strike { stroke: #fff; stroke-width: 2.5 }
 
 /* On a small map they'd otherwise be too fine to follow. */

@@ -1,4 +1,4 @@
-.readout { display: flex; align-items: center; gap: 0.25rem; height: 2.75rem; container-type: inline-size }
+.readout { display: flex; align-items: center; gap: 0.25rem; height: var(--strip-height); container-type: inline-size }
 
 [role="img"] {
   display: flex;
@@ -26,17 +26,14 @@ p { margin: 0 0 0 0.4rem; color: var(--muted-foreground); font-size: 0.82rem; li
   .for-touch { display: block }
 }
 
+/* In a narrow panel, the fliers make room for a finger's two buttons. */
 @container (width < 26rem) {
   [role="img"] { gap: 0.2rem; padding: 0.25rem 0.25rem 0.25rem 0.2rem; font-size: 0.85rem }
   small { font-size: 0.6rem }
   button { padding-inline: 0.55rem; font-size: 0.85rem }
 }
 
+/* Below the narrowest phone's width, their names go too. */
 @container (width < 21rem) {
   small { display: none }
-}
-
-@media (orientation: portrait) and (height < 50rem) {
-  .readout { height: 2.5rem }
-  button { min-height: 2.5rem; padding-block: 0 }
 }

@@ -1,7 +1,7 @@
 path { stroke-linecap: round; stroke-linejoin: round }
 
 .tile { width: 1.6em; height: 1.6em; flex: none }
-.meadow { fill: #e2ebbb }
+.meadow { fill: var(--meadow) }
 .mown { fill: #d9e5ad }
 .grid { fill: none; stroke: #4d6420; stroke-opacity: 0.14 }
 .shade { fill: #4d6420; opacity: 0.16 }

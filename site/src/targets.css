@@ -54,7 +54,7 @@
 .mark.west, .mark.behind.east { top: 50%; left: 10% }
 
 .mark :global(svg) { width: 72%; height: 72%; stroke-width: 3.2 }
-.mark.cross { top: 50%; left: 50%; opacity: 0.85; background: #5f5b4d; color: #fff }
+.mark.cross { top: 50%; left: 50%; opacity: 0.85; background: var(--crossed); color: #fff }
 
 @media (prefers-reduced-motion: no-preference) {
   .target { animation: appear 0.25s 0.25s backwards }
