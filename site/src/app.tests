@@ -1,8 +1,39 @@
 import codec
-import test_tabs { css }
+import test_tabs { BrowserTab, css }
 import ./playing { errand_after, fog_both_ways, pins }
 
 with test_tabs
+
+// The squares of this ground that some ring would put this flier over.
+fn squares_over(tab: BrowserTab, flier: Str, ground: Str) -> Set<Text> {
+  var squares = Set<Text>()
+  for position in 1..=tab.count(css(".target")) {
+    tab.hover(css(".target:nth-child({position})"))
+    if tab.name_of(css(".readout .{flier}")).cut_text(" over {ground} at ").1 is some(name) {
+      squares.add(name)
+    }
+  }
+
+  squares
+}
+
+test "the README's two beats can be reasoned out as it says" {
+  set_time_limit(120s)
+  tab = errand_after(0)
+  expect pins(tab) == "D6-F2"
+    and playing.remarks(tab)[..3]
+      == ["Indigo is over trees.", "A goose is over a pond.", "I’m over a roof."]
+  expect squares_over(tab, "indigo", "trees") == Set.of(["G2", "F3"])
+  for (ring, saffron) in [("G2", "grass at E6"), ("F3", "a pond at D7")] {
+    tab.hover("Indigo to {ring}")
+    expect playing.below(tab).starts_with("Saffron over {saffron}")
+  }
+
+  tab.click("Saffron to D7")
+  expect squares_over(tab, "turtle", "a roof") == Set.of(["G5"])
+  tab.click("Saffron to H7")
+  expect pins(tab) == "D6-F2 D7-F3 H7-F3" and playing.tally(tab) == "0 grumbles, 0 hints"
+}
 
 test "a whole flight can be pinned, and then there are no more moves" {
   tab = errand_after(9)
